@@ -1,0 +1,2 @@
+# audio_channels
+Converts between interleaved and separate audio channels, changing sample width and speaker order to suit whatever a device accepts.
