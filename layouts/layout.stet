@@ -1,0 +1,102 @@
+// Describes how a stream of sound is laid out in memory.
+
+import ./format { Format }
+
+// The named speakers are those of WAVE files. `aux` is for channels that only have a number, such
+// as those of a studio interface, and for a channel that a device doesn't use.
+pub type Speaker =
+  | front_left
+  | front_right
+  | front_center
+  | low_frequency
+  | back_left
+  | back_right
+  | front_left_of_center
+  | front_right_of_center
+  | back_center
+  | side_left
+  | side_right
+  | top_center
+  | top_front_left
+  | top_front_center
+  | top_front_right
+  | top_back_left
+  | top_back_center
+  | top_back_right
+  | aux(u16)
+
+// Interleaved channels share one buffer and alternate sample by sample. Separate ones have a buffer
+// each.
+pub type Arrangement = interleaved | separate
+
+pub type Layout {
+  pub readonly format: Format,
+  pub readonly arrangement: Arrangement,
+  // The speaker of each channel, in order.
+  pub readonly speakers: List<Speaker>,
+} where speakers.size > 0
+  // No speaker has two channels.
+  claim every i in 0..@speakers.size {
+    every j in 0..i { @speakers[i] != @speakers[j] }
+  }
+
+pub Layout is Equal
+
+pub type InvalidLayout = no_speakers | repeated(Speaker)
+
+pub InvalidLayout is Shown {
+  fn text(self) -> Text {
+    match self {
+      :no_speakers => "a layout needs at least one speaker"
+      :repeated(speaker) => "{speaker} has more than one channel"
+    }
+  }
+}
+
+pub fn Layout.new(format: Format, arrangement: Arrangement, speakers: [Speaker]) -> Layout
+    fails InvalidLayout {
+  claim succeeds
+    == (speakers.size > 0 and every i in 0..speakers.size {
+      every j in 0..i { speakers[i] != speakers[j] }
+    })
+
+  claim if succeeds {
+    result.format == format and result.arrangement == arrangement and result.speakers == speakers
+  }
+
+  if speakers.is_empty() { fail InvalidLayout.no_speakers }
+
+  // With two channels for one speaker, we'd have to guess which of them it should play.
+  var seen = Set<Speaker>()
+  for speaker in speakers {
+    if not seen.add(speaker) { fail InvalidLayout.repeated(speaker) }
+  }
+
+  Layout { format, arrangement, speakers: copy speakers }
+}
+
+// The number of buffers that sound in this layout comes in.
+pub fn Layout.buffer_count(self) -> Size {
+  if @arrangement == :interleaved { 1 } else { @speakers.size }
+}
+
+// The number of bytes that one frame takes in each buffer. A frame is a sample for every speaker.
+pub fn Layout.bytes_per_frame(self) -> Size {
+  if @arrangement == :interleaved { @format.size * @speakers.size } else { @format.size }
+}
+
+// Returns, for each of the target's channels, the channel of this layout that feeds it, or none if
+// it should be silent.
+pub fn Layout.routes_to(self, target: Layout) -> List<Size?> {
+  claim result.size == target.speakers.size
+  claim every channel, route in result {
+    match route {
+      some(source) => source < @speakers.size and @speakers[source] == target.speakers[channel]
+      none => not @speakers.has(target.speakers[channel])
+    }
+  }
+
+  var channels = Map<Speaker, Size>()
+  for channel, speaker in @speakers { channels[speaker] = channel }
+  target.speakers.map(speaker => channels.get(speaker))
+}
