@@ -5,6 +5,7 @@ pub module
 
 import ./layouts/format
 import ./layouts/layout
+import ./layouts/loss
 
 pub type Format = format.Format
 pub type SampleSize = format.SampleSize
@@ -13,6 +14,9 @@ pub type Speaker = layout.Speaker
 pub type Arrangement = layout.Arrangement
 pub type Layout = layout.Layout
 pub type InvalidLayout = layout.InvalidLayout
+pub type Loss = loss.Loss
+pub type Rounding = loss.Rounding
+pub type Choice = loss.Choice
 
 // Common speaker orders, as WAVE files have them.
 pub const mono: List<Speaker> = [:front_center]
@@ -23,3 +27,11 @@ pub const surround_5_1: List<Speaker> =
   stereo + [:front_center, :low_frequency, :back_left, :back_right]
 
 pub const surround_7_1: List<Speaker> = surround_5_1 + [:side_left, :side_right]
+
+// Chooses the offer that drops the fewest speakers, and of those, the one that keeps samples best.
+// A tie goes to the fewest channels, then to the fewest changes of format, arrangement and
+// speakers, and then to the earliest offer. Returns none only if there are no offers.
+pub fn choose(source: Layout, offers: [Layout]) -> Choice? { loss.choose(source, offers) }
+
+// Says what converting from one layout to another would lose.
+pub fn loss_between(source: Layout, target: Layout) -> Loss { loss.between(source, target) }

@@ -1,0 +1,61 @@
+const stereo: List<Speaker> = [:front_left, :front_right]
+const three: List<Speaker> = stereo + [:front_center]
+
+fn interleaved(format: Format, speakers: [Speaker]) -> Layout {
+  Layout(format, :interleaved, speakers)
+}
+
+// Returns the format that's chosen, of offers that differ in nothing else.
+fn chosen_format(source: Format, formats: [Format]) -> Format? {
+  offers = formats.map(format => interleaved(format, stereo))
+  formats[(try choose(interleaved(source, stereo), offers)).index()]
+}
+
+test chosen_format {
+  :int16, []                             => none
+  :int16, [:uint8, :int32]               => :int32
+  :int16, [:int32, :int16]               => :int16
+  :int24, [:int16, :float32]             => :float32
+  :int32, [:int16, :int24, :float32]     => :float32
+  :int32, [:float32, :int32]             => :int32
+  :float32, [:int16, :int32, :int24]     => :int32
+  :float32, [:int32, :float32]           => :float32
+  :int16, [:int24_in_32, :int32, :int24] => :int24_in_32
+}
+
+test "a lossless offer wins, however unlike the source it is" {
+  offers = [
+    interleaved(:int16, stereo),
+    Layout(:int32, :separate, [:aux(0), :front_right, :front_left]),
+  ]
+
+  expect choose(interleaved(:int24, stereo), offers) == :lossless(1)
+}
+
+test "a speaker is worth more than any precision" {
+  offers = [interleaved(:int32, stereo), interleaved(:uint8, three)]
+  expect choose(interleaved(:int32, three), offers)
+    == :lossy(1, Loss { dropped: [], rounding: Rounding { source: :int32, target: :uint8 } })
+}
+
+test "a tie goes to the fewest channels, and then to the fewest changes" {
+  source = interleaved(:int16, stereo)
+  expect choose(source, [interleaved(:int16, three), interleaved(:int32, stereo)]) == :lossless(1)
+  expect choose(source, [Layout(:int16, :separate, stereo), source, source]) == :lossless(1)
+  expect choose(source, [interleaved(:int16, stereo.reversed()), source]) == :lossless(1)
+}
+
+test "an offer with none of the source's speakers drops them all" {
+  expect choose(interleaved(:int16, [:front_center]), [interleaved(:int16, stereo)])
+    == :lossy(0, Loss { dropped: [:front_center], rounding: none })
+}
+
+test "a loss explains itself" {
+  source = interleaved(:int32, three + [:aux(7)])
+  expect "{between(source, source)}" == "nothing is lost"
+  expect "{between(source, interleaved(:float32, stereo))}"
+    == "the device has no channel for front_center, aux(7); int32 samples are rounded to float32"
+
+  expect "{between(interleaved(:float32, stereo), source)}"
+    == "float32 samples are rounded to int32; any beyond full scale are clipped"
+}
