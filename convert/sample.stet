@@ -1,0 +1,111 @@
+// Converts one sample from one format to another.
+//
+// A sample is passed as a word, which has its bytes at the low end. Everything here is inlined into
+// loops whose formats are constants, so the branches vanish and the rest becomes vector code.
+
+import ../layouts/format { Format, Precision }
+
+pub inline fn convert(word: u32, source: Format, target: Format) -> u32 {
+  if source == target { return word }
+  if source == :float32 {
+    return to_word(quantize(F32.from_bits(word), target.precision), target)
+  }
+
+  value = from_word(word, source)
+  if target == :float32 {
+    return (F32(value) / F32(full_scale(source.precision))).bits()
+  }
+
+  to_word(rescale(value, source.precision, target.precision), target)
+}
+
+// An integer sample is from -full_scale up to full_scale - 1.
+inline fn full_scale(bits: Precision) -> Int { 1 << (bits - 1) }
+
+inline fn from_word(word: u32, format: Format) -> i32 {
+  if format == :uint8 { return i32(word & 0xff) - 128 }
+
+  // Extends the sign, whatever the padding holds.
+  padding = 32 - format.precision
+  i32.wrap(word <<% padding) >> padding
+}
+
+inline fn to_word(value: i32, format: Format) -> u32 {
+  match format {
+    :uint8 => (u32.wrap(value) ^ 0x80) & 0xff
+    :int16 => u32.wrap(value) & 0xffff
+    :int24 => u32.wrap(value) & 0xff_ffff
+    :int24_in_32 | :int32 | :float32 => u32.wrap(value)
+  }
+}
+
+// Widening adds zero bits, and narrowing rounds to the nearest value, or on a tie the even one.
+inline fn rescale(value: i32, source_bits: Precision, target_bits: Precision) -> i32 {
+  if target_bits >= source_bits { return value << (target_bits - source_bits) }
+
+  // The very loudest samples would round up past the top, so they stop there.
+  shift = source_bits - target_bits
+  limited = min(value, i32((full_scale(target_bits) - 1) << shift))
+  (limited + i32((1 << (shift - 1)) - 1) + ((limited >> shift) & 1)) >> shift
+}
+
+// Rounds as `rescale` does, and clips at full scale. NaN becomes silence.
+inline fn quantize(level: F32, bits: Precision) -> i32 {
+  limit = full_scale(bits)
+  scaled = level * F32(limit)
+  number = if scaled.is_nan() { F32(0) } else { scaled }
+  i32(number.round_half_even().to_int_clamped(-limit, limit - 1))
+}
+
+// The rules for integers, stated on a scale where the loudest negative sample is -2^31.
+
+// Whether a word is one that a sample in this format is written as.
+pub spec fn is_integer_sample(word: u32, format: Format) -> Bool {
+  match format {
+    :uint8 => word < 1 << 8
+    :int16 => word < 1 << 16
+    :int24 => word < 1 << 24
+    :int24_in_32 => word < 0x80_0000 or word >= 0xff80_0000
+    :int32 => true
+    :float32 => false
+  }
+}
+
+pub spec fn level(word: u32, format: Format) -> Int {
+  if format == :uint8 { return (Int(word) % 256 - 128) * step(format) }
+  unsigned = (Int(word) * step(format)) % (1 << 32)
+  if unsigned < 1 << 31 { unsigned } else { unsigned - (1 << 32) }
+}
+
+// The distance between two neighboring levels.
+pub spec fn step(format: Format) -> Int {
+  match format {
+    :uint8 => 1 << 24
+    :int16 => 1 << 16
+    :int24 | :int24_in_32 => 1 << 8
+    :int32 | :float32 => 1
+  }
+}
+
+pub proof fn widening_is_undone(word: u32, narrow: Format, wide: Format) {
+  require is_integer_sample(word, narrow), wide != :float32, step(wide) <= step(narrow)
+
+  claim convert(convert(word, narrow, wide), wide, narrow) == word
+}
+
+// If no loss is reported, no sample gets louder or quieter.
+pub proof fn lossless_keeps_the_level(word: u32, source: Format, target: Format) {
+  require target != :float32, target.holds(source)
+
+  claim level(convert(word, source, target), target) == level(word, source)
+}
+
+// A sample moves by at most half a step, unless it's above the highest level, which it then takes.
+pub proof fn narrowing_is_nearest(word: u32, source: Format, target: Format) {
+  require source != :float32, target != :float32
+
+  spec before = min(level(word, source), (1 << 31) - step(target))
+  spec after = level(convert(word, source, target), target)
+
+  claim -step(target) <= 2 * (after - before) <= step(target)
+}
