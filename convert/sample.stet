@@ -11,23 +11,19 @@ pub inline fn convert(word: u32, source: Format, target: Format) -> u32 {
     return to_word(quantize(F32.from_bits(word), target.precision), target)
   }
 
-  value = from_word(word, source)
-  if target == :float32 {
-    return (F32(value) / F32(full_scale(source.precision))).bits()
-  }
+  wide = widen(word, source)
+  if target == :float32 { return (F32(wide) / F32(1 << 31)).bits() }
 
-  to_word(rescale(value, source.precision, target.precision), target)
+  spare_bits = 32 - target.precision
+  to_word(if target.holds(source) { wide >> spare_bits } else { narrow(wide, spare_bits) }, target)
 }
 
-// An integer sample is from -full_scale up to full_scale - 1.
-inline fn full_scale(bits: Precision) -> Int { 1 << (bits - 1) }
+// Moves an integer sample to the top of its word, which drops any padding and adds zero bits.
+inline fn widen(word: u32, format: Format) -> i32 {
+  signed = if format == :uint8 { word ^ 0x80 } else { word }
 
-inline fn from_word(word: u32, format: Format) -> i32 {
-  if format == :uint8 { return i32(word & 0xff) - 128 }
-
-  // Extends the sign, whatever the padding holds.
-  padding = 32 - format.precision
-  i32.wrap(word <<% padding) >> padding
+  // With a shift here, the loops that widen to int32 aren't vectorized.
+  i32.wrap(signed *% (u32(1) << (32 - format.precision)))
 }
 
 inline fn to_word(value: i32, format: Format) -> u32 {
@@ -39,19 +35,19 @@ inline fn to_word(value: i32, format: Format) -> u32 {
   }
 }
 
-// Widening adds zero bits, and narrowing rounds to the nearest value, or on a tie the even one.
-inline fn rescale(value: i32, source_bits: Precision, target_bits: Precision) -> i32 {
-  if target_bits >= source_bits { return value << (target_bits - source_bits) }
+// Drops the low bits, and rounds to the nearest value, or on a tie the even one.
+inline fn narrow(wide: i32, bits: Int) -> i32 {
+  require 1 <= bits <= 24
 
   // The very loudest samples would round up past the top, so they stop there.
-  shift = source_bits - target_bits
-  limited = min(value, i32((full_scale(target_bits) - 1) << shift))
-  (limited + i32((1 << (shift - 1)) - 1) + ((limited >> shift) & 1)) >> shift
+  half: i32 = 1 << (bits - 1)
+  limited = min(wide, i32.max_value() - half)
+  (limited + (half - 1) + ((limited >> bits) & 1)) >> bits
 }
 
-// Rounds as `rescale` does, and clips at full scale. NaN becomes silence.
+// Rounds as `narrow` does, and clips at full scale. NaN becomes silence.
 inline fn quantize(level: F32, bits: Precision) -> i32 {
-  limit = full_scale(bits)
+  limit = 1 << (bits - 1)
   scaled = level * F32(limit)
   number = if scaled.is_nan() { F32(0) } else { scaled }
   i32(number.round_half_even().to_int_clamped(-limit, limit - 1))
@@ -87,10 +83,10 @@ pub spec fn step(format: Format) -> Int {
   }
 }
 
-pub proof fn widening_is_undone(word: u32, narrow: Format, wide: Format) {
-  require is_integer_sample(word, narrow), wide != :float32, step(wide) <= step(narrow)
+pub proof fn widening_is_undone(word: u32, source: Format, wide: Format) {
+  require is_integer_sample(word, source), wide != :float32, step(wide) <= step(source)
 
-  claim convert(convert(word, narrow, wide), wide, narrow) == word
+  claim convert(convert(word, source, wide), wide, source) == word
 }
 
 // If no loss is reported, no sample gets louder or quieter.

@@ -1,0 +1,88 @@
+// Converts runs of samples with vector instructions.
+
+import ../layouts/format { Format }
+import ./sample
+
+// Each pair of formats gets a loop of its own, since the formats have to be constants for the
+// compiler to vectorize it.
+pub simd fn convert(input: [u8], source: Format, edit output: [u8], target: Format, count: Size) {
+  require input.size == count * source.size, output.size == count * target.size
+
+  match source {
+    :uint8 => convert_from(input, :uint8, edit output, target, count)
+    :int16 => convert_from(input, :int16, edit output, target, count)
+    :int24 => convert_from(input, :int24, edit output, target, count)
+    :int24_in_32 => convert_from(input, :int24_in_32, edit output, target, count)
+    :int32 => convert_from(input, :int32, edit output, target, count)
+    :float32 => convert_from(input, :float32, edit output, target, count)
+  }
+}
+
+inline fn convert_from(
+  input: [u8],
+  source: Format,
+  edit output: [u8],
+  target: Format,
+  count: Size,
+) {
+  require input.size == count * source.size, output.size == count * target.size
+
+  match target {
+    :uint8 => convert_pair(input, source, edit output, :uint8, count)
+    :int16 => convert_pair(input, source, edit output, :int16, count)
+    :int24 => convert_pair(input, source, edit output, :int24, count)
+    :int24_in_32 => convert_pair(input, source, edit output, :int24_in_32, count)
+    :int32 => convert_pair(input, source, edit output, :int32, count)
+    :float32 => convert_pair(input, source, edit output, :float32, count)
+  }
+}
+
+inline fn convert_pair(
+  input: [u8],
+  source: Format,
+  edit output: [u8],
+  target: Format,
+  count: Size,
+) {
+  require input.size == count * source.size, output.size == count * target.size
+
+  if source == target {
+    output.copy_from(input)
+    return
+  }
+
+  for i in 0..count {
+    word = sample.convert(load(input, i * source.size, source), source, target)
+    store(edit output, i * target.size, target, word)
+  }
+}
+
+inline fn load(bytes: [u8], at: Size, format: Format) -> u32 {
+  require at + format.size <= bytes.size
+
+  match format {
+    :uint8 => u32(bytes[at])
+    :int16 => u32(bytes.load_le16(at))
+    :int24 => u32(bytes[at]) | u32(bytes[at + 1]) << 8 | u32(bytes[at + 2]) << 16
+    :int24_in_32 | :int32 | :float32 => bytes.load_le32(at)
+  }
+}
+
+inline fn store(edit bytes: [u8], at: Size, format: Format, word: u32) {
+  require at + format.size <= bytes.size
+
+  match format {
+    :uint8 => bytes[at] = u8.wrap(word)
+    :int16 => bytes.store_le16(at, u16.wrap(word))
+    :int24 => {
+      bytes[at] = u8.wrap(word)
+      bytes[at + 1] = u8.wrap(word >> 8)
+      bytes[at + 2] = u8.wrap(word >> 16)
+    }
+    :int24_in_32 | :int32 | :float32 => bytes.store_le32(at, word)
+  }
+}
+
+pub fn silence(edit output: [u8], format: Format) {
+  output.fill(if format == :uint8 { 128 } else { 0 })
+}

@@ -1,0 +1,33 @@
+import random
+import ./model { noise, plain_samples }
+
+fn converted(input: [u8], source: Format, target: Format) -> List<u8> {
+  count = input.size / source.size
+  var output = List.filled(count * target.size, u8(0xaa))
+  convert(input, source, edit output, target, count)
+  output
+}
+
+// The counts are on both sides of the sizes at which vector loops hand over to their tails.
+test "every pair of formats agrees with the plain version" {
+  var rng = random.new(1)
+  source = each(Format.all)
+  target = each(Format.all)
+  for count in [0, 1, 7, 8, 9, 31, 32, 33, 127, 128, 129, 1000] {
+    input = noise(edit rng, source, count)
+    expect converted(input, source, target) == plain_samples(input, source, target)
+  }
+}
+
+test "any sample agrees with the plain version" (word: u32, source: Format, target: Format) {
+  bytes = word.le_bytes()
+  input = bytes[..source.size]
+  expect converted(input, source, target) == plain_samples(input, source, target)
+}
+
+test "silence is a level of zero" {
+  format = each(Format.all)
+  var output = List.filled(2 * format.size, u8(0xaa))
+  silence(edit output, format)
+  expect output == plain_samples([0, 0, 0, 0], :int16, format)
+}
