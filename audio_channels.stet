@@ -3,6 +3,7 @@
 
 pub module
 
+import ./convert/converter
 import ./layouts/format
 import ./layouts/layout
 import ./layouts/loss
@@ -17,6 +18,7 @@ pub type InvalidLayout = layout.InvalidLayout
 pub type Loss = loss.Loss
 pub type Rounding = loss.Rounding
 pub type Choice = loss.Choice
+pub type Converter = converter.Converter
 
 // Common speaker orders, as WAVE files have them.
 pub const mono: List<Speaker> = [:front_center]

@@ -3,6 +3,7 @@
 
 import random
 import ../layouts/format { Format }
+import ../layouts/layout { Layout }
 
 // The number of bytes that a sample takes, and the number of those that hold its value.
 table sizes(format: Format) -> (Int, Int) {
@@ -53,6 +54,30 @@ pub fn plain_samples(input: [u8], source: Format, target: Format) -> List<u8> {
   var output = List<u8>()
   for bytes in input.chunks(sizes(source).0) {
     output.append(write_level(read_level(bytes, source), target))
+  }
+
+  output
+}
+
+// Converts the whole frames of a whole stream.
+pub fn plain_stream(input: [List<u8>], source: Layout, target: Layout) -> List<List<u8>> {
+  size = sizes(source.format).0
+  is_interleaved = source.arrangement == :interleaved
+  step = if is_interleaved { size * source.speakers.size } else { size }
+  frames = input.map(buffer => buffer.size / step).min() else panic("a layout has a buffer")
+
+  buffers = if target.arrangement == :interleaved { 1 } else { target.speakers.size }
+  var output = List.filled(buffers, List<u8>())
+  for frame in 0..frames {
+    for position, speaker in target.speakers {
+      output[position % buffers].append(match source.speakers.find(speaker) {
+        some(channel) => {
+          rest = if is_interleaved { input[0][channel * size..] } else { input[channel][..] }
+          plain_samples(rest[frame * step..][..size], source.format, target.format)
+        }
+        none => write_level(0.0, target.format)
+      })
+    }
   }
 
   output

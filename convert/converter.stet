@@ -1,0 +1,82 @@
+// Converts a stream whose buffers may be cut anywhere.
+
+import ../layouts/layout { Layout }
+import ./backlog { Backlog }
+import ./plan { Plan }
+
+pub type Converter { plan: Plan, backlogs: List<Backlog> }
+
+pub fn Converter.new(take source: Layout, take target: Layout) -> Converter {
+  backlogs = List.filled(source.buffer_count(), Backlog())
+  Converter { plan: Plan(source, target), backlogs }
+}
+
+// Converts every frame that's now whole, and returns how many there were. The other bytes wait for
+// the next call.
+//
+// The input is one buffer if the source is interleaved, and otherwise one for each channel. They
+// can have any sizes. The output is replaced by the target's buffers, and its memory is reused.
+pub fn Converter.convert(edit self, input: [[u8]], edit output: List<List<u8>>) -> Size {
+  require input.size == @buffer_count()
+
+  @convert_buffers(index => input[index], edit output)
+}
+
+// The same as `convert`, for a list of lists, which would take an allocation to turn into slices.
+pub fn Converter.convert_lists(edit self, input: [List<u8>], edit output: List<List<u8>>) -> Size {
+  require input.size == @buffer_count()
+
+  @convert_buffers(index => input[index][..], edit output)
+}
+
+fn Converter.convert_buffers(
+  edit self,
+  input: fn(Size) -> [u8],
+  edit output: List<List<u8>>,
+) -> Size {
+  frame_size = @plan.source.bytes_per_frame()
+  block_frames = @plan.block_frames
+  var available = Int.max_value()
+  for index, edit backlog in @backlogs {
+    available = min(available, backlog.waiting().size + input(index).size)
+    backlog.begin(input(index), block_frames * frame_size)
+  }
+
+  frames = available / frame_size
+  resize(edit output, @plan.target, frames)
+  for first in 0..frames by block_frames {
+    count = min(block_frames, frames - first)
+    @plan.convert(
+      index => @backlogs[index].block(input(index), first * frame_size, count * frame_size),
+      edit output,
+      first,
+      count,
+    )
+  }
+
+  for index, edit backlog in @backlogs { backlog.end(input(index), frames * frame_size) }
+  frames
+}
+
+// The number of buffers that `convert` takes.
+pub fn Converter.buffer_count(self) -> Size { @backlogs.size }
+
+// The number of input bytes that are waiting for the rest of their frame. If it isn't 0 when the
+// stream ends, the stream was cut short.
+pub fn Converter.waiting_bytes(self) -> Size { @backlogs.sum(backlog => backlog.waiting().size) }
+
+// Forgets the waiting bytes, as after a seek.
+pub fn Converter.reset(edit self) {
+  for edit backlog in @backlogs { backlog.clear() }
+}
+
+// Every byte is about to be overwritten, so a buffer that's already the right size is left alone.
+fn resize(edit output: List<List<u8>>, layout: Layout, frames: Size) {
+  output.truncate(layout.buffer_count())
+  output.grow_to(layout.buffer_count(), [])
+  size = frames * layout.bytes_per_frame()
+  for edit buffer in output {
+    buffer.truncate(size)
+    buffer.grow_to(size, 0)
+  }
+}

@@ -1,0 +1,113 @@
+import random
+import ../layouts/format { Format }
+import ../layouts/layout { Arrangement, Speaker }
+import ./model { noise, plain_stream }
+
+const stereo: List<Speaker> = [:front_left, :front_right]
+
+test "a partial frame waits for the next call" {
+  var converter = Converter(Layout(:int16, :interleaved, stereo), Layout(:int16, :separate, stereo))
+  var output = List<List<u8>>()
+  expect converter.convert([[1, 2, 3, 4, 5, 6, 7]], edit output) == 1
+  expect output == [[1, 2], [3, 4]] and converter.waiting_bytes() == 3
+  expect converter.convert([[]], edit output) == 0 and output == [[], []]
+  expect converter.convert([[8]], edit output) == 1
+  expect output == [[5, 6], [7, 8]] and converter.waiting_bytes() == 0
+}
+
+test "a channel that's ahead waits for the others, even ones that are dropped" {
+  source = Layout(:uint8, :separate, stereo)
+  var converter = Converter(source, Layout(:uint8, :interleaved, [:front_center, :front_left]))
+  var output = List<List<u8>>()
+  expect converter.convert([[1, 2, 3], [9]], edit output) == 1 and output == [[128, 1]]
+  expect converter.convert([[], [9, 9, 9]], edit output) == 2 and output == [[128, 2, 128, 3]]
+  expect converter.waiting_bytes() == 1
+}
+
+test "a reset forgets a partial frame, and the output's old contents are replaced" {
+  layout = Layout(:int16, :interleaved, stereo)
+  var converter = Converter(layout, layout), output: List<List<u8>> = [[7, 7, 7, 7, 7], [7]]
+  expect converter.convert([[9, 9, 9]], edit output) == 0
+  converter.reset()
+  expect converter.convert([[1, 2, 3, 4]], edit output) == 1 and output == [[1, 2, 3, 4]]
+}
+
+// Feeds a stream of noise to a converter, with each buffer cut at its own places, and compares what
+// comes out with the plain version.
+fn expect_plain_result(edit rng: random.Rng, source: Layout, target: Layout, frames: Int) {
+  per_buffer = frames * source.speakers.size / source.buffer_count()
+  stream = List.filled_by(source.buffer_count(), _ => noise(edit rng, source.format, per_buffer))
+  var converter = Converter(source, target), output = List<List<u8>>()
+  var sent = List.filled(stream.size, 0), received = List.filled(target.buffer_count(), List<u8>())
+  var total = 0
+  while total < frames {
+    var pieces = List<[u8]>()
+    for index, buffer in stream {
+      size = rng.below(if rng.below(3) == 0 { 8 } else { buffer.size + 1 })
+      piece = buffer[sent[index]..].first_items(size)
+      sent[index] += piece.size
+      pieces.push(piece)
+    }
+
+    total += converter.convert(pieces, edit output)
+    for index, buffer in output { received[index].extend(buffer) }
+    expect sent.min() is some(least) and total == least / source.bytes_per_frame()
+    expect converter.waiting_bytes()
+      == sent.sum() - total * source.speakers.size * source.format.size
+  }
+
+  expect received == plain_stream(stream, source, target)
+
+  // The same converter gives the same again, from the stream in one piece.
+  expect converter.convert_lists(stream, edit output) == frames and output == received
+}
+
+// Picks some of the first few aux speakers, in any order.
+fn any_speakers(edit rng: random.Rng, count: Int, among: Int) -> List<Speaker> {
+  var speakers = List.filled_by(among, number => Speaker.aux(u16(number)))
+  rng.shuffle(edit speakers)
+  speakers.truncate(count)
+  speakers
+}
+
+type Channels = Int where 1 <= it <= 20
+data Side { format: Format, arrangement: Arrangement, channels: Channels }
+
+test "any stream agrees with the plain version" (a: Side, b: Side, frames: u8, seed: u16) {
+  var rng = random.new(seed)
+  among = max(a.channels, b.channels) + rng.below(2)
+  source = Layout(a.format, a.arrangement, any_speakers(edit rng, a.channels, among))
+  target = Layout(b.format, b.arrangement, any_speakers(edit rng, b.channels, among))
+  expect_plain_result(edit rng, source, target, frames)
+}
+
+// Between them, these take every method, and every choice of the working format.
+test "every pair of formats and arrangements agrees with the plain version" {
+  var rng = random.new(3)
+  (source_format, target_format) = (each(Format.all), each(Format.all))
+  for source_arrangement in Arrangement.all {
+    for target_arrangement in Arrangement.all {
+      for (sources, targets) in [(1, 2), (2, 1), (2, 2), (6, 8), (18, 17)] {
+        source = Layout(source_format, source_arrangement, any_speakers(edit rng, sources, sources))
+        target = Layout(target_format, target_arrangement, any_speakers(edit rng, targets, targets))
+        expect_plain_result(edit rng, source, target, 40)
+        expect_plain_result(
+          edit rng,
+          source,
+          Layout(target_format, target_arrangement, source.speakers),
+          20,
+        )
+      }
+    }
+  }
+}
+
+test "a stream of several blocks agrees with the plain version" {
+  var rng = random.new(4)
+  channels = each(2, 6, 70)
+  source = Layout(:int24, each(Arrangement.all), any_speakers(edit rng, channels, channels))
+  speakers = each(source.speakers, any_speakers(edit rng, channels, channels + 1))
+  target = Layout(:float32, each(Arrangement.all), speakers)
+  frames = if channels == 70 { 300 } else { 3 * Converter(source, target).plan.block_frames + 5 }
+  expect_plain_result(edit rng, source, target, frames)
+}

@@ -1,0 +1,179 @@
+// Converts a block of whole frames from one layout to another.
+//
+// Channels are rearranged in a working format of 2 or 4 bytes, with a change of format before that,
+// after it or both. Blocks are small enough that what passes between those steps stays in the
+// cache.
+
+import ../layouts/format { Format }
+import ../layouts/layout { Layout }
+import ./samples
+import ./transpose
+
+const block_bytes = 12_288
+const min_block_frames = 64
+
+pub type Plan {
+  pub readonly source: Layout,
+  pub readonly target: Layout,
+  // The most frames that `convert` takes at once.
+  pub readonly block_frames: Size,
+  method: Method,
+  // The source's channel for each of the target's.
+  routes: List<Size?>,
+  working: Format,
+  // Scratch space for a block in the working format, as frames and as rows. The first `row_size`
+  // bytes of `rows` stay silent, and the source's channels follow end to end.
+  frames: List<u8>,
+  rows: List<u8>,
+  row_size: Size,
+  row_starts: List<Size>,
+} where block_frames > 0
+
+type Method =
+  | by_channel  // Both sides have a buffer for each channel.
+  | in_order    // Both are interleaved, with the same speakers in the same order.
+  | through_rows
+
+pub fn Plan.new(take source: Layout, take target: Layout) -> Plan {
+  working = working_format(source, target)
+  method = choose_method(source, target)
+
+  // Buffers that go straight across need no scratch space, so their blocks needn't shrink.
+  channels = if method == :by_channel { 1 } else { max(source.speakers.size, target.speakers.size) }
+  block_frames = max(block_bytes / (channels * working.size), min_block_frames).round_down(16)
+  row_size = if method == :through_rows { block_frames * working.size } else { 0 }
+  Plan {
+    block_frames,
+    method,
+    routes: source.routes_to(target),
+    working,
+    frames: List.filled(channels * row_size, u8(0)),
+    rows: List.filled((1 + source.speakers.size) * row_size, u8(0)),
+    row_size,
+    row_starts: List.filled(target.speakers.size, 0),
+    source,
+    target,
+  }
+}
+
+fn choose_method(source: Layout, target: Layout) -> Method {
+  if is_separate(source) and is_separate(target) { return :by_channel }
+  if is_separate(source) or is_separate(target) { return :through_rows }
+  if source.speakers == target.speakers { :in_order } else { :through_rows }
+}
+
+// A single channel is the same in either arrangement.
+fn is_separate(layout: Layout) -> Bool { layout.buffer_count() == layout.speakers.size }
+
+// The separate side is copied in any case, and can change its format on the way, so it saves a pass
+// to work in the format of the interleaved side.
+fn working_format(source: Layout, target: Layout) -> Format {
+  // Passing through it never rounds a sample twice, or more than the target does.
+  claim result == target.format or result.holds(source.format)
+  claim result.size == 2 or result.size == 4
+
+  prefers_target =
+    is_separate(source) or (not is_separate(target) and target.format.size < source.format.size)
+
+  (first, second) = if prefers_target {
+    (target.format, source.format)
+  } else {
+    (source.format, target.format)
+  }
+
+  if first.size % 2 == 0 { return first }
+  if second.size % 2 == 0 { return second }
+  if source.format == :uint8 { :int16 } else { :int32 }
+}
+
+// Converts `count` frames, and writes them to the output from frame number `first` on. `input`
+// gives just those frames of one of the source's buffers.
+pub fn Plan.convert(
+  edit self,
+  input: fn(Size) -> [u8],
+  edit output: [List<u8>],
+  first: Size,
+  count: Size,
+) {
+  require count <= @block_frames
+
+  start = first * @target.bytes_per_frame()
+  end = start + count * @target.bytes_per_frame()
+  match @method {
+    :by_channel => for channel, route in @routes {
+      edit buffer = output[channel][start..end]
+      match route {
+        some(index) =>
+          samples.convert(input(index), @source.format, edit buffer, @target.format, count)
+        none => samples.silence(edit buffer, @target.format)
+      }
+    }
+    :in_order => {
+      total = count * @routes.size
+      samples.convert(input(0), @source.format, edit output[0][start..end], @target.format, total)
+    }
+    :through_rows => {
+      if is_separate(@source) {
+        @copy_to_rows(input, count)
+      } else {
+        @separate_to_rows(input(0), count)
+      }
+
+      if is_separate(@target) {
+        @copy_from_rows(edit output, start, count)
+      } else {
+        @interleave_rows(edit output[0][start..end], count)
+      }
+    }
+  }
+}
+
+fn Plan.copy_to_rows(edit self, input: fn(Size) -> [u8], count: Size) {
+  size = count * @working.size
+  for route in @routes {
+    index = route else continue
+    edit row = @rows[@row_size + index * size..][..size]
+    samples.convert(input(index), @source.format, edit row, @working, count)
+  }
+}
+
+fn Plan.separate_to_rows(edit self, input: [u8], count: Size) {
+  channels = @source.speakers.size
+  size = count * channels * @working.size
+  if @source.format != @working {
+    samples.convert(input, @source.format, edit @frames[..size], @working, count * channels)
+  }
+
+  frames = if @source.format == @working { input } else { @frames[..size] }
+  transpose.separate(frames, edit @rows[@row_size..][..size], channels, @working.size, count)
+}
+
+fn Plan.copy_from_rows(self, edit output: [List<u8>], start: Size, count: Size) {
+  size = count * @working.size
+  for channel, route in @routes {
+    row = @rows[@row_start(route, size)..][..size]
+    edit buffer = output[channel][start..][..count * @target.format.size]
+    samples.convert(row, @working, edit buffer, @target.format, count)
+  }
+}
+
+fn Plan.interleave_rows(edit self, edit output: [u8], count: Size) {
+  width = @working.size
+  for channel in 0..@routes.size {
+    @row_starts[channel] = @row_start(@routes[channel], count * width)
+  }
+
+  if @target.format == @working {
+    return transpose.interleave(@rows, @row_starts, edit output, width, count)
+  }
+
+  total = count * @routes.size
+  edit frames = @frames[..total * width]
+  transpose.interleave(@rows, @row_starts, edit frames, width, count)
+  samples.convert(frames, @working, edit output, @target.format, total)
+}
+
+// Where the row for a route begins, when each of the source's rows has `size` bytes.
+fn Plan.row_start(self, route: Size?, size: Size) -> Size {
+  if route is some(index) { @row_size + index * size } else { 0 }
+}
