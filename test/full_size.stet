@@ -1,0 +1,82 @@
+// Runs the package on inputs that are too large for the other tests.
+
+import audio_channels { Converter, Format, Layout, Speaker }
+import audio_channels as audio
+
+data Mismatch { what: Text }
+
+fn convert(input: [List<u8>], source: Layout, target: Layout) -> List<List<u8>> {
+  var converter = Converter(source, target), output = List<List<u8>>()
+  _ = converter.convert_lists(input, edit output)
+  output
+}
+
+fn numbered(count: Int) -> List<Speaker> {
+  List.filled_by(count, number => Speaker.aux(u16(number)))
+}
+
+// Every value of a format, and then some of them again to fill the last frame.
+fn every_sample(format: Format, channels: Int) -> List<u8> {
+  count = (1 << format.precision).round_up(channels)
+  var bytes = List<u8>()
+  for value in 0..count {
+    for byte in 0..format.size { bytes.push(u8.wrap(value >> (8 * byte))) }
+  }
+
+  bytes
+}
+
+fn every_sample_comes_back(format: Format, channels: Int) {
+  input = [every_sample(format, channels)]
+  source = Layout(format, :interleaved, numbered(channels))
+  for wide in Format.all {
+    if not wide.holds(format) { continue }
+
+    target = Layout(wide, :separate, numbered(channels + 1).reversed())
+    if convert(convert(input, source, target), target, source)[0] != input[0] {
+      fail Mismatch { what: "{channels} channels of {format} didn't come back from {wide}" }
+    }
+  }
+}
+
+fn every_aux_speaker_gets_its_channel() {
+  channels = 1 << 16
+  source = Layout(:int16, :interleaved, numbered(channels))
+  offers = [
+    Layout(:int32, :separate, audio.stereo),
+    Layout(:int32, :separate, source.speakers.reversed()),
+  ]
+  if audio.choose(source, offers) != :lossless(1) { fail Mismatch { what: "the wrong offer" } }
+
+  // Each channel's samples are its speaker's number.
+  output = convert([every_sample(:int16, channels).repeat(100)], source, offers[1])
+  for channel, buffer in output {
+    if buffer != (u32(channels - 1 - channel) << 16).le_bytes().repeat(100) {
+      fail Mismatch { what: "channel {channel} has the wrong samples" }
+    }
+  }
+}
+
+// This would take minutes if each call moved all the bytes that are waiting.
+fn one_channel_is_ten_minutes_ahead() {
+  left = List.filled_by(10 * 60 * 48_000, i => u8(i % 251))
+  var converter =
+    Converter(Layout(:uint8, :separate, audio.stereo), Layout(:uint8, :separate, [:front_left]))
+  var output = List<List<u8>>()
+  _ = converter.convert([left, []], edit output)
+  for piece in left.chunks(100) {
+    _ = converter.convert([[], piece], edit output)
+    if output[0] != piece { fail Mismatch { what: "the waiting channel changed" } }
+  }
+}
+
+fn main() {
+  for channels in 1..20 {
+    every_sample_comes_back(:uint8, channels)
+    every_sample_comes_back(:int16, channels)
+  }
+
+  every_sample_comes_back(:int24, 6)
+  every_aux_speaker_gets_its_channel()
+  one_channel_is_ten_minutes_ahead()
+}
