@@ -12,6 +12,7 @@ pub type Width = Int where it == 2 or it == 4
 // `starts` says where each channel's row begins. Channels may share a row.
 pub simd fn interleave(rows: [u8], starts: [Size], edit frames: [u8], width: Width, count: Size) {
   require starts.size > 0, frames.size == count * starts.size * width
+  require every start in starts { start + count * width <= rows.size }
 
   if width == 2 {
     interleave_as<2, 8>(rows, starts, edit frames, count)
@@ -34,6 +35,7 @@ pub simd fn separate(frames: [u8], edit rows: [u8], channels: Size, width: Width
 // From here on, a tile has n channels and 2n frames.
 inline fn interleave_as<width, n>(rows: [u8], starts: [Size], edit frames: [u8], count: Size) {
   require starts.size > 0, frames.size == count * starts.size * width
+  require every start in starts { start + count * width <= rows.size }
 
   size = count * width
   if starts is [left, right] {
