@@ -4,7 +4,7 @@ import ../layouts/layout { Layout }
 import ./backlog { Backlog }
 import ./plan { Plan }
 
-pub type Converter { plan: Plan, backlogs: List<Backlog> }
+pub type Converter { plan: Plan, backlogs: List<Backlog> } where backlogs.size > 0
 
 pub fn Converter.new(take source: Layout, take target: Layout) -> Converter {
   backlogs = List.filled(source.buffer_count(), Backlog())
@@ -34,10 +34,33 @@ fn Converter.convert_buffers(
   input: fn(Size) -> [u8],
   edit output: List<List<u8>>,
 ) -> Size {
+  spec before = old @backlogs
+  spec step = (old @plan).source.bytes_per_frame()
+
+  // Just the converted frames' bytes are used up, and no whole frame is held back.
+  claim every index, backlog in @backlogs {
+    backlog.waiting() == (before[index].waiting() + input(index))[result * step..]
+  }
+
+  claim any backlog in @backlogs { backlog.waiting().size < step }
+
   frame_size = @plan.source.bytes_per_frame()
   block_frames = @plan.block_frames
   var available = Int.max_value()
   for index, edit backlog in @backlogs {
+    invariant @backlogs.size == before.size
+    invariant every i in index..before.size { @backlogs[i].waiting() == before[i].waiting() }
+    invariant every i in 0..index {
+      @backlogs[i].stream(input(i)) == before[i].waiting() + input(i)
+    }
+
+    invariant available >= 0
+    invariant if index == 0 {
+      available == Int.max_value()
+    } else {
+      any i in 0..index { available == before[i].waiting().size + input(i).size }
+    }
+
     available = min(available, backlog.waiting().size + input(index).size)
     backlog.begin(input(index), block_frames * frame_size)
   }
@@ -54,7 +77,19 @@ fn Converter.convert_buffers(
     )
   }
 
-  for index, edit backlog in @backlogs { backlog.end(input(index), frames * frame_size) }
+  for index, edit backlog in @backlogs {
+    invariant @backlogs.size == before.size
+    invariant every i in index..before.size {
+      @backlogs[i].stream(input(i)) == before[i].waiting() + input(i)
+    }
+
+    invariant every i in 0..index {
+      @backlogs[i].waiting() == (before[i].waiting() + input(i))[frames * frame_size..]
+    }
+
+    backlog.end(input(index), frames * frame_size)
+  }
+
   frames
 }
 

@@ -159,7 +159,9 @@ fn Plan.copy_from_rows(self, edit output: [List<u8>], start: Size, count: Size) 
 
 fn Plan.interleave_rows(edit self, edit output: [u8], count: Size) {
   width = @working.size
-  for channel in 0..@routes.size {
+  for channel in 0..@row_starts.size {
+    invariant every start in @row_starts[..channel] { start + count * width <= @rows.size }
+
     @row_starts[channel] = @row_start(@routes[channel], count * width)
   }
 
@@ -175,5 +177,9 @@ fn Plan.interleave_rows(edit self, edit output: [u8], count: Size) {
 
 // Where the row for a route begins, when each of the source's rows has `size` bytes.
 fn Plan.row_start(self, route: Size?, size: Size) -> Size {
-  if route is some(index) { @row_size + index * size } else { 0 }
+  claim result + size <= @rows.size
+
+  start = if route is some(index) { @row_size + index * size } else { 0 }
+  if start + size > @rows.size { panic("there's room for a block of every channel") }
+  start
 }
