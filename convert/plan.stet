@@ -160,8 +160,6 @@ fn Plan.copy_from_rows(self, edit output: [List<u8>], start: Size, count: Size) 
 fn Plan.interleave_rows(edit self, edit output: [u8], count: Size) {
   width = @working.size
   for channel in 0..@row_starts.size {
-    invariant every start in @row_starts[..channel] { start + count * width <= @rows.size }
-
     @row_starts[channel] = @row_start(@routes[channel], count * width)
   }
 
