@@ -11,3 +11,12 @@
 4. Widening integer samples and narrowing them again gives back exactly what I had.
 5. A sample that doesn't fit becomes the nearest one that does. It never wraps around into a click.
 6. However my stream is cut into buffers, the same frames come out: none is lost, repeated or sent before it's whole.
+
+## Other rules
+- Of offers that lose the same, the one with the fewest channels wins, then the one that changes the fewest of format, arrangement and speaker list, and then the earliest.
+- Floats to integers is always a loss, even to int32. So is int32 to float32, but float32 is preferred to int24 there.
+- An offer is chosen even if it has none of the source's speakers. Its loss lists them all.
+- A sample that's halfway between two values goes to the even one.
+- As an integer, NaN is silence, and 1.0 is the highest value. Between two float32 layouts, every bit is kept.
+- The top byte of an int24_in_32 sample is ignored when it's read, and repeats the sign when it's written. Between two such layouts it's copied as it is.
+- A frame waits for every one of the source's channels, even one that's dropped. There's no limit on how far one channel may run ahead, and all of it is kept in memory.

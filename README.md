@@ -1,2 +1,64 @@
 # audio_channels
-Converts between interleaved and separate audio channels, changing sample width and speaker order to suit whatever a device accepts.
+Converts between interleaved and separate audio channels, changing sample width and speaker order to suit whatever a device accepts. It chooses the offered layout that loses the least, explains any loss, and converts buffers as they arrive, with vector instructions.
+
+Add it to your program with `stet add DIR sound/audio_channels`, where DIR is this folder.
+
+```stet
+import sound/audio_channels { Converter, Layout, stereo }
+
+fn main() {
+  source = Layout(:int16, :separate, stereo)
+  offers = [
+    Layout(:uint8, :interleaved, stereo),
+    Layout(:int24, :interleaved, [:front_right, :front_left, :low_frequency]),
+  ]
+
+  device = match audio_channels.choose(source, offers) {
+    some(:lossless(index)) => offers[index]
+    some(:lossy(index, loss)) => {
+      Log.line("{loss}")
+      offers[index]
+    }
+    none => return
+  }
+
+  // Each channel has a sample and a half, so one frame comes out and the halves wait.
+  var converter = Converter(source, device), output = List<List<u8>>()
+  frames = converter.convert([[1, 2, 3], [4, 5, 6]], edit output)
+  Console.print("{frames} {output[0].map(byte => Int(byte))}")  // 1 [0, 4, 5, 0, 1, 2, 0, 0, 0]
+}
+```
+
+demo/main.stet is a longer example, which starts from floats and has a loss to explain.
+
+| Call | What it does |
+|-|-|
+| `Layout(format, arrangement, speakers)` | Describes a stream. It fails if there are no speakers, or one is repeated. |
+| `choose(source, offers)` | Returns `:lossless(index)` or `:lossy(index, loss)`, or none if there are no offers. |
+| `loss_between(source, target)` | Returns the speakers that would be dropped, and any rounding. A Loss prints as an explanation. |
+| `Converter(source, target)` | Makes a converter for any two layouts, whether or not it loses something. |
+| `convert(input, edit output)` | Replaces the output with the frames that are now whole, and returns their number. Pass the same output each time, and its memory is reused. |
+| `convert_lists(input, edit output)` | The same, for input that you keep as a `List<List<u8>>`. |
+| `waiting_bytes()`, `reset()` | Count or forget the bytes that are waiting for the rest of their frame. |
+
+- **Buffers** are little-endian bytes. An `:interleaved` layout has one, and a `:separate` layout has one for each channel. They can be cut anywhere, and separate ones needn't keep in step. Passing the wrong number of them panics.
+- **Formats** are `:uint8`, `:int16`, `:int24` (three bytes), `:int24_in_32` (the low three of four), `:int32` and `:float32` (full scale is -1 to 1).
+- **Speakers** are the 18 of WAVE files, and `:aux(n)` for numbered channels. Nothing is mixed: a speaker that the target lacks is dropped, and one with no source is silent. So `mono`, which is the front center, is silent on a stereo device unless you call it left or right.
+- **The best offer** drops the fewest speakers, and then keeps the most precision.
+- **Narrowing** rounds to the nearest value and clips at full scale, with no dither.
+
+## Speed
+bench/main.stet times common conversions, once you've built it with `stet build bench/main.stet`. On one core of a recent Xeon, 10 ms of sound at 48 kHz takes at most about 0.2 µs in stereo, 1 µs in 7.1 and 5 µs with 32 channels.
+
+## What's proved
+- A lossless offer is chosen whenever there is one, and no other offer loses less than the chosen one. The loss names exactly the speakers that are dropped, and reports rounding exactly when the table of formats says that the target can't hold the source's samples.
+- No layout gives a speaker two channels. Each of the target's channels is routed from the channel of the same speaker, or from none if the source lacks it.
+- For one sample and any two integer formats: widening it and narrowing it again returns the original, a conversion that's called lossless keeps its level, and narrowing gives the nearest level that fits.
+- After a call, the bytes that wait are exactly those that were waiting or passed in, less the frames that it counted, and they don't make a whole frame.
+
+## What's only tested
+- That the output's bytes follow those routes and that arithmetic, with silence where there's no source. The vector loops are compared with a plain version, for every pair of formats and arrangements, on streams that are cut at random.
+- Everything about floats. Every 8, 16 and 24-bit sample is sent through each format that holds it, including float32, and back.
+- How ties are broken, between offers and in rounding, and the wording of a loss.
+
+The indexes and sizes that aren't proved to be in range are checked at run time.

@@ -1,0 +1,19 @@
+test "a caller chooses an offer, and converts to it" {
+  source = Layout(:int16, :separate, stereo)
+  offers = [
+    Layout(:uint8, :interleaved, stereo),
+    Layout(:int24, :interleaved, [:front_right, :front_left, :low_frequency]),
+  ]
+
+  expect choose(source, offers) == :lossless(1)
+  expect "{loss_between(source, offers[0])}" == "int16 samples are rounded to uint8"
+
+  var stream = Converter(source, offers[1]), output = List<List<u8>>()
+  expect stream.convert([[1, 2, 3], [4, 5, 6]], edit output) == 1
+  expect output == [[0, 4, 5, 0, 1, 2, 0, 0, 0]]
+}
+
+test "each common speaker order is a layout, with the channels that its name says" {
+  orders = [mono, stereo, quad, surround_5_1, surround_7_1]
+  expect orders.map(order => Layout(:int16, :separate, order).buffer_count()) == [1, 2, 4, 6, 8]
+}
