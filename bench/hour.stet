@@ -128,7 +128,7 @@ fn play(stream: Stream, frames: Int, clip_frames: Int) -> u32 {
       call = if call + 1 < calls.size { call + 1 } else { 0 }
     }
 
-    line.add("{(Clock.monotonic() - start).ms()}".pad_start(8))
+    line.add((1000.0 * (Clock.monotonic() - start).float_seconds()).to_fixed(1).pad_start(8))
     for buffer in output {
       for byte in buffer { checksum = checksum *% 31 +% u32(byte) }
     }

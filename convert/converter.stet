@@ -4,7 +4,15 @@ import ../layouts/layout { Layout }
 import ./backlog { Backlog }
 import ./plan { Plan }
 
-pub type Converter { plan: Plan, backlogs: List<Backlog> } where backlogs.size > 0
+pub type Converter {
+  plan: Plan,
+  backlogs: List<Backlog>,
+  // Saves looking at every backlog to learn that they're all empty.
+  is_caught_up: Bool = true,
+} where backlogs.size > 0
+  claim if @is_caught_up {
+    every backlog in @backlogs { backlog.waiting().is_empty() }
+  }
 
 pub fn Converter.new(take source: Layout, take target: Layout) -> Converter {
   backlogs = List.filled(source.buffer_count(), Backlog())
@@ -38,13 +46,26 @@ fn Converter.convert_buffers(
   spec step = (old @plan).source.bytes_per_frame()
 
   // Just the converted frames' bytes are used up, and no whole frame is held back.
-  claim every index, backlog in @backlogs {
+  tested claim every index, backlog in @backlogs {
     backlog.waiting() == (before[index].waiting() + input(index))[result * step..]
   }
 
-  claim any backlog in @backlogs { backlog.waiting().size < step }
+  tested claim any backlog in @backlogs { backlog.waiting().size < step }
 
   frame_size = @plan.source.bytes_per_frame()
+
+  // Most callers only ever pass whole frames, which needn't touch the backlogs.
+  size = input(0).size
+  if @is_caught_up and size % frame_size == 0 and all_have_size(input, @backlogs.size, size) {
+    convert_frames(
+      edit @plan,
+      (index, at, n) => input(index)[at..at + n],
+      edit output,
+      size / frame_size,
+    )
+    return size / frame_size
+  }
+
   block_frames = @plan.block_frames
   var available = Int.max_value()
   for index, edit backlog in @backlogs {
@@ -66,17 +87,14 @@ fn Converter.convert_buffers(
   }
 
   frames = available / frame_size
-  resize(edit output, @plan.target, frames)
-  for first in 0..frames by block_frames {
-    count = min(block_frames, frames - first)
-    @plan.convert(
-      index => @backlogs[index].block(input(index), first * frame_size, count * frame_size),
-      edit output,
-      first,
-      count,
-    )
-  }
+  convert_frames(
+    edit @plan,
+    (index, at, n) => @backlogs[index].block(input(index), at, n),
+    edit output,
+    frames,
+  )
 
+  @is_caught_up = true
   for index, edit backlog in @backlogs {
     invariant @backlogs.size == before.size
     invariant every i in index..before.size {
@@ -88,9 +106,36 @@ fn Converter.convert_buffers(
     }
 
     backlog.end(input(index), frames * frame_size)
+    if not backlog.waiting().is_empty() { @is_caught_up = false }
   }
 
   frames
+}
+
+fn all_have_size(input: fn(Size) -> [u8], buffers: Size, size: Size) -> Bool {
+  for index in 0..buffers {
+    if input(index).size != size { return false }
+  }
+
+  true
+}
+
+// Replaces the output, a block at a time. `input` takes a buffer's index, a position and a size.
+fn convert_frames(
+  edit plan: Plan,
+  input: fn(Size, Size, Size) -> [u8],
+  edit output: List<List<u8>>,
+  frames: Size,
+) {
+  resize(edit output, plan.target, frames)
+  frame_size = plan.source.bytes_per_frame()
+  block_frames = plan.block_frames
+  for first in 0..frames by block_frames {
+    count = min(block_frames, frames - first)
+    at: Size = first * frame_size
+    size: Size = count * frame_size
+    plan.convert(index => input(index, at, size), edit output, first, count)
+  }
 }
 
 // The number of buffers that `convert` takes.
@@ -103,6 +148,7 @@ pub fn Converter.waiting_bytes(self) -> Size { @backlogs.sum(backlog => backlog.
 // Forgets the waiting bytes, as after a seek.
 pub fn Converter.reset(edit self) {
   for edit backlog in @backlogs { backlog.clear() }
+  @is_caught_up = true
 }
 
 // Every byte is about to be overwritten, so a buffer that's already the right size is left alone.

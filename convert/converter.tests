@@ -24,6 +24,17 @@ test "a channel that's ahead waits for the others, even ones that are dropped" {
   expect converter.waiting_bytes() == 1
 }
 
+test "whole frames queue behind the bytes that are waiting, until those are used up" {
+  source = Layout(:uint8, :separate, stereo)
+  var converter = Converter(source, Layout(:uint8, :interleaved, stereo)), output = List<List<u8>>()
+  expect converter.convert([[1], [2]], edit output) == 1 and output == [[1, 2]]
+  expect converter.convert([[], [4]], edit output) == 0 and output == [[]]
+  expect converter.convert([[3], [6]], edit output) == 1 and output == [[3, 4]]
+  expect converter.convert([[5], []], edit output) == 1 and output == [[5, 6]]
+  expect converter.is_caught_up
+  expect converter.convert([[7], [8]], edit output) == 1 and output == [[7, 8]]
+}
+
 test "a reset forgets a partial frame, and the output's old contents are replaced" {
   layout = Layout(:int16, :interleaved, stereo)
   var converter = Converter(layout, layout), output: List<List<u8>> = [[7, 7, 7, 7, 7], [7]]
