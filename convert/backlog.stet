@@ -41,9 +41,10 @@ pub fn Backlog.begin(edit self, input: [u8], block_size: Size) {
 pub fn Backlog.block(self, input: [u8], at: Size, size: Size) -> [u8] {
   claim result == @stream(input)[at..at + size]
 
-  waiting = @waiting()
-  if at < waiting.size { return waiting[at..at + size] }
-  input[@moved..][at - waiting.size..][..size]
+  // Each channel changes sides at its own place, so a branch here would often be mispredicted.
+  side = Int(@start + at >= @bytes.size)
+  from = @start + at + side * (@moved - @bytes.size)
+  [@bytes[..], input][side][from..from + size]
 }
 
 // Drops the bytes that were used, and keeps the others for the next call.

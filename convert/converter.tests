@@ -122,3 +122,13 @@ test "a stream of several blocks agrees with the plain version" {
   frames = if channels == 70 { 300 } else { 3 * Converter(source, target).plan.block_frames + 5 }
   expect_plain_result(edit rng, source, target, frames)
 }
+
+// The counts are on both sides of the edges of a group, a tile and a block.
+test "groups of separate floats agree with the plain version" {
+  var rng = random.new(5)
+  (channels, frames) = each((8, 15), (8, 33), (9, 16), (15, 17), (16, 32), (33, 113))
+  floats = Layout(:float32, :separate, any_speakers(edit rng, channels, channels + 1))
+  format: Format = each(:int24, :int24_in_32, :int32, :float32)
+  device = Layout(format, :interleaved, any_speakers(edit rng, channels, channels + 1))
+  expect_plain_result(edit rng, floats, device, frames)
+}

@@ -1,16 +1,18 @@
 // Converts a block of whole frames from one layout to another.
 //
-// Channels are rearranged in a working format of 2 or 4 bytes, with a change of format before that,
-// after it or both. Blocks are small enough that what passes between those steps stays in the
-// cache.
+// Common pairs of layouts take a single pass. For the others, channels are rearranged in a working
+// format of 2 or 4 bytes, with a change of format before that, after it or both. Blocks are small
+// enough that what passes between those steps stays in the cache.
 
 import ../layouts/format { Format }
 import ../layouts/layout { Layout }
+import ./floats { group_size }
 import ./samples
 import ./transpose
 
 const block_bytes = 12_288
-const min_block_frames = 64
+const min_block_frames = 96
+const cache_line = 64
 
 pub type Plan {
   pub readonly source: Layout,
@@ -30,8 +32,9 @@ pub type Plan {
 } where block_frames > 0
 
 type Method =
-  | by_channel  // Both sides have a buffer for each channel.
-  | in_order    // Both are interleaved, with the same speakers in the same order.
+  | by_channel   // Both sides have a buffer for each channel.
+  | in_order     // Both are interleaved, with the same speakers in the same order.
+  | from_floats  // Separate floats are interleaved a group at a time.
   | through_rows
 
 pub fn Plan.new(take source: Layout, take target: Layout) -> Plan {
@@ -41,14 +44,20 @@ pub fn Plan.new(take source: Layout, take target: Layout) -> Plan {
   // Buffers that go straight across need no scratch space, so their blocks needn't shrink.
   channels = if method == :by_channel { 1 } else { max(source.speakers.size, target.speakers.size) }
   block_frames = max(block_bytes / (channels * working.size), min_block_frames).round_down(16)
-  row_size = if method == :through_rows { block_frames * working.size } else { 0 }
+  row_size = block_frames * working.size
+  (frames_size, rows_size) = match method {
+    :through_rows => (channels * row_size, (1 + source.speakers.size) * row_size)
+    :from_floats => (0, row_size)
+    else => (0, 0)
+  }
+
   Plan {
     block_frames,
     method,
     routes: source.routes_to(target),
     working,
-    frames: List.filled(channels * row_size, u8(0)),
-    rows: List.filled((1 + source.speakers.size) * row_size, u8(0)),
+    frames: List.filled(frames_size, u8(0)),
+    rows: List.filled(rows_size, u8(0)),
     row_size,
     row_starts: List.filled(target.speakers.size, 0),
     source,
@@ -58,8 +67,18 @@ pub fn Plan.new(take source: Layout, take target: Layout) -> Plan {
 
 fn choose_method(source: Layout, target: Layout) -> Method {
   if is_separate(source) and is_separate(target) { return :by_channel }
+  if suits_groups(source, target) { return :from_floats }
   if is_separate(source) or is_separate(target) { return :through_rows }
   if source.speakers == target.speakers { :in_order } else { :through_rows }
+}
+
+// Groups move every sample of a frame as 4 bytes, and convert even those that aren't played. So
+// rows are faster for narrow formats, and where the separate side has far fewer channels.
+fn suits_groups(separate: Layout, interleaved: Layout) -> Bool {
+  is_separate(separate)
+    and separate.format == :float32
+    and interleaved.format.size >= 3
+    and group_size <= interleaved.speakers.size < 2 * separate.speakers.size
 }
 
 // A single channel is the same in either arrangement.
@@ -112,6 +131,7 @@ pub fn Plan.convert(
       total = count * @routes.size
       samples.convert(input(0), @source.format, edit output[0][start..end], @target.format, total)
     }
+    :from_floats => @interleave_floats(input, edit output[0][start..end], count)
     :through_rows => {
       if is_separate(@source) {
         @copy_to_rows(input, count)
@@ -126,6 +146,31 @@ pub fn Plan.convert(
       }
     }
   }
+}
+
+fn Plan.interleave_floats(self, input: fn(Size) -> [u8], edit output: [u8], count: Size) {
+  silence = @rows[..4 * count]
+  stride = @target.bytes_per_frame()
+  for next in 0..@routes.size by group_size {
+    // The last group overlaps the one before it.
+    first = min(next, @routes.size - group_size)
+    routes = @routes[first..first + group_size]
+    var rows = [silence; group_size]
+    for j in 0..group_size {
+      rows[j] = if routes[j] is some(index) { input(index) } else { silence }
+    }
+
+    at = first * @target.format.size
+    ahead = prefetch_distance(at, stride, count)
+    floats.interleave(rows, edit output[at..], @target.format, stride, count, ahead)
+  }
+}
+
+// The processor can't foresee the order in which groups visit long frames. So a group that starts
+// `at` bytes into them fetches their next cache line, or after the last, the next block's first.
+fn prefetch_distance(at: Size, stride: floats.Stride, count: floats.Count) -> Size {
+  if stride <= cache_line { return 16 * cache_line }
+  if at + cache_line < stride { cache_line } else { count * stride - at }
 }
 
 fn Plan.copy_to_rows(edit self, input: fn(Size) -> [u8], count: Size) {

@@ -48,9 +48,23 @@ inline fn narrow(wide: i32, bits: Int) -> i32 {
 // Rounds as `narrow` does, and clips at full scale. NaN becomes silence.
 inline fn quantize(level: F32, bits: Precision) -> i32 {
   limit = 1 << (bits - 1)
+  if bits <= 16 { return quantize_by_adding(level, F32(limit)) }
+
   scaled = level * F32(limit)
-  number = if scaled.is_nan() { F32(0) } else { scaled }
+  number = if level.is_nan() { F32(0) } else { scaled }
   i32(number.round_half_even().to_int_clamped(-limit, limit - 1))
+}
+
+// Adds a number so large that the sum's last bit is worth one step, which makes the addition do the
+// rounding. A float hasn't enough bits to do that for 24-bit samples.
+inline fn quantize_by_adding(level: F32, limit: F32) -> i32 {
+  (highest, offset) = (1.0 - 1.0 / limit, F32(3 << 22) / limit)
+
+  // Unlike `clamp`, these tests show the compiler that `bits` needn't look for NaN.
+  number = if level.is_nan() { F32(0) } else { level }
+  raised = if number > -1.0 { number } else { -1.0 }
+  clipped = if raised < highest { raised } else { highest }
+  i32.wrap((clipped + offset).bits() -% offset.bits())
 }
 
 // The rules for integers, stated on a scale where the loudest negative sample is -2^31.

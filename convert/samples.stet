@@ -1,5 +1,6 @@
 // Converts runs of samples with vector instructions.
 
+import cpu/simd512
 import ../layouts/format { Format }
 import ./sample
 
@@ -8,6 +9,7 @@ import ./sample
 pub simd fn convert(input: [u8], source: Format, edit output: [u8], target: Format, count: Size) {
   require input.size == count * source.size, output.size == count * target.size
 
+  simd512.enable()
   match source {
     :uint8 => convert_from(input, :uint8, edit output, target, count)
     :int16 => convert_from(input, :int16, edit output, target, count)
@@ -68,7 +70,7 @@ inline fn load(bytes: [u8], at: Size, format: Format) -> u32 {
   }
 }
 
-inline fn store(edit bytes: [u8], at: Size, format: Format, word: u32) {
+pub inline fn store(edit bytes: [u8], at: Size, format: Format, word: u32) {
   require at + format.size <= bytes.size
 
   match format {

@@ -25,6 +25,22 @@ test "any sample agrees with the plain version" (word: u32, source: Format, targ
   expect converted(input, source, target) == plain_samples(input, source, target)
 }
 
+test "floats on and beside a tie agree with the plain version, near zero and near full scale" {
+  target = each(Format.all)
+  limit = 1 << (target.precision - 1)
+  var input = List<u8>()
+  for center in [-limit, -limit / 2, 0, limit / 2, limit] {
+    for halves in -5..=5 {
+      level = F32(F64(2 * center + halves) / F64(2 * limit))
+      for near in [level.nextafter(-2.0), level, level.nextafter(2.0)] {
+        input.put_le32(near.bits())
+      }
+    }
+  }
+
+  expect converted(input, :float32, target) == plain_samples(input, :float32, target)
+}
+
 test "silence is a level of zero" {
   format = each(Format.all)
   var output = List.filled(2 * format.size, u8(0xaa))
