@@ -126,9 +126,11 @@ test "a stream of several blocks agrees with the plain version" {
 // The counts are on both sides of the edges of a group, a tile and a block.
 test "groups of separate floats agree with the plain version" {
   var rng = random.new(5)
-  (channels, frames) = each((8, 15), (8, 33), (9, 16), (15, 17), (16, 32), (33, 113))
+  (channels, frames) =
+    each((8, 8), (8, 9), (10, 15), (8, 33), (9, 16), (15, 17), (16, 32), (33, 113))
   floats = Layout(:float32, :separate, any_speakers(edit rng, channels, channels + 1))
   format: Format = each(:int24, :int24_in_32, :int32, :float32)
   device = Layout(format, :interleaved, any_speakers(edit rng, channels, channels + 1))
   expect_plain_result(edit rng, floats, device, frames)
+  expect_plain_result(edit rng, device, floats, frames)
 }

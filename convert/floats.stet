@@ -12,8 +12,11 @@ import ./samples
 
 pub const group_size = 8
 
-// The distance between frames, in bytes. There aren't enough speakers for a greater one.
-pub type Stride = Int where 0 <= it < 1 << 19
+// There are fewer speakers than this.
+const channel_limit = 1 << 17
+
+// The distance between frames, in bytes.
+pub type Stride = Int where 0 <= it < 4 * channel_limit
 
 // The frames in a block. With a whole group of channels, a plan's blocks are shorter than this.
 pub type Count = Int where 0 <= it < 1 << 10
@@ -83,6 +86,124 @@ inline fn interleave_as<size>(
       for k in 0..8 * size { window[(j + 8) * stride + k] = packed[32 + k] }
     }
   }
+}
+
+// Writes each channel of `count` frames to the output that `destinations` names, from byte `start`
+// on. A channel whose destination is past the last output is dropped.
+pub simd fn separate(
+  frames: [u8],
+  format: Format,
+  destinations: [u32],
+  edit outputs: [List<u8>],
+  start: Size,
+  count: Count,
+) {
+  require group_size <= destinations.size < channel_limit
+
+  simd512.enable()
+  match format {
+    :int24 => separate_as<3>(frames, :int24, destinations, edit outputs, start, count)
+    :int24_in_32 => separate_as<4>(frames, :int24_in_32, destinations, edit outputs, start, count)
+    :int32 => separate_as<4>(frames, :int32, destinations, edit outputs, start, count)
+    :float32 => separate_as<4>(frames, :float32, destinations, edit outputs, start, count)
+    :uint8 | :int16 => panic("a plan sends narrow samples through rows")
+  }
+}
+
+inline fn separate_as<size>(
+  frames: [u8],
+  format: Format,
+  destinations: [u32],
+  edit outputs: [List<u8>],
+  start: Size,
+  count: Count,
+) {
+  require group_size <= destinations.size < channel_limit
+
+  stride = destinations.size * size
+  if count <= 8 {
+    for channel, destination in destinations {
+      edit output = outputs.get(destination) else continue
+      for frame in 0..count {
+        word = samples.load(frames, frame * stride + channel * size, format)
+        output.store_le32(start + 4 * frame, sample.convert(word, format, :float32))
+      }
+    }
+
+    return
+  }
+
+  for next_group in 0..destinations.size by 8 {
+    channel = min(next_group, destinations.size - 8)
+    group = destinations[channel..channel + 8]
+    if count < 16 {
+      // The tile's two halves overlap.
+      gap = count - 8
+      tile = load_tile<size>(frames, format, channel * size, stride, gap)
+      for j in 0..8 {
+        edit output = outputs.get(group[j]) else continue
+        edit window = output[start..start + 4 * count]
+        for k in 0..8 { window.store_le32(4 * k, tile[j][k]) }
+        for k in 0..8 { window.store_le32(4 * gap + 4 * k, tile[j][8 + k]) }
+      }
+
+      continue
+    }
+
+    for next in 0..count by 16 {
+      first = min(next, count - 16)
+      tile = load_tile<size>(frames, format, first * stride + channel * size, stride, 8)
+      for j in 0..8 {
+        edit output = outputs.get(group[j]) else continue
+        edit window = output[start + 4 * first..start + 4 * first + 64]
+        for k in 0..16 { window.store_le32(4 * k, tile[j][k]) }
+      }
+    }
+  }
+}
+
+// Reads a group's samples in the 8 frames from byte `at` on, and in the 8 that are `gap` frames
+// later, and returns a row of floats for each channel.
+inline fn load_tile<size>(frames: [u8], format: Format, at: Int, stride: Stride, gap: Int) -> Tile {
+  require 1 <= gap <= 8, stride >= 8 * size
+
+  // A group may be shorter than a load. Early frames read past it and late ones before it, so that
+  // neither leaves the window.
+  window = frames[at..at + (7 + gap) * stride + 8 * size]
+  var loaded = [[u32(0); 16]; 8], tile = [[u32(0); 16]; 8]
+  for j in 0..8 {
+    late = (j + gap) * stride + 8 * size - 32
+    for k in 0..8 { loaded[j][k] = window.load_le32(j * stride + 4 * k) }
+    for k in 0..8 { loaded[j][8 + k] = window.load_le32(late + 4 * k) }
+  }
+
+  // This is `swap_squares`, for squares that are still only `size` words wide.
+  for j in 0..8 {
+    for k in 0..16 {
+      lane = (k / 8 * (16 - 2 * size) + j / 4 * size + k % 4) % 16
+      tile[j][k] = if k % 8 < 4 { loaded[j % 4][lane] } else { loaded[j % 4 + 4][lane] }
+    }
+
+    if size == 3 { unpack_to_int32(edit tile[j]) }
+  }
+
+  transpose_squares(edit tile)
+  for j in 0..8 {
+    sample.convert_to_floats(edit tile[j], if size == 3 { :int32 } else { format })
+  }
+
+  tile
+}
+
+// Widens the four int24 samples that start each quarter of the row.
+inline fn unpack_to_int32(edit words: [u32; 16]) {
+  var bytes = [u8(0); 64], wide = [u8(0); 64]
+  for k in 0..16 { bytes.store_le32(4 * k, words[k]) }
+  for k in 0..64 {
+    wide[k] = if k % 4 == 0 { 0 } else { bytes[k / 16 * 16 + k % 16 / 4 * 3 + k % 4 - 1] }
+  }
+
+  for k in 0..16 { words[k] = wide.load_le32(4 * k) }
 }
 
 // Keeps `size` bytes of each word, and closes the gaps within each half of the row.

@@ -22,6 +22,9 @@ pub type Plan {
   method: Method,
   // The source's channel for each of the target's.
   routes: List<Size?>,
+  // For `to_floats`, the target's channel for each of the source's, and those that have no source.
+  destinations: List<u32>,
+  silent_channels: List<Size>,
   working: Format,
   // Scratch space for a block in the working format, as frames and as rows. The first `row_size`
   // bytes of `rows` stay silent, and the source's channels follow end to end.
@@ -35,6 +38,7 @@ type Method =
   | by_channel   // Both sides have a buffer for each channel.
   | in_order     // Both are interleaved, with the same speakers in the same order.
   | from_floats  // Separate floats are interleaved a group at a time.
+  | to_floats    // Frames are separated into floats a group at a time.
   | through_rows
 
 pub fn Plan.new(take source: Layout, take target: Layout) -> Plan {
@@ -51,10 +55,21 @@ pub fn Plan.new(take source: Layout, take target: Layout) -> Plan {
     else => (0, 0)
   }
 
+  routes = source.routes_to(target)
+  var destinations = List<u32>(), silent_channels = List<Size>()
+  if method == :to_floats {
+    destinations = target.routes_to(source).map(route => u32(route else routes.size))
+    for channel, route in routes {
+      if route is none { silent_channels.push(channel) }
+    }
+  }
+
   Plan {
     block_frames,
     method,
-    routes: source.routes_to(target),
+    routes,
+    destinations,
+    silent_channels,
     working,
     frames: List.filled(frames_size, u8(0)),
     rows: List.filled(rows_size, u8(0)),
@@ -68,6 +83,7 @@ pub fn Plan.new(take source: Layout, take target: Layout) -> Plan {
 fn choose_method(source: Layout, target: Layout) -> Method {
   if is_separate(source) and is_separate(target) { return :by_channel }
   if suits_groups(source, target) { return :from_floats }
+  if suits_groups(target, source) { return :to_floats }
   if is_separate(source) or is_separate(target) { return :through_rows }
   if source.speakers == target.speakers { :in_order } else { :through_rows }
 }
@@ -132,6 +148,12 @@ pub fn Plan.convert(
       samples.convert(input(0), @source.format, edit output[0][start..end], @target.format, total)
     }
     :from_floats => @interleave_floats(input, edit output[0][start..end], count)
+    :to_floats => {
+      floats.separate(input(0), @source.format, @destinations, edit output, start, count)
+      for channel in @silent_channels {
+        samples.silence(edit output[channel][start..end], :float32)
+      }
+    }
     :through_rows => {
       if is_separate(@source) {
         @copy_to_rows(input, count)

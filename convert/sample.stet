@@ -5,6 +5,10 @@
 
 import ../layouts/format { Format, Precision }
 
+// Taking this from a float's bits divides it by 2^31. Zero has to stay zero, so the subtraction
+// saturates. A real division would make `bits` look for NaN.
+const full_scale_exponent = 31 << 23
+
 pub inline fn convert(word: u32, source: Format, target: Format) -> u32 {
   if source == target { return word }
   if source == :float32 {
@@ -12,10 +16,25 @@ pub inline fn convert(word: u32, source: Format, target: Format) -> u32 {
   }
 
   wide = widen(word, source)
-  if target == :float32 { return (F32(wide) / F32(1 << 31)).bits() }
+  if target == :float32 { return F32(wide).bits().saturating_sub(full_scale_exponent) }
 
   spare_bits = 32 - target.precision
   to_word(if target.holds(source) { wide >> spare_bits } else { narrow(wide, spare_bits) }, target)
+}
+
+// Converts a row as `convert` would. Only 16-bit lanes have an instruction that saturates, so this
+// subtracts from the upper half of each word.
+pub inline fn convert_to_floats(edit words: [u32; 16], source: Format) {
+  if source == :float32 { return }
+
+  var bytes = [u8(0); 64], halves = [u16(0); 32]
+  for k in 0..16 { bytes.store_le32(4 * k, F32(widen(words[k], source)).bits()) }
+  for k in 0..32 {
+    halves[k] = bytes.load_le16(2 * k).saturating_sub(u16(k % 2 * (full_scale_exponent >> 16)))
+  }
+
+  for k in 0..32 { bytes.store_le16(2 * k, halves[k]) }
+  for k in 0..16 { words[k] = bytes.load_le32(4 * k) }
 }
 
 // Moves an integer sample to the top of its word, which drops any padding and adds zero bits.

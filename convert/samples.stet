@@ -59,7 +59,7 @@ inline fn convert_pair(
   }
 }
 
-inline fn load(bytes: [u8], at: Size, format: Format) -> u32 {
+pub inline fn load(bytes: [u8], at: Size, format: Format) -> u32 {
   require at + format.size <= bytes.size
 
   match format {
