@@ -2,6 +2,7 @@
 
 import ../layouts/layout { Layout }
 import ./backlog { Backlog }
+import ./outputs
 import ./plan { Plan }
 
 pub type Converter {
@@ -127,7 +128,7 @@ fn convert_frames(
   edit output: List<List<u8>>,
   frames: Size,
 ) {
-  resize(edit output, plan.target, frames)
+  outputs.resize(edit output, plan.target.buffer_count(), frames * plan.target.bytes_per_frame())
   frame_size = plan.source.bytes_per_frame()
   block_frames = plan.block_frames
   for first in 0..frames by block_frames {
@@ -149,15 +150,4 @@ pub fn Converter.waiting_bytes(self) -> Size { @backlogs.sum(backlog => backlog.
 pub fn Converter.reset(edit self) {
   for edit backlog in @backlogs { backlog.clear() }
   @is_caught_up = true
-}
-
-// Every byte is about to be overwritten, so a buffer that's already the right size is left alone.
-fn resize(edit output: List<List<u8>>, layout: Layout, frames: Size) {
-  output.truncate(layout.buffer_count())
-  output.grow_to(layout.buffer_count(), [])
-  size = frames * layout.bytes_per_frame()
-  for edit buffer in output {
-    buffer.truncate(size)
-    buffer.grow_to(size, 0)
-  }
 }
