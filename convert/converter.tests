@@ -1,7 +1,7 @@
 import random
 import ../layouts/format { Format }
 import ../layouts/layout { Arrangement, Speaker }
-import ./model { noise, plain_stream }
+import ./model { any_speakers, noise, plain_stream }
 
 const stereo: List<Speaker> = [:front_left, :front_right]
 
@@ -71,14 +71,6 @@ fn expect_plain_result(edit rng: random.Rng, source: Layout, target: Layout, fra
 
   // The same converter gives the same again, from the stream in one piece.
   expect converter.convert_lists(stream, edit output) == frames and output == received
-}
-
-// Picks some of the first few aux speakers, in any order.
-fn any_speakers(edit rng: random.Rng, count: Int, among: Int) -> List<Speaker> {
-  var speakers = List.filled_by(among, number => Speaker.aux(u16(number)))
-  rng.shuffle(edit speakers)
-  speakers.truncate(count)
-  speakers
 }
 
 type Channels = Int where 1 <= it <= 20

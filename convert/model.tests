@@ -3,7 +3,7 @@
 
 import random
 import ../layouts/format { Format }
-import ../layouts/layout { Layout }
+import ../layouts/layout { Layout, Speaker }
 
 // The number of bytes that a sample takes, and the number of those that hold its value.
 table sizes(format: Format) -> (Int, Int) {
@@ -101,4 +101,12 @@ pub fn noise(edit rng: random.Rng, format: Format, count: Int) -> List<u8> {
   }
 
   bytes
+}
+
+// Picks some of the first few aux speakers, in any order.
+pub fn any_speakers(edit rng: random.Rng, count: Int, among: Int) -> List<Speaker> {
+  var speakers = List.filled_by(among, number => Speaker.aux(u16(number)))
+  rng.shuffle(edit speakers)
+  speakers.truncate(count)
+  speakers
 }

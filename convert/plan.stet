@@ -8,6 +8,7 @@ import ../layouts/format { Format }
 import ../layouts/layout { Layout }
 import ./floats { group_size }
 import ./samples
+import ./shuffle { Shuffle }
 import ./transpose
 
 const block_bytes = 12_288
@@ -35,10 +36,11 @@ pub type Plan {
 } where block_frames > 0
 
 type Method =
-  | by_channel   // Both sides have a buffer for each channel.
-  | in_order     // Both are interleaved, with the same speakers in the same order.
-  | from_floats  // Separate floats are interleaved a group at a time.
-  | to_floats    // Frames are separated into floats a group at a time.
+  | by_channel         // Both sides have a buffer for each channel.
+  | in_order           // Both are interleaved, with the same speakers in the same order.
+  | shuffled(Shuffle)  // Both are interleaved, and bytes only have to move.
+  | from_floats        // Separate floats are interleaved a group at a time.
+  | to_floats          // Frames are separated into floats a group at a time.
   | through_rows
 
 pub fn Plan.new(take source: Layout, take target: Layout) -> Plan {
@@ -46,8 +48,14 @@ pub fn Plan.new(take source: Layout, take target: Layout) -> Plan {
   method = choose_method(source, target)
 
   // Buffers that go straight across need no scratch space, so their blocks needn't shrink.
-  channels = if method == :by_channel { 1 } else { max(source.speakers.size, target.speakers.size) }
-  block_frames = max(block_bytes / (channels * working.size), min_block_frames).round_down(16)
+  channels = max(source.speakers.size, target.speakers.size)
+  frame_size = match method {
+    :by_channel => working.size
+    :shuffled(_) => source.bytes_per_frame()
+    else => channels * working.size
+  }
+
+  block_frames = max(block_bytes / frame_size, min_block_frames).round_down(16)
   row_size = block_frames * working.size
   (frames_size, rows_size) = match method {
     :through_rows => (channels * row_size, (1 + source.speakers.size) * row_size)
@@ -84,8 +92,13 @@ fn choose_method(source: Layout, target: Layout) -> Method {
   if is_separate(source) and is_separate(target) { return :by_channel }
   if suits_groups(source, target) { return :from_floats }
   if suits_groups(target, source) { return :to_floats }
-  if is_separate(source) or is_separate(target) { return :through_rows }
-  if source.speakers == target.speakers { :in_order } else { :through_rows }
+  is_interleaved = not is_separate(source) and not is_separate(target)
+  if is_interleaved and source.speakers == target.speakers { return :in_order }
+  if shuffle.can_convert(source, target) {
+    :shuffled(Shuffle(source, target))
+  } else {
+    :through_rows
+  }
 }
 
 // Groups move every sample of a frame as 4 bytes, and convert even those that aren't played. So
@@ -147,6 +160,7 @@ pub fn Plan.convert(
       total = count * @routes.size
       samples.convert(input(0), @source.format, edit output[0][start..end], @target.format, total)
     }
+    :shuffled(tables) => tables.convert(input(0), edit output[0][start..end])
     :from_floats => @interleave_floats(input, edit output[0][start..end], count)
     :to_floats => {
       floats.separate(input(0), @source.format, @destinations, edit output, start, count)
