@@ -126,3 +126,10 @@ test "groups of separate floats agree with the plain version" {
   expect_plain_result(edit rng, floats, device, frames)
   expect_plain_result(edit rng, device, floats, frames)
 }
+
+test "any two separate channels of floats agree with the plain version" {
+  var rng = random.new(7)
+  floats = Layout(:float32, :separate, any_speakers(edit rng, 3, 3))
+  device = Layout(each(Format.all), :interleaved, any_speakers(edit rng, 2, 3))
+  expect_plain_result(edit rng, floats, device, each(1, 71, 1100))
+}

@@ -9,6 +9,7 @@ import ../layouts/layout { Layout }
 import ./floats { group_size }
 import ./samples
 import ./shuffle { Shuffle }
+import ./stereo
 import ./transpose
 
 const block_bytes = 12_288
@@ -36,16 +37,18 @@ pub type Plan {
 } where block_frames > 0
 
 type Method =
-  | by_channel         // Both sides have a buffer for each channel.
-  | in_order           // Both are interleaved, with the same speakers in the same order.
-  | shuffled(Shuffle)  // Both are interleaved, and bytes only have to move.
-  | from_floats        // Separate floats are interleaved a group at a time.
-  | to_floats          // Frames are separated into floats a group at a time.
+  | by_channel                   // Both sides have a buffer for each channel.
+  | in_order                     // Both are interleaved, with the same speakers in the same order.
+  | shuffled(Shuffle)            // Both are interleaved, and bytes only have to move.
+  | from_two_floats(Size, Size)  // These two separate channels of floats are interleaved.
+  | from_floats                  // Separate floats are interleaved a group at a time.
+  | to_floats                    // Frames are separated into floats a group at a time.
   | through_rows
 
 pub fn Plan.new(take source: Layout, take target: Layout) -> Plan {
   working = working_format(source, target)
-  method = choose_method(source, target)
+  routes = source.routes_to(target)
+  method = choose_method(source, target, routes)
 
   // Buffers that go straight across need no scratch space, so their blocks needn't shrink.
   channels = max(source.speakers.size, target.speakers.size)
@@ -63,7 +66,6 @@ pub fn Plan.new(take source: Layout, take target: Layout) -> Plan {
     else => (0, 0)
   }
 
-  routes = source.routes_to(target)
   var destinations = List<u32>(), silent_channels = List<Size>()
   if method == :to_floats {
     destinations = target.routes_to(source).map(route => u32(route else routes.size))
@@ -88,8 +90,12 @@ pub fn Plan.new(take source: Layout, take target: Layout) -> Plan {
   }
 }
 
-fn choose_method(source: Layout, target: Layout) -> Method {
+fn choose_method(source: Layout, target: Layout, routes: [Size?]) -> Method {
   if is_separate(source) and is_separate(target) { return :by_channel }
+  if is_separate(source) and source.format == :float32 and routes is [some(left), some(right)] {
+    return :from_two_floats(left, right)
+  }
+
   if suits_groups(source, target) { return :from_floats }
   if suits_groups(target, source) { return :to_floats }
   is_interleaved = not is_separate(source) and not is_separate(target)
@@ -161,6 +167,13 @@ pub fn Plan.convert(
       samples.convert(input(0), @source.format, edit output[0][start..end], @target.format, total)
     }
     :shuffled(tables) => tables.convert(input(0), edit output[0][start..end])
+    :from_two_floats(left, right) => stereo.interleave(
+      input(left),
+      input(right),
+      edit output[0][start..end],
+      @target.format,
+      count,
+    )
     :from_floats => @interleave_floats(input, edit output[0][start..end], count)
     :to_floats => {
       floats.separate(input(0), @source.format, @destinations, edit output, start, count)
