@@ -24,7 +24,7 @@ pub type Count = Int where 0 <= it < 1 << 10
 type Tile = [[u32; 16]; 8]
 
 // Writes `count` floats from each row to frames. `frames` starts at the group's first sample.
-// `ahead` says how far past each write to prefetch.
+// For every other frame, it prefetches the byte that's `ahead` of where it writes.
 pub simd fn interleave(
   rows: [[u8]; 8],
   edit frames: [u8],
@@ -71,6 +71,7 @@ inline fn interleave_as<size>(
     first = min(next, count - 16)
     var tile = [[u32(0); 16]; 8]
     for j in 0..8 {
+      rows[j].prefetch(4 * first + 128)
       for k in 0..16 { tile[j][k] = rows[j].load_le32(4 * first + 4 * k) }
       for k in 0..16 { tile[j][k] = sample.convert(tile[j][k], :float32, format) }
     }
@@ -80,8 +81,7 @@ inline fn interleave_as<size>(
     edit window = frames[first * stride..first * stride + 15 * stride + 8 * size]
     for j in 0..8 {
       packed = pack<size>(tile[j])
-      window.prefetch(j * stride + ahead)
-      window.prefetch((j + 8) * stride + ahead)
+      window.prefetch(2 * j * stride + ahead)
       for k in 0..8 * size { window[j * stride + k] = packed[k] }
       for k in 0..8 * size { window[(j + 8) * stride + k] = packed[32 + k] }
     }
@@ -133,28 +133,36 @@ inline fn separate_as<size>(
     return
   }
 
-  for next_group in 0..destinations.size by 8 {
-    channel = min(next_group, destinations.size - 8)
-    group = destinations[channel..channel + 8]
-    if count < 16 {
+  if count < 16 {
+    for next_group in 0..destinations.size by 8 {
+      channel = min(next_group, destinations.size - 8)
+
       // The tile's two halves overlap.
       gap = count - 8
       tile = load_tile<size>(frames, format, channel * size, stride, gap)
       for j in 0..8 {
-        edit output = outputs.get(group[j]) else continue
+        edit output = outputs.get(destinations[channel + j]) else continue
         edit window = output[start..start + 4 * count]
         for k in 0..8 { window.store_le32(4 * k, tile[j][k]) }
         for k in 0..8 { window.store_le32(4 * gap + 4 * k, tile[j][8 + k]) }
       }
-
-      continue
     }
 
-    for next in 0..count by 16 {
-      first = min(next, count - 16)
+    return
+  }
+
+  for next in 0..count by 16 {
+    first = min(next, count - 16)
+    for next_group in 0..destinations.size by 8 {
+      channel = min(next_group, destinations.size - 8)
+
+      // Between them, the groups prefetch all of the frames that are two tiles ahead.
+      share = (first + 32) * stride + 16 * channel * size
+      for line in 0..2 * size { frames.prefetch(share + 64 * line) }
+
       tile = load_tile<size>(frames, format, first * stride + channel * size, stride, 8)
       for j in 0..8 {
-        edit output = outputs.get(group[j]) else continue
+        edit output = outputs.get(destinations[channel + j]) else continue
         edit window = output[start + 4 * first..start + 4 * first + 64]
         for k in 0..16 { window.store_le32(4 * k, tile[j][k]) }
       }

@@ -13,7 +13,6 @@ import ./stereo
 import ./transpose
 
 const block_bytes = 12_288
-const min_block_frames = 96
 const cache_line = 64
 
 pub type Plan {
@@ -58,7 +57,9 @@ pub fn Plan.new(take source: Layout, take target: Layout) -> Plan {
     else => channels * working.size
   }
 
-  block_frames = max(block_bytes / frame_size, min_block_frames).round_down(16)
+  // Groups look up their channels again for each block, so theirs are a little longer.
+  min_frames = if method is :from_floats { 96 } else { 64 }
+  block_frames = max(block_bytes / frame_size, min_frames).round_down(16)
   row_size = block_frames * working.size
   (frames_size, rows_size) = match method {
     :through_rows => (channels * row_size, (1 + source.speakers.size) * row_size)
@@ -210,7 +211,9 @@ fn Plan.interleave_floats(self, input: fn(Size) -> [u8], edit output: [u8], coun
     }
 
     at = first * @target.format.size
-    ahead = prefetch_distance(at, stride, count)
+
+    // Two groups share a cache line, so one prefetches for the even frames and one for the odd.
+    ahead = prefetch_distance(at, stride, count) + next / group_size % 2 * stride
     floats.interleave(rows, edit output[at..], @target.format, stride, count, ahead)
   }
 }
