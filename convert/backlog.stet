@@ -3,6 +3,8 @@
 // A call reads the waiting bytes and then its input as if they were one stream, a block at a time,
 // without copying the input. It calls `begin`, then `block` for each block, and then `end`.
 
+const cheap_move_size = 4096
+
 pub type Backlog {
   // The waiting bytes are those from `start` on. Leaving used ones in place keeps a call cheap
   // when this channel is far ahead of the others.
@@ -59,8 +61,10 @@ pub fn Backlog.end(edit self, input: [u8], used: Size) {
     return
   }
 
+  // Moving a few bytes to the front costs less than the larger list that they'd otherwise need.
   @start += used
-  if @start > waiting - used {
+  left = waiting - used
+  if left < @start or left < min(8 * @start, cheap_move_size) {
     @bytes.remove_range(0, @start)
     @start = 0
   }

@@ -22,6 +22,16 @@ test "a channel that stays ahead doesn't pile up used bytes" {
   for call in 0..1000 {
     backlog.begin([1, 2, 3, 4], 16)
     backlog.end([1, 2, 3, 4], if call < 10 { 0 } else { 4 })
-    expect backlog.bytes.size <= 2 * 40 + 4
+    expect backlog.bytes.size <= 40 + 4
+  }
+}
+
+test "a channel that's far ahead keeps at most twice the bytes that are waiting" {
+  var backlog = Backlog()
+  input = List.filled(500, u8(1))
+  for call in 0..100 {
+    backlog.begin(input, 16)
+    backlog.end(input, if call < 20 { 0 } else { 500 })
+    expect backlog.bytes.size <= 2 * 10_000
   }
 }
