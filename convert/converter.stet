@@ -47,11 +47,11 @@ fn Converter.convert_buffers(
   spec step = (old @plan).source.bytes_per_frame()
 
   // Just the converted frames' bytes are used up, and no whole frame is held back.
-  tested claim every index, backlog in @backlogs {
+  claim every index, backlog in @backlogs {
     backlog.waiting() == (before[index].waiting() + input(index))[result * step..]
   }
 
-  tested claim any backlog in @backlogs { backlog.waiting().size < step }
+  claim any backlog in @backlogs { backlog.waiting().size < step }
 
   frame_size = @plan.source.bytes_per_frame()
 
@@ -106,6 +106,10 @@ fn Converter.convert_buffers(
       @backlogs[i].waiting() == (before[i].waiting() + input(i))[frames * frame_size..]
     }
 
+    invariant if @is_caught_up {
+      every i in 0..index { @backlogs[i].waiting().is_empty() }
+    }
+
     backlog.end(input(index), frames * frame_size)
     if not backlog.waiting().is_empty() { @is_caught_up = false }
   }
@@ -114,6 +118,10 @@ fn Converter.convert_buffers(
 }
 
 fn all_have_size(input: fn(Size) -> [u8], buffers: Size, size: Size) -> Bool {
+  claim if result {
+    every index in 0..buffers { input(index).size == size }
+  }
+
   for index in 0..buffers {
     if input(index).size != size { return false }
   }

@@ -214,6 +214,8 @@ fn Plan.interleave_floats(self, input: fn(Size) -> [u8], edit output: [u8], coun
 
     // Two groups share a cache line, so one prefetches for the even frames and one for the odd.
     ahead = prefetch_distance(at, stride, count) + next / group_size % 2 * stride
+
+    // allow(slow-guard): the loop only compares eight sizes.
     floats.interleave(rows, edit output[at..], @target.format, stride, count, ahead)
   }
 }
