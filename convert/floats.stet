@@ -1,6 +1,5 @@
-// Goes in one pass between separate channels of floats, as most applications keep their sound, and
-// frames of eight or more 24-bit or 32-bit samples, as most devices with that many channels want
-// it.
+// Goes in one pass between separate channels of floats, which most applications use, and frames of
+// eight or more 24-bit or 32-bit samples, which most devices with that many channels use.
 //
 // The work is done on a group of 8 channels at a time. A tile holds 16 frames of a group in vector
 // registers, where it changes format and is transposed. The last tile overlaps the one before it.

@@ -57,6 +57,29 @@ fn every_aux_speaker_gets_its_channel() {
   }
 }
 
+// These are the longest frames that are converted a group of channels at a time.
+fn every_speaker_comes_back_from_floats() {
+  named: List<Speaker> = audio.surround_7_1 + [
+    :front_left_of_center,
+    :front_right_of_center,
+    :back_center,
+    :top_center,
+    :top_front_left,
+    :top_front_center,
+    :top_front_right,
+    :top_back_left,
+    :top_back_center,
+    :top_back_right,
+  ]
+  device = Layout(:int32, :interleaved, named + numbered(1 << 16))
+  floats = Layout(:float32, :separate, device.speakers.reversed())
+  var frames = List<u8>()
+  for value in 0..110 * device.speakers.size { frames.put_le32(u32(value) << 9) }
+  if convert(convert([frames], device, floats), floats, device)[0] != frames {
+    fail Mismatch { what: "the largest layout didn't come back from floats" }
+  }
+}
+
 // This would take minutes if each call moved all the bytes that are waiting.
 fn one_channel_is_ten_minutes_ahead() {
   left = List.filled_by(10 * 60 * 48_000, i => u8(i % 251))
@@ -78,5 +101,6 @@ fn main() {
 
   every_sample_comes_back(:int24, 6)
   every_aux_speaker_gets_its_channel()
+  every_speaker_comes_back_from_floats()
   one_channel_is_ten_minutes_ahead()
 }
