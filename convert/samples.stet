@@ -4,12 +4,31 @@ import cpu/simd512
 import ../layouts/format { Format }
 import ./sample
 
+// A shorter run would leave too much over for the scalar end of a loop with AVX-512's vectors.
+const min_wide_count = 32
+
+pub inline fn convert(input: [u8], source: Format, edit output: [u8], target: Format, count: Size) {
+  if count < min_wide_count {
+    convert_short(input, source, edit output, target, count)
+  } else {
+    convert_long(input, source, edit output, target, count)
+  }
+}
+
+simd fn convert_short(input: [u8], source: Format, edit output: [u8], target: Format, count: Size) {
+  convert_any(input, source, edit output, target, count)
+}
+
+simd fn convert_long(input: [u8], source: Format, edit output: [u8], target: Format, count: Size) {
+  simd512.enable()
+  convert_any(input, source, edit output, target, count)
+}
+
 // Each pair of formats gets a loop of its own, since the formats have to be constants for the
 // compiler to vectorize it.
-pub simd fn convert(input: [u8], source: Format, edit output: [u8], target: Format, count: Size) {
+inline fn convert_any(input: [u8], source: Format, edit output: [u8], target: Format, count: Size) {
   require input.size == count * source.size, output.size == count * target.size
 
-  simd512.enable()
   match source {
     :uint8 => convert_from(input, :uint8, edit output, target, count)
     :int16 => convert_from(input, :int16, edit output, target, count)
