@@ -48,7 +48,20 @@ demo/main.stet is a longer example, which starts from floats and has a loss to e
 - **Narrowing** rounds to the nearest value and clips at full scale, with no dither.
 
 ## Speed
-bench/main.stet times common conversions, once you've built it with `stet build bench/main.stet`. On one core of a recent Xeon, 10 ms of sound at 48 kHz takes at most about 0.2 µs in stereo, 1 µs in 7.1 and 5 µs with 32 channels.
+bench/hour.stet times an hour of 48 kHz sound from each of six streams, in buffers of 64, 480 and 4,096 frames and of uneven sizes. Build it with `stet build bench/hour.stet`. On one core of a recent Xeon:
+
+| Stream | An hour takes |
+|-|-|
+| Stereo, separate float32 to interleaved int16 | 0.06 s |
+| Stereo int16 to 7.1 int32, both interleaved | 0.12 s |
+| 5.1 interleaved int24, reordered | 0.11 s |
+| 7.1, separate float32 to interleaved int24_in_32, reordered | 0.3 s |
+| 32 channels, interleaved int24 to separate float32 | 1.2 s |
+| 64 channels, separate float32 to interleaved int32 | 3.1 s |
+
+That's 4.8 s in all, or about 8.4 s without AVX-512. Buffers that hold whole frames and keep in step are the fastest, since no byte has to be kept for the next call.
+
+bench/main.stet times other common conversions. There, 10 ms of sound takes at most about 0.2 µs in stereo, 1.3 µs in 7.1 and 6 µs with 32 channels.
 
 ## What's proved
 - A lossless offer is chosen whenever there is one, and no other offer loses less than the chosen one. The loss names exactly the speakers that are dropped, and reports rounding exactly when the table of formats says that the target can't hold the source's samples.
