@@ -8,6 +8,8 @@ import ./sample
 const min_wide_count = 32
 
 pub inline fn convert(input: [u8], source: Format, edit output: [u8], target: Format, count: Size) {
+  require input.size == count * source.size, output.size == count * target.size
+
   if count < min_wide_count {
     convert_short(input, source, edit output, target, count)
   } else {
@@ -16,10 +18,14 @@ pub inline fn convert(input: [u8], source: Format, edit output: [u8], target: Fo
 }
 
 simd fn convert_short(input: [u8], source: Format, edit output: [u8], target: Format, count: Size) {
+  require input.size == count * source.size, output.size == count * target.size
+
   convert_any(input, source, edit output, target, count)
 }
 
 simd fn convert_long(input: [u8], source: Format, edit output: [u8], target: Format, count: Size) {
+  require input.size == count * source.size, output.size == count * target.size
+
   simd512.enable()
   convert_any(input, source, edit output, target, count)
 }
