@@ -17,3 +17,11 @@ test "each common speaker order is a layout, with the channels that its name say
   orders = [mono, stereo, quad, surround_5_1, surround_7_1]
   expect orders.map(order => Layout(:int16, :separate, order).buffer_count()) == [1, 2, 4, 6, 8]
 }
+
+test "a lossless offer is found wherever it is in a long list" {
+  source = Layout(:int16, :interleaved, stereo)
+  position = each(0, 15, 16, 17, 255, 256, 999)
+  var offers = List.filled(1000, Layout(:uint8, :interleaved, stereo))
+  offers[position] = source
+  expect choose(source, offers) == :lossless(position)
+}

@@ -43,6 +43,33 @@ test "a reset forgets a partial frame, and the output's old contents are replace
   expect converter.convert([[1, 2, 3, 4]], edit output) == 1 and output == [[1, 2, 3, 4]]
 }
 
+test "a reset forgets what every channel had waiting" {
+  source = Layout(:uint8, :separate, stereo)
+  var converter = Converter(source, Layout(:uint8, :interleaved, stereo)), output = List<List<u8>>()
+  expect converter.convert(each([[], [9]], [[9], []]), edit output) == 0
+  converter.reset()
+  expect converter.waiting_bytes() == 0
+
+  // These are out of step, so they go through the backlogs.
+  expect converter.convert([[1, 3], [2]], edit output) == 1 and output == [[1, 2]]
+}
+
+test "every speaker with no source is silent, though the output held sound" {
+  speakers = List.filled_by(10, number => Speaker.aux(u16(number)))
+  source = Layout(:int24, :interleaved, speakers[..8])
+  var converter = Converter(source, Layout(:float32, :separate, speakers))
+  var output = List.filled(10, List.filled(4, u8(0x3e)))
+  expect converter.convert([List.filled(24, u8(0x40))], edit output) == 1
+  expect output[8..] == [[0, 0, 0, 0], [0, 0, 0, 0]]
+}
+
+// Leaves sound in the output, so that a byte which the next call doesn't write is noticed, even if
+// it should be silent. The buffers are long enough that the call has none to add.
+fn spoil(edit output: List<List<u8>>, target: Layout, frames: Int) {
+  buffer = List.filled(frames * target.bytes_per_frame(), u8(0x3e))
+  output = List.filled(target.buffer_count(), buffer)
+}
+
 // Feeds a stream of noise to a converter, with each buffer cut at its own places, and compares what
 // comes out with the plain version.
 fn expect_plain_result(edit rng: random.Rng, source: Layout, target: Layout, frames: Int) {
@@ -60,6 +87,7 @@ fn expect_plain_result(edit rng: random.Rng, source: Layout, target: Layout, fra
       pieces.push(piece)
     }
 
+    if rng.below(4) > 0 { spoil(edit output, target, frames) }
     total += converter.convert(pieces, edit output)
     for index, buffer in output { received[index].extend(buffer) }
     expect sent.min() is some(least) and total == least / source.bytes_per_frame()
@@ -70,6 +98,7 @@ fn expect_plain_result(edit rng: random.Rng, source: Layout, target: Layout, fra
   expect received == plain_stream(stream, source, target)
 
   // The same converter gives the same again, from the stream in one piece.
+  spoil(edit output, target, frames)
   expect converter.convert_lists(stream, edit output) == frames and output == received
 }
 
@@ -78,7 +107,7 @@ data Side { format: Format, arrangement: Arrangement, channels: Channels }
 
 test "any stream agrees with the plain version" (a: Side, b: Side, frames: u8, seed: u16) {
   var rng = random.new(seed)
-  among = max(a.channels, b.channels) + rng.below(2)
+  among = max(a.channels, b.channels) + rng.below(min(a.channels, b.channels) + 1)
   source = Layout(a.format, a.arrangement, any_speakers(edit rng, a.channels, among))
   target = Layout(b.format, b.arrangement, any_speakers(edit rng, b.channels, among))
   expect_plain_result(edit rng, source, target, frames)
@@ -132,4 +161,75 @@ test "any two separate channels of floats agree with the plain version" {
   floats = Layout(:float32, :separate, any_speakers(edit rng, 3, 3))
   device = Layout(each(Format.all), :interleaved, any_speakers(edit rng, 2, 3))
   expect_plain_result(edit rng, floats, device, each(1, 71, 1100))
+}
+
+// Every method has limits on its channels or on its frame's bytes, and this crosses them all.
+test "every number of channels up to 70 can be reversed" {
+  var rng = random.new(8)
+  format = each(Format.all)
+  for channels in 1..=70 {
+    speakers = any_speakers(edit rng, channels, channels)
+    source = Layout(format, :interleaved, speakers)
+    expect_plain_result(edit rng, source, Layout(format, :interleaved, speakers.reversed()), 3)
+  }
+}
+
+test "a frame on either side of a vector's size can be widened, padded and thinned" {
+  var rng = random.new(9)
+  (from, to) = (each(Format.all), each(Format.all))
+  for extra in 0..=1 {
+    (most_sources, most_targets) = (64 / from.size + extra, 64 / to.size + extra)
+    for (sources, targets) in [(most_sources, 2), (2, most_targets), (most_targets, most_targets)] {
+      among = max(sources, targets)
+      source = Layout(from, :interleaved, any_speakers(edit rng, sources, among))
+      target = Layout(to, :interleaved, any_speakers(edit rng, targets, among))
+      expect_plain_result(edit rng, source, target, 3)
+    }
+  }
+}
+
+// The sizes are on both sides of the limits for groups, with several speakers silent or dropped.
+test "separate floats agree with the plain version, whichever side has more channels" {
+  var rng = random.new(10)
+  (separate, interleaved) = (each(4, 5, 8, 12), each(7, 8, 9, 10, 15, 16))
+  among = max(separate, interleaved) + 2
+  floats = Layout(:float32, :separate, any_speakers(edit rng, separate, among))
+  device = Layout(:int24, :interleaved, any_speakers(edit rng, interleaved, among))
+  expect_plain_result(edit rng, floats, device, 20)
+  expect_plain_result(edit rng, device, floats, 20)
+}
+
+type Step = send(u8, u8, u8) | send_frames(u8) | reset
+
+test "calls and resets in any order agree with plain lists of what's waiting" (
+  steps: List<Step>,
+  arrangement: Arrangement,
+  seed: u16,
+) {
+  var rng = random.new(seed)
+  source = Layout(:int16, arrangement, any_speakers(edit rng, 3, 4))
+  target = Layout(:int24, :interleaved, any_speakers(edit rng, 3, 4))
+  frame_size = source.bytes_per_frame()
+  var converter = Converter(source, target), output = List<List<u8>>()
+  var waiting = List.filled(source.buffer_count(), List<u8>())
+  for step in steps {
+    sizes = match step {
+      :send(a, b, c) => [a % 8, b % 8, c % 8].map(size => Int(size))
+      :send_frames(frames) => List.filled(3, frames % 4 * frame_size)
+      :reset => {
+        converter.reset()
+        for edit bytes in waiting { bytes.clear() }
+        expect converter.waiting_bytes() == 0
+        continue
+      }
+    }
+
+    input = sizes[..waiting.size].map(size => noise(edit rng, :uint8, size))
+    for index, edit bytes in waiting { bytes.extend(input[index]) }
+    frames = converter.convert_lists(input, edit output)
+    expect output == plain_stream(waiting, source, target)
+    expect frames * target.bytes_per_frame() == output[0].size
+    for edit bytes in waiting { bytes.remove_range(0, frames * frame_size) }
+    expect converter.waiting_bytes() == waiting.sum(bytes => bytes.size)
+  }
 }
