@@ -1,7 +1,7 @@
 import random
 import ../layouts/format { Format }
 import ../layouts/layout { Arrangement, Speaker }
-import ./model { any_speakers, noise, plain_stream }
+import ../checks/model { any_speakers, noise, plain_stream }
 
 const stereo: List<Speaker> = [:front_left, :front_right]
 

@@ -1,5 +1,5 @@
 import random
-import ./model { noise, plain_samples }
+import ../checks/model { noise, plain_samples }
 
 fn converted(input: [u8], source: Format, target: Format) -> List<u8> {
   count = input.size / source.size

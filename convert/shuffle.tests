@@ -1,5 +1,5 @@
 import random
-import ./model { any_speakers, noise, plain_stream }
+import ../checks/model { any_speakers, noise, plain_stream }
 
 // The channels make steps of each width, and the frames end on both sides of a step.
 test "every pair of formats that can be shuffled agrees with the plain version" {

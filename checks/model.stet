@@ -1,43 +1,43 @@
-// A slow and plain version of the conversions, for tests to compare with. It shares no arithmetic
-// with the real code.
+// A slow and plain version of the conversions, for tests and scripts to compare with. It shares no
+// arithmetic with the real code.
 
 import random
 import ../layouts/format { Format }
 import ../layouts/layout { Layout, Speaker }
 
-// The number of bytes that a sample takes, and the number of those that hold its value.
+// The number of bytes that a sample takes, and the number of values that it can have.
 table sizes(format: Format) -> (Int, Int) {
-  :uint8             => (1, 1)
-  :int16             => (2, 2)
-  :int24             => (3, 3)
-  :int24_in_32       => (4, 3)
-  :int32 or :float32 => (4, 4)
+  :uint8             => (1, 0x100)
+  :int16             => (2, 0x1_0000)
+  :int24             => (3, 0x100_0000)
+  :int24_in_32       => (4, 0x100_0000)
+  :int32 or :float32 => (4, 0x1_0000_0000)
 }
 
 // An F64 holds a sample of any format exactly.
 fn read_level(bytes: [u8], format: Format) -> F64 {
-  (_, used) = sizes(format)
   var number = 0
-  for byte in reverse bytes[..used] { number = number * 256 + byte }
+  for byte in reverse bytes { number = number * 256 + byte }
   if format == :float32 { return F64(F32.from_bits(u32(number))) }
 
-  half = 256.pow(used) / 2
+  (_, values) = sizes(format)
+  (unpadded, half) = (number & (values - 1), values / 2)
   signed = if format == :uint8 {
-    number - half
-  } else if number < half {
-    number
+    unpadded - half
+  } else if unpadded < half {
+    unpadded
   } else {
-    number - 2 * half
+    unpadded - values
   }
 
   F64(signed) / F64(half)
 }
 
-fn write_level(level: F64, format: Format) -> List<u8> {
-  if format == :float32 { return copy F32(level).bits().le_bytes()[..] }
+fn write_level(edit output: List<u8>, level: F64, format: Format) {
+  if format == :float32 { return output.put_le32(F32(level).bits()) }
 
-  (size, used) = sizes(format)
-  half = 256.pow(used) / 2
+  (size, values) = sizes(format)
+  half = values / 2
   signed = if level.is_nan() {
     0
   } else {
@@ -45,7 +45,7 @@ fn write_level(level: F64, format: Format) -> List<u8> {
   }
 
   number = if format == :uint8 { signed + half } else { signed }
-  List.filled_by(size, i => u8.wrap(number >> (8 * i)))
+  for i in 0..size { output.push(u8.wrap(number >> (8 * i))) }
 }
 
 pub fn plain_samples(input: [u8], source: Format, target: Format) -> List<u8> {
@@ -53,7 +53,7 @@ pub fn plain_samples(input: [u8], source: Format, target: Format) -> List<u8> {
 
   var output = List<u8>()
   for bytes in input.chunks(sizes(source).0) {
-    output.append(write_level(read_level(bytes, source), target))
+    write_level(edit output, read_level(bytes, source), target)
   }
 
   output
@@ -70,13 +70,14 @@ pub fn plain_stream(input: [List<u8>], source: Layout, target: Layout) -> List<L
   var output = List.filled(buffers, List<u8>())
   for frame in 0..frames {
     for position, speaker in target.speakers {
-      output[position % buffers].append(match source.speakers.find(speaker) {
+      edit buffer = output[position % buffers]
+      match source.speakers.find(speaker) {
         some(channel) => {
           rest = if is_interleaved { input[0][channel * size..] } else { input[channel][..] }
-          plain_samples(rest[frame * step..][..size], source.format, target.format)
+          buffer.append(plain_samples(rest[frame * step..][..size], source.format, target.format))
         }
-        none => write_level(0.0, target.format)
-      })
+        none => write_level(edit buffer, 0.0, target.format)
+      }
     }
   }
 

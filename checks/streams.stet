@@ -1,0 +1,61 @@
+// Compares random streams with the plain version. test/optimized.sh builds this as a caller would.
+
+import audio_channels { Arrangement, Converter, Format, Layout }
+import random
+import ./model { any_speakers, noise, plain_stream }
+
+data Mismatch { what: Text }
+
+// Most are small, and the others are on both sides of a group, a tile or a vector.
+fn any_channels(edit rng: random.Rng) -> Int { 1 + rng.below([2, 10, 20, 70][rng.below(4)]) }
+
+fn describe(layout: Layout) -> Text { "{layout.arrangement} {layout.format} {layout.speakers}" }
+
+// Sends a stream in three calls, into outputs that already hold sound.
+fn check_stream(edit rng: random.Rng, source: Layout, target: Layout, frames: Int) {
+  per_buffer = frames * source.speakers.size / source.buffer_count()
+  stream = List.filled_by(source.buffer_count(), _ => noise(edit rng, source.format, per_buffer))
+  size = stream[0].size
+
+  // The first call has whole frames, and after the second each buffer is at its own place.
+  first = rng.below(frames + 1) * source.bytes_per_frame()
+  cuts = stream.map(_ => [0, first, first + rng.below(size - first + 1), size])
+
+  var converter = Converter(source, target)
+  var received = List.filled(target.buffer_count(), List<u8>())
+  for call in 0..3 {
+    var input = List<[u8]>()
+    for index, buffer in stream { input.push(buffer[cuts[index][call]..cuts[index][call + 1]]) }
+    old_sound = List.filled(rng.below(2 * frames + 1) * target.bytes_per_frame(), u8(0x3e))
+    var output = List.filled(target.buffer_count(), old_sound)
+    _ = converter.convert(input, edit output)
+    for index, buffer in output { received[index].extend(buffer) }
+  }
+
+  if received != plain_stream(stream, source, target) {
+    fail Mismatch { what: "{frames} frames of {describe(source)} to {describe(target)}" }
+  }
+}
+
+fn check_formats(edit rng: random.Rng, from: Format, to: Format) {
+  sources = any_channels(edit rng)
+  targets = if rng.below(2) == 0 { sources } else { any_channels(edit rng) }
+  among = max(sources, targets) + rng.below(3)
+  source = Layout(from, Arrangement.all[rng.below(2)], any_speakers(edit rng, sources, among))
+  others = any_speakers(edit rng, targets, among)
+  speakers = if rng.below(5) == 0 { source.speakers } else { others }
+  target = Layout(to, Arrangement.all[rng.below(2)], speakers)
+
+  // The longest streams have several blocks, whatever their channels.
+  most_frames = [20, 20, 150, 20_000 / among][rng.below(4)]
+  check_stream(edit rng, source, target, rng.below(most_frames))
+}
+
+fn main() {
+  var rng = random.new(1)
+  for from in Format.all {
+    for to in Format.all {
+      for _ in 0..1500 { check_formats(edit rng, from, to) }
+    }
+  }
+}
