@@ -33,7 +33,28 @@ pub const surround_7_1: List<Speaker> = surround_5_1 + [:side_left, :side_right]
 // Chooses the offer that drops the fewest speakers, and of those, the one that keeps samples best.
 // A tie goes to the fewest channels, then to the fewest changes of format, arrangement and
 // speakers, and then to the earliest offer. Returns none only if there are no offers.
-pub fn choose(source: Layout, offers: [Layout]) -> Choice? { loss.choose(source, offers) }
+pub fn choose(source: Layout, offers: [Layout]) -> Choice? {
+  claim (result is none) == offers.is_empty()
+  claim if result is some(choice) {
+    choice.index() < offers.size
+      and every offer in offers { not loss.loses_less(source, offer, offers[choice.index()]) }
+  }
+
+  // A lossless layout is chosen whenever one is offered, and nothing else is called lossless.
+  claim if any offer in offers { loss.keeps_everything(source, offer) } {
+    result is some(:lossless(_))
+  }
+
+  claim if result is some(:lossless(index)) { loss.keeps_everything(source, offers[index]) }
+  claim if result is some(:lossy(index, lost)) { loss.describes(lost, source, offers[index]) }
+
+  loss.choose(source, offers)
+}
 
 // Says what converting from one layout to another would lose.
-pub fn loss_between(source: Layout, target: Layout) -> Loss { loss.between(source, target) }
+pub fn loss_between(source: Layout, target: Layout) -> Loss {
+  claim loss.describes(result, source, target)
+  claim result.is_lossless() == loss.keeps_everything(source, target)
+
+  loss.between(source, target)
+}

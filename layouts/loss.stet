@@ -32,12 +32,7 @@ pub Loss is Shown {
 }
 
 pub fn between(source: Layout, target: Layout) -> Loss {
-  claim result.dropped == source.speakers.filter(speaker => not target.speakers.has(speaker))
-  claim match result.rounding {
-    some(rounding) => rounding == Rounding { source: source.format, target: target.format }
-      and not target.format.holds(source.format)
-    none => target.format.holds(source.format)
-  }
+  claim describes(result, source, target)
 
   kept = Set.of(target.speakers)
   rounding = Rounding { source: source.format, target: target.format }
@@ -88,13 +83,23 @@ fn rank(source: Layout, offer: Layout) -> (Int, Int, Int, Int) {
 
 // The claims above are written in these terms.
 
-spec fn keeps_everything(source: Layout, offer: Layout) -> Bool {
+// Whether a loss has exactly the speakers that the target lacks, and any rounding that it needs.
+pub spec fn describes(loss: Loss, source: Layout, target: Layout) -> Bool {
+  loss.dropped == source.speakers.filter(speaker => not target.speakers.has(speaker))
+    and match loss.rounding {
+      some(rounding) => rounding == Rounding { source: source.format, target: target.format }
+        and not target.format.holds(source.format)
+      none => target.format.holds(source.format)
+    }
+}
+
+pub spec fn keeps_everything(source: Layout, offer: Layout) -> Bool {
   offer.format.holds(source.format)
     and every speaker in source.speakers { offer.speakers.has(speaker) }
 }
 
 // Whether a drops fewer speakers than b, or as many while it keeps samples better.
-spec fn loses_less(source: Layout, a: Layout, b: Layout) -> Bool {
+pub spec fn loses_less(source: Layout, a: Layout, b: Layout) -> Bool {
   dropped_by_a = source.speakers.count(speaker => not a.speakers.has(speaker))
   dropped_by_b = source.speakers.count(speaker => not b.speakers.has(speaker))
   if dropped_by_a != dropped_by_b { return dropped_by_a < dropped_by_b }
