@@ -3,6 +3,8 @@
 // A sample is passed as a word, which has its bytes at the low end. Everything here is inlined into
 // loops whose formats are constants, so the branches vanish and the rest becomes vector code.
 
+part proofs/sample
+
 import ../layouts/format { Format, Precision }
 
 // Taking this from a float's bits divides it by 2^31. Zero has to stay zero, so the subtraction
@@ -137,4 +139,67 @@ pub proof fn narrowing_is_nearest(word: u32, source: Format, target: Format) {
   spec after = level(convert(word, source, target), target)
 
   claim -step(target) <= 2 * (after - before) <= step(target)
+}
+
+// The rules for floats. The prover doesn't know which sums and products of floats are exact, so
+// the rounding between these limits is tested on every float instead.
+
+// A float at or beyond full scale becomes the loudest sample of its own sign, and NaN is silent.
+pub proof fn floats_clip(word: u32, target: Format) {
+  require target != :float32
+
+  spec before = F32.from_bits(word)
+  spec after = level(convert(word, :float32, target), target)
+
+  claim if before >= 1.0 { after == (1 << 31) - step(target) }
+  claim if before <= -1.0 { after == -(1 << 31) }
+  claim if before.is_nan() { after == 0 }
+
+  float_is_clipped(word, target)
+}
+
+// No float wraps around into a click.
+pub proof fn floats_keep_their_sign(word: u32, target: Format) {
+  require target != :float32
+
+  spec before = F32.from_bits(word)
+  spec after = level(convert(word, :float32, target), target)
+
+  claim if before >= 0.0 { after >= 0 }
+  claim if before <= 0.0 { after <= 0 }
+
+  float_is_clipped(word, target)
+}
+
+// If a rounding is reported, there's a sample that doesn't survive it.
+pub proof fn rounding_is_real(source: Format, target: Format) {
+  require not target.holds(source)
+
+  claim not survives(fragile_word(source), source, target)
+
+  if source == :float32 {
+    prove not survives(0x3fc0_0000, :float32, :uint8)
+    prove not survives(0x3fc0_0000, :float32, :int16)
+    prove not survives(0x3fc0_0000, :float32, :int24)
+    prove not survives(0x3fc0_0000, :float32, :int24_in_32)
+    prove not survives(0x3fc0_0000, :float32, :int32)
+  } else if target == :float32 {
+    prove source == :int32
+    prove not survives(0x4000_0001, :int32, :float32)
+  } else {
+    cases source, target
+  }
+}
+
+spec fn survives(word: u32, source: Format, target: Format) -> Bool {
+  convert(convert(word, source, target), target, source) == word
+}
+
+// A sample that needs all of its format's precision, or for a float, 1.5.
+spec fn fragile_word(format: Format) -> u32 {
+  match format {
+    :float32 => 0x3fc0_0000
+    :int32 => 0x4000_0001
+    else => 1
+  }
 }
