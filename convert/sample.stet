@@ -12,6 +12,9 @@ import ../layouts/format { Format, Precision }
 const full_scale_exponent = 31 << 23
 
 pub inline fn convert(word: u32, source: Format, target: Format) -> u32 {
+  claim never panics
+  claim if fits(word, source) { fits(result, target) }
+
   if source == target { return word }
   if source == :float32 {
     return to_word(quantize(F32.from_bits(word), target.precision), target)
@@ -86,6 +89,13 @@ inline fn quantize_by_adding(level: F32, limit: F32) -> i32 {
   raised = if number > -1.0 { number } else { -1.0 }
   clipped = if raised < highest { raised } else { highest }
   i32.wrap((clipped + offset).bits() -% offset.bits())
+}
+
+// Whether a word has no more bytes than a sample does.
+pub spec fn fits(word: u32, format: Format) -> Bool { word < 1 << (8 * format.size) }
+
+pub spec fn silent_word(format: Format) -> u32 {
+  if format == :uint8 { 0x80 } else { 0 }
 }
 
 // The rules for integers, stated on a scale where the loudest negative sample is -2^31.

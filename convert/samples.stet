@@ -10,6 +10,8 @@ const min_wide_count = 32
 pub inline fn convert(input: [u8], source: Format, edit output: [u8], target: Format, count: Size) {
   require input.size == count * source.size, output.size == count * target.size
 
+  claim is_converted(input, source, output, target, count)
+
   if count < min_wide_count {
     convert_short(input, source, edit output, target, count)
   } else {
@@ -20,11 +22,15 @@ pub inline fn convert(input: [u8], source: Format, edit output: [u8], target: Fo
 simd fn convert_short(input: [u8], source: Format, edit output: [u8], target: Format, count: Size) {
   require input.size == count * source.size, output.size == count * target.size
 
+  claim is_converted(input, source, output, target, count)
+
   convert_any(input, source, edit output, target, count)
 }
 
 simd fn convert_long(input: [u8], source: Format, edit output: [u8], target: Format, count: Size) {
   require input.size == count * source.size, output.size == count * target.size
+
+  claim is_converted(input, source, output, target, count)
 
   simd512.enable()
   convert_any(input, source, edit output, target, count)
@@ -34,6 +40,8 @@ simd fn convert_long(input: [u8], source: Format, edit output: [u8], target: For
 // compiler to vectorize it.
 inline fn convert_any(input: [u8], source: Format, edit output: [u8], target: Format, count: Size) {
   require input.size == count * source.size, output.size == count * target.size
+
+  claim is_converted(input, source, output, target, count)
 
   match source {
     :uint8 => convert_from(input, :uint8, edit output, target, count)
@@ -54,6 +62,8 @@ inline fn convert_from(
 ) {
   require input.size == count * source.size, output.size == count * target.size
 
+  claim is_converted(input, source, output, target, count)
+
   match target {
     :uint8 => convert_pair(input, source, edit output, :uint8, count)
     :int16 => convert_pair(input, source, edit output, :int16, count)
@@ -73,12 +83,19 @@ inline fn convert_pair(
 ) {
   require input.size == count * source.size, output.size == count * target.size
 
+  claim is_converted(input, source, output, target, count)
+
   if source == target {
     output.copy_from(input)
     return
   }
 
   for i in 0..count {
+    invariant every k in 0..i {
+      word_at(output, k * target.size, target)
+        == sample.convert(word_at(input, k * source.size, source), source, target)
+    }
+
     word = sample.convert(load(input, i * source.size, source), source, target)
     store(edit output, i * target.size, target, word)
   }
@@ -86,6 +103,8 @@ inline fn convert_pair(
 
 pub inline fn load(bytes: [u8], at: Size, format: Format) -> u32 {
   require at + format.size <= bytes.size
+
+  claim result == word_at(bytes, at, format)
 
   match format {
     :uint8 => u32(bytes[at])
@@ -97,6 +116,9 @@ pub inline fn load(bytes: [u8], at: Size, format: Format) -> u32 {
 
 pub inline fn store(edit bytes: [u8], at: Size, format: Format, word: u32) {
   require at + format.size <= bytes.size
+
+  claim if sample.fits(word, format) { word_at(bytes, at, format) == word }
+  claim every i in 0..bytes.size { at <= i < at + format.size or bytes[i] == (old bytes)[i] }
 
   match format {
     :uint8 => bytes[at] = u8.wrap(word)
@@ -111,5 +133,36 @@ pub inline fn store(edit bytes: [u8], at: Size, format: Format, word: u32) {
 }
 
 pub fn silence(edit output: [u8], format: Format) {
+  claim every i in 0..output.size / format.size {
+    word_at(output, i * format.size, format) == sample.silent_word(format)
+  }
+
   output.fill(if format == :uint8 { 128 } else { 0 })
+}
+
+spec fn byte_at(bytes: [u8], at: Int) -> Int {
+  if 0 <= at < bytes.size { Int(bytes[at]) } else { 0 }
+}
+
+// The sample that starts at this byte.
+pub spec fn word_at(bytes: [u8], at: Int, format: Format) -> u32 {
+  u32(
+    byte_at(bytes, at)
+      + (if format.size > 1 { byte_at(bytes, at + 1) * 0x100 } else { 0 })
+      + (if format.size > 2 { byte_at(bytes, at + 2) * 0x1_0000 } else { 0 })
+      + (if format.size > 3 { byte_at(bytes, at + 3) * 0x100_0000 } else { 0 })
+  )
+}
+
+pub spec fn is_converted(
+  input: [u8],
+  source: Format,
+  output: [u8],
+  target: Format,
+  count: Int,
+) -> Bool {
+  every i in 0..count {
+    word_at(output, i * target.size, target)
+      == sample.convert(word_at(input, i * source.size, source), source, target)
+  }
 }
