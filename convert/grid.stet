@@ -1,0 +1,175 @@
+// Bytes that are laid out in rows of one size, as frames are, and the words for claims about them.
+
+// Writes n bytes of `data` to a row. If the row is too short, they spill into the next.
+pub inline fn put<n, size>(
+  edit bytes: [u8],
+  stride: Size,
+  row: Size,
+  column: Size,
+  data: [u8; size],
+  from: Size,
+) {
+  claim keeps_other_cells(old bytes, bytes, stride, row, 1, column, n)
+  claim every c in column..column + n {
+    cell(bytes, stride, row, c) == byte_at(data, from + c - column)
+  } by {
+    unfold cell(bytes, stride, row, c)
+  }
+
+  for k in 0..n { bytes[row * stride + column + k] = data[from + k] }
+  proof write_in_row(old bytes, bytes, stride, row, column, n)
+}
+
+// It's 0 outside the list, so that a claim can speak of sizes separately.
+pub spec fn byte_at(bytes: [u8], at: Int) -> u8 {
+  if 0 <= at < bytes.size { bytes[at] } else { 0 }
+}
+
+pub spec fn cell(bytes: [u8], stride: Int, row: Int, column: Int) -> u8 {
+  opaque
+
+  byte_at(bytes, row * stride + column)
+}
+
+pub spec fn differs_only_in(before: [u8], after: [u8], at: Int, size: Int) -> Bool {
+  after.size == before.size
+    and every i in 0..after.size { at <= i < at + size or after[i] == before[i] }
+}
+
+// Whether only a rectangle has changed. One that's too wide may also spill into the rows after it.
+pub spec fn keeps_other_cells(
+  before: [u8],
+  after: [u8],
+  stride: Int,
+  row: Int,
+  rows: Int,
+  column: Int,
+  width: Int,
+) -> Bool {
+  after.size == before.size and every r: Size {
+    every c in 0..stride {
+      is_inside = r < row + rows and column <= c < column + width
+      if r < row or (column + width <= stride and not is_inside) {
+        cell(after, stride, r, c) == cell(before, stride, r, c)
+      }
+    }
+  }
+}
+
+pub proof fn write_in_row(
+  before: [u8],
+  after: [u8],
+  stride: Int,
+  row: Int,
+  column: Int,
+  size: Int,
+) {
+  require 0 <= column, differs_only_in(before, after, row * stride + column, size)
+
+  claim keeps_other_cells(before, after, stride, row, 1, column, size)
+
+  prove every r: Size {
+    every c in 0..stride {
+      if r < row or (column + size <= stride and (r > row or c < column or c >= column + size)) {
+        cell(after, stride, r, c) == cell(before, stride, r, c)
+      }
+    }
+  } by {
+    unfold cell(after, stride, r, c)
+    unfold cell(before, stride, r, c)
+    if r < row { mul_monotonic(r + 1, row, stride) }
+    if r > row { mul_monotonic(row + 1, r, stride) }
+  }
+}
+
+// The bytes from a rectangle's first cell to its last.
+pub spec fn span(bytes: [u8], stride: Int, row: Int, rows: Int, column: Int, width: Int) -> [u8] {
+  require has_span(bytes, stride, row, rows, column, width)
+
+  bytes[row * stride + column..(row + rows - 1) * stride + column + width]
+}
+
+pub spec fn has_span(
+  bytes: [u8],
+  stride: Int,
+  row: Int,
+  rows: Int,
+  column: Int,
+  width: Int,
+) -> Bool {
+  stride >= 0
+    and row >= 0
+    and rows > 0
+    and column >= 0
+    and width >= 0
+    and 0 <= row * stride + column <= (row + rows - 1) * stride + column + width <= bytes.size
+}
+
+pub proof fn read_in_span(bytes: [u8], stride: Int, row: Int, rows: Int, column: Int, width: Int) {
+  require has_span(bytes, stride, row, rows, column, width)
+
+  spec window = span(bytes, stride, row, rows, column, width)
+
+  claim every r in row..row + rows {
+    every c in column..column + width {
+      cell(bytes, stride, r, c) == cell(window, stride, r - row, c - column)
+    }
+  } by {
+    unfold cell(bytes, stride, r, c)
+    unfold cell(window, stride, r - row, c - column)
+    mul_monotonic(row, r, stride)
+    mul_monotonic(r, row + rows - 1, stride)
+  }
+}
+
+pub proof fn write_in_span(
+  before: [u8],
+  after: [u8],
+  stride: Int,
+  row: Int,
+  rows: Int,
+  column: Int,
+  width: Int,
+) {
+  require has_span(before, stride, row, rows, column, width)
+  require differs_only_in(before, after, row * stride + column, (rows - 1) * stride + width)
+  require keeps_other_cells(
+    span(before, stride, row, rows, column, width),
+    span(after, stride, row, rows, column, width),
+    stride,
+    0,
+    rows,
+    0,
+    width,
+  )
+
+  claim keeps_other_cells(before, after, stride, row, rows, column, width)
+
+  was = span(before, stride, row, rows, column, width)
+  now = span(after, stride, row, rows, column, width)
+  prove every r: Size {
+    every c in 0..stride {
+      if r < row
+          or (column + width <= stride and (r >= row + rows or c < column or c >= column + width)) {
+        cell(after, stride, r, c) == cell(before, stride, r, c)
+      }
+    }
+  } by {
+    unfold cell(after, stride, r, c)
+    unfold cell(before, stride, r, c)
+    if r < row {
+      mul_monotonic(r + 1, row, stride)
+    } else if r >= row + rows {
+      mul_monotonic(row + rows, r, stride)
+    } else if c >= column {
+      prove cell(now, stride, r - row, c - column) == cell(was, stride, r - row, c - column)
+      unfold cell(now, stride, r - row, c - column)
+      unfold cell(was, stride, r - row, c - column)
+    } else if r > row {
+      prove cell(now, stride, r - row - 1, c - column + stride)
+        == cell(was, stride, r - row - 1, c - column + stride)
+      unfold cell(now, stride, r - row - 1, c - column + stride)
+      unfold cell(was, stride, r - row - 1, c - column + stride)
+    }
+  }
+}
