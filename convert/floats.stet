@@ -6,8 +6,9 @@
 
 import cpu/simd512
 import ../layouts/format { Format }
+import ./grid { byte_at, cell, keeps_other_cells }
 import ./sample
-import ./samples
+import ./samples { word_at, word_in }
 
 pub const group_size = 8
 
@@ -22,24 +23,29 @@ pub type Count = Int where 0 <= it < 1 << 10
 
 type Tile = [[u32; 16]; 8]
 
-// Writes `count` floats from each row to frames. `frames` starts at the group's first sample.
+// Writes `count` floats from each row to frames. The group starts at byte `column` of each.
 // For every other frame, it prefetches the byte that's `ahead` of where it writes.
 pub simd fn interleave(
   rows: [[u8]; 8],
   edit frames: [u8],
+  column: Size,
   format: Format,
   stride: Stride,
   count: Count,
   ahead: Size,
 ) {
   require every j in 0..8 { rows[j].size == 4 * count }
+  require column + 8 * format.size <= stride
+
+  claim keeps_other_cells(old frames, frames, stride, 0, count, column, 8 * format.size)
+  claim has_group(frames, column, format, stride, 0, count, rows)
 
   simd512.enable()
   match format {
-    :int24 => interleave_as<3>(rows, edit frames, :int24, stride, count, ahead)
-    :int24_in_32 => interleave_as<4>(rows, edit frames, :int24_in_32, stride, count, ahead)
-    :int32 => interleave_as<4>(rows, edit frames, :int32, stride, count, ahead)
-    :float32 => interleave_as<4>(rows, edit frames, :float32, stride, count, ahead)
+    :int24 => interleave_as<3>(rows, edit frames, column, :int24, stride, count, ahead)
+    :int24_in_32 => interleave_as<4>(rows, edit frames, column, :int24_in_32, stride, count, ahead)
+    :int32 => interleave_as<4>(rows, edit frames, column, :int32, stride, count, ahead)
+    :float32 => interleave_as<4>(rows, edit frames, column, :float32, stride, count, ahead)
     :uint8 | :int16 => panic("a plan sends narrow samples through rows")
   }
 }
@@ -47,42 +53,185 @@ pub simd fn interleave(
 inline fn interleave_as<size>(
   rows: [[u8]; 8],
   edit frames: [u8],
+  column: Size,
   format: Format,
   stride: Stride,
   count: Count,
   ahead: Size,
 ) {
   require every j in 0..8 { rows[j].size == 4 * count }
+  proved require size == format.size, column + 8 * size <= stride
+
+  claim keeps_other_cells(old frames, frames, stride, 0, count, column, 8 * size)
+  claim has_group(frames, column, format, stride, 0, count, rows)
 
   if count < 16 {
     for frame in 0..count {
-      var words = [u32(0); 8]
-      for j in 0..8 { words[j] = rows[j].load_le32(4 * frame) }
-      for j in 0..8 { words[j] = sample.convert(words[j], :float32, format) }
-      edit window = frames[frame * stride..frame * stride + 8 * size]
-      for j in 0..8 { samples.store(edit window, j * size, format, words[j]) }
+      invariant keeps_other_cells(old frames, frames, stride, 0, count, column, 8 * size)
+      invariant has_group(frames, column, format, stride, 0, frame, rows)
+
+      interleave_frame<size>(rows, edit frames, column, format, stride, frame)
     }
 
     return
   }
 
   for next in 0..count by 16 {
-    first = min(next, count - 16)
-    var tile = [[u32(0); 16]; 8]
-    for j in 0..8 {
-      rows[j].prefetch(4 * first + 128)
-      for k in 0..16 { tile[j][k] = rows[j].load_le32(4 * first + 4 * k) }
-      for k in 0..16 { tile[j][k] = sample.convert(tile[j][k], :float32, format) }
+    invariant keeps_other_cells(old frames, frames, stride, 0, count, column, 8 * size)
+    invariant has_group(frames, column, format, stride, 0, min(next, count), rows)
+
+    interleave_tile<size>(rows, edit frames, column, format, stride, min(next, count - 16), ahead)
+  }
+}
+
+inline fn interleave_frame<size>(
+  rows: [[u8]; 8],
+  edit frames: [u8],
+  column: Size,
+  format: Format,
+  stride: Stride,
+  frame: Count,
+) {
+  proved require size == format.size, column + 8 * size <= stride
+
+  claim keeps_other_cells(old frames, frames, stride, frame, 1, column, 8 * size)
+  claim every j in 0..8 {
+    word_in(frames, stride, frame, column + j * size, format) == from_float(rows[j], frame, format)
+  } by {
+    samples.word_in_frame(frames, stride, frame, column + j * size, format)
+  }
+
+  var words = [u32(0); 8]
+  for j in 0..8 { words[j] = samples.load(rows[j], 4 * frame, :float32) }
+  for j in 0..8 { words[j] = sample.convert(words[j], :float32, format) }
+  prove every j in 0..8 {
+    words[j] == from_float(rows[j], frame, format) and sample.fits(words[j], format)
+  }
+
+  at = frame * stride + column
+  edit window = frames[at..at + 8 * size]
+  for j in 0..8 {
+    invariant every i in 0..j { word_at(window, i * size, format) == words[i] }
+
+    samples.store(edit window, j * size, format, words[j])
+  }
+
+  proof grid.write_in_row(old frames, frames, stride, frame, column, 8 * size)
+}
+
+inline fn interleave_tile<size>(
+  rows: [[u8]; 8],
+  edit frames: [u8],
+  column: Size,
+  format: Format,
+  stride: Stride,
+  first: Count,
+  ahead: Size,
+) {
+  proved require size == format.size, column + 8 * size <= stride
+
+  claim keeps_other_cells(old frames, frames, stride, first, 16, column, 8 * size)
+  claim has_group(frames, column, format, stride, first, first + 16, rows)
+
+  var tile = [[u32(0); 16]; 8]
+  for j in 0..8 {
+    invariant every i in 0..j {
+      every k in 0..16 {
+        tile[i][k] == from_float(rows[i], first + k, format) and sample.fits(tile[i][k], format)
+      }
     }
 
-    transpose_squares(edit tile)
-    swap_squares(edit tile)
-    edit window = frames[first * stride..first * stride + 15 * stride + 8 * size]
-    for j in 0..8 {
-      packed = pack<size>(tile[j])
-      window.prefetch(2 * j * stride + ahead)
-      for k in 0..8 * size { window[j * stride + k] = packed[k] }
-      for k in 0..8 * size { window[(j + 8) * stride + k] = packed[32 + k] }
+    rows[j].prefetch(4 * first + 128)
+    tile[j] = load_floats(rows[j], first, format)
+  }
+
+  transpose_squares(edit tile)
+  swap_squares(edit tile)
+  prove every j in 0..8 {
+    every k in 0..16 {
+      tile[j][k] == from_float(rows[k % 8], first + k / 8 * 8 + j, format)
+        and sample.fits(tile[j][k], format)
+    }
+  }
+
+  store_frames<size>(tile, edit frames, column, format, stride, first, ahead)
+}
+
+inline fn load_floats(row: [u8], first: Count, format: Format) -> [u32; 16] {
+  claim every k in 0..16 {
+    result[k] == from_float(row, first + k, format) and sample.fits(result[k], format)
+  }
+
+  var words = [u32(0); 16]
+  for k in 0..16 { words[k] = samples.load(row, 4 * first + 4 * k, :float32) }
+  for k in 0..16 { words[k] = sample.convert(words[k], :float32, format) }
+  words
+}
+
+// Writes a tile whose row j has frames j and j + 8.
+inline fn store_frames<size>(
+  tile: Tile,
+  edit frames: [u8],
+  column: Size,
+  format: Format,
+  stride: Stride,
+  first: Count,
+  ahead: Size,
+) {
+  proved require size == format.size, column + 8 * size <= stride
+  proved require every j in 0..8 {
+    every k in 0..16 { sample.fits(tile[j][k], format) }
+  }
+
+  claim keeps_other_cells(old frames, frames, stride, first, 16, column, 8 * size)
+  claim every frame in first..first + 16 {
+    every j in 0..8 {
+      word_in(frames, stride, frame, column + j * size, format)
+        == tile[(frame - first) % 8][(frame - first) / 8 * 8 + j]
+    }
+  }
+
+  at = first * stride + column
+  edit window = frames[at..at + 15 * stride + 8 * size]
+  spec before = window
+  for j in 0..8 {
+    invariant keeps_other_cells(before, window, stride, 0, 16, 0, 8 * size)
+    invariant every frame in 0..16 {
+      every i in 0..8 {
+        if frame % 8 < j {
+          word_in(window, stride, frame, i * size, format) == tile[frame % 8][frame / 8 * 8 + i]
+        }
+      }
+    }
+
+    packed = pack<size>(tile[j], format)
+    window.prefetch(2 * j * stride + ahead)
+    grid.put<8 * size, 64>(edit window, stride, j, 0, packed, 0)
+    grid.put<8 * size, 64>(edit window, stride, j + 8, 0, packed, 32)
+  }
+
+  proof grid.write_in_span(old frames, frames, stride, first, 16, column, 8 * size)
+  proof grid.read_in_span(frames, stride, first, 16, column, 8 * size)
+}
+
+spec fn from_float(row: [u8], frame: Int, format: Format) -> u32 {
+  sample.convert(word_at(row, 4 * frame, :float32), :float32, format)
+}
+
+// Whether the frames from `first` up to `end` have the rows' samples, from byte `column` on.
+pub spec fn has_group(
+  frames: [u8],
+  column: Int,
+  format: Format,
+  stride: Int,
+  first: Int,
+  end: Int,
+  rows: [[u8]; 8],
+) -> Bool {
+  every frame in first..end {
+    every j in 0..8 {
+      word_in(frames, stride, frame, column + j * format.size, format)
+        == from_float(rows[j], frame, format)
     }
   }
 }
@@ -214,7 +363,17 @@ inline fn unpack_to_int32(edit words: [u32; 16]) {
 }
 
 // Keeps `size` bytes of each word, and closes the gaps within each half of the row.
-inline fn pack<size>(words: [u32; 16]) -> [u8; 64] {
+inline fn pack<size>(words: [u32; 16], format: Format) -> [u8; 64] {
+  proved require size == format.size
+
+  claim every k in 0..16 {
+    if sample.fits(words[k], format) {
+      word_at(result, k / 8 * 32 + k % 8 * size, format) == words[k]
+    }
+  } by {
+    cases k
+  }
+
   var bytes = [u8(0); 64], packed = [u8(0); 64]
   for k in 0..16 { bytes.store_le32(4 * k, words[k]) }
   for k in 0..64 {
@@ -228,19 +387,42 @@ inline fn pack<size>(words: [u32; 16]) -> [u8; 64] {
 // channel into rows that hold frames j and j + 8, or back again.
 
 inline fn transpose_squares(edit tile: Tile) {
-  for _ in 0..2 {
-    before = copy tile
-    for j in 0..8 {
-      row = j / 4 * 4 + j % 4 / 2
-      for k in 0..16 {
-        at = k / 4 * 4 + j % 2 * 2 + k % 4 / 2
-        tile[j][k] = if k % 2 == 0 { before[row][at] } else { before[row + 2][at] }
-      }
+  claim every j in 0..8 {
+    every k in 0..16 {
+      tile[j][k] == (old tile)[j / 4 * 4 + k % 4][k / 4 * 4 + j % 4]
+    }
+  } by {
+    cases j
+  }
+
+  unpack_squares(edit tile)
+  unpack_squares(edit tile)
+}
+
+inline fn unpack_squares(edit tile: Tile) {
+  claim every j in 0..8 {
+    every k in 0..16 {
+      tile[j][k] == (old tile)[j / 4 * 4 + j % 4 / 2 + k % 2 * 2][k / 4 * 4 + j % 2 * 2 + k % 4 / 2]
+    }
+  }
+
+  before = copy tile
+  for j in 0..8 {
+    row = j / 4 * 4 + j % 4 / 2
+    for k in 0..16 {
+      at = k / 4 * 4 + j % 2 * 2 + k % 4 / 2
+      tile[j][k] = if k % 2 == 0 { before[row][at] } else { before[row + 2][at] }
     }
   }
 }
 
 inline fn swap_squares(edit tile: Tile) {
+  claim every j in 0..8 {
+    every k in 0..16 {
+      tile[j][k] == (old tile)[j % 4 + k % 8 / 4 * 4][k / 8 * 8 + j / 4 * 4 + k % 4]
+    }
+  }
+
   before = copy tile
   for j in 0..8 {
     for k in 0..16 {

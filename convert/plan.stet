@@ -216,7 +216,7 @@ fn Plan.interleave_floats(self, input: fn(Size) -> [u8], edit output: [u8], coun
     ahead = prefetch_distance(at, stride, count) + next / group_size % 2 * stride
 
     // allow(slow-guard): the loop only compares eight sizes.
-    floats.interleave(rows, edit output[at..], @target.format, stride, count, ahead)
+    floats.interleave(rows, edit output, at, @target.format, stride, count, ahead)
   }
 }
 

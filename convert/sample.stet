@@ -27,13 +27,32 @@ pub inline fn convert(word: u32, source: Format, target: Format) -> u32 {
   to_word(if target.holds(source) { wide >> spare_bits } else { narrow(wide, spare_bits) }, target)
 }
 
-// Converts a row as `convert` would. Only 16-bit lanes have an instruction that saturates, so this
-// subtracts from the upper half of each word.
+// Converts a row as `convert` would.
 pub inline fn convert_to_floats(edit words: [u32; 16], source: Format) {
+  claim every k in 0..16 { words[k] == convert((old words)[k], source, :float32) } by {
+    float_of_integer(widen((old words)[k], source))
+  }
+
   if source == :float32 { return }
 
+  for k in 0..16 { words[k] = F32(widen(words[k], source)).bits() }
+  lower_exponents(edit words)
+}
+
+// Only 16-bit lanes have an instruction that saturates, so this subtracts from the upper half of
+// each word.
+inline fn lower_exponents(edit words: [u32; 16]) {
+  claim every k in 0..16 {
+    word = (old words)[k]
+    if word == 0 or word >= full_scale_exponent {
+      words[k] == word.saturating_sub(full_scale_exponent)
+    }
+  } by {
+    cases k
+  }
+
   var bytes = [u8(0); 64], halves = [u16(0); 32]
-  for k in 0..16 { bytes.store_le32(4 * k, F32(widen(words[k], source)).bits()) }
+  for k in 0..16 { bytes.store_le32(4 * k, words[k]) }
   for k in 0..32 {
     halves[k] = bytes.load_le16(2 * k).saturating_sub(u16(k % 2 * (full_scale_exponent >> 16)))
   }

@@ -2,6 +2,7 @@
 
 import cpu/simd512
 import ../layouts/format { Format }
+import ./grid { byte_at, cell }
 import ./sample
 
 // A shorter run would leave too much over for the scalar end of a loop with AVX-512's vectors.
@@ -140,18 +141,44 @@ pub fn silence(edit output: [u8], format: Format) {
   output.fill(if format == :uint8 { 128 } else { 0 })
 }
 
-spec fn byte_at(bytes: [u8], at: Int) -> Int {
-  if 0 <= at < bytes.size { Int(bytes[at]) } else { 0 }
+spec fn word_of(a: u8, b: u8, c: u8, d: u8, format: Format) -> u32 {
+  u32(
+    Int(a)
+      + (if format.size > 1 { Int(b) * 0x100 } else { 0 })
+      + (if format.size > 2 { Int(c) * 0x1_0000 } else { 0 })
+      + (if format.size > 3 { Int(d) * 0x100_0000 } else { 0 })
+  )
 }
 
 // The sample that starts at this byte.
 pub spec fn word_at(bytes: [u8], at: Int, format: Format) -> u32 {
-  u32(
-    byte_at(bytes, at)
-      + (if format.size > 1 { byte_at(bytes, at + 1) * 0x100 } else { 0 })
-      + (if format.size > 2 { byte_at(bytes, at + 2) * 0x1_0000 } else { 0 })
-      + (if format.size > 3 { byte_at(bytes, at + 3) * 0x100_0000 } else { 0 })
+  word_of(
+    byte_at(bytes, at),
+    byte_at(bytes, at + 1),
+    byte_at(bytes, at + 2),
+    byte_at(bytes, at + 3),
+    format,
   )
+}
+
+// The sample that starts at this byte of a frame.
+pub spec fn word_in(frames: [u8], stride: Int, frame: Int, at: Int, format: Format) -> u32 {
+  word_of(
+    cell(frames, stride, frame, at),
+    cell(frames, stride, frame, at + 1),
+    cell(frames, stride, frame, at + 2),
+    cell(frames, stride, frame, at + 3),
+    format,
+  )
+}
+
+pub proof fn word_in_frame(frames: [u8], stride: Int, frame: Int, at: Int, format: Format) {
+  claim word_in(frames, stride, frame, at, format) == word_at(frames, frame * stride + at, format)
+
+  unfold cell(frames, stride, frame, at)
+  unfold cell(frames, stride, frame, at + 1)
+  unfold cell(frames, stride, frame, at + 2)
+  unfold cell(frames, stride, frame, at + 3)
 }
 
 pub spec fn is_converted(

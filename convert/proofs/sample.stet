@@ -95,3 +95,18 @@ proof fn float_is_clipped(word: u32, target: Format) {
   clips_to_wide_samples(F32.from_bits(word))
   word_has_level(value, target)
 }
+
+proof fn float_of_integer(number: i32) {
+  spec float = F32(number)
+
+  claim float.bits() == 0 or float.bits() >= full_scale_exponent
+
+  prove number == 0 or float >= 1.0 or float <= -1.0
+  if number == 0 { prove float.bits() == 0 } else { bits_of_large_float(float) }
+}
+
+proof fn bits_of_large_float(float: F32) {
+  require float >= 1.0 or float <= -1.0
+
+  claim float.bits() >= 0x3f80_0000 by { cases float >= 1.0 }
+}
