@@ -7,6 +7,7 @@
 import cpu/simd512
 import ../layouts/format { Format }
 import ./grid { byte_at, cell, keeps_other_cells }
+import ./outputs { keeps_start }
 import ./sample
 import ./samples { word_at, word_in }
 
@@ -242,18 +243,23 @@ pub simd fn separate(
   frames: [u8],
   format: Format,
   destinations: [u32],
-  edit outputs: [List<u8>],
+  edit buffers: [List<u8>],
   start: Size,
   count: Count,
 ) {
   require group_size <= destinations.size < channel_limit
 
+  claim keeps_start(old buffers, buffers, start)
+  claim if are_distinct(destinations, buffers.size) {
+    has_channels(buffers, start, destinations, frames, format, destinations.size, 0, count)
+  }
+
   simd512.enable()
   match format {
-    :int24 => separate_as<3>(frames, :int24, destinations, edit outputs, start, count)
-    :int24_in_32 => separate_as<4>(frames, :int24_in_32, destinations, edit outputs, start, count)
-    :int32 => separate_as<4>(frames, :int32, destinations, edit outputs, start, count)
-    :float32 => separate_as<4>(frames, :float32, destinations, edit outputs, start, count)
+    :int24 => separate_as<3>(frames, :int24, destinations, edit buffers, start, count)
+    :int24_in_32 => separate_as<4>(frames, :int24_in_32, destinations, edit buffers, start, count)
+    :int32 => separate_as<4>(frames, :int32, destinations, edit buffers, start, count)
+    :float32 => separate_as<4>(frames, :float32, destinations, edit buffers, start, count)
     :uint8 | :int16 => panic("a plan sends narrow samples through rows")
   }
 }
@@ -262,20 +268,30 @@ inline fn separate_as<size>(
   frames: [u8],
   format: Format,
   destinations: [u32],
-  edit outputs: [List<u8>],
+  edit buffers: [List<u8>],
   start: Size,
   count: Count,
 ) {
   require group_size <= destinations.size < channel_limit
+  proved require size == format.size
+
+  spec is_routed = are_distinct(destinations, (old buffers).size)
+
+  claim keeps_start(old buffers, buffers, start)
+  claim if is_routed {
+    has_channels(buffers, start, destinations, frames, format, destinations.size, 0, count)
+  }
 
   stride = destinations.size * size
   if count <= 8 {
     for channel, destination in destinations {
-      edit output = outputs.get(destination) else continue
-      for frame in 0..count {
-        word = samples.load(frames, frame * stride + channel * size, format)
-        output.store_le32(start + 4 * frame, sample.convert(word, format, :float32))
+      invariant keeps_start(old buffers, buffers, start)
+      invariant if is_routed {
+        has_channels(buffers, start, destinations, frames, format, channel, 0, count)
       }
+
+      edit output = buffers.get(destination) else continue
+      separate_channel(frames, channel * size, format, stride, edit output, start, count)
     }
 
     return
@@ -283,76 +299,340 @@ inline fn separate_as<size>(
 
   if count < 16 {
     for next_group in 0..destinations.size by 8 {
-      channel = min(next_group, destinations.size - 8)
+      invariant keeps_start(old buffers, buffers, start)
+      invariant if is_routed {
+        has_channels(
+          buffers,
+          start,
+          destinations,
+          frames,
+          format,
+          min(next_group, destinations.size),
+          0,
+          count,
+        )
+      }
 
       // The tile's two halves overlap.
-      gap = count - 8
-      tile = load_tile<size>(frames, format, channel * size, stride, gap)
-      for j in 0..8 {
-        edit output = outputs.get(destinations[channel + j]) else continue
-        edit window = output[start..start + 4 * count]
-        for k in 0..8 { window.store_le32(4 * k, tile[j][k]) }
-        for k in 0..8 { window.store_le32(4 * gap + 4 * k, tile[j][8 + k]) }
-      }
+      channel = min(next_group, destinations.size - 8)
+      separate_tile<size>(frames, format, destinations, edit buffers, start, channel, 0, count - 8)
     }
 
     return
   }
 
   for next in 0..count by 16 {
+    invariant keeps_start(old buffers, buffers, start)
+    invariant if is_routed {
+      has_channels(
+        buffers,
+        start,
+        destinations,
+        frames,
+        format,
+        destinations.size,
+        0,
+        min(next, count),
+      )
+    }
+
     first = min(next, count - 16)
+    spec before = buffers
     for next_group in 0..destinations.size by 8 {
+      invariant keeps_start(before, buffers, start + 4 * first)
+      invariant if is_routed {
+        has_channels(
+          buffers,
+          start,
+          destinations,
+          frames,
+          format,
+          min(next_group, destinations.size),
+          first,
+          first + 16,
+        )
+      }
+
       channel = min(next_group, destinations.size - 8)
 
       // Between them, the groups prefetch all of the frames that are two tiles ahead.
       share = (first + 32) * stride + 16 * channel * size
       for line in 0..2 * size { frames.prefetch(share + 64 * line) }
 
-      tile = load_tile<size>(frames, format, first * stride + channel * size, stride, 8)
-      for j in 0..8 {
-        edit output = outputs.get(destinations[channel + j]) else continue
-        edit window = output[start + 4 * first..start + 4 * first + 64]
-        for k in 0..16 { window.store_le32(4 * k, tile[j][k]) }
-      }
+      separate_tile<size>(frames, format, destinations, edit buffers, start, channel, first, 8)
     }
   }
 }
 
-// Reads a group's samples in the 8 frames from byte `at` on, and in the 8 that are `gap` frames
-// later, and returns a row of floats for each channel.
-inline fn load_tile<size>(frames: [u8], format: Format, at: Int, stride: Stride, gap: Int) -> Tile {
-  require 1 <= gap <= 8, stride >= 8 * size
-
-  // A group may be shorter than a load. Early frames read past it and late ones before it, so that
-  // neither leaves the window.
-  window = frames[at..at + (7 + gap) * stride + 8 * size]
-  var loaded = [[u32(0); 16]; 8], tile = [[u32(0); 16]; 8]
-  for j in 0..8 {
-    late = (j + gap) * stride + 8 * size - 32
-    for k in 0..8 { loaded[j][k] = window.load_le32(j * stride + 4 * k) }
-    for k in 0..8 { loaded[j][8 + k] = window.load_le32(late + 4 * k) }
+inline fn separate_channel(
+  frames: [u8],
+  column: Size,
+  format: Format,
+  stride: Stride,
+  edit output: [u8],
+  start: Size,
+  count: Count,
+) {
+  claim grid.differs_only_in(old output, output, start, 4 * count)
+  claim every frame in 0..count {
+    word_at(output, start + 4 * frame, :float32) == to_float(frames, stride, frame, column, format)
   }
 
-  // This is `swap_squares`, for squares that are still only `size` words wide.
-  for j in 0..8 {
-    for k in 0..16 {
-      lane = (k / 8 * (16 - 2 * size) + j / 4 * size + k % 4) % 16
-      tile[j][k] = if k % 8 < 4 { loaded[j % 4][lane] } else { loaded[j % 4 + 4][lane] }
+  for frame in 0..count {
+    invariant grid.differs_only_in(old output, output, start, 4 * count)
+    invariant every done in 0..frame {
+      word_at(output, start + 4 * done, :float32) == to_float(frames, stride, done, column, format)
     }
 
-    if size == 3 { unpack_to_int32(edit tile[j]) }
+    word = samples.load(frames, frame * stride + column, format)
+    proof samples.word_in_frame(frames, stride, frame, column, format)
+    samples.store(edit output, start + 4 * frame, :float32, sample.convert(word, format, :float32))
+  }
+}
+
+// Separates `gap + 8` frames from number `first` on, for the group that starts at this channel.
+inline fn separate_tile<size>(
+  frames: [u8],
+  format: Format,
+  destinations: [u32],
+  edit buffers: [List<u8>],
+  start: Size,
+  channel: Size,
+  first: Count,
+  gap: Int,
+) {
+  require 1 <= gap <= 8, channel + 8 <= destinations.size < channel_limit
+  proved require size == format.size
+
+  spec is_routed = are_distinct(destinations, (old buffers).size)
+  spec end = first + gap + 8
+
+  claim keeps_start(old buffers, buffers, start + 4 * first)
+  claim if is_routed
+      and has_channels(old buffers, start, destinations, frames, format, channel, first, end) {
+    has_channels(buffers, start, destinations, frames, format, channel + 8, first, end)
+  }
+
+  stride = destinations.size * size
+  tile = load_tile<size>(frames, format, stride, first, channel * size, gap)
+  for j in 0..8 {
+    invariant keeps_start(old buffers, buffers, start + 4 * first)
+    invariant if is_routed
+        and has_channels(old buffers, start, destinations, frames, format, channel, first, end) {
+      has_channels(buffers, start, destinations, frames, format, channel + j, first, end)
+    }
+
+    edit output = buffers.get(destinations[channel + j]) else continue
+    store_row(tile[j], edit output, start + 4 * first, gap)
+    prove every frame in first..end {
+      word_at(output, start + 4 * frame, :float32)
+        == to_float(frames, stride, frame, (channel + j) * size, format)
+    } by {
+      k = if frame - first < gap { frame - first } else { frame - first + 8 - gap }
+      prove word_at(output, start + 4 * first + 4 * (frame - first), :float32) == tile[j][k]
+    }
+  }
+}
+
+// Writes the two halves of a row, the second one `gap` floats after the first.
+inline fn store_row(row: [u32; 16], edit output: [u8], at: Int, gap: Int) {
+  require 1 <= gap <= 8
+
+  claim grid.differs_only_in(old output, output, at, 4 * gap + 32)
+  claim every i in 0..gap + 8 {
+    word_at(output, at + 4 * i, :float32) == row[if i < gap { i } else { i + 8 - gap }]
+  }
+
+  edit window = output[at..at + 4 * gap + 32]
+  for k in 0..16 {
+    invariant every i in 0..(if k <= 8 { k } else { k + gap - 8 }) {
+      word_at(window, 4 * i, :float32) == row[if i < gap or k <= 8 { i } else { i + 8 - gap }]
+    }
+
+    samples.store(edit window, 4 * k + k / 8 * 4 * (gap - 8), :float32, row[k])
+  }
+}
+
+// Reads a group's samples in the 8 frames from number `first` on, and in the 8 that are `gap`
+// frames later, and returns a row of floats for each channel. The group starts at byte `column` of
+// a frame.
+inline fn load_tile<size>(
+  frames: [u8],
+  format: Format,
+  stride: Stride,
+  first: Count,
+  column: Size,
+  gap: Int,
+) -> Tile {
+  require 1 <= gap <= 8, stride >= 8 * size
+  proved require size == format.size
+
+  claim every j in 0..8 {
+    every k in 0..16 {
+      result[j][k]
+        == to_float(frames, stride, first + k / 8 * gap + k % 8, column + j * size, format)
+    }
+  }
+
+  loaded = load_frames<size>(frames, stride, first, column, gap)
+  var tile = spread_squares<size>(loaded)
+  if size == 3 {
+    for j in 0..8 { unpack_to_int32(edit tile[j]) }
+  }
+
+  prove every j in 0..8 {
+    every k in 0..16 {
+      frame = first + k / 8 * gap + k % 8 / 4 * 4 + j % 4
+      word = word_in(frames, stride, frame, column + (j / 4 * 4 + k % 4) * size, format)
+      tile[j][k] == if size == 3 { word * 256 } else { word }
+    }
+  } by {
+    cases k, j / 4
   }
 
   transpose_squares(edit tile)
+  spec words = tile
   for j in 0..8 {
+    invariant every i in j..8 { tile[i] == words[i] }
+    invariant every i in 0..j {
+      every k in 0..16 {
+        tile[i][k] == sample.convert(words[i][k], if size == 3 { :int32 } else { format }, :float32)
+      }
+    }
+
     sample.convert_to_floats(edit tile[j], if size == 3 { :int32 } else { format })
+  }
+
+  prove every j in 0..8 {
+    every k in 0..16 {
+      tile[j][k] == to_float(frames, stride, first + k / 8 * gap + k % 8, column + j * size, format)
+    }
+  } by {
+    word = word_in(frames, stride, first + k / 8 * gap + k % 8, column + j * size, format)
+    prove words[j][k] == if size == 3 { word * 256 } else { word } by { cases k }
+    if size == 3 { sample.int24_floats_as_int32(word) }
   }
 
   tile
 }
 
+// Row j gets 32 bytes of frame `first + j`, and 32 of the frame that's `gap` later.
+inline fn load_frames<size>(
+  frames: [u8],
+  stride: Stride,
+  first: Count,
+  column: Size,
+  gap: Int,
+) -> Tile {
+  require 1 <= gap <= 8, stride >= 8 * size
+
+  claim every j in 0..8 {
+    every k in 0..16 {
+      result[j][k] == word_in(
+        frames,
+        stride,
+        first + k / 8 * gap + j,
+        column + 4 * k + k / 8 * (8 * size - 64),
+        :int32,
+      )
+    }
+  } by {
+    cases k < 8
+    samples.word_in_frame(
+      frames,
+      stride,
+      first + k / 8 * gap + j,
+      column + 4 * k + k / 8 * (8 * size - 64),
+      :int32,
+    )
+  }
+
+  // A group may be shorter than a load. Early frames read past it and late ones before it, so that
+  // neither leaves the window.
+  at = first * stride + column
+  window = frames[at..at + (7 + gap) * stride + 8 * size]
+  var loaded = [[u32(0); 16]; 8]
+  for j in 0..8 {
+    late = (j + gap) * stride + 8 * size - 32
+    for k in 0..8 {
+      loaded[j][k] = samples.load(window, j * stride + 4 * k, :int32)
+    }
+
+    for k in 0..8 {
+      loaded[j][8 + k] = samples.load(window, late + 4 * k, :int32)
+    }
+  }
+
+  loaded
+}
+
+// This is `swap_squares`, for squares that are still only `size` words wide.
+inline fn spread_squares<size>(loaded: Tile) -> Tile {
+  claim every j in 0..8 {
+    every k in 0..16 {
+      result[j][k]
+        == loaded[j % 4 + k % 8 / 4 * 4][(k / 8 * (16 - 2 * size) + j / 4 * size + k % 4) % 16]
+    }
+  }
+
+  var tile = [[u32(0); 16]; 8]
+  for j in 0..8 {
+    for k in 0..16 {
+      lane = (k / 8 * (16 - 2 * size) + j / 4 * size + k % 4) % 16
+      tile[j][k] = if k % 8 < 4 { loaded[j % 4][lane] } else { loaded[j % 4 + 4][lane] }
+    }
+  }
+
+  tile
+}
+
+spec fn to_float(frames: [u8], stride: Int, frame: Int, column: Int, format: Format) -> u32 {
+  sample.convert(word_in(frames, stride, frame, column, format), format, :float32)
+}
+
+// Whether no two channels go to the same buffer.
+pub spec fn are_distinct(destinations: [u32], buffers: Int) -> Bool {
+  every j in 0..destinations.size {
+    every i in 0..j {
+      destinations[i] != destinations[j] or destinations[j] >= buffers
+    }
+  }
+}
+
+// Whether the first channels of the frames from `first` up to `end` are in their buffers.
+pub spec fn has_channels(
+  buffers: [List<u8>],
+  start: Int,
+  destinations: [u32],
+  frames: [u8],
+  format: Format,
+  channels: Int,
+  first: Int,
+  end: Int,
+) -> Bool {
+  every channel, destination in destinations {
+    every frame in first..end {
+      if channel < channels and destination < buffers.size {
+        word_at(buffers[destination], start + 4 * frame, :float32)
+          == to_float(frames, destinations.size * format.size, frame, channel * format.size, format)
+      }
+    }
+  }
+}
+
 // Widens the four int24 samples that start each quarter of the row.
 inline fn unpack_to_int32(edit words: [u32; 16]) {
+  claim every k in 0..16 {
+    quarter = k / 4 * 4
+    at = k % 4 * 3
+    words[k]
+      == 0x100 * byte_of(old words, 4 * quarter + at)
+        + 0x1_0000 * byte_of(old words, 4 * quarter + at + 1)
+        + 0x100_0000 * byte_of(old words, 4 * quarter + at + 2)
+  } by {
+    cases k
+  }
+
   var bytes = [u8(0); 64], wide = [u8(0); 64]
   for k in 0..16 { bytes.store_le32(4 * k, words[k]) }
   for k in 0..64 {
@@ -360,6 +640,12 @@ inline fn unpack_to_int32(edit words: [u32; 16]) {
   }
 
   for k in 0..16 { words[k] = wide.load_le32(4 * k) }
+}
+
+spec fn byte_of(words: [u32; 16], at: Int) -> Int {
+  require 0 <= at < 64
+
+  Int(words[at / 4] >> (at % 4 * 8)) % 256
 }
 
 // Keeps `size` bytes of each word, and closes the gaps within each half of the row.

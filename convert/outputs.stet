@@ -31,3 +31,11 @@ simd fn resize_each(edit buffers: [List<u8>], size: Size) {
     buffer.grow_to(size, 0)
   }
 }
+
+// Whether every buffer has kept its size, and its bytes before `start`.
+pub spec fn keeps_start(before: [List<u8>], after: [List<u8>], start: Int) -> Bool {
+  after.size == before.size and every index, buffer in after {
+    buffer.size == before[index].size
+      and every i in 0..min(start, buffer.size) { buffer[i] == before[index][i] }
+  }
+}

@@ -110,3 +110,11 @@ proof fn bits_of_large_float(float: F32) {
 
   claim float.bits() >= 0x3f80_0000 by { cases float >= 1.0 }
 }
+
+pub proof fn int24_floats_as_int32(word: u32) {
+  require fits(word, :int24)
+
+  claim convert(u32(word * 256), :int32, :float32) == convert(word, :int24, :float32)
+
+  prove widen(u32(word * 256), :int32) == widen(word, :int24)
+}
