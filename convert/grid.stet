@@ -173,3 +173,9 @@ pub proof fn write_in_span(
     }
   }
 }
+
+pub proof fn locate(stride: Int, row: Int, column: Int) {
+  require row >= 0, 0 <= column < stride
+
+  claim (row * stride + column) / stride == row and (row * stride + column) % stride == column
+}

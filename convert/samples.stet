@@ -141,7 +141,7 @@ pub fn silence(edit output: [u8], format: Format) {
   output.fill(if format == :uint8 { 128 } else { 0 })
 }
 
-spec fn word_of(a: u8, b: u8, c: u8, d: u8, format: Format) -> u32 {
+pub spec fn word_of(a: u8, b: u8, c: u8, d: u8, format: Format) -> u32 {
   u32(
     Int(a)
       + (if format.size > 1 { Int(b) * 0x100 } else { 0 })
@@ -170,6 +170,22 @@ pub spec fn word_in(frames: [u8], stride: Int, frame: Int, at: Int, format: Form
     cell(frames, stride, frame, at + 3),
     format,
   )
+}
+
+// What a route makes of one of these frames: its channel's sample in the new format, or silence.
+pub spec fn routed_word(
+  frames: [u8],
+  stride: Int,
+  frame: Int,
+  route: Size?,
+  from: Format,
+  to: Format,
+) -> u32 {
+  match route {
+    some(channel) =>
+      sample.convert(word_in(frames, stride, frame, channel * from.size, from), from, to)
+    none => sample.silent_word(to)
+  }
 }
 
 pub proof fn word_in_frame(frames: [u8], stride: Int, frame: Int, at: Int, format: Format) {

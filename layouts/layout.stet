@@ -96,7 +96,11 @@ pub fn Layout.routes_to(self, target: Layout) -> List<Size?> {
     }
   }
 
+  claim every channel, route in result { route == @channel_of(target.speakers[channel]) }
+
   var channels = Map<Speaker, Size>()
   for channel, speaker in @speakers { channels[speaker] = channel }
   target.speakers.map(speaker => channels.get(speaker))
 }
+
+pub spec fn Layout.channel_of(self, speaker: Speaker) -> Size? { @speakers.find(speaker) }
