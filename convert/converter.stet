@@ -16,6 +16,8 @@ pub type Converter {
   }
 
 pub fn Converter.new(take source: Layout, take target: Layout) -> Converter {
+  claim never panics
+
   backlogs = List.filled(source.buffer_count(), Backlog())
   Converter { plan: Plan(source, target), backlogs }
 }

@@ -4,6 +4,8 @@
 // format of 2 or 4 bytes, with a change of format before that, after it or both. Blocks are small
 // enough that what passes between those steps stays in the cache.
 
+part proofs/plan
+
 import ../layouts/format { Format }
 import ../layouts/layout { Layout }
 import ./floats { group_size }
@@ -34,6 +36,22 @@ pub type Plan {
   row_size: Size,
   row_starts: List<Size>,
 } where block_frames > 0
+  claim are_routes(@routes, @source, @target)
+  claim suits(@method, @source, @target)
+  claim is_working_format(@working, @source.format, @target.format)
+  claim @block_frames <= block_bytes and @row_size == @block_frames * @working.size
+  claim @row_starts.size == @target.speakers.size
+  claim if @method is :from_floats | :to_floats { @block_frames < 1 << 10 }
+  claim if @method is :to_floats { are_destinations(@destinations, @source, @target) }
+  claim if @method is :to_floats { are_silent_channels(@silent_channels, @routes) }
+  claim if @method is :from_floats { @rows.size == @row_size }
+  claim if @method is :through_rows {
+    @rows.size == (1 + @source.speakers.size) * @row_size
+      and @frames.size == max(@source.speakers.size, @target.speakers.size) * @row_size
+  }
+
+  // The silent row stays silent.
+  claim every i in 0..min(@row_size, @rows.size) { @rows[i] == 0 }
 
 type Method =
   | by_channel                   // Both sides have a buffer for each channel.
@@ -45,6 +63,9 @@ type Method =
   | through_rows
 
 pub fn Plan.new(take source: Layout, take target: Layout) -> Plan {
+  claim never panics
+  claim result.source == source and result.target == target
+
   working = working_format(source, target)
   routes = source.routes_to(target)
   method = choose_method(source, target, routes)
@@ -71,6 +92,8 @@ pub fn Plan.new(take source: Layout, take target: Layout) -> Plan {
   if method == :to_floats {
     destinations = target.routes_to(source).map(route => u32(route else routes.size))
     for channel, route in routes {
+      invariant are_silent_channels(silent_channels, routes[..channel])
+
       if route is none { silent_channels.push(channel) }
     }
   }
@@ -92,6 +115,10 @@ pub fn Plan.new(take source: Layout, take target: Layout) -> Plan {
 }
 
 fn choose_method(source: Layout, target: Layout, routes: [Size?]) -> Method {
+  proved require are_routes(routes, source, target)
+
+  claim suits(result, source, target)
+
   if is_separate(source) and is_separate(target) { return :by_channel }
   if is_separate(source) and source.format == :float32 and routes is [some(left), some(right)] {
     return :from_two_floats(left, right)
@@ -125,7 +152,7 @@ fn is_separate(layout: Layout) -> Bool { layout.buffer_count() == layout.speaker
 fn working_format(source: Layout, target: Layout) -> Format {
   // Passing through it never rounds a sample twice, or more than the target does.
   claim result == target.format or result.holds(source.format)
-  claim result.size == 2 or result.size == 4
+  claim is_working_format(result, source.format, target.format)
 
   prefers_target =
     is_separate(source) or (not is_separate(target) and target.format.size < source.format.size)

@@ -1,5 +1,7 @@
 // Describes how a stream of sound is laid out in memory.
 
+part proofs/layout
+
 import ./format { Format }
 
 // The named speakers are those of WAVE files. `aux` is for channels that only have a number, such
@@ -25,6 +27,9 @@ pub type Speaker =
   | top_back_right
   | aux(u16)
 
+// The number of different speakers that there are.
+pub const max_speakers = 18 + (1 << 16)
+
 // Interleaved channels share one buffer and alternate sample by sample. Separate ones have a buffer
 // each.
 pub type Arrangement = interleaved | separate
@@ -39,6 +44,8 @@ pub type Layout {
   claim every i in 0..@speakers.size {
     every j in 0..i { @speakers[i] != @speakers[j] }
   }
+
+  claim @speakers.size <= max_speakers
 
 pub Layout is Equal
 
@@ -72,6 +79,7 @@ pub fn Layout.new(format: Format, arrangement: Arrangement, speakers: [Speaker])
     if not seen.add(speaker) { fail InvalidLayout.repeated(speaker) }
   }
 
+  proof speakers_are_few(speakers)
   Layout { format, arrangement, speakers: copy speakers }
 }
 
