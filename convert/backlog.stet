@@ -3,6 +3,8 @@
 // A call reads the waiting bytes and then its input as if they were one stream, a block at a time,
 // without copying the input. It calls `begin`, then `block` for each block, and then `end`.
 
+import ./grid
+
 const cheap_move_size = 4096
 
 pub type Backlog {
@@ -24,7 +26,56 @@ pub fn Backlog.waiting(self) -> [u8] { @bytes[@start..] }
 
 // All the bytes that this call can read.
 pub spec fn Backlog.stream(self, input: [u8]) -> [u8] {
+  opaque
+
   @waiting() + input[min(@moved, input.size)..]
+}
+
+// Whether the waiting bytes end where a block does, or where the stream does.
+pub spec fn Backlog.is_aligned(self, input: [u8], block_size: Int) -> Bool {
+  block_size > 0
+    and @moved <= input.size
+    and (@waiting().size % block_size == 0 or @moved == input.size)
+}
+
+// Whether these bytes are at the start of a block, and don't go past its end.
+pub spec fn is_in_block(at: Int, size: Int, block_size: Int) -> Bool {
+  opaque
+
+  0 <= at and 0 < size <= block_size and at % block_size == 0
+}
+
+// A block's bytes are all waiting here, or all in the input, so they can be read in one piece.
+pub proof fn block_is_on_one_side(
+  backlog: Backlog,
+  input: [u8],
+  stream: [u8],
+  at: Size,
+  size: Size,
+  block_size: Int,
+) {
+  require backlog.is_aligned(input, block_size), is_in_block(at, size, block_size)
+  require stream == backlog.stream(input), at + size <= stream.size
+
+  claim backlog.block(input, at, size) returns _
+  claim backlog.block(input, at, size) == stream[at..at + size]
+
+  unfold is_in_block(at, size, block_size)
+  (block, blocks) = (at / block_size, backlog.waiting().size / block_size)
+  if block < blocks { mul_monotonic(block + 1, blocks, block_size) }
+  prove at >= backlog.waiting().size or at + size <= backlog.waiting().size
+  cases at >= backlog.waiting().size
+}
+
+pub proof fn frames_are_in_block(first: Int, count: Int, frame_size: Int, block_frames: Int) {
+  require frame_size > 0, first >= 0, 0 < count <= block_frames, first % block_frames == 0
+
+  claim is_in_block(first * frame_size, count * frame_size, block_frames * frame_size)
+
+  unfold is_in_block(first * frame_size, count * frame_size, block_frames * frame_size)
+  prove first * frame_size == first / block_frames * (block_frames * frame_size)
+  grid.locate(block_frames * frame_size, first / block_frames, 0)
+  mul_monotonic(count, block_frames, frame_size)
 }
 
 // Moves in just enough of the input that no block lies partly here and partly there.
@@ -32,7 +83,7 @@ pub fn Backlog.begin(edit self, input: [u8], block_size: Size) {
   require block_size > 0
 
   claim @stream(input) == (old self).waiting() + input
-  claim @waiting().size % block_size == 0 or @stream(input) == @waiting()
+  claim @is_aligned(input, block_size)
 
   extra = @waiting().size % block_size
   moved = if extra == 0 { 0 } else { min(block_size - extra, input.size) }

@@ -1,7 +1,8 @@
 // Converts a stream whose buffers may be cut anywhere.
 
 import ../layouts/layout { Layout }
-import ./backlog { Backlog }
+import ./backlog { Backlog, block_is_on_one_side, frames_are_in_block, is_in_block }
+import ./grid { is_same }
 import ./outputs
 import ./plan { Plan }
 
@@ -11,6 +12,7 @@ pub type Converter {
   // Saves looking at every backlog to learn that they're all empty.
   is_caught_up: Bool = true,
 } where backlogs.size > 0
+  claim @backlogs.size == @plan.source.buffer_count()
   claim if @is_caught_up {
     every backlog in @backlogs { backlog.waiting().is_empty() }
   }
@@ -30,28 +32,30 @@ pub fn Converter.new(take source: Layout, take target: Layout) -> Converter {
 pub fn Converter.convert(edit self, input: [[u8]], edit output: List<List<u8>>) -> Size {
   require input.size == @buffer_count()
 
-  @convert_buffers(index => input[index], edit output)
+  @convert_buffers(index => input[index], proof_only(input), edit output)
 }
 
 // The same as `convert`, for a list of lists, which would take an allocation to turn into slices.
 pub fn Converter.convert_lists(edit self, input: [List<u8>], edit output: List<List<u8>>) -> Size {
   require input.size == @buffer_count()
 
-  @convert_buffers(index => input[index][..], edit output)
+  @convert_buffers(index => input[index][..], proof_only(input.map(list => list[..])), edit output)
 }
 
 fn Converter.convert_buffers(
   edit self,
   input: fn(Size) -> [u8],
+  buffers: ProofOnly<[[u8]]>,
   edit output: List<List<u8>>,
 ) -> Size {
-  spec before = old @backlogs
+  proved require buffers.size == @backlogs.size
+  proved require every index in 0..@backlogs.size { input(index) == buffers[index] }
+
+  spec streams = (old self).streams(buffers)
   spec step = (old @plan).source.bytes_per_frame()
 
   // Just the converted frames' bytes are used up, and no whole frame is held back.
-  claim every index, backlog in @backlogs {
-    backlog.waiting() == (before[index].waiting() + input(index))[result * step..]
-  }
+  claim every index, backlog in @backlogs { backlog.waiting() == streams[index][result * step..] }
 
   claim any backlog in @backlogs { backlog.waiting().size < step }
 
@@ -60,63 +64,88 @@ fn Converter.convert_buffers(
   // Most callers only ever pass whole frames, which needn't touch the backlogs.
   size = input(0).size
   if @is_caught_up and size % frame_size == 0 and all_have_size(input, @backlogs.size, size) {
-    convert_frames(
-      edit @plan,
-      (index, at, n) => input(index)[at..at + n],
-      edit output,
-      size / frame_size,
-    )
+    convert_frames(edit @plan, input, proof_only(streams), edit output, size / frame_size)
     return size / frame_size
   }
 
-  block_frames = @plan.block_frames
+  block_size = @plan.block_frames * frame_size
+  frames = begin_each(edit @backlogs, input, proof_only(streams), block_size) / frame_size
+  prove every stream in streams { 0 <= frames * frame_size <= stream.size }
+  convert_backlogs(edit @plan, @backlogs, input, proof_only(streams), edit output, frames)
+  @is_caught_up = end_each(edit @backlogs, input, proof_only(streams), frames * frame_size)
+  frames
+}
+
+// Returns the size of the shortest stream.
+inline fn begin_each(
+  edit backlogs: [Backlog],
+  input: fn(Size) -> [u8],
+  streams: ProofOnly<[[u8]]>,
+  block_size: Size,
+) -> Size {
+  proved require streams.size == backlogs.size > 0, block_size > 0
+  proved require every i in 0..backlogs.size { backlogs[i].waiting() + input(i) == streams[i] }
+
+  claim every i in 0..backlogs.size {
+    backlogs[i].stream(input(i)) == streams[i] and backlogs[i].is_aligned(input(i), block_size)
+  }
+
+  claim every stream in streams { result <= stream.size }
+  claim any stream in streams { result == stream.size }
+
   var available = Int.max_value()
-  for index, edit backlog in @backlogs {
-    invariant @backlogs.size == before.size
-    invariant every i in index..before.size { @backlogs[i].waiting() == before[i].waiting() }
-    invariant every i in 0..index {
-      @backlogs[i].stream(input(i)) == before[i].waiting() + input(i)
+  for index, edit backlog in backlogs {
+    invariant every i in index..backlogs.size {
+      backlogs[i].waiting() == (old backlogs)[i].waiting()
     }
 
+    invariant every i in 0..index {
+      backlogs[i].stream(input(i)) == streams[i] and backlogs[i].is_aligned(input(i), block_size)
+    }
+
+    invariant every i in 0..index { available <= streams[i].size }
     invariant available >= 0
     invariant if index == 0 {
       available == Int.max_value()
     } else {
-      any i in 0..index { available == before[i].waiting().size + input(i).size }
+      any i in 0..index { available == streams[i].size }
     }
 
     available = min(available, backlog.waiting().size + input(index).size)
-    backlog.begin(input(index), block_frames * frame_size)
+    backlog.begin(input(index), block_size)
   }
 
-  frames = available / frame_size
-  convert_frames(
-    edit @plan,
-    (index, at, n) => @backlogs[index].block(input(index), at, n),
-    edit output,
-    frames,
-  )
+  available
+}
 
-  @is_caught_up = true
-  for index, edit backlog in @backlogs {
-    invariant @backlogs.size == before.size
-    invariant every i in index..before.size {
-      @backlogs[i].stream(input(i)) == before[i].waiting() + input(i)
-    }
+// Returns whether no bytes are left waiting.
+inline fn end_each(
+  edit backlogs: [Backlog],
+  input: fn(Size) -> [u8],
+  streams: ProofOnly<[[u8]]>,
+  used: Size,
+) -> Bool {
+  proved require streams.size == backlogs.size, every stream in streams { used <= stream.size }
+  proved require every i in 0..backlogs.size { backlogs[i].stream(input(i)) == streams[i] }
 
-    invariant every i in 0..index {
-      @backlogs[i].waiting() == (before[i].waiting() + input(i))[frames * frame_size..]
-    }
-
-    invariant if @is_caught_up {
-      every i in 0..index { @backlogs[i].waiting().is_empty() }
-    }
-
-    backlog.end(input(index), frames * frame_size)
-    if not backlog.waiting().is_empty() { @is_caught_up = false }
+  claim every i in 0..backlogs.size { backlogs[i].waiting() == streams[i][used..] }
+  claim if result {
+    every backlog in backlogs { backlog.waiting().is_empty() }
   }
 
-  frames
+  var is_caught_up = true
+  for index, edit backlog in backlogs {
+    invariant every i in index..backlogs.size { backlogs[i].stream(input(i)) == streams[i] }
+    invariant every i in 0..index { backlogs[i].waiting() == streams[i][used..] }
+    invariant if is_caught_up {
+      every i in 0..index { backlogs[i].waiting().is_empty() }
+    }
+
+    backlog.end(input(index), used)
+    if not backlog.waiting().is_empty() { is_caught_up = false }
+  }
+
+  is_caught_up
 }
 
 fn all_have_size(input: fn(Size) -> [u8], buffers: Size, size: Size) -> Bool {
@@ -131,22 +160,126 @@ fn all_have_size(input: fn(Size) -> [u8], buffers: Size, size: Size) -> Bool {
   true
 }
 
-// Replaces the output, a block at a time. `input` takes a buffer's index, a position and a size.
+// Replaces the output with the input's frames, a block at a time.
 fn convert_frames(
   edit plan: Plan,
-  input: fn(Size, Size, Size) -> [u8],
+  input: fn(Size) -> [u8],
+  streams: ProofOnly<[[u8]]>,
   edit output: List<List<u8>>,
   frames: Size,
 ) {
+  proved require has_frames(streams, plan.source, frames)
+  proved require every index in 0..plan.source.buffer_count() { input(index) == streams[index] }
+
+  claim plan.has_layouts_of(old plan)
+
   outputs.resize(edit output, plan.target.buffer_count(), frames * plan.target.bytes_per_frame())
-  frame_size = plan.source.bytes_per_frame()
-  block_frames = plan.block_frames
-  for first in 0..frames by block_frames {
-    count = min(block_frames, frames - first)
-    at: Size = first * frame_size
-    size: Size = count * frame_size
-    plan.convert(index => input(index, at, size), edit output, first, count)
+  for first in 0..frames by plan.block_frames {
+    invariant plan.has_layouts_of(old plan) and plan.has_sizes(output, frames)
+
+    (count, at, size) = find_block(plan, first, frames)
+    spec block = streams.map(stream => stream[at..at + size])
+    convert_block(
+      edit plan,
+      index => input(index)[at..at + size],
+      proof_only(block),
+      streams,
+      edit output,
+      first,
+      count,
+      proof_only(frames),
+    )
   }
+}
+
+// The same, for frames that start with the bytes that were waiting.
+fn convert_backlogs(
+  edit plan: Plan,
+  backlogs: [Backlog],
+  input: fn(Size) -> [u8],
+  streams: ProofOnly<[[u8]]>,
+  edit output: List<List<u8>>,
+  frames: Size,
+) {
+  spec block_size = (old plan).block_frames * (old plan).source.bytes_per_frame()
+
+  proved require has_frames(streams, plan.source, frames), backlogs.size == streams.size
+  proved require every i in 0..backlogs.size { backlogs[i].stream(input(i)) == streams[i] }
+  proved require every i in 0..backlogs.size { backlogs[i].is_aligned(input(i), block_size) }
+
+  claim plan.has_layouts_of(old plan)
+
+  outputs.resize(edit output, plan.target.buffer_count(), frames * plan.target.bytes_per_frame())
+  for first in 0..frames by plan.block_frames {
+    invariant plan.has_layouts_of(old plan) and plan.has_sizes(output, frames)
+
+    (count, at, size) = find_block(plan, first, frames)
+    proof frames_are_in_block(first, count, plan.source.bytes_per_frame(), plan.block_frames)
+    spec block = streams.map(stream => stream[at..at + size])
+    prove every index in 0..plan.source.buffer_count() {
+      is_same(backlogs[index].block(input(index), at, size), block[index])
+    } by {
+      block_is_on_one_side(backlogs[index], input(index), streams[index], at, size, block_size)
+      unfold is_same(backlogs[index].block(input(index), at, size), block[index])
+    }
+
+    convert_block(
+      edit plan,
+      index => backlogs[index].block(input(index), at, size),
+      proof_only(block),
+      streams,
+      edit output,
+      first,
+      count,
+      proof_only(frames),
+    )
+  }
+}
+
+// Returns the number of frames in the block that starts with this one, and the block's position and
+// size in each of the source's buffers.
+inline fn find_block(plan: Plan, first: Size, frames: Size) -> (Size, Size, Size) {
+  proved require first < frames
+
+  spec step = plan.source.bytes_per_frame()
+
+  claim result.0 == min(plan.block_frames, frames - first)
+  claim result.1 == first * step
+    and result.2 == result.0 * step
+    and result.1 + result.2 <= frames * step
+
+  frame_size = plan.source.bytes_per_frame()
+  count = min(plan.block_frames, frames - first)
+  proof mul_monotonic(first + count, frames, frame_size)
+  (count, first * frame_size, count * frame_size)
+}
+
+inline fn convert_block(
+  edit plan: Plan,
+  input: fn(Size) -> [u8],
+  block: ProofOnly<[[u8]]>,
+  streams: ProofOnly<[[u8]]>,
+  edit output: [List<u8>],
+  first: Size,
+  count: Size,
+  frames: ProofOnly<Size>,
+) {
+  spec at = first * (old plan).source.bytes_per_frame()
+  spec size = count * (old plan).source.bytes_per_frame()
+
+  proved require first + count <= frames, plan.has_sizes(output, frames)
+  proved require streams.size == plan.source.buffer_count(), at >= 0, size >= 0
+  proved require every stream in streams { at + size <= stream.size }
+  proved require block.size == streams.size,
+    every index, stream in streams { block[index] == stream[at..at + size] }
+  proved require every index in 0..plan.source.buffer_count() {
+    is_same(input(index), block[index])
+  }
+
+  claim plan.has_layouts_of(old plan) and plan.has_sizes(output, frames)
+
+  proof mul_monotonic(first + count, frames, plan.target.bytes_per_frame())
+  plan.convert(input, block, edit output, first, count)
 }
 
 // The number of buffers that `convert` takes.
@@ -160,4 +293,23 @@ pub fn Converter.waiting_bytes(self) -> Size { @backlogs.sum(backlog => backlog.
 pub fn Converter.reset(edit self) {
   for edit backlog in @backlogs { backlog.clear() }
   @is_caught_up = true
+}
+
+// The bytes that a call can convert: for each buffer, those that are waiting and then the new ones.
+pub spec fn Converter.streams(self, input: [[u8]]) -> [[u8]] {
+  opaque
+
+  claim result.size == @backlogs.size
+  claim every index in 0..@backlogs.size {
+    result[index] == @backlogs[index].waiting() + (input.get(index) else [])
+  }
+
+  range_list(0, @backlogs.size)
+    .map(index => @backlogs[index].waiting() + (input.get(index) else []))
+}
+
+// Whether each of a layout's buffers has at least this many frames.
+spec fn has_frames(streams: [[u8]], source: Layout, frames: Int) -> Bool {
+  streams.size == source.buffer_count()
+    and every stream in streams { frames * source.bytes_per_frame() <= stream.size }
 }

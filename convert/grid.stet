@@ -31,6 +31,13 @@ pub spec fn cell(bytes: [u8], stride: Int, row: Int, column: Int) -> u8 {
   byte_at(bytes, row * stride + column)
 }
 
+// Passes an equality from one function to the next, without the prover comparing it byte by byte.
+pub spec fn is_same(a: [u8], b: [u8]) -> Bool {
+  opaque
+
+  a == b
+}
+
 pub spec fn differs_only_in(before: [u8], after: [u8], at: Int, size: Int) -> Bool {
   after.size == before.size
     and every i in 0..after.size { at <= i < at + size or after[i] == before[i] }

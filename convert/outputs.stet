@@ -7,6 +7,8 @@ const max_short_size = 256
 
 // Every byte is about to be overwritten, so a buffer that's already the right size is left alone.
 pub fn resize(edit output: List<List<u8>>, buffer_count: Size, size: Size) {
+  claim output.size == buffer_count and every buffer in output { buffer.size == size }
+
   if output.size != buffer_count {
     output.truncate(buffer_count)
     output.grow_to(buffer_count, [])
@@ -16,6 +18,8 @@ pub fn resize(edit output: List<List<u8>>, buffer_count: Size, size: Size) {
 }
 
 simd fn resize_each(edit buffers: [List<u8>], size: Size) {
+  claim every buffer in buffers { buffer.size == size }
+
   simd512.enable()
   if size <= max_short_size {
     for edit buffer in buffers {

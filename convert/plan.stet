@@ -9,8 +9,12 @@ part proofs/plan
 import ../layouts/format { Format }
 import ../layouts/layout { Layout }
 import ./floats { group_size }
-import ./samples
+import ./grid { is_same }
+import ./outputs { keeps_start }
+import ./sample
+import ./samples { word_at, word_in }
 import ./shuffle { Shuffle }
+import ./sound { buffer_of, has_channel, has_frames, played, sample_in }
 import ./stereo
 import ./transpose
 
@@ -169,46 +173,50 @@ fn working_format(source: Layout, target: Layout) -> Format {
 }
 
 // Converts `count` frames, and writes them to the output from frame number `first` on. `input`
-// gives just those frames of one of the source's buffers.
+// gives just those frames of one of the source's buffers, and `block` lists them all for proofs.
 pub fn Plan.convert(
   edit self,
   input: fn(Size) -> [u8],
+  block: ProofOnly<[[u8]]>,
   edit output: [List<u8>],
   first: Size,
   count: Size,
 ) {
   require count <= @block_frames
+  proved require is_block(block, @source, count),
+    every index in 0..@source.buffer_count() { is_same(input(index), block[index]) }
+  proved require @has_room_at(output, first * @target.bytes_per_frame(), count)
+
+  spec from = first * (old @target).bytes_per_frame()
+
+  claim keeps_start(old output, output, from)
+  claim if @method is not :through_rows { @has_block(output, block, from, count) }
 
   start = first * @target.bytes_per_frame()
   end = start + count * @target.bytes_per_frame()
   match @method {
-    :by_channel => for channel, route in @routes {
-      edit buffer = output[channel][start..end]
-      match route {
-        some(index) =>
-          samples.convert(input(index), @source.format, edit buffer, @target.format, count)
-        none => samples.silence(edit buffer, @target.format)
-      }
-    }
+    :by_channel => @convert_channels(input, block, edit output, start, count)
     :in_order => {
       total = count * @routes.size
       samples.convert(input(0), @source.format, edit output[0][start..end], @target.format, total)
+      proof order_is_kept(output[0][start..end], block, @source, @target, count)
     }
-    :shuffled(tables) => tables.convert(input(0), edit output[0][start..end])
-    :from_two_floats(left, right) => stereo.interleave(
-      input(left),
-      input(right),
-      edit output[0][start..end],
-      @target.format,
-      count,
-    )
-    :from_floats => @interleave_floats(input, edit output[0][start..end], count)
-    :to_floats => {
-      floats.separate(input(0), @source.format, @destinations, edit output, start, count)
-      for channel in @silent_channels {
-        samples.silence(edit output[channel][start..end], :float32)
-      }
+    :shuffled(tables) => {
+      tables.convert(input(0), edit output[0][start..end])
+      proof bytes_are_shuffled(tables, output[0][start..end], block, @source, @target, count)
     }
+    :from_two_floats(left, right) => {
+      stereo.interleave(
+        input(left),
+        input(right),
+        edit output[0][start..end],
+        @target.format,
+        count,
+      )
+      proof pair_is_interleaved(left, right, output[0][start..end], block, @source, @target, count)
+    }
+    :from_floats => @interleave_floats(input, block, edit output[0][start..end], count)
+    :to_floats => @separate_floats(input(0), block, edit output, start, count)
     :through_rows => {
       if is_separate(@source) {
         @copy_to_rows(input, count)
@@ -225,15 +233,100 @@ pub fn Plan.convert(
   }
 }
 
-fn Plan.interleave_floats(self, input: fn(Size) -> [u8], edit output: [u8], count: Size) {
+inline fn Plan.convert_channels(
+  self,
+  input: fn(Size) -> [u8],
+  block: ProofOnly<[[u8]]>,
+  edit output: [List<u8>],
+  start: Size,
+  count: Size,
+) {
+  proved require @method is :by_channel,
+    is_block(block, @source, count),
+    every index in 0..@source.buffer_count() { is_same(input(index), block[index]) }
+  proved require @has_room_at(output, start, count)
+
+  claim keeps_start(old output, output, start)
+  claim @has_block(output, block, start, count)
+
+  end = start + count * @target.format.size
+  for channel, route in @routes {
+    invariant keeps_start(old output, output, start)
+    invariant every done in 0..channel {
+      has_channel(output[done][start..end], block, @source, @target, count, done)
+    }
+
+    edit buffer = output[channel][start..end]
+    match route {
+      some(index) =>
+        samples.convert(input(index), @source.format, edit buffer, @target.format, count)
+      none => samples.silence(edit buffer, @target.format)
+    }
+
+    prove has_channel(buffer, block, @source, @target, count, channel) by {
+      channel_is_converted(buffer, block, @source, @target, count, channel)
+    }
+  }
+}
+
+inline fn Plan.separate_floats(
+  self,
+  input: [u8],
+  block: ProofOnly<[[u8]]>,
+  edit output: [List<u8>],
+  start: Size,
+  count: Size,
+) {
+  proved require @method is :to_floats, is_block(block, @source, count), input == block[0]
+  proved require @has_room_at(output, start, count)
+
+  claim keeps_start(old output, output, start)
+  claim @has_block(output, block, start, count)
+
+  end = start + 4 * count
+  floats.separate(input, @source.format, @destinations, edit output, start, count)
+  proof floats_are_separated(self, output, block, start, count)
+  for done, channel in @silent_channels {
+    invariant keeps_start(old output, output, start)
+    invariant every other, route in @routes {
+      if route is not none or @silent_channels[..done].has(other) {
+        has_channel(output[other][start..end], block, @source, @target, count, other)
+      }
+    }
+
+    samples.silence(edit output[channel][start..end], :float32)
+    proof channel_is_silent(output[channel][start..end], block, @source, @target, count, channel)
+  }
+}
+
+fn Plan.interleave_floats(
+  self,
+  input: fn(Size) -> [u8],
+  block: ProofOnly<[[u8]]>,
+  edit output: [u8],
+  count: Size,
+) {
+  proved require @method is :from_floats,
+    is_block(block, @source, count),
+    every index in 0..@source.buffer_count() { is_same(input(index), block[index]) }
+  proved require count <= @block_frames
+
+  claim has_frames(output, block, @source, @target, count)
+
   silence = @rows[..4 * count]
   stride = @target.bytes_per_frame()
   for next in 0..@routes.size by group_size {
+    invariant every channel in 0..min(next, @routes.size) {
+      has_channel(output, block, @source, @target, count, channel)
+    }
+
     // The last group overlaps the one before it.
     first = min(next, @routes.size - group_size)
     routes = @routes[first..first + group_size]
     var rows = [silence; group_size]
     for j in 0..group_size {
+      invariant every i in 0..j { rows[i] == row_for(routes[i], block, silence) }
+
       rows[j] = if routes[j] is some(index) { input(index) } else { silence }
     }
 
@@ -242,8 +335,11 @@ fn Plan.interleave_floats(self, input: fn(Size) -> [u8], edit output: [u8], coun
     // Two groups share a cache line, so one prefetches for the even frames and one for the odd.
     ahead = prefetch_distance(at, stride, count) + next / group_size % 2 * stride
 
+    spec before = output
+
     // allow(slow-guard): the loop only compares eight sizes.
     floats.interleave(rows, edit output, at, @target.format, stride, count, ahead)
+    proof group_is_interleaved(self, rows, before, output, block, first, count)
   }
 }
 
@@ -275,8 +371,12 @@ fn Plan.separate_to_rows(edit self, input: [u8], count: Size) {
 }
 
 fn Plan.copy_from_rows(self, edit output: [List<u8>], start: Size, count: Size) {
+  claim keeps_start(old output, output, start)
+
   size = count * @working.size
   for channel, route in @routes {
+    invariant keeps_start(old output, output, start)
+
     row = @rows[@row_start(route, size)..][..size]
     edit buffer = output[channel][start..][..count * @target.format.size]
     samples.convert(row, @working, edit buffer, @target.format, count)
@@ -306,4 +406,47 @@ fn Plan.row_start(self, route: Size?, size: Size) -> Size {
   start = if route is some(index) { @row_size + index * size } else { 0 }
   if start + size > @rows.size { panic("there's room for a block of every channel") }
   start
+}
+
+// Whether the output has a block's frames, from byte `start` of each buffer on.
+pub spec fn Plan.has_block(
+  self,
+  output: [List<u8>],
+  block: [[u8]],
+  start: Int,
+  count: Int,
+) -> Bool {
+  end = start + count * @target.bytes_per_frame()
+  @has_room_at(output, start, count) and every channel in 0..@target.speakers.size {
+    has_channel(
+      output[buffer_of(@target, channel)][start..end],
+      block,
+      @source,
+      @target,
+      count,
+      channel,
+    )
+  }
+}
+
+pub spec fn Plan.has_room_at(self, output: [List<u8>], start: Int, count: Int) -> Bool {
+  end = start + count * @target.bytes_per_frame()
+  0 <= start <= end
+    and output.size == @target.buffer_count()
+    and every buffer in output { end <= buffer.size }
+}
+
+pub spec fn is_block(block: [[u8]], source: Layout, count: Int) -> Bool {
+  block.size == source.buffer_count()
+    and every buffer in block { buffer.size == count * source.bytes_per_frame() }
+}
+
+pub spec fn Plan.has_layouts_of(self, other: Plan) -> Bool {
+  @source == other.source and @target == other.target and @block_frames == other.block_frames
+}
+
+// Whether the output has the target's buffers, each with exactly this many frames.
+pub spec fn Plan.has_sizes(self, output: [List<u8>], frames: Int) -> Bool {
+  output.size == @target.buffer_count()
+    and every buffer in output { buffer.size == frames * @target.bytes_per_frame() }
 }

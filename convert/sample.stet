@@ -170,6 +170,15 @@ pub proof fn narrowing_is_nearest(word: u32, source: Format, target: Format) {
   claim -step(target) <= 2 * (after - before) <= step(target)
 }
 
+pub proof fn silence_stays_silent(source: Format, target: Format) {
+  claim convert(silent_word(source), source, target) == silent_word(target)
+
+  cases source, target
+  prove F32(i32(0)).bits() == 0
+  prove F32.from_bits(0) >= 0.0 and F32.from_bits(0) <= 0.0
+  if source == :float32 and target != :float32 { float_is_clipped(0, target) }
+}
+
 // The rules for floats. The prover doesn't know which sums and products of floats are exact, so
 // the rounding between these limits is tested on every float instead.
 

@@ -203,6 +203,8 @@ pub spec fn Shuffle.has_shuffled(self, input: [u8], output: [u8], end: Int) -> B
 
 // Whether the tables are the ones for these layouts.
 pub spec fn Shuffle.suits(self, source: Layout, target: Layout) -> Bool {
+  opaque
+
   (input_size, output_size) = (source.bytes_per_frame(), target.bytes_per_frame())
   frames = vector_size / max(input_size, output_size)
   can_convert(source, target)

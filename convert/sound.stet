@@ -1,0 +1,88 @@
+// What it means for buffers to hold converted sound. Claims are written in these terms.
+
+import ../layouts/layout { Layout }
+import ./sample
+import ./samples { word_at, word_in }
+
+// The buffer that a channel is in.
+pub spec fn buffer_of(layout: Layout, channel: Int) -> Int {
+  if layout.arrangement == :interleaved { 0 } else { channel }
+}
+
+// A channel's sample in a frame of its buffer.
+pub spec fn sample_in(buffer: [u8], layout: Layout, frame: Int, channel: Int) -> u32 {
+  opaque
+
+  position = match layout.arrangement {
+    :interleaved => frame * layout.speakers.size + channel
+    :separate => frame
+  }
+
+  word_at(buffer, position * layout.format.size, layout.format)
+}
+
+// What one of the target's channels should play in a frame: the sample of its own speaker in the
+// new format, or silence if the source lacks that speaker.
+pub spec fn played(input: [[u8]], source: Layout, target: Layout, frame: Int, channel: Int) -> u32 {
+  require 0 <= channel < target.speakers.size
+
+  match source.channel_of(target.speakers[channel]) {
+    some(from) => sample.convert(
+      sample_in(input.get(buffer_of(source, from)) else [], source, frame, from),
+      source.format,
+      target.format,
+    )
+    none => sample.silent_word(target.format)
+  }
+}
+
+// Whether a buffer starts with `count` frames of what this channel should play.
+pub spec fn has_channel(
+  buffer: [u8],
+  input: [[u8]],
+  source: Layout,
+  target: Layout,
+  count: Int,
+  channel: Int,
+) -> Bool {
+  0 <= channel < target.speakers.size and every frame in 0..count {
+    sample_in(buffer, target, frame, channel) == played(input, source, target, frame, channel)
+  }
+}
+
+// The same, for every channel of a buffer that has them all.
+pub spec fn has_frames(
+  buffer: [u8],
+  input: [[u8]],
+  source: Layout,
+  target: Layout,
+  count: Int,
+) -> Bool {
+  every channel in 0..target.speakers.size {
+    has_channel(buffer, input, source, target, count, channel)
+  }
+}
+
+// A buffer with one channel is a run of samples.
+pub proof fn read_row(buffer: [u8], layout: Layout, frame: Int, channel: Int) {
+  require layout.buffer_count() == layout.speakers.size, 0 <= channel < layout.speakers.size
+
+  claim sample_in(buffer, layout, frame, channel)
+    == word_at(buffer, frame * layout.format.size, layout.format)
+
+  unfold sample_in(buffer, layout, frame, channel)
+}
+
+// An interleaved buffer is a run of samples too, and a grid with a row for each frame.
+pub proof fn read_frame(buffer: [u8], layout: Layout, frame: Int, channel: Int) {
+  require layout.arrangement == :interleaved
+
+  spec format = layout.format
+  spec word = sample_in(buffer, layout, frame, channel)
+
+  claim word == word_at(buffer, (frame * layout.speakers.size + channel) * format.size, format)
+  claim word == word_in(buffer, layout.bytes_per_frame(), frame, channel * format.size, format)
+
+  unfold sample_in(buffer, layout, frame, channel)
+  samples.word_in_frame(buffer, layout.bytes_per_frame(), frame, channel * format.size, format)
+}
