@@ -186,3 +186,11 @@ pub proof fn locate(stride: Int, row: Int, column: Int) {
 
   claim (row * stride + column) / stride == row and (row * stride + column) % stride == column
 }
+
+pub proof fn cell_is_inside(stride: Int, rows: Int, row: Int, column: Int) {
+  require 0 <= row < rows, 0 <= column < stride
+
+  claim 0 <= row * stride + column < rows * stride
+
+  mul_monotonic(row + 1, rows, stride)
+}

@@ -190,7 +190,7 @@ pub fn Plan.convert(
   spec from = first * (old @target).bytes_per_frame()
 
   claim keeps_start(old output, output, from)
-  claim if @method is not :through_rows { @has_block(output, block, from, count) }
+  claim @has_block(output, block, from, count)
 
   start = first * @target.bytes_per_frame()
   end = start + count * @target.bytes_per_frame()
@@ -219,15 +219,15 @@ pub fn Plan.convert(
     :to_floats => @separate_floats(input(0), block, edit output, start, count)
     :through_rows => {
       if is_separate(@source) {
-        @copy_to_rows(input, count)
+        @copy_to_rows(input, block, count)
       } else {
-        @separate_to_rows(input(0), count)
+        @separate_to_rows(input(0), block, count)
       }
 
       if is_separate(@target) {
-        @copy_from_rows(edit output, start, count)
+        @copy_from_rows(block, edit output, start, count)
       } else {
-        @interleave_rows(edit output[0][start..end], count)
+        @interleave_rows(block, edit output[0][start..end], count)
       }
     }
   }
@@ -350,16 +350,36 @@ fn prefetch_distance(at: Size, stride: floats.Stride, count: floats.Count) -> Si
   if at + cache_line < stride { cache_line } else { count * stride - at }
 }
 
-fn Plan.copy_to_rows(edit self, input: fn(Size) -> [u8], count: Size) {
+fn Plan.copy_to_rows(edit self, input: fn(Size) -> [u8], block: ProofOnly<[[u8]]>, count: Size) {
+  proved require @method is :through_rows, is_separate(@source), is_block(block, @source, count)
+  proved require every index in 0..@source.buffer_count() { is_same(input(index), block[index]) }
+
+  claim @has_rows(block, count)
+
   size = count * @working.size
-  for route in @routes {
+  for done, route in @routes {
+    invariant @rows.size == (old @rows).size
+    invariant every i in 0..@row_size { @rows[i] == 0 }
+    invariant every earlier in @routes[..done] {
+      if earlier is some(index) {
+        has_row(@rows, @row_size, block, @source, @working, count, index)
+      }
+    }
+
     index = route else continue
+    spec before = @rows
     edit row = @rows[@row_size + index * size..][..size]
     samples.convert(input(index), @source.format, edit row, @working, count)
+    proof row_is_copied(before, @rows, @row_size, block, @source, @working, count, index)
   }
 }
 
-fn Plan.separate_to_rows(edit self, input: [u8], count: Size) {
+fn Plan.separate_to_rows(edit self, input: [u8], block: ProofOnly<[[u8]]>, count: Size) {
+  proved require @method is :through_rows, not is_separate(@source), is_block(block, @source, count)
+  proved require input == block[0]
+
+  claim @has_rows(block, count)
+
   channels = @source.speakers.size
   size = count * channels * @working.size
   if @source.format != @working {
@@ -367,41 +387,72 @@ fn Plan.separate_to_rows(edit self, input: [u8], count: Size) {
   }
 
   frames = if @source.format == @working { input } else { @frames[..size] }
+  prove samples.is_converted(block[0], @source.format, frames, @working, count * channels)
   transpose.separate(frames, edit @rows[@row_size..][..size], channels, @working.size, count)
+  proof rows_are_separated(@rows, @row_size, frames, block, @source, @working, count)
 }
 
-fn Plan.copy_from_rows(self, edit output: [List<u8>], start: Size, count: Size) {
-  claim keeps_start(old output, output, start)
+fn Plan.copy_from_rows(
+  self,
+  block: ProofOnly<[[u8]]>,
+  edit output: [List<u8>],
+  start: Size,
+  count: Size,
+) {
+  proved require @method is :through_rows, is_separate(@target), count <= @block_frames
+  proved require @has_rows(block, count), @has_room_at(output, start, count)
 
+  claim keeps_start(old output, output, start)
+  claim @has_block(output, block, start, count)
+
+  spec end = start + count * @target.format.size
   size = count * @working.size
   for channel, route in @routes {
     invariant keeps_start(old output, output, start)
+    invariant every done in 0..channel {
+      has_channel(output[done][start..end], block, @source, @target, count, done)
+    }
 
     row = @rows[@row_start(route, size)..][..size]
     edit buffer = output[channel][start..][..count * @target.format.size]
     samples.convert(row, @working, edit buffer, @target.format, count)
+    proof row_is_played(self, output[channel][start..end], block, count, channel)
   }
 }
 
-fn Plan.interleave_rows(edit self, edit output: [u8], count: Size) {
+fn Plan.interleave_rows(edit self, block: ProofOnly<[[u8]]>, edit output: [u8], count: Size) {
+  proved require @method is :through_rows, not is_separate(@target), count <= @block_frames
+  proved require @has_rows(block, count)
+
+  claim has_frames(output, block, @source, @target, count)
+
   width = @working.size
   for channel in 0..@row_starts.size {
+    invariant @row_starts.size == @routes.size
+    invariant every done in 0..channel {
+      @row_starts[done] == row_at(@routes[done], @row_size, count * width)
+    }
+
     @row_starts[channel] = @row_start(@routes[channel], count * width)
   }
 
   if @target.format == @working {
-    return transpose.interleave(@rows, @row_starts, edit output, width, count)
+    transpose.interleave(@rows, @row_starts, edit output, width, count)
+    proof rows_are_played(self, output, output, block, count)
+    return
   }
 
   total = count * @routes.size
   edit frames = @frames[..total * width]
   transpose.interleave(@rows, @row_starts, edit frames, width, count)
   samples.convert(frames, @working, edit output, @target.format, total)
+  proof rows_are_played(self, @frames[..total * width], output, block, count)
 }
 
 // Where the row for a route begins, when each of the source's rows has `size` bytes.
 fn Plan.row_start(self, route: Size?, size: Size) -> Size {
   claim result + size <= @rows.size
+  claim result == row_at(route, @row_size, size)
 
   start = if route is some(index) { @row_size + index * size } else { 0 }
   if start + size > @rows.size { panic("there's room for a block of every channel") }

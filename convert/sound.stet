@@ -13,6 +13,8 @@ pub spec fn buffer_of(layout: Layout, channel: Int) -> Int {
 pub spec fn sample_in(buffer: [u8], layout: Layout, frame: Int, channel: Int) -> u32 {
   opaque
 
+  claim sample.fits(result, layout.format)
+
   position = match layout.arrangement {
     :interleaved => frame * layout.speakers.size + channel
     :separate => frame

@@ -7,7 +7,9 @@
 // each of as many channels as fill 16 bytes of a frame. The last tile overlaps the one before it.
 // Frames that no tile can reach go one by one.
 
+import ../layouts/format { Format }
 import ./grid { byte_at, cell, differs_only_in, keeps_other_cells }
+import ./samples { word_at, word_in }
 
 pub type Width = Int where it == 2 or it == 4
 
@@ -451,7 +453,7 @@ spec fn is_zipped(left: [u8], right: [u8], frames: [u8], width: Int, count: Int)
   }
 }
 
-// Whether the frames from `first` up to `end` have the rows' samples, in their first `bytes` bytes.
+// Whether the first frames have the rows' samples, in their first channels.
 pub spec fn has_rows(
   frames: [u8],
   rows: [u8],
@@ -468,6 +470,7 @@ pub spec fn has_rows(
   }
 }
 
+// Whether the first rows have their channels' samples from the first frames.
 pub spec fn has_frames(
   rows: [u8],
   frames: [u8],
@@ -483,4 +486,54 @@ pub spec fn has_frames(
         == cell(frames, channels * width, i / width, channel * width + i % width)
     }
   }
+}
+
+// Moving a sample's bytes moves the sample.
+
+pub proof fn sample_is_interleaved(
+  frames: [u8],
+  rows: [u8],
+  starts: [Size],
+  format: Format,
+  count: Int,
+  frame: Int,
+  channel: Int,
+) {
+  spec width = format.size
+
+  require width == 2 or width == 4, has_rows(frames, rows, starts, width, count, starts.size)
+  require 0 <= frame < count, 0 <= channel < starts.size
+
+  claim word_at(frames, (frame * starts.size + channel) * width, format)
+    == word_at(rows, starts[channel] + frame * width, format)
+
+  cases format
+  samples.word_in_frame(frames, starts.size * width, frame, channel * width, format)
+  prove word_in(frames, starts.size * width, frame, channel * width, format)
+    == word_at(rows, starts[channel] + frame * width, format)
+}
+
+pub proof fn sample_is_separated(
+  rows: [u8],
+  frames: [u8],
+  channels: Int,
+  format: Format,
+  count: Int,
+  frame: Int,
+  channel: Int,
+) {
+  spec width = format.size
+
+  require width == 2 or width == 4,
+    has_frames(rows, frames, channels, width, count, count, channels)
+  require 0 <= frame < count, 0 <= channel < channels
+
+  claim word_at(rows, (channel * count + frame) * width, format)
+    == word_at(frames, (frame * channels + channel) * width, format)
+
+  cases format
+  samples.word_in_frame(rows, count * width, channel, frame * width, format)
+  samples.word_in_frame(frames, channels * width, frame, channel * width, format)
+  prove word_in(rows, count * width, channel, frame * width, format)
+    == word_in(frames, channels * width, frame, channel * width, format)
 }

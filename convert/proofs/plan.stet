@@ -305,3 +305,224 @@ proof fn group_is_interleaved(
     }
   }
 }
+
+// The method that goes through rows.
+
+spec fn row_at(route: Size?, row_size: Int, size: Int) -> Int {
+  if route is some(index) { row_size + index * size } else { 0 }
+}
+
+// Whether one of the source's channels is in its row, in the working format.
+spec fn has_row(
+  rows: [u8],
+  row_size: Int,
+  block: [[u8]],
+  source: Layout,
+  working: Format,
+  count: Int,
+  index: Int,
+) -> Bool {
+  opaque
+
+  buffer = block.get(buffer_of(source, index)) else []
+  every frame in 0..count {
+    word_at(rows, row_size + index * (count * working.size) + frame * working.size, working)
+      == sample.convert(sample_in(buffer, source, frame, index), source.format, working)
+  }
+}
+
+spec fn Plan.has_rows(self, block: [[u8]], count: Int) -> Bool {
+  every route in @routes {
+    if route is some(index) {
+      has_row(@rows, @row_size, block, @source, @working, count, index)
+    }
+  }
+}
+
+proof fn row_is_copied(
+  before: [u8],
+  after: [u8],
+  row_size: Int,
+  block: [[u8]],
+  source: Layout,
+  working: Format,
+  count: Int,
+  index: Int,
+) {
+  spec size = count * working.size
+  spec at = row_size + index * size
+
+  require is_separate(source), is_block(block, source, count), 0 <= index < source.speakers.size
+  require count >= 0,
+    0 <= at <= at + size <= after.size,
+    grid.differs_only_in(before, after, at, size)
+  require samples.is_converted(block[index], source.format, after[at..at + size], working, count)
+
+  claim has_row(after, row_size, block, source, working, count, index)
+  claim every other: Size {
+    if other != index and has_row(before, row_size, block, source, working, count, other) {
+      has_row(after, row_size, block, source, working, count, other)
+    }
+  } by {
+    unfold has_row(before, row_size, block, source, working, count, other)
+    unfold has_row(after, row_size, block, source, working, count, other)
+    if other < index {
+      mul_monotonic(other + 1, index, size)
+    } else {
+      mul_monotonic(index + 1, other, size)
+    }
+
+    prove every frame in 0..count {
+      word_at(after, row_size + other * size + frame * working.size, working)
+        == word_at(before, row_size + other * size + frame * working.size, working)
+    } by {
+      cases working
+    }
+  }
+
+  unfold has_row(after, row_size, block, source, working, count, index)
+  prove every frame in 0..count {
+    word_at(after, at + frame * working.size, working)
+      == sample.convert(sample_in(block[index], source, frame, index), source.format, working)
+  } by {
+    sound.read_row(block[index], source, frame, index)
+    samples.word_in_slice(after, at, count, frame, working)
+  }
+}
+
+proof fn rows_are_separated(
+  rows: [u8],
+  row_size: Int,
+  frames: [u8],
+  block: [[u8]],
+  source: Layout,
+  working: Format,
+  count: Int,
+) {
+  spec channels = source.speakers.size
+  spec width = working.size
+  spec size = count * channels * width
+
+  require not is_separate(source),
+    is_block(block, source, count),
+    count >= 0,
+    width == 2 or width == 4
+  require 0 <= row_size <= row_size + size <= rows.size
+  require samples.is_converted(block[0], source.format, frames, working, count * channels)
+  require transpose.has_frames(
+    rows[row_size..row_size + size],
+    frames,
+    channels,
+    width,
+    count,
+    count,
+    channels,
+  )
+
+  claim every index in 0..channels {
+    has_row(rows, row_size, block, source, working, count, index)
+  } by {
+    unfold has_row(rows, row_size, block, source, working, count, index)
+    prove every frame in 0..count {
+      word_at(rows, row_size + index * (count * width) + frame * width, working)
+        == sample.convert(sample_in(block[0], source, frame, index), source.format, working)
+    } by {
+      window = rows[row_size..row_size + size]
+      sound.read_frame(block[0], source, frame, index)
+      grid.cell_is_inside(channels, count, frame, index)
+      grid.cell_is_inside(count, channels, index, frame)
+      transpose.sample_is_separated(window, frames, channels, working, count, frame, index)
+      samples.word_in_slice(rows, row_size, channels * count, index * count + frame, working)
+    }
+  }
+}
+
+// Converting a sample of a row gives what converting the source's own sample would.
+proof fn row_has_sample(plan: Plan, block: [[u8]], count: Int, frame: Int, channel: Int) {
+  require plan.method is :through_rows, plan.has_rows(block, count)
+  require 0 <= frame < count <= plan.block_frames, 0 <= channel < plan.routes.size
+
+  spec source = plan.source
+  spec working = plan.working
+  spec at = row_at(plan.routes[channel], plan.row_size, count * working.size) + frame * working.size
+
+  claim sample.convert(word_at(plan.rows, at, working), working, plan.target.format)
+    == played(block, source, plan.target, frame, channel)
+
+  if plan.routes[channel] is some(index) {
+    unfold has_row(plan.rows, plan.row_size, block, source, working, count, index)
+    word = sample_in(block.get(buffer_of(source, index)) else [], source, frame, index)
+    detour_changes_nothing(word, source.format, working, plan.target.format)
+  } else {
+    mul_monotonic(1, 1 + source.speakers.size, plan.row_size)
+    prove word_at(plan.rows, at, working) == 0 by { cases working }
+    sample.silence_stays_silent(working, plan.target.format)
+  }
+}
+
+proof fn detour_changes_nothing(word: u32, from: Format, working: Format, to: Format) {
+  require is_working_format(working, from, to), sample.fits(word, from)
+
+  claim sample.convert(sample.convert(word, from, working), working, to)
+    == sample.convert(word, from, to)
+
+  if working != from and working != to { cases from, working, to }
+}
+
+proof fn row_is_played(plan: Plan, buffer: [u8], block: [[u8]], count: Int, channel: Int) {
+  require plan.method is :through_rows, is_separate(plan.target), plan.has_rows(block, count)
+  require 0 <= count <= plan.block_frames, 0 <= channel < plan.routes.size
+
+  spec size = count * plan.working.size
+  spec at = row_at(plan.routes[channel], plan.row_size, size)
+
+  require 0 <= at <= at + size <= plan.rows.size
+  require samples.is_converted(
+    plan.rows[at..at + size],
+    plan.working,
+    buffer,
+    plan.target.format,
+    count,
+  )
+
+  claim has_channel(buffer, block, plan.source, plan.target, count, channel)
+
+  prove every frame in 0..count {
+    sample_in(buffer, plan.target, frame, channel)
+      == played(block, plan.source, plan.target, frame, channel)
+  } by {
+    sound.read_row(buffer, plan.target, frame, channel)
+    samples.word_in_slice(plan.rows, at, count, frame, plan.working)
+    row_has_sample(plan, block, count, frame, channel)
+  }
+}
+
+proof fn rows_are_played(plan: Plan, frames: [u8], buffer: [u8], block: [[u8]], count: Int) {
+  spec channels = plan.routes.size
+  spec width = plan.working.size
+
+  require plan.method is :through_rows, not is_separate(plan.target), plan.has_rows(block, count)
+  require 0 <= count <= plan.block_frames
+  require every channel, route in plan.routes {
+    plan.row_starts[channel] == row_at(route, plan.row_size, count * width)
+  }
+
+  require transpose.has_rows(frames, plan.rows, plan.row_starts, width, count, channels)
+  require samples.is_converted(frames, plan.working, buffer, plan.target.format, count * channels)
+
+  claim has_frames(buffer, block, plan.source, plan.target, count)
+
+  prove every channel in 0..channels {
+    every frame in 0..count {
+      sample_in(buffer, plan.target, frame, channel)
+        == played(block, plan.source, plan.target, frame, channel)
+    }
+  } by {
+    sound.read_frame(buffer, plan.target, frame, channel)
+    grid.cell_is_inside(channels, count, frame, channel)
+    transpose.sample_is_interleaved(
+      frames, plan.rows, plan.row_starts, plan.working, count, frame, channel,
+    )
+    row_has_sample(plan, block, count, frame, channel)
+  }
+}
