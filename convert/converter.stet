@@ -1,10 +1,13 @@
 // Converts a stream whose buffers may be cut anywhere.
 
+part proofs/converter
+
 import ../layouts/layout { Layout }
 import ./backlog { Backlog, block_is_on_one_side, frames_are_in_block, is_in_block }
 import ./grid { is_same }
-import ./outputs
+import ./outputs { keeps_start }
 import ./plan { Plan }
+import ./sound { buffer_of, has_channel, has_sound, played, sample_in }
 
 pub type Converter {
   plan: Plan,
@@ -19,6 +22,8 @@ pub type Converter {
 
 pub fn Converter.new(take source: Layout, take target: Layout) -> Converter {
   claim never panics
+  claim result.source() == source and result.target() == target
+  claim result.is_empty()
 
   backlogs = List.filled(source.buffer_count(), Backlog())
   Converter { plan: Plan(source, target), backlogs }
@@ -32,12 +37,16 @@ pub fn Converter.new(take source: Layout, take target: Layout) -> Converter {
 pub fn Converter.convert(edit self, input: [[u8]], edit output: List<List<u8>>) -> Size {
   require input.size == @buffer_count()
 
+  claim @has_converted(old self, input, output, result)
+
   @convert_buffers(index => input[index], proof_only(input), edit output)
 }
 
 // The same as `convert`, for a list of lists, which would take an allocation to turn into slices.
 pub fn Converter.convert_lists(edit self, input: [List<u8>], edit output: List<List<u8>>) -> Size {
   require input.size == @buffer_count()
+
+  claim @has_converted(old self, input.map(list => list[..]), output, result)
 
   @convert_buffers(index => input[index][..], proof_only(input.map(list => list[..])), edit output)
 }
@@ -51,14 +60,9 @@ fn Converter.convert_buffers(
   proved require buffers.size == @backlogs.size
   proved require every index in 0..@backlogs.size { input(index) == buffers[index] }
 
-  spec streams = (old self).streams(buffers)
-  spec step = (old @plan).source.bytes_per_frame()
+  claim @has_converted(old self, buffers, output, result)
 
-  // Just the converted frames' bytes are used up, and no whole frame is held back.
-  claim every index, backlog in @backlogs { backlog.waiting() == streams[index][result * step..] }
-
-  claim any backlog in @backlogs { backlog.waiting().size < step }
-
+  spec streams = @streams(buffers)
   frame_size = @plan.source.bytes_per_frame()
 
   // Most callers only ever pass whole frames, which needn't touch the backlogs.
@@ -168,14 +172,16 @@ fn convert_frames(
   edit output: List<List<u8>>,
   frames: Size,
 ) {
-  proved require has_frames(streams, plan.source, frames)
+  proved require hold_frames(streams, plan.source, frames)
   proved require every index in 0..plan.source.buffer_count() { input(index) == streams[index] }
 
-  claim plan.has_layouts_of(old plan)
+  claim plan.has_layouts_of(old plan) and plan.has_sizes(output, frames)
+  claim has_sound(output, streams, plan.source, plan.target, frames)
 
   outputs.resize(edit output, plan.target.buffer_count(), frames * plan.target.bytes_per_frame())
   for first in 0..frames by plan.block_frames {
     invariant plan.has_layouts_of(old plan) and plan.has_sizes(output, frames)
+    invariant has_sound(output, streams, plan.source, plan.target, min(first, frames))
 
     (count, at, size) = find_block(plan, first, frames)
     spec block = streams.map(stream => stream[at..at + size])
@@ -203,15 +209,17 @@ fn convert_backlogs(
 ) {
   spec block_size = (old plan).block_frames * (old plan).source.bytes_per_frame()
 
-  proved require has_frames(streams, plan.source, frames), backlogs.size == streams.size
+  proved require hold_frames(streams, plan.source, frames), backlogs.size == streams.size
   proved require every i in 0..backlogs.size { backlogs[i].stream(input(i)) == streams[i] }
   proved require every i in 0..backlogs.size { backlogs[i].is_aligned(input(i), block_size) }
 
-  claim plan.has_layouts_of(old plan)
+  claim plan.has_layouts_of(old plan) and plan.has_sizes(output, frames)
+  claim has_sound(output, streams, plan.source, plan.target, frames)
 
   outputs.resize(edit output, plan.target.buffer_count(), frames * plan.target.bytes_per_frame())
   for first in 0..frames by plan.block_frames {
     invariant plan.has_layouts_of(old plan) and plan.has_sizes(output, frames)
+    invariant has_sound(output, streams, plan.source, plan.target, min(first, frames))
 
     (count, at, size) = find_block(plan, first, frames)
     proof frames_are_in_block(first, count, plan.source.bytes_per_frame(), plan.block_frames)
@@ -276,23 +284,72 @@ inline fn convert_block(
     is_same(input(index), block[index])
   }
 
+  proved require has_sound(output, streams, plan.source, plan.target, first)
+
   claim plan.has_layouts_of(old plan) and plan.has_sizes(output, frames)
+  claim has_sound(output, streams, plan.source, plan.target, first + count)
 
   proof mul_monotonic(first + count, frames, plan.target.bytes_per_frame())
   plan.convert(input, block, edit output, first, count)
+  proof block_is_added(plan, old output, output, streams, block, first, count)
 }
 
 // The number of buffers that `convert` takes.
-pub fn Converter.buffer_count(self) -> Size { @backlogs.size }
+pub fn Converter.buffer_count(self) -> Size {
+  claim result == @source().buffer_count()
+
+  @backlogs.size
+}
 
 // The number of input bytes that are waiting for the rest of their frame. If it isn't 0 when the
 // stream ends, the stream was cut short.
-pub fn Converter.waiting_bytes(self) -> Size { @backlogs.sum(backlog => backlog.waiting().size) }
+pub fn Converter.waiting_bytes(self) -> Size {
+  claim result == @waiting().sum(bytes => bytes.size)
+
+  @backlogs.sum(backlog => backlog.waiting().size)
+}
 
 // Forgets the waiting bytes, as after a seek.
 pub fn Converter.reset(edit self) {
+  claim @is_empty()
+  claim @source() == (old self).source() and @target() == (old self).target()
+
   for edit backlog in @backlogs { backlog.clear() }
   @is_caught_up = true
+}
+
+// The claims above are written in these terms.
+
+pub spec fn Converter.source(self) -> Layout { @plan.source }
+pub spec fn Converter.target(self) -> Layout { @plan.target }
+
+// The bytes of each of the source's buffers that are waiting for the rest of their frame.
+pub spec fn Converter.waiting(self) -> [[u8]] { @backlogs.map(backlog => backlog.waiting()) }
+
+pub spec fn Converter.is_empty(self) -> Bool {
+  every bytes in @waiting() { bytes.is_empty() }
+}
+
+// All that one call does, given the converter as it was before the call.
+pub spec fn Converter.has_converted(
+  self,
+  before: Converter,
+  input: [[u8]],
+  output: [List<u8>],
+  frames: Int,
+) -> Bool {
+  (source, target, streams) = (before.source(), before.target(), before.streams(input))
+  used = frames * source.bytes_per_frame()
+  @source() == source
+    and @target() == target
+    // The output has just these frames, where each speaker plays its own channel, or is silent.
+    and has_sound(output, streams, source, target, frames)
+    and (every buffer in output { buffer.size == frames * target.bytes_per_frame() })
+    // Just their bytes are used up, and no whole frame is held back.
+    and (every index, stream in streams {
+      0 <= used <= stream.size and @waiting()[index] == stream[used..]
+    })
+    and any stream in streams { stream.size - used < source.bytes_per_frame() }
 }
 
 // The bytes that a call can convert: for each buffer, those that are waiting and then the new ones.
@@ -301,7 +358,7 @@ pub spec fn Converter.streams(self, input: [[u8]]) -> [[u8]] {
 
   claim result.size == @backlogs.size
   claim every index in 0..@backlogs.size {
-    result[index] == @backlogs[index].waiting() + (input.get(index) else [])
+    result[index] == @waiting()[index] + (input.get(index) else [])
   }
 
   range_list(0, @backlogs.size)
@@ -309,7 +366,7 @@ pub spec fn Converter.streams(self, input: [[u8]]) -> [[u8]] {
 }
 
 // Whether each of a layout's buffers has at least this many frames.
-spec fn has_frames(streams: [[u8]], source: Layout, frames: Int) -> Bool {
+spec fn hold_frames(streams: [[u8]], source: Layout, frames: Int) -> Bool {
   streams.size == source.buffer_count()
     and every stream in streams { frames * source.bytes_per_frame() <= stream.size }
 }

@@ -1,6 +1,7 @@
 // What it means for buffers to hold converted sound. Claims are written in these terms.
 
 import ../layouts/layout { Layout }
+import ./grid { byte_at }
 import ./sample
 import ./samples { word_at, word_in }
 
@@ -65,6 +66,19 @@ pub spec fn has_frames(
   }
 }
 
+// Whether the output is the target's buffers, with the first `count` frames of the input's sound.
+pub spec fn has_sound(
+  output: [List<u8>],
+  input: [[u8]],
+  source: Layout,
+  target: Layout,
+  count: Int,
+) -> Bool {
+  output.size == target.buffer_count() and every channel in 0..target.speakers.size {
+    has_channel(output[buffer_of(target, channel)], input, source, target, count, channel)
+  }
+}
+
 // A buffer with one channel is a run of samples.
 pub proof fn read_row(buffer: [u8], layout: Layout, frame: Int, channel: Int) {
   require layout.buffer_count() == layout.speakers.size, 0 <= channel < layout.speakers.size
@@ -87,4 +101,60 @@ pub proof fn read_frame(buffer: [u8], layout: Layout, frame: Int, channel: Int) 
 
   unfold sample_in(buffer, layout, frame, channel)
   samples.word_in_frame(buffer, layout.bytes_per_frame(), frame, channel * format.size, format)
+}
+
+// A frame's samples depend only on its own bytes, wherever those are.
+pub proof fn frame_is_its_bytes(
+  a: [u8],
+  b: [u8],
+  layout: Layout,
+  frame_a: Int,
+  frame_b: Int,
+  channel: Int,
+) {
+  spec step = layout.bytes_per_frame()
+
+  require 0 <= channel < layout.speakers.size
+  require every i in 0..step {
+    byte_at(a, frame_a * step + i) == byte_at(b, frame_b * step + i)
+  }
+
+  claim sample_in(a, layout, frame_a, channel) == sample_in(b, layout, frame_b, channel)
+
+  size = layout.format.size
+  at = if layout.arrangement == :interleaved { channel * size } else { 0 }
+  unfold sample_in(a, layout, frame_a, channel)
+  unfold sample_in(b, layout, frame_b, channel)
+  prove sample_in(a, layout, frame_a, channel) == word_at(a, frame_a * step + at, layout.format)
+  prove sample_in(b, layout, frame_b, channel) == word_at(b, frame_b * step + at, layout.format)
+  mul_monotonic(channel + 1, layout.speakers.size, size)
+  prove 0 <= at and at + size <= step
+  prove every i in 0..size {
+    byte_at(a, frame_a * step + at + i) == byte_at(b, frame_b * step + at + i)
+  } by {
+    prove byte_at(a, frame_a * step + (at + i)) == byte_at(b, frame_b * step + (at + i))
+  }
+}
+
+pub proof fn read_in_block(
+  buffer: [u8],
+  block: [u8],
+  layout: Layout,
+  first: Int,
+  count: Int,
+  frame: Int,
+  channel: Int,
+) {
+  spec step = layout.bytes_per_frame()
+
+  require 0 <= channel < layout.speakers.size, 0 <= frame < count
+  require 0 <= first * step <= first * step + count * step <= buffer.size
+  require block == buffer[first * step..first * step + count * step]
+
+  claim sample_in(block, layout, frame, channel)
+    == sample_in(buffer, layout, first + frame, channel)
+
+  mul_monotonic(frame + 1, count, step)
+  mul_nonnegative(frame, step)
+  frame_is_its_bytes(block, buffer, layout, frame, first + frame, channel)
 }
