@@ -1,0 +1,292 @@
+// Rules about several calls, proved of the real converter. Nothing has to call these functions.
+
+import ./convert/converter { Converter }
+import ./convert/sample
+import ./convert/sound { buffer_of, has_channel, played, sample_in }
+import ./layouts/layout { Layout }
+
+// Widening integer samples and narrowing them again gives back every frame, exactly as it was,
+// whatever the wider layout's arrangement and order, and whichever speakers it adds.
+pub fn widening_is_undone(source: Layout, wide: Layout, input: [[u8]]) -> ProofOnly<Bool> {
+  require input.size == source.buffer_count()
+  require source.format != :float32, wide.format != :float32, wide.format.holds(source.format)
+  require every speaker in source.speakers { wide.speakers.has(speaker) }
+
+  claim result
+
+  var there = Converter(source, wide), back = Converter(wide, source)
+  var widened = List<List<u8>>(), output = List<List<u8>>()
+  spec sent = there.streams(input)
+  frames = there.convert(input, edit widened)
+  spec returned = back.streams(widened.map(list => list[..]))
+  frames_back = back.convert_lists(widened, edit output)
+
+  proof sizes_agree(frames, frames_back, wide.bytes_per_frame())
+  prove every channel in 0..source.speakers.size {
+    every frame in 0..frames {
+      is_kept(
+        input[buffer_of(source, channel)],
+        output[buffer_of(source, channel)],
+        source,
+        frame,
+        channel,
+      )
+    }
+  } by {
+    sample_comes_back(source, wide, sent, widened, returned, output, frames, frame, channel)
+    sound.frame_is_its_bytes(
+      sent[buffer_of(source, channel)],
+      input[buffer_of(source, channel)],
+      source,
+      frame,
+      frame,
+      channel,
+    )
+  }
+
+  proof_only(
+    frames_back == frames and every channel in 0..source.speakers.size {
+      every frame in 0..frames {
+        is_kept(
+          input[buffer_of(source, channel)],
+          output[buffer_of(source, channel)],
+          source,
+          frame,
+          channel,
+        )
+      }
+    }
+  )
+}
+
+// Only an int24_in_32 whose top byte doesn't repeat its sign isn't an integer sample.
+spec fn is_kept(before: [u8], after: [u8], layout: Layout, frame: Int, channel: Int) -> Bool {
+  word = sample_in(before, layout, frame, channel)
+  if sample.is_integer_sample(word, layout.format) {
+    sample_in(after, layout, frame, channel) == word
+  }
+}
+
+proof fn sizes_agree(a: Int, b: Int, step: Int) {
+  require step > 0, 0 <= a * step - b * step < step
+
+  claim a == b
+
+  if a < b { mul_monotonic(a + 1, b, step) }
+  if b < a { mul_monotonic(b + 1, a, step) }
+}
+
+proof fn sample_comes_back(
+  source: Layout,
+  wide: Layout,
+  sent: [[u8]],
+  widened: [List<u8>],
+  returned: [[u8]],
+  output: [List<u8>],
+  frames: Int,
+  frame: Int,
+  channel: Int,
+) {
+  require source.format != :float32, wide.format != :float32, wide.format.holds(source.format)
+  require 0 <= frame < frames,
+    0 <= channel < source.speakers.size,
+    wide.speakers.has(source.speakers[channel])
+  require sent.size == source.buffer_count(), returned.size == widened.size
+  require every index, buffer in widened { returned[index] == buffer }
+  require sound.has_sound(widened, sent, source, wide, frames)
+  require sound.has_sound(output, returned, wide, source, frames)
+
+  claim is_kept(
+    sent[buffer_of(source, channel)],
+    output[buffer_of(source, channel)],
+    source,
+    frame,
+    channel,
+  )
+
+  word = sample_in(sent[buffer_of(source, channel)], source, frame, channel)
+  if wide.channel_of(source.speakers[channel]) is some(other) {
+    prove source.channel_of(wide.speakers[other]) == channel
+    prove has_channel(widened[buffer_of(wide, other)], sent, source, wide, frames, other)
+    prove has_channel(output[buffer_of(source, channel)], returned, wide, source, frames, channel)
+    sound.frame_is_its_bytes(
+      returned[buffer_of(wide, other)],
+      widened[buffer_of(wide, other)],
+      wide,
+      frame,
+      frame,
+      other,
+    )
+    if sample.is_integer_sample(word, source.format) {
+      sample.widening_is_undone(word, source.format, wide.format)
+    }
+  }
+}
+
+// However a stream is cut, the same frames come out. Whatever was waiting, two calls give between
+// them the frames that one call gives for both of their inputs, and leave the same bytes waiting.
+pub fn cutting_changes_nothing(
+  converter: Converter,
+  first: [[u8]],
+  second: [[u8]],
+  both: [[u8]],
+) -> ProofOnly<Bool> {
+  require first.size == second.size == both.size == converter.buffer_count()
+  proved require every index, buffer in both { buffer == first[index] + second[index] }
+
+  claim result
+
+  var cut = copy converter, whole = copy converter
+  var early = List<List<u8>>(), late = List<List<u8>>(), output = List<List<u8>>()
+  spec (source, target) = (converter.source(), converter.target())
+  spec step = source.bytes_per_frame()
+  spec early_streams = cut.streams(first)
+  early_frames = cut.convert(first, edit early)
+  spec late_streams = cut.streams(second)
+  late_frames = cut.convert(second, edit late)
+  spec streams = whole.streams(both)
+  frames = whole.convert(both, edit output)
+
+  prove every index, stream in streams { stream == early_streams[index] + second[index] }
+  prove every index, stream in streams { late_streams[index] == stream[early_frames * step..] }
+  proof frames_add_up(streams, late_streams, step, frames, early_frames, late_frames)
+  prove every channel in 0..target.speakers.size {
+    every frame in 0..frames {
+      is_same_sample(output, early, late, target, early_frames, frame, channel)
+    }
+  } by {
+    sample_is_in_one_piece(
+      source, target, streams, early_streams, late_streams, output, early, late, early_frames,
+      late_frames, frame, channel,
+    )
+  }
+
+  proof_only(
+    frames == early_frames + late_frames
+      and (every index in 0..both.size { cut.waiting()[index] == whole.waiting()[index] })
+      and every channel in 0..target.speakers.size {
+        every frame in 0..frames {
+          is_same_sample(output, early, late, target, early_frames, frame, channel)
+        }
+      }
+  )
+}
+
+// Whether the whole output has the sample that's at the same place in its two pieces.
+spec fn is_same_sample(
+  whole: [List<u8>],
+  early: [List<u8>],
+  late: [List<u8>],
+  target: Layout,
+  early_frames: Int,
+  frame: Int,
+  channel: Int,
+) -> Bool {
+  index = buffer_of(target, channel)
+  0 <= index < min(whole.size, min(early.size, late.size))
+    and sample_in(whole[index], target, frame, channel)
+      == if frame < early_frames {
+        sample_in(early[index], target, frame, channel)
+      } else {
+        sample_in(late[index], target, frame - early_frames, channel)
+      }
+}
+
+proof fn frames_add_up(
+  streams: [[u8]],
+  late_streams: [[u8]],
+  step: Int,
+  frames: Int,
+  early: Int,
+  late: Int,
+) {
+  require step > 0, late_streams.size == streams.size
+  require every index, stream in streams { late_streams[index].size == stream.size - early * step }
+  require every stream in streams { frames * step <= stream.size }
+  require any stream in streams { stream.size - frames * step < step }
+  require every stream in late_streams { late * step <= stream.size }
+  require any stream in late_streams { stream.size - late * step < step }
+
+  claim frames == early + late
+
+  if frames < early + late { mul_monotonic(frames + 1, early + late, step) }
+  if early + late < frames { mul_monotonic(early + late + 1, frames, step) }
+}
+
+proof fn sample_is_in_one_piece(
+  source: Layout,
+  target: Layout,
+  streams: [[u8]],
+  early_streams: [[u8]],
+  late_streams: [[u8]],
+  output: [List<u8>],
+  early: [List<u8>],
+  late: [List<u8>],
+  early_frames: Int,
+  late_frames: Int,
+  frame: Int,
+  channel: Int,
+) {
+  spec step = source.bytes_per_frame()
+  spec used = early_frames * step
+
+  require streams.size == early_streams.size == late_streams.size == source.buffer_count()
+  require every index, stream in streams {
+    0 <= used <= early_streams[index].size <= stream.size
+      and early_streams[index] == stream[..early_streams[index].size]
+      and late_streams[index] == stream[used..]
+  }
+
+  require sound.has_sound(early, early_streams, source, target, early_frames)
+  require sound.has_sound(late, late_streams, source, target, late_frames)
+  require sound.has_sound(output, streams, source, target, early_frames + late_frames)
+  require early_frames >= 0,
+    late_frames >= 0,
+    0 <= frame < early_frames + late_frames,
+    0 <= channel < target.speakers.size
+
+  claim is_same_sample(output, early, late, target, early_frames, frame, channel)
+
+  prove has_channel(
+    output[buffer_of(target, channel)],
+    streams,
+    source,
+    target,
+    early_frames + late_frames,
+    channel,
+  )
+  prove has_channel(
+    early[buffer_of(target, channel)],
+    early_streams,
+    source,
+    target,
+    early_frames,
+    channel,
+  )
+  prove has_channel(
+    late[buffer_of(target, channel)],
+    late_streams,
+    source,
+    target,
+    late_frames,
+    channel,
+  )
+  if source.channel_of(target.speakers[channel]) is some(from) {
+    index = buffer_of(source, from)
+    if frame < early_frames {
+      mul_monotonic(frame + 1, early_frames, step)
+      mul_nonnegative(frame, step)
+      sound.frame_is_its_bytes(streams[index], early_streams[index], source, frame, frame, from)
+    } else {
+      mul_nonnegative(frame - early_frames, step)
+      sound.frame_is_its_bytes(
+        streams[index],
+        late_streams[index],
+        source,
+        frame,
+        frame - early_frames,
+        from,
+      )
+    }
+  }
+}
