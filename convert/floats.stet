@@ -37,6 +37,7 @@ pub simd fn interleave(
 ) {
   require every j in 0..8 { rows[j].size == 4 * count }
   require column + 8 * format.size <= stride
+  proved require format.size >= 3
 
   claim keeps_other_cells(old frames, frames, stride, 0, count, column, 8 * format.size)
   claim has_group(frames, column, format, stride, 0, count, rows)
@@ -248,6 +249,7 @@ pub simd fn separate(
   count: Count,
 ) {
   require group_size <= destinations.size < channel_limit
+  proved require format.size >= 3, group_size <= destinations.size < channel_limit
 
   claim keeps_start(old buffers, buffers, start)
   claim if are_distinct(destinations, buffers.size) {

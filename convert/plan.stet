@@ -309,7 +309,7 @@ fn Plan.interleave_floats(
   proved require @method is :from_floats,
     is_block(block, @source, count),
     every index in 0..@source.buffer_count() { is_same(input(index), block[index]) }
-  proved require count <= @block_frames
+  proved require count <= @block_frames, @routes.size >= group_size
 
   claim has_frames(output, block, @source, @target, count)
 

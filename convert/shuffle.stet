@@ -83,7 +83,7 @@ pub fn Shuffle.new(source: Layout, target: Layout) -> Shuffle {
 
 // Says which byte of the source's frame becomes this byte of a sample, if any does. A sample's
 // bytes go to the top of the wider one.
-fn origin(route: Size?, byte: Int, from: Format, to: Format) -> Int? {
+fn origin(route: Size?, byte: Size, from: Format, to: Format) -> Int? {
   index = try route
   zeros = if from == to { 0 } else { to.size - from.precision / 8 }
   if byte < zeros { none } else { index * from.size + byte - zeros }
