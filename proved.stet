@@ -2,7 +2,7 @@
 
 import ./convert/converter { Converter }
 import ./convert/sample
-import ./convert/sound { buffer_of, has_channel, played, sample_in }
+import ./convert/sound { buffer_of, has_channel, sample_in }
 import ./layouts/layout { Layout }
 
 // Widening integer samples and narrowing them again gives back every frame, exactly as it was,
@@ -71,9 +71,6 @@ proof fn sizes_agree(a: Int, b: Int, step: Int) {
   require step > 0, 0 <= a * step - b * step < step
 
   claim a == b
-
-  if a < b { mul_monotonic(a + 1, b, step) }
-  if b < a { mul_monotonic(b + 1, a, step) }
 }
 
 proof fn sample_comes_back(
@@ -106,17 +103,6 @@ proof fn sample_comes_back(
 
   word = sample_in(sent[buffer_of(source, channel)], source, frame, channel)
   if wide.channel_of(source.speakers[channel]) is some(other) {
-    prove source.channel_of(wide.speakers[other]) == channel
-    prove has_channel(widened[buffer_of(wide, other)], sent, source, wide, frames, other)
-    prove has_channel(output[buffer_of(source, channel)], returned, wide, source, frames, channel)
-    sound.frame_is_its_bytes(
-      returned[buffer_of(wide, other)],
-      widened[buffer_of(wide, other)],
-      wide,
-      frame,
-      frame,
-      other,
-    )
     if sample.is_integer_sample(word, source.format) {
       sample.widening_is_undone(word, source.format, wide.format)
     }
@@ -208,9 +194,6 @@ proof fn frames_add_up(
   require any stream in late_streams { stream.size - late * step < step }
 
   claim frames == early + late
-
-  if frames < early + late { mul_monotonic(frames + 1, early + late, step) }
-  if early + late < frames { mul_monotonic(early + late + 1, frames, step) }
 }
 
 proof fn sample_is_in_one_piece(
@@ -263,22 +246,9 @@ proof fn sample_is_in_one_piece(
     early_frames,
     channel,
   )
-  prove has_channel(
-    late[buffer_of(target, channel)],
-    late_streams,
-    source,
-    target,
-    late_frames,
-    channel,
-  )
   if source.channel_of(target.speakers[channel]) is some(from) {
     index = buffer_of(source, from)
-    if frame < early_frames {
-      mul_monotonic(frame + 1, early_frames, step)
-      mul_nonnegative(frame, step)
-      sound.frame_is_its_bytes(streams[index], early_streams[index], source, frame, frame, from)
-    } else {
-      mul_nonnegative(frame - early_frames, step)
+    if frame >= early_frames {
       sound.frame_is_its_bytes(
         streams[index],
         late_streams[index],

@@ -3,8 +3,6 @@
 // A call reads the waiting bytes and then its input as if they were one stream, a block at a time,
 // without copying the input. It calls `begin`, then `block` for each block, and then `end`.
 
-import ./grid
-
 const cheap_move_size = 4096
 
 pub type Backlog {
@@ -59,23 +57,12 @@ pub proof fn block_is_on_one_side(
 
   claim backlog.block(input, at, size) returns _
   claim backlog.block(input, at, size) == stream[at..at + size]
-
-  unfold is_in_block(at, size, block_size)
-  (block, blocks) = (at / block_size, backlog.waiting().size / block_size)
-  if block < blocks { mul_monotonic(block + 1, blocks, block_size) }
-  prove at >= backlog.waiting().size or at + size <= backlog.waiting().size
-  cases at >= backlog.waiting().size
 }
 
 pub proof fn frames_are_in_block(first: Int, count: Int, frame_size: Int, block_frames: Int) {
   require frame_size > 0, first >= 0, 0 < count <= block_frames, first % block_frames == 0
 
   claim is_in_block(first * frame_size, count * frame_size, block_frames * frame_size)
-
-  unfold is_in_block(first * frame_size, count * frame_size, block_frames * frame_size)
-  prove first * frame_size == first / block_frames * (block_frames * frame_size)
-  grid.locate(block_frames * frame_size, first / block_frames, 0)
-  mul_monotonic(count, block_frames, frame_size)
 }
 
 // Moves in just enough of the input that no block lies partly here and partly there.

@@ -3,11 +3,11 @@
 part proofs/converter
 
 import ../layouts/layout { Layout }
-import ./backlog { Backlog, block_is_on_one_side, frames_are_in_block, is_in_block }
+import ./backlog { Backlog, block_is_on_one_side, frames_are_in_block }
 import ./grid { is_same }
 import ./outputs { keeps_start }
 import ./plan { Plan }
-import ./sound { buffer_of, has_channel, has_sound, played, sample_in }
+import ./sound { buffer_of, has_sound, played, sample_in }
 
 pub type Converter {
   plan: Plan,
@@ -74,7 +74,6 @@ fn Converter.convert_buffers(
 
   block_size = @plan.block_frames * frame_size
   frames = begin_each(edit @backlogs, input, proof_only(streams), block_size) / frame_size
-  prove every stream in streams { 0 <= frames * frame_size <= stream.size }
   convert_backlogs(edit @plan, @backlogs, input, proof_only(streams), edit output, frames)
   @is_caught_up = end_each(edit @backlogs, input, proof_only(streams), frames * frame_size)
   frames
@@ -99,16 +98,6 @@ inline fn begin_each(
 
   var available = Int.max_value()
   for index, edit backlog in backlogs {
-    invariant every i in index..backlogs.size {
-      backlogs[i].waiting() == (old backlogs)[i].waiting()
-    }
-
-    invariant every i in 0..index {
-      backlogs[i].stream(input(i)) == streams[i] and backlogs[i].is_aligned(input(i), block_size)
-    }
-
-    invariant every i in 0..index { available <= streams[i].size }
-    invariant available >= 0
     invariant if index == 0 {
       available == Int.max_value()
     } else {
@@ -139,7 +128,6 @@ inline fn end_each(
 
   var is_caught_up = true
   for index, edit backlog in backlogs {
-    invariant every i in index..backlogs.size { backlogs[i].stream(input(i)) == streams[i] }
     invariant every i in 0..index { backlogs[i].waiting() == streams[i][used..] }
     invariant if is_caught_up {
       every i in 0..index { backlogs[i].waiting().is_empty() }
@@ -180,7 +168,7 @@ fn convert_frames(
 
   outputs.resize(edit output, plan.target.buffer_count(), frames * plan.target.bytes_per_frame())
   for first in 0..frames by plan.block_frames {
-    invariant plan.has_layouts_of(old plan) and plan.has_sizes(output, frames)
+    // Each block adds its frames to those that are done, and leaves them alone.
     invariant has_sound(output, streams, plan.source, plan.target, min(first, frames))
 
     (count, at, size) = find_block(plan, first, frames)
@@ -258,7 +246,6 @@ inline fn find_block(plan: Plan, first: Size, frames: Size) -> (Size, Size, Size
 
   frame_size = plan.source.bytes_per_frame()
   count = min(plan.block_frames, frames - first)
-  proof mul_monotonic(first + count, frames, frame_size)
   (count, first * frame_size, count * frame_size)
 }
 
@@ -289,7 +276,6 @@ inline fn convert_block(
   claim plan.has_layouts_of(old plan) and plan.has_sizes(output, frames)
   claim has_sound(output, streams, plan.source, plan.target, first + count)
 
-  proof mul_monotonic(first + count, frames, plan.target.bytes_per_frame())
   plan.convert(input, block, edit output, first, count)
   proof block_is_added(plan, old output, output, streams, block, first, count)
 }

@@ -6,7 +6,7 @@
 
 import cpu/simd512
 import ../layouts/format { Format }
-import ./grid { byte_at, cell, keeps_other_cells }
+import ./grid { keeps_other_cells }
 import ./outputs { keeps_start }
 import ./sample
 import ./samples { word_at, word_in }
@@ -69,9 +69,6 @@ inline fn interleave_as<size>(
 
   if count < 16 {
     for frame in 0..count {
-      invariant keeps_other_cells(old frames, frames, stride, 0, count, column, 8 * size)
-      invariant has_group(frames, column, format, stride, 0, frame, rows)
-
       interleave_frame<size>(rows, edit frames, column, format, stride, frame)
     }
 
@@ -79,9 +76,6 @@ inline fn interleave_as<size>(
   }
 
   for next in 0..count by 16 {
-    invariant keeps_other_cells(old frames, frames, stride, 0, count, column, 8 * size)
-    invariant has_group(frames, column, format, stride, 0, min(next, count), rows)
-
     interleave_tile<size>(rows, edit frames, column, format, stride, min(next, count - 16), ahead)
   }
 }
@@ -106,9 +100,6 @@ inline fn interleave_frame<size>(
   var words = [u32(0); 8]
   for j in 0..8 { words[j] = samples.load(rows[j], 4 * frame, :float32) }
   for j in 0..8 { words[j] = sample.convert(words[j], :float32, format) }
-  prove every j in 0..8 {
-    words[j] == from_float(rows[j], frame, format) and sample.fits(words[j], format)
-  }
 
   at = frame * stride + column
   edit window = frames[at..at + 8 * size]
@@ -287,7 +278,6 @@ inline fn separate_as<size>(
   stride = destinations.size * size
   if count <= 8 {
     for channel, destination in destinations {
-      invariant keeps_start(old buffers, buffers, start)
       invariant if is_routed {
         has_channels(buffers, start, destinations, frames, format, channel, 0, count)
       }
@@ -301,20 +291,6 @@ inline fn separate_as<size>(
 
   if count < 16 {
     for next_group in 0..destinations.size by 8 {
-      invariant keeps_start(old buffers, buffers, start)
-      invariant if is_routed {
-        has_channels(
-          buffers,
-          start,
-          destinations,
-          frames,
-          format,
-          min(next_group, destinations.size),
-          0,
-          count,
-        )
-      }
-
       // The tile's two halves overlap.
       channel = min(next_group, destinations.size - 8)
       separate_tile<size>(frames, format, destinations, edit buffers, start, channel, 0, count - 8)
@@ -324,7 +300,6 @@ inline fn separate_as<size>(
   }
 
   for next in 0..count by 16 {
-    invariant keeps_start(old buffers, buffers, start)
     invariant if is_routed {
       has_channels(
         buffers,
@@ -381,13 +356,11 @@ inline fn separate_channel(
   }
 
   for frame in 0..count {
-    invariant grid.differs_only_in(old output, output, start, 4 * count)
     invariant every done in 0..frame {
       word_at(output, start + 4 * done, :float32) == to_float(frames, stride, done, column, format)
     }
 
     word = samples.load(frames, frame * stride + column, format)
-    proof samples.word_in_frame(frames, stride, frame, column, format)
     samples.store(edit output, start + 4 * frame, :float32, sample.convert(word, format, :float32))
   }
 }
@@ -488,20 +461,11 @@ inline fn load_tile<size>(
       word = word_in(frames, stride, frame, column + (j / 4 * 4 + k % 4) * size, format)
       tile[j][k] == if size == 3 { word * 256 } else { word }
     }
-  } by {
-    cases k, j / 4
   }
 
   transpose_squares(edit tile)
   spec words = tile
   for j in 0..8 {
-    invariant every i in j..8 { tile[i] == words[i] }
-    invariant every i in 0..j {
-      every k in 0..16 {
-        tile[i][k] == sample.convert(words[i][k], if size == 3 { :int32 } else { format }, :float32)
-      }
-    }
-
     sample.convert_to_floats(edit tile[j], if size == 3 { :int32 } else { format })
   }
 
@@ -511,8 +475,7 @@ inline fn load_tile<size>(
     }
   } by {
     word = word_in(frames, stride, first + k / 8 * gap + k % 8, column + j * size, format)
-    prove words[j][k] == if size == 3 { word * 256 } else { word } by { cases k }
-    if size == 3 { sample.int24_floats_as_int32(word) }
+    prove words[j][k] == if size == 3 { word * 256 } else { word }
   }
 
   tile
@@ -538,15 +501,6 @@ inline fn load_frames<size>(
         :int32,
       )
     }
-  } by {
-    cases k < 8
-    samples.word_in_frame(
-      frames,
-      stride,
-      first + k / 8 * gap + j,
-      column + 4 * k + k / 8 * (8 * size - 64),
-      :int32,
-    )
   }
 
   // A group may be shorter than a load. Early frames read past it and late ones before it, so that
@@ -658,8 +612,6 @@ inline fn pack<size>(words: [u32; 16], format: Format) -> [u8; 64] {
     if sample.fits(words[k], format) {
       word_at(result, k / 8 * 32 + k % 8 * size, format) == words[k]
     }
-  } by {
-    cases k
   }
 
   var bytes = [u8(0); 64], packed = [u8(0); 64]
@@ -679,8 +631,6 @@ inline fn transpose_squares(edit tile: Tile) {
     every k in 0..16 {
       tile[j][k] == (old tile)[j / 4 * 4 + k % 4][k / 4 * 4 + j % 4]
     }
-  } by {
-    cases j
   }
 
   unpack_squares(edit tile)

@@ -12,12 +12,9 @@ pub inline fn put<n, size>(
   claim keeps_other_cells(old bytes, bytes, stride, row, 1, column, n)
   claim every c in column..column + n {
     cell(bytes, stride, row, c) == byte_at(data, from + c - column)
-  } by {
-    unfold cell(bytes, stride, row, c)
   }
 
   for k in 0..n { bytes[row * stride + column + k] = data[from + k] }
-  proof write_in_row(old bytes, bytes, stride, row, column, n)
 }
 
 // It's 0 outside the list, so that a claim can speak of sizes separately.
@@ -74,19 +71,6 @@ pub proof fn write_in_row(
   require 0 <= column, differs_only_in(before, after, row * stride + column, size)
 
   claim keeps_other_cells(before, after, stride, row, 1, column, size)
-
-  prove every r: Size {
-    every c in 0..stride {
-      if r < row or (column + size <= stride and (r > row or c < column or c >= column + size)) {
-        cell(after, stride, r, c) == cell(before, stride, r, c)
-      }
-    }
-  } by {
-    unfold cell(after, stride, r, c)
-    unfold cell(before, stride, r, c)
-    if r < row { mul_monotonic(r + 1, row, stride) }
-    if r > row { mul_monotonic(row + 1, r, stride) }
-  }
 }
 
 // The bytes from a rectangle's first cell to its last.
@@ -121,11 +105,6 @@ pub proof fn read_in_span(bytes: [u8], stride: Int, row: Int, rows: Int, column:
     every c in column..column + width {
       cell(bytes, stride, r, c) == cell(window, stride, r - row, c - column)
     }
-  } by {
-    unfold cell(bytes, stride, r, c)
-    unfold cell(window, stride, r - row, c - column)
-    mul_monotonic(row, r, stride)
-    mul_monotonic(r, row + rows - 1, stride)
   }
 }
 
@@ -162,21 +141,11 @@ pub proof fn write_in_span(
       }
     }
   } by {
-    unfold cell(after, stride, r, c)
-    unfold cell(before, stride, r, c)
-    if r < row {
-      mul_monotonic(r + 1, row, stride)
-    } else if r >= row + rows {
-      mul_monotonic(row + rows, r, stride)
-    } else if c >= column {
+    if row <= r < row + rows and c >= column {
       prove cell(now, stride, r - row, c - column) == cell(was, stride, r - row, c - column)
-      unfold cell(now, stride, r - row, c - column)
-      unfold cell(was, stride, r - row, c - column)
-    } else if r > row {
+    } else if row < r < row + rows {
       prove cell(now, stride, r - row - 1, c - column + stride)
         == cell(was, stride, r - row - 1, c - column + stride)
-      unfold cell(now, stride, r - row - 1, c - column + stride)
-      unfold cell(was, stride, r - row - 1, c - column + stride)
     }
   }
 }
@@ -191,6 +160,4 @@ pub proof fn cell_is_inside(stride: Int, rows: Int, row: Int, column: Int) {
   require 0 <= row < rows, 0 <= column < stride
 
   claim 0 <= row * stride + column < rows * stride
-
-  mul_monotonic(row + 1, rows, stride)
 }

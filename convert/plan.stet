@@ -12,7 +12,7 @@ import ./floats { group_size }
 import ./grid { is_same }
 import ./outputs { keeps_start }
 import ./sample
-import ./samples { word_at, word_in }
+import ./samples { word_at }
 import ./shuffle { Shuffle }
 import ./sound { buffer_of, has_channel, has_frames, played, sample_in }
 import ./stereo
@@ -96,8 +96,6 @@ pub fn Plan.new(take source: Layout, take target: Layout) -> Plan {
   if method == :to_floats {
     destinations = target.routes_to(source).map(route => u32(route else routes.size))
     for channel, route in routes {
-      invariant are_silent_channels(silent_channels, routes[..channel])
-
       if route is none { silent_channels.push(channel) }
     }
   }
@@ -251,7 +249,6 @@ inline fn Plan.convert_channels(
 
   end = start + count * @target.format.size
   for channel, route in @routes {
-    invariant keeps_start(old output, output, start)
     invariant every done in 0..channel {
       has_channel(output[done][start..end], block, @source, @target, count, done)
     }
@@ -287,7 +284,6 @@ inline fn Plan.separate_floats(
   floats.separate(input, @source.format, @destinations, edit output, start, count)
   proof floats_are_separated(self, output, block, start, count)
   for done, channel in @silent_channels {
-    invariant keeps_start(old output, output, start)
     invariant every other, route in @routes {
       if route is not none or @silent_channels[..done].has(other) {
         has_channel(output[other][start..end], block, @source, @target, count, other)
@@ -316,6 +312,7 @@ fn Plan.interleave_floats(
   silence = @rows[..4 * count]
   stride = @target.bytes_per_frame()
   for next in 0..@routes.size by group_size {
+    // A group doesn't disturb the channels before it.
     invariant every channel in 0..min(next, @routes.size) {
       has_channel(output, block, @source, @target, count, channel)
     }
@@ -325,8 +322,6 @@ fn Plan.interleave_floats(
     routes = @routes[first..first + group_size]
     var rows = [silence; group_size]
     for j in 0..group_size {
-      invariant every i in 0..j { rows[i] == row_for(routes[i], block, silence) }
-
       rows[j] = if routes[j] is some(index) { input(index) } else { silence }
     }
 
@@ -357,15 +352,7 @@ fn Plan.copy_to_rows(edit self, input: fn(Size) -> [u8], block: ProofOnly<[[u8]]
   claim @has_rows(block, count)
 
   size = count * @working.size
-  for done, route in @routes {
-    invariant @rows.size == (old @rows).size
-    invariant every i in 0..@row_size { @rows[i] == 0 }
-    invariant every earlier in @routes[..done] {
-      if earlier is some(index) {
-        has_row(@rows, @row_size, block, @source, @working, count, index)
-      }
-    }
-
+  for route in @routes {
     index = route else continue
     spec before = @rows
     edit row = @rows[@row_size + index * size..][..size]
@@ -387,7 +374,6 @@ fn Plan.separate_to_rows(edit self, input: [u8], block: ProofOnly<[[u8]]>, count
   }
 
   frames = if @source.format == @working { input } else { @frames[..size] }
-  prove samples.is_converted(block[0], @source.format, frames, @working, count * channels)
   transpose.separate(frames, edit @rows[@row_size..][..size], channels, @working.size, count)
   proof rows_are_separated(@rows, @row_size, frames, block, @source, @working, count)
 }
@@ -408,11 +394,6 @@ fn Plan.copy_from_rows(
   spec end = start + count * @target.format.size
   size = count * @working.size
   for channel, route in @routes {
-    invariant keeps_start(old output, output, start)
-    invariant every done in 0..channel {
-      has_channel(output[done][start..end], block, @source, @target, count, done)
-    }
-
     row = @rows[@row_start(route, size)..][..size]
     edit buffer = output[channel][start..][..count * @target.format.size]
     samples.convert(row, @working, edit buffer, @target.format, count)

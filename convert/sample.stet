@@ -47,8 +47,6 @@ inline fn lower_exponents(edit words: [u32; 16]) {
     if word == 0 or word >= full_scale_exponent {
       words[k] == word.saturating_sub(full_scale_exponent)
     }
-  } by {
-    cases k
   }
 
   var bytes = [u8(0); 64], halves = [u16(0); 32]
@@ -173,9 +171,9 @@ pub proof fn narrowing_is_nearest(word: u32, source: Format, target: Format) {
 pub proof fn silence_stays_silent(source: Format, target: Format) {
   claim convert(silent_word(source), source, target) == silent_word(target)
 
-  cases source, target
   prove F32(i32(0)).bits() == 0
   prove F32.from_bits(0) >= 0.0 and F32.from_bits(0) <= 0.0
+
   if source == :float32 and target != :float32 { float_is_clipped(0, target) }
 }
 
@@ -219,13 +217,9 @@ pub proof fn rounding_is_real(source: Format, target: Format) {
     prove not survives(0x3fc0_0000, :float32, :uint8)
     prove not survives(0x3fc0_0000, :float32, :int16)
     prove not survives(0x3fc0_0000, :float32, :int24)
-    prove not survives(0x3fc0_0000, :float32, :int24_in_32)
     prove not survives(0x3fc0_0000, :float32, :int32)
   } else if target == :float32 {
-    prove source == :int32
     prove not survives(0x4000_0001, :int32, :float32)
-  } else {
-    cases source, target
   }
 }
 

@@ -190,20 +190,6 @@ pub spec fn routed_word(
 
 pub proof fn word_in_frame(frames: [u8], stride: Int, frame: Int, at: Int, format: Format) {
   claim word_in(frames, stride, frame, at, format) == word_at(frames, frame * stride + at, format)
-
-  unfold cell(frames, stride, frame, at)
-  unfold cell(frames, stride, frame, at + 1)
-  unfold cell(frames, stride, frame, at + 2)
-  unfold cell(frames, stride, frame, at + 3)
-}
-
-pub proof fn word_in_slice(bytes: [u8], at: Int, count: Int, index: Int, format: Format) {
-  require 0 <= index < count, 0 <= at, at + count * format.size <= bytes.size
-
-  claim word_at(bytes[at..at + count * format.size], index * format.size, format)
-    == word_at(bytes, at + index * format.size, format)
-
-  cases format
 }
 
 pub spec fn is_converted(

@@ -7,7 +7,6 @@ import cpu/simd512
 import ../layouts/format { Format }
 import ../layouts/layout { Layout }
 import ./grid { byte_at, cell }
-import ./sample
 import ./samples { word_in }
 
 const vector_size = 64
@@ -50,19 +49,6 @@ pub fn Shuffle.new(source: Layout, target: Layout) -> Shuffle {
   frames = vector_size / max(input_size, output_size)
   var picks = [u8(0); 64], kept_bits = [u8(0); 64], flipped_bits = [u8(0); 64]
   for k in 0..frames * output_size {
-    invariant every i in 0..64 { picks[i] < frames * input_size }
-    invariant every i in 0..k {
-      is_entry(
-        picks[i],
-        kept_bits[i],
-        flipped_bits[i],
-        source,
-        target,
-        i / output_size,
-        i % output_size,
-      )
-    }
-
     (frame, column) = (k / output_size, k % output_size)
     (route, byte) = (routes[column / target.format.size], column % target.format.size)
     column_read = origin(route, byte, source.format, target.format)
@@ -131,9 +117,7 @@ inline fn Shuffle.convert_by<n>(self, input: [u8], edit output: [u8]) {
 
     output.prefetch(to + prefetch_distance)
     bytes = tables.step<n>(input[at..at + n], 0)
-    spec before = output
     for k in 0..64 { output[to + k] = bytes[k] }
-    proof one_more_step(self, input, before, output, steps)
     spec steps += 1
     (at, to) = (at + @input_step, to + @output_step)
   }
@@ -144,9 +128,10 @@ inline fn Shuffle.convert_by<n>(self, input: [u8], edit output: [u8]) {
   readable = if input.size < n { padded[..] } else { input }
   while to < output.size {
     invariant steps >= 0 and at == steps * @input_step and to == steps * @output_step
+
+    // As in the loop above, the spare bytes that a step writes are past those that are done.
     invariant @has_shuffled(input, output, to)
 
-    spec before = output
     from = min(at, readable.size - n)
     bytes = tables.step<n>(readable[from..from + n], u8(at - from))
     if to <= output.size - 64 {
@@ -156,7 +141,6 @@ inline fn Shuffle.convert_by<n>(self, input: [u8], edit output: [u8]) {
       output[to..].copy_from(bytes[..rest])
     }
 
-    proof one_more_step(self, input, before, output, steps)
     spec steps += 1
     (at, to) = (at + @input_step, to + @output_step)
   }

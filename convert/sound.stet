@@ -85,8 +85,6 @@ pub proof fn read_row(buffer: [u8], layout: Layout, frame: Int, channel: Int) {
 
   claim sample_in(buffer, layout, frame, channel)
     == word_at(buffer, frame * layout.format.size, layout.format)
-
-  unfold sample_in(buffer, layout, frame, channel)
 }
 
 // An interleaved buffer is a run of samples too, and a grid with a row for each frame.
@@ -98,9 +96,6 @@ pub proof fn read_frame(buffer: [u8], layout: Layout, frame: Int, channel: Int) 
 
   claim word == word_at(buffer, (frame * layout.speakers.size + channel) * format.size, format)
   claim word == word_in(buffer, layout.bytes_per_frame(), frame, channel * format.size, format)
-
-  unfold sample_in(buffer, layout, frame, channel)
-  samples.word_in_frame(buffer, layout.bytes_per_frame(), frame, channel * format.size, format)
 }
 
 // A frame's samples depend only on its own bytes, wherever those are.
@@ -120,20 +115,6 @@ pub proof fn frame_is_its_bytes(
   }
 
   claim sample_in(a, layout, frame_a, channel) == sample_in(b, layout, frame_b, channel)
-
-  size = layout.format.size
-  at = if layout.arrangement == :interleaved { channel * size } else { 0 }
-  unfold sample_in(a, layout, frame_a, channel)
-  unfold sample_in(b, layout, frame_b, channel)
-  prove sample_in(a, layout, frame_a, channel) == word_at(a, frame_a * step + at, layout.format)
-  prove sample_in(b, layout, frame_b, channel) == word_at(b, frame_b * step + at, layout.format)
-  mul_monotonic(channel + 1, layout.speakers.size, size)
-  prove 0 <= at and at + size <= step
-  prove every i in 0..size {
-    byte_at(a, frame_a * step + at + i) == byte_at(b, frame_b * step + at + i)
-  } by {
-    prove byte_at(a, frame_a * step + (at + i)) == byte_at(b, frame_b * step + (at + i))
-  }
 }
 
 pub proof fn read_in_block(
@@ -153,8 +134,4 @@ pub proof fn read_in_block(
 
   claim sample_in(block, layout, frame, channel)
     == sample_in(buffer, layout, first + frame, channel)
-
-  mul_monotonic(frame + 1, count, step)
-  mul_nonnegative(frame, step)
-  frame_is_its_bytes(block, buffer, layout, frame, first + frame, channel)
 }

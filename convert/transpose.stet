@@ -9,7 +9,7 @@
 
 import ../layouts/format { Format }
 import ./grid { byte_at, cell, differs_only_in, keeps_other_cells }
-import ./samples { word_at, word_in }
+import ./samples { word_at }
 
 pub type Width = Int where it == 2 or it == 4
 
@@ -69,8 +69,6 @@ inline fn interleave_as<width, n>(rows: [u8], starts: [Size], edit frames: [u8],
   }
 
   for frame in tiled..count {
-    invariant has_rows(frames, rows, starts, width, frame, starts.size)
-
     for channel, start in starts {
       invariant has_rows(frames, rows, starts, width, frame, starts.size)
       invariant every c in 0..channel * width {
@@ -139,8 +137,6 @@ inline fn zip<width>(left: [u8], right: [u8], edit frames: [u8], count: Size) {
   claim is_zipped(left, right, frames, width, count)
 
   for i in 0..count {
-    invariant is_zipped(left, right, frames, width, i)
-
     move<width>(left, i * width, edit frames, 2 * i * width)
     move<width>(right, i * width, edit frames, (2 * i + 1) * width)
   }
@@ -152,8 +148,6 @@ inline fn unzip<width>(frames: [u8], edit left: [u8], edit right: [u8], count: S
   claim is_zipped(left, right, frames, width, count)
 
   for i in 0..count {
-    invariant is_zipped(left, right, frames, width, i)
-
     move<width>(frames, 2 * i * width, edit left, i * width)
     move<width>(frames, (2 * i + 1) * width, edit right, i * width)
   }
@@ -175,9 +169,6 @@ inline fn interleave_tiles<width, n>(
   claim has_columns<n>(frames, rows, width, column, stride, size / width)
 
   for next in 0..size by 32 {
-    invariant keeps_other_cells(old frames, frames, stride, 0, size / width, column, 16)
-    invariant has_columns<n>(frames, rows, width, column, stride, min(next, size) / width)
-
     at = min(next, size - 32)
     interleave_tile<width, n>(rows, edit frames, column, stride, at)
   }
@@ -198,8 +189,6 @@ inline fn interleave_tile<width, n>(
       cell(frames, stride, frame, c)
         == byte_at(rows[(c - column) / width], frame * width + (c - column) % width)
     }
-  } by {
-    cases frame - at / width < n
   }
 
   var tile = load_rows<n>(rows, at)
@@ -298,7 +287,6 @@ inline fn separate_tiles<width, n>(
   }
 
   for next in 0..size by 32 {
-    invariant keeps_other_cells(old rows, rows, row_size, first, used, 0, size)
     invariant every row in first..first + used {
       every i in 0..min(next, size) {
         cell(rows, row_size, row, i)
@@ -319,9 +307,6 @@ inline fn load_frames<n>(frames: [u8], stride: Size, first: Size, column: Size) 
     every k in 0..32 {
       result[j][k] == cell(frames, stride, first + k / 16 * n + j, column + k % 16)
     }
-  } by {
-    cases k < 16
-    unfold cell(frames, stride, first + k / 16 * n + j, column + k % 16)
   }
 
   at = first * stride + column
@@ -355,7 +340,6 @@ inline fn store_rows<n>(
 
   // With fewer than n channels, the spare rows land on the last one, so it's stored after them.
   for j in reverse 0..n {
-    invariant keeps_other_cells(old rows, rows, row_size, first, used, at, 32)
     invariant every row in first + j..first + used {
       every i in at..at + 32 { cell(rows, row_size, row, i) == tile[row - first][i - at] }
     }
@@ -384,8 +368,6 @@ inline fn transpose<width, n>(edit tile: [[u8; 32]; n]) {
     every k in 0..32 {
       tile[j][k] == (old tile)[k % 16 / width][k / 16 * 16 + j * width + k % width]
     }
-  } by {
-    cases j
   }
 
   unpack<width, n>(edit tile)
@@ -423,12 +405,9 @@ inline fn move_to_cell<width>(
   claim keeps_other_cells(old output, output, stride, row, 1, column, width)
   claim every c in column..column + width {
     cell(output, stride, row, c) == byte_at(input, at + c - column)
-  } by {
-    unfold cell(output, stride, row, c)
   }
 
   move<width>(input, at, edit output, row * stride + column)
-  proof grid.write_in_row(old output, output, stride, row, column, width)
 }
 
 inline fn move<width>(input: [u8], input_at: Int, edit output: [u8], output_at: Int) {
@@ -507,10 +486,7 @@ pub proof fn sample_is_interleaved(
   claim word_at(frames, (frame * starts.size + channel) * width, format)
     == word_at(rows, starts[channel] + frame * width, format)
 
-  cases format
   samples.word_in_frame(frames, starts.size * width, frame, channel * width, format)
-  prove word_in(frames, starts.size * width, frame, channel * width, format)
-    == word_at(rows, starts[channel] + frame * width, format)
 }
 
 pub proof fn sample_is_separated(
@@ -531,9 +507,5 @@ pub proof fn sample_is_separated(
   claim word_at(rows, (channel * count + frame) * width, format)
     == word_at(frames, (frame * channels + channel) * width, format)
 
-  cases format
   samples.word_in_frame(rows, count * width, channel, frame * width, format)
-  samples.word_in_frame(frames, channels * width, frame, channel * width, format)
-  prove word_in(rows, count * width, channel, frame * width, format)
-    == word_in(frames, channels * width, frame, channel * width, format)
 }

@@ -37,15 +37,9 @@ proof fn block_is_added(
     buffer = after[buffer_of(target, channel)]
     if frame < first {
       earlier = before[buffer_of(target, channel)]
-      prove has_channel(earlier, streams, source, target, first, channel)
-      mul_monotonic(frame + 1, first, target.bytes_per_frame())
-      mul_nonnegative(frame, target.bytes_per_frame())
       sound.frame_is_its_bytes(earlier, buffer, target, frame, frame, channel)
     } else {
       written = buffer[start..start + count * target.bytes_per_frame()]
-      prove has_channel(written, block, source, target, count, channel)
-      prove sample_in(written, target, frame - first, channel)
-        == played(block, source, target, frame - first, channel)
       sound.read_in_block(buffer, written, target, first, count, frame - first, channel)
       if source.channel_of(target.speakers[channel]) is some(from) {
         index = buffer_of(source, from)

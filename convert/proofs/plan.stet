@@ -63,12 +63,6 @@ proof fn channel_is_silent(
   }
 
   claim has_channel(buffer, block, source, target, count, channel)
-
-  prove every frame in 0..count {
-    sample_in(buffer, target, frame, channel) == played(block, source, target, frame, channel)
-  } by {
-    sound.read_row(buffer, target, frame, channel)
-  }
 }
 
 proof fn channel_is_converted(
@@ -91,15 +85,6 @@ proof fn channel_is_converted(
   }
 
   claim has_channel(buffer, block, source, target, count, channel)
-
-  prove every frame in 0..count {
-    sample_in(buffer, target, frame, channel) == played(block, source, target, frame, channel)
-  } by {
-    sound.read_row(buffer, target, frame, channel)
-    if source.channel_of(target.speakers[channel]) is some(index) {
-      sound.read_row(block[index], source, frame, index)
-    }
-  }
 }
 
 proof fn order_is_kept(buffer: [u8], block: [[u8]], source: Layout, target: Layout, count: Int) {
@@ -109,18 +94,6 @@ proof fn order_is_kept(buffer: [u8], block: [[u8]], source: Layout, target: Layo
   require samples.is_converted(block[0], source.format, buffer, target.format, count * channels)
 
   claim has_frames(buffer, block, source, target, count)
-
-  prove every channel in 0..channels {
-    every frame in 0..count {
-      sample_in(buffer, target, frame, channel) == played(block, source, target, frame, channel)
-    }
-  } by {
-    prove source.channel_of(target.speakers[channel]) == channel
-    sound.read_frame(buffer, target, frame, channel)
-    sound.read_frame(block[0], source, frame, channel)
-    mul_monotonic(frame + 1, count, channels)
-    prove 0 <= frame * channels + channel < count * channels
-  }
 }
 
 proof fn bytes_are_shuffled(
@@ -163,17 +136,6 @@ proof fn pair_is_interleaved(
   require stereo.is_interleaved(block[left], block[right], buffer, target.format, count)
 
   claim has_frames(buffer, block, source, target, count)
-
-  prove every channel in 0..2 {
-    every frame in 0..count {
-      sample_in(buffer, target, frame, channel) == played(block, source, target, frame, channel)
-    }
-  } by {
-    cases channel
-    sound.read_frame(buffer, target, frame, channel)
-    sound.read_row(block[left], source, frame, left)
-    sound.read_row(block[right], source, frame, right)
-  }
 }
 
 proof fn floats_are_separated(
@@ -277,10 +239,7 @@ proof fn group_is_interleaved(
       sample_in(after, target, frame, channel) == played(block, source, target, frame, channel)
     }
   } by {
-    cases format
     sound.read_frame(before, target, frame, channel)
-    sound.read_frame(after, target, frame, channel)
-    prove has_channel(before, block, source, target, count, channel)
   }
 
   prove every channel in first..first + 8 {
@@ -288,21 +247,7 @@ proof fn group_is_interleaved(
       sample_in(after, target, frame, channel) == played(block, source, target, frame, channel)
     }
   } by {
-    sound.read_frame(after, target, frame, channel)
-    word = word_at(rows[channel - first], 4 * frame, :float32)
-    prove word_in(
-      after,
-      stride,
-      frame,
-      first * format.size + (channel - first) * format.size,
-      format,
-    ) == sample.convert(word, :float32, format)
-    if plan.routes[channel] is some(index) {
-      sound.read_row(block[index], source, frame, index)
-    } else {
-      prove word == 0
-      sample.silence_stays_silent(:float32, format)
-    }
+    if plan.routes[channel] is none { sample.silence_stays_silent(:float32, format) }
   }
 }
 
@@ -363,30 +308,6 @@ proof fn row_is_copied(
     if other != index and has_row(before, row_size, block, source, working, count, other) {
       has_row(after, row_size, block, source, working, count, other)
     }
-  } by {
-    unfold has_row(before, row_size, block, source, working, count, other)
-    unfold has_row(after, row_size, block, source, working, count, other)
-    if other < index {
-      mul_monotonic(other + 1, index, size)
-    } else {
-      mul_monotonic(index + 1, other, size)
-    }
-
-    prove every frame in 0..count {
-      word_at(after, row_size + other * size + frame * working.size, working)
-        == word_at(before, row_size + other * size + frame * working.size, working)
-    } by {
-      cases working
-    }
-  }
-
-  unfold has_row(after, row_size, block, source, working, count, index)
-  prove every frame in 0..count {
-    word_at(after, at + frame * working.size, working)
-      == sample.convert(sample_in(block[index], source, frame, index), source.format, working)
-  } by {
-    sound.read_row(block[index], source, frame, index)
-    samples.word_in_slice(after, at, count, frame, working)
   }
 }
 
@@ -422,17 +343,12 @@ proof fn rows_are_separated(
   claim every index in 0..channels {
     has_row(rows, row_size, block, source, working, count, index)
   } by {
-    unfold has_row(rows, row_size, block, source, working, count, index)
     prove every frame in 0..count {
       word_at(rows, row_size + index * (count * width) + frame * width, working)
         == sample.convert(sample_in(block[0], source, frame, index), source.format, working)
     } by {
       window = rows[row_size..row_size + size]
-      sound.read_frame(block[0], source, frame, index)
-      grid.cell_is_inside(channels, count, frame, index)
-      grid.cell_is_inside(count, channels, index, frame)
       transpose.sample_is_separated(window, frames, channels, working, count, frame, index)
-      samples.word_in_slice(rows, row_size, channels * count, index * count + frame, working)
     }
   }
 }
@@ -450,12 +366,9 @@ proof fn row_has_sample(plan: Plan, block: [[u8]], count: Int, frame: Int, chann
     == played(block, source, plan.target, frame, channel)
 
   if plan.routes[channel] is some(index) {
-    unfold has_row(plan.rows, plan.row_size, block, source, working, count, index)
     word = sample_in(block.get(buffer_of(source, index)) else [], source, frame, index)
     detour_changes_nothing(word, source.format, working, plan.target.format)
   } else {
-    mul_monotonic(1, 1 + source.speakers.size, plan.row_size)
-    prove word_at(plan.rows, at, working) == 0 by { cases working }
     sample.silence_stays_silent(working, plan.target.format)
   }
 }
@@ -491,8 +404,6 @@ proof fn row_is_played(plan: Plan, buffer: [u8], block: [[u8]], count: Int, chan
     sample_in(buffer, plan.target, frame, channel)
       == played(block, plan.source, plan.target, frame, channel)
   } by {
-    sound.read_row(buffer, plan.target, frame, channel)
-    samples.word_in_slice(plan.rows, at, count, frame, plan.working)
     row_has_sample(plan, block, count, frame, channel)
   }
 }
@@ -518,7 +429,6 @@ proof fn rows_are_played(plan: Plan, frames: [u8], buffer: [u8], block: [[u8]], 
         == played(block, plan.source, plan.target, frame, channel)
     }
   } by {
-    sound.read_frame(buffer, plan.target, frame, channel)
     grid.cell_is_inside(channels, count, frame, channel)
     transpose.sample_is_interleaved(
       frames, plan.rows, plan.row_starts, plan.working, count, frame, channel,

@@ -26,8 +26,6 @@ proof fn sum_for_8_bits(level: F32) {
   claim if level <= -1.0 { sample == -128 }
 
   prove 98_303.0 <= sum <= 98_304.9921875
-  prove if level >= 0.0 { sum >= 98_304.0 }
-  prove if level <= 0.0 { sum <= 98_304.0 }
   prove if level >= 0.9921875 { sum >= 98_304.9921875 }
   prove if level <= -1.0 { sum <= 98_303.0 }
 }
@@ -46,8 +44,6 @@ proof fn sum_for_16_bits(level: F32) {
   claim if level <= -1.0 { sample == -32_768 }
 
   prove 383.0 <= sum <= 384.999969482421875
-  prove if level >= 0.0 { sum >= 384.0 }
-  prove if level <= 0.0 { sum <= 384.0 }
   prove if level >= 0.999969482421875 { sum >= 384.999969482421875 }
   prove if level <= -1.0 { sum <= 383.0 }
 }
@@ -75,12 +71,6 @@ proof fn clips_to_wide_samples(level: F32) {
   claim is_clipped(quantize(level, 32), level, 1 << 31)
 }
 
-proof fn word_has_level(value: i32, format: Format) {
-  require format != :float32, -(1 << 31) <= value * step(format) < 1 << 31
-
-  claim level(to_word(value, format), format) == value * step(format) by { cases format }
-}
-
 proof fn float_is_clipped(word: u32, target: Format) {
   require target != :float32
 
@@ -89,11 +79,9 @@ proof fn float_is_clipped(word: u32, target: Format) {
   claim is_clipped(value, F32.from_bits(word), 1 << (target.precision - 1))
   claim level(convert(word, :float32, target), target) == value * step(target)
 
-  cases target
   clips_to_8_bits(F32.from_bits(word))
   clips_to_16_bits(F32.from_bits(word))
   clips_to_wide_samples(F32.from_bits(word))
-  word_has_level(value, target)
 }
 
 proof fn float_of_integer(number: i32) {
@@ -102,19 +90,4 @@ proof fn float_of_integer(number: i32) {
   claim float.bits() == 0 or float.bits() >= full_scale_exponent
 
   prove number == 0 or float >= 1.0 or float <= -1.0
-  if number == 0 { prove float.bits() == 0 } else { bits_of_large_float(float) }
-}
-
-proof fn bits_of_large_float(float: F32) {
-  require float >= 1.0 or float <= -1.0
-
-  claim float.bits() >= 0x3f80_0000 by { cases float >= 1.0 }
-}
-
-pub proof fn int24_floats_as_int32(word: u32) {
-  require fits(word, :int24)
-
-  claim convert(u32(word * 256), :int32, :float32) == convert(word, :int24, :float32)
-
-  prove widen(u32(word * 256), :int32) == widen(word, :int24)
 }

@@ -12,33 +12,6 @@ proof fn origin_is_in_frame(source: Layout, target: Layout, frames: Int, frame: 
     0 <= at < source.bytes_per_frame()
       and frame * source.bytes_per_frame() + at < frames * source.bytes_per_frame()
   }
-
-  mul_monotonic(frame + 1, frames, source.bytes_per_frame())
-  cases source.format, target.format
-}
-
-proof fn one_more_step(tables: Shuffle, input: [u8], before: [u8], after: [u8], steps: Int) {
-  spec to = steps * tables.output_step
-
-  require steps >= 0, after.size == before.size, tables.has_shuffled(input, before, to)
-  require every i in 0..min(to, after.size) { after[i] == before[i] }
-  require every k in 0..tables.output_step {
-    to + k >= after.size or tables.gives(input, steps * tables.input_step, k, after[to + k])
-  }
-
-  claim tables.has_shuffled(input, after, to + tables.output_step)
-
-  prove every i in to..min(to + tables.output_step, after.size) {
-    tables.gives(
-      input,
-      i / tables.output_step * tables.input_step,
-      i % tables.output_step,
-      after[i],
-    )
-  } by {
-    grid.locate(tables.output_step, steps, i - to)
-    prove tables.gives(input, steps * tables.input_step, i - to, after[to + (i - to)])
-  }
 }
 
 // What the tables make of one byte of a frame.
@@ -87,21 +60,12 @@ proof fn byte_is_moved(
     == moved_byte(input, input_size, frame, route, byte, source.format, target.format)
 
   frames = vector_size / max(input_size, output_size)
-  prove frames > 0
   (step, within) = (frame / frames, frame % frames)
   k = within * output_size + column
   i = frame * output_size + column
   grid.locate(target.format.size, channel, byte)
-  mul_monotonic(channel + 1, target.speakers.size, target.format.size)
-  prove 0 <= column < output_size
-  grid.locate(output_size, within, column)
   mul_monotonic(within + 1, frames, output_size)
-  mul_monotonic(frame + 1, count, output_size)
   mul_monotonic(frame + 1, count, input_size)
-  prove 0 <= k < tables.output_step and 0 <= i < output.size
-  split_frames(frame, frames, output_size, tables.output_step)
-  split_frames(frame, frames, input_size, tables.input_step)
-  grid.locate(tables.output_step, step, k)
   prove i / tables.output_step == step and i % tables.output_step == k
   prove tables.gives(input, step * tables.input_step, k, output[i])
   prove is_entry(
@@ -115,17 +79,9 @@ proof fn byte_is_moved(
   )
   origin_is_in_frame(source, target, frames, within, column)
   prove route_at(source, target, column) == route
-  unfold cell(output, output_size, frame, column)
   if origin(route, byte, source.format, target.format) is some(at) {
     prove step * tables.input_step + tables.picks[k] == frame * input_size + at
-    unfold cell(input, input_size, frame, at)
   }
-}
-
-proof fn split_frames(frame: Int, frames: Int, size: Int, step: Int) {
-  require frame >= 0, frames > 0, step == frames * size
-
-  claim frame * size == frame / frames * step + frame % frames * size
 }
 
 proof fn moved_bytes_are_converted(
@@ -145,8 +101,6 @@ proof fn moved_bytes_are_converted(
     moved_byte(input, stride, frame, route, 3, from, to),
     to,
   ) == samples.routed_word(input, stride, frame, route, from, to)
-
-  cases from, to
 }
 
 // Each of the target's channels has the converted samples of its speaker, or silence.

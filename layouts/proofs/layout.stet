@@ -33,9 +33,5 @@ proof fn speakers_are_few(speakers: [Speaker]) {
 
   claim speakers.size <= max_speakers
 
-  prove every a: Speaker {
-    every b: Speaker { a == b or number_of(a) != number_of(b) }
-  }
-
   pigeonhole_in_range(speakers, speaker => number_of(speaker), 0, max_speakers)
 }
