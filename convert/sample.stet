@@ -168,6 +168,29 @@ pub proof fn narrowing_is_nearest(word: u32, source: Format, target: Format) {
   claim -step(target) <= 2 * (after - before) <= step(target)
 }
 
+// An integer that's halfway between two levels goes to the even one, unless that's past the top.
+pub proof fn ties_go_to_even(word: u32, source: Format, target: Format) {
+  require source != :float32, target != :float32
+
+  spec before = min(level(word, source), (1 << 31) - step(target))
+  spec after = level(convert(word, source, target), target)
+
+  claim if 2 * (after - before).abs() == step(target) { after % (2 * step(target)) == 0 }
+
+  cases source, target
+}
+
+// The top byte of an int24_in_32 sample is ignored when it's read, and repeats the sign when it's
+// written.
+pub proof fn padding_is_only_a_sign(word: u32, other: Format) {
+  require other != :int24_in_32
+
+  claim convert(word, :int24_in_32, other) == convert(word & 0xff_ffff, :int24_in_32, other)
+  claim is_integer_sample(convert(word, other, :int24_in_32), :int24_in_32)
+
+  cases other
+}
+
 pub proof fn silence_stays_silent(source: Format, target: Format) {
   claim convert(silent_word(source), source, target) == silent_word(target)
 
