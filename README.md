@@ -64,14 +64,27 @@ That's 4.8 s in all, or about 8.4 s without AVX-512. Buffers that hold whole fra
 bench/main.stet times other common conversions. There, 10 ms of sound takes at most about 0.2 µs in stereo, 1.3 µs in 7.1 and 6 µs with 32 channels.
 
 ## What's proved
-- A lossless offer is chosen whenever there is one, and no other offer loses less than the chosen one. The loss names exactly the speakers that are dropped, and reports rounding exactly when the table of formats says that the target can't hold the source's samples.
-- No layout gives a speaker two channels. Each of the target's channels is routed from the channel of the same speaker, or from none if the source lacks it.
-- For one sample and any two integer formats: widening it and narrowing it again returns the original, a conversion that's called lossless keeps its level, and narrowing gives the nearest level that fits.
-- After a call, the bytes that wait are exactly those that were waiting or passed in, less the frames that it counted, and they don't make a whole frame.
+**Choosing** (the claims in audio_channels.stet)
+- A lossless offer is chosen whenever there is one, and no other offer loses less than the chosen one.
+- A loss names exactly the speakers that are dropped. It reports rounding exactly when the table of formats says that the target can't hold the source's samples, and then there really is a sample that doesn't survive.
+- No layout gives a speaker two channels, and a converter can be made for any two layouts without a panic.
+
+**Each call of `convert` or `convert_lists`** (`has_converted` in convert/converter.stet, and convert/sound.stet). This covers every pair of layouts and every vector loop, whatever the output held before.
+- The output has the target's buffers, with exactly the frames that the call counted.
+- In each frame, every speaker has its own sample from the source, converted by `sample.convert`, or silence if the source lacks it.
+- The bytes that wait are exactly those that were waiting or passed in, less those frames, and they don't make a whole frame. `waiting_bytes` counts them. None wait in a new converter, or after a `reset`.
+
+**Several calls** (proved.stet)
+- Cutting a call's input in two, anywhere in each buffer, gives the same frames and leaves the same bytes waiting.
+- Converting integer samples to an integer layout that loses nothing, and back, returns every whole frame as it was. The exception is an int24_in_32 sample whose top byte isn't its sign, since that byte is ignored.
+
+**One sample, as `sample.convert` converts it** (convert/sample.stet)
+- Between integer formats, a conversion that's called lossless keeps the level. Narrowing gives the nearest level that fits, and on a tie the even one.
+- From a float to an integer, one at or beyond full scale becomes the loudest sample of its own sign, none changes sign, and NaN is silent.
+- Silence stays silent. Going to or from another format, int24_in_32's top byte is ignored when it's read, and repeats the sign when it's written.
 
 ## What's only tested
-- That the output's bytes follow those routes and that arithmetic, with silence where there's no source. The vector loops are compared with a plain version, for every pair of formats and arrangements, on streams that are cut at random.
-- Everything about floats. Every 8, 16 and 24-bit sample is sent through each format that holds it, including float32, and back.
-- How ties are broken, between offers and in rounding, and the wording of a loss.
-
-The indexes and sizes that aren't proved to be in range are checked at run time.
+- **The values of floats.** That float32 holds every 8, 16 and 24-bit sample isn't proved, so calling it lossless rests on a test. Nor is it proved that a float becomes the nearest integer, or an int32 the nearest float. test/optimized.sh compares every 8, 16 and 24-bit sample with a plain version, and millions of wider ones. slow/every_word.sh tries all 2^32, and takes too long for the gate, so run it after a change to the arithmetic.
+- **That `convert` doesn't panic.** Its proofs are about calls that return, and the indexes and sizes that aren't proved to be in range are checked at run time. Tests cross the limits between its methods, and try every pair of formats and arrangements on streams that are cut at random.
+- **The machine code.** The proofs are about the source. test/optimized.sh builds the package as a caller does, with and without AVX-512, and compares it with the plain version in checks/model.stet.
+- How ties between offers are broken, and the wording of a loss.
