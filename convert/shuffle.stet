@@ -87,6 +87,8 @@ fn bias(format: Format) -> u8 {
 
 // The input and the output have to hold the same number of whole frames.
 pub simd fn Shuffle.convert(self, input: [u8], edit output: [u8]) {
+  require input.size * @output_step == output.size * @input_step
+
   claim @has_shuffled(input, output, output.size)
 
   simd512.enable()
