@@ -50,6 +50,15 @@ test "an offer with none of the source's speakers drops them all" {
     == :lossy(0, Loss { dropped: [:front_center], rounding: none })
 }
 
+test "no sample is rounded if every speaker is dropped" {
+  source = interleaved(:float32, [:front_center])
+  offers = [interleaved(:int32, stereo + [:back_left, :back_right]), interleaved(:int16, stereo)]
+  expect "{between(source, offers[1])}" == "the device has no channel for front_center"
+
+  // Both lose the same, so the one with fewer channels wins.
+  expect choose(source, offers) == :lossy(1, Loss { dropped: [:front_center], rounding: none })
+}
+
 test "a loss explains itself" {
   source = interleaved(:int32, three + [:aux(7)])
   expect "{between(source, source)}" == "nothing is lost"
