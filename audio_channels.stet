@@ -56,5 +56,10 @@ pub fn loss_between(source: Layout, target: Layout) -> Loss {
   claim loss.describes(result, source, target)
   claim result.is_lossless() == loss.keeps_everything(source, target)
 
+  // Only sound that's played can be rounded.
+  claim if result.rounding is not none {
+    any speaker in source.speakers { target.speakers.has(speaker) }
+  }
+
   loss.between(source, target)
 }

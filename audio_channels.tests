@@ -1,3 +1,6 @@
+import random
+import ./checks/model { any_speakers, noise }
+
 test "a caller chooses an offer, and converts to it" {
   source = Layout(:int16, :separate, stereo)
   offers = [
@@ -24,4 +27,35 @@ test "a lossless offer is found wherever it is in a long list" {
   var offers = List.filled(1000, Layout(:uint8, :interleaved, stereo))
   offers[position] = source
   expect choose(source, offers) == :lossless(position)
+}
+
+fn converted(input: [List<u8>], source: Layout, target: Layout) -> List<List<u8>> {
+  var stream = Converter(source, target), output = List<List<u8>>()
+  _ = stream.convert_lists(input, edit output)
+  output
+}
+
+test "a loss is just what happens to noise that's converted there and back" {
+  var rng = random.new(11)
+  (from, to) = (each(Format.all), each(Format.all))
+  for _ in 0..20 {
+    source = Layout(from, :separate, any_speakers(edit rng, 1 + rng.below(3), 4))
+    target = Layout(to, :interleaved, any_speakers(edit rng, 1 + rng.below(3), 4))
+
+    // Noise in int24_in_32's top byte isn't sound, so those samples start as int24.
+    raw = Layout(if from == :int24_in_32 { :int24 } else { from }, :separate, source.speakers)
+    sent = converted(raw.speakers.map(_ => noise(edit rng, raw.format, 32)), raw, source)
+    returned = converted(converted(sent, source, target), target, source)
+
+    var seen = Loss { dropped: [], rounding: none }
+    for channel, speaker in source.speakers {
+      if returned[channel].all(byte => byte == returned[channel][0]) {
+        seen.dropped.push(speaker)
+      } else if returned[channel] != sent[channel] {
+        seen.rounding = Rounding { source: from, target: to }
+      }
+    }
+
+    expect loss_between(source, target) == seen
+  }
 }
