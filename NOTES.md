@@ -14,8 +14,8 @@
 
 ## Other rules
 - Of offers that lose the same, the one with the fewest channels wins, then the one that changes the fewest of format, arrangement and speaker list, and then the earliest.
-- Floats to integers is always a loss, even to int32. So is int32 to float32, but float32 is preferred to int24 there.
-- An offer is chosen even if it has none of the source's speakers. Its loss lists them all.
+- Playing floats as integers is always a loss, even to int32. So is int32 to float32, but float32 is preferred to int24 there.
+- An offer is chosen even if it has none of the source's speakers. Its loss lists them all, and no rounding, since nothing is played.
 - A sample that's halfway between two values goes to the even one.
 - As an integer, NaN is silence, and 1.0 is the highest value. Between two float32 layouts, every bit is kept.
 - The top byte of an int24_in_32 sample is ignored when it's read, and repeats the sign when it's written. Between two such layouts it's copied as it is.

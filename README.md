@@ -66,7 +66,7 @@ bench/main.stet times other common conversions. There, 10 ms of sound takes at m
 ## What's proved
 **Choosing** (the claims in audio_channels.stet)
 - A lossless offer is chosen whenever there is one, and no other offer loses less than the chosen one.
-- A loss names exactly the speakers that are dropped. It reports rounding exactly when the table of formats says that the target can't hold the source's samples, and then there really is a sample that doesn't survive.
+- A loss names exactly the speakers that are dropped. It reports rounding exactly when a speaker is kept and the table of formats says that the target can't hold the source's samples, and then there really is a sample that doesn't survive.
 - No layout gives a speaker two channels, and a converter can be made for any two layouts without a panic.
 
 **Each call of `convert` or `convert_lists`** (`has_converted` in convert/converter.stet, and convert/sound.stet). This covers every pair of layouts and every vector loop, whatever the output held before.

@@ -6,7 +6,7 @@ import ./layout { Layout, Speaker }
 pub data Loss {
   // The source's speakers that have no channel in the target, in the source's order.
   dropped: List<Speaker>,
-  // None if every sample keeps its exact value.
+  // None if every sample that's played keeps its exact value.
   rounding: Rounding?,
 }
 
@@ -35,10 +35,13 @@ pub fn between(source: Layout, target: Layout) -> Loss {
   claim describes(result, source, target)
 
   kept = Set.of(target.speakers)
+  is_rounded =
+    not target.format.holds(source.format) and source.speakers.any(speaker => kept.has(speaker))
+
   rounding = Rounding { source: source.format, target: target.format }
   Loss {
     dropped: source.speakers.filter(speaker => not kept.has(speaker)),
-    rounding: if target.format.holds(source.format) { none } else { rounding },
+    rounding: if is_rounded { rounding } else { none },
   }
 }
 
@@ -88,9 +91,15 @@ pub spec fn describes(loss: Loss, source: Layout, target: Layout) -> Bool {
   loss.dropped == source.speakers.filter(speaker => not target.speakers.has(speaker))
     and match loss.rounding {
       some(rounding) => rounding == Rounding { source: source.format, target: target.format }
-        and not target.format.holds(source.format)
-      none => target.format.holds(source.format)
+        and rounds(source, target)
+      none => not rounds(source, target)
     }
+}
+
+// Whether the target plays any of the source's speakers, in a format that can't hold its samples.
+spec fn rounds(source: Layout, target: Layout) -> Bool {
+  not target.format.holds(source.format)
+    and any speaker in source.speakers { target.speakers.has(speaker) }
 }
 
 pub spec fn keeps_everything(source: Layout, offer: Layout) -> Bool {
@@ -103,6 +112,6 @@ pub spec fn loses_less(source: Layout, a: Layout, b: Layout) -> Bool {
   dropped_by_a = source.speakers.count(speaker => not a.speakers.has(speaker))
   dropped_by_b = source.speakers.count(speaker => not b.speakers.has(speaker))
   if dropped_by_a != dropped_by_b { return dropped_by_a < dropped_by_b }
-  if b.format.holds(source.format) { return false }
-  a.format.holds(source.format) or a.format.precision > b.format.precision
+  if not rounds(source, b) { return false }
+  not rounds(source, a) or a.format.precision > b.format.precision
 }
