@@ -21,6 +21,27 @@ test "each common speaker order is a layout, with the channels that its name say
   expect orders.map(order => Layout(:int16, :separate, order).buffer_count()) == [1, 2, 4, 6, 8]
 }
 
+// A WAVE file has a bit for each of its speakers, and its channels are in the order of those bits.
+table wave_bit(speaker: Speaker) -> Int? {
+  :front_left    => 0x1
+  :front_right   => 0x2
+  :front_center  => 0x4
+  :low_frequency => 0x8
+  :back_left     => 0x10
+  :back_right    => 0x20
+  :side_left     => 0x200
+  :side_right    => 0x400
+  else           => none
+}
+
+test "each common speaker order is that of a WAVE file with the standard mask" {
+  (order, mask) =
+    each((mono, 0x4), (stereo, 0x3), (quad, 0x33), (surround_5_1, 0x3f), (surround_7_1, 0x63f))
+
+  bits = order.filter_map(wave_bit)
+  expect bits.size == order.size and bits.is_sorted() and bits.sum() == mask
+}
+
 test "a lossless offer is found wherever it is in a long list" {
   source = Layout(:int16, :interleaved, stereo)
   position = each(0, 15, 16, 17, 255, 256, 999)
