@@ -76,7 +76,7 @@ bench/main.stet times other common conversions. There, 10 ms of sound takes at m
 
 **Several calls** (proved.stet)
 - Cutting a call's input in two, anywhere in each buffer, gives the same frames and leaves the same bytes waiting.
-- Converting integer samples to an integer layout that loses nothing, and back, returns every whole frame as it was. The exception is an int24_in_32 sample whose top byte isn't its sign, since that byte is ignored.
+- Converting integer samples to an integer layout that loses nothing, and back, returns every whole frame, and each sample has the value that it had. Its bytes are the same too, unless it's an int24_in_32 sample whose top byte wasn't its sign.
 
 **One sample, as `sample.convert` converts it** (convert/sample.stet)
 - Between integer formats, a conversion that's called lossless keeps the level. Narrowing gives the nearest level that fits, and on a tie the even one.

@@ -45,26 +45,29 @@ pub fn widening_is_undone(source: Layout, wide: Layout, input: [[u8]]) -> ProofO
   }
 
   proof_only(
-    frames_back == frames and every channel in 0..source.speakers.size {
-      every frame in 0..frames {
-        is_kept(
-          input[buffer_of(source, channel)],
-          output[buffer_of(source, channel)],
-          source,
-          frame,
-          channel,
-        )
+    frames_back == frames
+      and (any buffer in input { buffer.size < (frames + 1) * source.bytes_per_frame() })
+      and every channel in 0..source.speakers.size {
+        every frame in 0..frames {
+          is_kept(
+            input[buffer_of(source, channel)],
+            output[buffer_of(source, channel)],
+            source,
+            frame,
+            channel,
+          )
+        }
       }
-    }
   )
 }
 
-// Only an int24_in_32 whose top byte doesn't repeat its sign isn't an integer sample.
+// Every sample keeps its level. It keeps its bytes too, unless it's an int24_in_32 whose top byte
+// doesn't repeat its sign.
 spec fn is_kept(before: [u8], after: [u8], layout: Layout, frame: Int, channel: Int) -> Bool {
   word = sample_in(before, layout, frame, channel)
-  if sample.is_integer_sample(word, layout.format) {
-    sample_in(after, layout, frame, channel) == word
-  }
+  back = sample_in(after, layout, frame, channel)
+  sample.level(back, layout.format) == sample.level(word, layout.format)
+    and if sample.is_integer_sample(word, layout.format) { back == word }
 }
 
 proof fn sizes_agree(a: Int, b: Int, step: Int) {
@@ -103,9 +106,7 @@ proof fn sample_comes_back(
 
   word = sample_in(sent[buffer_of(source, channel)], source, frame, channel)
   if wide.channel_of(source.speakers[channel]) is some(other) {
-    if sample.is_integer_sample(word, source.format) {
-      sample.widening_is_undone(word, source.format, wide.format)
-    }
+    sample.widening_is_undone(word, source.format, wide.format)
   }
 }
 

@@ -146,9 +146,12 @@ pub spec fn step(format: Format) -> Int {
 }
 
 pub proof fn widening_is_undone(word: u32, source: Format, wide: Format) {
-  require is_integer_sample(word, source), wide != :float32, step(wide) <= step(source)
+  require source != :float32, wide != :float32, step(wide) <= step(source)
 
-  claim convert(convert(word, source, wide), wide, source) == word
+  spec back = convert(convert(word, source, wide), wide, source)
+
+  claim level(back, source) == level(word, source)
+  claim if is_integer_sample(word, source) { back == word }
 }
 
 // If no loss is reported, no sample gets louder or quieter.
