@@ -63,6 +63,8 @@ That's 4.8 s in all, or about 8.4 s without AVX-512. Buffers that hold whole fra
 
 bench/main.stet times other common conversions. There, 10 ms of sound takes at most about 0.2 µs in stereo, 1.3 µs in 7.1 and 6 µs with 32 channels.
 
+The time doesn't depend on the sound. checks/steady.stet tests that no kind of float stalls the processor, such as the subnormal ones that a fading reverb leaves.
+
 ## What's proved
 **Choosing** (the claims in audio_channels.stet)
 - A lossless offer is chosen whenever there is one, and no other offer loses less than the chosen one.

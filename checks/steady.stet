@@ -52,8 +52,8 @@ fn check_layouts(source: Layout, target: Layout) {
 
 // Between them, these take every method that does arithmetic on floats.
 fn main() {
-  for format in Format.all {
-    for speakers in [audio.stereo, audio.surround_7_1] {
+  for speakers in [audio.stereo, audio.surround_7_1] {
+    for format in Format.all {
       for from in Arrangement.all {
         for to in Arrangement.all {
           check_layouts(Layout(:float32, from, speakers), Layout(format, to, speakers))

@@ -11,6 +11,10 @@ import ../layouts/format { Format, Precision }
 // saturates. A real division would make `bits` look for NaN.
 const full_scale_exponent = 31 << 23
 
+// Multiplying a subnormal float stalls some processors, and sound that has faded away is full of
+// them. A sum with this is never subnormal, and it's far too small to change how a sample rounds.
+const subnormal_lift: F32 = 1e-20
+
 pub inline fn convert(word: u32, source: Format, target: Format) -> u32 {
   claim never panics
   claim if fits(word, source) { fits(result, target) }
@@ -91,7 +95,7 @@ inline fn quantize(level: F32, bits: Precision) -> i32 {
   limit = 1 << (bits - 1)
   if bits <= 16 { return quantize_by_adding(level, F32(limit)) }
 
-  scaled = level * F32(limit)
+  scaled = (level + subnormal_lift) * F32(limit)
   number = if level.is_nan() { F32(0) } else { scaled }
   i32(number.round_half_even().to_int_clamped(-limit, limit - 1))
 }
