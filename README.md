@@ -87,6 +87,6 @@ The time doesn't depend on the sound. checks/steady.stet tests that no kind of f
 
 ## What's only tested
 - **The values of floats.** That float32 holds every 8, 16 and 24-bit sample isn't proved, so calling it lossless rests on a test. Nor is it proved that a float becomes the nearest integer, or an int32 the nearest float. test/optimized.sh compares every 8, 16 and 24-bit sample with a plain version, and millions of wider ones. slow/every_word.sh tries all 2^32, and takes too long for the gate, so run it after a change to the arithmetic.
-- **That `convert` doesn't panic.** Its proofs are about calls that return, and the indexes and sizes that aren't proved to be in range are checked at run time. Tests cross the limits between its methods, and try every pair of formats and arrangements on streams that are cut at random.
+- **That `convert` doesn't panic.** Its proofs are about calls that return, and the indexes and sizes that aren't proved to be in range are checked at run time. Tests cross the limits between its methods, and try every pair of formats and arrangements on streams that are cut at random. checks/shapes.stet tries them all with every size up to 22 channels and 40 frames, and some beyond.
 - **The machine code.** The proofs are about the source. test/optimized.sh builds the package as a caller does, with and without AVX-512, and compares it with the plain version in checks/model.stet.
-- How ties between offers are broken, and the wording of a loss.
+- How ties between offers are broken, the wording of a loss, and the speakers in `stereo` and the other common orders.

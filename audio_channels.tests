@@ -1,4 +1,6 @@
 import random
+import sim
+import tasks
 import ./checks/model { any_speakers, noise }
 
 test "a caller chooses an offer, and converts to it" {
@@ -14,6 +16,27 @@ test "a caller chooses an offer, and converts to it" {
   var stream = Converter(source, offers[1]), output = List<List<u8>>()
   expect stream.convert([[1, 2, 3], [4, 5, 6]], edit output) == 1
   expect output == [[0, 4, 5, 0, 1, 2, 0, 0, 0]]
+}
+
+test "too few or too many buffers panic, so no channel is quietly lost" {
+  sim.allow_panics(1)
+  source = Layout(:uint8, each(Arrangement.all), stereo)
+  input = List<List<u8>>.filled(each(0..=3), [1, 2])
+  as_lists = each(false, true)
+  is_accepted = tasks.isolated(() => {
+    var stream = Converter(source, source), output = List<List<u8>>()
+    _ = if as_lists {
+      stream.convert_lists(input, edit output)
+    } else {
+      stream.convert(input.map(list => list[..]), edit output)
+    }
+
+    true
+  }) catch _ {
+    false
+  }
+
+  expect is_accepted == (input.size == source.buffer_count())
 }
 
 test "each common speaker order is a layout, with the channels that its name says" {

@@ -13,7 +13,7 @@ check() {
   "$folder/$program"
 }
 
-for program in steady streams words; do
+for program in shapes steady streams words; do
   check $program
   if [ "$(uname -m)" = x86_64 ]; then check $program --no-avx512; fi
 done
