@@ -128,6 +128,7 @@ inline fn end_each(
 
   var is_caught_up = true
   for index, edit backlog in backlogs {
+    // The backlogs that are done hold just the unused ends of their streams.
     invariant every i in 0..index { backlogs[i].waiting() == streams[i][used..] }
     invariant if is_caught_up {
       every i in 0..index { backlogs[i].waiting().is_empty() }

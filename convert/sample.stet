@@ -183,8 +183,6 @@ pub proof fn ties_go_to_even(word: u32, source: Format, target: Format) {
   spec after = level(convert(word, source, target), target)
 
   claim if 2 * (after - before).abs() == step(target) { after % (2 * step(target)) == 0 }
-
-  cases source, target
 }
 
 // The top byte of an int24_in_32 sample is ignored when it's read, and repeats the sign when it's
@@ -194,15 +192,12 @@ pub proof fn padding_is_only_a_sign(word: u32, other: Format) {
 
   claim convert(word, :int24_in_32, other) == convert(word & 0xff_ffff, :int24_in_32, other)
   claim is_integer_sample(convert(word, other, :int24_in_32), :int24_in_32)
-
-  cases other
 }
 
 pub proof fn silence_stays_silent(source: Format, target: Format) {
   claim convert(silent_word(source), source, target) == silent_word(target)
 
   prove F32(i32(0)).bits() == 0
-  prove F32.from_bits(0) >= 0.0 and F32.from_bits(0) <= 0.0
 
   if source == :float32 and target != :float32 { float_is_clipped(0, target) }
 }

@@ -113,8 +113,6 @@ inline fn separate_as<width, n>(frames: [u8], edit rows: [u8], channels: Size, c
   }
 
   for frame in tiled..count {
-    invariant has_frames(rows, frames, channels, width, count, frame, channels)
-
     for channel in 0..channels {
       invariant has_frames(rows, frames, channels, width, count, frame, channels)
       invariant has_frames(rows, frames, channels, width, count, frame + 1, channel)
