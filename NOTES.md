@@ -1,22 +1,42 @@
 # Notes
 
 ## Open questions
-- **Should a speaker that the device lacks be mixed into the others?** The spec gives each speaker its own channel, so nothing is mixed: that speaker is dropped, and reported as a loss. So front-center mono is silent on a device that only offers left and right, and side speakers don't stand in for back ones. A caller who wants them to can name its channels differently.
-- **Which is the smaller loss, a speaker or some bits?** The spec doesn't say. Here, keeping one more speaker beats any amount of precision, and all speakers count the same.
-- **Should a frame wait for a channel that the device doesn't play, and should there be a limit on what waits?** A frame waits for every one of the source's channels, even one that's dropped, and all that runs ahead is kept in memory. So if separate 5.1 floats go to a stereo device and the subwoofer's buffer stays empty, nothing plays, and memory grows by 58 MB a minute at 48 kHz. A caller can watch `waiting_bytes`. The alternatives are to ignore dropped channels, or to fail past a limit.
+None.
 
 ## Rules that must always hold
 1. If the device offers a layout that loses nothing, I get one. Otherwise I get the one that loses the least.
 2. I'm told of every loss, and of none that doesn't happen.
-3. Each speaker plays its own channel and no other, and a speaker with no source is silent.
+3. A speaker plays only its own channel and those that the loss says are mixed into it. With neither, it's silent.
 4. Widening integer samples and narrowing them again gives back exactly what I had.
 5. A sample that doesn't fit becomes the nearest one that does. It never wraps around into a click.
 6. However my stream is cut into buffers, the same frames come out: none is lost, repeated or sent before it's whole.
+7. Unless I ask, nothing is mixed. If the device has all my speakers, asking changes neither the loss nor a byte.
+8. At safe level, sound within full scale stays within full scale, in floats too.
 
 ## Other rules
+- A speaker is worth more than any precision, and all speakers count the same.
+- With mixing, the best offer drops the fewest speakers, then mixes the fewest, then has the most channels with a source, and then keeps the most precision.
 - Of offers that lose the same, the one with the fewest channels wins, then the one that changes the fewest of format, arrangement and speaker list, and then the earliest.
 - Playing floats as integers is always a loss, even to int32. So is int32 to float32, but float32 is preferred to int24 there.
-- An offer is chosen even if it has none of the source's speakers. Its loss lists them all, and no rounding, since nothing is played.
+- An offer is chosen even if it has none of the source's speakers. If none is mixed, its loss lists them all, and no rounding, since nothing is played.
 - A sample that's halfway between two values goes to the even one.
-- As an integer, NaN is silence, and 1.0 is the highest value. Between two float32 layouts, every bit is kept.
-- The top byte of an int24_in_32 sample is ignored when it's read, and repeats the sign when it's written. Between two such layouts it's copied as it is.
+- As an integer, NaN is silence, and 1.0 is the highest value. Between two float32 layouts, every bit is kept, except in a sum.
+- The top byte of an int24_in_32 sample is ignored when it's read, and repeats the sign when it's written. Between two such layouts it's copied as it is, except in a sum.
+- A frame waits for all of the source's channels, even dropped ones, without limit.
+
+## Rules of mixing
+- A speaker that the device has plays there at gain 1. A missing one takes the first alternative whose speakers the device all has, or else is dropped. Right mirrors left, and h is √½.
+  - front_center: front_left and front_right at h.
+  - front_left: front_center at h.
+  - side_left: back_left at 1; front_left at h; front_center at ½.
+  - back_left: side_left at 1; back_center at h; front_left at h; front_center at ½.
+  - back_center: back_left and back_right at h; side_left and side_right at h; front_left and front_right at ½; front_center at ½.
+  - front_left_of_center: front_left at 1; then front_left's alternatives.
+  - A top speaker: the one beneath it at 1 (front_center for top_center); then that one's alternatives.
+  - low_frequency and aux have none.
+- If the gains into any channel total more than 1, safe level divides every gain, in all channels, by the greatest total. Full level leaves them alone.
+- A channel that's fed by one speaker, at a final gain of 1, is converted as it is without mixing. Any other is a sum, which is rounded and clipped once. Before that it may be off by two millionths of its terms' total size.
+- In a sum, NaN is silence, infinity is full scale of its sign, and floats smaller than 1e-30 may count as silence.
+- Float output isn't clipped at full scale. A sum that's too large for any float becomes the largest one, by rule 5, and not infinity.
+- A mix is never lossless, and a mixed speaker counts as played, not dropped. Rounding is reported by the formats alone.
+- A loss explains the dropped speakers, then each mixed one in the source's order, then the level, and then the rounding. The level is only mentioned if a total exceeds 1: as a lowering at safe level, or as clipping at full level to an integer format.
