@@ -7,6 +7,7 @@ import ./convert/converter
 import ./layouts/format
 import ./layouts/layout
 import ./layouts/loss
+import ./layouts/mixing as mixes
 
 pub type Format = format.Format
 pub type SampleSize = format.SampleSize
@@ -15,7 +16,12 @@ pub type Speaker = layout.Speaker
 pub type Arrangement = layout.Arrangement
 pub type Layout = layout.Layout
 pub type InvalidLayout = layout.InvalidLayout
+pub type Mixing = mixes.Mixing
+pub type Mix = mixes.Mix
+pub type Gain = mixes.Gain
+pub type Total = mixes.Total
 pub type Loss = loss.Loss
+pub type Lowering = loss.Lowering
 pub type Rounding = loss.Rounding
 pub type Choice = loss.Choice
 pub type Converter = converter.Converter
@@ -46,20 +52,20 @@ pub fn choose(source: Layout, offers: [Layout]) -> Choice? {
   }
 
   claim if result is some(:lossless(index)) { loss.keeps_everything(source, offers[index]) }
-  claim if result is some(:lossy(index, lost)) { loss.describes(lost, source, offers[index]) }
+  claim if result is some(:lossy(index, lost)) { loss.describes(lost, source, offers[index], :off) }
 
   loss.choose(source, offers)
 }
 
 // Says what converting from one layout to another would lose.
-pub fn loss_between(source: Layout, target: Layout) -> Loss {
-  claim loss.describes(result, source, target)
+pub fn loss_between(source: Layout, target: Layout, mixing: Mixing = :off) -> Loss {
+  claim loss.describes(result, source, target, mixing)
   claim result.is_lossless() == loss.keeps_everything(source, target)
 
   // Only sound that's played can be rounded.
   claim if result.rounding is not none {
-    any speaker in source.speakers { target.speakers.has(speaker) }
+    not result.mixed.is_empty() or any speaker in source.speakers { target.speakers.has(speaker) }
   }
 
-  loss.between(source, target)
+  loss.between(source, target, mixing)
 }

@@ -5,9 +5,23 @@ import random
 import ../layouts/layout { Layout, Speaker }
 
 pub const named_speakers: List<Speaker> = [
-  :front_left, :front_right, :front_center, :low_frequency, :back_left, :back_right,
-  :front_left_of_center, :front_right_of_center, :back_center, :side_left, :side_right, :top_center,
-  :top_front_left, :top_front_center, :top_front_right, :top_back_left, :top_back_center,
+  :front_left,
+  :front_right,
+  :front_center,
+  :low_frequency,
+  :back_left,
+  :back_right,
+  :front_left_of_center,
+  :front_right_of_center,
+  :back_center,
+  :side_left,
+  :side_right,
+  :top_center,
+  :top_front_left,
+  :top_front_center,
+  :top_front_right,
+  :top_back_left,
+  :top_back_center,
   :top_back_right,
 ]
 
@@ -20,7 +34,10 @@ table written_rule(name: Str) -> Str {
 }
 
 fn rule(name: Str) -> Text {
-  if name.contains("right") { return rule(name.replace("right", "left")).replace("left", "right") }
+  if name.contains("right") {
+    return rule(name.replace("right", "left")).replace("left", "right")
+  }
+
   if name == "top_center" { return rule("top_front_center") }
   if name == "front_left_of_center" { return rule("top_front_left") }
   if name.strip_prefix("top_") is some(beneath) { return "{beneath} at 1; {rule(beneath)}" }
@@ -51,7 +68,11 @@ pub fn plain_places(speaker: Speaker, device: [Speaker]) -> (List<Speaker>, F64)
 // For each of the target's channels, the gain from each of the source's, at full level.
 pub fn plain_gains(source: Layout, target: Layout) -> List<List<F64>> {
   places = source.speakers.map(speaker => plain_places(speaker, target.speakers))
-  target.speakers.map(speaker => places.map(((into, gain)) => if into.has(speaker) { gain } else { 0.0 }))
+  target.speakers.map(speaker => places.map(((into, gain)) => if into.has(speaker) {
+    gain
+  } else {
+    0.0
+  }))
 }
 
 pub fn greatest_total(gains: [List<F64>]) -> F64 {

@@ -2,18 +2,32 @@
 
 import ./format { Format }
 import ./layout { Layout, Speaker }
+import ./mixing { Mix, Mixing, Total, mix_of, mixes, overload }
 
 pub data Loss {
-  // The source's speakers that have no channel in the target, in the source's order.
+  // The source's speakers that aren't played at all, in the source's order.
   dropped: List<Speaker>,
-  // None if every sample that's played keeps its exact value.
+  // None if nothing is played, or if the target's format holds every sample of the source's.
   rounding: Rounding?,
+  // The source's speakers that others play in their place, in the source's order.
+  mixed: List<Mix> = [],
+  // None unless safe level had to lower the sound.
+  lowering: Lowering? = none,
+  // Whether a mix of sound that's within full scale can be clipped.
+  can_clip: Bool = false,
 }
+
+// Every gain, in every channel, is divided by this.
+pub data Lowering { divisor: Total }
+
+pub fn Lowering.decibels(self) -> F64 { 20.0 * F64(@divisor).log10() }
 
 // A change to a format that can't hold every sample.
 pub data Rounding { source: Format, target: Format }
 
-pub fn Loss.is_lossless(self) -> Bool { @dropped.is_empty() and @rounding is none }
+pub fn Loss.is_lossless(self) -> Bool {
+  @dropped.is_empty() and @mixed.is_empty() and @rounding is none
+}
 
 pub Loss is Shown {
   fn text(self) -> Text {
@@ -22,6 +36,15 @@ pub Loss is Shown {
       parts.push("the device has no channel for {@dropped.map(speaker => "{speaker}").join(", ")}")
     }
 
+    for mix in @mixed {
+      parts.push("{mix.speaker} is mixed into {mix.into.map(other => "{other}").join(" and ")}")
+    }
+
+    if @lowering is some(lowering) {
+      parts.push("the level is lowered by {lowering.decibels().to_fixed(1)} dB")
+    }
+
+    if @can_clip { parts.push("loud mixes are clipped") }
     if @rounding is some(rounding) {
       parts.push("{rounding.source} samples are rounded to {rounding.target}")
       if rounding.source == :float32 { parts.push("any beyond full scale are clipped") }
@@ -31,17 +54,28 @@ pub Loss is Shown {
   }
 }
 
-pub fn between(source: Layout, target: Layout) -> Loss {
-  claim describes(result, source, target)
+pub fn between(source: Layout, target: Layout, mixing: Mixing = :off) -> Loss {
+  claim describes(result, source, target, mixing)
 
   kept = Set.of(target.speakers)
-  is_rounded =
-    not target.format.holds(source.format) and source.speakers.any(speaker => kept.has(speaker))
+  mixed = mixes(source, target, mixing)
+  dropped = source.speakers.filter(
+    speaker => not kept.has(speaker) and not mixed.any(mix => mix.speaker == speaker)
+  )
 
+  is_rounded = not target.format.holds(source.format) and dropped.size < source.speakers.size
   rounding = Rounding { source: source.format, target: target.format }
+  total = overload(source, mixed)
   Loss {
-    dropped: source.speakers.filter(speaker => not kept.has(speaker)),
+    dropped,
     rounding: if is_rounded { rounding } else { none },
+    mixed,
+    lowering: if mixing == :safe_level and total is some(divisor) {
+      Lowering { divisor }
+    } else {
+      none
+    },
+    can_clip: mixing == :full_level and total is not none and target.format != :float32,
   }
 }
 
@@ -86,20 +120,36 @@ fn rank(source: Layout, offer: Layout) -> (Int, Int, Int, Int) {
 
 // The claims above are written in these terms.
 
-// Whether a loss has exactly the speakers that the target lacks, and any rounding that it needs.
-pub spec fn describes(loss: Loss, source: Layout, target: Layout) -> Bool {
-  loss.dropped == source.speakers.filter(speaker => not target.speakers.has(speaker))
+// Whether a loss has exactly the speakers that are dropped and mixed, any change to their level,
+// and any rounding that the target needs.
+pub spec fn describes(loss: Loss, source: Layout, target: Layout, mixing: Mixing) -> Bool {
+  total = overload(source, loss.mixed)
+  loss.dropped == source.speakers.filter(speaker => is_dropped(speaker, target, mixing))
+    and loss.mixed == mixes(source, target, mixing)
+    and loss.can_clip == (mixing == :full_level and total is not none and target.format != :float32)
+    and match loss.lowering {
+      some(lowering) => mixing == :safe_level and total == lowering.divisor
+      none => mixing != :safe_level or total is none
+    }
     and match loss.rounding {
       some(rounding) => rounding == Rounding { source: source.format, target: target.format }
-        and rounds(source, target)
-      none => not rounds(source, target)
+        and rounds(source, target, mixing)
+      none => not rounds(source, target, mixing)
     }
 }
 
+spec fn is_mixed(speaker: Speaker, target: Layout, mixing: Mixing) -> Bool {
+  mixing != :off and mix_of(speaker, target) is not none
+}
+
+spec fn is_dropped(speaker: Speaker, target: Layout, mixing: Mixing) -> Bool {
+  not target.speakers.has(speaker) and not is_mixed(speaker, target, mixing)
+}
+
 // Whether the target plays any of the source's speakers, in a format that can't hold its samples.
-spec fn rounds(source: Layout, target: Layout) -> Bool {
+spec fn rounds(source: Layout, target: Layout, mixing: Mixing) -> Bool {
   not target.format.holds(source.format)
-    and any speaker in source.speakers { target.speakers.has(speaker) }
+    and any speaker in source.speakers { not is_dropped(speaker, target, mixing) }
 }
 
 pub spec fn keeps_everything(source: Layout, offer: Layout) -> Bool {
@@ -112,6 +162,6 @@ pub spec fn loses_less(source: Layout, a: Layout, b: Layout) -> Bool {
   dropped_by_a = source.speakers.count(speaker => not a.speakers.has(speaker))
   dropped_by_b = source.speakers.count(speaker => not b.speakers.has(speaker))
   if dropped_by_a != dropped_by_b { return dropped_by_a < dropped_by_b }
-  if not rounds(source, b) { return false }
-  not rounds(source, a) or a.format.precision > b.format.precision
+  if not rounds(source, b, :off) { return false }
+  not rounds(source, a, :off) or a.format.precision > b.format.precision
 }

@@ -1,0 +1,108 @@
+// Mixing, as a caller sees it.
+
+import audio_channels { Format, Layout, Mixing, Speaker, loss_between }
+import audio_channels { mono, stereo, surround_5_1, surround_7_1 }
+import random
+import ../checks/mix_model { any_named_speakers }
+
+const side_5_1: List<Speaker> = stereo + [:front_center, :low_frequency, :side_left, :side_right]
+const sides_to_backs = "side_left is mixed into back_left; side_right is mixed into back_right"
+
+const surround_to_stereo = "the device has no channel for low_frequency; "
+  + "front_center is mixed into front_left and front_right; "
+  + "back_left is mixed into front_left; back_right is mixed into front_right"
+
+fn interleaved(speakers: [Speaker], format: Format = :int16) -> Layout {
+  Layout(format, :interleaved, speakers)
+}
+
+fn either_level() -> Mixing { each(:safe_level, :full_level) }
+
+test "mono is mixed to stereo, but only if that's asked for" {
+  (source, target, mixing) = (interleaved(mono), interleaved(stereo), either_level())
+  expect "{loss_between(source, target, mixing)}"
+    == "front_center is mixed into front_left and front_right"
+
+  expect "{loss_between(source, target)}" == "the device has no channel for front_center"
+}
+
+test "5.1 is lowered to fit stereo at safe level" {
+  (source, target) = (interleaved(surround_5_1), interleaved(stereo))
+  expect "{loss_between(source, target, :safe_level)}"
+    == "{surround_to_stereo}; the level is lowered by 7.7 dB"
+}
+
+test "at full level, only the whole sum is clipped" {
+  (source, target) = (interleaved(surround_5_1), interleaved(stereo))
+  expect "{loss_between(source, target, :full_level)}"
+    == "{surround_to_stereo}; loud mixes are clipped"
+}
+
+test "side speakers stand in for back ones exactly" {
+  (source, target) = (interleaved(side_5_1, :int32), interleaved(surround_5_1, :int32))
+  mixing = either_level()
+  expect "{loss_between(source, target, mixing)}" == sides_to_backs
+}
+
+test "safe level lowers every channel" {
+  (source, target) = (interleaved(surround_7_1), interleaved(surround_5_1 + [:aux(0)]))
+  expect "{loss_between(source, target, :safe_level)}"
+    == "{sides_to_backs}; the level is lowered by 6.0 dB"
+}
+
+test "in a sum, NaN is silence and infinity is full scale" {
+  (source, target) = (Layout(:float32, :separate, stereo), interleaved(mono))
+  expect "{loss_between(source, target, :safe_level)}"
+    == "front_left is mixed into front_center; front_right is mixed into front_center; "
+      + "the level is lowered by 3.0 dB; "
+      + "float32 samples are rounded to int16; any beyond full scale are clipped"
+}
+
+test "a top speaker goes wherever the one beneath it would" {
+  (source, target) = (interleaved([:top_back_left, :back_center, :aux(0)]), interleaved(stereo))
+  expect "{loss_between(source, target, :full_level)}"
+    == "the device has no channel for aux(0); top_back_left is mixed into front_left; "
+      + "back_center is mixed into front_left and front_right; loud mixes are clipped"
+}
+
+test "a caller can read each mix, any lowering and any clipping from a loss" {
+  (source, target) = (interleaved(surround_5_1), interleaved(stereo))
+  safe = loss_between(source, target, :safe_level)
+  expect safe.dropped == [:low_frequency] and not safe.can_clip
+  expect safe.mixed.map(mix => mix.speaker) == [:front_center, :back_left, :back_right]
+  expect safe.mixed.map(mix => mix.into) == [stereo, [:front_left], [:front_right]]
+  expect safe.lowering is some(lowering) and lowering.decibels().is_near(7.6555, 1e-4)
+
+  full = loss_between(source, target, :full_level)
+  expect full.mixed == safe.mixed and full.lowering is none and full.can_clip
+  expect not loss_between(source, interleaved(stereo, :float32), :full_level).can_clip
+
+  // Callers could use a loss as a key before it had a lowering.
+  expect Set.of([safe, full, safe]).size == 2
+}
+
+test "a loss agrees with the plain version" (from: Format, to: Format, seed: u16) {
+  var rng = random.new(seed)
+  source = interleaved(any_named_speakers(edit rng), from)
+  target = interleaved(any_named_speakers(edit rng), to)
+  mixing = either_level()
+  loss = loss_between(source, target, mixing)
+
+  var dropped = List<Speaker>(), mixed = List<(Speaker, List<Speaker>)>()
+  for speaker in source.speakers {
+    (into, _) = mix_model.plain_places(speaker, target.speakers)
+    if into.is_empty() {
+      dropped.push(speaker)
+    } else if into != [speaker] {
+      mixed.push((speaker, into))
+    }
+  }
+
+  expect loss.dropped == dropped and loss.mixed.map(mix => (mix.speaker, mix.into)) == mixed
+  expect (loss.rounding is none) == (to.holds(from) or dropped == source.speakers)
+  expect loss.is_lossless() == (to.holds(from) and dropped.is_empty() and mixed.is_empty())
+
+  total = mix_model.greatest_total(mix_model.plain_gains(source, target))
+  expect loss.can_clip == (total > 1.0 and mixing == :full_level and to != :float32)
+  expect (loss.lowering is not none) == (total > 1.0 and mixing == :safe_level)
+}
