@@ -37,13 +37,15 @@ pub const surround_5_1: List<Speaker> =
 pub const surround_7_1: List<Speaker> = surround_5_1 + [:side_left, :side_right]
 
 // Chooses the offer that drops the fewest speakers, and of those, the one that keeps samples best.
+// With mixing, the fewest mixed speakers and then the most channels with a source come between.
 // A tie goes to the fewest channels, then to the fewest changes of format, arrangement and
 // speakers, and then to the earliest offer. Returns none only if there are no offers.
-pub fn choose(source: Layout, offers: [Layout]) -> Choice? {
+pub fn choose(source: Layout, offers: [Layout], mixing: Mixing = :off) -> Choice? {
   claim (result is none) == offers.is_empty()
   claim if result is some(choice) {
-    choice.index() < offers.size
-      and every offer in offers { not loss.loses_less(source, offer, offers[choice.index()]) }
+    choice.index() < offers.size and every offer in offers {
+      not loss.loses_less(source, offer, offers[choice.index()], mixing)
+    }
   }
 
   // A lossless layout is chosen whenever one is offered, and nothing else is called lossless.
@@ -52,9 +54,11 @@ pub fn choose(source: Layout, offers: [Layout]) -> Choice? {
   }
 
   claim if result is some(:lossless(index)) { loss.keeps_everything(source, offers[index]) }
-  claim if result is some(:lossy(index, lost)) { loss.describes(lost, source, offers[index], :off) }
+  claim if result is some(:lossy(index, lost)) {
+    loss.describes(lost, source, offers[index], mixing)
+  }
 
-  loss.choose(source, offers)
+  loss.choose(source, offers, mixing)
 }
 
 // Says what converting from one layout to another would lose.

@@ -89,33 +89,45 @@ pub fn Choice.index(self) -> Size {
 }
 
 // Returns none only if there are no offers.
-pub fn choose(source: Layout, offers: [Layout]) -> Choice? {
+pub fn choose(source: Layout, offers: [Layout], mixing: Mixing = :off) -> Choice? {
   claim (result is none) == offers.is_empty()
   claim if result is some(choice) {
-    choice.index() < offers.size
-      and every offer in offers { not loses_less(source, offer, offers[choice.index()]) }
+    choice.index() < offers.size and every offer in offers {
+      not loses_less(source, offer, offers[choice.index()], mixing)
+    }
   }
 
   // A lossless layout is chosen whenever one is offered, and nothing else is called lossless.
   claim if any offer in offers { keeps_everything(source, offer) } { result is some(:lossless(_)) }
   claim if result is some(:lossless(index)) { keeps_everything(source, offers[index]) }
-  claim if result is some(:lossy(index, loss)) { loss == between(source, offers[index]) }
+  claim if result is some(:lossy(index, loss)) { loss == between(source, offers[index], mixing) }
 
-  index = try offers.find_min_by(offer => rank(source, offer))
-  loss = between(source, offers[index])
+  index = try offers.find_min_by(offer => rank(source, offer, mixing))
+  loss = between(source, offers[index], mixing)
   if loss.is_lossless() { :lossless(index) } else { :lossy(index, loss) }
 }
 
-// The best offer has the lowest rank. The first two numbers are its loss. The others break ties, in
-// favor of the offer that's most like the source.
-fn rank(source: Layout, offer: Layout) -> (Int, Int, Int, Int) {
-  loss = between(source, offer)
+// The best offer has the lowest rank. The first four numbers are its loss. The others break ties,
+// in favor of the offer that's most like the source.
+fn rank(source: Layout, offer: Layout, mixing: Mixing) -> (Int, Int, Int, Int, Int, Int) {
+  loss = between(source, offer, mixing)
+
+  // Without mixing, offers that drop as many speakers have as many channels with a source.
+  fed = if mixing == :off { 0 } else { count_fed(source, offer, loss.mixed) }
   coarseness = if loss.rounding is none { 0 } else { 33 - offer.format.precision }
   changes = Int(offer.format != source.format)
     + Int(offer.arrangement != source.arrangement)
     + Int(offer.speakers != source.speakers)
 
-  (loss.dropped.size, coarseness, offer.speakers.size, changes)
+  (loss.dropped.size, loss.mixed.size, -fed, coarseness, offer.speakers.size, changes)
+}
+
+// The number of the target's channels that have a source.
+fn count_fed(source: Layout, target: Layout, mixed: [Mix]) -> Size {
+  claim result == target.speakers.count(speaker => is_fed(speaker, source, mixed))
+
+  own = Set.of(source.speakers)
+  target.speakers.count(speaker => own.has(speaker) or mixed.any(mix => mix.into.has(speaker)))
 }
 
 // The claims above are written in these terms.
@@ -146,6 +158,10 @@ spec fn is_dropped(speaker: Speaker, target: Layout, mixing: Mixing) -> Bool {
   not target.speakers.has(speaker) and not is_mixed(speaker, target, mixing)
 }
 
+pub spec fn is_fed(speaker: Speaker, source: Layout, mixed: [Mix]) -> Bool {
+  source.speakers.has(speaker) or any mix in mixed { mix.into.has(speaker) }
+}
+
 // Whether the target plays any of the source's speakers, in a format that can't hold its samples.
 spec fn rounds(source: Layout, target: Layout, mixing: Mixing) -> Bool {
   not target.format.holds(source.format)
@@ -157,11 +173,20 @@ pub spec fn keeps_everything(source: Layout, offer: Layout) -> Bool {
     and every speaker in source.speakers { offer.speakers.has(speaker) }
 }
 
-// Whether a drops fewer speakers than b, or as many while it keeps samples better.
-pub spec fn loses_less(source: Layout, a: Layout, b: Layout) -> Bool {
-  dropped_by_a = source.speakers.count(speaker => not a.speakers.has(speaker))
-  dropped_by_b = source.speakers.count(speaker => not b.speakers.has(speaker))
+// Whether a drops fewer speakers than b, or else mixes fewer, or else with mixing has more channels
+// with a source, or else keeps samples better.
+pub spec fn loses_less(source: Layout, a: Layout, b: Layout, mixing: Mixing) -> Bool {
+  dropped_by_a = source.speakers.count(speaker => is_dropped(speaker, a, mixing))
+  dropped_by_b = source.speakers.count(speaker => is_dropped(speaker, b, mixing))
   if dropped_by_a != dropped_by_b { return dropped_by_a < dropped_by_b }
-  if not rounds(source, b, :off) { return false }
-  not rounds(source, a, :off) or a.format.precision > b.format.precision
+
+  (mixed_by_a, mixed_by_b) = (mixes(source, a, mixing), mixes(source, b, mixing))
+  if mixed_by_a.size != mixed_by_b.size { return mixed_by_a.size < mixed_by_b.size }
+
+  fed_by_a = a.speakers.count(speaker => is_fed(speaker, source, mixed_by_a))
+  fed_by_b = b.speakers.count(speaker => is_fed(speaker, source, mixed_by_b))
+  if mixing != :off and fed_by_a != fed_by_b { return fed_by_a > fed_by_b }
+
+  if not rounds(source, b, mixing) { return false }
+  not rounds(source, a, mixing) or a.format.precision > b.format.precision
 }

@@ -1,7 +1,7 @@
 // Mixing, as a caller sees it.
 
-import audio_channels { Format, Layout, Mixing, Speaker, loss_between }
-import audio_channels { mono, stereo, surround_5_1, surround_7_1 }
+import audio_channels { Format, Layout, Mixing, Speaker, choose, loss_between }
+import audio_channels { mono, quad, stereo, surround_5_1, surround_7_1 }
 import random
 import ../checks/mix_model { any_named_speakers }
 
@@ -105,4 +105,35 @@ test "a loss agrees with the plain version" (from: Format, to: Format, seed: u16
   total = mix_model.greatest_total(mix_model.plain_gains(source, target))
   expect loss.can_clip == (total > 1.0 and mixing == :full_level and to != :float32)
   expect (loss.lowering is not none) == (total > 1.0 and mixing == :safe_level)
+}
+
+test "with mixing, an offer that has more channels to play in beats a more precise one" {
+  source = interleaved(side_5_1, :int24)
+  var offers: List<Layout> = [
+    interleaved(stereo, :int24),
+    interleaved(stereo + [:front_center, :low_frequency], :int24),
+    interleaved(surround_5_1),
+  ]
+
+  expect choose(source, offers) is some(:lossy(1, _))
+  expect choose(source, offers, either_level()) is some(:lossy(2, loss))
+    and "{loss}" == "{sides_to_backs}; int24 samples are rounded to int16"
+
+  offers.push(interleaved(surround_7_1, :int32))
+  expect choose(source, offers, each(Mixing.all)) == :lossless(3)
+}
+
+// Returns the position of the offer that's chosen for int24 sound.
+fn chosen(speakers: [Speaker], offers: [Layout]) -> Size? {
+  choose(interleaved(speakers, :int24), offers, either_level())?.index()
+}
+
+test "dropping fewer beats mixing fewer, which beats more channels, which beats precision" {
+  expect chosen(surround_5_1, [interleaved(quad + mono), interleaved(mono + [:low_frequency])]) == 1
+  expect chosen(mono, [interleaved(stereo, :int24), interleaved(mono, :uint8)]) == 1
+  expect chosen([:back_center], [interleaved(mono, :int24), interleaved(stereo, :uint8)]) == 1
+
+  // Channels with no source don't count, so precision decides, and then the fewest channels.
+  expect chosen(mono, [interleaved(stereo), interleaved(quad, :int24)]) == 1
+  expect chosen(mono, [interleaved(quad), interleaved(stereo)]) == 1
 }
