@@ -1,0 +1,50 @@
+// Works out which of the source's channels feed each of the target's, and at what gains.
+
+import ../layouts/layout { Layout, Speaker }
+import ../layouts/mixing { Gain, Mix, Mixing, Total, mixes, overload }
+
+// One of the source's channels, as a part of a sum.
+pub data Term { channel: Size, gain: Gain }
+
+pub type Feed =
+  | silent
+  | direct(Size)  // This channel of the source is converted as it is without mixing.
+  | sum(List<Term>, Divisor)
+
+// Each gain of a sum is divided by this.
+pub type Divisor = Total where it >= 1
+
+// Returns a feed for each of the target's channels.
+pub fn between(source: Layout, target: Layout, mixing: Mixing) -> List<Feed> {
+  mixed = mixes(source, target, mixing)
+  divisor = divisor_for(source, mixed, mixing)
+  var feeds = List<Feed>()
+  for channel, route in source.routes_to(target) {
+    feeds.push(feed_from(terms_into(target.speakers[channel], route, source, mixed), divisor))
+  }
+
+  feeds
+}
+
+fn divisor_for(source: Layout, mixed: [Mix], mixing: Mixing) -> Divisor {
+  if mixing == :safe_level and overload(source, mixed) is some(total) { total } else { 1 }
+}
+
+// `route` is the speaker's own channel in the source.
+fn terms_into(speaker: Speaker, route: Size?, source: Layout, mixed: [Mix]) -> List<Term> {
+  var terms = List<Term>()
+  if route is some(channel) { terms.push(Term { channel, gain: 1 }) }
+  for mix in mixed {
+    if not mix.into.has(speaker) { continue }
+    channel = source.speakers.find(mix.speaker) else panic("only the source's speakers are mixed")
+    terms.push(Term { channel, gain: mix.gain })
+  }
+
+  terms
+}
+
+fn feed_from(take terms: List<Term>, divisor: Divisor) -> Feed {
+  if terms.is_empty() { return :silent }
+  if terms is [term] and term.gain == divisor { return :direct(term.channel) }
+  :sum(terms, divisor)
+}

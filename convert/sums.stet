@@ -1,0 +1,70 @@
+// Adds up runs of samples with vector instructions.
+//
+// A sum is kept in F64s, which no float32 can overflow. Their error also vanishes when the sum
+// becomes a float32, so it can't take a mix at safe level past full scale.
+
+import cpu/simd512
+import ../layouts/format { Format }
+import ../layouts/mixing { Gain }
+import ./feeds { Divisor }
+import ./sample
+import ./samples { word_at }
+
+// Arithmetic on subnormal floats stalls some processors, and sound that has faded away is full of
+// them. So a float that's smaller than this counts as silence.
+const faintest_level: F32 = 1e-30
+
+// Adds each of the row's samples, times the gain, to its sum.
+pub simd fn add(row: [u8], format: Format, gain: Gain, edit sums: [F64]) {
+  require row.size == sums.size * format.size
+
+  simd512.enable()
+  match format {
+    :uint8 => add_as(row, :uint8, gain, edit sums)
+    :int16 => add_as(row, :int16, gain, edit sums)
+    :int24 => add_as(row, :int24, gain, edit sums)
+    :int24_in_32 => add_as(row, :int24_in_32, gain, edit sums)
+    :int32 => add_as(row, :int32, gain, edit sums)
+    :float32 => add_as(row, :float32, gain, edit sums)
+  }
+}
+
+inline fn add_as(row: [u8], format: Format, gain: Gain, edit sums: [F64]) {
+  require row.size == sums.size * format.size
+
+  for i in 0..sums.size {
+    sums[i] = plus(sums[i], samples.load(row, i * format.size, format), format, gain)
+  }
+}
+
+// Divides each sum, and writes it as a float32.
+pub simd fn finish(sums: [F64], divisor: Divisor, edit floats: [u8]) {
+  require floats.size == 4 * sums.size
+
+  simd512.enable()
+  for i in 0..sums.size {
+    samples.store(edit floats, 4 * i, :float32, divided(sums[i], divisor).bits())
+  }
+}
+
+// A sum counts in the units of a gain's last decimal place, which cancel when it's divided.
+pub inline fn plus(sum: F64, word: u32, format: Format, gain: Gain) -> F64 {
+  sum + F64(level_of(word, format)) * F64(gain.units)
+}
+
+// NaN is silence, and infinity is full scale.
+pub inline fn level_of(word: u32, format: Format) -> F32 {
+  level = F32.from_bits(sample.convert(word, format, :float32))
+  if format != :float32 { return level }
+
+  audible = if level.abs() >= faintest_level { level } else { 0.0 }
+  if level.abs() > F32.max_value() { F32(1).copysign(level) } else { audible }
+}
+
+// Faint terms can cancel and leave a subnormal, which is well within the error that a sum may have.
+// A sum that's too large for a float32 becomes the nearest one, and not infinity.
+pub inline fn divided(sum: F64, divisor: Divisor) -> F32 {
+  level = sum * (1.0 / F64(divisor.units))
+  audible = if level.abs() >= F64(F32.smallest_normal()) { level } else { 0.0 }
+  F32(audible.clamp(-F64(F32.max_value()), F64(F32.max_value())))
+}
