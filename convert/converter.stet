@@ -3,30 +3,33 @@
 part proofs/converter
 
 import ../layouts/layout { Layout }
+import ../layouts/mixing { Mixing }
 import ./backlog { Backlog, block_is_on_one_side, frames_are_in_block }
+import ./feeds
 import ./grid { is_same }
+import ./mixed_sound { has_mix, heard, sent }
 import ./outputs { keeps_start }
-import ./plan { Plan }
-import ./sound { buffer_of, has_sound, played, sample_in }
+import ./pipeline { Pipeline }
+import ./sound { buffer_of, sample_in }
 
 pub type Converter {
-  plan: Plan,
+  pipeline: Pipeline,
   backlogs: List<Backlog>,
   // Saves looking at every backlog to learn that they're all empty.
   is_caught_up: Bool = true,
 } where backlogs.size > 0
-  claim @backlogs.size == @plan.source.buffer_count()
+  claim @backlogs.size == @pipeline.source.buffer_count()
   claim if @is_caught_up {
     every backlog in @backlogs { backlog.waiting().is_empty() }
   }
 
-pub fn Converter.new(take source: Layout, take target: Layout) -> Converter {
+pub fn Converter.new(take source: Layout, take target: Layout, mixing: Mixing = :off) -> Converter {
   claim never panics
-  claim result.source() == source and result.target() == target
+  claim result.source() == source and result.target() == target and result.mixing() == mixing
   claim result.is_empty()
 
   backlogs = List.filled(source.buffer_count(), Backlog())
-  Converter { plan: Plan(source, target), backlogs }
+  Converter { pipeline: Pipeline(source, target, mixing), backlogs }
 }
 
 // Converts every frame that's now whole, and returns how many there were. The other bytes wait for
@@ -63,18 +66,18 @@ fn Converter.convert_buffers(
   claim @has_converted(old self, buffers, output, result)
 
   spec streams = @streams(buffers)
-  frame_size = @plan.source.bytes_per_frame()
+  frame_size = @pipeline.source.bytes_per_frame()
 
   // Most callers only ever pass whole frames, which needn't touch the backlogs.
   size = input(0).size
   if @is_caught_up and size % frame_size == 0 and all_have_size(input, @backlogs.size, size) {
-    convert_frames(edit @plan, input, proof_only(streams), edit output, size / frame_size)
+    convert_frames(edit @pipeline, input, proof_only(streams), edit output, size / frame_size)
     return size / frame_size
   }
 
-  block_size = @plan.block_frames * frame_size
+  block_size = @pipeline.block_frames * frame_size
   frames = begin_each(edit @backlogs, input, proof_only(streams), block_size) / frame_size
-  convert_backlogs(edit @plan, @backlogs, input, proof_only(streams), edit output, frames)
+  convert_backlogs(edit @pipeline, @backlogs, input, proof_only(streams), edit output, frames)
   @is_caught_up = end_each(edit @backlogs, input, proof_only(streams), frames * frame_size)
   frames
 }
@@ -155,27 +158,31 @@ fn all_have_size(input: fn(Size) -> [u8], buffers: Size, size: Size) -> Bool {
 
 // Replaces the output with the input's frames, a block at a time.
 fn convert_frames(
-  edit plan: Plan,
+  edit pipeline: Pipeline,
   input: fn(Size) -> [u8],
   streams: ProofOnly<[[u8]]>,
   edit output: List<List<u8>>,
   frames: Size,
 ) {
-  proved require hold_frames(streams, plan.source, frames)
-  proved require every index in 0..plan.source.buffer_count() { input(index) == streams[index] }
+  proved require hold_frames(streams, pipeline.source, frames)
+  proved require every index in 0..pipeline.source.buffer_count() { input(index) == streams[index] }
 
-  claim plan.has_layouts_of(old plan) and plan.has_sizes(output, frames)
-  claim has_sound(output, streams, plan.source, plan.target, frames)
+  claim pipeline.has_settings_of(old pipeline) and pipeline.has_sizes(output, frames)
+  claim pipeline.has_mix(output, streams, frames)
 
-  outputs.resize(edit output, plan.target.buffer_count(), frames * plan.target.bytes_per_frame())
-  for first in 0..frames by plan.block_frames {
+  outputs.resize(
+    edit output,
+    pipeline.target.buffer_count(),
+    frames * pipeline.target.bytes_per_frame(),
+  )
+  for first in 0..frames by pipeline.block_frames {
     // Each block adds its frames to those that are done, and leaves them alone.
-    invariant has_sound(output, streams, plan.source, plan.target, min(first, frames))
+    invariant pipeline.has_mix(output, streams, min(first, frames))
 
-    (count, at, size) = find_block(plan, first, frames)
+    (count, at, size) = find_block(pipeline, first, frames)
     spec block = streams.map(stream => stream[at..at + size])
     convert_block(
-      edit plan,
+      edit pipeline,
       index => input(index)[at..at + size],
       proof_only(block),
       streams,
@@ -189,31 +196,40 @@ fn convert_frames(
 
 // The same, for frames that start with the bytes that were waiting.
 fn convert_backlogs(
-  edit plan: Plan,
+  edit pipeline: Pipeline,
   backlogs: [Backlog],
   input: fn(Size) -> [u8],
   streams: ProofOnly<[[u8]]>,
   edit output: List<List<u8>>,
   frames: Size,
 ) {
-  spec block_size = (old plan).block_frames * (old plan).source.bytes_per_frame()
+  spec block_size = (old pipeline).block_frames * (old pipeline).source.bytes_per_frame()
 
-  proved require hold_frames(streams, plan.source, frames), backlogs.size == streams.size
+  proved require hold_frames(streams, pipeline.source, frames), backlogs.size == streams.size
   proved require every i in 0..backlogs.size { backlogs[i].stream(input(i)) == streams[i] }
   proved require every i in 0..backlogs.size { backlogs[i].is_aligned(input(i), block_size) }
 
-  claim plan.has_layouts_of(old plan) and plan.has_sizes(output, frames)
-  claim has_sound(output, streams, plan.source, plan.target, frames)
+  claim pipeline.has_settings_of(old pipeline) and pipeline.has_sizes(output, frames)
+  claim pipeline.has_mix(output, streams, frames)
 
-  outputs.resize(edit output, plan.target.buffer_count(), frames * plan.target.bytes_per_frame())
-  for first in 0..frames by plan.block_frames {
-    invariant plan.has_layouts_of(old plan) and plan.has_sizes(output, frames)
-    invariant has_sound(output, streams, plan.source, plan.target, min(first, frames))
+  outputs.resize(
+    edit output,
+    pipeline.target.buffer_count(),
+    frames * pipeline.target.bytes_per_frame(),
+  )
+  for first in 0..frames by pipeline.block_frames {
+    invariant pipeline.has_settings_of(old pipeline) and pipeline.has_sizes(output, frames)
+    invariant pipeline.has_mix(output, streams, min(first, frames))
 
-    (count, at, size) = find_block(plan, first, frames)
-    proof frames_are_in_block(first, count, plan.source.bytes_per_frame(), plan.block_frames)
+    (count, at, size) = find_block(pipeline, first, frames)
+    proof frames_are_in_block(
+      first,
+      count,
+      pipeline.source.bytes_per_frame(),
+      pipeline.block_frames,
+    )
     spec block = streams.map(stream => stream[at..at + size])
-    prove every index in 0..plan.source.buffer_count() {
+    prove every index in 0..pipeline.source.buffer_count() {
       is_same(backlogs[index].block(input(index), at, size), block[index])
     } by {
       block_is_on_one_side(backlogs[index], input(index), streams[index], at, size, block_size)
@@ -221,7 +237,7 @@ fn convert_backlogs(
     }
 
     convert_block(
-      edit plan,
+      edit pipeline,
       index => backlogs[index].block(input(index), at, size),
       proof_only(block),
       streams,
@@ -235,23 +251,23 @@ fn convert_backlogs(
 
 // Returns the number of frames in the block that starts with this one, and the block's position and
 // size in each of the source's buffers.
-inline fn find_block(plan: Plan, first: Size, frames: Size) -> (Size, Size, Size) {
+inline fn find_block(pipeline: Pipeline, first: Size, frames: Size) -> (Size, Size, Size) {
   proved require first < frames
 
-  spec step = plan.source.bytes_per_frame()
+  spec step = pipeline.source.bytes_per_frame()
 
-  claim result.0 == min(plan.block_frames, frames - first)
+  claim result.0 == min(pipeline.block_frames, frames - first)
   claim result.1 == first * step
     and result.2 == result.0 * step
     and result.1 + result.2 <= frames * step
 
-  frame_size = plan.source.bytes_per_frame()
-  count = min(plan.block_frames, frames - first)
+  frame_size = pipeline.source.bytes_per_frame()
+  count = min(pipeline.block_frames, frames - first)
   (count, first * frame_size, count * frame_size)
 }
 
 inline fn convert_block(
-  edit plan: Plan,
+  edit pipeline: Pipeline,
   input: fn(Size) -> [u8],
   block: ProofOnly<[[u8]]>,
   streams: ProofOnly<[[u8]]>,
@@ -260,25 +276,25 @@ inline fn convert_block(
   count: Size,
   frames: ProofOnly<Size>,
 ) {
-  spec at = first * (old plan).source.bytes_per_frame()
-  spec size = count * (old plan).source.bytes_per_frame()
+  spec at = first * (old pipeline).source.bytes_per_frame()
+  spec size = count * (old pipeline).source.bytes_per_frame()
 
-  proved require first + count <= frames, plan.has_sizes(output, frames)
-  proved require streams.size == plan.source.buffer_count(), at >= 0, size >= 0
+  proved require first + count <= frames, pipeline.has_sizes(output, frames)
+  proved require streams.size == pipeline.source.buffer_count(), at >= 0, size >= 0
   proved require every stream in streams { at + size <= stream.size }
   proved require block.size == streams.size,
     every index, stream in streams { block[index] == stream[at..at + size] }
-  proved require every index in 0..plan.source.buffer_count() {
+  proved require every index in 0..pipeline.source.buffer_count() {
     is_same(input(index), block[index])
   }
 
-  proved require has_sound(output, streams, plan.source, plan.target, first)
+  proved require pipeline.has_mix(output, streams, first)
 
-  claim plan.has_layouts_of(old plan) and plan.has_sizes(output, frames)
-  claim has_sound(output, streams, plan.source, plan.target, first + count)
+  claim pipeline.has_settings_of(old pipeline) and pipeline.has_sizes(output, frames)
+  claim pipeline.has_mix(output, streams, first + count)
 
-  plan.convert(input, block, edit output, first, count)
-  proof block_is_added(plan, old output, output, streams, block, first, count)
+  pipeline.convert(input, block, edit output, first, count)
+  proof block_is_added(pipeline, old output, output, streams, block, first, count)
 }
 
 // The number of buffers that `convert` takes.
@@ -300,6 +316,7 @@ pub fn Converter.waiting_bytes(self) -> Size {
 pub fn Converter.reset(edit self) {
   claim @is_empty()
   claim @source() == (old self).source() and @target() == (old self).target()
+  claim @mixing() == (old self).mixing()
 
   for edit backlog in @backlogs { backlog.clear() }
   @is_caught_up = true
@@ -307,8 +324,9 @@ pub fn Converter.reset(edit self) {
 
 // The claims above are written in these terms.
 
-pub spec fn Converter.source(self) -> Layout { @plan.source }
-pub spec fn Converter.target(self) -> Layout { @plan.target }
+pub spec fn Converter.source(self) -> Layout { @pipeline.source }
+pub spec fn Converter.target(self) -> Layout { @pipeline.target }
+pub spec fn Converter.mixing(self) -> Mixing { @pipeline.mixing }
 
 // The bytes of each of the source's buffers that are waiting for the rest of their frame.
 pub spec fn Converter.waiting(self) -> [[u8]] { @backlogs.map(backlog => backlog.waiting()) }
@@ -325,12 +343,14 @@ pub spec fn Converter.has_converted(
   output: [List<u8>],
   frames: Int,
 ) -> Bool {
-  (source, target, streams) = (before.source(), before.target(), before.streams(input))
+  (source, target, mixing) = (before.source(), before.target(), before.mixing())
+  streams = before.streams(input)
   used = frames * source.bytes_per_frame()
   @source() == source
     and @target() == target
-    // The output has just these frames, where each speaker plays its own channel, or is silent.
-    and has_sound(output, streams, source, target, frames)
+    and @mixing() == mixing
+    // The output has just these frames, where each speaker plays what feeds it, or is silent.
+    and has_mix(output, streams, source, target, mixing, frames)
     and (every buffer in output { buffer.size == frames * target.bytes_per_frame() })
     // Just their bytes are used up, and no whole frame is held back.
     and (every index, stream in streams {

@@ -140,7 +140,12 @@ test "a stream of several blocks agrees with the plain version" {
   source = Layout(:int24, each(Arrangement.all), any_speakers(edit rng, channels, channels))
   speakers = each(source.speakers, any_speakers(edit rng, channels, channels + 1))
   target = Layout(:float32, each(Arrangement.all), speakers)
-  frames = if channels == 70 { 300 } else { 3 * Converter(source, target).plan.block_frames + 5 }
+  frames = if channels == 70 {
+    300
+  } else {
+    3 * Converter(source, target).pipeline.block_frames + 5
+  }
+
   expect_plain_result(edit rng, source, target, frames)
 }
 

@@ -48,3 +48,22 @@ fn feed_from(take terms: List<Term>, divisor: Divisor) -> Feed {
   if terms is [term] and term.gain == divisor { return :direct(term.channel) }
   :sum(terms, divisor)
 }
+
+// What feeds one of the target's channels.
+pub spec fn feed_of(source: Layout, target: Layout, mixing: Mixing, channel: Int) -> Feed {
+  opaque
+
+  speaker = target.speakers.get(channel) else return :silent
+  mixed = mixes(source, target, mixing)
+  terms = terms_into(speaker, source.channel_of(speaker), source, mixed)
+  feed_from(terms, divisor_for(source, mixed, mixing))
+}
+
+// Whether one of the source's channels is a part of this feed.
+pub spec fn Feed.has(self, channel: Int) -> Bool {
+  match self {
+    :silent => false
+    :direct(only) => only == channel
+    :sum(terms, _) => any term in terms { term.channel == channel }
+  }
+}

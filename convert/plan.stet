@@ -472,13 +472,3 @@ pub spec fn is_block(block: [[u8]], source: Layout, count: Int) -> Bool {
   block.size == source.buffer_count()
     and every buffer in block { buffer.size == count * source.bytes_per_frame() }
 }
-
-pub spec fn Plan.has_layouts_of(self, other: Plan) -> Bool {
-  @source == other.source and @target == other.target and @block_frames == other.block_frames
-}
-
-// Whether the output has the target's buffers, each with exactly this many frames.
-pub spec fn Plan.has_sizes(self, output: [List<u8>], frames: Int) -> Bool {
-  output.size == @target.buffer_count()
-    and every buffer in output { buffer.size == frames * @target.bytes_per_frame() }
-}

@@ -83,6 +83,9 @@ pub fn Layout.new(format: Format, arrangement: Arrangement, speakers: [Speaker])
   Layout { format, arrangement, speakers: copy speakers }
 }
 
+// The same channels, with a buffer each.
+pub fn Layout.separated(self) -> Layout { Layout { ..self, arrangement: :separate } }
+
 // The number of buffers that sound in this layout comes in.
 pub fn Layout.buffer_count(self) -> Size {
   if @arrangement == :interleaved { 1 } else { @speakers.size }

@@ -1,6 +1,6 @@
 // Mixing, as a caller sees it.
 
-import audio_channels { Format, Layout, Mixing, Speaker, choose, loss_between }
+import audio_channels { Converter, Format, Layout, Mixing, Speaker, choose, loss_between }
 import audio_channels { mono, quad, stereo, surround_5_1, surround_7_1 }
 import random
 import ../checks/mix_model { any_named_speakers }
@@ -18,36 +18,85 @@ fn interleaved(speakers: [Speaker], format: Format = :int16) -> Layout {
 
 fn either_level() -> Mixing { each(:safe_level, :full_level) }
 
+fn int16s(samples: [Int]) -> List<u8> {
+  var bytes = List<u8>()
+  for value in samples { bytes.put_le16(u16.wrap(value)) }
+  bytes
+}
+
+fn floats(samples: [F32]) -> List<u8> {
+  var bytes = List<u8>()
+  bytes.put_le32s(samples, level => level.bits())
+  bytes
+}
+
+fn converted(input: [List<u8>], source: Layout, target: Layout, mixing: Mixing) -> List<List<u8>> {
+  var converter = Converter(source, target, mixing), output = List<List<u8>>()
+  _ = converter.convert_lists(input, edit output)
+  output
+}
+
+// Converts interleaved int16 samples.
+fn played(samples: [Int], source: Layout, target: Layout, mixing: Mixing) -> List<Int> {
+  values(converted([int16s(samples)], source, target, mixing)[0])
+}
+
+fn values(bytes: [u8]) -> List<Int> { bytes.load_le16s(word => Int(i16.wrap(word))) }
+
 test "mono is mixed to stereo, but only if that's asked for" {
   (source, target, mixing) = (interleaved(mono), interleaved(stereo), either_level())
   expect "{loss_between(source, target, mixing)}"
     == "front_center is mixed into front_left and front_right"
 
   expect "{loss_between(source, target)}" == "the device has no channel for front_center"
+  expect played([10_000], source, target, mixing) == [7071, 7071]
+  expect played([10_000], source, target, :off) == [0, 0]
 }
 
 test "5.1 is lowered to fit stereo at safe level" {
   (source, target) = (interleaved(surround_5_1), interleaved(stereo))
   expect "{loss_between(source, target, :safe_level)}"
     == "{surround_to_stereo}; the level is lowered by 7.7 dB"
+
+  samples =
+    [1000, -2000, 10_000, 30_000, 4000, 100] + List.filled(6, 32_767) + List.filled(6, -32_768)
+  expected = [4515, 2130, 32_767, 32_767, -32_768, -32_768]
+  expect played(samples, source, target, :safe_level) == expected
+
+  var converter = Converter(source, target, :safe_level), output = List<List<u8>>()
+  for index, byte in int16s(samples) {
+    frames = converter.convert([[byte]], edit output)
+    expect frames == Int(index % 12 == 11)
+    expect values(output[0]) == expected[index / 12 * 2..][..2 * frames]
+  }
 }
 
 test "at full level, only the whole sum is clipped" {
   (source, target) = (interleaved(surround_5_1), interleaved(stereo))
   expect "{loss_between(source, target, :full_level)}"
     == "{surround_to_stereo}; loud mixes are clipped"
+
+  expect played(List.filled(6, 32_767), source, target, :full_level) == [32_767, 32_767]
+  expect played([30_000, 0, 30_000, 0, -30_000, 0], source, target, :full_level) == [30_000, 21_213]
 }
 
 test "side speakers stand in for back ones exactly" {
   (source, target) = (interleaved(side_5_1, :int32), interleaved(surround_5_1, :int32))
   mixing = either_level()
   expect "{loss_between(source, target, mixing)}" == sides_to_backs
+
+  var frame = List<u8>()
+  frame.put_le32s([1, 2, 3, 4, 2_147_483_647, -2_147_483_647], value => u32.wrap(value))
+  expect converted([frame], source, target, mixing) == [frame]
 }
 
 test "safe level lowers every channel" {
   (source, target) = (interleaved(surround_7_1), interleaved(surround_5_1 + [:aux(0)]))
   expect "{loss_between(source, target, :safe_level)}"
     == "{sides_to_backs}; the level is lowered by 6.0 dB"
+
+  expect played([200, 400, 600, 800, 1000, 1200, 3000, -1200], source, target, :safe_level)
+    == [100, 200, 300, 400, 2000, 0, 0]
 }
 
 test "in a sum, NaN is silence and infinity is full scale" {
@@ -56,6 +105,9 @@ test "in a sum, NaN is silence and infinity is full scale" {
     == "front_left is mixed into front_center; front_right is mixed into front_center; "
       + "the level is lowered by 3.0 dB; "
       + "float32 samples are rounded to int16; any beyond full scale are clipped"
+
+  input = [floats([F32.nan(), F32.infinity(), 1.5]), floats([0.5, -F32.infinity(), -1.0])]
+  expect values(converted(input, source, target, :safe_level)[0]) == [8192, 0, 8192]
 }
 
 test "a top speaker goes wherever the one beneath it would" {
@@ -63,6 +115,8 @@ test "a top speaker goes wherever the one beneath it would" {
   expect "{loss_between(source, target, :full_level)}"
     == "the device has no channel for aux(0); top_back_left is mixed into front_left; "
       + "back_center is mixed into front_left and front_right; loud mixes are clipped"
+
+  expect played([10_000, 2000, 30_000], source, target, :full_level) == [8071, 1000]
 }
 
 test "a caller can read each mix, any lowering and any clipping from a loss" {

@@ -3,7 +3,7 @@
 part of converter
 
 proof fn block_is_added(
-  plan: Plan,
+  pipeline: Pipeline,
   before: [List<u8>],
   after: [List<u8>],
   streams: [[u8]],
@@ -11,8 +11,9 @@ proof fn block_is_added(
   first: Int,
   count: Int,
 ) {
-  spec source = plan.source
-  spec target = plan.target
+  spec source = pipeline.source
+  spec target = pipeline.target
+  spec mixing = pipeline.mixing
   spec at = first * source.bytes_per_frame()
   spec size = count * source.bytes_per_frame()
   spec start = first * target.bytes_per_frame()
@@ -23,15 +24,16 @@ proof fn block_is_added(
     at + size <= stream.size and block[index] == stream[at..at + size]
   }
 
-  require has_sound(before, streams, source, target, first)
-  require keeps_start(before, after, start), plan.has_block(after, block, start, count)
+  require has_mix(before, streams, source, target, mixing, first)
+  require keeps_start(before, after, start)
+  require mixed_sound.has_block(after, block, source, target, mixing, start, count)
 
-  claim has_sound(after, streams, source, target, first + count)
+  claim has_mix(after, streams, source, target, mixing, first + count)
 
   prove every channel in 0..target.speakers.size {
     every frame in 0..first + count {
       sample_in(after[buffer_of(target, channel)], target, frame, channel)
-        == played(streams, source, target, frame, channel)
+        == heard(feeds.feed_of(source, target, mixing, channel), streams, source, target, frame)
     }
   } by {
     buffer = after[buffer_of(target, channel)]
@@ -41,10 +43,15 @@ proof fn block_is_added(
     } else {
       written = buffer[start..start + count * target.bytes_per_frame()]
       sound.read_in_block(buffer, written, target, first, count, frame - first, channel)
-      if source.channel_of(target.speakers[channel]) is some(from) {
+      prove every from in 0..source.speakers.size {
+        sent(block, source, frame - first, from) == sent(streams, source, frame, from)
+      } by {
         index = buffer_of(source, from)
         sound.read_in_block(streams[index], block[index], source, first, count, frame - first, from)
       }
+
+      feed = feeds.feed_of(source, target, mixing, channel)
+      mixed_sound.only_terms_are_heard(feed, block, streams, source, target, frame - first, frame)
     }
   }
 }
