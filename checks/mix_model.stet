@@ -2,7 +2,9 @@
 // words, and shares no table or arithmetic with the real code.
 
 import random
+import ../layouts/format { Format }
 import ../layouts/layout { Layout, Speaker }
+import ./model { plain_samples, read_level, write_level }
 
 pub const named_speakers: List<Speaker> = [
   :front_left,
@@ -77,6 +79,76 @@ pub fn plain_gains(source: Layout, target: Layout) -> List<List<F64>> {
 
 pub fn greatest_total(gains: [List<F64>]) -> F64 {
   gains.map(row => row.sum()).max() else panic("a layout has a speaker")
+}
+
+// Returns the first sample of the output that the rules don't allow, or none if they allow them
+// all. The input has just whole frames.
+pub fn find_mistake(
+  input: [List<u8>],
+  output: [List<u8>],
+  source: Layout,
+  target: Layout,
+  is_safe_level: Bool,
+) -> Text? {
+  frames = input[0].size / source.bytes_per_frame()
+  if output.map(buffer => buffer.size)
+      != List.filled(target.buffer_count(), frames * target.bytes_per_frame()) {
+    return "the sizes of the buffers"
+  }
+
+  gains = plain_gains(source, target)
+  divisor = if is_safe_level { max(greatest_total(gains), 1.0) } else { 1.0 }
+  for channel, row in gains {
+    for frame in 0..frames {
+      var terms = List<(F64, [u8])>()
+      for from, gain in row {
+        if gain > 0.0 {
+          terms.push((gain / divisor, bytes_of(input, source, frame, from)))
+        }
+      }
+
+      found = bytes_of(output, target, frame, channel)
+      if not is_allowed(found, terms, source.format, target.format) {
+        return "channel {channel} of frame {frame} is {read_level(found, target.format)}"
+      }
+    }
+  }
+
+  none
+}
+
+fn bytes_of(buffers: [List<u8>], layout: Layout, frame: Int, channel: Int) -> [u8] {
+  size = layout.format.size
+  if layout.arrangement == :separate { return buffers[channel][frame * size..][..size] }
+  buffers[0][(frame * layout.speakers.size + channel) * size..][..size]
+}
+
+// Each term is a gain and a sample.
+fn is_allowed(found: [u8], terms: [(F64, [u8])], from: Format, to: Format) -> Bool {
+  if terms is [(gain, bytes)] and gain == 1.0 { return found == plain_samples(bytes, from, to) }
+
+  var sum = 0.0, slack = 0.0
+  for (gain, bytes) in terms {
+    raw = read_level(bytes, from)
+    level = if raw.is_nan() { 0.0 } else if raw.is_finite() { raw } else { raw.sign() }
+    sum += gain * level
+    slack += gain * level.abs() * if level.abs() < 1e-30 { 1.0 } else { 2e-6 }
+  }
+
+  heard = read_level(found, to)
+  rounded(sum - slack, to) <= heard <= rounded(sum + slack, to) and found == written(heard, to)
+}
+
+// The nearest level that a format has.
+fn rounded(level: F64, format: Format) -> F64 {
+  largest = F64(F32.max_value())
+  read_level(written(level.clamp(-largest, largest), format), format)
+}
+
+fn written(level: F64, format: Format) -> List<u8> {
+  var bytes = List<u8>()
+  write_level(edit bytes, level, format)
+  bytes
 }
 
 // Picks from the named speakers and two numbered ones, in any order. Half the time it picks from

@@ -15,7 +15,7 @@ table sizes(format: Format) -> (Int, Int) {
 }
 
 // An F64 holds a sample of any format exactly.
-fn read_level(bytes: [u8], format: Format) -> F64 {
+pub fn read_level(bytes: [u8], format: Format) -> F64 {
   var number = 0
   for byte in reverse bytes { number = number * 256 + byte }
   if format == :float32 { return F64(F32.from_bits(u32(number))) }
@@ -33,7 +33,7 @@ fn read_level(bytes: [u8], format: Format) -> F64 {
   F64(signed) / F64(half)
 }
 
-fn write_level(edit output: List<u8>, level: F64, format: Format) {
+pub fn write_level(edit output: List<u8>, level: F64, format: Format) {
   if format == :float32 { return output.put_le32(F32(level).bits()) }
 
   (size, values) = sizes(format)

@@ -1,7 +1,8 @@
 // Compares random streams with the plain version. test/optimized.sh builds this as a caller would.
 
-import audio_channels { Arrangement, Converter, Format, Layout }
+import audio_channels { Arrangement, Converter, Format, Layout, Mixing }
 import random
+import ./mix_model { any_named_speakers, find_mistake }
 import ./model { any_speakers, noise, plain_stream }
 
 data Mismatch { what: Text }
@@ -12,7 +13,7 @@ fn any_channels(edit rng: random.Rng) -> Int { 1 + rng.below([2, 10, 20, 70][rng
 fn describe(layout: Layout) -> Text { "{layout.arrangement} {layout.format} {layout.speakers}" }
 
 // Sends a stream in three calls, into outputs that already hold sound.
-fn check_stream(edit rng: random.Rng, source: Layout, target: Layout, frames: Int) {
+fn check_stream(edit rng: random.Rng, source: Layout, target: Layout, mixing: Mixing, frames: Int) {
   per_buffer = frames * source.speakers.size / source.buffer_count()
   stream = List.filled_by(source.buffer_count(), _ => noise(edit rng, source.format, per_buffer))
   size = stream[0].size
@@ -21,7 +22,7 @@ fn check_stream(edit rng: random.Rng, source: Layout, target: Layout, frames: In
   first = rng.below(frames + 1) * source.bytes_per_frame()
   cuts = stream.map(_ => [0, first, first + rng.below(size - first + 1), size])
 
-  var converter = Converter(source, target)
+  var converter = Converter(source, target, mixing)
   var received = List.filled(target.buffer_count(), List<u8>())
   for call in 0..3 {
     var input = List<[u8]>()
@@ -32,9 +33,20 @@ fn check_stream(edit rng: random.Rng, source: Layout, target: Layout, frames: In
     for index, buffer in output { received[index].extend(buffer) }
   }
 
-  if received != plain_stream(stream, source, target) {
-    fail Mismatch { what: "{frames} frames of {describe(source)} to {describe(target)}" }
+  what = "{frames} frames of {describe(source)} to {describe(target)}, with mixing {mixing}"
+  if mixing == :off {
+    if received != plain_stream(stream, source, target) { fail Mismatch { what } }
+    return
   }
+
+  if find_mistake(stream, received, source, target, mixing == :safe_level) is some(mistake) {
+    fail Mismatch { what: "{what}: {mistake}" }
+  }
+
+  // A sum may be a little off, but by the same amount however the stream is cut.
+  var whole = List<List<u8>>()
+  _ = converter.convert_lists(stream, edit whole)
+  if whole != received { fail Mismatch { what: "{what}: cutting changed it" } }
 }
 
 fn check_formats(edit rng: random.Rng, from: Format, to: Format) {
@@ -48,7 +60,13 @@ fn check_formats(edit rng: random.Rng, from: Format, to: Format) {
 
   // The longest streams have several blocks, whatever their channels.
   most_frames = [20, 20, 150, 20_000 / among][rng.below(4)]
-  check_stream(edit rng, source, target, rng.below(most_frames))
+  check_stream(edit rng, source, target, :off, rng.below(most_frames))
+}
+
+fn check_mix(edit rng: random.Rng, from: Format, to: Format, mixing: Mixing) {
+  source = Layout(from, Arrangement.all[rng.below(2)], any_named_speakers(edit rng))
+  target = Layout(to, Arrangement.all[rng.below(2)], any_named_speakers(edit rng))
+  check_stream(edit rng, source, target, mixing, rng.below([20, 20, 150, 1500][rng.below(4)]))
 }
 
 fn main() {
@@ -56,6 +74,15 @@ fn main() {
   for from in Format.all {
     for to in Format.all {
       for _ in 0..1500 { check_formats(edit rng, from, to) }
+    }
+  }
+
+  for from in Format.all {
+    for to in Format.all {
+      for _ in 0..100 {
+        check_mix(edit rng, from, to, :safe_level)
+        check_mix(edit rng, from, to, :full_level)
+      }
     }
   }
 }

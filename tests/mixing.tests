@@ -1,9 +1,12 @@
 // Mixing, as a caller sees it.
 
-import audio_channels { Converter, Format, Layout, Mixing, Speaker, choose, loss_between }
+import audio_channels {
+  Arrangement, Converter, Format, Layout, Mixing, Speaker, choose, loss_between,
+}
 import audio_channels { mono, quad, stereo, surround_5_1, surround_7_1 }
 import random
-import ../checks/mix_model { any_named_speakers }
+import ../checks/mix_model { any_named_speakers, find_mistake, named_speakers }
+import ../checks/model { noise }
 
 const side_5_1: List<Speaker> = stereo + [:front_center, :low_frequency, :side_left, :side_right]
 const sides_to_backs = "side_left is mixed into back_left; side_right is mixed into back_right"
@@ -190,4 +193,88 @@ test "dropping fewer beats mixing fewer, which beats more channels, which beats 
   // Channels with no source don't count, so precision decides, and then the fewest channels.
   expect chosen(mono, [interleaved(stereo), interleaved(quad, :int24)]) == 1
   expect chosen(mono, [interleaved(quad), interleaved(stereo)]) == 1
+}
+
+data Side { format: Format, arrangement: Arrangement }
+
+fn any_layout(edit rng: random.Rng, side: Side) -> Layout {
+  Layout(side.format, side.arrangement, any_named_speakers(edit rng))
+}
+
+fn any_sound(edit rng: random.Rng, layout: Layout, frames: Int) -> List<List<u8>> {
+  count = frames * layout.speakers.size / layout.buffer_count()
+  List.filled_by(layout.buffer_count(), _ => noise(edit rng, layout.format, count))
+}
+
+test "any mix agrees with the plain version" (a: Side, b: Side, seed: u16) {
+  var rng = random.new(seed)
+  (source, target, mixing) = (any_layout(edit rng, a), any_layout(edit rng, b), either_level())
+  input = any_sound(edit rng, source, rng.below(40))
+  output = converted(input, source, target, mixing)
+  expect find_mistake(input, output, source, target, mixing == :safe_level) is none
+}
+
+test "a mix of several blocks is the same however each buffer is cut, and after a reset" {
+  var rng = random.new(12)
+  source = Layout(each(:int24, :float32), each(Arrangement.all), surround_7_1)
+  target = Layout(:int16, each(Arrangement.all), [:aux(0)] + surround_5_1)
+  mixing = either_level()
+  input = any_sound(edit rng, source, 1100)
+  whole = converted(input, source, target, mixing)
+  expect find_mistake(input, whole, source, target, mixing == :safe_level) is none
+
+  var converter = Converter(source, target, mixing), output = List<List<u8>>()
+  _ = converter.convert(input.map(buffer => buffer[..1]), edit output)
+  converter.reset()
+  var rest = input.map(buffer => buffer[..]), received = whole.map(_ => List<u8>())
+  while rest.any(buffer => not buffer.is_empty()) {
+    pieces = rest.map(buffer => buffer.first_items(rng.below(input[0].size * 2 / 3)))
+    _ = converter.convert(pieces, edit output)
+    for index, piece in pieces { rest[index] = rest[index][piece.size..] }
+    for index, buffer in output { received[index].extend(buffer) }
+  }
+
+  expect received == whole
+}
+
+test "beside a sum, a channel with one source at a gain of 1 keeps every bit" {
+  format: Format = each(:float32, :int24_in_32, :int32)
+  source = Layout(format, :separate, [:front_left, :front_center, :side_left, :aux(0)])
+  target = Layout(format, :separate, stereo + [:back_left, :aux(0)])
+  var row = List<u8>()
+  for word in [u32(0x7f80_0001), 0xff80_0000, 0x8000_0000, 1, 0x1234_5679] { row.put_le32(word) }
+  expect converted(List.filled(4, row), source, target, :full_level)[2..] == [row, row]
+}
+
+// Gains are positive, so no sound within full scale is louder than this.
+test "at safe level, full scale in every channel stays within full scale" (seed: u16) {
+  var rng = random.new(seed)
+  speakers = if seed % 4 == 0 { named_speakers } else { any_named_speakers(edit rng) }
+  source = Layout(:float32, :separate, speakers)
+  target = interleaved(any_named_speakers(edit rng), :float32)
+  output = converted(speakers.map(_ => floats([1.0, -1.0])), source, target, :safe_level)
+  expect output[0].load_le32s(word => F32.from_bits(word)).all(level => level.abs() <= 1.0)
+}
+
+test "a speaker is heard just where the loss says that it is" (seed: u16) {
+  var rng = random.new(seed)
+  source = interleaved(any_named_speakers(edit rng))
+  (target, mixing) = (interleaved(any_named_speakers(edit rng)), either_level())
+  loss = loss_between(source, target, mixing)
+  for speaker in source.speakers {
+    solo = source.speakers.map(other => if other == speaker { 10_000 } else { 0 })
+    into = loss.mixed.first_where(mix => mix.speaker == speaker)?.into else [speaker]
+    expect played(solo, source, target, mixing).map(value => value != 0)
+      == target.speakers.map(other => into.has(other))
+  }
+}
+
+test "if the device has every speaker, mixing changes nothing" (a: Side, b: Side, seed: u16) {
+  var rng = random.new(seed)
+  (target, mixing) = (any_layout(edit rng, b), either_level())
+  speakers = target.speakers[rng.below(target.speakers.size)..].reversed()
+  source = Layout(a.format, a.arrangement, speakers)
+  input = any_sound(edit rng, source, 20)
+  expect loss_between(source, target, mixing) == loss_between(source, target)
+  expect converted(input, source, target, mixing) == converted(input, source, target, :off)
 }
