@@ -1,17 +1,20 @@
 // Whether a conversion stays within its buffers depends on sizes, and not on samples. That isn't
 // proved, so this tries every small size, and those at the limits of a vector and of a block.
 
-import audio_channels { Arrangement, Converter, Format, Layout, Speaker }
+import audio_channels { Arrangement, Converter, Format, Layout, Mixing, Speaker }
+import audio_channels as audio
 
 data Mismatch { what: Text }
 
 const channel_counts: List<Int> = List.filled_by(22, i => i + 1) + [31, 32, 33, 64, 65]
 const frame_counts: List<Int> = List.filled_by(41, i => i) + [63, 64, 65, 95, 96, 97]
 
-fn layouts(first_speaker: Int) -> List<Layout> {
+// Each layout starts with the named speakers, and has numbered ones after them.
+fn layouts(first_speaker: Int, named: [Speaker] = []) -> List<Layout> {
   var all = List<Layout>()
   for count in channel_counts {
-    speakers = List.filled_by(count, number => Speaker.aux(u16(first_speaker + number)))
+    numbered = List.filled_by(count, number => Speaker.aux(u16(first_speaker + number)))
+    speakers = copy (named + numbered)[..count]
     for format in Format.all {
       for arrangement in Arrangement.all { all.push(Layout(format, arrangement, speakers)) }
     }
@@ -20,8 +23,8 @@ fn layouts(first_speaker: Int) -> List<Layout> {
   all
 }
 
-fn check_sizes(source: Layout, target: Layout, bytes: [u8]) {
-  var converter = Converter(source, target), output = List<List<u8>>()
+fn check_sizes(source: Layout, target: Layout, bytes: [u8], mixing: Mixing = :off) {
+  var converter = Converter(source, target, mixing), output = List<List<u8>>()
   for frames in frame_counts {
     input = List.filled(source.buffer_count(), bytes[..frames * source.bytes_per_frame()])
     if converter.convert(input, edit output) != frames {
@@ -37,5 +40,14 @@ fn main() {
   // The last targets have none of the source's speakers.
   for target in layouts(0) + layouts(1) + layouts(100) {
     for source in sources { check_sizes(source, target, bytes) }
+  }
+
+  // At safe level every channel here is a sum, and at full level the numbered ones aren't.
+  mixed_sources = layouts(0, audio.stereo)
+  for target in layouts(0, audio.mono) {
+    for source in mixed_sources {
+      check_sizes(source, target, bytes, :safe_level)
+      check_sizes(source, target, bytes, :full_level)
+    }
   }
 }

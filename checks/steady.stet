@@ -1,6 +1,6 @@
 // Checks that a call's time doesn't depend on the sound, since a device's deadline doesn't.
 
-import audio_channels { Arrangement, Converter, Format, Layout }
+import audio_channels { Arrangement, Converter, Format, Layout, Mixing }
 import audio_channels as audio
 
 data TooSlow { what: Text }
@@ -16,9 +16,16 @@ const unusual_floats: List<u32> = [
   0, 1, 0x7f_ffff, 0x80_0000, 0x3f80_0000, 0x7f7f_ffff, 0x7f80_0000, 0x7f80_0001, 0x7fc0_0000,
 ]
 
-fn filled(source: Layout, bits: u32) -> List<List<u8>> {
-  count = 480 * source.bytes_per_frame() / 4
-  List.filled(source.buffer_count(), bits.le_bytes().repeat(count))
+// The channels take the floats in turn.
+fn filled(source: Layout, floats: [u32]) -> List<List<u8>> {
+  var buffers = List.filled(source.buffer_count(), List<u8>())
+  for _ in 0..480 {
+    for channel in 0..source.speakers.size {
+      buffers[channel % source.buffer_count()].put_le32(floats[channel % floats.size])
+    }
+  }
+
+  buffers
 }
 
 fn time(edit converter: Converter, input: [List<u8>], edit output: List<List<u8>>) -> Duration {
@@ -28,9 +35,9 @@ fn time(edit converter: Converter, input: [List<u8>], edit output: List<List<u8>
 }
 
 // The two sounds take turns, and only their best times count, so a busy machine doesn't matter.
-fn check_float(source: Layout, target: Layout, bits: u32) {
-  (ordinary, unusual) = (filled(source, F32(0.3).bits()), filled(source, bits))
-  var converter = Converter(source, target), output = List<List<u8>>()
+fn check_floats(source: Layout, target: Layout, mixing: Mixing, floats: [u32]) {
+  (ordinary, unusual) = (filled(source, [F32(0.3).bits()]), filled(source, floats))
+  var converter = Converter(source, target, mixing), output = List<List<u8>>()
   var ordinary_time = 1h, unusual_time = 1h
   for _ in 0..trials {
     ordinary_time = min(ordinary_time, time(edit converter, ordinary, edit output))
@@ -39,15 +46,37 @@ fn check_float(source: Layout, target: Layout, bits: u32) {
 
   if unusual_time > ordinary_time * max_slowdown {
     shape = "{source.speakers.size} {source.arrangement} to {target.arrangement} {target.format}"
-    fail TooSlow { what: "0x{bits.hex(8)}, as {shape}: {unusual_time} against {ordinary_time}" }
+    sound = "{floats.map(bits => bits.hex(8))} with mixing {mixing}"
+    fail TooSlow { what: "{sound}, as {shape}: {unusual_time} against {ordinary_time}" }
   }
 }
 
-fn check_layouts(source: Layout, target: Layout) {
+fn check_layouts(source: Layout, target: Layout, mixing: Mixing = :off) {
   for bits in unusual_floats {
-    check_float(source, target, bits)
-    check_float(source, target, bits | sign_bit)
+    check_floats(source, target, mixing, [bits])
+    check_floats(source, target, mixing, [bits | sign_bit])
   }
+}
+
+// A mix multiplies and adds, which can make a subnormal from floats that aren't.
+fn check_fading(format: Format, mixing: Mixing) {
+  source = Layout(:float32, :separate, audio.stereo)
+  target = Layout(format, :interleaved, audio.mono)
+  check_layouts(source, target, mixing)
+  for power in 20..=45 {
+    bits = F32(F64(0.1).powi(power)).bits()
+    check_floats(source, target, mixing, [bits])
+
+    // These two all but cancel.
+    check_floats(source, target, mixing, [bits, (bits + 1) | sign_bit])
+  }
+
+  // Terms with different gains cancel more closely, and these leave less than any normal float.
+  center = F32(2.4e-30)
+  left = -center * F32(0.5).sqrt()
+  three = Layout(:float32, :separate, audio.stereo + audio.mono)
+  floats = [left.bits(), left.bits(), center.bits()]
+  check_floats(three, Layout(format, :interleaved, audio.stereo), mixing, floats)
 }
 
 // Between them, these take every method that does arithmetic on floats.
@@ -60,5 +89,10 @@ fn main() {
         }
       }
     }
+  }
+
+  for format in Format.all {
+    check_fading(format, :safe_level)
+    check_fading(format, :full_level)
   }
 }

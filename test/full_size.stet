@@ -5,6 +5,19 @@ import audio_channels as audio
 
 data Mismatch { what: Text }
 
+const named: List<Speaker> = audio.surround_7_1 + [
+  :front_left_of_center,
+  :front_right_of_center,
+  :back_center,
+  :top_center,
+  :top_front_left,
+  :top_front_center,
+  :top_front_right,
+  :top_back_left,
+  :top_back_center,
+  :top_back_right,
+]
+
 fn convert(input: [List<u8>], source: Layout, target: Layout) -> List<List<u8>> {
   var converter = Converter(source, target), output = List<List<u8>>()
   _ = converter.convert_lists(input, edit output)
@@ -59,24 +72,35 @@ fn every_aux_speaker_gets_its_channel() {
 
 // These are the longest frames that are converted a group of channels at a time.
 fn every_speaker_comes_back_from_floats() {
-  named: List<Speaker> = audio.surround_7_1 + [
-    :front_left_of_center,
-    :front_right_of_center,
-    :back_center,
-    :top_center,
-    :top_front_left,
-    :top_front_center,
-    :top_front_right,
-    :top_back_left,
-    :top_back_center,
-    :top_back_right,
-  ]
   device = Layout(:int32, :interleaved, named + numbered(1 << 16))
   floats = Layout(:float32, :separate, device.speakers.reversed())
   var frames = List<u8>()
   for value in 0..110 * device.speakers.size { frames.put_le32(u32(value) << 9) }
   if convert(convert([frames], device, floats), floats, device)[0] != frames {
     fail Mismatch { what: "the largest layout didn't come back from floats" }
+  }
+}
+
+// Every named speaker is mixed to mono, which lowers all of the numbered ones too.
+fn every_speaker_is_mixed() {
+  source = Layout(:int16, :interleaved, named + numbered(1 << 16))
+  offers = [
+    Layout(:int16, :interleaved, audio.stereo),
+    Layout(:int16, :separate, numbered(1 << 16).reversed() + audio.mono),
+  ]
+  if audio.choose(source, offers, :safe_level) is not some(:lossy(1, _)) {
+    fail Mismatch { what: "the wrong offer to mix to" }
+  }
+
+  var converter = Converter(source, offers[1], :safe_level), output = List<List<u8>>()
+  _ = converter.convert([u16(10_000).le_bytes().repeat(100 * source.speakers.size)], edit output)
+
+  // The gains into the center total 7 + 6√½.
+  for channel, buffer in output {
+    expected: u16 = if channel == 1 << 16 { 10_000 } else { 889 }
+    if buffer != expected.le_bytes().repeat(100) {
+      fail Mismatch { what: "channel {channel} has the wrong mix" }
+    }
   }
 }
 
@@ -102,5 +126,6 @@ fn main() {
   every_sample_comes_back(:int24, 6)
   every_aux_speaker_gets_its_channel()
   every_speaker_comes_back_from_floats()
+  every_speaker_is_mixed()
   one_channel_is_ten_minutes_ahead()
 }
