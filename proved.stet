@@ -1,9 +1,12 @@
 // Rules about several calls, proved of the real converter. Nothing has to call these functions.
 
 import ./convert/converter { Converter }
+import ./convert/feeds { feed_of }
+import ./convert/mixed_sound { has_feed, has_mix, sent }
 import ./convert/sample
-import ./convert/sound { buffer_of, has_channel, sample_in }
+import ./convert/sound { buffer_of, sample_in }
 import ./layouts/layout { Layout }
+import ./layouts/mixing { Mixing }
 
 // Widening integer samples and narrowing them again gives back every frame, exactly as it was,
 // whatever the wider layout's arrangement and order, and whichever speakers it adds.
@@ -16,11 +19,13 @@ pub fn widening_is_undone(source: Layout, wide: Layout, input: [[u8]]) -> ProofO
 
   var there = Converter(source, wide), back = Converter(wide, source)
   var widened = List<List<u8>>(), output = List<List<u8>>()
-  spec sent = there.streams(input)
+  spec streams = there.streams(input)
   frames = there.convert(input, edit widened)
   spec returned = back.streams(widened.map(list => list[..]))
   frames_back = back.convert_lists(widened, edit output)
 
+  proof mixed_sound.unmixed_is_sound(widened, streams, source, wide, :off, frames)
+  proof mixed_sound.unmixed_is_sound(output, returned, wide, source, :off, frames_back)
   proof sizes_agree(frames, frames_back, wide.bytes_per_frame())
   prove every channel in 0..source.speakers.size {
     every frame in 0..frames {
@@ -33,9 +38,9 @@ pub fn widening_is_undone(source: Layout, wide: Layout, input: [[u8]]) -> ProofO
       )
     }
   } by {
-    sample_comes_back(source, wide, sent, widened, returned, output, frames, frame, channel)
+    sample_comes_back(source, wide, streams, widened, returned, output, frames, frame, channel)
     sound.frame_is_its_bytes(
-      sent[buffer_of(source, channel)],
+      streams[buffer_of(source, channel)],
       input[buffer_of(source, channel)],
       source,
       frame,
@@ -79,7 +84,7 @@ proof fn sizes_agree(a: Int, b: Int, step: Int) {
 proof fn sample_comes_back(
   source: Layout,
   wide: Layout,
-  sent: [[u8]],
+  streams: [[u8]],
   widened: [List<u8>],
   returned: [[u8]],
   output: [List<u8>],
@@ -91,20 +96,20 @@ proof fn sample_comes_back(
   require 0 <= frame < frames,
     0 <= channel < source.speakers.size,
     wide.speakers.has(source.speakers[channel])
-  require sent.size == source.buffer_count(), returned.size == widened.size
+  require streams.size == source.buffer_count(), returned.size == widened.size
   require every index, buffer in widened { returned[index] == buffer }
-  require sound.has_sound(widened, sent, source, wide, frames)
+  require sound.has_sound(widened, streams, source, wide, frames)
   require sound.has_sound(output, returned, wide, source, frames)
 
   claim is_kept(
-    sent[buffer_of(source, channel)],
+    streams[buffer_of(source, channel)],
     output[buffer_of(source, channel)],
     source,
     frame,
     channel,
   )
 
-  word = sample_in(sent[buffer_of(source, channel)], source, frame, channel)
+  word = sample_in(streams[buffer_of(source, channel)], source, frame, channel)
   if wide.channel_of(source.speakers[channel]) is some(other) {
     sample.widening_is_undone(word, source.format, wide.format)
   }
@@ -143,8 +148,19 @@ pub fn cutting_changes_nothing(
     }
   } by {
     sample_is_in_one_piece(
-      source, target, streams, early_streams, late_streams, output, early, late, early_frames,
-      late_frames, frame, channel,
+      source,
+      target,
+      converter.mixing(),
+      streams,
+      early_streams,
+      late_streams,
+      output,
+      early,
+      late,
+      early_frames,
+      late_frames,
+      frame,
+      channel,
     )
   }
 
@@ -200,6 +216,7 @@ proof fn frames_add_up(
 proof fn sample_is_in_one_piece(
   source: Layout,
   target: Layout,
+  mixing: Mixing,
   streams: [[u8]],
   early_streams: [[u8]],
   late_streams: [[u8]],
@@ -221,9 +238,9 @@ proof fn sample_is_in_one_piece(
       and late_streams[index] == stream[used..]
   }
 
-  require sound.has_sound(early, early_streams, source, target, early_frames)
-  require sound.has_sound(late, late_streams, source, target, late_frames)
-  require sound.has_sound(output, streams, source, target, early_frames + late_frames)
+  require has_mix(early, early_streams, source, target, mixing, early_frames)
+  require has_mix(late, late_streams, source, target, mixing, late_frames)
+  require has_mix(output, streams, source, target, mixing, early_frames + late_frames)
   require early_frames >= 0,
     late_frames >= 0,
     0 <= frame < early_frames + late_frames,
@@ -231,33 +248,23 @@ proof fn sample_is_in_one_piece(
 
   claim is_same_sample(output, early, late, target, early_frames, frame, channel)
 
-  prove has_channel(
-    output[buffer_of(target, channel)],
-    streams,
-    source,
-    target,
-    early_frames + late_frames,
-    channel,
-  )
-  prove has_channel(
-    early[buffer_of(target, channel)],
-    early_streams,
-    source,
-    target,
-    early_frames,
-    channel,
-  )
-  if source.channel_of(target.speakers[channel]) is some(from) {
-    index = buffer_of(source, from)
-    if frame >= early_frames {
-      sound.frame_is_its_bytes(
-        streams[index],
-        late_streams[index],
-        source,
-        frame,
-        frame - early_frames,
-        from,
-      )
-    }
+  feed = feed_of(source, target, mixing, channel)
+  index = buffer_of(target, channel)
+  (piece, at) = if frame < early_frames {
+    (early_streams, frame)
+  } else {
+    (late_streams, frame - early_frames)
   }
+
+  prove has_feed(output[index], feed, streams, source, target, early_frames + late_frames, channel)
+  prove has_feed(early[index], feed, early_streams, source, target, early_frames, channel)
+  prove has_feed(late[index], feed, late_streams, source, target, late_frames, channel)
+  prove every from in 0..source.speakers.size {
+    sent(streams, source, frame, from) == sent(piece, source, at, from)
+  } by {
+    buffer = buffer_of(source, from)
+    sound.frame_is_its_bytes(streams[buffer], piece[buffer], source, frame, at, from)
+  }
+
+  mixed_sound.only_terms_are_heard(feed, streams, piece, source, target, frame, at)
 }

@@ -27,26 +27,31 @@ pub const named_speakers: List<Speaker> = [
   :top_back_right,
 ]
 
-table written_rule(name: Str) -> Str {
-  "front_center" => "front_left and front_right at h"
-  "front_left"   => "front_center at h"
-  "side_left"    => "back_left at 1; front_left at h; front_center at ½"
-  "back_left"    => "side_left at 1; back_center at h; front_left at h; front_center at ½"
-  else           => ""
+fn written_rule(name: Str) -> Text {
+  match name {
+    "front_center" => "front_left and front_right at h"
+    "front_left" => "front_center at h"
+    "side_left" => "back_left at 1; front_left at h; front_center at ½"
+    "back_left" => "side_left at 1; back_center at h; front_left at h; front_center at ½"
+    "back_center" => "back_left and back_right at h; side_left and side_right at h; "
+      + "front_left and front_right at ½; front_center at ½"
+    else => ""
+  }
 }
 
 fn rule(name: Str) -> Text {
-  if name.contains("right") {
-    return rule(name.replace("right", "left")).replace("left", "right")
+  if not name.contains("right") { return rule_on_left(name) }
+  rule_on_left(name.replace("right", "left")).replace("left", "right")
+}
+
+fn rule_on_left(name: Str) -> Text {
+  first = match name {
+    "top_center" => "front_center"
+    "front_left_of_center" => "front_left"
+    else => name.strip_prefix("top_") else return written_rule(name)
   }
 
-  if name == "top_center" { return rule("top_front_center") }
-  if name == "front_left_of_center" { return rule("top_front_left") }
-  if name.strip_prefix("top_") is some(beneath) { return "{beneath} at 1; {rule(beneath)}" }
-  if name != "back_center" { return written_rule(name) }
-
-  "back_left and back_right at h; side_left and side_right at h; "
-    + "front_left and front_right at ½; front_center at ½"
+  "{first} at 1; {written_rule(first)}"
 }
 
 // The device's speakers that play one of the source's, and their gain. There are none if it's

@@ -1,6 +1,6 @@
 // Works out which of the source's channels feed each of the target's, and at what gains.
 
-import ../layouts/layout { Layout, Speaker }
+import ../layouts/layout { Layout, Speaker, max_speakers }
 import ../layouts/mixing { Gain, Mix, Mixing, Total, mixes, overload }
 
 // One of the source's channels, as a part of a sum.
@@ -16,6 +16,10 @@ pub type Divisor = Total where it >= 1
 
 // Returns a feed for each of the target's channels.
 pub fn between(source: Layout, target: Layout, mixing: Mixing) -> List<Feed> {
+  claim never panics
+  claim result.size == target.speakers.size
+  claim every channel, feed in result { feed == feed_of(source, target, mixing, channel) }
+
   mixed = mixes(source, target, mixing)
   divisor = divisor_for(source, mixed, mixing)
   var feeds = List<Feed>()
@@ -27,11 +31,29 @@ pub fn between(source: Layout, target: Layout, mixing: Mixing) -> List<Feed> {
 }
 
 fn divisor_for(source: Layout, mixed: [Mix], mixing: Mixing) -> Divisor {
+  require mixed.size <= max_speakers
+
   if mixing == :safe_level and overload(source, mixed) is some(total) { total } else { 1 }
 }
 
 // `route` is the speaker's own channel in the source.
 fn terms_into(speaker: Speaker, route: Size?, source: Layout, mixed: [Mix]) -> List<Term> {
+  require mixed.size <= max_speakers, every mix in mixed { source.speakers.has(mix.speaker) }
+
+  claim never panics
+  claim every term in result {
+    term.channel == route or any mix in mixed {
+      mix.into.has(speaker) and term.channel == source.channel_of(mix.speaker)
+    }
+  }
+
+  claim if mixed.is_empty() {
+    result == match route {
+      some(channel) => [Term { channel, gain: 1 }]
+      none => []
+    }
+  }
+
   var terms = List<Term>()
   if route is some(channel) { terms.push(Term { channel, gain: 1 }) }
   for mix in mixed {
@@ -53,6 +75,10 @@ fn feed_from(take terms: List<Term>, divisor: Divisor) -> Feed {
 pub spec fn feed_of(source: Layout, target: Layout, mixing: Mixing, channel: Int) -> Feed {
   opaque
 
+  claim every from: Int {
+    if result.has(from) { 0 <= from < source.speakers.size }
+  }
+
   speaker = target.speakers.get(channel) else return :silent
   mixed = mixes(source, target, mixing)
   terms = terms_into(speaker, source.channel_of(speaker), source, mixed)
@@ -66,4 +92,14 @@ pub spec fn Feed.has(self, channel: Int) -> Bool {
     :direct(only) => only == channel
     :sum(terms, _) => any term in terms { term.channel == channel }
   }
+}
+
+pub proof fn unmixed_is_direct(source: Layout, target: Layout, mixing: Mixing, channel: Int) {
+  require mixes(source, target, mixing).is_empty(), 0 <= channel < target.speakers.size
+
+  claim feed_of(source, target, mixing, channel)
+    == match source.channel_of(target.speakers[channel]) {
+      some(own) => :direct(own)
+      none => :silent
+    }
 }

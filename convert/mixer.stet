@@ -4,12 +4,17 @@
 // row that's made from those, and another plan arranges them as the target wants. Neither plan
 // changes a sample.
 
-import ../layouts/format { Format }
+part proofs/mixer
+
 import ../layouts/layout { Layout }
 import ../layouts/mixing { Mixing }
-import ./feeds { Divisor, Feed, Term }
-import ./plan { Plan }
-import ./samples
+import ./feeds { Feed, Term, feed_of }
+import ./grid { is_same }
+import ./mixed_sound { has_block, has_room, heard, sent, sum_of }
+import ./outputs { keeps_start }
+import ./plan { Plan, is_block }
+import ./samples { word_at }
+import ./sound { buffer_of, sample_in }
 import ./sums
 
 // The rows and sums of this many frames stay in the cache.
@@ -18,30 +23,42 @@ const max_block_frames = 512
 pub type Mixer {
   // The most frames that `convert` takes at once.
   pub readonly block_frames: Size,
+  mixing: ProofOnly<Mixing>,
   feeds: List<Feed>,
   separator: Plan,
   arranger: Plan,
   // Scratch space for a block.
   source_rows: List<List<u8>>,
   target_rows: List<List<u8>>,
-  adder: Adder,
+  scratch: Scratch,
 } where block_frames > 0
+  claim @separator.target == @separator.source.separated()
+  claim @arranger.source == @arranger.target.separated()
+  claim are_rows_for(@source_rows, @separator.source, @block_frames)
+  claim @target_rows.size == @feeds.size == @arranger.target.speakers.size
+  claim every channel, feed in @feeds {
+    feed == feed_of(@separator.source, @arranger.target, @mixing, channel)
+  }
 
 // Scratch space for one channel's sums.
-type Adder { totals: List<F64>, floats: List<u8> }
+type Scratch { totals: List<F64>, floats: List<u8> }
 
 pub fn Mixer.new(source: Layout, target: Layout, mixing: Mixing) -> Mixer {
+  claim never panics
+  claim result.is_for(source, target, mixing)
+
   separator = Plan(source, source.separated())
   arranger = Plan(target.separated(), target)
   block_frames = min(max_block_frames, min(separator.block_frames, arranger.block_frames))
   Mixer {
     block_frames,
+    mixing: proof_only(mixing),
     feeds: feeds.between(source, target, mixing),
     separator,
     arranger,
     source_rows: rows_for(source, block_frames),
     target_rows: rows_for(target, block_frames),
-    adder: Adder {
+    scratch: Scratch {
       totals: List.filled(block_frames, 0.0),
       floats: List.filled(4 * block_frames, u8(0)),
     },
@@ -61,20 +78,41 @@ pub fn Mixer.convert(
   first: Size,
   count: Size,
 ) {
+  spec source = old @separator.source
+  spec target = old @arranger.target
+  spec start = first * target.bytes_per_frame()
+
   require count <= @block_frames
+  proved require is_block(block, source, count),
+    every index in 0..source.buffer_count() { is_same(input(index), block[index]) }
+  proved require has_room(output, target, start, count)
+
+  claim @is_for(source, target, old @mixing)
+  claim keeps_start(old output, output, start)
+  claim has_block(output, block, source, target, @mixing, start, count)
 
   @separator.convert(input, block, edit @source_rows, 0, count)
+  proof source_is_separated(@separator, @source_rows, block, count)
 
-  (from, to) = (@separator.source.format, @arranger.target.format)
-  size = count * to.size
+  size = count * @arranger.target.format.size
   for channel, feed in @feeds {
-    edit row = @target_rows[channel][..size]
-    match feed {
-      :silent => samples.silence(edit row, to)
-      :direct(index) =>
-        samples.convert(@source_rows[index][..count * from.size], from, edit row, to, count)
-      :sum(terms, divisor) => @adder.add_up(terms, divisor, @source_rows, from, edit row, to, count)
+    invariant @target_rows.size == @feeds.size
+    invariant every done in 0..channel {
+      size <= @target_rows[done].size
+        and has_row(@target_rows[done][..size], @feeds[done], block, source, target, count)
     }
+
+    edit row = @target_rows[channel][..size]
+    fill_row(
+      edit row,
+      feed,
+      @source_rows,
+      block,
+      @separator.source,
+      @arranger.target,
+      count,
+      edit @scratch,
+    )
   }
 
   spec rows = @target_rows.map(row => row[..size])
@@ -85,24 +123,61 @@ pub fn Mixer.convert(
     first,
     count,
   )
+  proof rows_are_arranged(@arranger, output, rows, block, source, @mixing, start, count)
 }
 
-fn Adder.add_up(
-  edit self,
-  terms: [Term],
-  divisor: Divisor,
+// Makes one of the target's rows from the source's.
+inline fn fill_row(
+  edit row: [u8],
+  feed: Feed,
   rows: [List<u8>],
-  from: Format,
-  edit output: [u8],
-  to: Format,
+  block: ProofOnly<[[u8]]>,
+  source: Layout,
+  target: Layout,
   count: Size,
+  edit scratch: Scratch,
 ) {
-  edit totals = @totals[..count]
-  totals.fill(0.0)
-  for term in terms {
-    sums.add(rows[term.channel][..count * from.size], from, term.gain, edit totals)
+  proved require has_source(rows, block, source, count), row.size == count * target.format.size
+
+  claim has_row(row, feed, block, source, target, count)
+
+  (from, to) = (source.format, target.format)
+  match feed {
+    :silent => samples.silence(edit row, to)
+    :direct(index) => samples.convert(rows[index][..count * from.size], from, edit row, to, count)
+    :sum(terms, divisor) => {
+      edit totals = scratch.totals[..count]
+      add_terms(edit totals, terms, rows, block, source)
+      sums.finish(totals, divisor, edit scratch.floats[..4 * count])
+      samples.convert(scratch.floats[..4 * count], :float32, edit row, to, count)
+    }
+  }
+}
+
+inline fn add_terms(
+  edit totals: [F64],
+  terms: [Term],
+  rows: [List<u8>],
+  block: ProofOnly<[[u8]]>,
+  source: Layout,
+) {
+  proved require has_source(rows, block, source, totals.size)
+
+  claim every frame in 0..totals.size {
+    identical(totals[frame], sum_of(terms, terms.size, block, source, frame))
   }
 
-  sums.finish(totals, divisor, edit @floats[..4 * count])
-  samples.convert(@floats[..4 * count], :float32, edit output, to, count)
+  totals.fill(0.0)
+  size = totals.size * source.format.size
+  for done, term in terms {
+    invariant every frame in 0..totals.size {
+      identical(totals[frame], sum_of(terms, done, block, source, frame))
+    }
+
+    sums.add(rows[term.channel][..size], source.format, term.gain, edit totals)
+  }
+}
+
+pub spec fn Mixer.is_for(self, source: Layout, target: Layout, mixing: Mixing) -> Bool {
+  @separator.source == source and @arranger.target == target and @mixing == mixing
 }

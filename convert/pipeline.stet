@@ -2,9 +2,12 @@
 
 import ../layouts/layout { Layout }
 import ../layouts/mixing { Mixing, mixes }
-import ./mixed_sound
+import ./feeds { feed_of }
+import ./grid { is_same }
+import ./mixed_sound { has_block, has_feed, has_room }
 import ./mixer { Mixer }
-import ./plan { Plan }
+import ./outputs { keeps_start }
+import ./plan { Plan, is_block }
 import ./sound { buffer_of }
 
 pub type Pipeline {
@@ -15,6 +18,12 @@ pub type Pipeline {
   pub readonly block_frames: Size,
   engine: Engine,
 } where block_frames > 0
+  claim match @engine {
+    :plan(plan) => plan.source == @source
+      and plan.target == @target
+      and mixes(@source, @target, @mixing).is_empty()
+    :mixer(mixer) => mixer.is_for(@source, @target, @mixing)
+  }
 
 type Engine = plan(Plan) | mixer(Mixer)
 
@@ -45,9 +54,54 @@ pub inline fn Pipeline.convert(
   first: Size,
   count: Size,
 ) {
+  spec start = first * (old @target).bytes_per_frame()
+
+  proved require is_block(block, @source, count),
+    every index in 0..@source.buffer_count() { is_same(input(index), block[index]) }
+  proved require has_room(output, @target, start, count)
+
+  claim @has_settings_of(old self)
+  claim keeps_start(old output, output, start)
+  claim has_block(output, block, @source, @target, @mixing, start, count)
+
   match edit @engine {
-    :plan(plan) => plan.convert(input, block, edit output, first, count)
+    :plan(plan) => {
+      plan.convert(input, block, edit output, first, count)
+      proof block_is_unmixed(plan, @mixing, output, block, start, count)
+    }
     :mixer(mixer) => mixer.convert(input, block, edit output, first, count)
+  }
+}
+
+proof fn block_is_unmixed(
+  plan: Plan,
+  mixing: Mixing,
+  output: [List<u8>],
+  block: [[u8]],
+  start: Int,
+  count: Int,
+) {
+  spec source = plan.source
+  spec target = plan.target
+  spec end = start + count * target.bytes_per_frame()
+
+  require mixes(source, target, mixing).is_empty(), plan.has_block(output, block, start, count)
+
+  claim has_block(output, block, source, target, mixing, start, count)
+
+  prove every channel in 0..target.speakers.size {
+    written = output[buffer_of(target, channel)][start..end]
+    has_feed(
+      written,
+      feed_of(source, target, mixing, channel),
+      block,
+      source,
+      target,
+      count,
+      channel,
+    )
+  } by {
+    mixed_sound.unmixed_is_played(block, source, target, mixing, channel)
   }
 }
 

@@ -18,6 +18,8 @@ const faintest_level: F32 = 1e-30
 pub simd fn add(row: [u8], format: Format, gain: Gain, edit sums: [F64]) {
   require row.size == sums.size * format.size
 
+  claim is_added(row, format, gain, old sums, sums)
+
   simd512.enable()
   match format {
     :uint8 => add_as(row, :uint8, gain, edit sums)
@@ -32,7 +34,21 @@ pub simd fn add(row: [u8], format: Format, gain: Gain, edit sums: [F64]) {
 inline fn add_as(row: [u8], format: Format, gain: Gain, edit sums: [F64]) {
   require row.size == sums.size * format.size
 
+  claim is_added(row, format, gain, old sums, sums)
+
   for i in 0..sums.size {
+    invariant every k in 0..sums.size {
+      before = (old sums)[k]
+      identical(
+        sums[k],
+        if k < i {
+          plus(before, word_at(row, k * format.size, format), format, gain)
+        } else {
+          before
+        },
+      )
+    }
+
     sums[i] = plus(sums[i], samples.load(row, i * format.size, format), format, gain)
   }
 }
@@ -41,8 +57,16 @@ inline fn add_as(row: [u8], format: Format, gain: Gain, edit sums: [F64]) {
 pub simd fn finish(sums: [F64], divisor: Divisor, edit floats: [u8]) {
   require floats.size == 4 * sums.size
 
+  claim every i in 0..sums.size {
+    word_at(floats, 4 * i, :float32) == divided(sums[i], divisor).bits()
+  }
+
   simd512.enable()
   for i in 0..sums.size {
+    invariant every k in 0..i {
+      word_at(floats, 4 * k, :float32) == divided(sums[k], divisor).bits()
+    }
+
     samples.store(edit floats, 4 * i, :float32, divided(sums[i], divisor).bits())
   }
 }
@@ -67,4 +91,10 @@ pub inline fn divided(sum: F64, divisor: Divisor) -> F32 {
   level = sum * (1.0 / F64(divisor.units))
   audible = if level.abs() >= F64(F32.smallest_normal()) { level } else { 0.0 }
   F32(audible.clamp(-F64(F32.max_value()), F64(F32.max_value())))
+}
+
+pub spec fn is_added(row: [u8], format: Format, gain: Gain, before: [F64], after: [F64]) -> Bool {
+  after.size == before.size and every i in 0..after.size {
+    identical(after[i], plus(before[i], word_at(row, i * format.size, format), format, gain))
+  }
 }

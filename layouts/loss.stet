@@ -56,6 +56,7 @@ pub Loss is Shown {
 
 pub fn between(source: Layout, target: Layout, mixing: Mixing = :off) -> Loss {
   claim describes(result, source, target, mixing)
+  claim result.is_lossless() == keeps_everything(source, target)
 
   kept = Set.of(target.speakers)
   mixed = mixes(source, target, mixing)
@@ -110,6 +111,30 @@ pub fn choose(source: Layout, offers: [Layout], mixing: Mixing = :off) -> Choice
 // The best offer has the lowest rank. The first four numbers are its loss. The others break ties,
 // in favor of the offer that's most like the source.
 fn rank(source: Layout, offer: Layout, mixing: Mixing) -> (Int, Int, Int, Int, Int, Int) {
+  spec mixed = mixes(source, offer, mixing)
+
+  claim result.0 == source.speakers.count(speaker => is_dropped(speaker, offer, mixing))
+  claim result.1 == mixed.size
+  claim result.2
+    == if mixing == :off {
+      0
+    } else {
+      -offer.speakers.count(speaker => is_fed(speaker, source, mixed))
+    }
+
+  claim result.3 == if rounds(source, offer, mixing) { 33 - offer.format.precision } else { 0 }
+  claim keeps_everything(source, offer) == (result.0 == 0 and result.1 == 0 and result.3 == 0)
+  claim if result.0 == 0 and result.1 == 0 and mixing != :off {
+    result.2 == -source.speakers.size
+  } by {
+    own_channels_are_fed(source, offer)
+    count_same(
+      offer.speakers,
+      speaker => is_fed(speaker, source, mixed),
+      speaker => source.speakers.has(speaker),
+    )
+  }
+
   loss = between(source, offer, mixing)
 
   // Without mixing, offers that drop as many speakers have as many channels with a source.
@@ -128,6 +153,17 @@ fn count_fed(source: Layout, target: Layout, mixed: [Mix]) -> Size {
 
   own = Set.of(source.speakers)
   target.speakers.count(speaker => own.has(speaker) or mixed.any(mix => mix.into.has(speaker)))
+}
+
+// So the number of channels with a source never ranks a lossy offer above a lossless one.
+proof fn own_channels_are_fed(source: Layout, target: Layout) {
+  require every speaker in source.speakers { target.speakers.has(speaker) }
+
+  claim target.speakers.count(speaker => source.speakers.has(speaker)) == source.speakers.size
+
+  fed = target.speakers.filter(speaker => source.speakers.has(speaker))
+  pigeonhole(fed, speaker => speaker, source.speakers)
+  pigeonhole(source.speakers, speaker => speaker, fed)
 }
 
 // The claims above are written in these terms.

@@ -18,15 +18,27 @@ pub data Mix { speaker: Speaker, into: List<Speaker>, gain: Gain }
 
 // Returns the mixes in the source's order.
 pub fn mixes(source: Layout, target: Layout, mixing: Mixing) -> List<Mix> {
+  claim never panics
+  claim result.size <= max_speakers
+  claim every mix in result { source.speakers.has(mix.speaker) }
+  claim result
+    == if mixing == :off {
+      []
+    } else {
+      source.speakers.filter_map(speaker => mix_of(speaker, target))
+    }
+
   if mixing == :off { return [] }
   source.speakers.filter_map(speaker => mix_of(speaker, target))
 }
 
 // Returns none if the target has the speaker, or has nowhere to mix it.
 pub fn mix_of(speaker: Speaker, target: Layout) -> Mix? {
+  claim never panics
   claim if result is some(mix) {
     mix.speaker == speaker
       and not target.speakers.has(speaker)
+      and not mix.into.is_empty()
       and every other in mix.into { target.speakers.has(other) }
   }
 
@@ -43,6 +55,8 @@ type Alternative = (List<Speaker>, Gain)
 
 // The places where a speaker can be mixed, best first.
 fn alternatives(speaker: Speaker) -> List<Alternative> {
+  claim every alternative in result { not alternative.0.is_empty() }
+
   other = nearest(speaker) else return alternatives_at_ear_level(speaker)
   first: List<Alternative> = [([other], 1)]
   first + alternatives_at_ear_level(other)
@@ -91,9 +105,25 @@ fn alternatives_at_ear_level(speaker: Speaker) -> List<Alternative> {
 pub fn overload(source: Layout, mixed: [Mix]) -> Total? {
   require mixed.size <= max_speakers
 
+  claim never panics
+  claim every speaker: Speaker { total_of(speaker, source, mixed) <= (result else 1).units }
+  claim if result is some(total) {
+    total > 1 and any speaker: Speaker { total_of(speaker, source, mixed) == total.units }
+  }
+
   var greatest: Total = 1
-  for mix in mixed {
-    for speaker in mix.into { greatest = max(greatest, total_into(speaker, source, mixed)) }
+  for done, mix in mixed {
+    invariant every earlier in mixed[..done] {
+      every speaker in earlier.into { total_of(speaker, source, mixed) <= greatest.units }
+    }
+
+    spec before = greatest
+    for at, speaker in mix.into {
+      invariant greatest >= before
+      invariant every other in mix.into[..at] { total_of(other, source, mixed) <= greatest.units }
+
+      greatest = max(greatest, total_into(speaker, source, mixed))
+    }
   }
 
   if greatest > 1 { greatest } else { none }
@@ -102,10 +132,22 @@ pub fn overload(source: Layout, mixed: [Mix]) -> Total? {
 fn total_into(speaker: Speaker, source: Layout, mixed: [Mix]) -> Total {
   require mixed.size <= max_speakers
 
+  claim never panics
+  claim result.units == total_of(speaker, source, mixed)
+
   var total: Total = if source.speakers.has(speaker) { 1 } else { 0 }
-  for mix in mixed {
+  for done, mix in mixed {
+    invariant total.units == total_of(speaker, source, mixed[..done])
+    invariant 0 <= total.units <= (done + 1) * Total(1).units
+
     if mix.into.has(speaker) { total += mix.gain }
   }
 
   total
+}
+
+// The gains into a speaker, in the units of their last decimal place.
+pub spec fn total_of(speaker: Speaker, source: Layout, mixed: [Mix]) -> Int {
+  own = if source.speakers.has(speaker) { Total(1).units } else { 0 }
+  own + mixed.sum(mix => if mix.into.has(speaker) { mix.gain.units } else { 0 })
 }

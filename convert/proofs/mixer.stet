@@ -1,0 +1,83 @@
+// What a mixer's rows hold after each of its steps.
+
+part of mixer
+
+spec fn are_rows_for(rows: [List<u8>], layout: Layout, frames: Int) -> Bool {
+  rows.size == layout.speakers.size
+    and every row in rows { row.size == frames * layout.format.size }
+}
+
+// Whether each of the source's channels is in its row.
+spec fn has_source(rows: [List<u8>], block: [[u8]], source: Layout, count: Int) -> Bool {
+  rows.size == source.speakers.size and every channel, row in rows {
+    every frame in 0..count {
+      word_at(row, frame * source.format.size, source.format) == sent(block, source, frame, channel)
+    }
+  }
+}
+
+// Whether a row has what a channel with this feed should play.
+spec fn has_row(
+  row: [u8],
+  feed: Feed,
+  block: [[u8]],
+  source: Layout,
+  target: Layout,
+  count: Int,
+) -> Bool {
+  opaque
+
+  every frame in 0..count {
+    word_at(row, frame * target.format.size, target.format)
+      == heard(feed, block, source, target, frame)
+  }
+}
+
+proof fn source_is_separated(plan: Plan, rows: [List<u8>], block: [[u8]], count: Int) {
+  spec source = plan.source
+
+  require plan.target == source.separated(), count >= 0, plan.has_block(rows, block, 0, count)
+
+  claim has_source(rows, block, source, count)
+
+  prove every channel, row in rows {
+    every frame in 0..count {
+      word_at(row, frame * source.format.size, source.format) == sent(block, source, frame, channel)
+    }
+  } by {
+    prove source.channel_of(source.speakers[channel]) == channel
+    sound.read_row(row[0..count * source.format.size], plan.target, frame, channel)
+  }
+}
+
+proof fn rows_are_arranged(
+  plan: Plan,
+  output: [List<u8>],
+  rows: [[u8]],
+  block: [[u8]],
+  source: Layout,
+  mixing: Mixing,
+  start: Int,
+  count: Int,
+) {
+  spec target = plan.target
+  spec end = start + count * target.bytes_per_frame()
+
+  require plan.source == target.separated(), plan.has_block(output, rows, start, count)
+  require rows.size == target.speakers.size
+  require every channel, row in rows {
+    has_row(row, feed_of(source, target, mixing, channel), block, source, target, count)
+  }
+
+  claim has_block(output, block, source, target, mixing, start, count)
+
+  prove every channel in 0..target.speakers.size {
+    every frame in 0..count {
+      sample_in(output[buffer_of(target, channel)][start..end], target, frame, channel)
+        == heard(feed_of(source, target, mixing, channel), block, source, target, frame)
+    }
+  } by {
+    prove plan.source.channel_of(target.speakers[channel]) == channel
+    sound.read_row(rows[channel], plan.source, frame, channel)
+  }
+}
