@@ -4,9 +4,11 @@ import ./convert/converter { Converter }
 import ./convert/feeds { feed_of }
 import ./convert/mixed_sound { has_feed, has_mix, sent }
 import ./convert/sample
+import ./convert/sums
 import ./convert/sound { buffer_of, sample_in }
-import ./layouts/layout { Layout }
-import ./layouts/mixing { Mixing }
+import ./layouts/layout { Layout, Speaker }
+import ./layouts/loss
+import ./layouts/mixing { Mixing, mixes }
 
 // Widening integer samples and narrowing them again gives back every frame, exactly as it was,
 // whatever the wider layout's arrangement and order, and whichever speakers it adds.
@@ -267,4 +269,117 @@ proof fn sample_is_in_one_piece(
   }
 
   mixed_sound.only_terms_are_heard(feed, streams, piece, source, target, frame, at)
+}
+
+// The rules of mixing. `has_mix` is what each call of `convert` claims of its output.
+
+// Whether the loss lets one of the target's speakers play one of the source's.
+spec fn may_play(speaker: Speaker, from: Speaker, lost: loss.Loss) -> Bool {
+  speaker == from or any mix in lost.mixed { mix.speaker == from and mix.into.has(speaker) }
+}
+
+// A speaker plays only its own channel and those that the loss says are mixed into it. Whatever
+// else differs between two inputs, it plays the same.
+pub proof fn nothing_else_is_heard(
+  source: Layout,
+  target: Layout,
+  mixing: Mixing,
+  a: [[u8]],
+  b: [[u8]],
+  output_a: [List<u8>],
+  output_b: [List<u8>],
+  frame: Size,
+  channel: Size,
+) {
+  spec index = buffer_of(target, channel)
+
+  require channel < target.speakers.size
+  require has_mix(output_a, a, source, target, mixing, frame + 1)
+  require has_mix(output_b, b, source, target, mixing, frame + 1)
+  require every from, speaker in source.speakers {
+    if may_play(target.speakers[channel], speaker, loss.between(source, target, mixing)) {
+      sent(a, source, frame, from) == sent(b, source, frame, from)
+    }
+  }
+
+  claim sample_in(output_a[index], target, frame, channel)
+    == sample_in(output_b[index], target, frame, channel)
+
+  feed = feed_of(source, target, mixing, channel)
+  feeds.terms_are_mixed(source, target, mixing, channel)
+  mixed_sound.only_terms_are_heard(feed, a, b, source, target, frame, frame)
+}
+
+// With no channel of its own, and none mixed into it, a speaker is silent.
+pub proof fn unfed_is_silent(
+  source: Layout,
+  target: Layout,
+  mixing: Mixing,
+  input: [[u8]],
+  output: [List<u8>],
+  frame: Size,
+  channel: Size,
+) {
+  require channel < target.speakers.size, has_mix(output, input, source, target, mixing, frame + 1)
+  require every speaker in source.speakers {
+    not may_play(target.speakers[channel], speaker, loss.between(source, target, mixing))
+  }
+
+  claim sample_in(output[buffer_of(target, channel)], target, frame, channel)
+    == sample.silent_word(target.format)
+
+  feeds.terms_are_mixed(source, target, mixing, channel)
+}
+
+// Unless mixing is asked for and the device lacks a speaker, the loss is the one without mixing,
+// and every speaker has its own sample or silence.
+pub proof fn needless_mixing_changes_nothing(
+  source: Layout,
+  target: Layout,
+  mixing: Mixing,
+  input: [[u8]],
+  output: [List<u8>],
+  frames: Size,
+) {
+  require mixing == :off or every speaker in source.speakers { target.speakers.has(speaker) }
+  require has_mix(output, input, source, target, mixing, frames)
+
+  claim loss.between(source, target, mixing) == loss.between(source, target, :off)
+  claim sound.has_sound(output, input, source, target, frames)
+
+  prove mixes(source, target, mixing).is_empty()
+
+  mixed_sound.unmixed_is_sound(output, input, source, target, mixing, frames)
+}
+
+// At safe level, sound within full scale stays within full scale. Integers can't do otherwise.
+pub proof fn safe_level_stays_in_scale(
+  source: Layout,
+  target: Layout,
+  input: [[u8]],
+  output: [List<u8>],
+  frame: Size,
+  channel: Size,
+) {
+  require target.format == :float32, channel < target.speakers.size
+  require has_mix(output, input, source, target, :safe_level, frame + 1)
+  require every from in 0..source.speakers.size {
+    sums.is_in_scale(sent(input, source, frame, from), source.format)
+  }
+
+  claim F32.from_bits(sample_in(output[buffer_of(target, channel)], target, frame, channel)).abs()
+    <= 1.0
+
+  feed = feed_of(source, target, :safe_level, channel)
+  prove sample_in(output[buffer_of(target, channel)], target, frame, channel)
+    == mixed_sound.heard(feed, input, source, target, frame)
+  feeds.safe_gains_fit(source, target, channel)
+  if feed is :sum(terms, divisor) {
+    prove every term in terms { feed.has(term.channel) }
+    mixed_sound.sum_is_bounded(terms, terms.size, input, source, frame)
+    sum = mixed_sound.sum_of(terms, terms.size, input, source, frame)
+    sums.quotient_is_in_scale(sum, feeds.total_gain(terms), divisor)
+  }
+
+  if feed is :direct(from) { prove feed.has(from) }
 }

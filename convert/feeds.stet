@@ -1,7 +1,7 @@
 // Works out which of the source's channels feed each of the target's, and at what gains.
 
 import ../layouts/layout { Layout, Speaker, max_speakers }
-import ../layouts/mixing { Gain, Mix, Mixing, Total, mixes, overload }
+import ../layouts/mixing { Gain, Mix, Mixing, Total, mixes, overload, total_of }
 
 // One of the source's channels, as a part of a sum.
 pub data Term { channel: Size, gain: Gain }
@@ -41,6 +41,11 @@ fn terms_into(speaker: Speaker, route: Size?, source: Layout, mixed: [Mix]) -> L
   require mixed.size <= max_speakers, every mix in mixed { source.speakers.has(mix.speaker) }
 
   claim never panics
+  claim result.size <= 1 + mixed.size
+  claim if route == source.channel_of(speaker) {
+    total_gain(result) == total_of(speaker, source, mixed)
+  }
+
   claim every term in result {
     term.channel == route or any mix in mixed {
       mix.into.has(speaker) and term.channel == source.channel_of(mix.speaker)
@@ -56,7 +61,11 @@ fn terms_into(speaker: Speaker, route: Size?, source: Layout, mixed: [Mix]) -> L
 
   var terms = List<Term>()
   if route is some(channel) { terms.push(Term { channel, gain: 1 }) }
-  for mix in mixed {
+  for done, mix in mixed {
+    invariant if route == source.channel_of(speaker) {
+      total_gain(terms) == total_of(speaker, source, mixed[..done])
+    }
+
     if not mix.into.has(speaker) { continue }
     channel = source.speakers.find(mix.speaker) else panic("only the source's speakers are mixed")
     terms.push(Term { channel, gain: mix.gain })
@@ -102,4 +111,34 @@ pub proof fn unmixed_is_direct(source: Layout, target: Layout, mixing: Mixing, c
       some(own) => :direct(own)
       none => :silent
     }
+}
+
+pub spec fn total_gain(terms: [Term]) -> Int { terms.sum(term => term.gain.units) }
+
+// A feed has only the speaker's own channel and those that are mixed into it.
+pub proof fn terms_are_mixed(source: Layout, target: Layout, mixing: Mixing, channel: Int) {
+  require 0 <= channel < target.speakers.size
+
+  spec speaker = target.speakers[channel]
+  spec feed = feed_of(source, target, mixing, channel)
+
+  claim every from, other in source.speakers {
+    if feed.has(from) {
+      other == speaker or any mix in mixes(source, target, mixing) {
+        mix.speaker == other and mix.into.has(speaker)
+      }
+    }
+  }
+
+  claim feed == :silent or any from in 0..source.speakers.size { feed.has(from) }
+
+  if feed is :direct(from) { prove feed.has(from) }
+  if feed is :sum(terms, _) { prove terms.size > 0 and feed.has(terms[0].channel) }
+}
+
+// At safe level, the gains of a sum total no more than its divisor.
+pub proof fn safe_gains_fit(source: Layout, target: Layout, channel: Int) {
+  claim if feed_of(source, target, :safe_level, channel) is :sum(terms, divisor) {
+    terms.size <= 1 + max_speakers and total_gain(terms) <= divisor.units
+  }
 }

@@ -176,3 +176,29 @@ proof fn sums_agree(
 
   if count > 0 { sums_agree(terms, count - 1, a, b, source, frame_a, frame_b) }
 }
+
+pub proof fn sum_is_bounded(terms: [Term], count: Int, input: [[u8]], source: Layout, frame: Int) {
+  require 0 <= count <= terms.size <= 1 << 20
+  require every term in terms {
+    sums.is_in_scale(sent(input, source, frame, term.channel), source.format)
+  }
+
+  decreases count
+
+  spec total = feeds.total_gain(terms[..count])
+
+  claim total <= count * 1_000_000_000_000
+  claim sums.is_within(sum_of(terms, count, input, source, frame), total)
+
+  if count > 0 {
+    sum_is_bounded(terms, count - 1, input, source, frame)
+    term = terms[count - 1]
+    sums.term_is_bounded(
+      sum_of(terms, count - 1, input, source, frame),
+      feeds.total_gain(terms[..count - 1]),
+      sent(input, source, frame, term.channel),
+      source.format,
+      term.gain,
+    )
+  }
+}

@@ -98,3 +98,39 @@ pub spec fn is_added(row: [u8], format: Format, gain: Gain, before: [F64], after
     identical(after[i], plus(before[i], word_at(row, i * format.size, format), format, gain))
   }
 }
+
+// Whether a sample, as a float, is within full scale.
+pub spec fn is_in_scale(word: u32, format: Format) -> Bool {
+  F32.from_bits(sample.convert(word, format, :float32)).abs() <= 1.0
+}
+
+// Whether a sum is within the total of its gains, with a margin for rounding that's less than half
+// the step from 1 to the next float32.
+pub spec fn is_within(sum: F64, total: Int) -> Bool {
+  0 <= total <= 1 << 62 and sum.abs() <= F64(total + total / 50_000_000)
+}
+
+pub proof fn term_is_bounded(sum: F64, total: Int, word: u32, format: Format, gain: Gain) {
+  require is_within(sum, total), is_in_scale(word, format), total + gain.units <= 1 << 62
+
+  claim is_within(plus(sum, word, format, gain), total + gain.units)
+
+  prove level_of(word, format).abs() <= 1.0
+
+  rounding_is_small(sum, level_of(word, format), gain.units, total + total / 50_000_000)
+}
+
+proof fn rounding_is_small(sum: F64, level: F32, gain: Int, bound: Int) {
+  require level.abs() <= 1.0, 0 <= gain <= 1_000_000_000_000
+  require 0 <= bound <= 5_000_000_000_000_000_000, sum.abs() <= F64(bound)
+
+  claim (sum + F64(level) * F64(gain)).abs() <= F64(bound + gain + 5000)
+}
+
+pub proof fn quotient_is_in_scale(sum: F64, total: Int, divisor: Divisor) {
+  require is_within(sum, total), total <= divisor.units
+
+  claim divided(sum, divisor).abs() <= 1.0
+
+  prove (sum * (1.0 / F64(divisor.units))).abs() <= 1.00000004
+}

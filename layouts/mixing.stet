@@ -8,7 +8,7 @@ pub type Mixing = off | safe_level | full_level
 
 // Gains are decimals so that totals are exact, and so that a loss can be a key, as no float can.
 pub type Total = Decimal(12)
-pub type Gain = Total where 0 <= it <= 1
+pub type Gain = Total where 0.5 <= it <= 1
 
 // √½, at which two speakers together are as loud as one.
 const half_power: Gain = 0.707106781187
