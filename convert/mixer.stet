@@ -87,6 +87,7 @@ pub fn Mixer.convert(
     every index in 0..source.buffer_count() { is_same(input(index), block[index]) }
   proved require has_room(output, target, start, count)
 
+  claim never allocates
   claim @is_for(source, target, old @mixing)
   claim keeps_start(old output, output, start)
   claim has_block(output, block, source, target, @mixing, start, count)
