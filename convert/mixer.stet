@@ -92,7 +92,9 @@ pub fn Mixer.convert(
   claim keeps_start(old output, output, start)
   claim has_block(output, block, source, target, @mixing, start, count)
 
-  @separator.convert(input, block, edit @source_rows, 0, count)
+  // With a closure of its own this gets its own copy of `Plan.convert`, so the copy that unmixed
+  // sound goes through has one caller, and is inlined.
+  @separator.convert(index => input(index), block, edit @source_rows, 0, count)
   proof source_is_separated(@separator, @source_rows, block, count)
 
   size = count * @arranger.target.format.size
