@@ -33,21 +33,25 @@ fn check_sizes(source: Layout, target: Layout, bytes: [u8], mixing: Mixing = :of
   }
 }
 
+// At safe level every channel here is a sum, and at full level the numbered ones aren't.
+fn check_mixes(bytes: [u8]) {
+  sources = layouts(0, audio.stereo)
+  for target in layouts(0, audio.mono) {
+    for source in sources {
+      check_sizes(source, target, bytes, :safe_level)
+      check_sizes(source, target, bytes, :full_level)
+    }
+  }
+}
+
 fn main() {
   bytes = List.filled(1 << 16, u8(0))
+  if Env.args() is ["mixing"] { return check_mixes(bytes) }
+
   sources = layouts(0)
 
   // The last targets have none of the source's speakers.
   for target in layouts(0) + layouts(1) + layouts(100) {
     for source in sources { check_sizes(source, target, bytes) }
-  }
-
-  // At safe level every channel here is a sum, and at full level the numbered ones aren't.
-  mixed_sources = layouts(0, audio.stereo)
-  for target in layouts(0, audio.mono) {
-    for source in mixed_sources {
-      check_sizes(source, target, bytes, :safe_level)
-      check_sizes(source, target, bytes, :full_level)
-    }
   }
 }

@@ -81,6 +81,15 @@ fn check_fading(format: Format, mixing: Mixing) {
 
 // Between them, these take every method that does arithmetic on floats.
 fn main() {
+  if Env.args() is ["mixing"] {
+    for format in Format.all {
+      check_fading(format, :safe_level)
+      check_fading(format, :full_level)
+    }
+
+    return
+  }
+
   for speakers in [audio.stereo, audio.surround_7_1] {
     for format in Format.all {
       for from in Arrangement.all {
@@ -89,10 +98,5 @@ fn main() {
         }
       }
     }
-  }
-
-  for format in Format.all {
-    check_fading(format, :safe_level)
-    check_fading(format, :full_level)
   }
 }

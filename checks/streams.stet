@@ -71,17 +71,16 @@ fn check_mix(edit rng: random.Rng, from: Format, to: Format, mixing: Mixing) {
 
 fn main() {
   var rng = random.new(1)
+  is_mixing = Env.args() is ["mixing"]
   for from in Format.all {
     for to in Format.all {
-      for _ in 0..1500 { check_formats(edit rng, from, to) }
-    }
-  }
-
-  for from in Format.all {
-    for to in Format.all {
-      for _ in 0..100 {
-        check_mix(edit rng, from, to, :safe_level)
-        check_mix(edit rng, from, to, :full_level)
+      if is_mixing {
+        for _ in 0..100 {
+          check_mix(edit rng, from, to, :safe_level)
+          check_mix(edit rng, from, to, :full_level)
+        }
+      } else {
+        for _ in 0..1500 { check_formats(edit rng, from, to) }
       }
     }
   }
