@@ -1,7 +1,7 @@
 # Notes
 
 ## Open questions
-None.
+- **May a pattern that lists all of a Loss's fields need a `..`?** Existing callers are to keep their code, and the loss is to tell of mixing. So Loss has three more fields, with defaults. Code that builds, reads, compares or prints a Loss, or uses one as a key, is unaffected. But the compiler asks a pattern such as `Loss { dropped, rounding }` to end with `..`. The alternative is a second type of loss, and of choice, just for mixing.
 
 ## Rules that must always hold
 1. If the device offers a layout that loses nothing, I get one. Otherwise I get the one that loses the least.
