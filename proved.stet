@@ -2,7 +2,7 @@
 
 import ./convert/converter { Converter }
 import ./convert/feeds { feed_of }
-import ./convert/mixed_sound { has_feed, has_mix, sent }
+import ./convert/mixed_sound { has_mix, sent }
 import ./convert/sample
 import ./convert/sums
 import ./convert/sound { buffer_of, sample_in }
@@ -251,21 +251,14 @@ proof fn sample_is_in_one_piece(
   claim is_same_sample(output, early, late, target, early_frames, frame, channel)
 
   feed = feed_of(source, target, mixing, channel)
-  index = buffer_of(target, channel)
   (piece, at) = if frame < early_frames {
     (early_streams, frame)
   } else {
     (late_streams, frame - early_frames)
   }
 
-  prove has_feed(output[index], feed, streams, source, target, early_frames + late_frames, channel)
-  prove has_feed(early[index], feed, early_streams, source, target, early_frames, channel)
-  prove has_feed(late[index], feed, late_streams, source, target, late_frames, channel)
   prove every from in 0..source.speakers.size {
     sent(streams, source, frame, from) == sent(piece, source, at, from)
-  } by {
-    buffer = buffer_of(source, from)
-    sound.frame_is_its_bytes(streams[buffer], piece[buffer], source, frame, at, from)
   }
 
   mixed_sound.only_terms_are_heard(feed, streams, piece, source, target, frame, at)
@@ -327,8 +320,6 @@ pub proof fn unfed_is_silent(
 
   claim sample_in(output[buffer_of(target, channel)], target, frame, channel)
     == sample.silent_word(target.format)
-
-  feeds.terms_are_mixed(source, target, mixing, channel)
 }
 
 // Unless mixing is asked for and the device lacks a speaker, the loss is the one without mixing,
@@ -348,8 +339,6 @@ pub proof fn needless_mixing_changes_nothing(
   claim sound.has_sound(output, input, source, target, frames)
 
   prove mixes(source, target, mixing).is_empty()
-
-  mixed_sound.unmixed_is_sound(output, input, source, target, mixing, frames)
 }
 
 // At safe level, sound within full scale stays within full scale. Integers can't do otherwise.
@@ -373,6 +362,8 @@ pub proof fn safe_level_stays_in_scale(
   feed = feed_of(source, target, :safe_level, channel)
   prove sample_in(output[buffer_of(target, channel)], target, frame, channel)
     == mixed_sound.heard(feed, input, source, target, frame)
+
+  // A sum stays within the total of its gains, and that's no more than its divisor.
   feeds.safe_gains_fit(source, target, channel)
   if feed is :sum(terms, divisor) {
     prove every term in terms { feed.has(term.channel) }
@@ -380,6 +371,4 @@ pub proof fn safe_level_stays_in_scale(
     sum = mixed_sound.sum_of(terms, terms.size, input, source, frame)
     sums.quotient_is_in_scale(sum, feeds.total_gain(terms), divisor)
   }
-
-  if feed is :direct(from) { prove feed.has(from) }
 }

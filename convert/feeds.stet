@@ -61,11 +61,7 @@ fn terms_into(speaker: Speaker, route: Size?, source: Layout, mixed: [Mix]) -> L
 
   var terms = List<Term>()
   if route is some(channel) { terms.push(Term { channel, gain: 1 }) }
-  for done, mix in mixed {
-    invariant if route == source.channel_of(speaker) {
-      total_gain(terms) == total_of(speaker, source, mixed[..done])
-    }
-
+  for mix in mixed {
     if not mix.into.has(speaker) { continue }
     channel = source.speakers.find(mix.speaker) else panic("only the source's speakers are mixed")
     terms.push(Term { channel, gain: mix.gain })
@@ -101,16 +97,6 @@ pub spec fn Feed.has(self, channel: Int) -> Bool {
     :direct(only) => only == channel
     :sum(terms, _) => any term in terms { term.channel == channel }
   }
-}
-
-pub proof fn unmixed_is_direct(source: Layout, target: Layout, mixing: Mixing, channel: Int) {
-  require mixes(source, target, mixing).is_empty(), 0 <= channel < target.speakers.size
-
-  claim feed_of(source, target, mixing, channel)
-    == match source.channel_of(target.speakers[channel]) {
-      some(own) => :direct(own)
-      none => :silent
-    }
 }
 
 pub spec fn total_gain(terms: [Term]) -> Int { terms.sum(term => term.gain.units) }

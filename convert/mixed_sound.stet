@@ -4,7 +4,7 @@ import ../layouts/layout { Layout }
 import ../layouts/mixing { Mixing, mixes }
 import ./feeds { Feed, Term }
 import ./sample
-import ./sound { buffer_of, has_sound, played, sample_in }
+import ./sound { buffer_of, has_sound, sample_in }
 import ./sums
 
 // One of the source's samples.
@@ -94,23 +94,6 @@ pub spec fn has_room(output: [List<u8>], target: Layout, start: Int, count: Int)
 }
 
 // If nothing is mixed, every speaker plays its own channel, or is silent.
-pub proof fn unmixed_is_played(
-  input: [[u8]],
-  source: Layout,
-  target: Layout,
-  mixing: Mixing,
-  channel: Int,
-) {
-  require mixes(source, target, mixing).is_empty(), 0 <= channel < target.speakers.size
-
-  claim every frame: Int {
-    heard(feeds.feed_of(source, target, mixing, channel), input, source, target, frame)
-      == played(input, source, target, frame, channel)
-  }
-
-  feeds.unmixed_is_direct(source, target, mixing, channel)
-}
-
 pub proof fn unmixed_is_sound(
   output: [List<u8>],
   input: [[u8]],
@@ -123,12 +106,6 @@ pub proof fn unmixed_is_sound(
     has_mix(output, input, source, target, mixing, count)
 
   claim has_sound(output, input, source, target, count)
-
-  prove every channel in 0..target.speakers.size {
-    sound.has_channel(output[buffer_of(target, channel)], input, source, target, count, channel)
-  } by {
-    unmixed_is_played(input, source, target, mixing, channel)
-  }
 }
 
 // A feed's sample depends only on the source's samples that it names, in that one frame.

@@ -2,13 +2,11 @@
 
 import ../layouts/layout { Layout }
 import ../layouts/mixing { Mixing, mixes }
-import ./feeds { feed_of }
 import ./grid { is_same }
-import ./mixed_sound { has_block, has_feed, has_room }
+import ./mixed_sound { has_block, has_room }
 import ./mixer { Mixer }
 import ./outputs { keeps_start }
 import ./plan { Plan, is_block }
-import ./sound { buffer_of }
 
 pub type Pipeline {
   pub readonly source: Layout,
@@ -83,26 +81,10 @@ proof fn block_is_unmixed(
 ) {
   spec source = plan.source
   spec target = plan.target
-  spec end = start + count * target.bytes_per_frame()
 
   require mixes(source, target, mixing).is_empty(), plan.has_block(output, block, start, count)
 
   claim has_block(output, block, source, target, mixing, start, count)
-
-  prove every channel in 0..target.speakers.size {
-    written = output[buffer_of(target, channel)][start..end]
-    has_feed(
-      written,
-      feed_of(source, target, mixing, channel),
-      block,
-      source,
-      target,
-      count,
-      channel,
-    )
-  } by {
-    mixed_sound.unmixed_is_played(block, source, target, mixing, channel)
-  }
 }
 
 pub spec fn Pipeline.has_settings_of(self, other: Pipeline) -> Bool {

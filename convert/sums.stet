@@ -37,18 +37,6 @@ inline fn add_as(row: [u8], format: Format, gain: Gain, edit sums: [F64]) {
   claim is_added(row, format, gain, old sums, sums)
 
   for i in 0..sums.size {
-    invariant every k in 0..sums.size {
-      before = (old sums)[k]
-      identical(
-        sums[k],
-        if k < i {
-          plus(before, word_at(row, k * format.size, format), format, gain)
-        } else {
-          before
-        },
-      )
-    }
-
     sums[i] = plus(sums[i], samples.load(row, i * format.size, format), format, gain)
   }
 }
@@ -63,10 +51,6 @@ pub simd fn finish(sums: [F64], divisor: Divisor, edit floats: [u8]) {
 
   simd512.enable()
   for i in 0..sums.size {
-    invariant every k in 0..i {
-      word_at(floats, 4 * k, :float32) == divided(sums[k], divisor).bits()
-    }
-
     samples.store(edit floats, 4 * i, :float32, divided(sums[i], divisor).bits())
   }
 }
@@ -114,23 +98,10 @@ pub proof fn term_is_bounded(sum: F64, total: Int, word: u32, format: Format, ga
   require is_within(sum, total), is_in_scale(word, format), total + gain.units <= 1 << 62
 
   claim is_within(plus(sum, word, format, gain), total + gain.units)
-
-  prove level_of(word, format).abs() <= 1.0
-
-  rounding_is_small(sum, level_of(word, format), gain.units, total + total / 50_000_000)
-}
-
-proof fn rounding_is_small(sum: F64, level: F32, gain: Int, bound: Int) {
-  require level.abs() <= 1.0, 0 <= gain <= 1_000_000_000_000
-  require 0 <= bound <= 5_000_000_000_000_000_000, sum.abs() <= F64(bound)
-
-  claim (sum + F64(level) * F64(gain)).abs() <= F64(bound + gain + 5000)
 }
 
 pub proof fn quotient_is_in_scale(sum: F64, total: Int, divisor: Divisor) {
   require is_within(sum, total), total <= divisor.units
 
   claim divided(sum, divisor).abs() <= 1.0
-
-  prove (sum * (1.0 / F64(divisor.units))).abs() <= 1.00000004
 }

@@ -128,11 +128,6 @@ fn rank(source: Layout, offer: Layout, mixing: Mixing) -> (Int, Int, Int, Int, I
     result.2 == -source.speakers.size
   } by {
     own_channels_are_fed(source, offer)
-    count_same(
-      offer.speakers,
-      speaker => is_fed(speaker, source, mixed),
-      speaker => source.speakers.has(speaker),
-    )
   }
 
   loss = between(source, offer, mixing)

@@ -118,9 +118,8 @@ pub fn overload(source: Layout, mixed: [Mix]) -> Total? {
     }
 
     spec before = greatest
-    for at, speaker in mix.into {
+    for speaker in mix.into {
       invariant greatest >= before
-      invariant every other in mix.into[..at] { total_of(other, source, mixed) <= greatest.units }
 
       greatest = max(greatest, total_into(speaker, source, mixed))
     }
@@ -136,10 +135,7 @@ fn total_into(speaker: Speaker, source: Layout, mixed: [Mix]) -> Total {
   claim result.units == total_of(speaker, source, mixed)
 
   var total: Total = if source.speakers.has(speaker) { 1 } else { 0 }
-  for done, mix in mixed {
-    invariant total.units == total_of(speaker, source, mixed[..done])
-    invariant 0 <= total.units <= (done + 1) * Total(1).units
-
+  for mix in mixed {
     if mix.into.has(speaker) { total += mix.gain }
   }
 

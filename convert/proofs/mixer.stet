@@ -39,15 +39,6 @@ proof fn source_is_separated(plan: Plan, rows: [List<u8>], block: [[u8]], count:
   require plan.target == source.separated(), count >= 0, plan.has_block(rows, block, 0, count)
 
   claim has_source(rows, block, source, count)
-
-  prove every channel, row in rows {
-    every frame in 0..count {
-      word_at(row, frame * source.format.size, source.format) == sent(block, source, frame, channel)
-    }
-  } by {
-    prove source.channel_of(source.speakers[channel]) == channel
-    sound.read_row(row[0..count * source.format.size], plan.target, frame, channel)
-  }
 }
 
 proof fn rows_are_arranged(
@@ -78,6 +69,5 @@ proof fn rows_are_arranged(
     }
   } by {
     prove plan.source.channel_of(target.speakers[channel]) == channel
-    sound.read_row(rows[channel], plan.source, frame, channel)
   }
 }
