@@ -1,17 +1,19 @@
 # Notes
 
 ## Open questions
-- **May a pattern that lists all of a Loss's fields need a `..`?** Existing callers are to keep their code, and the loss is to tell of mixing. So Loss has three more fields, with defaults. Code that builds, reads, compares or prints a Loss, or uses one as a key, is unaffected. But the compiler asks a pattern such as `Loss { dropped, rounding }` to end with `..`. The alternative is a second type of loss, and of choice, just for mixing.
+None.
 
 ## Rules that must always hold
 1. If the device offers a layout that loses nothing, I get one. Otherwise I get the one that loses the least.
 2. I'm told of every loss, and of none that doesn't happen.
-3. A speaker plays only its own channel and those that the loss says are mixed into it. With neither, it's silent.
+3. A speaker plays only its own channel and those that the loss says are mixed into it. With neither, it's silent, even with dither.
 4. Widening integer samples and narrowing them again gives back exactly what I had.
-5. A sample that doesn't fit becomes the nearest one that does. It never wraps around into a click.
+5. A sample that doesn't fit becomes the nearest one that does, after any dither is added. It never wraps around into a click.
 6. However my stream is cut into buffers, the same frames come out: none is lost, repeated or sent before it's whole.
 7. Unless I ask, nothing is mixed. If the device has all my speakers, asking changes neither the loss nor a byte.
 8. At safe level, sound within full scale stays within full scale, in floats too.
+9. Unless I ask for dither, there's none, and it costs no time.
+10. Dither never leaves a sample that's within full scale more than a step and a half from its value before rounding.
 
 ## Other rules
 - A speaker is worth more than any precision, and all speakers count the same.
@@ -22,6 +24,7 @@
 - A sample that's halfway between two values goes to the even one.
 - As an integer, NaN is silence, and 1.0 is the highest value. Between two float32 layouts, every bit is kept, except in a sum.
 - The top byte of an int24_in_32 sample is ignored when it's read, and repeats the sign when it's written. Between two such layouts it's copied as it is, except in a sum.
+- There's one type of loss, so a caller's pattern on it needs a `..` unless it lists every field.
 - A frame waits for all of the source's channels, even dropped ones, without limit.
 
 ## Rules of mixing
@@ -40,3 +43,12 @@
 - Float output isn't clipped at full scale. A sum that's too large for any float becomes the largest one, by rule 5, and not infinity.
 - A mix is never lossless, and a mixed speaker counts as played, not dropped. Rounding is reported by the formats alone.
 - A loss explains the dropped speakers, then each mixed one in the source's order, then the level, and then the rounding. The level is only mentioned if a total exceeds 1: as a lowering at safe level, or as clipping at full level to an integer format.
+
+## Rules of dither
+- It applies only where the loss reports rounding and the device's format is int16 or uint8. Elsewhere, asking changes no byte. It never changes the choice of offer or the loss.
+- Noise is added to each sample that's played, which is then rounded and clipped as it is without dither. So a float that's well beyond full scale is always the loudest sample.
+- The noise is triangular, from -1 to 1 step of the device's format. It has no pattern from frame to frame, or between channels.
+- A channel with a source is dithered even while its samples are 0. One with no source isn't played, and gets no noise.
+- A mixed channel is dithered once, after it's summed and lowered. Outside a sum, NaN comes out as silence, with no noise.
+- The noise depends only on the device's channel, and on the number of frames that have come out since the converter was made or reset. So new and reset converters give the same bytes for the same sound, however it's cut.
+- Dither adds no delay, allocates nothing, and takes the same time for any sound.
