@@ -1,0 +1,101 @@
+// Adds noise to samples before they're rounded.
+//
+// A sample meets its noise as an integer on a scale where full scale is 2^30. That leaves room for
+// a float that's beyond full scale, which has to stay clipped whatever its noise is.
+
+import cpu/simd512
+import ../layouts/format { Format }
+import ./noise { Noise, Position, noise_at }
+import ./sample
+import ./samples
+
+const full_scale = 1 << 30
+
+// No noise brings this back within full scale, or makes it overflow.
+const loudest = full_scale + full_scale / 2
+
+type Fixed = i32 where -loudest <= it <= loudest
+
+// The steps of other formats are too fine to need dither.
+pub fn is_coarse(format: Format) -> Bool { format is :uint8 | :int16 }
+
+// Converts a run of one channel's samples, of which the first is at this position.
+pub simd fn convert_run(
+  input: [u8],
+  source: Format,
+  edit output: [u8],
+  target: Format,
+  count: Size,
+  position: Position,
+  channel: Size,
+) {
+  require input.size == count * source.size, output.size == count * target.size, is_coarse(target)
+
+  simd512.enable()
+  if target == :uint8 {
+    convert_to(input, source, edit output, :uint8, count, position, channel)
+  } else {
+    convert_to(input, source, edit output, :int16, count, position, channel)
+  }
+}
+
+// As in samples.stet, each pair of formats gets a loop of its own.
+inline fn convert_to(
+  input: [u8],
+  source: Format,
+  edit output: [u8],
+  target: Format,
+  count: Size,
+  position: Position,
+  channel: Size,
+) {
+  require input.size == count * source.size, output.size == count * target.size
+
+  match source {
+    :uint8 => convert_pair(input, :uint8, edit output, target, count, position, channel)
+    :int16 => convert_pair(input, :int16, edit output, target, count, position, channel)
+    :int24 => convert_pair(input, :int24, edit output, target, count, position, channel)
+    :int24_in_32 => convert_pair(input, :int24_in_32, edit output, target, count, position, channel)
+    :int32 => convert_pair(input, :int32, edit output, target, count, position, channel)
+    :float32 => convert_pair(input, :float32, edit output, target, count, position, channel)
+  }
+}
+
+inline fn convert_pair(
+  input: [u8],
+  source: Format,
+  edit output: [u8],
+  target: Format,
+  count: Size,
+  position: Position,
+  channel: Size,
+) {
+  require input.size == count * source.size, output.size == count * target.size
+
+  for i in 0..count {
+    word = samples.load(input, i * source.size, source)
+    dithered = convert(word, source, target, noise_at(position +% u64(i), channel))
+    samples.store(edit output, i * target.size, target, dithered)
+  }
+}
+
+// Adds the noise to one sample, and then rounds and clips it as any int32 is. NaN stays silent.
+pub inline fn convert(word: u32, source: Format, target: Format, noise: Noise) -> u32 {
+  // On this scale, a unit of noise is 1 for int16, and a step of uint8 is 256 times as large.
+  noisy = to_fixed(word, source) + if target == :uint8 { 256 * noise } else { noise }
+  is_nan = source == :float32 and F32.from_bits(word).is_nan()
+  clipped = if is_nan { 0 } else { noisy.clamp(-full_scale, full_scale - 1) }
+  sample.convert(u32.wrap(2 * clipped), :int32, target)
+}
+
+// This loses less than a unit of noise.
+inline fn to_fixed(word: u32, format: Format) -> Fixed {
+  if format != :float32 { return i32.wrap(sample.convert(word, format, :int32)) >> 1 }
+
+  // Shifting a float's bits can't stall on a subnormal, as multiplying can, and the prover knows
+  // just what it does. The exponent of floats from 1 to 2 is 127.
+  exponent = i32((word >> 23) & 0xff)
+  significand = i32((word & 0x7f_ffff) | 0x80_0000) << 7
+  size = if exponent > 127 { loudest } else { min(significand >> min(127 - exponent, 31), loudest) }
+  if word >> 31 == 0 { size } else { -size }
+}
