@@ -4,6 +4,7 @@
 pub module
 
 import ./convert/converter
+import ./convert/dithering
 import ./layouts/format
 import ./layouts/layout
 import ./layouts/loss
@@ -24,6 +25,7 @@ pub type Loss = loss.Loss
 pub type Lowering = loss.Lowering
 pub type Rounding = loss.Rounding
 pub type Choice = loss.Choice
+pub type Dither = dithering.Dither
 pub type Converter = converter.Converter
 
 // Common speaker orders, as WAVE files have them.

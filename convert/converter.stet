@@ -5,6 +5,7 @@ part proofs/converter
 import ../layouts/layout { Layout }
 import ../layouts/mixing { Mixing }
 import ./backlog { Backlog, block_is_on_one_side, frames_are_in_block }
+import ./dithering { Dither }
 import ./feeds
 import ./grid { is_same }
 import ./mixed_sound { has_mix, heard, sent }
@@ -23,13 +24,18 @@ pub type Converter {
     every backlog in @backlogs { backlog.waiting().is_empty() }
   }
 
-pub fn Converter.new(take source: Layout, take target: Layout, mixing: Mixing = :off) -> Converter {
+pub fn Converter.new(
+  take source: Layout,
+  take target: Layout,
+  mixing: Mixing = :off,
+  dither: Dither = :off,
+) -> Converter {
   claim never panics
   claim result.source() == source and result.target() == target and result.mixing() == mixing
   claim result.is_empty()
 
   backlogs = List.filled(source.buffer_count(), Backlog())
-  Converter { pipeline: Pipeline(source, target, mixing), backlogs }
+  Converter { pipeline: Pipeline(source, target, mixing, dither), backlogs }
 }
 
 // Converts every frame that's now whole, and returns how many there were. The other bytes wait for
@@ -72,6 +78,7 @@ fn Converter.convert_buffers(
   size = input(0).size
   if @is_caught_up and size % frame_size == 0 and all_have_size(input, @backlogs.size, size) {
     convert_frames(edit @pipeline, input, proof_only(streams), edit output, size / frame_size)
+    @pipeline.advance(size / frame_size)
     return size / frame_size
   }
 
@@ -79,6 +86,7 @@ fn Converter.convert_buffers(
   frames = begin_each(edit @backlogs, input, proof_only(streams), block_size) / frame_size
   convert_backlogs(edit @pipeline, @backlogs, input, proof_only(streams), edit output, frames)
   @is_caught_up = end_each(edit @backlogs, input, proof_only(streams), frames * frame_size)
+  @pipeline.advance(frames)
   frames
 }
 
@@ -312,7 +320,7 @@ pub fn Converter.waiting_bytes(self) -> Size {
   @backlogs.sum(backlog => backlog.waiting().size)
 }
 
-// Forgets the waiting bytes, as after a seek.
+// Forgets the waiting bytes, as after a seek, and starts any dither's noise again.
 pub fn Converter.reset(edit self) {
   claim @is_empty()
   claim @source() == (old self).source() and @target() == (old self).target()
@@ -320,6 +328,7 @@ pub fn Converter.reset(edit self) {
 
   for edit backlog in @backlogs { backlog.clear() }
   @is_caught_up = true
+  @pipeline.rewind()
 }
 
 // The claims above are written in these terms.

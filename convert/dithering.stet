@@ -5,9 +5,14 @@
 
 import cpu/simd512
 import ../layouts/format { Format }
+import ../layouts/layout { Layout }
+import ../layouts/loss
+import ../layouts/mixing { Mixing }
 import ./noise { Noise, Position, noise_at }
 import ./sample
 import ./samples
+
+pub type Dither = off | triangular
 
 const full_scale = 1 << 30
 
@@ -15,6 +20,13 @@ const full_scale = 1 << 30
 const loudest = full_scale + full_scale / 2
 
 type Fixed = i32 where -loudest <= it <= loudest
+
+// Whether a converter with these settings adds noise.
+pub fn applies(source: Layout, target: Layout, mixing: Mixing, dither: Dither) -> Bool {
+  dither != :off
+    and is_coarse(target.format)
+    and loss.between(source, target, mixing).rounding is not none
+}
 
 // The steps of other formats are too fine to need dither.
 pub fn is_coarse(format: Format) -> Bool { format is :uint8 | :int16 }

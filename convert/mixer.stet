@@ -1,4 +1,4 @@
-// Converts a block of whole frames, where some of the target's channels are mixes.
+// Converts a block of whole frames, where some of the target's channels are mixes or are dithered.
 //
 // One plan separates the source into a row for each channel. Each of the target's channels gets a
 // row that's made from those, and another plan arranges them as the target wants. Neither plan
@@ -6,11 +6,14 @@
 
 part proofs/mixer
 
+import ../layouts/format { Format }
 import ../layouts/layout { Layout }
 import ../layouts/mixing { Mixing }
+import ./dithering
 import ./feeds { Feed, Term, feed_of }
 import ./grid { is_same }
 import ./mixed_sound { has_block, has_room, heard, sent, sum_of }
+import ./noise { Position }
 import ./outputs { keeps_start }
 import ./plan { Plan, is_block }
 import ./samples { word_at }
@@ -69,7 +72,8 @@ fn rows_for(layout: Layout, frames: Size) -> List<List<u8>> {
   List.filled(layout.speakers.size, List.filled(frames * layout.format.size, u8(0)))
 }
 
-// Takes the same arguments as `Plan.convert`.
+// Takes the same arguments as `Plan.convert`, and for dither, the position of the block's first
+// frame.
 pub fn Mixer.convert(
   edit self,
   input: fn(Size) -> [u8],
@@ -77,6 +81,7 @@ pub fn Mixer.convert(
   edit output: [List<u8>],
   first: Size,
   count: Size,
+  position: Position?,
 ) {
   spec source = old @separator.source
   spec target = old @arranger.target
@@ -116,6 +121,8 @@ pub fn Mixer.convert(
       @separator.source,
       @arranger.target,
       count,
+      position,
+      channel,
       edit @scratch,
     )
   }
@@ -140,6 +147,8 @@ inline fn fill_row(
   source: Layout,
   target: Layout,
   count: Size,
+  position: Position?,
+  channel: Size,
   edit scratch: Scratch,
 ) {
   proved require has_source(rows, block, source, count), row.size == count * target.format.size
@@ -149,13 +158,30 @@ inline fn fill_row(
   (from, to) = (source.format, target.format)
   match feed {
     :silent => samples.silence(edit row, to)
-    :direct(index) => samples.convert(rows[index][..count * from.size], from, edit row, to, count)
+    :direct(index) =>
+      play(rows[index][..count * from.size], from, edit row, to, count, position, channel)
     :sum(terms, divisor) => {
       edit totals = scratch.totals[..count]
       add_terms(edit totals, terms, rows, block, source)
       sums.finish(totals, divisor, edit scratch.floats[..4 * count])
-      samples.convert(scratch.floats[..4 * count], :float32, edit row, to, count)
+      play(scratch.floats[..4 * count], :float32, edit row, to, count, position, channel)
     }
+  }
+}
+
+// Rounds a channel's samples, with dither if they have a position.
+inline fn play(
+  input: [u8],
+  from: Format,
+  edit row: [u8],
+  to: Format,
+  count: Size,
+  position: Position?,
+  channel: Size,
+) {
+  match position {
+    some(first) => dithering.convert_run(input, from, edit row, to, count, first, channel)
+    none => samples.convert(input, from, edit row, to, count)
   }
 }
 

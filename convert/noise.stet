@@ -11,6 +11,11 @@ pub type Noise = i32 where -units_per_step < it < units_per_step
 // The number of frames that came before one, since the converter was made or reset.
 pub type Position = u64
 
+// The position this many frames on. A stream with no dither has none.
+pub inline fn later(position: Position?, frames: Size) -> Position? {
+  (try position) +% u64(frames)
+}
+
 // Every channel reads SplitMix64's sequence, each from a place of its own. In the largest layout,
 // those are still decades of sound apart.
 const frame_stride: u64 = 0x9e37_79b9_7f4a_7c15

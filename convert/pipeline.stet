@@ -1,10 +1,12 @@
-// Converts a block of whole frames, with a mixer only if there's something to mix.
+// Converts a block of whole frames, with a mixer only if there's something to mix or to dither.
 
 import ../layouts/layout { Layout }
 import ../layouts/mixing { Mixing, mixes }
+import ./dithering { Dither }
 import ./grid { is_same }
 import ./mixed_sound { has_block, has_room }
 import ./mixer { Mixer }
+import ./noise { Position }
 import ./outputs { keeps_start }
 import ./plan { Plan, is_block }
 
@@ -12,6 +14,8 @@ pub type Pipeline {
   pub readonly source: Layout,
   pub readonly target: Layout,
   pub readonly mixing: Mixing,
+  // The position of a call's first frame, or none if there's no dither.
+  pub readonly position: Position?,
   // The most frames that `convert` takes at once.
   pub readonly block_frames: Size,
   engine: Engine,
@@ -25,11 +29,17 @@ pub type Pipeline {
 
 type Engine = plan(Plan) | mixer(Mixer)
 
-pub fn Pipeline.new(take source: Layout, take target: Layout, mixing: Mixing) -> Pipeline {
+pub fn Pipeline.new(
+  take source: Layout,
+  take target: Layout,
+  mixing: Mixing,
+  dither: Dither,
+) -> Pipeline {
   claim never panics
   claim result.source == source and result.target == target and result.mixing == mixing
 
-  engine: Engine = if mixes(source, target, mixing).is_empty() {
+  position: Position? = if dithering.applies(source, target, mixing, dither) { 0 } else { none }
+  engine: Engine = if position is none and mixes(source, target, mixing).is_empty() {
     :plan(Plan(source, target))
   } else {
     :mixer(Mixer(source, target, mixing))
@@ -40,7 +50,16 @@ pub fn Pipeline.new(take source: Layout, take target: Layout, mixing: Mixing) ->
     :mixer(mixer) => mixer.block_frames
   }
 
-  Pipeline { source, target, mixing, block_frames, engine }
+  Pipeline { source, target, mixing, position, block_frames, engine }
+}
+
+// Ends a call that converted this many frames.
+pub inline fn Pipeline.advance(edit self, frames: Size) {
+  @position = noise.later(@position, frames)
+}
+
+pub fn Pipeline.rewind(edit self) {
+  if @position is not none { @position = 0 }
 }
 
 // Takes the same arguments as `Plan.convert`.
@@ -67,7 +86,8 @@ pub inline fn Pipeline.convert(
       plan.convert(input, block, edit output, first, count)
       proof block_is_unmixed(plan, @mixing, output, block, start, count)
     }
-    :mixer(mixer) => mixer.convert(input, block, edit output, first, count)
+    :mixer(mixer) =>
+      mixer.convert(input, block, edit output, first, count, noise.later(@position, first))
   }
 }
 

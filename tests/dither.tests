@@ -1,0 +1,154 @@
+// Dither, as a caller sees it.
+
+import audio_channels { Converter, Dither, Format, Layout, Mixing, Speaker, loss_between }
+import audio_channels { mono, stereo }
+import math { tau }
+
+const frames = 96_000
+
+fn interleaved(format: Format, speakers: [Speaker] = mono) -> Layout {
+  Layout(format, :interleaved, speakers)
+}
+
+fn integer(value: Int, format: Format) -> List<u8> {
+  copy u32.wrap(value).le_bytes()[..format.size]
+}
+
+fn float(level: F32) -> List<u8> { copy level.bits().le_bytes() }
+
+fn converted(
+  input: [List<u8>],
+  source: Layout,
+  target: Layout,
+  mixing: Mixing = :off,
+  dither: Dither = :triangular,
+) -> List<List<u8>> {
+  var converter = Converter(source, target, mixing, dither), output = List<List<u8>>()
+  _ = converter.convert_lists(input, edit output)
+  output
+}
+
+fn values(bytes: [u8]) -> List<Int> { bytes.load_le16s(word => Int(i16.wrap(word))) }
+
+// Converts mono sound to int16.
+fn played(bytes: List<u8>, format: Format, dither: Dither = :triangular) -> List<Int> {
+  values(converted([bytes], interleaved(format), interleaved(:int16), dither: dither)[0])
+}
+
+fn is_share(count: Int, share: F64) -> Bool { (F64(count) / F64(frames)).is_near(share, 0.01) }
+
+// Expects only the values from `lowest` up, in these shares.
+fn expect_shares(samples: [Int], lowest: Int, shares: [F64]) {
+  expect samples.size == frames
+  expect samples.min() == lowest and samples.max() == lowest + shares.size - 1
+  for above, share in shares {
+    expect is_share(samples.count(value => value == lowest + above), share)
+  }
+}
+
+const quarter_step_shares: List<F64> = [1.0 / 32.0, 22.0 / 32.0, 9.0 / 32.0]
+
+test "a level between two steps is kept on average, but only if that's asked for" {
+  input = integer(25_664, :int24).repeat(frames)
+  samples = played(input, :int24)
+  expect_shares(samples, 99, quarter_step_shares)
+  expect (F64(samples.sum()) / F64(frames)).is_near(100.25, 0.01)
+  expect_shares(played(input, :int24, :off), 100, [1.0])
+
+  var converter = Converter(interleaved(:int24), interleaved(:int16)), output = List<List<u8>>()
+  _ = converter.convert([input], edit output)
+  expect_shares(values(output[0]), 100, [1.0])
+}
+
+fn phase(frame: Int) -> F64 { tau * (F64(frame) + 0.5) / 48.0 }
+
+test "a tone at -100 dB is heard, with no harmonics" {
+  input = List.filled_by(48, i => float(F32(0.00001 * phase(i).sin()))).join([]).repeat(10_000)
+  expect played(input, :float32, :off) == List.filled(480_000, 0)
+  samples = played(input, :float32)
+  expect samples.size == 480_000 and samples.min() == -1 and samples.max() == 1
+
+  // Every harmonic repeats after 48 frames, so the cycles can be added up first.
+  var cycle = List.filled(48, 0)
+  for i, value in samples { cycle[i % 48] += value }
+  for kilohertz in 1..=23 {
+    var sines = 0.0, cosines = 0.0
+    for i, total in cycle {
+      sines += F64(total) * (F64(kilohertz) * phase(i)).sin()
+      cosines += F64(total) * (F64(kilohertz) * phase(i)).cos()
+    }
+
+    amplitude = 2.0 * sines.hypot(cosines) / 480_000.0
+    expect amplitude.is_near(if kilohertz == 1 { 0.328 } else { 0.0 }, 0.01)
+  }
+}
+
+test "the noise has no pattern from frame to frame, or between channels" {
+  input = integer(128, :int16).repeat(2 * frames)
+  bytes = converted([input], interleaved(:int16, stereo), interleaved(:uint8, stereo))[0]
+  channels = [0, 1].map(channel => List.filled_by(frames, i => Int(bytes[2 * i + channel])))
+  expect is_share(differences(channels[0], channels[1]), 0.5)
+  for samples in channels {
+    expect_shares(samples, 128, [0.5, 0.5])
+    expect is_share(differences(samples[1..], samples), 0.5)
+  }
+}
+
+fn differences(a: [Int], b: [Int]) -> Int {
+  var count = 0
+  for i, value in a { count += Int(value != b[i]) }
+  count
+}
+
+test "floats beyond full scale stay clipped, and NaN stays silent" {
+  (level, value) =
+    each((F32(1.5), 32_767), (F32.infinity(), 32_767), (F32(-1.5), -32_768), (F32.nan(), 0))
+  expect_shares(played(float(level).repeat(frames), :float32), value, [1.0])
+}
+
+test "the loudest integers don't wrap around" {
+  expect_shares(played(integer(8_388_607, :int24).repeat(frames), :int24), 32_767, [1.0])
+  expect_shares(played(integer(-8_388_607, :int24).repeat(frames), :int24), -32_768, [0.873, 0.127])
+}
+
+test "a mix is dithered once, after it's summed and lowered" {
+  (source, target) = (Layout(:float32, :separate, stereo), interleaved(:int16))
+  input = [F32(100.25), 200.25].map(steps => float(steps / 32_768.0).repeat(frames))
+  expect_shares(values(converted(input, source, target, :safe_level)[0]), 149, quarter_step_shares)
+  expect "{loss_between(source, target, :safe_level)}"
+    == "front_left is mixed into front_center; front_right is mixed into front_center; "
+      + "the level is lowered by 3.0 dB; "
+      + "float32 samples are rounded to int16; any beyond full scale are clipped"
+}
+
+test "there's no dither for a fine format, or where no rounding is reported" {
+  expect converted([integer(384, :int32).repeat(frames)], interleaved(:int32), interleaved(:int24))
+    == [integer(2, :int24).repeat(frames)]
+
+  input = [integer(10_000, :int16).repeat(frames)]
+  expect converted(input, interleaved(:int16), interleaved(:int16, stereo), :safe_level)
+    == [integer(7071, :int16).repeat(2 * frames)]
+}
+
+test "new and reset converters give the same bytes" {
+  (source, target) = (interleaved(:int24), interleaved(:int16))
+  input = [integer(25_664, :int24).repeat(frames)]
+  first = converted(input, source, target)
+
+  var converter = Converter(source, target, dither: :triangular), output = List<List<u8>>()
+  expect converter.convert_lists(input, edit output) == frames and output == first
+  expect converter.convert_lists(input, edit output) == frames and output != first
+  converter.reset()
+  expect converter.convert_lists(input, edit output) == frames and output == first
+}
+
+test "silence and a sum of NaN are dithered, but a speaker with no source isn't" {
+  source = Layout(:float32, :separate, [:front_center, :aux(0)])
+  target = Layout(:int16, :separate, [:aux(0), :aux(1)] + stereo)
+  input = [float(F32.nan()).repeat(frames), float(0.0).repeat(frames)]
+  output = converted(input, source, target, :full_level)
+  expect_shares(values(output[1]), 0, [1.0])
+  for channel in [0, 2, 3] {
+    expect_shares(values(output[channel]), -1, [0.125, 0.75, 0.125])
+  }
+}
