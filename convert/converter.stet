@@ -78,7 +78,6 @@ fn Converter.convert_buffers(
   size = input(0).size
   if @is_caught_up and size % frame_size == 0 and all_have_size(input, @backlogs.size, size) {
     convert_frames(edit @pipeline, input, proof_only(streams), edit output, size / frame_size)
-    @pipeline.advance(size / frame_size)
     return size / frame_size
   }
 
@@ -86,7 +85,6 @@ fn Converter.convert_buffers(
   frames = begin_each(edit @backlogs, input, proof_only(streams), block_size) / frame_size
   convert_backlogs(edit @pipeline, @backlogs, input, proof_only(streams), edit output, frames)
   @is_caught_up = end_each(edit @backlogs, input, proof_only(streams), frames * frame_size)
-  @pipeline.advance(frames)
   frames
 }
 

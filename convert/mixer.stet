@@ -26,6 +26,8 @@ const max_block_frames = 512
 pub type Mixer {
   // The most frames that `convert` takes at once.
   pub readonly block_frames: Size,
+  // The position of the next frame, or none if there's no dither.
+  pub readonly position: Position?,
   mixing: ProofOnly<Mixing>,
   feeds: List<Feed>,
   separator: Plan,
@@ -46,7 +48,7 @@ pub type Mixer {
 // Scratch space for one channel's sums.
 type Scratch { totals: List<F64>, floats: List<u8> }
 
-pub fn Mixer.new(source: Layout, target: Layout, mixing: Mixing) -> Mixer {
+pub fn Mixer.new(source: Layout, target: Layout, mixing: Mixing, is_dithered: Bool) -> Mixer {
   claim never panics
   claim result.is_for(source, target, mixing)
 
@@ -55,6 +57,7 @@ pub fn Mixer.new(source: Layout, target: Layout, mixing: Mixing) -> Mixer {
   block_frames = min(max_block_frames, min(separator.block_frames, arranger.block_frames))
   Mixer {
     block_frames,
+    position: if is_dithered { 0 } else { none },
     mixing: proof_only(mixing),
     feeds: feeds.between(source, target, mixing),
     separator,
@@ -72,8 +75,7 @@ fn rows_for(layout: Layout, frames: Size) -> List<List<u8>> {
   List.filled(layout.speakers.size, List.filled(frames * layout.format.size, u8(0)))
 }
 
-// Takes the same arguments as `Plan.convert`, and for dither, the position of the block's first
-// frame.
+// Takes the same arguments as `Plan.convert`.
 pub fn Mixer.convert(
   edit self,
   input: fn(Size) -> [u8],
@@ -81,7 +83,6 @@ pub fn Mixer.convert(
   edit output: [List<u8>],
   first: Size,
   count: Size,
-  position: Position?,
 ) {
   spec source = old @separator.source
   spec target = old @arranger.target
@@ -121,7 +122,7 @@ pub fn Mixer.convert(
       @separator.source,
       @arranger.target,
       count,
-      position,
+      @position,
       channel,
       edit @scratch,
     )
@@ -136,6 +137,11 @@ pub fn Mixer.convert(
     count,
   )
   proof rows_are_arranged(@arranger, output, rows, block, source, @mixing, start, count)
+  @position = noise.later(@position, count)
+}
+
+pub fn Mixer.rewind(edit self) {
+  if @position is not none { @position = 0 }
 }
 
 // Makes one of the target's rows from the source's.

@@ -6,7 +6,6 @@ import ./dithering { Dither }
 import ./grid { is_same }
 import ./mixed_sound { has_block, has_room }
 import ./mixer { Mixer }
-import ./noise { Position }
 import ./outputs { keeps_start }
 import ./plan { Plan, is_block }
 
@@ -14,8 +13,6 @@ pub type Pipeline {
   pub readonly source: Layout,
   pub readonly target: Layout,
   pub readonly mixing: Mixing,
-  // The position of a call's first frame, or none if there's no dither.
-  pub readonly position: Position?,
   // The most frames that `convert` takes at once.
   pub readonly block_frames: Size,
   engine: Engine,
@@ -38,11 +35,11 @@ pub fn Pipeline.new(
   claim never panics
   claim result.source == source and result.target == target and result.mixing == mixing
 
-  position: Position? = if dithering.applies(source, target, mixing, dither) { 0 } else { none }
-  engine: Engine = if position is none and mixes(source, target, mixing).is_empty() {
+  is_dithered = dithering.applies(source, target, mixing, dither)
+  engine: Engine = if not is_dithered and mixes(source, target, mixing).is_empty() {
     :plan(Plan(source, target))
   } else {
-    :mixer(Mixer(source, target, mixing))
+    :mixer(Mixer(source, target, mixing, is_dithered))
   }
 
   block_frames = match engine {
@@ -50,16 +47,12 @@ pub fn Pipeline.new(
     :mixer(mixer) => mixer.block_frames
   }
 
-  Pipeline { source, target, mixing, position, block_frames, engine }
+  Pipeline { source, target, mixing, block_frames, engine }
 }
 
-// Ends a call that converted this many frames.
-pub inline fn Pipeline.advance(edit self, frames: Size) {
-  @position = noise.later(@position, frames)
-}
-
+// Starts any dither's noise again.
 pub fn Pipeline.rewind(edit self) {
-  if @position is not none { @position = 0 }
+  if edit @engine is :mixer(mixer) { mixer.rewind() }
 }
 
 // Takes the same arguments as `Plan.convert`.
@@ -86,8 +79,7 @@ pub inline fn Pipeline.convert(
       plan.convert(input, block, edit output, first, count)
       proof block_is_unmixed(plan, @mixing, output, block, start, count)
     }
-    :mixer(mixer) =>
-      mixer.convert(input, block, edit output, first, count, noise.later(@position, first))
+    :mixer(mixer) => mixer.convert(input, block, edit output, first, count)
   }
 }
 
