@@ -1,9 +1,13 @@
-// A slow and plain version of mixing, for tests and scripts to compare with. It keeps the rules as
-// words, and shares no table or arithmetic with the real code.
+// A slow and plain version of mixing and dither, for tests and scripts to compare with. It keeps
+// the rules as words, and shares no table or arithmetic with the real code. It does take the real
+// noise, which has tests of its own.
 
 import random
+import ../convert/dithering { Dither }
+import ../convert/noise { noise_at }
 import ../layouts/format { Format }
 import ../layouts/layout { Layout, Speaker }
+import ../layouts/mixing { Mixing }
 import ./model { plain_samples, read_level, write_level }
 
 pub const named_speakers: List<Speaker> = [
@@ -82,6 +86,19 @@ pub fn plain_gains(source: Layout, target: Layout) -> List<List<F64>> {
   }))
 }
 
+fn unmixed_gains(source: Layout, target: Layout) -> List<List<F64>> {
+  target.speakers.map(speaker => source.speakers.map(own => if own == speaker { 1.0 } else { 0.0 }))
+}
+
+// The size of the target's step, or none if dither doesn't apply to these formats.
+table dithered_step(from: Format, to: Format) -> F64? {
+  :uint8 | _      => none
+  _      | :uint8 => 1.0 / 128.0
+  :int16 | _      => none
+  _      | :int16 => 1.0 / 32_768.0
+  _      | _      => none
+}
+
 pub fn greatest_total(gains: [List<F64>]) -> F64 {
   gains.map(row => row.sum()).max() else panic("a layout has a speaker")
 }
@@ -93,7 +110,8 @@ pub fn find_mistake(
   output: [List<u8>],
   source: Layout,
   target: Layout,
-  is_safe_level: Bool,
+  mixing: Mixing,
+  dither: Dither = :off,
 ) -> Text? {
   frames = input[0].size / source.bytes_per_frame()
   if output.map(buffer => buffer.size)
@@ -101,8 +119,9 @@ pub fn find_mistake(
     return "the sizes of the buffers"
   }
 
-  gains = plain_gains(source, target)
-  divisor = if is_safe_level { max(greatest_total(gains), 1.0) } else { 1.0 }
+  gains = if mixing == :off { unmixed_gains(source, target) } else { plain_gains(source, target) }
+  step = if dither == :off { none } else { dithered_step(source.format, target.format) }
+  divisor = if mixing == :safe_level { max(greatest_total(gains), 1.0) } else { 1.0 }
   for channel, row in gains {
     for frame in 0..frames {
       var terms = List<(F64, [u8])>()
@@ -113,7 +132,8 @@ pub fn find_mistake(
       }
 
       found = bytes_of(output, target, frame, channel)
-      if not is_allowed(found, terms, source.format, target.format) {
+      noise = step.map(size => size * F64(noise_at(u64(frame), channel)) / 32_768.0)
+      if not is_allowed(found, terms, noise, source.format, target.format) {
         return "channel {channel} of frame {frame} is {read_level(found, target.format)}"
       }
     }
@@ -129,8 +149,11 @@ fn bytes_of(buffers: [List<u8>], layout: Layout, frame: Int, channel: Int) -> [u
 }
 
 // Each term is a gain and a sample.
-fn is_allowed(found: [u8], terms: [(F64, [u8])], from: Format, to: Format) -> Bool {
-  if terms is [(gain, bytes)] and gain == 1.0 { return found == plain_samples(bytes, from, to) }
+fn is_allowed(found: [u8], terms: [(F64, [u8])], noise: F64?, from: Format, to: Format) -> Bool {
+  if terms is [(gain, bytes)] and gain == 1.0 {
+    added = noise else return found == plain_samples(bytes, from, to)
+    return is_rounded_from(found, read_level(bytes, from) + added, dither_slack, to)
+  }
 
   var sum = 0.0, slack = 0.0
   for (gain, bytes) in terms {
@@ -140,8 +163,19 @@ fn is_allowed(found: [u8], terms: [(F64, [u8])], from: Format, to: Format) -> Bo
     slack += gain * level.abs() * if level.abs() < 1e-30 { 1.0 } else { 2e-6 }
   }
 
+  if noise is some(added) and not terms.is_empty() {
+    return is_rounded_from(found, sum + added, slack + dither_slack, to)
+  }
+
+  is_rounded_from(found, sum, slack, to)
+}
+
+// Dither works to a 32,768th of int16's step.
+const dither_slack = 1e-9
+
+fn is_rounded_from(found: [u8], level: F64, slack: F64, to: Format) -> Bool {
   heard = read_level(found, to)
-  rounded(sum - slack, to) <= heard <= rounded(sum + slack, to) and found == written(heard, to)
+  rounded(level - slack, to) <= heard <= rounded(level + slack, to) and found == written(heard, to)
 }
 
 // The nearest level that a format has.

@@ -39,7 +39,7 @@ fn check_stream(edit rng: random.Rng, source: Layout, target: Layout, mixing: Mi
     return
   }
 
-  if find_mistake(stream, received, source, target, mixing == :safe_level) is some(mistake) {
+  if find_mistake(stream, received, source, target, mixing) is some(mistake) {
     fail Mismatch { what: "{what}: {mistake}" }
   }
 

@@ -1,8 +1,11 @@
 // Dither, as a caller sees it.
 
-import audio_channels { Converter, Dither, Format, Layout, Mixing, Speaker, loss_between }
-import audio_channels { mono, stereo }
+import audio_channels { Arrangement, Converter, Dither, Format, Layout, Mixing, Speaker }
+import audio_channels { loss_between, mono, stereo, surround_5_1, surround_7_1 }
 import math { tau }
+import random
+import ../checks/mix_model { any_named_speakers, find_mistake }
+import ../checks/model { noise }
 
 const frames = 96_000
 
@@ -151,4 +154,55 @@ test "silence and a sum of NaN are dithered, but a speaker with no source isn't"
   for channel in [0, 2, 3] {
     expect_shares(values(output[channel]), -1, [0.125, 0.75, 0.125])
   }
+}
+
+fn any_layout(edit rng: random.Rng, format: Format) -> Layout {
+  Layout(format, Arrangement.all[rng.below(2)], any_named_speakers(edit rng))
+}
+
+fn any_sound(edit rng: random.Rng, layout: Layout, length: Int) -> List<List<u8>> {
+  count = length * layout.speakers.size / layout.buffer_count()
+  List.filled_by(layout.buffer_count(), _ => noise(edit rng, layout.format, count))
+}
+
+test "dither agrees with the plain version" (from: Format, mixing: Mixing, seed: u16) {
+  var rng = random.new(seed)
+  (source, target) = (any_layout(edit rng, from), any_layout(edit rng, each(:uint8, :int16)))
+  input = any_sound(edit rng, source, rng.below(40))
+  output = converted(input, source, target, mixing)
+  expect find_mistake(input, output, source, target, mixing, :triangular) is none
+}
+
+test "where dither doesn't apply, asking changes no byte" (from: Format, to: Format, seed: u16) {
+  var rng = random.new(seed)
+  (source, target, mixing) =
+    (any_layout(edit rng, from), any_layout(edit rng, to), each(Mixing.all))
+  input = any_sound(edit rng, source, 20)
+  if loss_between(source, target, mixing).rounding is none or to is not :uint8 | :int16 {
+    expect converted(input, source, target, mixing)
+      == converted(input, source, target, mixing, :off)
+  }
+}
+
+test "dither over several blocks is the same however each buffer is cut, and after a reset" {
+  var rng = random.new(13)
+  source = Layout(each(:int24, :float32), each(Arrangement.all), surround_7_1)
+  target = Layout(:int16, each(Arrangement.all), [:aux(0)] + surround_5_1)
+  mixing = each(Mixing.all)
+  input = any_sound(edit rng, source, 1100)
+  whole = converted(input, source, target, mixing)
+  expect find_mistake(input, whole, source, target, mixing, :triangular) is none
+
+  var converter = Converter(source, target, mixing, :triangular), output = List<List<u8>>()
+  _ = converter.convert(input.map(buffer => buffer[..101]), edit output)
+  converter.reset()
+  var rest = input.map(buffer => buffer[..]), received = whole.map(_ => List<u8>())
+  while rest.any(buffer => not buffer.is_empty()) {
+    pieces = rest.map(buffer => buffer.first_items(rng.below(input[0].size * 2 / 3)))
+    _ = converter.convert(pieces, edit output)
+    for index, piece in pieces { rest[index] = rest[index][piece.size..] }
+    for index, buffer in output { received[index].extend(buffer) }
+  }
+
+  expect received == whole
 }

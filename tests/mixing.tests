@@ -211,7 +211,7 @@ test "any mix agrees with the plain version" (a: Side, b: Side, seed: u16) {
   (source, target, mixing) = (any_layout(edit rng, a), any_layout(edit rng, b), either_level())
   input = any_sound(edit rng, source, rng.below(40))
   output = converted(input, source, target, mixing)
-  expect find_mistake(input, output, source, target, mixing == :safe_level) is none
+  expect find_mistake(input, output, source, target, mixing) is none
 }
 
 test "a mix of several blocks is the same however each buffer is cut, and after a reset" {
@@ -221,7 +221,7 @@ test "a mix of several blocks is the same however each buffer is cut, and after 
   mixing = either_level()
   input = any_sound(edit rng, source, 1100)
   whole = converted(input, source, target, mixing)
-  expect find_mistake(input, whole, source, target, mixing == :safe_level) is none
+  expect find_mistake(input, whole, source, target, mixing) is none
 
   var converter = Converter(source, target, mixing), output = List<List<u8>>()
   _ = converter.convert(input.map(buffer => buffer[..1]), edit output)
