@@ -1,7 +1,7 @@
 // Whether a conversion stays within its buffers depends on sizes, and not on samples. That isn't
 // proved, so this tries every small size, and those at the limits of a vector and of a block.
 
-import audio_channels { Arrangement, Converter, Format, Layout, Mixing, Speaker }
+import audio_channels { Arrangement, Converter, Dither, Format, Layout, Mixing, Speaker }
 import audio_channels as audio
 
 data Mismatch { what: Text }
@@ -23,8 +23,14 @@ fn layouts(first_speaker: Int, named: [Speaker] = []) -> List<Layout> {
   all
 }
 
-fn check_sizes(source: Layout, target: Layout, bytes: [u8], mixing: Mixing = :off) {
-  var converter = Converter(source, target, mixing), output = List<List<u8>>()
+fn check_sizes(
+  source: Layout,
+  target: Layout,
+  bytes: [u8],
+  mixing: Mixing = :off,
+  dither: Dither = :off,
+) {
+  var converter = Converter(source, target, mixing, dither), output = List<List<u8>>()
   for frames in frame_counts {
     input = List.filled(source.buffer_count(), bytes[..frames * source.bytes_per_frame()])
     if converter.convert(input, edit output) != frames {
@@ -44,9 +50,20 @@ fn check_mixes(bytes: [u8]) {
   }
 }
 
+fn check_dither(bytes: [u8]) {
+  sources = layouts(0, audio.stereo)
+  for target in layouts(0, audio.mono) {
+    if target.format is not :uint8 | :int16 { continue }
+    for source in sources {
+      for mixing in Mixing.all { check_sizes(source, target, bytes, mixing, :triangular) }
+    }
+  }
+}
+
 fn main() {
   bytes = List.filled(1 << 16, u8(0))
   if Env.args() is ["mixing"] { return check_mixes(bytes) }
+  if Env.args() is ["dither"] { return check_dither(bytes) }
 
   sources = layouts(0)
 

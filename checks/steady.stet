@@ -1,6 +1,6 @@
 // Checks that a call's time doesn't depend on the sound, since a device's deadline doesn't.
 
-import audio_channels { Arrangement, Converter, Format, Layout, Mixing }
+import audio_channels { Arrangement, Converter, Dither, Format, Layout, Mixing }
 import audio_channels as audio
 
 data TooSlow { what: Text }
@@ -35,9 +35,9 @@ fn time(edit converter: Converter, input: [List<u8>], edit output: List<List<u8>
 }
 
 // The two sounds take turns, and only their best times count, so a busy machine doesn't matter.
-fn check_floats(source: Layout, target: Layout, mixing: Mixing, floats: [u32]) {
+fn check_floats(source: Layout, target: Layout, mixing: Mixing, dither: Dither, floats: [u32]) {
   (ordinary, unusual) = (filled(source, [F32(0.3).bits()]), filled(source, floats))
-  var converter = Converter(source, target, mixing), output = List<List<u8>>()
+  var converter = Converter(source, target, mixing, dither), output = List<List<u8>>()
   var ordinary_time = 1h, unusual_time = 1h
   for _ in 0..trials {
     ordinary_time = min(ordinary_time, time(edit converter, ordinary, edit output))
@@ -46,29 +46,29 @@ fn check_floats(source: Layout, target: Layout, mixing: Mixing, floats: [u32]) {
 
   if unusual_time > ordinary_time * max_slowdown {
     shape = "{source.speakers.size} {source.arrangement} to {target.arrangement} {target.format}"
-    sound = "{floats.map(bits => bits.hex(8))} with mixing {mixing}"
+    sound = "{floats.map(bits => bits.hex(8))} with mixing {mixing} and dither {dither}"
     fail TooSlow { what: "{sound}, as {shape}: {unusual_time} against {ordinary_time}" }
   }
 }
 
-fn check_layouts(source: Layout, target: Layout, mixing: Mixing = :off) {
+fn check_layouts(source: Layout, target: Layout, mixing: Mixing = :off, dither: Dither = :off) {
   for bits in unusual_floats {
-    check_floats(source, target, mixing, [bits])
-    check_floats(source, target, mixing, [bits | sign_bit])
+    check_floats(source, target, mixing, dither, [bits])
+    check_floats(source, target, mixing, dither, [bits | sign_bit])
   }
 }
 
 // A mix multiplies and adds, which can make a subnormal from floats that aren't.
-fn check_fading(format: Format, mixing: Mixing) {
+fn check_fading(format: Format, mixing: Mixing, dither: Dither = :off) {
   source = Layout(:float32, :separate, audio.stereo)
   target = Layout(format, :interleaved, audio.mono)
-  check_layouts(source, target, mixing)
+  check_layouts(source, target, mixing, dither)
   for power in 20..=45 {
     bits = F32(F64(0.1).powi(power)).bits()
-    check_floats(source, target, mixing, [bits])
+    check_floats(source, target, mixing, dither, [bits])
 
     // These two all but cancel.
-    check_floats(source, target, mixing, [bits, (bits + 1) | sign_bit])
+    check_floats(source, target, mixing, dither, [bits, (bits + 1) | sign_bit])
   }
 
   // Terms with different gains cancel more closely, and these leave less than any normal float.
@@ -76,7 +76,7 @@ fn check_fading(format: Format, mixing: Mixing) {
   left = -center * F32(0.5).sqrt()
   three = Layout(:float32, :separate, audio.stereo + audio.mono)
   floats = [left.bits(), left.bits(), center.bits()]
-  check_floats(three, Layout(format, :interleaved, audio.stereo), mixing, floats)
+  check_floats(three, Layout(format, :interleaved, audio.stereo), mixing, dither, floats)
 }
 
 // Between them, these take every method that does arithmetic on floats.
@@ -85,6 +85,16 @@ fn main() {
     for format in Format.all {
       check_fading(format, :safe_level)
       check_fading(format, :full_level)
+    }
+
+    return
+  }
+
+  if Env.args() is ["dither"] {
+    for format in [Format.uint8, :int16] {
+      source = Layout(:float32, :separate, audio.stereo)
+      check_layouts(source, Layout(format, :interleaved, audio.stereo), :off, :triangular)
+      check_fading(format, :safe_level, :triangular)
     }
 
     return

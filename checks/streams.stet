@@ -1,6 +1,6 @@
 // Compares random streams with the plain version. test/optimized.sh builds this as a caller would.
 
-import audio_channels { Arrangement, Converter, Format, Layout, Mixing }
+import audio_channels { Arrangement, Converter, Dither, Format, Layout, Mixing }
 import random
 import ./mix_model { any_named_speakers, find_mistake }
 import ./model { any_speakers, noise, plain_stream }
@@ -13,7 +13,14 @@ fn any_channels(edit rng: random.Rng) -> Int { 1 + rng.below([2, 10, 20, 70][rng
 fn describe(layout: Layout) -> Text { "{layout.arrangement} {layout.format} {layout.speakers}" }
 
 // Sends a stream in three calls, into outputs that already hold sound.
-fn check_stream(edit rng: random.Rng, source: Layout, target: Layout, mixing: Mixing, frames: Int) {
+fn check_stream(
+  edit rng: random.Rng,
+  source: Layout,
+  target: Layout,
+  mixing: Mixing,
+  dither: Dither,
+  frames: Int,
+) {
   per_buffer = frames * source.speakers.size / source.buffer_count()
   stream = List.filled_by(source.buffer_count(), _ => noise(edit rng, source.format, per_buffer))
   size = stream[0].size
@@ -22,7 +29,7 @@ fn check_stream(edit rng: random.Rng, source: Layout, target: Layout, mixing: Mi
   first = rng.below(frames + 1) * source.bytes_per_frame()
   cuts = stream.map(_ => [0, first, first + rng.below(size - first + 1), size])
 
-  var converter = Converter(source, target, mixing)
+  var converter = Converter(source, target, mixing, dither)
   var received = List.filled(target.buffer_count(), List<u8>())
   for call in 0..3 {
     var input = List<[u8]>()
@@ -34,17 +41,19 @@ fn check_stream(edit rng: random.Rng, source: Layout, target: Layout, mixing: Mi
   }
 
   what = "{frames} frames of {describe(source)} to {describe(target)}, with mixing {mixing}"
-  if mixing == :off {
+    + " and dither {dither}"
+  if mixing == :off and dither == :off {
     if received != plain_stream(stream, source, target) { fail Mismatch { what } }
     return
   }
 
-  if find_mistake(stream, received, source, target, mixing) is some(mistake) {
+  if find_mistake(stream, received, source, target, mixing, dither) is some(mistake) {
     fail Mismatch { what: "{what}: {mistake}" }
   }
 
   // A sum may be a little off, but by the same amount however the stream is cut.
   var whole = List<List<u8>>()
+  if dither != :off { converter.reset() }
   _ = converter.convert_lists(stream, edit whole)
   if whole != received { fail Mismatch { what: "{what}: cutting changed it" } }
 }
@@ -60,13 +69,26 @@ fn check_formats(edit rng: random.Rng, from: Format, to: Format) {
 
   // The longest streams have several blocks, whatever their channels.
   most_frames = [20, 20, 150, 20_000 / among][rng.below(4)]
-  check_stream(edit rng, source, target, :off, rng.below(most_frames))
+  check_stream(edit rng, source, target, :off, :off, rng.below(most_frames))
 }
 
-fn check_mix(edit rng: random.Rng, from: Format, to: Format, mixing: Mixing) {
+fn check_mix(
+  edit rng: random.Rng,
+  from: Format,
+  to: Format,
+  mixing: Mixing,
+  dither: Dither = :off,
+) {
   source = Layout(from, Arrangement.all[rng.below(2)], any_named_speakers(edit rng))
   target = Layout(to, Arrangement.all[rng.below(2)], any_named_speakers(edit rng))
-  check_stream(edit rng, source, target, mixing, rng.below([20, 20, 150, 1500][rng.below(4)]))
+  check_stream(
+    edit rng,
+    source,
+    target,
+    mixing,
+    dither,
+    rng.below([20, 20, 150, 1500][rng.below(4)]),
+  )
 }
 
 fn main() {
@@ -78,6 +100,10 @@ fn main() {
         for _ in 0..100 {
           check_mix(edit rng, from, to, :safe_level)
           check_mix(edit rng, from, to, :full_level)
+        }
+      } else if Env.args() is ["dither"] {
+        for _ in 0..60 {
+          for mixing in Mixing.all { check_mix(edit rng, from, to, mixing, :triangular) }
         }
       } else {
         for _ in 0..1500 { check_formats(edit rng, from, to) }

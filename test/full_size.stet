@@ -104,6 +104,23 @@ fn every_speaker_is_mixed() {
   }
 }
 
+// Half a step in every channel of the largest layout, which comes out as a run of coin tosses.
+fn every_speaker_has_its_own_noise() {
+  source = Layout(:int16, :interleaved, named + numbered(1 << 16))
+  target = Layout(:uint8, :separate, source.speakers.reversed())
+  var converter = Converter(source, target, dither: :triangular), output = List<List<u8>>()
+  _ = converter.convert([u16(128).le_bytes().repeat(200 * source.speakers.size)], edit output)
+  if Set.of(output).size != source.speakers.size {
+    fail Mismatch { what: "two channels have the same noise" }
+  }
+
+  for channel, buffer in output {
+    if buffer.min() != 128 or buffer.max() != 129 {
+      fail Mismatch { what: "channel {channel} has the wrong dither" }
+    }
+  }
+}
+
 // This would take minutes if each call moved all the bytes that are waiting.
 fn one_channel_is_ten_minutes_ahead() {
   left = List.filled_by(10 * 60 * 48_000, i => u8(i % 251))
@@ -127,5 +144,6 @@ fn main() {
   every_aux_speaker_gets_its_channel()
   every_speaker_comes_back_from_floats()
   every_speaker_is_mixed()
+  every_speaker_has_its_own_noise()
   one_channel_is_ten_minutes_ahead()
 }
