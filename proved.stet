@@ -3,6 +3,7 @@
 import ./convert/converter { Converter }
 import ./convert/feeds { feed_of }
 import ./convert/mixed_sound { has_mix, sent }
+import ./convert/noise { Position, after, noise_of }
 import ./convert/sample
 import ./convert/sums
 import ./convert/sound { buffer_of, sample_in }
@@ -153,6 +154,7 @@ pub fn cutting_changes_nothing(
       source,
       target,
       converter.mixing(),
+      converter.position(),
       streams,
       early_streams,
       late_streams,
@@ -168,6 +170,7 @@ pub fn cutting_changes_nothing(
 
   proof_only(
     frames == early_frames + late_frames
+      and cut.position() == whole.position()
       and (every index in 0..both.size { cut.waiting()[index] == whole.waiting()[index] })
       and every channel in 0..target.speakers.size {
         every frame in 0..frames {
@@ -219,6 +222,7 @@ proof fn sample_is_in_one_piece(
   source: Layout,
   target: Layout,
   mixing: Mixing,
+  position: Position?,
   streams: [[u8]],
   early_streams: [[u8]],
   late_streams: [[u8]],
@@ -240,9 +244,17 @@ proof fn sample_is_in_one_piece(
       and late_streams[index] == stream[used..]
   }
 
-  require has_mix(early, early_streams, source, target, mixing, early_frames)
-  require has_mix(late, late_streams, source, target, mixing, late_frames)
-  require has_mix(output, streams, source, target, mixing, early_frames + late_frames)
+  require has_mix(early, early_streams, source, target, mixing, position, early_frames)
+  require has_mix(
+    late,
+    late_streams,
+    source,
+    target,
+    mixing,
+    after(position, early_frames),
+    late_frames,
+  )
+  require has_mix(output, streams, source, target, mixing, position, early_frames + late_frames)
   require early_frames >= 0,
     late_frames >= 0,
     0 <= frame < early_frames + late_frames,
@@ -261,7 +273,9 @@ proof fn sample_is_in_one_piece(
     sent(streams, source, frame, from) == sent(piece, source, at, from)
   }
 
-  mixed_sound.only_terms_are_heard(feed, streams, piece, source, target, frame, at)
+  prove after(after(position, early_frames), frame - early_frames) == after(position, frame)
+  added = noise_of(after(position, frame), channel)
+  mixed_sound.only_terms_are_heard(feed, streams, piece, source, target, frame, at, added)
 }
 
 // The rules of mixing. `has_mix` is what each call of `convert` claims of its output.
@@ -277,6 +291,7 @@ pub proof fn nothing_else_is_heard(
   source: Layout,
   target: Layout,
   mixing: Mixing,
+  position: Position?,
   a: [[u8]],
   b: [[u8]],
   output_a: [List<u8>],
@@ -287,8 +302,8 @@ pub proof fn nothing_else_is_heard(
   spec index = buffer_of(target, channel)
 
   require channel < target.speakers.size
-  require has_mix(output_a, a, source, target, mixing, frame + 1)
-  require has_mix(output_b, b, source, target, mixing, frame + 1)
+  require has_mix(output_a, a, source, target, mixing, position, frame + 1)
+  require has_mix(output_b, b, source, target, mixing, position, frame + 1)
   require every from, speaker in source.speakers {
     if may_play(target.speakers[channel], speaker, loss.between(source, target, mixing)) {
       sent(a, source, frame, from) == sent(b, source, frame, from)
@@ -300,20 +315,23 @@ pub proof fn nothing_else_is_heard(
 
   feed = feed_of(source, target, mixing, channel)
   feeds.terms_are_mixed(source, target, mixing, channel)
-  mixed_sound.only_terms_are_heard(feed, a, b, source, target, frame, frame)
+  added = noise_of(after(position, frame), channel)
+  mixed_sound.only_terms_are_heard(feed, a, b, source, target, frame, frame, added)
 }
 
-// With no channel of its own, and none mixed into it, a speaker is silent.
+// With no channel of its own, and none mixed into it, a speaker is silent, even with dither.
 pub proof fn unfed_is_silent(
   source: Layout,
   target: Layout,
   mixing: Mixing,
+  position: Position?,
   input: [[u8]],
   output: [List<u8>],
   frame: Size,
   channel: Size,
 ) {
-  require channel < target.speakers.size, has_mix(output, input, source, target, mixing, frame + 1)
+  require channel < target.speakers.size,
+    has_mix(output, input, source, target, mixing, position, frame + 1)
   require every speaker in source.speakers {
     not may_play(target.speakers[channel], speaker, loss.between(source, target, mixing))
   }
@@ -323,25 +341,28 @@ pub proof fn unfed_is_silent(
 }
 
 // Unless mixing is asked for and the device lacks a speaker, the loss is the one without mixing,
-// and every speaker has its own sample or silence.
+// and so is the sound. Without dither, every speaker has its own sample or silence.
 pub proof fn needless_mixing_changes_nothing(
   source: Layout,
   target: Layout,
   mixing: Mixing,
+  position: Position?,
   input: [[u8]],
   output: [List<u8>],
   frames: Size,
 ) {
   require mixing == :off or every speaker in source.speakers { target.speakers.has(speaker) }
-  require has_mix(output, input, source, target, mixing, frames)
+  require has_mix(output, input, source, target, mixing, position, frames)
 
   claim loss.between(source, target, mixing) == loss.between(source, target, :off)
-  claim sound.has_sound(output, input, source, target, frames)
+  claim has_mix(output, input, source, target, :off, position, frames)
+  claim if position is none { sound.has_sound(output, input, source, target, frames) }
 
   prove mixes(source, target, mixing).is_empty()
 }
 
-// At safe level, sound within full scale stays within full scale. Integers can't do otherwise.
+// At safe level, sound within full scale stays within full scale. Integers can't do otherwise, and
+// floats have no dither.
 pub proof fn safe_level_stays_in_scale(
   source: Layout,
   target: Layout,
@@ -351,7 +372,7 @@ pub proof fn safe_level_stays_in_scale(
   channel: Size,
 ) {
   require target.format == :float32, channel < target.speakers.size
-  require has_mix(output, input, source, target, :safe_level, frame + 1)
+  require has_mix(output, input, source, target, :safe_level, none, frame + 1)
   require every from in 0..source.speakers.size {
     sums.is_in_scale(sent(input, source, frame, from), source.format)
   }
@@ -361,7 +382,7 @@ pub proof fn safe_level_stays_in_scale(
 
   feed = feed_of(source, target, :safe_level, channel)
   prove sample_in(output[buffer_of(target, channel)], target, frame, channel)
-    == mixed_sound.heard(feed, input, source, target, frame)
+    == mixed_sound.heard(feed, input, source, target, frame, none)
 
   // A sum stays within the total of its gains, and that's no more than its divisor.
   feeds.safe_gains_fit(source, target, channel)

@@ -9,6 +9,7 @@ import ./dithering { Dither }
 import ./feeds
 import ./grid { is_same }
 import ./mixed_sound { has_mix, heard, sent }
+import ./noise { Position, noise_of }
 import ./outputs { keeps_start }
 import ./pipeline { Pipeline }
 import ./sound { buffer_of, sample_in }
@@ -33,6 +34,7 @@ pub fn Converter.new(
   claim never panics
   claim result.source() == source and result.target() == target and result.mixing() == mixing
   claim result.is_empty()
+  claim result.position() == dithering.first_position(source, target, mixing, dither)
 
   backlogs = List.filled(source.buffer_count(), Backlog())
   Converter { pipeline: Pipeline(source, target, mixing, dither), backlogs }
@@ -174,8 +176,9 @@ fn convert_frames(
   proved require every index in 0..pipeline.source.buffer_count() { input(index) == streams[index] }
 
   claim pipeline.has_settings_of(old pipeline) and pipeline.has_sizes(output, frames)
-  claim pipeline.has_mix(output, streams, frames)
+  claim pipeline.has_mix(output, streams, (old pipeline).position(), frames)
 
+  spec position = pipeline.position()
   outputs.resize(
     edit output,
     pipeline.target.buffer_count(),
@@ -183,7 +186,7 @@ fn convert_frames(
   )
   for first in 0..frames by pipeline.block_frames {
     // Each block adds its frames to those that are done, and leaves them alone.
-    invariant pipeline.has_mix(output, streams, min(first, frames))
+    invariant pipeline.has_mix(output, streams, position, min(first, frames))
 
     (count, at, size) = find_block(pipeline, first, frames)
     spec block = streams.map(stream => stream[at..at + size])
@@ -196,6 +199,7 @@ fn convert_frames(
       first,
       count,
       proof_only(frames),
+      proof_only(position),
     )
   }
 }
@@ -216,8 +220,9 @@ fn convert_backlogs(
   proved require every i in 0..backlogs.size { backlogs[i].is_aligned(input(i), block_size) }
 
   claim pipeline.has_settings_of(old pipeline) and pipeline.has_sizes(output, frames)
-  claim pipeline.has_mix(output, streams, frames)
+  claim pipeline.has_mix(output, streams, (old pipeline).position(), frames)
 
+  spec position = pipeline.position()
   outputs.resize(
     edit output,
     pipeline.target.buffer_count(),
@@ -225,7 +230,7 @@ fn convert_backlogs(
   )
   for first in 0..frames by pipeline.block_frames {
     invariant pipeline.has_settings_of(old pipeline) and pipeline.has_sizes(output, frames)
-    invariant pipeline.has_mix(output, streams, min(first, frames))
+    invariant pipeline.has_mix(output, streams, position, min(first, frames))
 
     (count, at, size) = find_block(pipeline, first, frames)
     proof frames_are_in_block(
@@ -251,6 +256,7 @@ fn convert_backlogs(
       first,
       count,
       proof_only(frames),
+      proof_only(position),
     )
   }
 }
@@ -281,6 +287,7 @@ inline fn convert_block(
   first: Size,
   count: Size,
   frames: ProofOnly<Size>,
+  position: ProofOnly<Position?>,
 ) {
   spec at = first * (old pipeline).source.bytes_per_frame()
   spec size = count * (old pipeline).source.bytes_per_frame()
@@ -294,13 +301,13 @@ inline fn convert_block(
     is_same(input(index), block[index])
   }
 
-  proved require pipeline.has_mix(output, streams, first)
+  proved require pipeline.has_mix(output, streams, position, first)
 
   claim pipeline.has_settings_of(old pipeline) and pipeline.has_sizes(output, frames)
-  claim pipeline.has_mix(output, streams, first + count)
+  claim pipeline.has_mix(output, streams, position, first + count)
 
   pipeline.convert(input, block, edit output, first, count)
-  proof block_is_added(pipeline, old output, output, streams, block, first, count)
+  proof block_is_added(pipeline, old output, output, streams, block, position, first, count)
 }
 
 // The number of buffers that `convert` takes.
@@ -323,6 +330,7 @@ pub fn Converter.reset(edit self) {
   claim @is_empty()
   claim @source() == (old self).source() and @target() == (old self).target()
   claim @mixing() == (old self).mixing()
+  claim @position() == if (old self).position() is none { none } else { some(0) }
 
   for edit backlog in @backlogs { backlog.clear() }
   @is_caught_up = true
@@ -334,6 +342,9 @@ pub fn Converter.reset(edit self) {
 pub spec fn Converter.source(self) -> Layout { @pipeline.source }
 pub spec fn Converter.target(self) -> Layout { @pipeline.target }
 pub spec fn Converter.mixing(self) -> Mixing { @pipeline.mixing }
+
+// The number of frames that have come out since it was made or reset, or none if there's no dither.
+pub spec fn Converter.position(self) -> Position? { @pipeline.position() }
 
 // The bytes of each of the source's buffers that are waiting for the rest of their frame.
 pub spec fn Converter.waiting(self) -> [[u8]] { @backlogs.map(backlog => backlog.waiting()) }
@@ -356,8 +367,9 @@ pub spec fn Converter.has_converted(
   @source() == source
     and @target() == target
     and @mixing() == mixing
+    and @position() == noise.after(before.position(), frames)
     // The output has just these frames, where each speaker plays what feeds it, or is silent.
-    and has_mix(output, streams, source, target, mixing, frames)
+    and has_mix(output, streams, source, target, mixing, before.position(), frames)
     and (every buffer in output { buffer.size == frames * target.bytes_per_frame() })
     // Just their bytes are used up, and no whole frame is held back.
     and (every index, stream in streams {

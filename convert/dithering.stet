@@ -8,9 +8,9 @@ import ../layouts/format { Format }
 import ../layouts/layout { Layout }
 import ../layouts/loss
 import ../layouts/mixing { Mixing }
-import ./noise { Noise, Position, noise_at }
+import ./noise { Noise, Position, after, noise_at, noise_of }
 import ./sample
-import ./samples
+import ./samples { word_at }
 
 pub type Dither = off | triangular
 
@@ -43,6 +43,8 @@ pub simd fn convert_run(
 ) {
   require input.size == count * source.size, output.size == count * target.size, is_coarse(target)
 
+  claim is_converted(input, source, output, target, count, position, channel)
+
   simd512.enable()
   if target == :uint8 {
     convert_to(input, source, edit output, :uint8, count, position, channel)
@@ -62,6 +64,8 @@ inline fn convert_to(
   channel: Size,
 ) {
   require input.size == count * source.size, output.size == count * target.size
+
+  claim is_converted(input, source, output, target, count, position, channel)
 
   match source {
     :uint8 => convert_pair(input, :uint8, edit output, target, count, position, channel)
@@ -84,7 +88,11 @@ inline fn convert_pair(
 ) {
   require input.size == count * source.size, output.size == count * target.size
 
+  claim is_converted(input, source, output, target, count, position, channel)
+
   for i in 0..count {
+    invariant is_converted(input, source, output, target, i, position, channel)
+
     word = samples.load(input, i * source.size, source)
     dithered = convert(word, source, target, noise_at(position +% u64(i), channel))
     samples.store(edit output, i * target.size, target, dithered)
@@ -93,6 +101,9 @@ inline fn convert_pair(
 
 // Adds the noise to one sample, and then rounds and clips it as any int32 is. NaN stays silent.
 pub inline fn convert(word: u32, source: Format, target: Format, noise: Noise) -> u32 {
+  claim never panics
+  claim sample.fits(result, target)
+
   // On this scale, a unit of noise is 1 for int16, and a step of uint8 is 256 times as large.
   noisy = to_fixed(word, source) + if target == :uint8 { 256 * noise } else { noise }
   is_nan = source == :float32 and F32.from_bits(word).is_nan()
@@ -110,4 +121,43 @@ inline fn to_fixed(word: u32, format: Format) -> Fixed {
   significand = i32((word & 0x7f_ffff) | 0x80_0000) << 7
   size = if exponent > 127 { loudest } else { min(significand >> min(127 - exponent, 31), loudest) }
   if word >> 31 == 0 { size } else { -size }
+}
+
+// What a sample becomes with this noise, or with no dither.
+pub spec fn converted(word: u32, source: Format, target: Format, noise: Noise?) -> u32 {
+  match noise {
+    some(added) => convert(word, source, target, added)
+    none => sample.convert(word, source, target)
+  }
+}
+
+pub spec fn is_converted(
+  input: [u8],
+  source: Format,
+  output: [u8],
+  target: Format,
+  count: Int,
+  position: Position?,
+  channel: Int,
+) -> Bool {
+  every i in 0..count {
+    word = word_at(input, i * source.size, source)
+    word_at(output, i * target.size, target)
+      == converted(word, source, target, noise_of(after(position, i), channel))
+  }
+}
+
+// The position of a new converter. It has one only if dither is asked for, the loss reports
+// rounding, and the target is int16 or uint8.
+pub spec fn first_position(
+  source: Layout,
+  target: Layout,
+  mixing: Mixing,
+  dither: Dither,
+) -> Position? {
+  is_dithered = dither == :triangular
+    and (target.format == :int16 or target.format == :uint8)
+    and loss.between(source, target, mixing).rounding is not none
+
+  if is_dithered { 0 } else { none }
 }

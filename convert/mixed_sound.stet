@@ -1,8 +1,12 @@
-// What it means for buffers to hold mixed sound. Claims are written in these terms.
+// What it means for buffers to hold mixed or dithered sound. Claims are written in these terms.
+//
+// A `position` is that of the first frame, or none if there's no dither.
 
 import ../layouts/layout { Layout }
 import ../layouts/mixing { Mixing, mixes }
+import ./dithering
 import ./feeds { Feed, Term }
+import ./noise { Noise, Position, after, noise_of }
 import ./sample
 import ./sound { buffer_of, has_sound, sample_in }
 import ./sums
@@ -23,17 +27,25 @@ pub spec fn sum_of(terms: [Term], count: Int, input: [[u8]], source: Layout, fra
 }
 
 // What a channel with this feed should play in a frame.
-pub spec fn heard(feed: Feed, input: [[u8]], source: Layout, target: Layout, frame: Int) -> u32 {
+pub spec fn heard(
+  feed: Feed,
+  input: [[u8]],
+  source: Layout,
+  target: Layout,
+  frame: Int,
+  noise: Noise?,
+) -> u32 {
   opaque
 
   match feed {
     :silent => sample.silent_word(target.format)
     :direct(channel) =>
-      sample.convert(sent(input, source, frame, channel), source.format, target.format)
-    :sum(terms, divisor) => sample.convert(
+      dithering.converted(sent(input, source, frame, channel), source.format, target.format, noise)
+    :sum(terms, divisor) => dithering.converted(
       sums.divided(sum_of(terms, terms.size, input, source, frame), divisor).bits(),
       :float32,
       target.format,
+      noise,
     )
   }
 }
@@ -45,11 +57,13 @@ pub spec fn has_feed(
   input: [[u8]],
   source: Layout,
   target: Layout,
+  position: Position?,
   count: Int,
   channel: Int,
 ) -> Bool {
   every frame in 0..count {
-    sample_in(buffer, target, frame, channel) == heard(feed, input, source, target, frame)
+    noise = noise_of(after(position, frame), channel)
+    sample_in(buffer, target, frame, channel) == heard(feed, input, source, target, frame, noise)
   }
 }
 
@@ -60,11 +74,21 @@ pub spec fn has_mix(
   source: Layout,
   target: Layout,
   mixing: Mixing,
+  position: Position?,
   count: Int,
 ) -> Bool {
   output.size == target.buffer_count() and every channel in 0..target.speakers.size {
     feed = feeds.feed_of(source, target, mixing, channel)
-    has_feed(output[buffer_of(target, channel)], feed, input, source, target, count, channel)
+    has_feed(
+      output[buffer_of(target, channel)],
+      feed,
+      input,
+      source,
+      target,
+      position,
+      count,
+      channel,
+    )
   }
 }
 
@@ -75,6 +99,7 @@ pub spec fn has_block(
   source: Layout,
   target: Layout,
   mixing: Mixing,
+  position: Position?,
   start: Int,
   count: Int,
 ) -> Bool {
@@ -82,7 +107,7 @@ pub spec fn has_block(
   has_room(output, target, start, count) and every channel in 0..target.speakers.size {
     feed = feeds.feed_of(source, target, mixing, channel)
     written = output[buffer_of(target, channel)][start..end]
-    has_feed(written, feed, block, source, target, count, channel)
+    has_feed(written, feed, block, source, target, position, count, channel)
   }
 }
 
@@ -93,7 +118,7 @@ pub spec fn has_room(output: [List<u8>], target: Layout, start: Int, count: Int)
     and every buffer in output { end <= buffer.size }
 }
 
-// If nothing is mixed, every speaker plays its own channel, or is silent.
+// If nothing is mixed or dithered, every speaker plays its own channel, or is silent.
 pub proof fn unmixed_is_sound(
   output: [List<u8>],
   input: [[u8]],
@@ -103,12 +128,13 @@ pub proof fn unmixed_is_sound(
   count: Int,
 ) {
   require mixes(source, target, mixing).is_empty(),
-    has_mix(output, input, source, target, mixing, count)
+    has_mix(output, input, source, target, mixing, none, count)
 
   claim has_sound(output, input, source, target, count)
 }
 
-// A feed's sample depends only on the source's samples that it names, in that one frame.
+// A feed's sample depends only on the source's samples that it names, in that one frame, and on
+// its noise.
 pub proof fn only_terms_are_heard(
   feed: Feed,
   a: [[u8]],
@@ -117,6 +143,7 @@ pub proof fn only_terms_are_heard(
   target: Layout,
   frame_a: Int,
   frame_b: Int,
+  noise: Noise?,
 ) {
   require every channel: Size {
     if feed.has(channel) {
@@ -124,7 +151,8 @@ pub proof fn only_terms_are_heard(
     }
   }
 
-  claim heard(feed, a, source, target, frame_a) == heard(feed, b, source, target, frame_b)
+  claim heard(feed, a, source, target, frame_a, noise)
+    == heard(feed, b, source, target, frame_b, noise)
 
   if feed is :sum(terms, _) {
     sums_agree(terms, terms.size, a, b, source, frame_a, frame_b)

@@ -13,7 +13,7 @@ import ./dithering
 import ./feeds { Feed, Term, feed_of }
 import ./grid { is_same }
 import ./mixed_sound { has_block, has_room, heard, sent, sum_of }
-import ./noise { Position }
+import ./noise { Position, after, noise_of }
 import ./outputs { keeps_start }
 import ./plan { Plan, is_block }
 import ./samples { word_at }
@@ -51,6 +51,7 @@ type Scratch { totals: List<F64>, floats: List<u8> }
 pub fn Mixer.new(source: Layout, target: Layout, mixing: Mixing, is_dithered: Bool) -> Mixer {
   claim never panics
   claim result.is_for(source, target, mixing)
+  claim result.position == if is_dithered { some(0) } else { none }
 
   separator = Plan(source, source.separated())
   arranger = Plan(target.separated(), target)
@@ -94,9 +95,9 @@ pub fn Mixer.convert(
   proved require has_room(output, target, start, count)
 
   claim never allocates
-  claim @is_for(source, target, old @mixing)
+  claim @is_for(source, target, old @mixing) and @position == after(old @position, count)
   claim keeps_start(old output, output, start)
-  claim has_block(output, block, source, target, @mixing, start, count)
+  claim has_block(output, block, source, target, @mixing, old @position, start, count)
 
   // With a closure of its own this gets its own copy of `Plan.convert`, so the copy that unmixed
   // sound goes through has one caller, and is inlined.
@@ -110,7 +111,16 @@ pub fn Mixer.convert(
     // The rows that are done have what their channels should play.
     invariant every done in 0..channel {
       size <= @target_rows[done].size
-        and has_row(@target_rows[done][..size], @feeds[done], block, source, target, count)
+        and has_row(
+          @target_rows[done][..size],
+          @feeds[done],
+          block,
+          source,
+          target,
+          @position,
+          count,
+          done,
+        )
     }
 
     edit row = @target_rows[channel][..size]
@@ -136,7 +146,7 @@ pub fn Mixer.convert(
     first,
     count,
   )
-  proof rows_are_arranged(@arranger, output, rows, block, source, @mixing, start, count)
+  proof rows_are_arranged(@arranger, output, rows, block, source, @mixing, @position, start, count)
   @position = noise.later(@position, count)
 }
 
@@ -159,7 +169,7 @@ inline fn fill_row(
 ) {
   proved require has_source(rows, block, source, count), row.size == count * target.format.size
 
-  claim has_row(row, feed, block, source, target, count)
+  claim has_row(row, feed, block, source, target, position, count, channel)
 
   (from, to) = (source.format, target.format)
   match feed {
@@ -185,6 +195,8 @@ inline fn play(
   position: Position?,
   channel: Size,
 ) {
+  claim dithering.is_converted(input, from, row, to, count, position, channel)
+
   match position {
     some(first) => dithering.convert_run(input, from, edit row, to, count, first, channel)
     none => samples.convert(input, from, edit row, to, count)

@@ -13,6 +13,8 @@ pub type Position = u64
 
 // The position this many frames on. A stream with no dither has none.
 pub inline fn later(position: Position?, frames: Size) -> Position? {
+  claim result == after(position, frames)
+
   (try position) +% u64(frames)
 }
 
@@ -30,4 +32,18 @@ pub inline fn noise_at(position: Position, channel: Size) -> Noise {
   // SplitMix64's last step only improves the low bits, which aren't used.
   draws = u32(bits >> 34)
   i32(draws >> 15) - i32(draws & 0x7fff)
+}
+
+// The same as `later`, for claims.
+pub spec fn after(position: Position?, frames: Int) -> Position? {
+  u64((Int(try position) + frames).floor_mod(1 << 64))
+}
+
+// A channel's noise at a position, or none if there's no dither.
+pub spec fn noise_of(position: Position?, channel: Int) -> Noise? {
+  opaque
+
+  claim (result is none) == (position is none)
+
+  noise_at(try position, Size.of(channel) else 0)
 }

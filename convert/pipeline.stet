@@ -6,6 +6,7 @@ import ./dithering { Dither }
 import ./grid { is_same }
 import ./mixed_sound { has_block, has_room }
 import ./mixer { Mixer }
+import ./noise { Position, after }
 import ./outputs { keeps_start }
 import ./plan { Plan, is_block }
 
@@ -34,6 +35,7 @@ pub fn Pipeline.new(
 ) -> Pipeline {
   claim never panics
   claim result.source == source and result.target == target and result.mixing == mixing
+  claim result.position() == dithering.first_position(source, target, mixing, dither)
 
   is_dithered = dithering.applies(source, target, mixing, dither)
   engine: Engine = if not is_dithered and mixes(source, target, mixing).is_empty() {
@@ -52,6 +54,9 @@ pub fn Pipeline.new(
 
 // Starts any dither's noise again.
 pub fn Pipeline.rewind(edit self) {
+  claim @has_settings_of(old self)
+  claim @position() == if (old self).position() is none { none } else { some(0) }
+
   if edit @engine is :mixer(mixer) { mixer.rewind() }
 }
 
@@ -70,9 +75,9 @@ pub inline fn Pipeline.convert(
     every index in 0..@source.buffer_count() { is_same(input(index), block[index]) }
   proved require has_room(output, @target, start, count)
 
-  claim @has_settings_of(old self)
+  claim @has_settings_of(old self) and @position() == after((old self).position(), count)
   claim keeps_start(old output, output, start)
-  claim has_block(output, block, @source, @target, @mixing, start, count)
+  claim has_block(output, block, @source, @target, @mixing, (old self).position(), start, count)
 
   match edit @engine {
     :plan(plan) => {
@@ -96,7 +101,12 @@ proof fn block_is_unmixed(
 
   require mixes(source, target, mixing).is_empty(), plan.has_block(output, block, start, count)
 
-  claim has_block(output, block, source, target, mixing, start, count)
+  claim has_block(output, block, source, target, mixing, none, start, count)
+}
+
+// The position of the next frame, or none if there's no dither.
+pub spec fn Pipeline.position(self) -> Position? {
+  if @engine is :mixer(mixer) { mixer.position } else { none }
 }
 
 pub spec fn Pipeline.has_settings_of(self, other: Pipeline) -> Bool {
@@ -112,6 +122,14 @@ pub spec fn Pipeline.has_sizes(self, output: [List<u8>], frames: Int) -> Bool {
     and every buffer in output { buffer.size == frames * @target.bytes_per_frame() }
 }
 
-pub spec fn Pipeline.has_mix(self, output: [List<u8>], input: [[u8]], count: Int) -> Bool {
-  mixed_sound.has_mix(output, input, @source, @target, @mixing, count)
+// Whether it has converted this many of the input's frames since it was at a position.
+pub spec fn Pipeline.has_mix(
+  self,
+  output: [List<u8>],
+  input: [[u8]],
+  position: Position?,
+  count: Int,
+) -> Bool {
+  @position() == after(position, count)
+    and mixed_sound.has_mix(output, input, @source, @target, @mixing, position, count)
 }

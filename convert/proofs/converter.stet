@@ -8,6 +8,7 @@ proof fn block_is_added(
   after: [List<u8>],
   streams: [[u8]],
   block: [[u8]],
+  position: Position?,
   first: Int,
   count: Int,
 ) {
@@ -24,16 +25,32 @@ proof fn block_is_added(
     at + size <= stream.size and block[index] == stream[at..at + size]
   }
 
-  require has_mix(before, streams, source, target, mixing, first)
+  require has_mix(before, streams, source, target, mixing, position, first)
   require keeps_start(before, after, start)
-  require mixed_sound.has_block(after, block, source, target, mixing, start, count)
+  require mixed_sound.has_block(
+    after,
+    block,
+    source,
+    target,
+    mixing,
+    noise.after(position, first),
+    start,
+    count,
+  )
 
-  claim has_mix(after, streams, source, target, mixing, first + count)
+  claim has_mix(after, streams, source, target, mixing, position, first + count)
 
   prove every channel in 0..target.speakers.size {
     every frame in 0..first + count {
-      sample_in(after[buffer_of(target, channel)], target, frame, channel)
-        == heard(feeds.feed_of(source, target, mixing, channel), streams, source, target, frame)
+      added = noise_of(noise.after(position, frame), channel)
+      sample_in(after[buffer_of(target, channel)], target, frame, channel) == heard(
+        feeds.feed_of(source, target, mixing, channel),
+        streams,
+        source,
+        target,
+        frame,
+        added,
+      )
     }
   } by {
     buffer = after[buffer_of(target, channel)]
@@ -51,7 +68,18 @@ proof fn block_is_added(
       }
 
       feed = feeds.feed_of(source, target, mixing, channel)
-      mixed_sound.only_terms_are_heard(feed, block, streams, source, target, frame - first, frame)
+      prove noise.after(noise.after(position, first), frame - first) == noise.after(position, frame)
+      added = noise_of(noise.after(position, frame), channel)
+      mixed_sound.only_terms_are_heard(
+        feed,
+        block,
+        streams,
+        source,
+        target,
+        frame - first,
+        frame,
+        added,
+      )
     }
   }
 }

@@ -23,13 +23,15 @@ spec fn has_row(
   block: [[u8]],
   source: Layout,
   target: Layout,
+  position: Position?,
   count: Int,
+  channel: Int,
 ) -> Bool {
   opaque
 
   every frame in 0..count {
     word_at(row, frame * target.format.size, target.format)
-      == heard(feed, block, source, target, frame)
+      == heard(feed, block, source, target, frame, noise_of(after(position, frame), channel))
   }
 }
 
@@ -48,6 +50,7 @@ proof fn rows_are_arranged(
   block: [[u8]],
   source: Layout,
   mixing: Mixing,
+  position: Position?,
   start: Int,
   count: Int,
 ) {
@@ -57,15 +60,25 @@ proof fn rows_are_arranged(
   require plan.source == target.separated(), plan.has_block(output, rows, start, count)
   require rows.size == target.speakers.size
   require every channel, row in rows {
-    has_row(row, feed_of(source, target, mixing, channel), block, source, target, count)
+    has_row(
+      row,
+      feed_of(source, target, mixing, channel),
+      block,
+      source,
+      target,
+      position,
+      count,
+      channel,
+    )
   }
 
-  claim has_block(output, block, source, target, mixing, start, count)
+  claim has_block(output, block, source, target, mixing, position, start, count)
 
   prove every channel in 0..target.speakers.size {
     every frame in 0..count {
+      noise = noise_of(after(position, frame), channel)
       sample_in(output[buffer_of(target, channel)][start..end], target, frame, channel)
-        == heard(feed_of(source, target, mixing, channel), block, source, target, frame)
+        == heard(feed_of(source, target, mixing, channel), block, source, target, frame, noise)
     }
   } by {
     prove plan.source.channel_of(target.speakers[channel]) == channel
