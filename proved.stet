@@ -1,6 +1,7 @@
 // Rules about several calls, proved of the real converter. Nothing has to call these functions.
 
 import ./convert/converter { Converter }
+import ./convert/dithering { Dither, is_near }
 import ./convert/feeds { feed_of }
 import ./convert/mixed_sound { has_mix, sent }
 import ./convert/noise { Position, after, noise_of }
@@ -392,4 +393,89 @@ pub proof fn safe_level_stays_in_scale(
     sum = mixed_sound.sum_of(terms, terms.size, input, source, frame)
     sums.quotient_is_in_scale(sum, feeds.total_gain(terms), divisor)
   }
+}
+
+// The rules of dither. A converter has a position only if it dithers.
+
+// Dither leaves every sample within a step and a half of its value before rounding, which for a mix
+// is its sum, and never wraps one around.
+pub proof fn dither_stays_near(
+  source: Layout,
+  target: Layout,
+  mixing: Mixing,
+  position: Position,
+  input: [[u8]],
+  output: [List<u8>],
+  frame: Size,
+  channel: Size,
+) {
+  require dithering.is_coarse(target.format), channel < target.speakers.size
+  require has_mix(output, input, source, target, mixing, position, frame + 1)
+
+  spec feed = feed_of(source, target, mixing, channel)
+  spec played = sample_in(output[buffer_of(target, channel)], target, frame, channel)
+
+  claim match feed {
+    :silent => played == sample.silent_word(target.format)
+    :direct(from) => is_near(sent(input, source, frame, from), source.format, played, target.format)
+    :sum(terms, divisor) => {
+      sum = sums.divided(mixed_sound.sum_of(terms, terms.size, input, source, frame), divisor)
+      is_near(sum.bits(), :float32, played, target.format)
+    }
+  }
+
+  added = noise_of(after(position, frame), channel) else return
+  prove played == mixed_sound.heard(feed, input, source, target, frame, added)
+  if feed is :direct(from) {
+    dithering.sample_stays_near(
+      sent(input, source, frame, from),
+      source.format,
+      target.format,
+      added,
+    )
+  }
+
+  if feed is :sum(terms, divisor) {
+    sum = sums.divided(mixed_sound.sum_of(terms, terms.size, input, source, frame), divisor)
+    dithering.sample_stays_near(sum.bits(), :float32, target.format, added)
+  }
+}
+
+// Whatever a converter has played, after a reset it gives what a new one with its settings does.
+pub fn reset_is_like_new(
+  converter: Converter,
+  source: Layout,
+  target: Layout,
+  mixing: Mixing,
+  dither: Dither,
+  input: [[u8]],
+) -> ProofOnly<Bool> {
+  require input.size == converter.buffer_count()
+  proved require converter.source() == source,
+    converter.target() == target,
+    converter.mixing() == mixing
+  proved require (converter.position() is none)
+    == (dithering.first_position(source, target, mixing, dither) is none)
+
+  claim result
+
+  var used = copy converter, fresh = Converter(source, target, mixing, dither)
+  var again = List<List<u8>>(), output = List<List<u8>>()
+  used.reset()
+  spec streams = fresh.streams(input)
+  prove used.streams(input) == streams
+  frames_again = used.convert(input, edit again)
+  frames = fresh.convert(input, edit output)
+  proof frames_add_up(streams, streams, source.bytes_per_frame(), frames, 0, frames_again)
+
+  proof_only(
+    frames_again == frames
+      and used.position() == fresh.position()
+      and every channel in 0..target.speakers.size {
+        every frame in 0..frames {
+          sample_in(again[buffer_of(target, channel)], target, frame, channel)
+            == sample_in(output[buffer_of(target, channel)], target, frame, channel)
+        }
+      }
+  )
 }

@@ -3,6 +3,8 @@
 // A sample meets its noise as an integer on a scale where full scale is 2^30. That leaves room for
 // a float that's beyond full scale, which has to stay clipped whatever its noise is.
 
+part proofs/dithering
+
 import cpu/simd512
 import ../layouts/format { Format }
 import ../layouts/layout { Layout }
@@ -160,4 +162,45 @@ pub spec fn first_position(
     and loss.between(source, target, mixing).rounding is not none
 
   if is_dithered { 0 } else { none }
+}
+
+// The rules of dither, stated on a scale that's fine enough for the least float to be 1.
+
+spec fn fineness() -> Int { 1 << 118 }
+spec fn exact_full_scale() -> Int { fineness() << 31 }
+
+spec fn exact_step(format: Format) -> Int { sample.step(format) * fineness() }
+
+// A float's level is as IEEE 754 defines it, and infinity's is beyond all the others.
+spec fn exact_level(word: u32, format: Format) -> Int {
+  if format != :float32 { return sample.level(word, format) * fineness() }
+
+  (exponent, fraction) = (Int(word) / 0x80_0000 % 0x100, Int(word) % 0x80_0000)
+  size = if exponent == 0 { fraction } else { (0x80_0000 + fraction) << (exponent - 1) }
+  if word < 0x8000_0000 { size } else { -size }
+}
+
+// Whether a sample has moved by at most a step and a half. One that was beyond full scale is that
+// near to full scale of its own sign, so none has wrapped around. NaN has to be silent.
+pub spec fn is_near(before: u32, source: Format, after: u32, target: Format) -> Bool {
+  if source == :float32 and F32.from_bits(before).is_nan() {
+    return after == sample.silent_word(target)
+  }
+
+  level = max(-exact_full_scale(), min(exact_level(before, source), exact_full_scale()))
+  2 * (exact_level(after, target) - level).abs() <= 3 * exact_step(target)
+}
+
+pub proof fn sample_stays_near(word: u32, source: Format, target: Format, noise: Noise) {
+  require is_coarse(target)
+
+  claim is_near(word, source, convert(word, source, target, noise), target)
+
+  fixed_is_near(word, source)
+  noisy = to_fixed(word, source) + if target == :uint8 { 256 * noise } else { noise }
+  sample.narrowing_is_nearest(
+    u32.wrap(2 * noisy.clamp(-full_scale, full_scale - 1)),
+    :int32,
+    target,
+  )
 }
