@@ -141,6 +141,8 @@ inline fn end_each(
   for index, edit backlog in backlogs {
     // The backlogs that are done hold just the unused ends of their streams.
     invariant every i in 0..index { backlogs[i].waiting() == streams[i][used..] }
+
+    // The flag is only still set if none of them holds anything.
     invariant if is_caught_up {
       every i in 0..index { backlogs[i].waiting().is_empty() }
     }

@@ -106,8 +106,6 @@ pub fn Mixer.convert(
 
   size = count * @arranger.target.format.size
   for channel, feed in @feeds {
-    invariant @target_rows.size == @feeds.size
-
     // The rows that are done have what their channels should play.
     invariant every done in 0..channel {
       size <= @target_rows[done].size

@@ -114,8 +114,10 @@ inline fn Shuffle.convert_by<n>(self, input: [u8], edit output: [u8]) {
   var at: Size = 0, to: Size = 0
   spec var steps = 0
   while at <= input.size - n and to <= output.size - 64 {
-    // Both sides have taken the same number of steps, and the output is right up to `to`.
+    // Both sides have taken the same number of steps.
     invariant steps >= 0 and at == steps * @input_step and to == steps * @output_step
+
+    // The output is right up to `to`.
     invariant @has_shuffled(input, output, to)
 
     output.prefetch(to + prefetch_distance)

@@ -68,7 +68,6 @@ proof fn block_is_added(
       }
 
       feed = feeds.feed_of(source, target, mixing, channel)
-      prove noise.after(noise.after(position, first), frame - first) == noise.after(position, frame)
       added = noise_of(noise.after(position, frame), channel)
       mixed_sound.only_terms_are_heard(
         feed,

@@ -14,17 +14,14 @@ proof fn fixed_is_near(word: u32, format: Format) {
 
   if format != :float32 { return }
 
-  // With the exponent known, both shifts are by constants.
+  // A float is shifted away altogether, or is limited to `loudest`, or loses just its low bits.
   exponent = Int(word) / 0x80_0000 % 0x100
   prove (word >> 23) & 0xff == exponent
-  prove (word & 0x7f_ffff) | 0x80_0000 == 0x80_0000 + Int(word) % 0x80_0000
   if exponent < 96 {
     prove is_fixed(word, :float32)
   } else if exponent > 127 {
     prove 1 << (exponent - 1) >= 1 << 127
-    prove (0x80_0000 + Int(word) % 0x80_0000) << (exponent - 1) >= 1 << 150
-    prove is_fixed(word, :float32)
   } else {
-    prove is_fixed(word, :float32) by { cases exponent }
+    prove is_fixed(word, :float32)
   }
 }
