@@ -1,13 +1,13 @@
 # Notes
 
 ## Open questions
-None.
+- **Should dither leave alone a sample that the device's format holds exactly?** The ticket adds noise to each sample that's played, but then a widened sample wouldn't come back exactly, against rule 4, which the ticket doesn't lift. A converter can't tell which samples were widened. So outside a sum, any that's exactly on a step gets no noise. The cost is that the hiss stops during digital silence, and that about one sample in 256 of ordinary 24-bit sound has none. To dither those too, rule 4 would have to say "without dither".
 
 ## Rules that must always hold
 1. If the device offers a layout that loses nothing, I get one. Otherwise I get the one that loses the least.
 2. I'm told of every loss, and of none that doesn't happen.
 3. A speaker plays only its own channel and those that the loss says are mixed into it. With neither, it's silent, even with dither.
-4. Widening integer samples and narrowing them again gives back exactly what I had.
+4. Widening integer samples and narrowing them again gives back exactly what I had, even with dither.
 5. A sample that doesn't fit becomes the nearest one that does, after any dither is added. It never wraps around into a click.
 6. However my stream is cut into buffers, the same frames come out: none is lost, repeated or sent before it's whole.
 7. Unless I ask, nothing is mixed. If the device has all my speakers, asking changes neither the loss nor a byte.
@@ -48,7 +48,7 @@ None.
 - It applies only where the loss reports rounding and the device's format is int16 or uint8. Elsewhere, asking changes no byte. It never changes the choice of offer or the loss.
 - Noise is added to each sample that's played, which is then rounded and clipped as it is without dither. So a float that's well beyond full scale is always the loudest sample.
 - The noise is triangular, from -1 to 1 step of the device's format. It has no pattern from frame to frame, or between channels.
-- A channel with a source is dithered even while its samples are 0. One with no source isn't played, and gets no noise.
+- Outside a sum, a sample that the device's format holds exactly gets no noise, by rule 4. That includes silence. A sum always gets noise, and a channel with no source never does.
 - A mixed channel is dithered once, after it's summed and lowered. Outside a sum, NaN comes out as silence, with no noise.
 - The noise depends only on the device's channel, and on the number of frames that have come out since the converter was made or reset. So new and reset converters give the same bytes for the same sound, however it's cut.
 - Dither adds no delay, allocates nothing, and takes the same time for any sound.

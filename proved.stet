@@ -432,12 +432,13 @@ pub proof fn dither_stays_near(
       source.format,
       target.format,
       added,
+      is_sum: false,
     )
   }
 
   if feed is :sum(terms, divisor) {
     sum = sums.divided(mixed_sound.sum_of(terms, terms.size, input, source, frame), divisor)
-    dithering.sample_stays_near(sum.bits(), :float32, target.format, added)
+    dithering.sample_stays_near(sum.bits(), :float32, target.format, added, is_sum: true)
   }
 }
 

@@ -152,7 +152,11 @@ fn bytes_of(buffers: [List<u8>], layout: Layout, frame: Int, channel: Int) -> [u
 fn is_allowed(found: [u8], terms: [(F64, [u8])], noise: F64?, from: Format, to: Format) -> Bool {
   if terms is [(gain, bytes)] and gain == 1.0 {
     added = noise else return found == plain_samples(bytes, from, to)
-    return is_rounded_from(found, read_level(bytes, from) + added, dither_slack, to)
+    level = read_level(bytes, from)
+
+    // A sample that the target holds exactly may have been widened, so it's kept.
+    if rounded(level, to) == level { return found == plain_samples(bytes, from, to) }
+    return is_rounded_from(found, level + added, dither_slack, to)
   }
 
   var sum = 0.0, slack = 0.0

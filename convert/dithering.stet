@@ -10,7 +10,7 @@ import ../layouts/format { Format }
 import ../layouts/layout { Layout }
 import ../layouts/loss
 import ../layouts/mixing { Mixing }
-import ./noise { Noise, Position, after, noise_at, noise_of }
+import ./noise { Noise, Position, after, noise_at, noise_of, units_per_step }
 import ./sample
 import ./samples { word_at }
 
@@ -42,16 +42,17 @@ pub simd fn convert_run(
   count: Size,
   position: Position,
   channel: Size,
+  is_sum: Bool,
 ) {
   require input.size == count * source.size, output.size == count * target.size, is_coarse(target)
 
-  claim is_converted(input, source, output, target, count, position, channel)
+  claim is_converted(input, source, output, target, count, position, channel, is_sum)
 
   simd512.enable()
   if target == :uint8 {
-    convert_to(input, source, edit output, :uint8, count, position, channel)
+    convert_to(input, source, edit output, :uint8, count, position, channel, is_sum)
   } else {
-    convert_to(input, source, edit output, :int16, count, position, channel)
+    convert_to(input, source, edit output, :int16, count, position, channel, is_sum)
   }
 }
 
@@ -64,18 +65,20 @@ inline fn convert_to(
   count: Size,
   position: Position,
   channel: Size,
+  is_sum: Bool,
 ) {
   require input.size == count * source.size, output.size == count * target.size
 
-  claim is_converted(input, source, output, target, count, position, channel)
+  claim is_converted(input, source, output, target, count, position, channel, is_sum)
 
   match source {
-    :uint8 => convert_pair(input, :uint8, edit output, target, count, position, channel)
-    :int16 => convert_pair(input, :int16, edit output, target, count, position, channel)
-    :int24 => convert_pair(input, :int24, edit output, target, count, position, channel)
-    :int24_in_32 => convert_pair(input, :int24_in_32, edit output, target, count, position, channel)
-    :int32 => convert_pair(input, :int32, edit output, target, count, position, channel)
-    :float32 => convert_pair(input, :float32, edit output, target, count, position, channel)
+    :uint8 => convert_pair(input, :uint8, edit output, target, count, position, channel, is_sum)
+    :int16 => convert_pair(input, :int16, edit output, target, count, position, channel, is_sum)
+    :int24 => convert_pair(input, :int24, edit output, target, count, position, channel, is_sum)
+    :int24_in_32 =>
+      convert_pair(input, :int24_in_32, edit output, target, count, position, channel, is_sum)
+    :int32 => convert_pair(input, :int32, edit output, target, count, position, channel, is_sum)
+    :float32 => convert_pair(input, :float32, edit output, target, count, position, channel, is_sum)
   }
 }
 
@@ -87,48 +90,75 @@ inline fn convert_pair(
   count: Size,
   position: Position,
   channel: Size,
+  is_sum: Bool,
 ) {
   require input.size == count * source.size, output.size == count * target.size
 
-  claim is_converted(input, source, output, target, count, position, channel)
+  claim is_converted(input, source, output, target, count, position, channel, is_sum)
 
   for i in 0..count {
-    invariant is_converted(input, source, output, target, i, position, channel)
+    invariant is_converted(input, source, output, target, i, position, channel, is_sum)
 
     word = samples.load(input, i * source.size, source)
-    dithered = convert(word, source, target, noise_at(position +% u64(i), channel))
+    dithered = convert(word, source, target, noise_at(position +% u64(i), channel), is_sum)
     samples.store(edit output, i * target.size, target, dithered)
   }
 }
 
 // Adds the noise to one sample, and then rounds and clips it as any int32 is. NaN stays silent.
-pub inline fn convert(word: u32, source: Format, target: Format, noise: Noise) -> u32 {
+pub inline fn convert(
+  word: u32,
+  source: Format,
+  target: Format,
+  noise: Noise,
+  is_sum: Bool,
+) -> u32 {
   claim never panics
   claim sample.fits(result, target)
 
-  // On this scale, a unit of noise is 1 for int16, and a step of uint8 is 256 times as large.
-  noisy = to_fixed(word, source) + if target == :uint8 { 256 * noise } else { noise }
+  noisy = with_noise(to_fixed(word, source), target, noise, is_sum)
   is_nan = source == :float32 and F32.from_bits(word).is_nan()
   clipped = if is_nan { 0 } else { noisy.clamp(-full_scale, full_scale - 1) }
   sample.convert(u32.wrap(2 * clipped), :int32, target)
 }
 
-// This loses less than a unit of noise.
+// A sample that's already on a step may have been widened from the target's format, and then has to
+// come back exactly. So it gets no noise, unless it's a sum.
+inline fn with_noise(level: Fixed, target: Format, noise: Noise, is_sum: Bool) -> i32 {
+  unit: i32 = if target == :uint8 { 256 } else { 1 }
+  is_on_step = level & (unit * units_per_step - 1) == 0
+  if is_on_step and not is_sum { level } else { level + unit * noise }
+}
+
+// This is off by less than a unit of noise. If any bits are lost it sets the lowest, so that a
+// sample which is between two steps stays between them.
 inline fn to_fixed(word: u32, format: Format) -> Fixed {
-  if format != :float32 { return i32.wrap(sample.convert(word, format, :int32)) >> 1 }
+  if format != :float32 {
+    wide = i32.wrap(sample.convert(word, format, :int32))
+    return (wide >> 1) | (wide & 1)
+  }
 
   // Shifting a float's bits can't stall on a subnormal, as multiplying can, and the prover knows
   // just what it does. The exponent of floats from 1 to 2 is 127.
   exponent = i32((word >> 23) & 0xff)
-  significand = i32((word & 0x7f_ffff) | 0x80_0000) << 7
-  size = if exponent > 127 { loudest } else { min(significand >> min(127 - exponent, 31), loudest) }
+  significand = i32((word & 0x7f_ffff) | if exponent == 0 { 0 } else { 0x80_0000 }) << 7
+  shift = (127 - exponent).clamp(0, 31)
+  kept = significand >> shift
+  marked = kept | i32(kept <<% shift != significand)
+  size = if exponent > 127 { loudest } else { min(marked, loudest) }
   if word >> 31 == 0 { size } else { -size }
 }
 
 // What a sample becomes with this noise, or with no dither.
-pub spec fn converted(word: u32, source: Format, target: Format, noise: Noise?) -> u32 {
+pub spec fn converted(
+  word: u32,
+  source: Format,
+  target: Format,
+  noise: Noise?,
+  is_sum: Bool,
+) -> u32 {
   match noise {
-    some(added) => convert(word, source, target, added)
+    some(added) => convert(word, source, target, added, is_sum)
     none => sample.convert(word, source, target)
   }
 }
@@ -141,11 +171,12 @@ pub spec fn is_converted(
   count: Int,
   position: Position?,
   channel: Int,
+  is_sum: Bool,
 ) -> Bool {
   every i in 0..count {
     word = word_at(input, i * source.size, source)
     word_at(output, i * target.size, target)
-      == converted(word, source, target, noise_of(after(position, i), channel))
+      == converted(word, source, target, noise_of(after(position, i), channel), is_sum)
   }
 }
 
@@ -191,13 +222,19 @@ pub spec fn is_near(before: u32, source: Format, after: u32, target: Format) -> 
   2 * (exact_level(after, target) - level).abs() <= 3 * exact_step(target)
 }
 
-pub proof fn sample_stays_near(word: u32, source: Format, target: Format, noise: Noise) {
+pub proof fn sample_stays_near(
+  word: u32,
+  source: Format,
+  target: Format,
+  noise: Noise,
+  is_sum: Bool,
+) {
   require is_coarse(target)
 
-  claim is_near(word, source, convert(word, source, target, noise), target)
+  claim is_near(word, source, convert(word, source, target, noise, is_sum), target)
 
   fixed_is_near(word, source)
-  noisy = to_fixed(word, source) + if target == :uint8 { 256 * noise } else { noise }
+  noisy = with_noise(to_fixed(word, source), target, noise, is_sum)
   sample.narrowing_is_nearest(
     u32.wrap(2 * noisy.clamp(-full_scale, full_scale - 1)),
     :int32,

@@ -39,13 +39,19 @@ pub spec fn heard(
 
   match feed {
     :silent => sample.silent_word(target.format)
-    :direct(channel) =>
-      dithering.converted(sent(input, source, frame, channel), source.format, target.format, noise)
+    :direct(channel) => dithering.converted(
+      sent(input, source, frame, channel),
+      source.format,
+      target.format,
+      noise,
+      is_sum: false,
+    )
     :sum(terms, divisor) => dithering.converted(
       sums.divided(sum_of(terms, terms.size, input, source, frame), divisor).bits(),
       :float32,
       target.format,
       noise,
+      is_sum: true,
     )
   }
 }

@@ -172,13 +172,30 @@ inline fn fill_row(
   (from, to) = (source.format, target.format)
   match feed {
     :silent => samples.silence(edit row, to)
-    :direct(index) =>
-      play(rows[index][..count * from.size], from, edit row, to, count, position, channel)
+    :direct(index) => play(
+      rows[index][..count * from.size],
+      from,
+      edit row,
+      to,
+      count,
+      position,
+      channel,
+      is_sum: false,
+    )
     :sum(terms, divisor) => {
       edit totals = scratch.totals[..count]
       add_terms(edit totals, terms, rows, block, source)
       sums.finish(totals, divisor, edit scratch.floats[..4 * count])
-      play(scratch.floats[..4 * count], :float32, edit row, to, count, position, channel)
+      play(
+        scratch.floats[..4 * count],
+        :float32,
+        edit row,
+        to,
+        count,
+        position,
+        channel,
+        is_sum: true,
+      )
     }
   }
 }
@@ -192,11 +209,12 @@ inline fn play(
   count: Size,
   position: Position?,
   channel: Size,
+  is_sum: Bool,
 ) {
-  claim dithering.is_converted(input, from, row, to, count, position, channel)
+  claim dithering.is_converted(input, from, row, to, count, position, channel, is_sum)
 
   match position {
-    some(first) => dithering.convert_run(input, from, edit row, to, count, first, channel)
+    some(first) => dithering.convert_run(input, from, edit row, to, count, first, channel, is_sum)
     none => samples.convert(input, from, edit row, to, count)
   }
 }

@@ -145,13 +145,13 @@ test "new and reset converters give the same bytes" {
   expect converter.convert_lists(input, edit output) == frames and output == first
 }
 
-test "silence and a sum of NaN are dithered, but a speaker with no source isn't" {
+test "a sum is dithered even if it's silent, but other silence isn't" {
   source = Layout(:float32, :separate, [:front_center, :aux(0)])
   target = Layout(:int16, :separate, [:aux(0), :aux(1)] + stereo)
   input = [float(F32.nan()).repeat(frames), float(0.0).repeat(frames)]
   output = converted(input, source, target, :full_level)
-  expect_shares(values(output[1]), 0, [1.0])
-  for channel in [0, 2, 3] {
+  for channel in [0, 1] { expect_shares(values(output[channel]), 0, [1.0]) }
+  for channel in [2, 3] {
     expect_shares(values(output[channel]), -1, [0.125, 0.75, 0.125])
   }
 }
@@ -205,4 +205,13 @@ test "dither over several blocks is the same however each buffer is cut, and aft
   }
 
   expect received == whole
+}
+
+test "widened samples come back exactly, even with dither" {
+  (format, wide, mixing) = (each(Format.uint8, :int16), each(Format.all), each(Mixing.all))
+  if not wide.holds(format) { return }
+
+  (source, target) = (interleaved(format, stereo), Layout(wide, :separate, stereo))
+  input = [List.filled_by(1 << format.precision, value => integer(value, format)).join([])]
+  expect converted(converted(input, source, target, mixing), target, source, mixing) == input
 }
