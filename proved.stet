@@ -13,23 +13,29 @@ import ./layouts/loss
 import ./layouts/mixing { Mixing, mixes }
 
 // Widening integer samples and narrowing them again gives back every frame, exactly as it was,
-// whatever the wider layout's arrangement and order, and whichever speakers it adds.
-pub fn widening_is_undone(source: Layout, wide: Layout, input: [[u8]]) -> ProofOnly<Bool> {
+// whatever the wider layout's arrangement and order, and whichever speakers it adds, even with
+// dither.
+pub fn widening_is_undone(
+  source: Layout,
+  wide: Layout,
+  dither: Dither,
+  input: [[u8]],
+) -> ProofOnly<Bool> {
   require input.size == source.buffer_count()
   require source.format != :float32, wide.format != :float32, wide.format.holds(source.format)
   require every speaker in source.speakers { wide.speakers.has(speaker) }
 
   claim result
 
-  var there = Converter(source, wide), back = Converter(wide, source)
+  var there = Converter(source, wide, :off, dither), back = Converter(wide, source, :off, dither)
   var widened = List<List<u8>>(), output = List<List<u8>>()
   spec streams = there.streams(input)
   frames = there.convert(input, edit widened)
   spec returned = back.streams(widened.map(list => list[..]))
+  spec position = back.position()
   frames_back = back.convert_lists(widened, edit output)
 
   proof mixed_sound.unmixed_is_sound(widened, streams, source, wide, :off, frames)
-  proof mixed_sound.unmixed_is_sound(output, returned, wide, source, :off, frames_back)
   proof sizes_agree(frames, frames_back, wide.bytes_per_frame())
   prove every channel in 0..source.speakers.size {
     every frame in 0..frames {
@@ -42,7 +48,9 @@ pub fn widening_is_undone(source: Layout, wide: Layout, input: [[u8]]) -> ProofO
       )
     }
   } by {
-    sample_comes_back(source, wide, streams, widened, returned, output, frames, frame, channel)
+    sample_comes_back(
+      source, wide, streams, widened, returned, output, position, frames, frame, channel,
+    )
     sound.frame_is_its_bytes(
       streams[buffer_of(source, channel)],
       input[buffer_of(source, channel)],
@@ -92,6 +100,7 @@ proof fn sample_comes_back(
   widened: [List<u8>],
   returned: [[u8]],
   output: [List<u8>],
+  position: Position?,
   frames: Int,
   frame: Int,
   channel: Int,
@@ -103,7 +112,8 @@ proof fn sample_comes_back(
   require streams.size == source.buffer_count(), returned.size == widened.size
   require every index, buffer in widened { returned[index] == buffer }
   require sound.has_sound(widened, streams, source, wide, frames)
-  require sound.has_sound(output, returned, wide, source, frames)
+  require has_mix(output, returned, wide, source, :off, position, frames)
+  require position is none or dithering.is_coarse(source.format)
 
   claim is_kept(
     streams[buffer_of(source, channel)],
@@ -116,6 +126,11 @@ proof fn sample_comes_back(
   word = sample_in(streams[buffer_of(source, channel)], source, frame, channel)
   if wide.channel_of(source.speakers[channel]) is some(other) {
     sample.widening_is_undone(word, source.format, wide.format)
+    prove feed_of(wide, source, :off, channel) == :direct(other)
+    prove sent(returned, wide, frame, other) == sample.convert(word, source.format, wide.format)
+    if noise_of(after(position, frame), channel) is some(added) {
+      dithering.widened_is_kept(word, source.format, wide.format, added)
+    }
   }
 }
 

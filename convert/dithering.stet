@@ -130,23 +130,29 @@ inline fn with_noise(level: Fixed, target: Format, noise: Noise, is_sum: Bool) -
   if is_on_step and not is_sum { level } else { level + unit * noise }
 }
 
-// This is off by less than a unit of noise. If any bits are lost it sets the lowest, so that a
-// sample which is between two steps stays between them.
+// This is off by less than a unit of noise.
 inline fn to_fixed(word: u32, format: Format) -> Fixed {
   if format != :float32 {
-    wide = i32.wrap(sample.convert(word, format, :int32))
-    return (wide >> 1) | (wide & 1)
+    return shift_down(i32.wrap(sample.convert(word, format, :int32)), 1)
   }
 
   // Shifting a float's bits can't stall on a subnormal, as multiplying can, and the prover knows
   // just what it does. The exponent of floats from 1 to 2 is 127.
   exponent = i32((word >> 23) & 0xff)
   significand = i32((word & 0x7f_ffff) | if exponent == 0 { 0 } else { 0x80_0000 }) << 7
-  shift = (127 - exponent).clamp(0, 31)
-  kept = significand >> shift
-  marked = kept | i32(kept <<% shift != significand)
-  size = if exponent > 127 { loudest } else { min(marked, loudest) }
+  shifted = shift_down(significand, (127 - exponent).clamp(0, 31))
+  size = if exponent > 127 { loudest } else { min(shifted, loudest) }
   if word >> 31 == 0 { size } else { -size }
+}
+
+// If any bits are lost this sets the lowest, so that a sample between two steps stays between them.
+inline fn shift_down(value: i32, bits: i32) -> i32 {
+  require 0 <= bits <= 31
+
+  claim (result * (1 << bits) - value).abs() < 1 << bits by { cases bits }
+
+  kept = value >> bits
+  kept | i32(kept <<% bits != value)
 }
 
 // What a sample becomes with this noise, or with no dither.
@@ -240,4 +246,20 @@ pub proof fn sample_stays_near(
     :int32,
     target,
   )
+}
+
+// Outside a sum, noise doesn't change an integer that was widened from the target's format.
+pub proof fn widened_is_kept(word: u32, narrow: Format, wide: Format, noise: Noise) {
+  require is_coarse(narrow), wide != :float32, wide.holds(narrow), sample.fits(word, narrow)
+
+  spec widened = sample.convert(word, narrow, wide)
+
+  claim convert(widened, wide, narrow, noise, is_sum: false)
+    == sample.convert(widened, wide, narrow)
+
+  prove convert(widened, wide, narrow, noise, is_sum: false)
+      == sample.convert(widened, wide, narrow) by {
+    cases narrow
+    cases wide
+  }
 }

@@ -12,7 +12,13 @@ spec fn is_fixed(word: u32, format: Format) -> Bool {
 proof fn fixed_is_near(word: u32, format: Format) {
   claim is_fixed(word, format)
 
-  if format != :float32 { return }
+  if format != :float32 {
+    prove i32.wrap(sample.convert(word, format, :int32)) == sample.level(word, format) by {
+      cases format
+    }
+
+    return
+  }
 
   // A float is shifted away altogether, or is limited to `loudest`, or loses just its low bits.
   exponent = Int(word) / 0x80_0000 % 0x100
@@ -22,6 +28,7 @@ proof fn fixed_is_near(word: u32, format: Format) {
   } else if exponent > 127 {
     prove 1 << (exponent - 1) >= 1 << 127
   } else {
-    prove is_fixed(word, :float32)
+    prove (word & 0x7f_ffff) | 0x80_0000 == 0x80_0000 + Int(word) % 0x80_0000
+    prove is_fixed(word, :float32) by { cases exponent }
   }
 }
