@@ -51,14 +51,6 @@ pub fn widening_is_undone(
     sample_comes_back(
       source, wide, streams, widened, returned, output, position, frames, frame, channel,
     )
-    sound.frame_is_its_bytes(
-      streams[buffer_of(source, channel)],
-      input[buffer_of(source, channel)],
-      source,
-      frame,
-      frame,
-      channel,
-    )
   }
 
   proof_only(

@@ -149,7 +149,7 @@ inline fn to_fixed(word: u32, format: Format) -> Fixed {
 inline fn shift_down(value: i32, bits: i32) -> i32 {
   require 0 <= bits <= 31
 
-  claim (result * (1 << bits) - value).abs() < 1 << bits by { cases bits }
+  claim (result * (1 << bits) - value).abs() < 1 << bits
 
   kept = value >> bits
   kept | i32(kept <<% bits != value)
@@ -256,10 +256,4 @@ pub proof fn widened_is_kept(word: u32, narrow: Format, wide: Format, noise: Noi
 
   claim convert(widened, wide, narrow, noise, is_sum: false)
     == sample.convert(widened, wide, narrow)
-
-  prove convert(widened, wide, narrow, noise, is_sum: false)
-      == sample.convert(widened, wide, narrow) by {
-    cases narrow
-    cases wide
-  }
 }

@@ -13,22 +13,17 @@ proof fn fixed_is_near(word: u32, format: Format) {
   claim is_fixed(word, format)
 
   if format != :float32 {
-    prove i32.wrap(sample.convert(word, format, :int32)) == sample.level(word, format) by {
-      cases format
-    }
-
+    prove i32.wrap(sample.convert(word, format, :int32)) == sample.level(word, format)
     return
   }
 
   // A float is shifted away altogether, or is limited to `loudest`, or loses just its low bits.
   exponent = Int(word) / 0x80_0000 % 0x100
-  prove (word >> 23) & 0xff == exponent
   if exponent < 96 {
     prove is_fixed(word, :float32)
   } else if exponent > 127 {
     prove 1 << (exponent - 1) >= 1 << 127
   } else {
-    prove (word & 0x7f_ffff) | 0x80_0000 == 0x80_0000 + Int(word) % 0x80_0000
-    prove is_fixed(word, :float32) by { cases exponent }
+    prove is_fixed(word, :float32)
   }
 }

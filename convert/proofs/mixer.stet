@@ -80,7 +80,5 @@ proof fn rows_are_arranged(
       sample_in(output[buffer_of(target, channel)][start..end], target, frame, channel)
         == heard(feed_of(source, target, mixing, channel), block, source, target, frame, noise)
     }
-  } by {
-    prove plan.source.channel_of(target.speakers[channel]) == channel
   }
 }
