@@ -36,18 +36,18 @@ demo/main.stet is a longer example, which starts from floats and has a loss to e
 | `Layout(format, arrangement, speakers)` | Describes a stream. It fails if there are no speakers, or one is repeated. |
 | `choose(source, offers, mixing)` | Returns `:lossless(index)` or `:lossy(index, loss)`, or none if there are no offers. |
 | `loss_between(source, target, mixing)` | Returns the speakers that would be dropped or mixed, any change of level, and any rounding. A Loss prints as an explanation. |
-| `Converter(source, target, mixing)` | Makes a converter for any two layouts, whether or not it loses something. |
+| `Converter(source, target, mixing, dither)` | Makes a converter for any two layouts, whether or not it loses something. |
 | `convert(input, edit output)` | Replaces the output with the frames that are now whole, and returns their number. Pass the same output each time, and its memory is reused. |
 | `convert_lists(input, edit output)` | The same, for input that you keep as a `List<List<u8>>`. |
-| `waiting_bytes()`, `reset()` | Count or forget the bytes that are waiting for the rest of their frame. |
+| `waiting_bytes()`, `reset()` | Count or forget the bytes that are waiting for the rest of their frame. A reset also starts any dither's noise again. |
 
-- **`mixing`** can be left out, and then nothing is mixed.
+- **`mixing` and `dither`** can be left out, and then nothing is mixed or dithered.
 - **Buffers** are little-endian bytes. An `:interleaved` layout has one, and a `:separate` layout has one for each channel. They can be cut anywhere, and separate ones needn't keep in step. Passing the wrong number of them panics.
 - **A frame waits for all of the source's channels,** even dropped ones, without limit. So if one is never fed, nothing plays and memory grows, by 58 MB a minute for the rest of 5.1 floats at 48 kHz. Leave a channel that's never fed out of the layout.
 - **Formats** are `:uint8`, `:int16`, `:int24` (three bytes), `:int24_in_32` (the low three of four), `:int32` and `:float32` (full scale is -1 to 1).
 - **Speakers** are the 18 of WAVE files, and `:aux(n)` for numbered channels. One with no source is silent. Without mixing, one that the target lacks is dropped, so `mono`, which is the front center, is silent on a stereo device.
 - **The best offer** drops the fewest speakers, and then keeps the most precision. With mixing, it drops the fewest, then mixes the fewest, then has the most channels with a source, and then keeps the most precision.
-- **Narrowing** rounds to the nearest value and clips at full scale, with no dither.
+- **Narrowing** rounds to the nearest value and clips at full scale, with no dither unless you ask for it.
 
 ## Mixing
 To hear the speakers that a device lacks, pass `:safe_level` or `:full_level`. Give `choose` and `Converter` the same one, or the loss won't describe what's played.
@@ -76,6 +76,27 @@ fn main() {
 - **A channel with one source at a gain of 1** is converted exactly as it is without mixing. Any other is a sum, which has a float32's precision. In a sum, NaN is silence, infinity is full scale, and floats smaller than 1e-30 are silence.
 - **A mix is never lossless.** `loss.mixed` has each mixed `speaker`, the speakers that it goes `into`, and its `gain` before any lowering. `loss.lowering` is none, or has a `divisor` and `decibels()`. `loss.can_clip` says whether loud mixes are clipped.
 
+## Dither
+Rounding makes very quiet sound gritty, or silent. To trade that for a faint, even hiss, pass `dither: :triangular`, with or without mixing.
+
+```stet
+import sound/audio_channels { Converter, Layout, mono }
+
+fn main() {
+  (source, device) = (Layout(:int16, :interleaved, mono), Layout(:uint8, :interleaved, mono))
+  var converter = Converter(source, device, dither: :triangular), output = List<List<u8>>()
+
+  // Each sample is half a step above silence. Without dither, they'd all be 128.
+  _ = converter.convert([u16(128).le_bytes().repeat(8)], edit output)
+  Console.print("{output[0].map(byte => Int(byte))}")  // [128, 129, 129, 128, 129, 128, 128, 128]
+}
+```
+
+- **It applies** only where the loss reports rounding and the device's format is `:int16` or `:uint8`. Elsewhere it changes no byte, so you can ask for it whichever offer is chosen. It doesn't change the choice or the loss.
+- **The noise** is triangular, from -1 to 1 step of the device's format, with no pattern from frame to frame or between channels. It's added before a sample is rounded and clipped, and to a mix once, after that's summed and lowered.
+- **A sample that the device holds exactly gets no noise,** so widened sound still comes back unchanged, and silence stays silent. So do NaN and a speaker with no source. A sum always gets noise, even if it's silent.
+- **It's repeatable.** A new or reset converter gives the same bytes for the same sound, however that's cut into buffers. So two converters with the same settings have the same noise.
+
 ## Speed
 bench/hour.stet times an hour of 48 kHz sound from each of six streams, in buffers of 64, 480 and 4,096 frames and of uneven sizes. Build it with `stet build bench/hour.stet`. On one core of a recent Xeon:
 
@@ -103,29 +124,43 @@ bench/mix.stet times an hour of 48 kHz 5.1 mixed to interleaved stereo at safe l
 
 That's at most about 3 µs for 10 ms of sound. It takes up to twice as long in buffers of 64 frames, or without AVX-512. Mixing adds no delay, and its scratch space is allocated when the converter is made.
 
-The time doesn't depend on the sound, mixed or not. checks/steady.stet tests that no kind of float stalls the processor, such as the subnormal ones that a fading reverb leaves.
+bench/dither.stet times an hour of 48 kHz stereo, from separate float32 to interleaved int16:
+
+| An hour, in buffers of | 64 frames | 480 frames | 4,096 frames |
+|-|-|-|-|
+| Without dither | 0.1 s | 0.03 s | 0.03 s |
+| With dither | 0.8 s | 0.5 s | 0.5 s |
+
+That's about 1.5 µs for 10 ms of dithered sound, and a little over twice that without AVX-512. Dither adds no delay, and its scratch space is allocated when the converter is made.
+
+The time doesn't depend on the sound, even if it's mixed or dithered. checks/steady.stet tests that no kind of float stalls the processor, such as the subnormal ones that a fading reverb leaves.
 
 ## What's proved
 **Choosing** (the claims in audio_channels.stet)
 - A lossless offer is chosen whenever there is one, and no other offer loses less than the chosen one.
 - A loss names exactly the speakers that are dropped, which are those that the target lacks and that aren't mixed. It reports rounding exactly when a speaker is kept or mixed and the table of formats says that the target can't hold the source's samples, and then there really is a sample that doesn't survive.
 - A mixed speaker is one that the target lacks, and goes to speakers that it has. A loss reports a lowering at safe level, or clipping at full level to integers, exactly when the gains into some speaker total more than 1, and the divisor is the greatest total (layouts/mixing.stet).
-- No layout gives a speaker two channels, and a converter can be made for any two layouts, with or without mixing, without a panic.
+- No layout gives a speaker two channels, and a converter can be made for any two layouts, with or without mixing and dither, without a panic.
 
 **Each call of `convert` or `convert_lists`** (`has_converted` in convert/converter.stet, convert/sound.stet and convert/mixed_sound.stet). This covers every pair of layouts and every vector loop, whatever the output held before.
 - The output has the target's buffers, with exactly the frames that the call counted.
-- Without mixing, in each frame every speaker has its own sample from the source, converted by `sample.convert`, or silence if the source lacks it.
+- Without mixing or dither, in each frame every speaker has its own sample from the source, converted by `sample.convert`, or silence if the source lacks it.
 - The bytes that wait are exactly those that were waiting or passed in, less those frames, and they don't make a whole frame. `waiting_bytes` counts them. None wait in a new converter, or after a `reset`.
 
 **Mixing** (proved.stet, and convert/mixer.stet)
-- A speaker's sample depends only on its own channel and those that the loss says are mixed into it, in that same frame. With neither, it's silent.
+- A speaker's sample depends only on its own channel and those that the loss says are mixed into it, in that same frame, and on any dither's noise. With neither, it's silent, even with dither.
 - If the device has all of the source's speakers, asking for mixing changes neither the loss nor a sample.
 - At safe level, if a frame's samples are from -1 to 1 as floats, so is its float output. That every integer sample is in that range as a float is only tested.
-- Mixing a block never allocates. The output and the bytes that wait can still grow.
+- Mixing or dithering a block never allocates. The output and the bytes that wait can still grow.
+
+**Dither** (proved.stet, convert/dithering.stet and convert/converter.stet)
+- A converter dithers exactly when it's asked to, the loss reports rounding, and the target is int16 or uint8.
+- A dithered sample is at most a step and a half from its value before rounding, which for a mix is its sum as a float32. If that value is beyond full scale, the sample is that near to full scale of the same sign, so none wraps around. Outside a sum, NaN is silent.
+- A sample's noise depends only on its channel, and on the number of frames that have come out since the converter was made or reset. After a reset, a converter's next call gives the samples that a new one's would.
 
 **Several calls** (proved.stet)
-- Cutting a call's input in two, anywhere in each buffer, gives the same frames and leaves the same bytes waiting, with or without mixing.
-- Converting integer samples to an integer layout that loses nothing, and back, returns every whole frame, and each sample has the value that it had. Its bytes are the same too, unless it's an int24_in_32 sample whose top byte wasn't its sign.
+- Cutting a call's input in two, anywhere in each buffer, gives the same frames and leaves the same bytes waiting, with or without mixing and dither.
+- Converting integer samples to an integer layout that loses nothing, and back, returns every whole frame, and each sample has the value that it had, even with dither. Its bytes are the same too, unless it's an int24_in_32 sample whose top byte wasn't its sign.
 
 **One sample, as `sample.convert` converts it** (convert/sample.stet)
 - Between integer formats, a conversion that's called lossless keeps the level. Narrowing gives the nearest level that fits, and on a tie the even one.
@@ -135,6 +170,7 @@ The time doesn't depend on the sound, mixed or not. checks/steady.stet tests tha
 ## What's only tested
 - **The values of floats.** That float32 holds every 8, 16 and 24-bit sample isn't proved, so calling it lossless rests on a test. Nor is it proved that a float becomes the nearest integer, or an int32 the nearest float. test/optimized.sh compares every 8, 16 and 24-bit sample with a plain version, and millions of wider ones. slow/every_word.sh tries all 2^32, and takes too long for the gate, so run it after a change to the arithmetic.
 - **Where a missing speaker goes, and the value of a sum.** The proofs take the table of alternatives and the arithmetic of a sum from the code. checks/mix_model.stet has its own, written from the rules. Tests compare the two for every speaker on every set of speakers that it could be mixed into, and for random streams in every pair of formats.
+- **That dither's noise is triangular and has no pattern,** and that it's added at the right size. The proofs would hold for any noise of less than a step, or none. convert/noise.tests measures the noise, and tests/dither.tests measures what comes out and compares it with checks/mix_model.stet. It's also only tested that a float well beyond full scale is always the loudest sample, and that silence and samples that were widened to floats get no noise.
 - **That `convert` doesn't panic.** Its proofs are about calls that return, and the indexes and sizes that aren't proved to be in range are checked at run time. Tests cross the limits between its methods, and try every pair of formats and arrangements on streams that are cut at random. checks/shapes.stet tries them all with every size up to 22 channels and 40 frames, and some beyond.
-- **The machine code.** The proofs are about the source. test/optimized.sh builds the package as a caller does, with and without AVX-512, and compares it with the plain version in checks/model.stet. test/optimized_mixing.sh does the same for mixing.
+- **The machine code.** The proofs are about the source. test/optimized.sh builds the package as a caller does, with and without AVX-512, and compares it with the plain version in checks/model.stet. test/optimized_mixing.sh and test/optimized_dither.sh do the same for mixing and dither.
 - How ties between offers are broken, the wording of a loss, and the speakers in `stereo` and the other common orders.
