@@ -46,7 +46,7 @@
 
 ## Rules of dither
 - It applies only where the loss reports rounding and the device's format is int16 or uint8. Elsewhere, asking changes no byte. It never changes the choice of offer or the loss.
-- Noise is added to each sample that's played, which is then rounded and clipped as it is without dither. So a float that's well beyond full scale is always the loudest sample.
+- Except as below, noise is added to each sample that's played, which is then rounded and clipped as it is without dither. So a float that's well beyond full scale is always the loudest sample.
 - The noise is triangular, from -1 to 1 step of the device's format. It has no pattern from frame to frame, or between channels.
 - Outside a sum, a sample that the device's format holds exactly gets no noise, by rule 4. That includes silence. A sum always gets noise, and a channel with no source never does.
 - A mixed channel is dithered once, after it's summed and lowered. Outside a sum, NaN comes out as silence, with no noise.
