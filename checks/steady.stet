@@ -28,7 +28,16 @@ fn filled(source: Layout, floats: [u32]) -> List<List<u8>> {
   buffers
 }
 
-fn time(edit converter: Converter, input: [List<u8>], edit output: List<List<u8>>) -> Duration {
+// Every sound is played from the same input buffers, since where those happen to lie in memory can
+// make a call several times slower, whatever they hold.
+fn time(
+  edit converter: Converter,
+  sound: [List<u8>],
+  edit input: [List<u8>],
+  edit output: List<List<u8>>,
+) -> Duration {
+  for index, bytes in sound { input[index].copy_from(bytes) }
+
   start = Clock.monotonic()
   for _ in 0..200 { _ = converter.convert_lists(input, edit output) }
   Clock.monotonic() - start
@@ -37,11 +46,12 @@ fn time(edit converter: Converter, input: [List<u8>], edit output: List<List<u8>
 // The two sounds take turns, and only their best times count, so a busy machine doesn't matter.
 fn check_floats(source: Layout, target: Layout, mixing: Mixing, dither: Dither, floats: [u32]) {
   (ordinary, unusual) = (filled(source, [F32(0.3).bits()]), filled(source, floats))
-  var converter = Converter(source, target, mixing, dither), output = List<List<u8>>()
+  var converter = Converter(source, target, mixing, dither)
+  var input = copy ordinary, output = List<List<u8>>()
   var ordinary_time = 1h, unusual_time = 1h
   for _ in 0..trials {
-    ordinary_time = min(ordinary_time, time(edit converter, ordinary, edit output))
-    unusual_time = min(unusual_time, time(edit converter, unusual, edit output))
+    ordinary_time = min(ordinary_time, time(edit converter, ordinary, edit input, edit output))
+    unusual_time = min(unusual_time, time(edit converter, unusual, edit input, edit output))
   }
 
   if unusual_time > ordinary_time * max_slowdown {
