@@ -43,21 +43,25 @@ fn time(
   Clock.monotonic() - start
 }
 
-// The two sounds take turns, and only their best times count, so a busy machine doesn't matter.
+// The two sounds take turns, and each time is compared with the one just before it. A busy machine
+// slows both for a spell, which spoils few trials. A stall shows in nearly every trial.
 fn check_floats(source: Layout, target: Layout, mixing: Mixing, dither: Dither, floats: [u32]) {
   (ordinary, unusual) = (filled(source, [F32(0.3).bits()]), filled(source, floats))
   var converter = Converter(source, target, mixing, dither)
   var input = copy ordinary, output = List<List<u8>>()
-  var ordinary_time = 1h, unusual_time = 1h
+  var slow_trials = List<Text>()
   for _ in 0..trials {
-    ordinary_time = min(ordinary_time, time(edit converter, ordinary, edit input, edit output))
-    unusual_time = min(unusual_time, time(edit converter, unusual, edit input, edit output))
+    ordinary_time = time(edit converter, ordinary, edit input, edit output)
+    unusual_time = time(edit converter, unusual, edit input, edit output)
+    if unusual_time > ordinary_time * max_slowdown {
+      slow_trials.push("{unusual_time} against {ordinary_time}")
+    }
   }
 
-  if unusual_time > ordinary_time * max_slowdown {
+  if slow_trials.size >= trials / 2 {
     shape = "{source.speakers.size} {source.arrangement} to {target.arrangement} {target.format}"
     sound = "{floats.map(bits => bits.hex(8))} with mixing {mixing} and dither {dither}"
-    fail TooSlow { what: "{sound}, as {shape}: {unusual_time} against {ordinary_time}" }
+    fail TooSlow { what: "{sound}, as {shape}: {slow_trials.join(", ")}" }
   }
 }
 
