@@ -136,41 +136,47 @@ That's about 1.5 µs for 10 ms of dithered sound, and a little over twice that w
 The time doesn't depend on the sound, even if it's mixed or dithered. checks/steady.stet tests that no kind of float stalls the processor, such as the subnormal ones that a fading reverb leaves.
 
 ## What's proved
-**Choosing** (the claims in audio_channels.stet)
+These rules are about calls that return. That a call doesn't panic is proved only where it says so.
+
+**Choosing** (audio_channels.stet and layouts/mixing.stet)
 - A lossless offer is chosen whenever there is one, and no other offer loses less than the chosen one.
-- A loss names exactly the speakers that are dropped, which are those that the target lacks and that aren't mixed. It reports rounding exactly when a speaker is kept or mixed and the table of formats says that the target can't hold the source's samples, and then there really is a sample that doesn't survive.
-- A mixed speaker is one that the target lacks, and goes to speakers that it has. A loss reports a lowering at safe level, or clipping at full level to integers, exactly when the gains into some speaker total more than 1, and the divisor is the greatest total (layouts/mixing.stet).
+- A loss names exactly the speakers that are dropped, which are those that the target lacks and that aren't mixed.
+- A loss reports rounding exactly when some speaker is played and the target's format can't hold every sample of the source's. This goes by the formats alone, so a mix can be rounded with no report.
+- A mixed speaker is one that the target lacks, and goes to speakers that it has.
+- A loss reports a lowering at safe level, or clipping at full level to integers, exactly when the gains into some speaker total more than 1. The lowering's divisor is the greatest total.
 - No layout gives a speaker two channels, and a converter can be made for any two layouts, with or without mixing and dither, without a panic.
 
-**Each call of `convert` or `convert_lists`** (`has_converted` in convert/converter.stet, convert/sound.stet and convert/mixed_sound.stet). This covers every pair of layouts and every vector loop, whatever the output held before.
+**Each call of `convert` or `convert_lists`** (`has_converted` in convert/converter.stet). This covers every pair of layouts and every vector loop, whatever the output held before.
 - The output has the target's buffers, with exactly the frames that the call counted.
-- Without mixing or dither, in each frame every speaker has its own sample from the source, converted by `sample.convert`, or silence if the source lacks it.
+- Without mixing or dither, in each frame every speaker has its own sample from the source, in the target's format, or silence if the source lacks it.
 - The bytes that wait are exactly those that were waiting or passed in, less those frames, and they don't make a whole frame. `waiting_bytes` counts them. None wait in a new converter, or after a `reset`.
 
-**Mixing** (proved.stet, and convert/mixer.stet)
-- A speaker's sample depends only on its own channel and those that the loss says are mixed into it, in that same frame, and on any dither's noise. With neither, it's silent, even with dither.
-- If the device has all of the source's speakers, asking for mixing changes neither the loss nor a sample.
-- At safe level, if a frame's samples are from -1 to 1 as floats, so is its float output. That every integer sample is in that range as a float is only tested.
-- Mixing or dithering a block never allocates. The output and the bytes that wait can still grow.
+**One sample, without mixing or dither** (convert/sample.stet)
+- Between integer formats, a conversion that's called lossless keeps the level. Narrowing gives the nearest level that fits, and on a tie the even one.
+- From a float to an integer, one at or beyond full scale becomes the loudest sample of its own sign, none changes sign, and NaN is silent.
+- Where rounding is reported, there really is a sample that doesn't survive it.
+- Silence stays silent. Going to or from another format, int24_in_32's top byte is ignored when it's read, and repeats the sign when it's written.
 
-**Dither** (proved.stet, convert/dithering.stet and convert/converter.stet)
-- A converter dithers exactly when it's asked to, the loss reports rounding, and the target is int16 or uint8.
+**Mixing** (proved.stet and convert/mixer.stet). These rules limit what a speaker plays. That a mix is heard, and at the right level, is only tested.
+- A speaker plays nothing but its own channel and those that the loss says are mixed into it, from that same frame, and any dither's noise. With no such channel it's silent, even with dither.
+- If the device has all of the source's speakers, asking for mixing changes neither the loss nor a sample.
+- At safe level, floats from -1 to 1 give float output from -1 to 1. For an integer source, this rests on a test that its samples are in that range as floats.
+- Mixing and dither allocate no memory during a call. The output and the bytes that wait can still grow.
+
+**Dither** (proved.stet, convert/dithering.stet and convert/converter.stet). These rules limit the noise. That any is added is only tested.
+- Dither is switched on exactly when it's asked for, the loss reports rounding, and the target is int16 or uint8.
 - A dithered sample is at most a step and a half from its value before rounding, which for a mix is its sum as a float32. If that value is beyond full scale, the sample is that near to full scale of the same sign, so none wraps around. Outside a sum, NaN is silent.
-- A sample's noise depends only on its channel, and on the number of frames that have come out since the converter was made or reset. After a reset, a converter's next call gives the samples that a new one's would.
+- The noise that's added to a sample depends only on its channel, and on the number of frames that have come out since the converter was made or reset.
 
 **Several calls** (proved.stet)
 - Cutting a call's input in two, anywhere in each buffer, gives the same frames and leaves the same bytes waiting, with or without mixing and dither.
-- Converting integer samples to an integer layout that loses nothing, and back, returns every whole frame, and each sample has the value that it had, even with dither. Its bytes are the same too, unless it's an int24_in_32 sample whose top byte wasn't its sign.
-
-**One sample, as `sample.convert` converts it** (convert/sample.stet)
-- Between integer formats, a conversion that's called lossless keeps the level. Narrowing gives the nearest level that fits, and on a tie the even one.
-- From a float to an integer, one at or beyond full scale becomes the loudest sample of its own sign, none changes sign, and NaN is silent.
-- Silence stays silent. Going to or from another format, int24_in_32's top byte is ignored when it's read, and repeats the sign when it's written.
+- After a reset, a converter's next call gives the samples that a new one's would.
+- Without mixing, converting integer samples to an integer layout that loses nothing, and back, returns every whole frame exactly, even with dither. Only the unused top byte of an int24_in_32 sample can change, if it wasn't the sign. Mixing on the way back can lower the sound, or add noise to it, if the wider layout has more speakers.
 
 ## What's only tested
 - **The values of floats.** That float32 holds every 8, 16 and 24-bit sample isn't proved, so calling it lossless rests on a test. Nor is it proved that a float becomes the nearest integer, or an int32 the nearest float. test/optimized.sh compares every 8, 16 and 24-bit sample with a plain version, and millions of wider ones. slow/every_word.sh tries all 2^32, and takes too long for the gate, so run it after a change to the arithmetic.
-- **Where a missing speaker goes, and the value of a sum.** The proofs take the table of alternatives and the arithmetic of a sum from the code. checks/mix_model.stet has its own, written from the rules. Tests compare the two for every speaker on every set of speakers that it could be mixed into, and for random streams in every pair of formats.
+- **Where a missing speaker goes, and what a mix sounds like.** When a speaker is mixed, it isn't proved that each channel is heard at the gain and lowering that the loss reports, or heard at all. checks/mix_model.stet has its own table of alternatives and its own sums, written from the rules. Tests compare the package with it for every speaker on every set of speakers that it could be mixed into, and for random streams in every pair of formats.
 - **That dither's noise is triangular and has no pattern,** and that it's added at the right size. The proofs would hold for any noise of less than a step, or none. convert/noise.tests measures the noise, and tests/dither.tests measures what comes out and compares it with checks/mix_model.stet. It's also only tested that a float well beyond full scale is always the loudest sample, and that silence and samples that were widened to floats get no noise.
-- **That `convert` doesn't panic.** Its proofs are about calls that return, and the indexes and sizes that aren't proved to be in range are checked at run time. Tests cross the limits between its methods, and try every pair of formats and arrangements on streams that are cut at random. checks/shapes.stet tries them all with every size up to 22 channels and 40 frames, and some beyond.
+- **That `choose`, `loss_between` and `convert` don't panic.** The indexes and sizes that aren't proved to be in range are checked at run time. Tests cross the limits between the methods of converting, and try every pair of formats and arrangements on streams that are cut at random. checks/shapes.stet tries them all with every size up to 22 channels and 40 frames, and some beyond.
 - **The machine code.** The proofs are about the source. test/optimized.sh builds the package as a caller does, with and without AVX-512, and compares it with the plain version in checks/model.stet. test/optimized_mixing.sh and test/optimized_dither.sh do the same for mixing and dither.
 - How ties between offers are broken, the wording of a loss, and the speakers in `stereo` and the other common orders.
