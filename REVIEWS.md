@@ -20,3 +20,29 @@ These are as README.md or NOTES.md describes them, but could hurt a user.
    - int16 5.1 to int16 stereo, at safe level with dither, turns (1, 1, 0, 0, 0, 0) into silence, and the loss mentions no rounding.
    - A sum has only a float32's precision. int32 mono to int32 stereo turns 2000000001 into 1414213504, where the nearest value is 1414213563.
 3. **Any speaker outweighs all precision, even one that mixing can't save.** With mixing, float32 5.1 gets uint8 5.1 over float32 stereo. Without it, uint8 5.1 wins over a float32 offer that lacks only low_frequency. The ticket on mixing settled this, as it did the silence of unmixed mono on a stereo device, and the unlimited wait for a channel that's behind, which held 115 MB after ten minutes of one float channel.
+
+## 2027-01-07, as a caller ships it (412544e)
+**One bug found.** The review above checked samples in a plain native build. This one tried the other builds, and long use.
+
+### Bug: a program that converts sound can't be released
+- **Input.** Make a project with `stet new caller tool`, and in it run `stet add DIR sound/audio_channels`. Replace the files in src/ with README.md's first example, as main.stet, and empty test/. Then run `stet release`, with STET_CACHE naming a new, empty folder.
+- **The right answer** is a release in out/. The spec asks for "a package that other programs import", `stet release` is how such a program is shipped, and this one has no claims of its own. It releases with the package as it was before mixing (33a0635), and that ticket said "Existing callers keep their code".
+- **What happened.** After about 40 s it exits with 1 and builds nothing. The caller's `stet prove` fails on the same claim.
+  ```
+  deps/sound.audio_channels/convert/backlog.stet:58: not proved: no proof was found. …
+    It couldn't prove `input.size <= 1 << 48` for `backlog.block(input, at, size)`.
+  release: FAILED: the claim at deps/sound.audio_channels/convert/backlog.stet:58 isn't proved.
+  ```
+- **How far it goes.** All three of README.md's examples fail, and so does bench/dither.stet as a caller, which uses `convert_lists`. A program that only calls `choose` is released. `--thorough --fresh` and `--no-tests` don't help, nor does running `stet prove deps` first. It already failed when the ticket on mixing was closed (60e14bc).
+- **Check a fix from another project, with an empty cache.** With a cache that other projects had filled, the same examples sometimes did release. The package's own `stet release` passes, and so do `stet release demo/main.stet` inside it and a caller's `stet check`, `build` and `prove deps`.
+
+### What else was tried
+- **Other builds.** 20,000 random streams, with every format, arrangement, mixing and dither, gave the same bytes and losses in plain, `--dev`, `--debug`, `--min` and `--no-avx512` builds, in JavaScript, and in Wasm with and without relaxed SIMD. The first 3,000 ran clean under valgrind. A build for ARM Linux compiles, but wasn't run. Those for a Mac and Windows couldn't be made here.
+- **Long streams.** Dither keeps its shares, and doesn't repeat its start, at 2^24, 2^31, 2^32 and 2^33 frames. A day of stereo with one channel a second ahead stayed within 13 MB. One call of 4.4 GB, plain and mixed, gave the right bytes.
+- **Odd callers:** copying a converter partway through a stream, passing one list as both input and output, and choosing among 3,072 offers of up to 257 channels, which took 34 ms.
+- **Older callers.** The public tests and the demo from before mixing, and from before dither, still pass. The three benchmarks of an hour are within README.md's times.
+
+### For the owner to decide
+These follow from what README.md says, but could hurt a user. The three above still stand.
+1. **Converters share their noise, even for different speakers.** It goes by a channel's number alone. So one converter for front_left and another for front_right gave the same bytes for the ticket's case 1, where one stereo converter gives each its own noise. If a caller dithers tracks one by one and then adds them, their hiss adds up in step. The ticket asks for this where the settings are the same, and there's no seed to pass.
+2. **A channel that's far ahead can make one call late.** With one float channel ten minutes ahead, a call for 10 ms of sound took up to 15 ms, and memory peaked at 220 MB for the 115 MB that waited. With a lead of a second, no call took over 0.3 ms.
