@@ -10,15 +10,15 @@ example() {
   awk -v wanted="$1" '/^```/ { inside = /stet/ && ++count == wanted; next } inside' README.md
 }
 
-# Releases the program that's on standard input, with an empty cache. It has to print just what the
-# comments after its calls of Console.print say.
+# Releases the program that's on standard input, with the cache in the given folder or else an empty
+# one. It has to print just what the comments after its calls of Console.print say.
 release() (
   package=$PWD
   cd "$(mktemp -d "$folder/XXXXXX")"
   cat > main.stet
   sed -n 's|.*Console\.print(.*)  // ||p' main.stet > expected
-  mkdir cache
-  export STET_CACHE="$PWD/cache"
+  export STET_CACHE="${1:-$PWD/cache}"
+  mkdir -p "$STET_CACHE"
 
   stet new caller tool > /dev/null
   cd caller
