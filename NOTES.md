@@ -14,6 +14,7 @@
 8. At safe level, sound within full scale stays within full scale, in floats too.
 9. Unless I ask for dither, there's none, and it costs no time.
 10. Dither never leaves a sample that's within full scale more than a step and a half from its value before rounding.
+11. A program that uses the package can be released from its own project, whichever calls and options it uses, and whatever the cache holds.
 
 ## Other rules
 - A speaker is worth more than any precision, and all speakers count the same.

@@ -55,6 +55,10 @@ pub proof fn block_is_on_one_side(
   require backlog.is_aligned(input, block_size), is_in_block(at, size, block_size)
   require stream == backlog.stream(input), at + size <= stream.size
 
+  // A proof's lists can be longer than any that `block` takes. The package's own proofs pass
+  // without this, but an importer's don't.
+  require input.size <= Size.max_items()
+
   claim backlog.block(input, at, size) returns _
   claim backlog.block(input, at, size) == stream[at..at + size]
 }
