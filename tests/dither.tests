@@ -128,9 +128,58 @@ test "there's no dither for a fine format, or where no rounding is reported" {
   expect converted([integer(384, :int32).repeat(frames)], interleaved(:int32), interleaved(:int24))
     == [integer(2, :int24).repeat(frames)]
 
-  input = [integer(10_000, :int16).repeat(frames)]
-  expect converted(input, interleaved(:int16), interleaved(:int16, stereo), :safe_level)
-    == [integer(7071, :int16).repeat(2 * frames)]
+  // Every gain here is 1.
+  (source, target) = (interleaved(:int16, surround_7_1), interleaved(:int16, surround_5_1))
+  expect "{loss_between(source, target, :full_level)}"
+    == "side_left is mixed into back_left; side_right is mixed into back_right; "
+      + "loud mixes are clipped"
+
+  expect mixed([200, 400, 600, 800, 1000, 1200, 3000, -1200], source, target, :full_level)
+    == [200, 400, 600, 800, 4000, 0].map(value => List.filled(frames, value))
+}
+
+// Repeats a frame of interleaved int16, and returns the samples of each of the target's channels.
+fn mixed(
+  frame: [Int],
+  source: Layout,
+  target: Layout,
+  mixing: Mixing,
+  dither: Dither = :triangular,
+) -> List<List<Int>> {
+  input = frame.flat_map(value => integer(value, :int16)).repeat(frames)
+  samples = values(converted([input], source, target, mixing, dither)[0])
+  count = target.speakers.size
+  List.filled_by(count, channel => List.filled_by(frames, i => samples[i * count + channel]))
+}
+
+test "a faint mix from int16 to int16 is heard with dither, and silent without" {
+  (source, target) = (interleaved(:int16, surround_5_1), interleaved(:int16, stereo))
+  for samples in mixed([1, 1, 0, 0, 0, 0], source, target, :safe_level) {
+    expect_shares(samples, -1, [0.004, 0.578, 0.418])
+  }
+
+  for samples in mixed([1, 1, 0, 0, 0, 0], source, target, :safe_level, :off) {
+    expect_shares(samples, 0, [1.0])
+  }
+}
+
+test "mono that's mixed to stereo is dithered, at either level" {
+  mixing: Mixing = each(:safe_level, :full_level)
+  for samples in mixed([10_000], interleaved(:int16), interleaved(:int16, stereo), mixing) {
+    expect_shares(samples, 7070, [0.093, 0.745, 0.161])
+  }
+}
+
+test "beside a dithered mix, the channels that aren't sums stay exact" {
+  source = interleaved(:int16, surround_5_1)
+  target = interleaved(:int16, stereo + [:front_center, :low_frequency, :aux(0)])
+  expect "{loss_between(source, target, :full_level)}"
+    == "back_left is mixed into front_left; back_right is mixed into front_right; "
+      + "loud mixes are clipped; mixes are rounded to int16"
+
+  channels = mixed([0, 0, 123, -45, 1, 0], source, target, :full_level)
+  expect_shares(channels[0], 0, [0.314, 0.664, 0.021])
+  expect channels[2..] == [123, -45, 0].map(value => List.filled(frames, value))
 }
 
 test "new and reset converters give the same bytes" {

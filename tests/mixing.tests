@@ -1,7 +1,7 @@
 // Mixing, as a caller sees it.
 
 import audio_channels {
-  Arrangement, Converter, Format, Layout, Mixing, Speaker, choose, loss_between,
+  Arrangement, Converter, Format, Layout, Mixing, Rounding, Speaker, choose, loss_between,
 }
 import audio_channels { mono, quad, stereo, surround_5_1, surround_7_1 }
 import random
@@ -49,7 +49,7 @@ fn values(bytes: [u8]) -> List<Int> { bytes.load_le16s(word => Int(i16.wrap(word
 test "mono is mixed to stereo, but only if that's asked for" {
   (source, target, mixing) = (interleaved(mono), interleaved(stereo), either_level())
   expect "{loss_between(source, target, mixing)}"
-    == "front_center is mixed into front_left and front_right"
+    == "front_center is mixed into front_left and front_right; mixes are rounded to int16"
 
   expect "{loss_between(source, target)}" == "the device has no channel for front_center"
   expect played([10_000], source, target, mixing) == [7071, 7071]
@@ -59,7 +59,7 @@ test "mono is mixed to stereo, but only if that's asked for" {
 test "5.1 is lowered to fit stereo at safe level" {
   (source, target) = (interleaved(surround_5_1), interleaved(stereo))
   expect "{loss_between(source, target, :safe_level)}"
-    == "{surround_to_stereo}; the level is lowered by 7.7 dB"
+    == "{surround_to_stereo}; the level is lowered by 7.7 dB; mixes are rounded to int16"
 
   samples =
     [1000, -2000, 10_000, 30_000, 4000, 100] + List.filled(6, 32_767) + List.filled(6, -32_768)
@@ -77,7 +77,7 @@ test "5.1 is lowered to fit stereo at safe level" {
 test "at full level, only the whole sum is clipped" {
   (source, target) = (interleaved(surround_5_1), interleaved(stereo))
   expect "{loss_between(source, target, :full_level)}"
-    == "{surround_to_stereo}; loud mixes are clipped"
+    == "{surround_to_stereo}; loud mixes are clipped; mixes are rounded to int16"
 
   expect played(List.filled(6, 32_767), source, target, :full_level) == [32_767, 32_767]
   expect played([30_000, 0, 30_000, 0, -30_000, 0], source, target, :full_level) == [30_000, 21_213]
@@ -96,7 +96,7 @@ test "side speakers stand in for back ones exactly" {
 test "safe level lowers every channel" {
   (source, target) = (interleaved(surround_7_1), interleaved(surround_5_1 + [:aux(0)]))
   expect "{loss_between(source, target, :safe_level)}"
-    == "{sides_to_backs}; the level is lowered by 6.0 dB"
+    == "{sides_to_backs}; the level is lowered by 6.0 dB; mixes are rounded to int16"
 
   expect played([200, 400, 600, 800, 1000, 1200, 3000, -1200], source, target, :safe_level)
     == [100, 200, 300, 400, 2000, 0, 0]
@@ -117,9 +117,44 @@ test "a top speaker goes wherever the one beneath it would" {
   (source, target) = (interleaved([:top_back_left, :back_center, :aux(0)]), interleaved(stereo))
   expect "{loss_between(source, target, :full_level)}"
     == "the device has no channel for aux(0); top_back_left is mixed into front_left; "
-      + "back_center is mixed into front_left and front_right; loud mixes are clipped"
+      + "back_center is mixed into front_left and front_right; loud mixes are clipped; "
+      + "mixes are rounded to int16"
 
   expect played([10_000, 2000, 30_000], source, target, :full_level) == [8071, 1000]
+}
+
+// Returns what the loss says of mono on a stereo device, after the mix itself.
+fn after_mono_mix(from: Format, to: Format) -> Text {
+  loss = loss_between(interleaved(mono, from), interleaved(stereo, to), either_level())
+  "{loss}".trim_prefix("front_center is mixed into front_left and front_right")
+}
+
+test after_mono_mix {
+  :int32, :int32   => "; mixes are rounded to int32"
+  :uint8, :int16   => "; mixes are rounded to int16"
+  :int24, :int16   => "; int24 samples are rounded to int16"
+  :int32, :float32 => "; int32 samples are rounded to float32"
+  :int16, :float32 => ""
+}
+
+test "a gain of a half counts as rounding, even where it comes out exact" {
+  (source, target) = (interleaved([:back_center]), interleaved(mono, :int32))
+  expect loss_between(source, target, either_level()).rounding
+    == Rounding { source: :int16, target: :int32 }
+}
+
+test "a mix goes to an offer that doesn't round it, or else to the most precise" {
+  source = interleaved(surround_5_1)
+  offers = [Format.int16, :int24, :float32].map(format => interleaved(stereo, format))
+  lowered = "{surround_to_stereo}; the level is lowered by 7.7 dB"
+  expect choose(source, offers, :safe_level) is some(:lossy(2, loss)) and "{loss}" == lowered
+  expect choose(source, offers[..2], :safe_level) is some(:lossy(1, loss))
+    and "{loss}" == "{lowered}; mixes are rounded to int24"
+
+  expect choose(source, offers) is some(:lossy(0, _))
+
+  coarse = [interleaved(stereo, :uint8), interleaved(stereo)]
+  expect choose(interleaved(surround_5_1, :uint8), coarse, :safe_level) is some(:lossy(1, _))
 }
 
 test "a caller can read each mix, any lowering and any clipping from a loss" {
