@@ -369,6 +369,20 @@ pub proof fn needless_mixing_changes_nothing(
   prove mixes(source, target, mixing).is_empty()
 }
 
+// If an integer device's loss reports no rounding, every gain that's really applied is 1.
+pub proof fn rounded_gains_are_reported(
+  source: Layout,
+  target: Layout,
+  mixing: Mixing,
+  channel: Size,
+) {
+  require target.format != :float32, loss.between(source, target, mixing).rounding is none
+
+  claim if feed_of(source, target, mixing, channel) is :sum(terms, divisor) {
+    every term in terms { term.gain == divisor }
+  }
+}
+
 // At safe level, sound within full scale stays within full scale. Integers can't do otherwise, and
 // floats have no dither.
 pub proof fn safe_level_stays_in_scale(

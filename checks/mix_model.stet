@@ -90,13 +90,26 @@ fn unmixed_gains(source: Layout, target: Layout) -> List<List<F64>> {
   target.speakers.map(speaker => source.speakers.map(own => if own == speaker { 1.0 } else { 0.0 }))
 }
 
-// The size of the target's step, or none if dither doesn't apply to these formats.
-table dithered_step(from: Format, to: Format) -> F64? {
-  :uint8 | _      => none
-  _      | :uint8 => 1.0 / 128.0
-  :int16 | _      => none
-  _      | :int16 => 1.0 / 32_768.0
-  _      | _      => none
+// The same, for any mixing, and after any lowering.
+fn final_gains(source: Layout, target: Layout, mixing: Mixing) -> List<List<F64>> {
+  gains = if mixing == :off { unmixed_gains(source, target) } else { plain_gains(source, target) }
+  divisor = if mixing == :safe_level { max(greatest_total(gains), 1.0) } else { 1.0 }
+  gains.map(row => row.map(gain => gain / divisor))
+}
+
+// Whether the device has integers, and plays some speaker at a gain other than 1.
+pub fn has_rounded_gain(source: Layout, target: Layout, mixing: Mixing) -> Bool {
+  target.format != :float32
+    and final_gains(source, target, mixing).any(row => row.any(gain => gain > 0.0 and gain != 1.0))
+}
+
+// The size of the target's step, or none if dither doesn't apply.
+table dithered_step(from: Format, to: Format, is_gain_rounded: Bool) -> F64? {
+  :uint8 | _      | false => none
+  _      | :uint8 | _     => 1.0 / 128.0
+  :int16 | _      | false => none
+  _      | :int16 | _     => 1.0 / 32_768.0
+  _      | _      | _     => none
 }
 
 pub fn greatest_total(gains: [List<F64>]) -> F64 {
@@ -119,16 +132,17 @@ pub fn find_mistake(
     return "the sizes of the buffers"
   }
 
-  gains = if mixing == :off { unmixed_gains(source, target) } else { plain_gains(source, target) }
-  step = if dither == :off { none } else { dithered_step(source.format, target.format) }
-  divisor = if mixing == :safe_level { max(greatest_total(gains), 1.0) } else { 1.0 }
-  for channel, row in gains {
+  step = if dither == :off {
+    none
+  } else {
+    dithered_step(source.format, target.format, has_rounded_gain(source, target, mixing))
+  }
+
+  for channel, row in final_gains(source, target, mixing) {
     for frame in 0..frames {
       var terms = List<(F64, [u8])>()
       for from, gain in row {
-        if gain > 0.0 {
-          terms.push((gain / divisor, bytes_of(input, source, frame, from)))
-        }
+        if gain > 0.0 { terms.push((gain, bytes_of(input, source, frame, from))) }
       }
 
       found = bytes_of(output, target, frame, channel)

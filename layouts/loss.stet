@@ -193,10 +193,16 @@ pub spec fn is_fed(speaker: Speaker, source: Layout, mixed: [Mix]) -> Bool {
   source.speakers.has(speaker) or any mix in mixed { mix.into.has(speaker) }
 }
 
-// Whether the target plays any of the source's speakers, in a format that can't hold its samples.
+// Whether the target plays any of the source's speakers in a format that can't hold its samples, or
+// as integers at a gain other than 1, after any lowering.
 spec fn rounds(source: Layout, target: Layout, mixing: Mixing) -> Bool {
-  not target.format.holds(source.format)
-    and any speaker in source.speakers { not is_dropped(speaker, target, mixing) }
+  total = overload(source, mixes(source, target, mixing))
+  divisor: Total = if mixing == :safe_level { total else 1 } else { 1 }
+  any speaker in source.speakers {
+    gain: Total = mix_of(speaker, target)?.gain else 1
+    not is_dropped(speaker, target, mixing)
+      and (not target.format.holds(source.format) or target.format != :float32 and gain != divisor)
+  }
 }
 
 pub spec fn keeps_everything(source: Layout, offer: Layout) -> Bool {

@@ -191,7 +191,10 @@ test "a loss agrees with the plain version" (from: Format, to: Format, seed: u16
   }
 
   expect loss.dropped == dropped and loss.mixed.map(mix => (mix.speaker, mix.into)) == mixed
-  expect (loss.rounding is none) == (to.holds(from) or dropped == source.speakers)
+  is_rounded = not to.holds(from) and dropped != source.speakers
+    or mix_model.has_rounded_gain(source, target, mixing)
+
+  expect loss.rounding == if is_rounded { Rounding { source: from, target: to } } else { none }
   expect loss.is_lossless() == (to.holds(from) and dropped.is_empty() and mixed.is_empty())
 
   total = mix_model.greatest_total(mix_model.plain_gains(source, target))
@@ -302,6 +305,19 @@ test "a speaker is heard just where the loss says that it is" (seed: u16) {
     expect played(solo, source, target, mixing).map(value => value != 0)
       == target.speakers.map(other => into.has(other))
   }
+}
+
+// Any gain but 1 would leave the faintest sample between two steps.
+test "a loss reports rounding just when a speaker's faintest sound doesn't survive" (seed: u16) {
+  var rng = random.new(seed)
+  source = interleaved(any_named_speakers(edit rng))
+  (target, mixing) = (interleaved(any_named_speakers(edit rng)), each(Mixing.all))
+  solos = source.speakers.flat_map(speaker => source.speakers.map(other => Int(other == speaker)))
+  unrounded = converted([int16s(solos)], source, interleaved(target.speakers, :float32), mixing)
+  is_exact = unrounded[0].load_le32s(word => F32.from_bits(word) * 32_768.0)
+    == played(solos, source, target, mixing).map(value => F32(value))
+
+  expect (loss_between(source, target, mixing).rounding is none) == is_exact
 }
 
 test "if the device has every speaker, mixing changes nothing" (a: Side, b: Side, seed: u16) {
