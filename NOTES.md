@@ -15,10 +15,11 @@
 9. Unless I ask for dither, there's none, and it costs no time.
 10. Dither never leaves a sample that's within full scale more than a step and a half from its value before rounding.
 11. A program that uses the package can be released from its own project, whichever calls and options it uses, and whatever the cache holds.
+12. If a mix is rounded to an integer format because of its gains, I'm told, and dither treats it as any other rounding.
 
 ## Other rules
 - A speaker is worth more than any precision, and all speakers count the same.
-- With mixing, the best offer drops the fewest speakers, then mixes the fewest, then has the most channels with a source, and then keeps the most precision.
+- With mixing, the best offer drops the fewest speakers, then mixes the fewest, then has the most channels with a source, and then keeps the most precision. There, an offer with no rounding wins, and then the more precise format.
 - Of offers that lose the same, the one with the fewest channels wins, then the one that changes the fewest of format, arrangement and speaker list, and then the earliest.
 - Playing floats as integers is always a loss, even to int32. So is int32 to float32, but float32 is preferred to int24 there.
 - An offer is chosen even if it has none of the source's speakers. If none is mixed, its loss lists them all, and no rounding, since nothing is played.
@@ -42,7 +43,9 @@
 - A channel that's fed by one speaker, at a final gain of 1, is converted as it is without mixing. Any other is a sum, which is rounded and clipped once. Before that it may be off by two millionths of its terms' total size.
 - In a sum, NaN is silence, infinity is full scale of its sign, and floats smaller than 1e-30 may count as silence.
 - Float output isn't clipped at full scale. A sum that's too large for any float becomes the largest one, by rule 5, and not infinity.
-- A mix is never lossless, and a mixed speaker counts as played, not dropped. Rounding is reported by the formats alone.
+- A mix is never lossless, and a mixed speaker counts as played, not dropped.
+- A loss has a rounding if the formats call for one. It also has one if the device's format is an integer one, and some speaker is played at a gain other than 1, after any lowering. That counts as a loss that happens, even where a gain of ½ into a wider format comes out exact.
+- Either rounding names the source's and the device's formats. If the formats alone don't call for it, it's explained as "mixes are rounded to int16".
 - A loss explains the dropped speakers, then each mixed one in the source's order, then the level, and then the rounding. The level is only mentioned if a total exceeds 1: as a lowering at safe level, or as clipping at full level to an integer format.
 
 ## Rules of dither

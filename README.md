@@ -61,7 +61,7 @@ fn main() {
 
   choice = audio_channels.choose(source, offers, :safe_level) else return
   if choice is :lossy(_, loss) {
-    Console.print("{loss}")  // front_center is mixed into front_left and front_right
+    Console.print("{loss}")  // front_center is mixed into front_left and front_right; mixes are rounded to uint8
   }
 
   var converter = Converter(source, offers[choice.index()], :safe_level), output = List<List<u8>>()
@@ -75,6 +75,7 @@ fn main() {
 - **`:full_level`** lowers nothing, so loud mixes are clipped, unless the output is floats.
 - **A channel with one source at a gain of 1** is converted exactly as it is without mixing. Any other is a sum, which has a float32's precision. In a sum, NaN is silence, infinity is full scale, and floats smaller than 1e-30 are silence.
 - **A mix is never lossless.** `loss.mixed` has each mixed `speaker`, the speakers that it goes `into`, and its `gain` before any lowering. `loss.lowering` is none, or has a `divisor` and `decibels()`. `loss.can_clip` says whether loud mixes are clipped.
+- **A gain other than 1 is rounded on an integer device,** however wide, and `loss.rounding` says so. That includes any lowering. So of offers with the same speakers, `choose` takes one with no rounding, such as floats for int16 sound, or else the most precise.
 
 ## Dither
 Rounding makes very quiet sound gritty, or silent. To trade that for a faint, even hiss, pass `dither: :triangular`, with or without mixing.
@@ -92,7 +93,7 @@ fn main() {
 }
 ```
 
-- **It applies** only where the loss reports rounding and the device's format is `:int16` or `:uint8`. Elsewhere it changes no byte, so you can ask for it whichever offer is chosen. It doesn't change the choice or the loss.
+- **It applies** only where the loss reports rounding and the device's format is `:int16` or `:uint8`. That includes a mix that's rounded because of its gains. Elsewhere it changes no byte, so you can ask for it whichever offer is chosen. It doesn't change the choice or the loss.
 - **The noise** is triangular, from -1 to 1 step of the device's format, with no pattern from frame to frame or between channels. It's added before a sample is rounded and clipped, and to a mix once, after that's summed and lowered.
 - **A sample that the device holds exactly gets no noise,** so widened sound still comes back unchanged, and silence stays silent. So do NaN and a speaker with no source. A sum always gets noise, even if it's silent.
 - **It's repeatable.** A new or reset converter gives the same bytes for the same sound, however that's cut into buffers. So two converters with the same settings have the same noise.
@@ -141,7 +142,7 @@ These rules are about calls that return. That a call doesn't panic is proved onl
 **Choosing** (audio_channels.stet and layouts/mixing.stet)
 - A lossless offer is chosen whenever there is one, and no other offer loses less than the chosen one.
 - A loss names exactly the speakers that are dropped, which are those that the target lacks and that aren't mixed.
-- A loss reports rounding exactly when some speaker is played and the target's format can't hold every sample of the source's. This goes by the formats alone, so a mix can be rounded with no report.
+- A loss reports rounding exactly when some speaker is played and either the target's format can't hold every sample of the source's, or it's an integer format and that speaker's gain isn't 1, after any lowering.
 - A mixed speaker is one that the target lacks, and goes to speakers that it has.
 - A loss reports a lowering at safe level, or clipping at full level to integers, exactly when the gains into some speaker total more than 1. The lowering's divisor is the greatest total.
 - No layout gives a speaker two channels, and a converter can be made for any two layouts, with or without mixing and dither, without a panic.
@@ -154,11 +155,12 @@ These rules are about calls that return. That a call doesn't panic is proved onl
 **One sample, without mixing or dither** (convert/sample.stet)
 - Between integer formats, a conversion that's called lossless keeps the level. Narrowing gives the nearest level that fits, and on a tie the even one.
 - From a float to an integer, one at or beyond full scale becomes the loudest sample of its own sign, none changes sign, and NaN is silent.
-- Where rounding is reported, there really is a sample that doesn't survive it.
+- Where the formats call for rounding, there really is a sample that doesn't survive it.
 - Silence stays silent. Going to or from another format, int24_in_32's top byte is ignored when it's read, and repeats the sign when it's written.
 
 **Mixing** (proved.stet and convert/mixer.stet). These rules limit what a speaker plays. That a mix is heard, and at the right level, is only tested.
 - A speaker plays nothing but its own channel and those that the loss says are mixed into it, from that same frame, and any dither's noise. With no such channel it's silent, even with dither.
+- If an integer device's loss reports no rounding, every gain that the converter applies is 1.
 - If the device has all of the source's speakers, asking for mixing changes neither the loss nor a sample.
 - At safe level, floats from -1 to 1 give float output from -1 to 1. For an integer source, this rests on a test that its samples are in that range as floats.
 - Mixing and dither allocate no memory during a call. The output and the bytes that wait can still grow.

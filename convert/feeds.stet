@@ -52,6 +52,10 @@ fn terms_into(speaker: Speaker, route: Size?, source: Layout, mixed: [Mix]) -> L
     }
   }
 
+  claim every term in result {
+    term.gain == 1 or any mix in mixed { term.gain == mix.gain }
+  }
+
   claim if mixed.is_empty() {
     result == match route {
       some(channel) => [Term { channel, gain: 1 }]

@@ -7,7 +7,8 @@ import ./mixing { Mix, Mixing, Total, mix_of, mixes, overload }
 pub data Loss {
   // The source's speakers that aren't played at all, in the source's order.
   dropped: List<Speaker>,
-  // None if nothing is played, or if the target's format holds every sample of the source's.
+  // None unless something is played in a format that can't hold every sample of the source's, or as
+  // integers at a gain other than 1.
   rounding: Rounding?,
   // The source's speakers that others play in their place, in the source's order.
   mixed: List<Mix> = [],
@@ -22,7 +23,7 @@ pub data Lowering { divisor: Total }
 
 pub fn Lowering.decibels(self) -> F64 { 20.0 * F64(@divisor).log10() }
 
-// A change to a format that can't hold every sample.
+// If the target's format holds every sample of the source's, it's only the mixes that are rounded.
 pub data Rounding { source: Format, target: Format }
 
 pub fn Loss.is_lossless(self) -> Bool {
@@ -46,7 +47,13 @@ pub Loss is Shown {
 
     if @can_clip { parts.push("loud mixes are clipped") }
     if @rounding is some(rounding) {
-      parts.push("{rounding.source} samples are rounded to {rounding.target}")
+      what = if rounding.target.holds(rounding.source) {
+        "mixes"
+      } else {
+        "{rounding.source} samples"
+      }
+
+      parts.push("{what} are rounded to {rounding.target}")
       if rounding.source == :float32 { parts.push("any beyond full scale are clipped") }
     }
 
@@ -64,18 +71,30 @@ pub fn between(source: Layout, target: Layout, mixing: Mixing = :off) -> Loss {
     speaker => not kept.has(speaker) and not mixed.any(mix => mix.speaker == speaker)
   )
 
-  is_rounded = not target.format.holds(source.format) and dropped.size < source.speakers.size
-  rounding = Rounding { source: source.format, target: target.format }
   total = overload(source, mixed)
+  lowering: Lowering? = if mixing == :safe_level and total is some(divisor) {
+    Lowering { divisor }
+  } else {
+    none
+  }
+
+  is_narrowed = not target.format.holds(source.format) and dropped.size < source.speakers.size
+  is_scaled = lowering is not none or mixed.any(mix => mix.gain != 1)
+  is_rounded = is_narrowed or is_scaled and target.format != :float32
+
+  // These shorten the search, which an importer that relies on the claims has to repeat.
+  prove every mix in mixed {
+    source.speakers.has(mix.speaker) and mix_of(mix.speaker, target) == mix
+  }
+
+  prove if lowering is not none { not mixed.is_empty() and mixed[0].gain != (total else 1) }
+
+  rounding = Rounding { source: source.format, target: target.format }
   Loss {
     dropped,
     rounding: if is_rounded { rounding } else { none },
     mixed,
-    lowering: if mixing == :safe_level and total is some(divisor) {
-      Lowering { divisor }
-    } else {
-      none
-    },
+    lowering,
     can_clip: mixing == :full_level and total is not none and target.format != :float32,
   }
 }
