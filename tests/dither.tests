@@ -103,6 +103,21 @@ fn differences(a: [Int], b: [Int]) -> Int {
   count
 }
 
+// Dithers half a step in every channel, so that each of the device's samples is a coin toss.
+fn tosses(speakers: [Speaker], device: [Speaker], length: Int = frames) -> List<List<Int>> {
+  input = integer(128, :int16).repeat(speakers.size * length)
+  output = converted([input], interleaved(:int16, speakers), Layout(:uint8, :separate, device))
+  output.map(bytes => bytes.map(byte => Int(byte)))
+}
+
+test "a speaker has its own noise, whichever converter and channel play it" {
+  pair: List<Speaker> = each(stereo, [:front_left, :aux(0)], [:aux(0), :aux(65_535)])
+  alone = pair.map(speaker => tosses([speaker], [speaker])[0])
+  expect is_share(differences(alone[0], alone[1]), 0.5)
+  expect tosses(pair, pair) == alone
+  expect tosses(pair, pair.reversed()) == alone.reversed()
+}
+
 test "floats beyond full scale stay clipped, and NaN stays silent" {
   (level, value) =
     each((F32(1.5), 32_767), (F32.infinity(), 32_767), (F32(-1.5), -32_768), (F32.nan(), 0))
