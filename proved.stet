@@ -463,6 +463,40 @@ pub proof fn dither_stays_near(
   }
 }
 
+// Without mixing, two converters with the same formats dither a speaker's sample alike, whichever
+// channels it's in and whatever other speakers they have.
+pub proof fn noise_follows_the_speaker(
+  a: Played,
+  b: Played,
+  speaker: Speaker,
+  position: Position,
+  frame: Size,
+) {
+  require a.source.format == b.source.format, a.target.format == b.target.format
+  require a.has_speaker(speaker, position, frame), b.has_speaker(speaker, position, frame)
+  require sent(a.input, a.source, frame, a.from) == sent(b.input, b.source, frame, b.from)
+
+  claim sample_in(a.output[buffer_of(a.target, a.channel)], a.target, frame, a.channel)
+    == sample_in(b.output[buffer_of(b.target, b.channel)], b.target, frame, b.channel)
+}
+
+// A call of a converter, with one of its source's channels and one of its target's.
+pub spec data Played {
+  source: Layout,
+  target: Layout,
+  input: [[u8]],
+  output: [List<u8>],
+  from: Int,
+  channel: Int,
+}
+
+// Whether both channels are this speaker's, and the call has converted this frame.
+spec fn Played.has_speaker(self, speaker: Speaker, position: Position, frame: Int) -> Bool {
+  @source.channel_of(speaker) == @from
+    and @target.channel_of(speaker) == @channel
+    and has_mix(@output, @input, @source, @target, :off, position, frame + 1)
+}
+
 // Whatever a converter has played, after a reset it gives what a new one with its settings does.
 pub fn reset_is_like_new(
   converter: Converter,

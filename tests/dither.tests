@@ -4,7 +4,7 @@ import audio_channels { Arrangement, Converter, Dither, Format, Layout, Mixing, 
 import audio_channels { loss_between, mono, stereo, surround_5_1, surround_7_1 }
 import math { tau }
 import random
-import ../checks/mix_model { any_named_speakers, find_mistake }
+import ../checks/mix_model { any_named_speakers, find_mistake, named_speakers }
 import ../checks/model { noise }
 
 const frames = 96_000
@@ -116,6 +116,17 @@ test "a speaker has its own noise, whichever converter and channel play it" {
   expect is_share(differences(alone[0], alone[1]), 0.5)
   expect tosses(pair, pair) == alone
   expect tosses(pair, pair.reversed()) == alone.reversed()
+}
+
+// For unrelated speakers, the share's standard deviation is 0.005.
+test "no two speakers' noise is alike, when each has a converter of its own" {
+  speakers = named_speakers + [u16(0), 1, 2, 17, 18, 256, 65_518, 65_535].map(n => Speaker.aux(n))
+  runs = speakers.map(speaker => tosses([speaker], [speaker], 10_000)[0])
+  for index, run in runs {
+    for other in runs[..index] {
+      expect (F64(differences(run, other)) / 10_000.0).is_near(0.5, 0.025)
+    }
+  }
 }
 
 test "floats beyond full scale stay clipped, and NaN stays silent" {
@@ -235,6 +246,28 @@ test "dither agrees with the plain version" (from: Format, mixing: Mixing, seed:
   input = any_sound(edit rng, source, rng.below(40))
   output = converted(input, source, target, mixing)
   expect find_mistake(input, output, source, target, mixing, :triangular) is none
+}
+
+// Plays sound that's so faint, at any gain, that only the noise comes out.
+fn hiss(source: Layout, device: [Speaker], mixing: Mixing) -> List<List<u8>> {
+  buffer = float(1e-20).repeat(50 * source.speakers.size / source.buffer_count())
+  input = List.filled(source.buffer_count(), buffer)
+  converted(input, source, Layout(:int16, :separate, device), mixing)
+}
+
+test "a speaker's noise is the same whatever the layouts and the mixing" (
+  mixing: Mixing,
+  seed: u16,
+) {
+  var rng = random.new(seed)
+  (source, device) = (any_layout(edit rng, :float32), any_named_speakers(edit rng))
+  loss = loss_between(source, interleaved(:int16, device), mixing)
+  for channel, buffer in hiss(source, device, mixing) {
+    speaker = device[channel]
+    if source.speakers.has(speaker) or loss.mixed.any(mix => mix.into.has(speaker)) {
+      expect [buffer] == hiss(interleaved(:float32, [speaker]), [speaker], :off)
+    }
+  }
 }
 
 test "where dither doesn't apply, asking changes no byte" (from: Format, to: Format, seed: u16) {
