@@ -51,8 +51,8 @@
 ## Rules of dither
 - It applies only where the loss reports rounding and the device's format is int16 or uint8. Elsewhere, asking changes no byte. It never changes the choice of offer or the loss.
 - Except as below, noise is added to each sample that's played, which is then rounded and clipped as it is without dither. So a float that's well beyond full scale is always the loudest sample.
-- The noise is triangular, from -1 to 1 step of the device's format. It has no pattern from frame to frame, or between channels.
+- The noise is triangular, from -1 to 1 step of the device's format. It has no pattern from frame to frame, or between any two speakers, aux included, whichever converters play them.
 - Outside a sum, a sample that the device's format holds exactly gets no noise, by rule 4. That includes silence. A sum always gets noise, and a channel with no source never does.
 - A mixed channel is dithered once, after it's summed and lowered. Outside a sum, NaN comes out as silence, with no noise.
-- The noise depends only on the device's channel, and on the number of frames that have come out since the converter was made or reset. So new and reset converters give the same bytes for the same sound, however it's cut.
+- The noise depends only on the device's speaker, and on the number of frames that have come out since the converter was made or reset. So new and reset converters give the same bytes for the same sound, however it's cut.
 - Dither adds no delay, allocates nothing, and takes the same time for any sound.

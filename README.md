@@ -89,14 +89,14 @@ fn main() {
 
   // Each sample is half a step above silence. Without dither, they'd all be 128.
   _ = converter.convert([u16(128).le_bytes().repeat(8)], edit output)
-  Console.print("{output[0].map(byte => Int(byte))}")  // [128, 129, 129, 128, 129, 128, 128, 128]
+  Console.print("{output[0].map(byte => Int(byte))}")  // [128, 128, 129, 128, 129, 128, 128, 129]
 }
 ```
 
 - **It applies** only where the loss reports rounding and the device's format is `:int16` or `:uint8`. That includes a mix that's rounded because of its gains. Elsewhere it changes no byte, so you can ask for it whichever offer is chosen. It doesn't change the choice or the loss.
-- **The noise** is triangular, from -1 to 1 step of the device's format, with no pattern from frame to frame or between channels. It's added before a sample is rounded and clipped, and to a mix once, after that's summed and lowered.
+- **The noise** is triangular, from -1 to 1 step of the device's format, with no pattern from frame to frame or between any two speakers, whichever converters play them. It's added before a sample is rounded and clipped, and to a mix once, after that's summed and lowered.
 - **A sample that the device holds exactly gets no noise,** so widened sound still comes back unchanged, and silence stays silent. So do NaN and a speaker with no source. A sum always gets noise, even if it's silent.
-- **It's repeatable.** A new or reset converter gives the same bytes for the same sound, however that's cut into buffers. So two converters with the same settings have the same noise.
+- **It's repeatable.** A new or reset converter gives the same bytes for the same sound, however that's cut into buffers. The noise goes by the device's speaker and the number of frames, so two converters that play the same speaker give it the same noise.
 
 ## Speed
 bench/hour.stet times an hour of 48 kHz sound from each of six streams, in buffers of 64, 480 and 4,096 frames and of uneven sizes. Build it with `stet build bench/hour.stet`. On one core of a recent Xeon:
@@ -168,7 +168,7 @@ These rules are about calls that return. That a call doesn't panic is proved onl
 **Dither** (proved.stet, convert/dithering.stet and convert/converter.stet). These rules limit the noise. That any is added is only tested.
 - Dither is switched on exactly when it's asked for, the loss reports rounding, and the target is int16 or uint8.
 - A dithered sample is at most a step and a half from its value before rounding, which for a mix is its sum as a float32. If that value is beyond full scale, the sample is that near to full scale of the same sign, so none wraps around. Outside a sum, NaN is silent.
-- The noise that's added to a sample depends only on its channel, and on the number of frames that have come out since the converter was made or reset.
+- The noise that's added to a sample depends only on the device's speaker, and on the number of frames that have come out since the converter was made or reset. Without mixing, two converters with the same formats dither a speaker's sample alike, whatever their other speakers and their order.
 
 **Several calls** (proved.stet)
 - Cutting a call's input in two, anywhere in each buffer, gives the same frames and leaves the same bytes waiting, with or without mixing and dither.
@@ -178,7 +178,7 @@ These rules are about calls that return. That a call doesn't panic is proved onl
 ## What's only tested
 - **The values of floats.** That float32 holds every 8, 16 and 24-bit sample isn't proved, so calling it lossless rests on a test. Nor is it proved that a float becomes the nearest integer, or an int32 the nearest float. test/optimized.sh compares every 8, 16 and 24-bit sample with a plain version, and millions of wider ones. slow/every_word.sh tries all 2^32, and takes too long for the gate, so run it after a change to the arithmetic.
 - **Where a missing speaker goes, and what a mix sounds like.** When a speaker is mixed, it isn't proved that each channel is heard at the gain and lowering that the loss reports, or heard at all. checks/mix_model.stet has its own table of alternatives and its own sums, written from the rules. Tests compare the package with it for every speaker on every set of speakers that it could be mixed into, and for random streams in every pair of formats.
-- **That dither's noise is triangular and has no pattern,** and that it's added at the right size. The proofs would hold for any noise of less than a step, or none. convert/noise.tests measures the noise, and tests/dither.tests measures what comes out and compares it with checks/mix_model.stet. It's also only tested that a float well beyond full scale is always the loudest sample, and that silence and samples that were widened to floats get no noise.
+- **That dither's noise is triangular, and has no pattern in time or between speakers,** and that it's added at the right size. The proofs would hold for any noise of less than a step, or none. convert/noise.tests measures the noise, and tests/dither.tests measures what comes out and compares it with checks/mix_model.stet. It's also only tested that a float well beyond full scale is always the loudest sample, and that silence and samples that were widened to floats get no noise.
 - **That `choose`, `loss_between` and `convert` don't panic.** The indexes and sizes that aren't proved to be in range are checked at run time. Tests cross the limits between the methods of converting, and try every pair of formats and arrangements on streams that are cut at random. checks/shapes.stet tries them all with every size up to 22 channels and 40 frames, and some beyond.
 - **The machine code.** The proofs are about the source. test/optimized.sh builds the package as a caller does, with and without AVX-512, and compares it with the plain version in checks/model.stet. test/optimized_mixing.sh and test/optimized_dither.sh do the same for mixing and dither.
 - **That a program which uses the package can be released.** Its release proves the claims that it relies on again, which takes about a minute the first time. test/released.sh releases one such program with an empty cache. slow/releases.sh does the examples above and a program for each call, and takes too long for the gate, so run it after a change to a claim or a proof.

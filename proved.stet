@@ -120,7 +120,7 @@ proof fn sample_comes_back(
     sample.widening_is_undone(word, source.format, wide.format)
     prove feed_of(wide, source, :off, channel) == :direct(other)
     prove sent(returned, wide, frame, other) == sample.convert(word, source.format, wide.format)
-    if noise_of(after(position, frame), channel) is some(added) {
+    if noise_of(after(position, frame), source.speakers[channel]) is some(added) {
       dithering.widened_is_kept(word, source.format, wide.format, added)
     }
   }
@@ -282,7 +282,7 @@ proof fn sample_is_in_one_piece(
   }
 
   prove after(after(position, early_frames), frame - early_frames) == after(position, frame)
-  added = noise_of(after(position, frame), channel)
+  added = noise_of(after(position, frame), target.speakers[channel])
   mixed_sound.only_terms_are_heard(feed, streams, piece, source, target, frame, at, added)
 }
 
@@ -323,7 +323,7 @@ pub proof fn nothing_else_is_heard(
 
   feed = feed_of(source, target, mixing, channel)
   feeds.terms_are_mixed(source, target, mixing, channel)
-  added = noise_of(after(position, frame), channel)
+  added = noise_of(after(position, frame), target.speakers[channel])
   mixed_sound.only_terms_are_heard(feed, a, b, source, target, frame, frame, added)
 }
 
@@ -445,7 +445,7 @@ pub proof fn dither_stays_near(
     }
   }
 
-  added = noise_of(after(position, frame), channel) else return
+  added = noise_of(after(position, frame), target.speakers[channel]) else return
   prove played == mixed_sound.heard(feed, input, source, target, frame, added)
   if feed is :direct(from) {
     dithering.sample_stays_near(

@@ -4,7 +4,7 @@
 
 import random
 import ../convert/dithering { Dither }
-import ../convert/noise { noise_at }
+import ../convert/noise { Seed, noise_at }
 import ../layouts/format { Format }
 import ../layouts/layout { Layout, Speaker }
 import ../layouts/mixing { Mixing }
@@ -139,6 +139,7 @@ pub fn find_mistake(
   }
 
   for channel, row in final_gains(source, target, mixing) {
+    seed = Seed(target.speakers[channel])
     for frame in 0..frames {
       var terms = List<(F64, [u8])>()
       for from, gain in row {
@@ -146,7 +147,7 @@ pub fn find_mistake(
       }
 
       found = bytes_of(output, target, frame, channel)
-      noise = step.map(size => size * F64(noise_at(u64(frame), channel)) / 32_768.0)
+      noise = step.map(size => size * F64(noise_at(u64(frame), seed)) / 32_768.0)
       if not is_allowed(found, terms, noise, source.format, target.format) {
         return "channel {channel} of frame {frame} is {read_level(found, target.format)}"
       }

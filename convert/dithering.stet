@@ -7,10 +7,10 @@ part proofs/dithering
 
 import cpu/simd512
 import ../layouts/format { Format }
-import ../layouts/layout { Layout }
+import ../layouts/layout { Layout, Speaker }
 import ../layouts/loss
 import ../layouts/mixing { Mixing }
-import ./noise { Noise, Position, after, noise_at, noise_of, units_per_step }
+import ./noise { Noise, Position, Seed, after, noise_at, noise_of, units_per_step }
 import ./sample
 import ./samples { word_at }
 
@@ -33,7 +33,7 @@ pub fn applies(source: Layout, target: Layout, mixing: Mixing, dither: Dither) -
 // The steps of other formats are too fine to need dither.
 pub fn is_coarse(format: Format) -> Bool { format is :uint8 | :int16 }
 
-// Converts a run of one channel's samples, of which the first is at this position.
+// Converts a run of one speaker's samples, of which the first is at this position.
 pub simd fn convert_run(
   input: [u8],
   source: Format,
@@ -41,18 +41,18 @@ pub simd fn convert_run(
   target: Format,
   count: Size,
   position: Position,
-  channel: Size,
+  speaker: Speaker,
   is_sum: Bool,
 ) {
   require input.size == count * source.size, output.size == count * target.size, is_coarse(target)
 
-  claim is_converted(input, source, output, target, count, position, channel, is_sum)
+  claim is_converted(input, source, output, target, count, position, speaker, is_sum)
 
   simd512.enable()
   if target == :uint8 {
-    convert_to(input, source, edit output, :uint8, count, position, channel, is_sum)
+    convert_to(input, source, edit output, :uint8, count, position, speaker, is_sum)
   } else {
-    convert_to(input, source, edit output, :int16, count, position, channel, is_sum)
+    convert_to(input, source, edit output, :int16, count, position, speaker, is_sum)
   }
 }
 
@@ -64,21 +64,21 @@ inline fn convert_to(
   target: Format,
   count: Size,
   position: Position,
-  channel: Size,
+  speaker: Speaker,
   is_sum: Bool,
 ) {
   require input.size == count * source.size, output.size == count * target.size
 
-  claim is_converted(input, source, output, target, count, position, channel, is_sum)
+  claim is_converted(input, source, output, target, count, position, speaker, is_sum)
 
   match source {
-    :uint8 => convert_pair(input, :uint8, edit output, target, count, position, channel, is_sum)
-    :int16 => convert_pair(input, :int16, edit output, target, count, position, channel, is_sum)
-    :int24 => convert_pair(input, :int24, edit output, target, count, position, channel, is_sum)
+    :uint8 => convert_pair(input, :uint8, edit output, target, count, position, speaker, is_sum)
+    :int16 => convert_pair(input, :int16, edit output, target, count, position, speaker, is_sum)
+    :int24 => convert_pair(input, :int24, edit output, target, count, position, speaker, is_sum)
     :int24_in_32 =>
-      convert_pair(input, :int24_in_32, edit output, target, count, position, channel, is_sum)
-    :int32 => convert_pair(input, :int32, edit output, target, count, position, channel, is_sum)
-    :float32 => convert_pair(input, :float32, edit output, target, count, position, channel, is_sum)
+      convert_pair(input, :int24_in_32, edit output, target, count, position, speaker, is_sum)
+    :int32 => convert_pair(input, :int32, edit output, target, count, position, speaker, is_sum)
+    :float32 => convert_pair(input, :float32, edit output, target, count, position, speaker, is_sum)
   }
 }
 
@@ -89,18 +89,19 @@ inline fn convert_pair(
   target: Format,
   count: Size,
   position: Position,
-  channel: Size,
+  speaker: Speaker,
   is_sum: Bool,
 ) {
   require input.size == count * source.size, output.size == count * target.size
 
-  claim is_converted(input, source, output, target, count, position, channel, is_sum)
+  claim is_converted(input, source, output, target, count, position, speaker, is_sum)
 
+  seed = Seed(speaker)
   for i in 0..count {
-    invariant is_converted(input, source, output, target, i, position, channel, is_sum)
+    invariant is_converted(input, source, output, target, i, position, speaker, is_sum)
 
     word = samples.load(input, i * source.size, source)
-    dithered = convert(word, source, target, noise_at(position +% u64(i), channel), is_sum)
+    dithered = convert(word, source, target, noise_at(position +% u64(i), seed), is_sum)
     samples.store(edit output, i * target.size, target, dithered)
   }
 }
@@ -176,13 +177,13 @@ pub spec fn is_converted(
   target: Format,
   count: Int,
   position: Position?,
-  channel: Int,
+  speaker: Speaker,
   is_sum: Bool,
 ) -> Bool {
   every i in 0..count {
     word = word_at(input, i * source.size, source)
     word_at(output, i * target.size, target)
-      == converted(word, source, target, noise_of(after(position, i), channel), is_sum)
+      == converted(word, source, target, noise_of(after(position, i), speaker), is_sum)
   }
 }
 

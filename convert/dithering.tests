@@ -1,4 +1,5 @@
 import random
+import ../checks/mix_model { any_named_speakers }
 import ../checks/model { read_level, write_level }
 
 // Dithers a sum that's this many steps of int16.
@@ -54,18 +55,18 @@ test "a run agrees with plain arithmetic, and stays within a step and a half" (s
   var rng = random.new(seed)
   source = each(Format.all)
   target: Format = each(:uint8, :int16)
-  (count, position, channel) = (rng.below(70), rng.next(), rng.below(70))
+  (count, position, speaker) = (rng.below(70), rng.next(), any_named_speakers(edit rng)[0])
   is_sum = rng.below(2) == 0
   input = model.noise(edit rng, source, count)
   var output = List.filled(count * target.size, u8(0x3e))
-  convert_run(input, source, edit output, target, count, position, channel, is_sum)
+  convert_run(input, source, edit output, target, count, position, speaker, is_sum)
 
   step = if target == :uint8 { 1.0 / 128.0 } else { 1.0 / 32_768.0 }
   for i in 0..count {
     before = read_level(input[i * source.size..][..source.size], source)
     after = read_level(output[i * target.size..][..target.size], target)
     is_kept = not is_sum and rounded(before, target) == before
-    noise = if is_kept { 0 } else { noise_at(position +% u64(i), channel) }
+    noise = if is_kept { 0 } else { noise_at(position +% u64(i), Seed(speaker)) }
     noisy = before + step * F64(noise) / 32_768.0
     expect rounded(noisy - 1e-9, target) <= after <= rounded(noisy + 1e-9, target)
     if before.abs() <= 1.0 { expect (after - before).abs() <= 1.5 * step }

@@ -67,8 +67,9 @@ pub spec fn has_feed(
   count: Int,
   channel: Int,
 ) -> Bool {
+  speaker = target.speakers.get(channel) else return false
   every frame in 0..count {
-    noise = noise_of(after(position, frame), channel)
+    noise = noise_of(after(position, frame), speaker)
     sample_in(buffer, target, frame, channel) == heard(feed, input, source, target, frame, noise)
   }
 }

@@ -7,7 +7,7 @@
 part proofs/mixer
 
 import ../layouts/format { Format }
-import ../layouts/layout { Layout }
+import ../layouts/layout { Layout, Speaker }
 import ../layouts/mixing { Mixing }
 import ./dithering
 import ./feeds { Feed, Term, feed_of }
@@ -117,7 +117,7 @@ pub fn Mixer.convert(
           target,
           @position,
           count,
-          done,
+          target.speakers[done],
         )
     }
 
@@ -131,7 +131,7 @@ pub fn Mixer.convert(
       @arranger.target,
       count,
       @position,
-      channel,
+      @arranger.target.speakers[channel],
       edit @scratch,
     )
   }
@@ -162,12 +162,12 @@ inline fn fill_row(
   target: Layout,
   count: Size,
   position: Position?,
-  channel: Size,
+  speaker: Speaker,
   edit scratch: Scratch,
 ) {
   proved require has_source(rows, block, source, count), row.size == count * target.format.size
 
-  claim has_row(row, feed, block, source, target, position, count, channel)
+  claim has_row(row, feed, block, source, target, position, count, speaker)
 
   (from, to) = (source.format, target.format)
   match feed {
@@ -179,7 +179,7 @@ inline fn fill_row(
       to,
       count,
       position,
-      channel,
+      speaker,
       is_sum: false,
     )
     :sum(terms, divisor) => {
@@ -193,14 +193,14 @@ inline fn fill_row(
         to,
         count,
         position,
-        channel,
+        speaker,
         is_sum: true,
       )
     }
   }
 }
 
-// Rounds a channel's samples, with dither if they have a position.
+// Rounds a speaker's samples, with dither if they have a position.
 inline fn play(
   input: [u8],
   from: Format,
@@ -208,13 +208,13 @@ inline fn play(
   to: Format,
   count: Size,
   position: Position?,
-  channel: Size,
+  speaker: Speaker,
   is_sum: Bool,
 ) {
-  claim dithering.is_converted(input, from, row, to, count, position, channel, is_sum)
+  claim dithering.is_converted(input, from, row, to, count, position, speaker, is_sum)
 
   match position {
-    some(first) => dithering.convert_run(input, from, edit row, to, count, first, channel, is_sum)
+    some(first) => dithering.convert_run(input, from, edit row, to, count, first, speaker, is_sum)
     none => samples.convert(input, from, edit row, to, count)
   }
 }

@@ -1,7 +1,10 @@
 // Makes the noise that dither adds.
 //
-// A sample's noise is a hash of where the sample is. So it doesn't matter how a stream is cut, and
-// no sample has to wait for the one before it, which lets a loop become vector code.
+// A sample's noise is a hash of its frame's position and its speaker. So it doesn't matter how a
+// stream is cut or which converter plays a speaker, and no sample has to wait for the one before
+// it, which lets a loop become vector code.
+
+import ../layouts/layout { Speaker, number_of }
 
 // Noise counts in 32,768ths of a step, and is always less than a whole one.
 pub const units_per_step = 1 << 15
@@ -18,14 +21,21 @@ pub inline fn later(position: Position?, frames: Size) -> Position? {
   (try position) +% u64(frames)
 }
 
-// Every channel reads SplitMix64's sequence, each from a place of its own. In the largest layout,
-// those are still decades of sound apart.
+// Every speaker reads SplitMix64's sequence, each from a place of its own. The nearest two of those
+// are still decades of sound apart.
 const frame_stride: u64 = 0x9e37_79b9_7f4a_7c15
-const channel_stride: u64 = 0xd1b5_4a32_d192_ed03
+const speaker_stride: u64 = 0xd1b5_4a32_d192_ed03
+
+// A speaker's place in that sequence. Work it out before a loop, or the loop won't be vector code.
+pub type Seed { start: u64 }
+
+pub fn Seed.new(speaker: Speaker) -> Seed {
+  Seed { start: u64(number_of(speaker)) *% speaker_stride }
+}
 
 // The difference of two even draws is triangular, and has a mean of exactly 0.
-pub inline fn noise_at(position: Position, channel: Size) -> Noise {
-  var bits = position *% frame_stride +% u64(channel) *% channel_stride
+pub inline fn noise_at(position: Position, seed: Seed) -> Noise {
+  var bits = position *% frame_stride +% seed.start
   bits = (bits ^ (bits >> 30)) *% 0xbf58_476d_1ce4_e5b9
   bits = (bits ^ (bits >> 27)) *% 0x94d0_49bb_1331_11eb
 
@@ -39,11 +49,11 @@ pub spec fn after(position: Position?, frames: Int) -> Position? {
   u64((Int(try position) + frames).floor_mod(1 << 64))
 }
 
-// A channel's noise at a position, or none if there's no dither.
-pub spec fn noise_of(position: Position?, channel: Int) -> Noise? {
+// A speaker's noise at a position, or none if there's no dither.
+pub spec fn noise_of(position: Position?, speaker: Speaker) -> Noise? {
   opaque
 
   claim (result is none) == (position is none)
 
-  noise_at(try position, Size.of(channel) else 0)
+  noise_at(try position, Seed(speaker))
 }

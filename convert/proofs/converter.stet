@@ -42,7 +42,7 @@ proof fn block_is_added(
 
   prove every channel in 0..target.speakers.size {
     every frame in 0..first + count {
-      added = noise_of(noise.after(position, frame), channel)
+      added = noise_of(noise.after(position, frame), target.speakers[channel])
       sample_in(after[buffer_of(target, channel)], target, frame, channel) == heard(
         feeds.feed_of(source, target, mixing, channel),
         streams,
@@ -68,7 +68,7 @@ proof fn block_is_added(
       }
 
       feed = feeds.feed_of(source, target, mixing, channel)
-      added = noise_of(noise.after(position, frame), channel)
+      added = noise_of(noise.after(position, frame), target.speakers[channel])
       mixed_sound.only_terms_are_heard(
         feed,
         block,

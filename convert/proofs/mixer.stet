@@ -16,7 +16,7 @@ spec fn has_source(rows: [List<u8>], block: [[u8]], source: Layout, count: Int) 
   }
 }
 
-// Whether a row has what a channel with this feed should play.
+// Whether a row has what a speaker with this feed should play.
 spec fn has_row(
   row: [u8],
   feed: Feed,
@@ -25,13 +25,13 @@ spec fn has_row(
   target: Layout,
   position: Position?,
   count: Int,
-  channel: Int,
+  speaker: Speaker,
 ) -> Bool {
   opaque
 
   every frame in 0..count {
     word_at(row, frame * target.format.size, target.format)
-      == heard(feed, block, source, target, frame, noise_of(after(position, frame), channel))
+      == heard(feed, block, source, target, frame, noise_of(after(position, frame), speaker))
   }
 }
 
@@ -68,7 +68,7 @@ proof fn rows_are_arranged(
       target,
       position,
       count,
-      channel,
+      target.speakers[channel],
     )
   }
 
@@ -76,7 +76,7 @@ proof fn rows_are_arranged(
 
   prove every channel in 0..target.speakers.size {
     every frame in 0..count {
-      noise = noise_of(after(position, frame), channel)
+      noise = noise_of(after(position, frame), target.speakers[channel])
       sample_in(output[buffer_of(target, channel)][start..end], target, frame, channel)
         == heard(feed_of(source, target, mixing, channel), block, source, target, frame, noise)
     }
