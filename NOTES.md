@@ -1,7 +1,7 @@
 # Notes
 
 ## Open questions
-- **Should dither leave alone a sample that the device's format holds exactly?** The ticket adds noise to each sample that's played, but then a widened sample wouldn't come back exactly, against rule 4, which the ticket doesn't lift. A converter can't tell which samples were widened. So outside a sum, any that's exactly on a step gets no noise. The cost is that the hiss stops during digital silence, and that about one sample in 256 of ordinary 24-bit sound has none. To dither those too, rule 4 would have to say "without dither".
+None.
 
 ## Rules that must always hold
 1. If the device offers a layout that loses nothing, I get one. Otherwise I get the one that loses the least.

@@ -63,6 +63,11 @@ test "a level between two steps is kept on average, but only if that's asked for
   expect_shares(values(output[0]), 100, [1.0])
 }
 
+test "a sample that the device holds exactly gets no noise, but the next one up does" {
+  expect_shares(played(integer(25_600, :int24).repeat(frames), :int24), 100, [1.0])
+  expect_shares(played(integer(25_601, :int24).repeat(frames), :int24), 99, [0.123, 0.75, 0.127])
+}
+
 fn phase(frame: Int) -> F64 { tau * (F64(frame) + 0.5) / 48.0 }
 
 test "a tone at -100 dB is heard, with no harmonics" {
