@@ -134,6 +134,8 @@ bench/dither.stet times an hour of 48 kHz stereo, from separate float32 to inter
 
 That's about 1.5 µs for 10 ms of dithered sound, and a little over twice that without AVX-512. Dither adds no delay, and its scratch space is allocated when the converter is made.
 
+**A channel that's far ahead of the others can make one call late,** since its waiting bytes are sometimes moved all at once. With one float channel ten minutes ahead, a call for 10 ms of sound took 34 ms.
+
 The time doesn't depend on the sound, even if it's mixed or dithered. checks/steady.stet tests that no kind of float stalls the processor, such as the subnormal ones that a fading reverb leaves.
 
 ## What's proved
