@@ -183,5 +183,5 @@ These rules are about calls that return. That a call doesn't panic is proved onl
 - **That dither's noise is triangular, and has no pattern in time or between speakers,** and that it's added at the right size. The proofs would hold for any noise of less than a step, or none. convert/noise.tests measures the noise, and tests/dither.tests measures what comes out and compares it with checks/mix_model.stet. It's also only tested that a float well beyond full scale is always the loudest sample, and that silence and samples that were widened to floats get no noise.
 - **That `choose`, `loss_between` and `convert` don't panic.** The indexes and sizes that aren't proved to be in range are checked at run time. Tests cross the limits between the methods of converting, and try every pair of formats and arrangements on streams that are cut at random. checks/shapes.stet tries them all with every size up to 22 channels and 40 frames, and some beyond.
 - **The machine code.** The proofs are about the source. test/optimized.sh builds the package as a caller does, with and without AVX-512, and compares it with the plain version in checks/model.stet. test/optimized_mixing.sh and test/optimized_dither.sh do the same for mixing and dither.
-- **That a program which uses the package can be released.** Its release proves the claims that it relies on again, which takes about a minute the first time. test/released.sh releases one such program with an empty cache. slow/releases.sh does the examples above and a program for each call, and takes too long for the gate, so run it after a change to a claim or a proof.
+- **That a program which uses the package can be released.** Its release proves the claims that it relies on again, which takes about a minute the first time. test/importer.sh proves them from one such program, with an empty cache. slow/releases.sh releases that program, the examples above and a program for each call. It takes too long for the gate, so run it after a change to a claim or a proof.
 - How ties between offers are broken, the wording of a loss, and the speakers in `stereo` and the other common orders.

@@ -1,7 +1,7 @@
 #!/bin/sh
-# Releases each of README.md's examples, and programs that make few calls, since what a release has
-# to prove depends on those. Each is released with an empty cache, and with one that the programs
-# before it have filled. It takes some minutes. Run it from the project's top.
+# Releases each of README.md's examples, and programs that make many calls or few, since what a
+# release has to prove depends on those. Each is released with an empty cache, and with one that the
+# programs before it have filled. It takes about ten minutes. Run it from the project's top.
 set -eu
 . checks/release.sh
 
@@ -27,6 +27,8 @@ check_lines() {
 for number in $(seq "$(grep -c '^```stet' README.md)"); do
   example "$number" | check "example $number"
 done
+
+every_option | check "every option"
 
 check_lines 'Console.print("{audio.choose(source, [device], :full_level) is none}")  // false'
 check_lines 'Console.print("{audio.loss_between(source, device, :safe_level).mixed.size}")  // 2'
