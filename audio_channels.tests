@@ -1,7 +1,7 @@
 import random
 import sim
 import tasks
-import ./checks/model { any_speakers, noise }
+import ./checks/inputs { any_samples, any_speakers }
 
 test "a caller chooses an offer, and converts to it" {
   source = Layout(:int16, :separate, stereo)
@@ -88,7 +88,7 @@ test "a loss is just what happens to noise that's converted there and back" {
 
     // Noise in int24_in_32's top byte isn't sound, so those samples start as int24.
     raw = Layout(if from == :int24_in_32 { :int24 } else { from }, :separate, source.speakers)
-    sent = converted(raw.speakers.map(_ => noise(edit rng, raw.format, 32)), raw, source)
+    sent = converted(raw.speakers.map(_ => any_samples(edit rng, raw.format, 32)), raw, source)
     returned = converted(converted(sent, source, target), target, source)
 
     var seen = Loss { dropped: [], rounding: none }

@@ -6,6 +6,7 @@
 import audio_channels { Arrangement, Converter, Format, Layout, Speaker }
 import audio_channels as audio
 import random
+import ../checks/helpers { numbered }
 
 const frames_per_minute = 60 * 48_000
 const alsa_5_1: List<Speaker> = audio.quad + [:front_center, :low_frequency]
@@ -13,10 +14,6 @@ const alsa_7_1: List<Speaker> = alsa_5_1 + [:side_left, :side_right]
 
 data Stream { name: Text, source: Layout, device: Layout }
 data NotANumber {}
-
-fn numbered(count: Int) -> List<Speaker> {
-  List.filled_by(count, number => Speaker.aux(u16(number)))
-}
 
 fn streams() -> List<Stream> {
   [
@@ -87,7 +84,7 @@ fn uneven_calls(edit rng: random.Rng, source: Layout) -> List<List<Size>> {
   calls
 }
 
-fn noise(edit rng: random.Rng, format: Format, size: Size) -> List<u8> {
+fn any_bytes(edit rng: random.Rng, format: Format, size: Size) -> List<u8> {
   if format != :float32 { return List.filled_by(size, _ => u8(rng.below(256))) }
 
   var bytes = List.filled(size, u8(0))
@@ -105,7 +102,7 @@ fn play(stream: Stream, frames: Int, clip_frames: Int) -> u32 {
   var rng = random.new(1)
   step = source.bytes_per_frame()
   clip_size = max(clip_frames, 4096) * step
-  clip = List.filled_by(source.buffer_count(), _ => noise(edit rng, source.format, clip_size))
+  clip = List.filled_by(source.buffer_count(), _ => any_bytes(edit rng, source.format, clip_size))
   var quarters = List<List<List<Size>>>()
   for count in [64, 480, 4096] { quarters.push([List.filled(clip.size, count * step)]) }
   quarters.push(uneven_calls(edit rng, source))

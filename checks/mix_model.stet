@@ -2,34 +2,12 @@
 // the rules as words, and shares no table or arithmetic with the real code. It does take the real
 // noise, which has tests of its own.
 
-import random
 import ../convert/dithering { Dither }
 import ../convert/noise { Seed, noise_at }
 import ../layouts/format { Format }
 import ../layouts/layout { Layout, Speaker }
 import ../layouts/mixing { Mixing }
 import ./model { plain_samples, read_level, write_level }
-
-pub const named_speakers: List<Speaker> = [
-  :front_left,
-  :front_right,
-  :front_center,
-  :low_frequency,
-  :back_left,
-  :back_right,
-  :front_left_of_center,
-  :front_right_of_center,
-  :back_center,
-  :side_left,
-  :side_right,
-  :top_center,
-  :top_front_left,
-  :top_front_center,
-  :top_front_right,
-  :top_back_left,
-  :top_back_center,
-  :top_back_right,
-]
 
 fn written_rule(name: Str) -> Text {
   match name {
@@ -207,14 +185,4 @@ fn written(level: F64, format: Format) -> List<u8> {
   var bytes = List<u8>()
   write_level(edit bytes, level, format)
   bytes
-}
-
-// Picks from the named speakers and two numbered ones, in any order. Half the time it picks from
-// just the first few, which are the ones that others are mixed into.
-pub fn any_named_speakers(edit rng: random.Rng) -> List<Speaker> {
-  var speakers = named_speakers + [:aux(0), :aux(1)]
-  if rng.below(2) == 0 { speakers.truncate(3 + rng.below(9)) }
-  rng.shuffle(edit speakers)
-  speakers.truncate(1 + rng.below(speakers.size))
-  speakers
 }

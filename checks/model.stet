@@ -1,9 +1,8 @@
 // A slow and plain version of the conversions, for tests and scripts to compare with. It shares no
 // arithmetic with the real code.
 
-import random
 import ../layouts/format { Format }
-import ../layouts/layout { Layout, Speaker }
+import ../layouts/layout { Layout }
 
 // The number of bytes that a sample takes, and the number of values that it can have.
 table sizes(format: Format) -> (Int, Int) {
@@ -82,32 +81,4 @@ pub fn plain_stream(input: [List<u8>], source: Layout, target: Layout) -> List<L
   }
 
   output
-}
-
-// Makes samples of which many are extremes, ties, or for floats, not numbers at all.
-pub fn noise(edit rng: random.Rng, format: Format, count: Int) -> List<u8> {
-  var bytes = List<u8>()
-  for _ in 0..count {
-    if format == :float32 and rng.below(4) > 0 {
-      level = F32(rng.below(1 << 18) - (1 << 17)) / F32(1 << (16 + rng.below(17)))
-      bytes.put_le32(level.bits())
-      continue
-    }
-
-    edges = [u8(0), 0x7f, 0x80, 0xff]
-    is_edgy = rng.below(3) == 0
-    for _ in 0..sizes(format).0 {
-      bytes.push(if is_edgy { edges[rng.below(4)] } else { u8(rng.below(256)) })
-    }
-  }
-
-  bytes
-}
-
-// Picks some of the first few aux speakers, in any order.
-pub fn any_speakers(edit rng: random.Rng, count: Int, among: Int) -> List<Speaker> {
-  var speakers = List.filled_by(among, number => Speaker.aux(u16(number)))
-  rng.shuffle(edit speakers)
-  speakers.truncate(count)
-  speakers
 }

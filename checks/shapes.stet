@@ -3,6 +3,7 @@
 
 import audio_channels { Arrangement, Converter, Dither, Format, Layout, Mixing, Speaker }
 import audio_channels as audio
+import ./helpers { numbered }
 
 data Mismatch { what: Text }
 
@@ -13,8 +14,7 @@ const frame_counts: List<Int> = List.filled_by(41, i => i) + [63, 64, 65, 95, 96
 fn layouts(first_speaker: Int, named: [Speaker] = []) -> List<Layout> {
   var all = List<Layout>()
   for count in channel_counts {
-    numbered = List.filled_by(count, number => Speaker.aux(u16(first_speaker + number)))
-    speakers = copy (named + numbered)[..count]
+    speakers = copy (named + numbered(first_speaker + count)[first_speaker..])[..count]
     for format in Format.all {
       for arrangement in Arrangement.all { all.push(Layout(format, arrangement, speakers)) }
     }

@@ -2,8 +2,9 @@
 
 import audio_channels { Arrangement, Converter, Dither, Format, Layout, Mixing }
 import random
-import ./mix_model { any_named_speakers, find_mistake }
-import ./model { any_speakers, noise, plain_stream }
+import ./inputs { any_layout, any_sound, any_speakers }
+import ./mix_model { find_mistake }
+import ./model { plain_stream }
 
 data Mismatch { what: Text }
 
@@ -21,8 +22,7 @@ fn check_stream(
   dither: Dither,
   frames: Int,
 ) {
-  per_buffer = frames * source.speakers.size / source.buffer_count()
-  stream = List.filled_by(source.buffer_count(), _ => noise(edit rng, source.format, per_buffer))
+  stream = any_sound(edit rng, source, frames)
   size = stream[0].size
 
   // The first call has whole frames, and after the second each buffer is at its own place.
@@ -79,8 +79,7 @@ fn check_mix(
   mixing: Mixing,
   dither: Dither = :off,
 ) {
-  source = Layout(from, Arrangement.all[rng.below(2)], any_named_speakers(edit rng))
-  target = Layout(to, Arrangement.all[rng.below(2)], any_named_speakers(edit rng))
+  (source, target) = (any_layout(edit rng, from), any_layout(edit rng, to))
   check_stream(
     edit rng,
     source,

@@ -3,7 +3,8 @@
 // With no arguments it tries every pair of formats, on every sample of up to three bytes and on
 // some of the wider ones. Given two formats, it tries every word that the first can hold.
 
-import audio_channels { Arrangement, Converter, Format, Layout, Speaker }
+import audio_channels { Arrangement, Converter, Format, Layout }
+import ./helpers { numbered }
 import ./model { plain_samples }
 
 data Mismatch { what: Text }
@@ -21,10 +22,6 @@ const shapes: List<Shape> = [
   Shape { channels: 8, from: :separate, to: :interleaved },
   Shape { channels: 8, from: :interleaved, to: :separate },
 ]
-
-fn numbered(count: Int) -> List<Speaker> {
-  List.filled_by(count, number => Speaker.aux(u16(number)))
-}
 
 // Lays out a batch of samples, of which the first share goes to speaker 0, the next to 1 and so on.
 fn arrange(samples: [u8], layout: Layout) -> List<List<u8>> {

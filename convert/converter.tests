@@ -1,7 +1,9 @@
 import random
 import ../layouts/format { Format }
 import ../layouts/layout { Arrangement, Speaker }
-import ../checks/model { any_speakers, noise, plain_stream }
+import ../checks/helpers { numbered }
+import ../checks/inputs { any_samples, any_sound, any_speakers }
+import ../checks/model { plain_stream }
 
 const stereo: List<Speaker> = [:front_left, :front_right]
 
@@ -55,7 +57,7 @@ test "a reset forgets what every channel had waiting" {
 }
 
 test "every speaker with no source is silent, though the output held sound" {
-  speakers = List.filled_by(10, number => Speaker.aux(u16(number)))
+  speakers = numbered(10)
   source = Layout(:int24, :interleaved, speakers[..8])
   var converter = Converter(source, Layout(:float32, :separate, speakers))
   var output = List.filled(10, List.filled(4, u8(0x3e)))
@@ -70,11 +72,10 @@ fn spoil(edit output: List<List<u8>>, target: Layout, frames: Int) {
   output = List.filled(target.buffer_count(), buffer)
 }
 
-// Feeds a stream of noise to a converter, with each buffer cut at its own places, and compares what
+// Feeds a random stream to a converter, with each buffer cut at its own places, and compares what
 // comes out with the plain version.
 fn expect_plain_result(edit rng: random.Rng, source: Layout, target: Layout, frames: Int) {
-  per_buffer = frames * source.speakers.size / source.buffer_count()
-  stream = List.filled_by(source.buffer_count(), _ => noise(edit rng, source.format, per_buffer))
+  stream = any_sound(edit rng, source, frames)
   var converter = Converter(source, target), output = List<List<u8>>()
   var sent = List.filled(stream.size, 0), received = List.filled(target.buffer_count(), List<u8>())
   var total = 0
@@ -229,7 +230,7 @@ test "calls and resets in any order agree with plain lists of what's waiting" (
       }
     }
 
-    input = sizes[..waiting.size].map(size => noise(edit rng, :uint8, size))
+    input = sizes[..waiting.size].map(size => any_samples(edit rng, :uint8, size))
     for index, edit bytes in waiting { bytes.extend(input[index]) }
     frames = converter.convert_lists(input, edit output)
     expect output == plain_stream(waiting, source, target)

@@ -1,5 +1,5 @@
 import random
-import ../checks/mix_model { any_named_speakers }
+import ../checks/inputs { any_named_speakers, any_samples }
 import ../checks/model { read_level, write_level }
 
 // Dithers a sum that's this many steps of int16.
@@ -57,7 +57,7 @@ test "a run agrees with plain arithmetic, and stays within a step and a half" (s
   target: Format = each(:uint8, :int16)
   (count, position, speaker) = (rng.below(70), rng.next(), any_named_speakers(edit rng)[0])
   is_sum = rng.below(2) == 0
-  input = model.noise(edit rng, source, count)
+  input = any_samples(edit rng, source, count)
   var output = List.filled(count * target.size, u8(0x3e))
   convert_run(input, source, edit output, target, count, position, speaker, is_sum)
 

@@ -1,5 +1,6 @@
 import random
-import ../checks/model { noise, plain_samples }
+import ../checks/inputs { any_samples }
+import ../checks/model { plain_samples }
 
 fn converted(input: [u8], source: Format, target: Format) -> List<u8> {
   count = input.size / source.size
@@ -14,7 +15,7 @@ test "every pair of formats agrees with the plain version" {
   source = each(Format.all)
   target = each(Format.all)
   for count in [0, 1, 7, 8, 9, 31, 32, 33, 127, 128, 129, 1000] {
-    input = noise(edit rng, source, count)
+    input = any_samples(edit rng, source, count)
     expect converted(input, source, target) == plain_samples(input, source, target)
   }
 }

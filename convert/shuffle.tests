@@ -1,5 +1,6 @@
 import random
-import ../checks/model { any_speakers, noise, plain_stream }
+import ../checks/inputs { any_samples, any_speakers }
+import ../checks/model { plain_stream }
 
 // The channels make steps of each width, and the frames end on both sides of a step.
 test "every pair of formats that can be shuffled agrees with the plain version" {
@@ -12,7 +13,7 @@ test "every pair of formats that can be shuffled agrees with the plain version" 
     if not can_convert(source, target) { continue }
 
     for frames in [0, 1, 2, 3, 4, 5, 16, 33, 70] {
-      input = noise(edit rng, from, frames * sources)
+      input = any_samples(edit rng, from, frames * sources)
       var output = List.filled(frames * target.bytes_per_frame(), u8(0xaa))
       Shuffle(source, target).convert(input, edit output)
       expect output == plain_stream([input], source, target)[0]

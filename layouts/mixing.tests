@@ -1,5 +1,7 @@
 import random
-import ../checks/mix_model { any_named_speakers, named_speakers }
+import ../checks/helpers { named_speakers }
+import ../checks/inputs { any_named_speakers }
+import ../checks/mix_model
 
 const stereo: List<Speaker> = [:front_left, :front_right]
 

@@ -1,31 +1,15 @@
 // Runs the package on inputs that are too large for the other tests.
 
-import audio_channels { Converter, Format, Layout, Speaker }
+import audio_channels { Converter, Format, Layout }
 import audio_channels as audio
+import ../checks/helpers { named_speakers, numbered }
 
 data Mismatch { what: Text }
-
-const named: List<Speaker> = audio.surround_7_1 + [
-  :front_left_of_center,
-  :front_right_of_center,
-  :back_center,
-  :top_center,
-  :top_front_left,
-  :top_front_center,
-  :top_front_right,
-  :top_back_left,
-  :top_back_center,
-  :top_back_right,
-]
 
 fn convert(input: [List<u8>], source: Layout, target: Layout) -> List<List<u8>> {
   var converter = Converter(source, target), output = List<List<u8>>()
   _ = converter.convert_lists(input, edit output)
   output
-}
-
-fn numbered(count: Int) -> List<Speaker> {
-  List.filled_by(count, number => Speaker.aux(u16(number)))
 }
 
 // Every value of a format, and then some of them again to fill the last frame.
@@ -72,7 +56,7 @@ fn every_aux_speaker_gets_its_channel() {
 
 // These are the longest frames that are converted a group of channels at a time.
 fn every_speaker_comes_back_from_floats() {
-  device = Layout(:int32, :interleaved, named + numbered(1 << 16))
+  device = Layout(:int32, :interleaved, named_speakers + numbered(1 << 16))
   floats = Layout(:float32, :separate, device.speakers.reversed())
   var frames = List<u8>()
   for value in 0..110 * device.speakers.size { frames.put_le32(u32(value) << 9) }
@@ -83,7 +67,7 @@ fn every_speaker_comes_back_from_floats() {
 
 // Every named speaker is mixed to mono, which lowers all of the numbered ones too.
 fn every_speaker_is_mixed() {
-  source = Layout(:int16, :interleaved, named + numbered(1 << 16))
+  source = Layout(:int16, :interleaved, named_speakers + numbered(1 << 16))
   offers = [
     Layout(:int16, :interleaved, audio.stereo),
     Layout(:int16, :separate, numbered(1 << 16).reversed() + audio.mono),
@@ -106,7 +90,7 @@ fn every_speaker_is_mixed() {
 
 // Half a step in every channel of the largest layout, which comes out as a run of coin tosses.
 fn every_speaker_has_its_own_noise() {
-  source = Layout(:int16, :interleaved, named + numbered(1 << 16))
+  source = Layout(:int16, :interleaved, named_speakers + numbered(1 << 16))
   target = Layout(:uint8, :separate, source.speakers.reversed())
   var converter = Converter(source, target, dither: :triangular), output = List<List<u8>>()
   _ = converter.convert([u16(128).le_bytes().repeat(200 * source.speakers.size)], edit output)

@@ -4,8 +4,9 @@ import audio_channels { Arrangement, Converter, Dither, Format, Layout, Mixing, 
 import audio_channels { loss_between, mono, stereo, surround_5_1, surround_7_1 }
 import math { tau }
 import random
-import ../checks/mix_model { any_named_speakers, find_mistake, named_speakers }
-import ../checks/model { noise }
+import ../checks/helpers { named_speakers }
+import ../checks/inputs { any_layout, any_named_speakers, any_sound }
+import ../checks/mix_model { find_mistake }
 
 const frames = 96_000
 
@@ -234,15 +235,6 @@ test "a sum is dithered even if it's silent, but other silence isn't" {
   for channel in [2, 3] {
     expect_shares(values(output[channel]), -1, [0.125, 0.75, 0.125])
   }
-}
-
-fn any_layout(edit rng: random.Rng, format: Format) -> Layout {
-  Layout(format, Arrangement.all[rng.below(2)], any_named_speakers(edit rng))
-}
-
-fn any_sound(edit rng: random.Rng, layout: Layout, length: Int) -> List<List<u8>> {
-  count = length * layout.speakers.size / layout.buffer_count()
-  List.filled_by(layout.buffer_count(), _ => noise(edit rng, layout.format, count))
 }
 
 test "dither agrees with the plain version" (from: Format, mixing: Mixing, seed: u16) {

@@ -5,8 +5,9 @@ import audio_channels {
 }
 import audio_channels { mono, quad, stereo, surround_5_1, surround_7_1 }
 import random
-import ../checks/mix_model { any_named_speakers, find_mistake, named_speakers }
-import ../checks/model { noise }
+import ../checks/helpers { named_speakers }
+import ../checks/inputs { any_layout, any_named_speakers, any_sound }
+import ../checks/mix_model { find_mistake }
 
 const side_5_1: List<Speaker> = stereo + [:front_center, :low_frequency, :side_left, :side_right]
 const sides_to_backs = "side_left is mixed into back_left; side_right is mixed into back_right"
@@ -233,20 +234,9 @@ test "dropping fewer beats mixing fewer, which beats more channels, which beats 
   expect chosen(mono, [interleaved(quad), interleaved(stereo)]) == 1
 }
 
-data Side { format: Format, arrangement: Arrangement }
-
-fn any_layout(edit rng: random.Rng, side: Side) -> Layout {
-  Layout(side.format, side.arrangement, any_named_speakers(edit rng))
-}
-
-fn any_sound(edit rng: random.Rng, layout: Layout, frames: Int) -> List<List<u8>> {
-  count = frames * layout.speakers.size / layout.buffer_count()
-  List.filled_by(layout.buffer_count(), _ => noise(edit rng, layout.format, count))
-}
-
-test "any mix agrees with the plain version" (a: Side, b: Side, seed: u16) {
+test "any mix agrees with the plain version" (from: Format, to: Format, seed: u16) {
   var rng = random.new(seed)
-  (source, target, mixing) = (any_layout(edit rng, a), any_layout(edit rng, b), either_level())
+  (source, target, mixing) = (any_layout(edit rng, from), any_layout(edit rng, to), either_level())
   input = any_sound(edit rng, source, rng.below(40))
   output = converted(input, source, target, mixing)
   expect find_mistake(input, output, source, target, mixing) is none
@@ -320,11 +310,15 @@ test "a loss reports rounding just when a speaker's faintest sound doesn't survi
   expect (loss_between(source, target, mixing).rounding is none) == is_exact
 }
 
-test "if the device has every speaker, mixing changes nothing" (a: Side, b: Side, seed: u16) {
+test "if the device has every speaker, mixing changes nothing" (
+  from: Format,
+  to: Format,
+  seed: u16,
+) {
   var rng = random.new(seed)
-  (target, mixing) = (any_layout(edit rng, b), either_level())
+  (target, mixing) = (any_layout(edit rng, to), either_level())
   speakers = target.speakers[rng.below(target.speakers.size)..].reversed()
-  source = Layout(a.format, a.arrangement, speakers)
+  source = Layout(from, each(Arrangement.all), speakers)
   input = any_sound(edit rng, source, 20)
   expect loss_between(source, target, mixing) == loss_between(source, target)
   expect converted(input, source, target, mixing) == converted(input, source, target, :off)
