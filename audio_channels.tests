@@ -1,6 +1,7 @@
 import random
 import sim
 import tasks
+import ./checks/helpers { converted }
 import ./checks/inputs { any_samples, any_speakers }
 
 test "a caller chooses an offer, and converts to it" {
@@ -71,12 +72,6 @@ test "a lossless offer is found wherever it is in a long list" {
   var offers = List.filled(1000, Layout(:uint8, :interleaved, stereo))
   offers[position] = source
   expect choose(source, offers) == :lossless(position)
-}
-
-fn converted(input: [List<u8>], source: Layout, target: Layout) -> List<List<u8>> {
-  var stream = Converter(source, target), output = List<List<u8>>()
-  _ = stream.convert_lists(input, edit output)
-  output
 }
 
 test "a loss is just what happens to noise that's converted there and back" {

@@ -3,8 +3,8 @@
 // With no arguments it tries every pair of formats, on every sample of up to three bytes and on
 // some of the wider ones. Given two formats, it tries every word that the first can hold.
 
-import audio_channels { Arrangement, Converter, Format, Layout }
-import ./helpers { numbered }
+import audio_channels { Arrangement, Format, Layout }
+import ./helpers { converted, numbered }
 import ./model { plain_samples }
 
 data Mismatch { what: Text }
@@ -47,7 +47,7 @@ fn arrange(samples: [u8], layout: Layout) -> List<List<u8>> {
 }
 
 fn check_batch(words: [u32], from: Format, to: Format) {
-  var input = List<u8>(), output = List<List<u8>>()
+  var input = List<u8>()
   for word in words {
     for byte in 0..from.size { input.push(u8.wrap(word >> (8 * byte))) }
   }
@@ -57,9 +57,7 @@ fn check_batch(words: [u32], from: Format, to: Format) {
     speakers = numbered(shape.channels)
     source = Layout(from, shape.from, speakers)
     target = Layout(to, shape.to, if shape.is_reversed { speakers.reversed() } else { speakers })
-    var converter = Converter(source, target)
-    _ = converter.convert_lists(arrange(input, source), edit output)
-    if output != arrange(expected, target) {
+    if converted(arrange(input, source), source, target) != arrange(expected, target) {
       fail Mismatch { what: "{from} to {to}, as {shape}, in the batch from 0x{words[0].hex(8)}" }
     }
   }

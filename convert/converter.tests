@@ -1,11 +1,10 @@
+import audio_channels { stereo }
 import random
 import ../layouts/format { Format }
-import ../layouts/layout { Arrangement, Speaker }
+import ../layouts/layout { Arrangement }
 import ../checks/helpers { numbered }
 import ../checks/inputs { any_samples, any_sound, any_speakers }
 import ../checks/model { plain_stream }
-
-const stereo: List<Speaker> = [:front_left, :front_right]
 
 test "a partial frame waits for the next call" {
   var converter = Converter(Layout(:int16, :interleaved, stereo), Layout(:int16, :separate, stereo))

@@ -1,6 +1,5 @@
-const stereo: List<Speaker> = [:front_left, :front_right]
-
-fn interleaved(speakers: [Speaker]) -> Layout { Layout(:int16, :interleaved, speakers) }
+import audio_channels { stereo }
+import ../checks/helpers { interleaved }
 
 test "a lone source is direct only if its final gain is 1" {
   source = interleaved([:aux(0), :side_left, :back_left, :side_right])

@@ -1,11 +1,8 @@
+import audio_channels { stereo }
 import random
-import ../checks/helpers { named_speakers }
+import ../checks/helpers { interleaved, named_speakers }
 import ../checks/inputs { any_named_speakers }
 import ../checks/mix_model
-
-const stereo: List<Speaker> = [:front_left, :front_right]
-
-fn interleaved(speakers: [Speaker]) -> Layout { Layout(:int16, :interleaved, speakers) }
 
 test "a missing speaker takes the first alternative whose speakers the device all has" {
   expect mix_of(:back_center, interleaved(stereo + [:back_left, :side_right, :side_left]))

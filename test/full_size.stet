@@ -2,15 +2,9 @@
 
 import audio_channels { Converter, Format, Layout }
 import audio_channels as audio
-import ../checks/helpers { named_speakers, numbered }
+import ../checks/helpers { converted, named_speakers, numbered }
 
 data Mismatch { what: Text }
-
-fn convert(input: [List<u8>], source: Layout, target: Layout) -> List<List<u8>> {
-  var converter = Converter(source, target), output = List<List<u8>>()
-  _ = converter.convert_lists(input, edit output)
-  output
-}
 
 // Every value of a format, and then some of them again to fill the last frame.
 fn every_sample(format: Format, channels: Int) -> List<u8> {
@@ -30,7 +24,7 @@ fn every_sample_comes_back(format: Format, channels: Int) {
     if not wide.holds(format) { continue }
 
     target = Layout(wide, :separate, numbered(channels + 1).reversed())
-    if convert(convert(input, source, target), target, source)[0] != input[0] {
+    if converted(converted(input, source, target), target, source)[0] != input[0] {
       fail Mismatch { what: "{channels} channels of {format} didn't come back from {wide}" }
     }
   }
@@ -46,7 +40,7 @@ fn every_aux_speaker_gets_its_channel() {
   if audio.choose(source, offers) != :lossless(1) { fail Mismatch { what: "the wrong offer" } }
 
   // Each channel's samples are its speaker's number.
-  output = convert([every_sample(:int16, channels).repeat(100)], source, offers[1])
+  output = converted([every_sample(:int16, channels).repeat(100)], source, offers[1])
   for channel, buffer in output {
     if buffer != (u32(channels - 1 - channel) << 16).le_bytes().repeat(100) {
       fail Mismatch { what: "channel {channel} has the wrong samples" }
@@ -60,7 +54,7 @@ fn every_speaker_comes_back_from_floats() {
   floats = Layout(:float32, :separate, device.speakers.reversed())
   var frames = List<u8>()
   for value in 0..110 * device.speakers.size { frames.put_le32(u32(value) << 9) }
-  if convert(convert([frames], device, floats), floats, device)[0] != frames {
+  if converted(converted([frames], device, floats), floats, device)[0] != frames {
     fail Mismatch { what: "the largest layout didn't come back from floats" }
   }
 }
@@ -76,8 +70,8 @@ fn every_speaker_is_mixed() {
     fail Mismatch { what: "the wrong offer to mix to" }
   }
 
-  var converter = Converter(source, offers[1], :safe_level), output = List<List<u8>>()
-  _ = converter.convert([u16(10_000).le_bytes().repeat(100 * source.speakers.size)], edit output)
+  input = [u16(10_000).le_bytes().repeat(100 * source.speakers.size)]
+  output = converted(input, source, offers[1], :safe_level)
 
   // The gains into the center total 7 + 6√½.
   for channel, buffer in output {
@@ -92,8 +86,8 @@ fn every_speaker_is_mixed() {
 fn every_speaker_has_its_own_noise() {
   source = Layout(:int16, :interleaved, named_speakers + numbered(1 << 16))
   target = Layout(:uint8, :separate, source.speakers.reversed())
-  var converter = Converter(source, target, dither: :triangular), output = List<List<u8>>()
-  _ = converter.convert([u16(128).le_bytes().repeat(200 * source.speakers.size)], edit output)
+  input = [u16(128).le_bytes().repeat(200 * source.speakers.size)]
+  output = converted(input, source, target, dither: :triangular)
   if Set.of(output).size != source.speakers.size {
     fail Mismatch { what: "two channels have the same noise" }
   }

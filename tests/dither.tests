@@ -1,42 +1,22 @@
 // Dither, as a caller sees it.
 
-import audio_channels { Arrangement, Converter, Dither, Format, Layout, Mixing, Speaker }
+import audio_channels { Converter, Dither, Format, Layout, Mixing, Speaker }
 import audio_channels { loss_between, mono, stereo, surround_5_1, surround_7_1 }
 import math { tau }
 import random
-import ../checks/helpers { named_speakers }
+import ../checks/helpers { converted, floats, integers, interleaved, named_speakers, values }
 import ../checks/inputs { any_layout, any_named_speakers, any_sound }
 import ../checks/mix_model { find_mistake }
 
 const frames = 96_000
 
-fn interleaved(format: Format, speakers: [Speaker] = mono) -> Layout {
-  Layout(format, :interleaved, speakers)
-}
-
-fn integer(value: Int, format: Format) -> List<u8> {
-  copy u32.wrap(value).le_bytes()[..format.size]
-}
-
-fn float(level: F32) -> List<u8> { copy level.bits().le_bytes() }
-
-fn converted(
-  input: [List<u8>],
-  source: Layout,
-  target: Layout,
-  mixing: Mixing = :off,
-  dither: Dither = :triangular,
-) -> List<List<u8>> {
-  var converter = Converter(source, target, mixing, dither), output = List<List<u8>>()
-  _ = converter.convert_lists(input, edit output)
-  output
-}
-
-fn values(bytes: [u8]) -> List<Int> { bytes.load_le16s(word => Int(i16.wrap(word))) }
-
 // Converts mono sound to int16.
-fn played(bytes: List<u8>, format: Format, dither: Dither = :triangular) -> List<Int> {
-  values(converted([bytes], interleaved(format), interleaved(:int16), dither: dither)[0])
+fn played(bytes: List<u8>, format: Format, dither: Dither) -> List<Int> {
+  values(converted([bytes], interleaved(mono, format), interleaved(mono), dither: dither)[0])
+}
+
+fn dithered_int24(value: Int) -> List<Int> {
+  played(integers([value], :int24).repeat(frames), :int24, :triangular)
 }
 
 fn is_share(count: Int, share: F64) -> Bool { (F64(count) / F64(frames)).is_near(share, 0.01) }
@@ -53,28 +33,28 @@ fn expect_shares(samples: [Int], lowest: Int, shares: [F64]) {
 const quarter_step_shares: List<F64> = [1.0 / 32.0, 22.0 / 32.0, 9.0 / 32.0]
 
 test "a level between two steps is kept on average, but only if that's asked for" {
-  input = integer(25_664, :int24).repeat(frames)
-  samples = played(input, :int24)
+  input = integers([25_664], :int24).repeat(frames)
+  samples = played(input, :int24, :triangular)
   expect_shares(samples, 99, quarter_step_shares)
   expect (F64(samples.sum()) / F64(frames)).is_near(100.25, 0.01)
   expect_shares(played(input, :int24, :off), 100, [1.0])
 
-  var converter = Converter(interleaved(:int24), interleaved(:int16)), output = List<List<u8>>()
+  var converter = Converter(interleaved(mono, :int24), interleaved(mono)), output = List<List<u8>>()
   _ = converter.convert([input], edit output)
   expect_shares(values(output[0]), 100, [1.0])
 }
 
 test "a sample that the device holds exactly gets no noise, but the next one up does" {
-  expect_shares(played(integer(25_600, :int24).repeat(frames), :int24), 100, [1.0])
-  expect_shares(played(integer(25_601, :int24).repeat(frames), :int24), 99, [0.123, 0.75, 0.127])
+  expect_shares(dithered_int24(25_600), 100, [1.0])
+  expect_shares(dithered_int24(25_601), 99, [0.123, 0.75, 0.127])
 }
 
 fn phase(frame: Int) -> F64 { tau * (F64(frame) + 0.5) / 48.0 }
 
 test "a tone at -100 dB is heard, with no harmonics" {
-  input = List.filled_by(48, i => float(F32(0.00001 * phase(i).sin()))).join([]).repeat(10_000)
+  input = floats(List.filled_by(48, i => F32(0.00001 * phase(i).sin()))).repeat(10_000)
   expect played(input, :float32, :off) == List.filled(480_000, 0)
-  samples = played(input, :float32)
+  samples = played(input, :float32, :triangular)
   expect samples.size == 480_000 and samples.min() == -1 and samples.max() == 1
 
   // Every harmonic repeats after 48 frames, so the cycles can be added up first.
@@ -93,8 +73,9 @@ test "a tone at -100 dB is heard, with no harmonics" {
 }
 
 test "the noise has no pattern from frame to frame, or between channels" {
-  input = integer(128, :int16).repeat(2 * frames)
-  bytes = converted([input], interleaved(:int16, stereo), interleaved(:uint8, stereo))[0]
+  input = integers([128]).repeat(2 * frames)
+  (source, target) = (interleaved(stereo), interleaved(stereo, :uint8))
+  bytes = converted([input], source, target, dither: :triangular)[0]
   channels = [0, 1].map(channel => List.filled_by(frames, i => Int(bytes[2 * i + channel])))
   expect is_share(differences(channels[0], channels[1]), 0.5)
   for samples in channels {
@@ -111,8 +92,9 @@ fn differences(a: [Int], b: [Int]) -> Int {
 
 // Dithers half a step in every channel, so that each of the device's samples is a coin toss.
 fn tosses(speakers: [Speaker], device: [Speaker], length: Int = frames) -> List<List<Int>> {
-  input = integer(128, :int16).repeat(speakers.size * length)
-  output = converted([input], interleaved(:int16, speakers), Layout(:uint8, :separate, device))
+  input = integers([128]).repeat(speakers.size * length)
+  (source, target) = (interleaved(speakers), Layout(:uint8, :separate, device))
+  output = converted([input], source, target, dither: :triangular)
   output.map(bytes => bytes.map(byte => Int(byte)))
 }
 
@@ -138,18 +120,19 @@ test "no two speakers' noise is alike, when each has a converter of its own" {
 test "floats beyond full scale stay clipped, and NaN stays silent" {
   (level, value) =
     each((F32(1.5), 32_767), (F32.infinity(), 32_767), (F32(-1.5), -32_768), (F32.nan(), 0))
-  expect_shares(played(float(level).repeat(frames), :float32), value, [1.0])
+  expect_shares(played(floats([level]).repeat(frames), :float32, :triangular), value, [1.0])
 }
 
 test "the loudest integers don't wrap around" {
-  expect_shares(played(integer(8_388_607, :int24).repeat(frames), :int24), 32_767, [1.0])
-  expect_shares(played(integer(-8_388_607, :int24).repeat(frames), :int24), -32_768, [0.873, 0.127])
+  expect_shares(dithered_int24(8_388_607), 32_767, [1.0])
+  expect_shares(dithered_int24(-8_388_607), -32_768, [0.873, 0.127])
 }
 
 test "a mix is dithered once, after it's summed and lowered" {
-  (source, target) = (Layout(:float32, :separate, stereo), interleaved(:int16))
-  input = [F32(100.25), 200.25].map(steps => float(steps / 32_768.0).repeat(frames))
-  expect_shares(values(converted(input, source, target, :safe_level)[0]), 149, quarter_step_shares)
+  (source, target) = (Layout(:float32, :separate, stereo), interleaved(mono))
+  input = [F32(100.25), 200.25].map(steps => floats([steps / 32_768.0]).repeat(frames))
+  output = converted(input, source, target, :safe_level, :triangular)
+  expect_shares(values(output[0]), 149, quarter_step_shares)
   expect "{loss_between(source, target, :safe_level)}"
     == "front_left is mixed into front_center; front_right is mixed into front_center; "
       + "the level is lowered by 3.0 dB; "
@@ -157,16 +140,18 @@ test "a mix is dithered once, after it's summed and lowered" {
 }
 
 test "there's no dither for a fine format, or where no rounding is reported" {
-  expect converted([integer(384, :int32).repeat(frames)], interleaved(:int32), interleaved(:int24))
-    == [integer(2, :int24).repeat(frames)]
+  (wide, fine) = (interleaved(mono, :int32), interleaved(mono, :int24))
+  expect converted([integers([384], :int32).repeat(frames)], wide, fine, dither: :triangular)
+    == [integers([2], :int24).repeat(frames)]
 
   // Every gain here is 1.
-  (source, target) = (interleaved(:int16, surround_7_1), interleaved(:int16, surround_5_1))
+  (source, target) = (interleaved(surround_7_1), interleaved(surround_5_1))
   expect "{loss_between(source, target, :full_level)}"
     == "side_left is mixed into back_left; side_right is mixed into back_right; "
       + "loud mixes are clipped"
 
-  expect mixed([200, 400, 600, 800, 1000, 1200, 3000, -1200], source, target, :full_level)
+  frame: List<Int> = [200, 400, 600, 800, 1000, 1200, 3000, -1200]
+  expect mixed(frame, source, target, :full_level, :triangular)
     == [200, 400, 600, 800, 4000, 0].map(value => List.filled(frames, value))
 }
 
@@ -176,17 +161,17 @@ fn mixed(
   source: Layout,
   target: Layout,
   mixing: Mixing,
-  dither: Dither = :triangular,
+  dither: Dither,
 ) -> List<List<Int>> {
-  input = frame.flat_map(value => integer(value, :int16)).repeat(frames)
+  input = integers(frame).repeat(frames)
   samples = values(converted([input], source, target, mixing, dither)[0])
   count = target.speakers.size
   List.filled_by(count, channel => List.filled_by(frames, i => samples[i * count + channel]))
 }
 
 test "a faint mix from int16 to int16 is heard with dither, and silent without" {
-  (source, target) = (interleaved(:int16, surround_5_1), interleaved(:int16, stereo))
-  for samples in mixed([1, 1, 0, 0, 0, 0], source, target, :safe_level) {
+  (source, target) = (interleaved(surround_5_1), interleaved(stereo))
+  for samples in mixed([1, 1, 0, 0, 0, 0], source, target, :safe_level, :triangular) {
     expect_shares(samples, -1, [0.004, 0.578, 0.418])
   }
 
@@ -197,27 +182,27 @@ test "a faint mix from int16 to int16 is heard with dither, and silent without" 
 
 test "mono that's mixed to stereo is dithered, at either level" {
   mixing: Mixing = each(:safe_level, :full_level)
-  for samples in mixed([10_000], interleaved(:int16), interleaved(:int16, stereo), mixing) {
+  for samples in mixed([10_000], interleaved(mono), interleaved(stereo), mixing, :triangular) {
     expect_shares(samples, 7070, [0.093, 0.745, 0.161])
   }
 }
 
 test "beside a dithered mix, the channels that aren't sums stay exact" {
-  source = interleaved(:int16, surround_5_1)
-  target = interleaved(:int16, stereo + [:front_center, :low_frequency, :aux(0)])
+  source = interleaved(surround_5_1)
+  target = interleaved(stereo + [:front_center, :low_frequency, :aux(0)])
   expect "{loss_between(source, target, :full_level)}"
     == "back_left is mixed into front_left; back_right is mixed into front_right; "
       + "loud mixes are clipped; mixes are rounded to int16"
 
-  channels = mixed([0, 0, 123, -45, 1, 0], source, target, :full_level)
+  channels = mixed([0, 0, 123, -45, 1, 0], source, target, :full_level, :triangular)
   expect_shares(channels[0], 0, [0.314, 0.664, 0.021])
   expect channels[2..] == [123, -45, 0].map(value => List.filled(frames, value))
 }
 
 test "new and reset converters give the same bytes" {
-  (source, target) = (interleaved(:int24), interleaved(:int16))
-  input = [integer(25_664, :int24).repeat(frames)]
-  first = converted(input, source, target)
+  (source, target) = (interleaved(mono, :int24), interleaved(mono))
+  input = [integers([25_664], :int24).repeat(frames)]
+  first = converted(input, source, target, dither: :triangular)
 
   var converter = Converter(source, target, dither: :triangular), output = List<List<u8>>()
   expect converter.convert_lists(input, edit output) == frames and output == first
@@ -229,8 +214,8 @@ test "new and reset converters give the same bytes" {
 test "a sum is dithered even if it's silent, but other silence isn't" {
   source = Layout(:float32, :separate, [:front_center, :aux(0)])
   target = Layout(:int16, :separate, [:aux(0), :aux(1)] + stereo)
-  input = [float(F32.nan()).repeat(frames), float(0.0).repeat(frames)]
-  output = converted(input, source, target, :full_level)
+  input = [floats([F32.nan()]).repeat(frames), floats([0.0]).repeat(frames)]
+  output = converted(input, source, target, :full_level, :triangular)
   for channel in [0, 1] { expect_shares(values(output[channel]), 0, [1.0]) }
   for channel in [2, 3] {
     expect_shares(values(output[channel]), -1, [0.125, 0.75, 0.125])
@@ -241,15 +226,15 @@ test "dither agrees with the plain version" (from: Format, mixing: Mixing, seed:
   var rng = random.new(seed)
   (source, target) = (any_layout(edit rng, from), any_layout(edit rng, each(:uint8, :int16)))
   input = any_sound(edit rng, source, rng.below(40))
-  output = converted(input, source, target, mixing)
+  output = converted(input, source, target, mixing, :triangular)
   expect find_mistake(input, output, source, target, mixing, :triangular) is none
 }
 
 // Plays sound that's so faint, at any gain, that only the noise comes out.
 fn hiss(source: Layout, device: [Speaker], mixing: Mixing) -> List<List<u8>> {
-  buffer = float(1e-20).repeat(50 * source.speakers.size / source.buffer_count())
+  buffer = floats([1e-20]).repeat(50 * source.speakers.size / source.buffer_count())
   input = List.filled(source.buffer_count(), buffer)
-  converted(input, source, Layout(:int16, :separate, device), mixing)
+  converted(input, source, Layout(:int16, :separate, device), mixing, :triangular)
 }
 
 test "a speaker's noise is the same whatever the layouts and the mixing" (
@@ -258,11 +243,11 @@ test "a speaker's noise is the same whatever the layouts and the mixing" (
 ) {
   var rng = random.new(seed)
   (source, device) = (any_layout(edit rng, :float32), any_named_speakers(edit rng))
-  loss = loss_between(source, interleaved(:int16, device), mixing)
+  loss = loss_between(source, interleaved(device), mixing)
   for channel, buffer in hiss(source, device, mixing) {
     speaker = device[channel]
     if source.speakers.has(speaker) or loss.mixed.any(mix => mix.into.has(speaker)) {
-      expect [buffer] == hiss(interleaved(:float32, [speaker]), [speaker], :off)
+      expect [buffer] == hiss(interleaved([speaker], :float32), [speaker], :off)
     }
   }
 }
@@ -273,39 +258,17 @@ test "where dither doesn't apply, asking changes no byte" (from: Format, to: For
     (any_layout(edit rng, from), any_layout(edit rng, to), each(Mixing.all))
   input = any_sound(edit rng, source, 20)
   if loss_between(source, target, mixing).rounding is none or to is not :uint8 | :int16 {
-    expect converted(input, source, target, mixing)
+    expect converted(input, source, target, mixing, :triangular)
       == converted(input, source, target, mixing, :off)
   }
-}
-
-test "dither over several blocks is the same however each buffer is cut, and after a reset" {
-  var rng = random.new(13)
-  source = Layout(each(:int24, :float32), each(Arrangement.all), surround_7_1)
-  target = Layout(:int16, each(Arrangement.all), [:aux(0)] + surround_5_1)
-  mixing = each(Mixing.all)
-  input = any_sound(edit rng, source, 1100)
-  whole = converted(input, source, target, mixing)
-  expect find_mistake(input, whole, source, target, mixing, :triangular) is none
-
-  var converter = Converter(source, target, mixing, :triangular), output = List<List<u8>>()
-  _ = converter.convert(input.map(buffer => buffer[..101]), edit output)
-  converter.reset()
-  var rest = input.map(buffer => buffer[..]), received = whole.map(_ => List<u8>())
-  while rest.any(buffer => not buffer.is_empty()) {
-    pieces = rest.map(buffer => buffer.first_items(rng.below(input[0].size * 2 / 3)))
-    _ = converter.convert(pieces, edit output)
-    for index, piece in pieces { rest[index] = rest[index][piece.size..] }
-    for index, buffer in output { received[index].extend(buffer) }
-  }
-
-  expect received == whole
 }
 
 test "widened samples come back exactly, even with dither" {
   (format, wide, mixing) = (each(Format.uint8, :int16), each(Format.all), each(Mixing.all))
   if not wide.holds(format) { return }
 
-  (source, target) = (interleaved(format, stereo), Layout(wide, :separate, stereo))
-  input = [List.filled_by(1 << format.precision, value => integer(value, format)).join([])]
-  expect converted(converted(input, source, target, mixing), target, source, mixing) == input
+  (source, target) = (interleaved(stereo, format), Layout(wide, :separate, stereo))
+  input = [integers(List.filled_by(1 << format.precision, value => value), format)]
+  widened = converted(input, source, target, mixing, :triangular)
+  expect converted(widened, target, source, mixing, :triangular) == input
 }

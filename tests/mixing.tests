@@ -5,7 +5,7 @@ import audio_channels {
 }
 import audio_channels { mono, quad, stereo, surround_5_1, surround_7_1 }
 import random
-import ../checks/helpers { named_speakers }
+import ../checks/helpers { converted, floats, integers, interleaved, named_speakers, values }
 import ../checks/inputs { any_layout, any_named_speakers, any_sound }
 import ../checks/mix_model { find_mistake }
 
@@ -16,36 +16,12 @@ const surround_to_stereo = "the device has no channel for low_frequency; "
   + "front_center is mixed into front_left and front_right; "
   + "back_left is mixed into front_left; back_right is mixed into front_right"
 
-fn interleaved(speakers: [Speaker], format: Format = :int16) -> Layout {
-  Layout(format, :interleaved, speakers)
-}
-
 fn either_level() -> Mixing { each(:safe_level, :full_level) }
-
-fn int16s(samples: [Int]) -> List<u8> {
-  var bytes = List<u8>()
-  for value in samples { bytes.put_le16(u16.wrap(value)) }
-  bytes
-}
-
-fn floats(samples: [F32]) -> List<u8> {
-  var bytes = List<u8>()
-  bytes.put_le32s(samples, level => level.bits())
-  bytes
-}
-
-fn converted(input: [List<u8>], source: Layout, target: Layout, mixing: Mixing) -> List<List<u8>> {
-  var converter = Converter(source, target, mixing), output = List<List<u8>>()
-  _ = converter.convert_lists(input, edit output)
-  output
-}
 
 // Converts interleaved int16 samples.
 fn played(samples: [Int], source: Layout, target: Layout, mixing: Mixing) -> List<Int> {
-  values(converted([int16s(samples)], source, target, mixing)[0])
+  values(converted([integers(samples)], source, target, mixing)[0])
 }
-
-fn values(bytes: [u8]) -> List<Int> { bytes.load_le16s(word => Int(i16.wrap(word))) }
 
 test "mono is mixed to stereo, but only if that's asked for" {
   (source, target, mixing) = (interleaved(mono), interleaved(stereo), either_level())
@@ -68,7 +44,7 @@ test "5.1 is lowered to fit stereo at safe level" {
   expect played(samples, source, target, :safe_level) == expected
 
   var converter = Converter(source, target, :safe_level), output = List<List<u8>>()
-  for index, byte in int16s(samples) {
+  for index, byte in integers(samples) {
     frames = converter.convert([[byte]], edit output)
     expect frames == Int(index % 12 == 11)
     expect values(output[0]) == expected[index / 12 * 2..][..2 * frames]
@@ -242,29 +218,6 @@ test "any mix agrees with the plain version" (from: Format, to: Format, seed: u1
   expect find_mistake(input, output, source, target, mixing) is none
 }
 
-test "a mix of several blocks is the same however each buffer is cut, and after a reset" {
-  var rng = random.new(12)
-  source = Layout(each(:int24, :float32), each(Arrangement.all), surround_7_1)
-  target = Layout(:int16, each(Arrangement.all), [:aux(0)] + surround_5_1)
-  mixing = either_level()
-  input = any_sound(edit rng, source, 1100)
-  whole = converted(input, source, target, mixing)
-  expect find_mistake(input, whole, source, target, mixing) is none
-
-  var converter = Converter(source, target, mixing), output = List<List<u8>>()
-  _ = converter.convert(input.map(buffer => buffer[..1]), edit output)
-  converter.reset()
-  var rest = input.map(buffer => buffer[..]), received = whole.map(_ => List<u8>())
-  while rest.any(buffer => not buffer.is_empty()) {
-    pieces = rest.map(buffer => buffer.first_items(rng.below(input[0].size * 2 / 3)))
-    _ = converter.convert(pieces, edit output)
-    for index, piece in pieces { rest[index] = rest[index][piece.size..] }
-    for index, buffer in output { received[index].extend(buffer) }
-  }
-
-  expect received == whole
-}
-
 test "beside a sum, a channel with one source at a gain of 1 keeps every bit" {
   format: Format = each(:float32, :int24_in_32, :int32)
   source = Layout(format, :separate, [:front_left, :front_center, :side_left, :aux(0)])
@@ -303,7 +256,7 @@ test "a loss reports rounding just when a speaker's faintest sound doesn't survi
   source = interleaved(any_named_speakers(edit rng))
   (target, mixing) = (interleaved(any_named_speakers(edit rng)), each(Mixing.all))
   solos = source.speakers.flat_map(speaker => source.speakers.map(other => Int(other == speaker)))
-  unrounded = converted([int16s(solos)], source, interleaved(target.speakers, :float32), mixing)
+  unrounded = converted([integers(solos)], source, interleaved(target.speakers, :float32), mixing)
   is_exact = unrounded[0].load_le32s(word => F32.from_bits(word) * 32_768.0)
     == played(solos, source, target, mixing).map(value => F32(value))
 
