@@ -1,4 +1,7 @@
-test "a layout needs a speaker" { expect Layout(:int16, :interleaved, []) fails :no_speakers }
+test "a layout needs a speaker" {
+  expect Layout(:int16, :interleaved, []) fails :no_speakers
+  expect "{InvalidLayout.no_speakers}" == "a layout needs at least one speaker"
+}
 
 test "a speaker can't have two channels" {
   expect Layout(:int16, :separate, [:aux(1), :front_left, :aux(2), :aux(1)]) fails :repeated(

@@ -211,6 +211,46 @@ test "new and reset converters give the same bytes" {
   expect converter.convert_lists(input, edit output) == frames and output == first
 }
 
+// The exact output for twelve frames of 25,664 in int24, with front_right before aux(65535).
+const known_speakers: List<Speaker> = [:front_right, :aux(65_535)]
+const known_right: List<Int> = [100, 100, 100, 100, 100, 100, 100, 100, 100, 100, 101, 100]
+const known_aux: List<Int> = [100, 100, 100, 101, 100, 101, 100, 101, 101, 101, 100, 100]
+
+fn known_frames(first: Int, end: Int) -> List<u8> {
+  var samples = List<Int>()
+  for frame in first..end { samples.extend([known_right[frame], known_aux[frame]]) }
+  integers(samples)
+}
+
+test "dither gives the very bytes that it always has" {
+  (source, target) = (interleaved(known_speakers, :int24), interleaved(known_speakers))
+  expect converted([integers([25_664], :int24).repeat(24)], source, target, dither: :triangular)
+    == [known_frames(0, 12)]
+}
+
+test "a copy keeps its waiting bytes and its place in the noise, when the original is reset" {
+  (source, target) = (interleaved(known_speakers, :int24), interleaved(known_speakers))
+  input = integers([25_664], :int24).repeat(24)
+  var original = Converter(source, target, dither: :triangular), output = List<List<u8>>()
+  expect original.convert([input[..32]], edit output) == 5 and output == [known_frames(0, 5)]
+  expect original.waiting_bytes() == 2
+
+  var copied = copy original
+  original.reset()
+  expect copied.waiting_bytes() == 2
+  expect copied.convert([input[32..]], edit output) == 7 and output == [known_frames(5, 12)]
+  expect original.convert([input], edit output) == 12 and output == [known_frames(0, 12)]
+}
+
+test "if every speaker is dropped, nothing is rounded and there's no noise" {
+  (source, target) = (interleaved([:low_frequency], :float32), interleaved(stereo))
+  expect "{loss_between(source, target, :safe_level)}"
+    == "the device has no channel for low_frequency"
+
+  expect converted([floats([0.3]).repeat(1000)], source, target, :safe_level, :triangular)
+    == [integers([0, 0]).repeat(1000)]
+}
+
 test "a sum is dithered even if it's silent, but other silence isn't" {
   source = Layout(:float32, :separate, [:front_center, :aux(0)])
   target = Layout(:int16, :separate, [:aux(0), :aux(1)] + stereo)

@@ -51,6 +51,25 @@ test "5.1 is lowered to fit stereo at safe level" {
   }
 }
 
+test "7.1 with four top speakers is lowered to fit stereo at safe level" {
+  tops: List<Speaker> = [:top_front_left, :top_front_right, :top_back_left, :top_back_right]
+  (source, target) = (interleaved(surround_7_1 + tops), interleaved(stereo))
+  expect "{loss_between(source, target, :safe_level)}".ends_with(
+    "; the level is lowered by 13.7 dB; mixes are rounded to int16"
+  )
+
+  center = source.speakers.map(speaker => if speaker == :front_center { 10_000 } else { 0 })
+  expect played(center, source, target, :safe_level) == [1464, 1464]
+  expect played(List.filled(12, 32_767), source, target, :safe_level) == [32_767, 32_767]
+}
+
+test "uint8 is mixed around its silence of 128" {
+  source = interleaved(stereo, :uint8)
+  target = interleaved([:front_center, :low_frequency], :uint8)
+  expect converted([[255, 255, 0, 0, 200, 100]], source, target, :safe_level)
+    == [[255, 128, 0, 128, 150, 128]]
+}
+
 test "at full level, only the whole sum is clipped" {
   (source, target) = (interleaved(surround_5_1), interleaved(stereo))
   expect "{loss_between(source, target, :full_level)}"
@@ -68,6 +87,16 @@ test "side speakers stand in for back ones exactly" {
   var frame = List<u8>()
   frame.put_le32s([1, 2, 3, 4, 2_147_483_647, -2_147_483_647], value => u32.wrap(value))
   expect converted([frame], source, target, mixing) == [frame]
+}
+
+test "an int32 sum at a gain of 1 loses its lowest bits, and only the mix is reported" {
+  source = interleaved([:back_left, :side_left], :int32)
+  target = interleaved([:back_left], :int32)
+  expect "{loss_between(source, target, :full_level)}"
+    == "side_left is mixed into back_left; loud mixes are clipped"
+
+  expect converted([integers([1 << 30, 1], :int32)], source, target, :full_level)
+    == [integers([1 << 30], :int32)]
 }
 
 test "safe level lowers every channel" {
@@ -132,6 +161,26 @@ test "a mix goes to an offer that doesn't round it, or else to the most precise"
 
   coarse = [interleaved(stereo, :uint8), interleaved(stereo)]
   expect choose(interleaved(surround_5_1, :uint8), coarse, :safe_level) is some(:lossy(1, _))
+}
+
+test "gains of 1 leave the choice to the tie, until safe level lowers them" {
+  source = interleaved(surround_7_1)
+  offers = [interleaved(surround_5_1, :int32), interleaved(surround_5_1)]
+  expect choose(source, offers, :full_level) is some(:lossy(1, loss))
+    and "{loss}" == "{sides_to_backs}; loud mixes are clipped"
+
+  expect choose(source, offers, :safe_level) is some(:lossy(0, loss))
+    and "{loss}" == "{sides_to_backs}; the level is lowered by 6.0 dB; mixes are rounded to int32"
+}
+
+test "where every offer rounds, int32 beats float32, which beats int24" {
+  (source, mixing) = (interleaved(mono, :int32), either_level())
+  offers = [Format.int24, :float32, :int32].map(format => interleaved(stereo, format))
+  expect choose(source, offers, mixing) is some(:lossy(2, loss))
+    and "{loss}".ends_with("; mixes are rounded to int32")
+
+  expect choose(source, offers[..2], mixing) is some(:lossy(1, loss))
+    and "{loss}".ends_with("; int32 samples are rounded to float32")
 }
 
 test "a caller can read each mix, any lowering and any clipping from a loss" {
