@@ -1,9 +1,10 @@
 // Whether a conversion stays within its buffers depends on sizes, and not on samples. That isn't
 // proved, so this tries every small size, and those at the limits of a vector and of a block.
 
-import audio_channels { Arrangement, Converter, Dither, Format, Layout, Mixing, Speaker }
+import audio_channels { Arrangement, Format, Layout, Speaker }
 import audio_channels as audio
 import ./helpers { numbered }
+import ./options { Options }
 
 data Mismatch { what: Text }
 
@@ -23,14 +24,8 @@ fn layouts(first_speaker: Int, named: [Speaker] = []) -> List<Layout> {
   all
 }
 
-fn check_sizes(
-  source: Layout,
-  target: Layout,
-  bytes: [u8],
-  mixing: Mixing = :off,
-  dither: Dither = :off,
-) {
-  var converter = Converter(source, target, mixing, dither), output = List<List<u8>>()
+fn check_sizes(source: Layout, target: Layout, options: Options, bytes: [u8]) {
+  var converter = options.converter(source, target), output = List<List<u8>>()
   for frames in frame_counts {
     input = List.filled(source.buffer_count(), bytes[..frames * source.bytes_per_frame()])
     if converter.convert(input, edit output) != frames {
@@ -39,36 +34,21 @@ fn check_sizes(
   }
 }
 
-// At safe level every channel here is a sum, and at full level the numbered ones aren't.
-fn check_mixes(bytes: [u8]) {
-  sources = layouts(0, audio.stereo)
-  for target in layouts(0, audio.mono) {
-    for source in sources {
-      check_sizes(source, target, bytes, :safe_level)
-      check_sizes(source, target, bytes, :full_level)
-    }
-  }
-}
+// Returns the sources and the targets to try.
+fn layouts_for(options: Options) -> (List<Layout>, List<Layout>) {
+  // The last targets have none of the source's speakers.
+  if options.is_plain() { return (layouts(0), layouts(0) + layouts(1) + layouts(100)) }
 
-fn check_dither(bytes: [u8]) {
-  sources = layouts(0, audio.stereo)
-  for target in layouts(0, audio.mono) {
-    if target.format is not :uint8 | :int16 { continue }
-    for source in sources {
-      for mixing in Mixing.all { check_sizes(source, target, bytes, mixing, :triangular) }
-    }
-  }
+  // At safe level every channel here is a sum, and at full level the numbered ones aren't.
+  (layouts(0, audio.stereo), layouts(0, audio.mono))
 }
 
 fn main() {
+  options = Options.from_args()
   bytes = List.filled(1 << 16, u8(0))
-  if Env.args() is ["mixing"] { return check_mixes(bytes) }
-  if Env.args() is ["dither"] { return check_dither(bytes) }
-
-  sources = layouts(0)
-
-  // The last targets have none of the source's speakers.
-  for target in layouts(0) + layouts(1) + layouts(100) {
-    for source in sources { check_sizes(source, target, bytes) }
+  (sources, targets) = layouts_for(options)
+  for target in targets {
+    if not options.device_formats().has(target.format) { continue }
+    for source in sources { check_sizes(source, target, options, bytes) }
   }
 }

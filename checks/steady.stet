@@ -1,7 +1,8 @@
 // Checks that a call's time doesn't depend on the sound, since a device's deadline doesn't.
 
-import audio_channels { Arrangement, Converter, Dither, Format, Layout, Mixing }
+import audio_channels { Arrangement, Converter, Format, Layout }
 import audio_channels as audio
+import ./options { Options }
 
 data TooSlow { what: Text }
 
@@ -45,9 +46,9 @@ fn time(
 
 // The two sounds take turns, and each time is compared with the one just before it. A busy machine
 // slows both for a spell, which spoils few trials. A stall shows in nearly every trial.
-fn check_floats(source: Layout, target: Layout, mixing: Mixing, dither: Dither, floats: [u32]) {
+fn check_floats(source: Layout, target: Layout, options: Options, floats: [u32]) {
   (ordinary, unusual) = (filled(source, [F32(0.3).bits()]), filled(source, floats))
-  var converter = Converter(source, target, mixing, dither)
+  var converter = options.converter(source, target)
   var input = copy ordinary, output = List<List<u8>>()
   var slow_trials = List<Text>()
   for _ in 0..trials {
@@ -60,29 +61,31 @@ fn check_floats(source: Layout, target: Layout, mixing: Mixing, dither: Dither, 
 
   if slow_trials.size >= trials / 2 {
     shape = "{source.speakers.size} {source.arrangement} to {target.arrangement} {target.format}"
-    sound = "{floats.map(bits => bits.hex(8))} with mixing {mixing} and dither {dither}"
+    sound = "{floats.map(bits => bits.hex(8))} with {options}"
     fail TooSlow { what: "{sound}, as {shape}: {slow_trials.join(", ")}" }
   }
 }
 
-fn check_layouts(source: Layout, target: Layout, mixing: Mixing = :off, dither: Dither = :off) {
+fn check_layouts(source: Layout, target: Layout, options: Options) {
   for bits in unusual_floats {
-    check_floats(source, target, mixing, dither, [bits])
-    check_floats(source, target, mixing, dither, [bits | sign_bit])
+    check_floats(source, target, options, [bits])
+    check_floats(source, target, options, [bits | sign_bit])
   }
 }
 
+// Mixing and dither work on a row at a time, so one pair of layouts takes all of their arithmetic.
 // A mix multiplies and adds, which can make a subnormal from floats that aren't.
-fn check_fading(format: Format, mixing: Mixing, dither: Dither = :off) {
+fn check_fading(format: Format, options: Options) {
   source = Layout(:float32, :separate, audio.stereo)
-  target = Layout(format, :interleaved, audio.mono)
-  check_layouts(source, target, mixing, dither)
+  speakers = if options.mixing == :off { audio.stereo } else { audio.mono }
+  target = Layout(format, :interleaved, speakers)
+  check_layouts(source, target, options)
   for power in 20..=45 {
     bits = F32(F64(0.1).powi(power)).bits()
-    check_floats(source, target, mixing, dither, [bits])
+    check_floats(source, target, options, [bits])
 
     // These two all but cancel.
-    check_floats(source, target, mixing, dither, [bits, (bits + 1) | sign_bit])
+    check_floats(source, target, options, [bits, (bits + 1) | sign_bit])
   }
 
   // Terms with different gains cancel more closely, and these leave less than any normal float.
@@ -90,37 +93,23 @@ fn check_fading(format: Format, mixing: Mixing, dither: Dither = :off) {
   left = -center * F32(0.5).sqrt()
   three = Layout(:float32, :separate, audio.stereo + audio.mono)
   floats = [left.bits(), left.bits(), center.bits()]
-  check_floats(three, Layout(format, :interleaved, audio.stereo), mixing, dither, floats)
+  check_floats(three, Layout(format, :interleaved, audio.stereo), options, floats)
 }
 
-// Between them, these take every method that does arithmetic on floats.
-fn main() {
-  if Env.args() is ["mixing"] {
-    for format in Format.all {
-      check_fading(format, :safe_level)
-      check_fading(format, :full_level)
-    }
-
-    return
-  }
-
-  if Env.args() is ["dither"] {
-    for format in [Format.uint8, :int16] {
-      source = Layout(:float32, :separate, audio.stereo)
-      check_layouts(source, Layout(format, :interleaved, audio.stereo), :off, :triangular)
-      check_fading(format, :safe_level, :triangular)
-    }
-
-    return
-  }
-
+// Between them, these take every method of a plan that does arithmetic on floats.
+fn check_methods(format: Format, options: Options) {
   for speakers in [audio.stereo, audio.surround_7_1] {
-    for format in Format.all {
-      for from in Arrangement.all {
-        for to in Arrangement.all {
-          check_layouts(Layout(:float32, from, speakers), Layout(format, to, speakers))
-        }
+    for from in Arrangement.all {
+      for to in Arrangement.all {
+        check_layouts(Layout(:float32, from, speakers), Layout(format, to, speakers), options)
       }
     }
+  }
+}
+
+fn main() {
+  options = Options.from_args()
+  for format in options.device_formats() {
+    if options.is_plain() { check_methods(format, options) } else { check_fading(format, options) }
   }
 }

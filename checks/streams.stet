@@ -1,10 +1,11 @@
 // Compares random streams with the plain version. test/optimized.sh builds this as a caller would.
 
-import audio_channels { Arrangement, Converter, Dither, Format, Layout, Mixing }
+import audio_channels { Arrangement, Format, Layout }
 import random
 import ./inputs { any_layout, any_sound, any_speakers }
 import ./mix_model { find_mistake }
 import ./model { plain_stream }
+import ./options { Options }
 
 data Mismatch { what: Text }
 
@@ -18,8 +19,7 @@ fn check_stream(
   edit rng: random.Rng,
   source: Layout,
   target: Layout,
-  mixing: Mixing,
-  dither: Dither,
+  options: Options,
   frames: Int,
 ) {
   stream = any_sound(edit rng, source, frames)
@@ -29,7 +29,7 @@ fn check_stream(
   first = rng.below(frames + 1) * source.bytes_per_frame()
   cuts = stream.map(_ => [0, first, first + rng.below(size - first + 1), size])
 
-  var converter = Converter(source, target, mixing, dither)
+  var converter = options.converter(source, target)
   var received = List.filled(target.buffer_count(), List<u8>())
   for call in 0..3 {
     var input = List<[u8]>()
@@ -40,25 +40,29 @@ fn check_stream(
     for index, buffer in output { received[index].extend(buffer) }
   }
 
-  what = "{frames} frames of {describe(source)} to {describe(target)}, with mixing {mixing}"
-    + " and dither {dither}"
-  if mixing == :off and dither == :off {
+  what = "{frames} frames of {describe(source)} to {describe(target)}, with {options}"
+  if options.is_plain() {
     if received != plain_stream(stream, source, target) { fail Mismatch { what } }
     return
   }
 
-  if find_mistake(stream, received, source, target, mixing, dither) is some(mistake) {
+  if find_mistake(stream, received, source, target, options.mixing, options.dither)
+      is some(mistake) {
     fail Mismatch { what: "{what}: {mistake}" }
   }
 
+  // Dither's noise goes on from call to call, so only a reset repeats it. Without dither there's no
+  // reset, which checks that the earlier calls have left nothing behind.
+  if options.dither != :off { converter.reset() }
+
   // A sum may be a little off, but by the same amount however the stream is cut.
   var whole = List<List<u8>>()
-  if dither != :off { converter.reset() }
   _ = converter.convert_lists(stream, edit whole)
   if whole != received { fail Mismatch { what: "{what}: cutting changed it" } }
 }
 
-fn check_formats(edit rng: random.Rng, from: Format, to: Format) {
+// Numbered speakers can be many, which reaches every method of a plan.
+fn check_numbered(edit rng: random.Rng, from: Format, to: Format, options: Options) {
   sources = any_channels(edit rng)
   targets = if rng.below(2) == 0 { sources } else { any_channels(edit rng) }
   among = max(sources, targets) + rng.below(3)
@@ -69,43 +73,27 @@ fn check_formats(edit rng: random.Rng, from: Format, to: Format) {
 
   // The longest streams have several blocks, whatever their channels.
   most_frames = [20, 20, 150, 20_000 / among][rng.below(4)]
-  check_stream(edit rng, source, target, :off, :off, rng.below(most_frames))
+  check_stream(edit rng, source, target, options, rng.below(most_frames))
 }
 
-fn check_mix(
-  edit rng: random.Rng,
-  from: Format,
-  to: Format,
-  mixing: Mixing,
-  dither: Dither = :off,
-) {
+// Named speakers are the ones that can be mixed.
+fn check_named(edit rng: random.Rng, from: Format, to: Format, options: Options) {
   (source, target) = (any_layout(edit rng, from), any_layout(edit rng, to))
-  check_stream(
-    edit rng,
-    source,
-    target,
-    mixing,
-    dither,
-    rng.below([20, 20, 150, 1500][rng.below(4)]),
-  )
+  most_frames = [20, 20, 150, 1500][rng.below(4)]
+  check_stream(edit rng, source, target, options, rng.below(most_frames))
 }
 
 fn main() {
-  var rng = random.new(1)
-  is_mixing = Env.args() is ["mixing"]
+  options = Options.from_args()
+
+  // Each run has streams of its own.
+  var rng = random.new(1 + Int(options.mixing) + 10 * Int(options.dither))
   for from in Format.all {
     for to in Format.all {
-      if is_mixing {
-        for _ in 0..100 {
-          check_mix(edit rng, from, to, :safe_level)
-          check_mix(edit rng, from, to, :full_level)
-        }
-      } else if Env.args() is ["dither"] {
-        for _ in 0..60 {
-          for mixing in Mixing.all { check_mix(edit rng, from, to, mixing, :triangular) }
-        }
+      if options.is_plain() {
+        for _ in 0..1500 { check_numbered(edit rng, from, to, options) }
       } else {
-        for _ in 0..1500 { check_formats(edit rng, from, to) }
+        for _ in 0..100 { check_named(edit rng, from, to, options) }
       }
     }
   }

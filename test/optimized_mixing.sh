@@ -1,18 +1,6 @@
 #!/bin/sh
-# The same as optimized.sh, for mixing. Together they'd take too long for one script.
+# Checks the machine code for mixing.
 set -eu
+. checks/optimized.sh
 
-folder=$(mktemp -d)
-trap 'rm -rf "$folder"' EXIT
-
-check() {
-  program=$1
-  shift
-  stet build "checks/$program.stet" -o "$folder/$program" "$@"
-  "$folder/$program" mixing
-}
-
-for program in shapes steady streams; do
-  check $program
-  if [ "$(uname -m)" = x86_64 ]; then check $program --no-avx512; fi
-done
+check_options 'safe_level off' 'full_level off'
