@@ -1,7 +1,7 @@
 // Works out which of the source's channels feed each of the target's, and at what gains.
 
 import ../layouts/layout { Layout, Speaker, max_speakers }
-import ../layouts/mixing { Gain, Mix, Mixing, Total, mixes, overload, total_of }
+import ../layouts/mixing { Divisor, Gain, Mix, Mixing, divisor_for, mixes, total_of }
 
 // One of the source's channels, as a part of a sum.
 pub data Term { channel: Size, gain: Gain }
@@ -10,9 +10,6 @@ pub type Feed =
   | silent
   | direct(Size)  // This channel of the source is converted as it is without mixing.
   | sum(List<Term>, Divisor)
-
-// Each gain of a sum is divided by this.
-pub type Divisor = Total where it >= 1
 
 // Returns a feed for each of the target's channels.
 pub fn between(source: Layout, target: Layout, mixing: Mixing) -> List<Feed> {
@@ -28,12 +25,6 @@ pub fn between(source: Layout, target: Layout, mixing: Mixing) -> List<Feed> {
   }
 
   feeds
-}
-
-fn divisor_for(source: Layout, mixed: [Mix], mixing: Mixing) -> Divisor {
-  require mixed.size <= max_speakers
-
-  if mixing == :safe_level and overload(source, mixed) is some(total) { total } else { 1 }
 }
 
 // `route` is the speaker's own channel in the source.

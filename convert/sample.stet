@@ -232,7 +232,8 @@ pub proof fn floats_keep_their_sign(word: u32, target: Format) {
   float_is_clipped(word, target)
 }
 
-// If a rounding is reported, there's a sample that doesn't survive it.
+// If the formats alone call for rounding, there's a sample that doesn't survive it. That needn't be
+// so where a loss reports rounding because of its gains.
 pub proof fn rounding_is_real(source: Format, target: Format) {
   require not target.holds(source)
 

@@ -44,7 +44,7 @@ test "every 16-bit sample comes back from a float" {
   }
 }
 
-// If a loss is reported, there's a sample that suffers it.
+// This is the rounding that the formats alone call for. tests/mixing.tests has that of the gains.
 test "a format holds another exactly when its samples survive the trip" {
   source = each(Format.all)
   target = each(Format.all)

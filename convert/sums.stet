@@ -5,8 +5,7 @@
 
 import cpu/simd512
 import ../layouts/format { Format }
-import ../layouts/mixing { Gain }
-import ./feeds { Divisor }
+import ../layouts/mixing { Divisor, Gain }
 import ./sample
 import ./samples { word_at }
 

@@ -2,7 +2,7 @@
 
 import ./format { Format }
 import ./layout { Layout, Speaker }
-import ./mixing { Mix, Mixing, Total, mix_of, mixes, overload }
+import ./mixing { Mix, Mixing, Total, divisor_for, mix_of, mixes, overload }
 
 pub data Loss {
   // The source's speakers that aren't played at all, in the source's order.
@@ -65,38 +65,54 @@ pub fn between(source: Layout, target: Layout, mixing: Mixing = :off) -> Loss {
   claim describes(result, source, target, mixing)
   claim result.is_lossless() == keeps_everything(source, target)
 
-  kept = Set.of(target.speakers)
   mixed = mixes(source, target, mixing)
-  dropped = source.speakers.filter(
-    speaker => not kept.has(speaker) and not mixed.any(mix => mix.speaker == speaker)
-  )
+  dropped = dropped_speakers(source, target, mixed)
+  lowering = lowering_for(source, mixed, mixing)
 
-  total = overload(source, mixed)
-  lowering: Lowering? = if mixing == :safe_level and total is some(divisor) {
-    Lowering { divisor }
-  } else {
-    none
-  }
-
-  is_narrowed = not target.format.holds(source.format) and dropped.size < source.speakers.size
+  is_played = dropped.size < source.speakers.size
   is_scaled = lowering is not none or mixed.any(mix => mix.gain != 1)
-  is_rounded = is_narrowed or is_scaled and target.format != :float32
 
   // These shorten the search, which an importer that relies on the claims has to repeat.
   prove every mix in mixed {
     source.speakers.has(mix.speaker) and mix_of(mix.speaker, target) == mix
   }
 
-  prove if lowering is not none { not mixed.is_empty() and mixed[0].gain != (total else 1) }
+  prove dropped == source.speakers.filter(speaker => is_dropped(speaker, target, mixing))
+  prove is_played == any speaker in source.speakers { not is_dropped(speaker, target, mixing) }
+  prove if lowering is some(lowered) { not mixed.is_empty() and mixed[0].gain != lowered.divisor }
 
-  rounding = Rounding { source: source.format, target: target.format }
   Loss {
+    rounding: rounding_for(source.format, target.format, is_played, is_scaled),
+    can_clip: can_clip(source, target, mixed, mixing),
     dropped,
-    rounding: if is_rounded { rounding } else { none },
     mixed,
     lowering,
-    can_clip: mixing == :full_level and total is not none and target.format != :float32,
   }
+}
+
+fn dropped_speakers(source: Layout, target: Layout, mixed: [Mix]) -> List<Speaker> {
+  kept = Set.of(target.speakers)
+  source.speakers.filter(
+    speaker => not kept.has(speaker) and not mixed.any(mix => mix.speaker == speaker)
+  )
+}
+
+fn lowering_for(source: Layout, mixed: [Mix], mixing: Mixing) -> Lowering? {
+  claim result?.divisor == if mixing == :safe_level { overload(source, mixed) } else { none }
+
+  divisor = divisor_for(source, mixed, mixing)
+  if divisor > 1 { Lowering { divisor } } else { none }
+}
+
+// `is_played` says that some speaker is played, and `is_scaled` that one has a gain other than 1.
+fn rounding_for(source: Format, target: Format, is_played: Bool, is_scaled: Bool) -> Rounding? {
+  is_rounded = is_played and not target.holds(source) or is_scaled and target != :float32
+  if is_rounded { Rounding { source, target } } else { none }
+}
+
+// Floats can go beyond full scale, so only integers are clipped.
+fn can_clip(source: Layout, target: Layout, mixed: [Mix], mixing: Mixing) -> Bool {
+  mixing == :full_level and target.format != :float32 and overload(source, mixed) is not none
 }
 
 // The number is the offer's position in the list.
@@ -122,43 +138,67 @@ pub fn choose(source: Layout, offers: [Layout], mixing: Mixing = :off) -> Choice
   claim if result is some(:lossless(index)) { keeps_everything(source, offers[index]) }
   claim if result is some(:lossy(index, loss)) { loss == between(source, offers[index], mixing) }
 
-  index = try offers.find_min_by(offer => rank(source, offer, mixing))
+  index = try offers.find_min_by(offer => rank(source, offer, mixing).key())
   loss = between(source, offers[index], mixing)
   if loss.is_lossless() { :lossless(index) } else { :lossy(index, loss) }
 }
 
-// The best offer has the lowest rank. The first four numbers are its loss. The others break ties,
-// in favor of the offer that's most like the source.
-fn rank(source: Layout, offer: Layout, mixing: Mixing) -> (Int, Int, Int, Int, Int, Int) {
-  spec mixed = mixes(source, offer, mixing)
+// What offers are compared by, from what matters most to what matters least.
+data Rank {
+  dropped_speakers: Size,
+  mixed_speakers: Size,
+  // The channels that have a source. Without mixing it's left at 0, since offers that drop as many
+  // speakers then have as many of those.
+  fed_channels: Size,
+  // The precision that samples are rounded to, or `unrounded`.
+  precision: Int,
+  // These two aren't losses. They break ties, in favor of the offer that's most like the source.
+  channels: Size,
+  changes: Int,
+}
 
-  claim result.0 == source.speakers.count(speaker => is_dropped(speaker, offer, mixing))
-  claim result.1 == mixed.size
-  claim result.2
+// An offer that rounds nothing beats one that rounds to any format, even the most precise.
+const unrounded = Format.int32.precision + 1
+
+// The best offer has the lowest key, so the numbers that should be high are negated.
+fn Rank.key(self) -> (Int, Int, Int, Int, Int, Int) {
+  (@dropped_speakers, @mixed_speakers, -@fed_channels, -@precision, @channels, @changes)
+}
+
+fn rank(source: Layout, offer: Layout, mixing: Mixing) -> Rank {
+  spec mixed = mixes(source, offer, mixing)
+  spec has_every_speaker = result.dropped_speakers == 0 and result.mixed_speakers == 0
+
+  claim result.dropped_speakers
+    == source.speakers.count(speaker => is_dropped(speaker, offer, mixing))
+
+  claim result.mixed_speakers == mixed.size
+  claim result.fed_channels
     == if mixing == :off {
       0
     } else {
-      -offer.speakers.count(speaker => is_fed(speaker, source, mixed))
+      offer.speakers.count(speaker => is_fed(speaker, source, mixed))
     }
 
-  claim result.3 == if rounds(source, offer, mixing) { 33 - offer.format.precision } else { 0 }
-  claim keeps_everything(source, offer) == (result.0 == 0 and result.1 == 0 and result.3 == 0)
-  claim if result.0 == 0 and result.1 == 0 and mixing != :off {
-    result.2 == -source.speakers.size
-  } by {
+  claim result.precision
+    == if rounds(source, offer, mixing) { offer.format.precision } else { unrounded }
+
+  claim keeps_everything(source, offer) == (has_every_speaker and result.precision == unrounded)
+  claim if has_every_speaker and mixing != :off { result.fed_channels == source.speakers.size } by {
     own_channels_are_fed(source, offer)
   }
 
   loss = between(source, offer, mixing)
-
-  // Without mixing, offers that drop as many speakers have as many channels with a source.
-  fed = if mixing == :off { 0 } else { count_fed(source, offer, loss.mixed) }
-  coarseness = if loss.rounding is none { 0 } else { 33 - offer.format.precision }
-  changes = Int(offer.format != source.format)
-    + Int(offer.arrangement != source.arrangement)
-    + Int(offer.speakers != source.speakers)
-
-  (loss.dropped.size, loss.mixed.size, -fed, coarseness, offer.speakers.size, changes)
+  Rank {
+    dropped_speakers: loss.dropped.size,
+    mixed_speakers: loss.mixed.size,
+    fed_channels: if mixing == :off { 0 } else { count_fed(source, offer, loss.mixed) },
+    precision: if loss.rounding is none { unrounded } else { offer.format.precision },
+    channels: offer.speakers.size,
+    changes: Int(offer.format != source.format)
+      + Int(offer.arrangement != source.arrangement)
+      + Int(offer.speakers != source.speakers),
+  }
 }
 
 // The number of the target's channels that have a source.

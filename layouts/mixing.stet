@@ -10,6 +10,9 @@ pub type Mixing = off | safe_level | full_level
 pub type Total = Decimal(12)
 pub type Gain = Total where 0.5 <= it <= 1
 
+// Every gain, in every channel, is divided by this.
+pub type Divisor = Total where it >= 1
+
 // √½, at which two speakers together are as loud as one.
 const half_power: Gain = 0.707106781187
 
@@ -99,6 +102,13 @@ fn alternatives_at_ear_level(speaker: Speaker) -> List<Alternative> {
     ]
     else => []
   }
+}
+
+// Safe level lowers the sound by just enough that no total exceeds 1. Nothing else lowers it.
+pub fn divisor_for(source: Layout, mixed: [Mix], mixing: Mixing) -> Divisor {
+  require mixed.size <= max_speakers
+
+  if mixing == :safe_level and overload(source, mixed) is some(total) { total } else { 1 }
 }
 
 // Returns the greatest total of the gains into any one speaker, or none if no total exceeds 1.
