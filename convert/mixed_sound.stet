@@ -8,7 +8,7 @@ import ./dithering
 import ./feeds { Feed, Term }
 import ./noise { Noise, Position, after, noise_of }
 import ./sample
-import ./sound { buffer_of, has_sound, sample_in }
+import ./sound { buffer_of, has_room, has_sound, sample_in }
 import ./sums
 
 // One of the source's samples.
@@ -116,13 +116,6 @@ pub spec fn has_block(
     written = output[buffer_of(target, channel)][start..end]
     has_feed(written, feed, block, source, target, position, count, channel)
   }
-}
-
-pub spec fn has_room(output: [List<u8>], target: Layout, start: Int, count: Int) -> Bool {
-  end = start + count * target.bytes_per_frame()
-  0 <= start <= end
-    and output.size == target.buffer_count()
-    and every buffer in output { end <= buffer.size }
 }
 
 // If nothing is mixed or dithered, every speaker plays its own channel, or is silent.

@@ -12,12 +12,12 @@ import ../layouts/mixing { Mixing }
 import ./dithering
 import ./feeds { Feed, Term, feed_of }
 import ./grid { is_same }
-import ./mixed_sound { has_block, has_room, heard, sent, sum_of }
+import ./mixed_sound { has_block, heard, sent, sum_of }
 import ./noise { Position, after, noise_of }
 import ./outputs { keeps_start }
-import ./plan { Plan, is_block }
+import ./plan { Plan }
 import ./samples { word_at }
-import ./sound { buffer_of, sample_in }
+import ./sound { buffer_of, has_room, is_block, sample_in }
 import ./sums
 
 // The rows and sums of this many frames stay in the cache.
@@ -109,7 +109,7 @@ pub fn Mixer.convert(
     // The rows that are done have what their channels should play.
     invariant every done in 0..channel {
       size <= @target_rows[done].size
-        and has_row(
+        and is_filled(
           @target_rows[done][..size],
           @feeds[done],
           block,
@@ -167,7 +167,7 @@ inline fn fill_row(
 ) {
   proved require has_source(rows, block, source, count), row.size == count * target.format.size
 
-  claim has_row(row, feed, block, source, target, position, count, speaker)
+  claim is_filled(row, feed, block, source, target, position, count, speaker)
 
   (from, to) = (source.format, target.format)
   match feed {

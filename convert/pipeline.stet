@@ -4,11 +4,12 @@ import ../layouts/layout { Layout }
 import ../layouts/mixing { Mixing, mixes }
 import ./dithering { Dither }
 import ./grid { is_same }
-import ./mixed_sound { has_block, has_room }
+import ./mixed_sound { has_block }
 import ./mixer { Mixer }
 import ./noise { Position, after }
 import ./outputs { keeps_start }
-import ./plan { Plan, is_block }
+import ./plan { Plan }
+import ./sound { has_room, is_block }
 
 pub type Pipeline {
   pub readonly source: Layout,
@@ -82,24 +83,23 @@ pub inline fn Pipeline.convert(
   match edit @engine {
     :plan(plan) => {
       plan.convert(input, block, edit output, first, count)
-      proof block_is_unmixed(plan, @mixing, output, block, start, count)
+      proof block_is_unmixed(@source, @target, @mixing, output, block, start, count)
     }
     :mixer(mixer) => mixer.convert(input, block, edit output, first, count)
   }
 }
 
 proof fn block_is_unmixed(
-  plan: Plan,
+  source: Layout,
+  target: Layout,
   mixing: Mixing,
   output: [List<u8>],
   block: [[u8]],
   start: Int,
   count: Int,
 ) {
-  spec source = plan.source
-  spec target = plan.target
-
-  require mixes(source, target, mixing).is_empty(), plan.has_block(output, block, start, count)
+  require mixes(source, target, mixing).is_empty(),
+    sound.has_block(output, block, source, target, start, count)
 
   claim has_block(output, block, source, target, mixing, none, start, count)
 }

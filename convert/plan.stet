@@ -14,7 +14,9 @@ import ./outputs { keeps_start }
 import ./sample
 import ./samples { word_at }
 import ./shuffle { Shuffle }
-import ./sound { buffer_of, has_channel, has_frames, played, sample_in }
+import ./sound {
+  buffer_of, has_block, has_channel, has_frames, has_room, is_block, played, sample_in,
+}
 import ./stereo
 import ./transpose
 
@@ -183,12 +185,12 @@ pub fn Plan.convert(
   require count <= @block_frames
   proved require is_block(block, @source, count),
     every index in 0..@source.buffer_count() { is_same(input(index), block[index]) }
-  proved require @has_room_at(output, first * @target.bytes_per_frame(), count)
+  proved require has_room(output, @target, first * @target.bytes_per_frame(), count)
 
   spec from = first * (old @target).bytes_per_frame()
 
   claim keeps_start(old output, output, from)
-  claim @has_block(output, block, from, count)
+  claim has_block(output, block, @source, @target, from, count)
 
   start = first * @target.bytes_per_frame()
   end = start + count * @target.bytes_per_frame()
@@ -242,10 +244,10 @@ inline fn Plan.convert_channels(
   proved require @method is :by_channel,
     is_block(block, @source, count),
     every index in 0..@source.buffer_count() { is_same(input(index), block[index]) }
-  proved require @has_room_at(output, start, count)
+  proved require has_room(output, @target, start, count)
 
   claim keeps_start(old output, output, start)
-  claim @has_block(output, block, start, count)
+  claim has_block(output, block, @source, @target, start, count)
 
   end = start + count * @target.format.size
   for channel, route in @routes {
@@ -275,10 +277,10 @@ inline fn Plan.separate_floats(
   count: Size,
 ) {
   proved require @method is :to_floats, is_block(block, @source, count), input == block[0]
-  proved require @has_room_at(output, start, count)
+  proved require has_room(output, @target, start, count)
 
   claim keeps_start(old output, output, start)
-  claim @has_block(output, block, start, count)
+  claim has_block(output, block, @source, @target, start, count)
 
   end = start + 4 * count
   floats.separate(input, @source.format, @destinations, edit output, start, count)
@@ -386,10 +388,10 @@ fn Plan.copy_from_rows(
   count: Size,
 ) {
   proved require @method is :through_rows, is_separate(@target), count <= @block_frames
-  proved require @has_rows(block, count), @has_room_at(output, start, count)
+  proved require @has_rows(block, count), has_room(output, @target, start, count)
 
   claim keeps_start(old output, output, start)
-  claim @has_block(output, block, start, count)
+  claim has_block(output, block, @source, @target, start, count)
 
   spec end = start + count * @target.format.size
   size = count * @working.size
@@ -438,37 +440,4 @@ fn Plan.row_start(self, route: Size?, size: Size) -> Size {
   start = if route is some(index) { @row_size + index * size } else { 0 }
   if start + size > @rows.size { panic("there's room for a block of every channel") }
   start
-}
-
-// Whether the output has a block's frames, from byte `start` of each buffer on.
-pub spec fn Plan.has_block(
-  self,
-  output: [List<u8>],
-  block: [[u8]],
-  start: Int,
-  count: Int,
-) -> Bool {
-  end = start + count * @target.bytes_per_frame()
-  @has_room_at(output, start, count) and every channel in 0..@target.speakers.size {
-    has_channel(
-      output[buffer_of(@target, channel)][start..end],
-      block,
-      @source,
-      @target,
-      count,
-      channel,
-    )
-  }
-}
-
-pub spec fn Plan.has_room_at(self, output: [List<u8>], start: Int, count: Int) -> Bool {
-  end = start + count * @target.bytes_per_frame()
-  0 <= start <= end
-    and output.size == @target.buffer_count()
-    and every buffer in output { end <= buffer.size }
-}
-
-pub spec fn is_block(block: [[u8]], source: Layout, count: Int) -> Bool {
-  block.size == source.buffer_count()
-    and every buffer in block { buffer.size == count * source.bytes_per_frame() }
 }

@@ -79,6 +79,36 @@ pub spec fn has_sound(
   }
 }
 
+// Whether a block has the source's buffers, each with exactly `count` frames.
+pub spec fn is_block(block: [[u8]], source: Layout, count: Int) -> Bool {
+  block.size == source.buffer_count()
+    and every buffer in block { buffer.size == count * source.bytes_per_frame() }
+}
+
+// Whether the output has the target's buffers, each with room for `count` frames from byte `start`.
+pub spec fn has_room(output: [List<u8>], target: Layout, start: Int, count: Int) -> Bool {
+  end = start + count * target.bytes_per_frame()
+  0 <= start <= end
+    and output.size == target.buffer_count()
+    and every buffer in output { end <= buffer.size }
+}
+
+// Whether the output has a block's frames, from byte `start` of each buffer on.
+pub spec fn has_block(
+  output: [List<u8>],
+  block: [[u8]],
+  source: Layout,
+  target: Layout,
+  start: Int,
+  count: Int,
+) -> Bool {
+  end = start + count * target.bytes_per_frame()
+  has_room(output, target, start, count) and every channel in 0..target.speakers.size {
+    written = output[buffer_of(target, channel)][start..end]
+    has_channel(written, block, source, target, count, channel)
+  }
+}
+
 // A buffer with one channel is a run of samples.
 pub proof fn read_row(buffer: [u8], layout: Layout, frame: Int, channel: Int) {
   require layout.buffer_count() == layout.speakers.size, 0 <= channel < layout.speakers.size

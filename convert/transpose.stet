@@ -18,7 +18,7 @@ pub simd fn interleave(rows: [u8], starts: [Size], edit frames: [u8], width: Wid
   require starts.size > 0, frames.size == count * starts.size * width
   require every start in starts { start + count * width <= rows.size }
 
-  claim has_rows(frames, rows, starts, width, count, starts.size)
+  claim has_interleaved(frames, rows, starts, width, count, starts.size)
 
   if width == 2 {
     interleave_as<2, 8>(rows, starts, edit frames, count)
@@ -31,7 +31,7 @@ pub simd fn interleave(rows: [u8], starts: [Size], edit frames: [u8], width: Wid
 pub simd fn separate(frames: [u8], edit rows: [u8], channels: Size, width: Width, count: Size) {
   require channels > 0, frames.size == count * channels * width, rows.size == frames.size
 
-  claim has_frames(rows, frames, channels, width, count, count, channels)
+  claim has_separated(rows, frames, channels, width, count, count, channels)
 
   if width == 2 {
     separate_as<2, 8>(frames, edit rows, channels, count)
@@ -45,7 +45,7 @@ inline fn interleave_as<width, n>(rows: [u8], starts: [Size], edit frames: [u8],
   require starts.size > 0, frames.size == count * starts.size * width
   require every start in starts { start + count * width <= rows.size }
 
-  claim has_rows(frames, rows, starts, width, count, starts.size)
+  claim has_interleaved(frames, rows, starts, width, count, starts.size)
 
   size = count * width
   if starts is [left, right] {
@@ -56,7 +56,7 @@ inline fn interleave_as<width, n>(rows: [u8], starts: [Size], edit frames: [u8],
   tiled = tiled_count(count, stride, 2 * n)
   if tiled >= 2 * n {
     for group in 0..starts.size by n {
-      invariant has_rows(frames, rows, starts, width, tiled, group)
+      invariant has_interleaved(frames, rows, starts, width, tiled, group)
 
       first = first_channel(group, starts.size, n)
       var sources = [rows[..size]; n]
@@ -70,7 +70,7 @@ inline fn interleave_as<width, n>(rows: [u8], starts: [Size], edit frames: [u8],
 
   for frame in tiled..count {
     for channel, start in starts {
-      invariant has_rows(frames, rows, starts, width, frame, starts.size)
+      invariant has_interleaved(frames, rows, starts, width, frame, starts.size)
       invariant every c in 0..channel * width {
         cell(frames, stride, frame, c)
           == byte_at(rows, starts[c / width] + frame * width + c % width)
@@ -84,7 +84,7 @@ inline fn interleave_as<width, n>(rows: [u8], starts: [Size], edit frames: [u8],
 inline fn separate_as<width, n>(frames: [u8], edit rows: [u8], channels: Size, count: Size) {
   require channels > 0, frames.size == count * channels * width, rows.size == frames.size
 
-  claim has_frames(rows, frames, channels, width, count, count, channels)
+  claim has_separated(rows, frames, channels, width, count, count, channels)
 
   size = count * width
   if channels == 2 {
@@ -95,7 +95,7 @@ inline fn separate_as<width, n>(frames: [u8], edit rows: [u8], channels: Size, c
   tiled = tiled_count(count, stride, 2 * n)
   if tiled >= 2 * n {
     for group in 0..channels by n {
-      invariant has_frames(rows, frames, channels, width, count, tiled, min(group, channels))
+      invariant has_separated(rows, frames, channels, width, count, tiled, min(group, channels))
 
       first = first_channel(group, channels, n)
       var targets: [Size; n] = [0; n]
@@ -114,8 +114,8 @@ inline fn separate_as<width, n>(frames: [u8], edit rows: [u8], channels: Size, c
 
   for frame in tiled..count {
     for channel in 0..channels {
-      invariant has_frames(rows, frames, channels, width, count, frame, channels)
-      invariant has_frames(rows, frames, channels, width, count, frame + 1, channel)
+      invariant has_separated(rows, frames, channels, width, count, frame, channels)
+      invariant has_separated(rows, frames, channels, width, count, frame + 1, channel)
 
       move_to_cell<width>(
         frames,
@@ -431,7 +431,7 @@ spec fn is_zipped(left: [u8], right: [u8], frames: [u8], width: Int, count: Int)
 }
 
 // Whether the first frames have the rows' samples, in their first channels.
-pub spec fn has_rows(
+pub spec fn has_interleaved(
   frames: [u8],
   rows: [u8],
   starts: [Size],
@@ -448,7 +448,7 @@ pub spec fn has_rows(
 }
 
 // Whether the first rows have their channels' samples from the first frames.
-pub spec fn has_frames(
+pub spec fn has_separated(
   rows: [u8],
   frames: [u8],
   channels: Int,
@@ -478,7 +478,7 @@ pub proof fn sample_is_interleaved(
 ) {
   spec width = format.size
 
-  require width == 2 or width == 4, has_rows(frames, rows, starts, width, count, starts.size)
+  require width == 2 or width == 4, has_interleaved(frames, rows, starts, width, count, starts.size)
   require 0 <= frame < count, 0 <= channel < starts.size
 
   claim word_at(frames, (frame * starts.size + channel) * width, format)
@@ -499,7 +499,7 @@ pub proof fn sample_is_separated(
   spec width = format.size
 
   require width == 2 or width == 4,
-    has_frames(rows, frames, channels, width, count, count, channels)
+    has_separated(rows, frames, channels, width, count, count, channels)
   require 0 <= frame < count, 0 <= channel < channels
 
   claim word_at(rows, (channel * count + frame) * width, format)

@@ -17,7 +17,7 @@ spec fn has_source(rows: [List<u8>], block: [[u8]], source: Layout, count: Int) 
 }
 
 // Whether a row has what a speaker with this feed should play.
-spec fn has_row(
+spec fn is_filled(
   row: [u8],
   feed: Feed,
   block: [[u8]],
@@ -38,7 +38,9 @@ spec fn has_row(
 proof fn source_is_separated(plan: Plan, rows: [List<u8>], block: [[u8]], count: Int) {
   spec source = plan.source
 
-  require plan.target == source.separated(), count >= 0, plan.has_block(rows, block, 0, count)
+  require plan.target == source.separated(),
+    count >= 0,
+    sound.has_block(rows, block, source, plan.target, 0, count)
 
   claim has_source(rows, block, source, count)
 }
@@ -57,10 +59,11 @@ proof fn rows_are_arranged(
   spec target = plan.target
   spec end = start + count * target.bytes_per_frame()
 
-  require plan.source == target.separated(), plan.has_block(output, rows, start, count)
+  require plan.source == target.separated(),
+    sound.has_block(output, rows, plan.source, target, start, count)
   require rows.size == target.speakers.size
   require every channel, row in rows {
-    has_row(
+    is_filled(
       row,
       feed_of(source, target, mixing, channel),
       block,

@@ -150,7 +150,7 @@ proof fn floats_are_separated(
 
   require plan.method is :to_floats,
     is_block(block, source, count),
-    plan.has_room_at(output, start, count)
+    has_room(output, target, start, count)
   require if floats.are_distinct(plan.destinations, output.size) {
     floats.has_channels(
       output,
@@ -330,7 +330,7 @@ proof fn rows_are_separated(
     width == 2 or width == 4
   require 0 <= row_size <= row_size + size <= rows.size
   require samples.is_converted(block[0], source.format, frames, working, count * channels)
-  require transpose.has_frames(
+  require transpose.has_separated(
     rows[row_size..row_size + size],
     frames,
     channels,
@@ -418,7 +418,7 @@ proof fn rows_are_played(plan: Plan, frames: [u8], buffer: [u8], block: [[u8]], 
     plan.row_starts[channel] == row_at(route, plan.row_size, count * width)
   }
 
-  require transpose.has_rows(frames, plan.rows, plan.row_starts, width, count, channels)
+  require transpose.has_interleaved(frames, plan.rows, plan.row_starts, width, count, channels)
   require samples.is_converted(frames, plan.working, buffer, plan.target.format, count * channels)
 
   claim has_frames(buffer, block, plan.source, plan.target, count)
