@@ -1,27 +1,29 @@
 // Converts a block of whole frames from one layout to another.
 //
-// Common pairs of layouts take a single pass. For the others, channels are rearranged in a working
-// format of 2 or 4 bytes, with a change of format before that, after it or both. Blocks are small
-// enough that what passes between those steps stays in the cache.
+// Common pairs of layouts take a single pass, and the others go through rows. Blocks are small
+// enough that what passes between two steps stays in the cache.
 
 part proofs/plan
 
-import ../layouts/format { Format }
-import ../layouts/layout { Layout }
+import ../layouts/layout { Layout, is_separate }
 import ./floats { group_size }
 import ./grid { is_same }
 import ./outputs { keeps_start }
+import ./rows { Rows, block_bytes, working_format }
 import ./sample
 import ./samples { word_at }
 import ./shuffle { Shuffle }
-import ./sound {
-  buffer_of, has_block, has_channel, has_frames, has_room, is_block, played, sample_in,
-}
+import ./sound { are_routes, has_block, has_channel, has_frames, has_room, is_block }
+import ./sound { played, sample_in }
 import ./stereo
-import ./transpose
 
-const block_bytes = 12_288
 const cache_line = 64
+
+// A frame that suits groups has at least a group of floats.
+const max_group_frames = block_bytes / (4 * group_size)
+
+// A row for the channels of a group that have no source, as long as any block of groups.
+const silent_floats = [u8(0); 4 * max_group_frames]
 
 pub type Plan {
   pub readonly source: Layout,
@@ -31,33 +33,12 @@ pub type Plan {
   method: Method,
   // The source's channel for each of the target's.
   routes: List<Size?>,
-  // For `to_floats`, the target's channel for each of the source's, and those that have no source.
-  destinations: List<u32>,
-  silent_channels: List<Size>,
-  working: Format,
-  // Scratch space for a block in the working format, as frames and as rows. The first `row_size`
-  // bytes of `rows` stay silent, and the source's channels follow end to end.
-  frames: List<u8>,
-  rows: List<u8>,
-  row_size: Size,
-  row_starts: List<Size>,
 } where block_frames > 0
   claim are_routes(@routes, @source, @target)
   claim suits(@method, @source, @target)
-  claim is_working_format(@working, @source.format, @target.format)
-  claim @block_frames <= block_bytes and @row_size == @block_frames * @working.size
-  claim @row_starts.size == @target.speakers.size
-  claim if @method is :from_floats | :to_floats { @block_frames < 1 << 10 }
-  claim if @method is :to_floats { are_destinations(@destinations, @source, @target) }
-  claim if @method is :to_floats { are_silent_channels(@silent_channels, @routes) }
-  claim if @method is :from_floats { @rows.size == @row_size }
-  claim if @method is :through_rows {
-    @rows.size == (1 + @source.speakers.size) * @row_size
-      and @frames.size == max(@source.speakers.size, @target.speakers.size) * @row_size
-  }
-
-  // The silent row stays silent.
-  claim every i in 0..min(@row_size, @rows.size) { @rows[i] == 0 }
+  claim @block_frames <= block_bytes
+  claim if @method is :from_floats | :to_floats(_) { @block_frames <= max_group_frames }
+  claim if @method is :through_rows(rows) { @block_frames == rows.block_frames }
 
 type Method =
   | by_channel                   // Both sides have a buffer for each channel.
@@ -65,57 +46,43 @@ type Method =
   | shuffled(Shuffle)            // Both are interleaved, and bytes only have to move.
   | from_two_floats(Size, Size)  // These two separate channels of floats are interleaved.
   | from_floats                  // Separate floats are interleaved a group at a time.
-  | to_floats                    // Frames are separated into floats a group at a time.
-  | through_rows
+  | to_floats(Scatter)           // Frames are separated into floats a group at a time.
+  | through_rows(Rows)
+
+type Scatter {
+  // The target's channel for each of the source's, or one past the last if it's dropped.
+  destinations: List<u32>,
+  // The target's channels that have no source.
+  silent_channels: List<Size>,
+}
 
 pub fn Plan.new(take source: Layout, take target: Layout) -> Plan {
   claim never panics
   claim result.source == source and result.target == target
 
-  working = working_format(source, target)
   routes = source.routes_to(target)
   method = choose_method(source, target, routes)
-
-  // Buffers that go straight across need no scratch space, so their blocks needn't shrink.
-  channels = max(source.speakers.size, target.speakers.size)
-  frame_size = match method {
-    :by_channel => working.size
-    :shuffled(_) => source.bytes_per_frame()
-    else => channels * working.size
+  block_frames = match method {
+    // Buffers that go straight across need no scratch space, so their blocks needn't shrink.
+    :by_channel => frames_per_block(working_format(source, target).size)
+    :shuffled(_) => frames_per_block(source.bytes_per_frame())
+    // Groups look up their channels again for each block, so theirs are a little longer.
+    :from_floats => frames_per_block(working_frame_size(source, target), min_frames: 96)
+    :in_order | :from_two_floats(_, _) | :to_floats(_) =>
+      frames_per_block(working_frame_size(source, target))
+    :through_rows(rows) => rows.block_frames
   }
 
-  // Groups look up their channels again for each block, so theirs are a little longer.
-  min_frames = if method is :from_floats { 96 } else { 64 }
-  block_frames = max(block_bytes / frame_size, min_frames).round_down(16)
-  row_size = block_frames * working.size
-  (frames_size, rows_size) = match method {
-    :through_rows => (channels * row_size, (1 + source.speakers.size) * row_size)
-    :from_floats => (0, row_size)
-    else => (0, 0)
-  }
+  Plan { block_frames, method, routes, source, target }
+}
 
-  var destinations = List<u32>(), silent_channels = List<Size>()
-  if method == :to_floats {
-    destinations = target.routes_to(source).map(route => u32(route else routes.size))
-    for channel, route in routes {
-      if route is none { silent_channels.push(channel) }
-    }
-  }
+fn frames_per_block(frame_size: Size, min_frames: Size = 64) -> Size {
+  max(block_bytes / frame_size, min_frames).round_down(16)
+}
 
-  Plan {
-    block_frames,
-    method,
-    routes,
-    destinations,
-    silent_channels,
-    working,
-    frames: List.filled(frames_size, u8(0)),
-    rows: List.filled(rows_size, u8(0)),
-    row_size,
-    row_starts: List.filled(target.speakers.size, 0),
-    source,
-    target,
-  }
+// The bytes that a frame of the side with more channels takes on its way across.
+fn working_frame_size(source: Layout, target: Layout) -> Size {
+  max(source.speakers.size, target.speakers.size) * working_format(source, target).size
 }
 
 fn choose_method(source: Layout, target: Layout, routes: [Size?]) -> Method {
@@ -129,14 +96,26 @@ fn choose_method(source: Layout, target: Layout, routes: [Size?]) -> Method {
   }
 
   if suits_groups(source, target) { return :from_floats }
-  if suits_groups(target, source) { return :to_floats }
+  if suits_groups(target, source) { return :to_floats(Scatter(source, target, routes)) }
   is_interleaved = not is_separate(source) and not is_separate(target)
   if is_interleaved and source.speakers == target.speakers { return :in_order }
-  if shuffle.can_convert(source, target) {
-    :shuffled(Shuffle(source, target))
-  } else {
-    :through_rows
+  if shuffle.can_convert(source, target) { return :shuffled(Shuffle(source, target)) }
+  :through_rows(Rows(source, target, routes, frames_per_block(working_frame_size(source, target))))
+}
+
+fn Scatter.new(source: Layout, target: Layout, routes: [Size?]) -> Scatter {
+  proved require are_routes(routes, source, target)
+
+  claim are_destinations(result.destinations, source, target)
+  claim are_silent_channels(result.silent_channels, source, target)
+
+  destinations = target.routes_to(source).map(route => u32(route else routes.size))
+  var silent_channels = List<Size>()
+  for channel, route in routes {
+    if route is none { silent_channels.push(channel) }
   }
+
+  Scatter { destinations, silent_channels }
 }
 
 // Groups move every sample of a frame as 4 bytes, and convert even those that aren't played. So
@@ -146,30 +125,6 @@ fn suits_groups(separate: Layout, interleaved: Layout) -> Bool {
     and separate.format == :float32
     and interleaved.format.size >= 3
     and group_size <= interleaved.speakers.size < 2 * separate.speakers.size
-}
-
-// A single channel is the same in either arrangement.
-fn is_separate(layout: Layout) -> Bool { layout.buffer_count() == layout.speakers.size }
-
-// The separate side is copied in any case, and can change its format on the way, so it saves a pass
-// to work in the format of the interleaved side.
-fn working_format(source: Layout, target: Layout) -> Format {
-  // Passing through it never rounds a sample twice, or more than the target does.
-  claim result == target.format or result.holds(source.format)
-  claim is_working_format(result, source.format, target.format)
-
-  prefers_target =
-    is_separate(source) or (not is_separate(target) and target.format.size < source.format.size)
-
-  (first, second) = if prefers_target {
-    (target.format, source.format)
-  } else {
-    (source.format, target.format)
-  }
-
-  if first.size % 2 == 0 { return first }
-  if second.size % 2 == 0 { return second }
-  if source.format == :uint8 { :int16 } else { :int32 }
 }
 
 // Converts `count` frames, and writes them to the output from frame number `first` on. `input`
@@ -194,7 +149,7 @@ pub fn Plan.convert(
 
   start = first * @target.bytes_per_frame()
   end = start + count * @target.bytes_per_frame()
-  match @method {
+  match edit @method {
     :by_channel => @convert_channels(input, block, edit output, start, count)
     :in_order => {
       total = count * @routes.size
@@ -216,20 +171,9 @@ pub fn Plan.convert(
       proof pair_is_interleaved(left, right, output[0][start..end], block, @source, @target, count)
     }
     :from_floats => @interleave_floats(input, block, edit output[0][start..end], count)
-    :to_floats => @separate_floats(input(0), block, edit output, start, count)
-    :through_rows => {
-      if is_separate(@source) {
-        @copy_to_rows(input, block, count)
-      } else {
-        @separate_to_rows(input(0), block, count)
-      }
-
-      if is_separate(@target) {
-        @copy_from_rows(block, edit output, start, count)
-      } else {
-        @interleave_rows(block, edit output[0][start..end], count)
-      }
-    }
+    :to_floats(scatter) =>
+      scatter.convert(@source, @target, input(0), block, edit output, start, count)
+    :through_rows(rows) => rows.convert(input, block, edit output, start, count)
   }
 }
 
@@ -268,32 +212,35 @@ inline fn Plan.convert_channels(
   }
 }
 
-inline fn Plan.separate_floats(
+inline fn Scatter.convert(
   self,
+  source: Layout,
+  target: Layout,
   input: [u8],
   block: ProofOnly<[[u8]]>,
   edit output: [List<u8>],
   start: Size,
   count: Size,
 ) {
-  proved require @method is :to_floats, is_block(block, @source, count), input == block[0]
-  proved require has_room(output, @target, start, count)
+  proved require suits(:to_floats(self), source, target), count <= max_group_frames
+  proved require is_block(block, source, count), input == block[0]
+  proved require has_room(output, target, start, count)
 
   claim keeps_start(old output, output, start)
-  claim has_block(output, block, @source, @target, start, count)
+  claim has_block(output, block, source, target, start, count)
 
   end = start + 4 * count
-  floats.separate(input, @source.format, @destinations, edit output, start, count)
-  proof floats_are_separated(self, output, block, start, count)
+  floats.separate(input, source.format, @destinations, edit output, start, count)
+  proof floats_are_separated(self, source, target, output, block, start, count)
   for done, channel in @silent_channels {
-    invariant every other, route in @routes {
-      if route is not none or @silent_channels[..done].has(other) {
-        has_channel(output[other][start..end], block, @source, @target, count, other)
+    invariant every other, speaker in target.speakers {
+      if source.channel_of(speaker) is not none or @silent_channels[..done].has(other) {
+        has_channel(output[other][start..end], block, source, target, count, other)
       }
     }
 
     samples.silence(edit output[channel][start..end], :float32)
-    proof channel_is_silent(output[channel][start..end], block, @source, @target, count, channel)
+    proof channel_is_silent(output[channel][start..end], block, source, target, count, channel)
   }
 }
 
@@ -311,7 +258,7 @@ fn Plan.interleave_floats(
 
   claim has_frames(output, block, @source, @target, count)
 
-  silence = @rows[..4 * count]
+  silence = silent_floats[..4 * count]
   stride = @target.bytes_per_frame()
   for next in 0..@routes.size by group_size {
     // A group doesn't disturb the channels before it.
@@ -345,99 +292,4 @@ fn Plan.interleave_floats(
 fn prefetch_distance(at: Size, stride: floats.Stride, count: floats.Count) -> Size {
   if stride <= cache_line { return 16 * cache_line }
   if at + cache_line < stride { cache_line } else { count * stride - at }
-}
-
-fn Plan.copy_to_rows(edit self, input: fn(Size) -> [u8], block: ProofOnly<[[u8]]>, count: Size) {
-  proved require @method is :through_rows, is_separate(@source), is_block(block, @source, count)
-  proved require every index in 0..@source.buffer_count() { is_same(input(index), block[index]) }
-
-  claim @has_rows(block, count)
-
-  size = count * @working.size
-  for route in @routes {
-    index = route else continue
-    spec before = @rows
-    edit row = @rows[@row_size + index * size..][..size]
-    samples.convert(input(index), @source.format, edit row, @working, count)
-    proof row_is_copied(before, @rows, @row_size, block, @source, @working, count, index)
-  }
-}
-
-fn Plan.separate_to_rows(edit self, input: [u8], block: ProofOnly<[[u8]]>, count: Size) {
-  proved require @method is :through_rows, not is_separate(@source), is_block(block, @source, count)
-  proved require input == block[0]
-
-  claim @has_rows(block, count)
-
-  channels = @source.speakers.size
-  size = count * channels * @working.size
-  if @source.format != @working {
-    samples.convert(input, @source.format, edit @frames[..size], @working, count * channels)
-  }
-
-  frames = if @source.format == @working { input } else { @frames[..size] }
-  transpose.separate(frames, edit @rows[@row_size..][..size], channels, @working.size, count)
-  proof rows_are_separated(@rows, @row_size, frames, block, @source, @working, count)
-}
-
-fn Plan.copy_from_rows(
-  self,
-  block: ProofOnly<[[u8]]>,
-  edit output: [List<u8>],
-  start: Size,
-  count: Size,
-) {
-  proved require @method is :through_rows, is_separate(@target), count <= @block_frames
-  proved require @has_rows(block, count), has_room(output, @target, start, count)
-
-  claim keeps_start(old output, output, start)
-  claim has_block(output, block, @source, @target, start, count)
-
-  spec end = start + count * @target.format.size
-  size = count * @working.size
-  for channel, route in @routes {
-    row = @rows[@row_start(route, size)..][..size]
-    edit buffer = output[channel][start..][..count * @target.format.size]
-    samples.convert(row, @working, edit buffer, @target.format, count)
-    proof row_is_played(self, output[channel][start..end], block, count, channel)
-  }
-}
-
-fn Plan.interleave_rows(edit self, block: ProofOnly<[[u8]]>, edit output: [u8], count: Size) {
-  proved require @method is :through_rows, not is_separate(@target), count <= @block_frames
-  proved require @has_rows(block, count)
-
-  claim has_frames(output, block, @source, @target, count)
-
-  width = @working.size
-  for channel in 0..@row_starts.size {
-    invariant @row_starts.size == @routes.size
-    invariant every done in 0..channel {
-      @row_starts[done] == row_at(@routes[done], @row_size, count * width)
-    }
-
-    @row_starts[channel] = @row_start(@routes[channel], count * width)
-  }
-
-  if @target.format == @working {
-    transpose.interleave(@rows, @row_starts, edit output, width, count)
-    proof rows_are_played(self, output, output, block, count)
-    return
-  }
-
-  total = count * @routes.size
-  edit frames = @frames[..total * width]
-  transpose.interleave(@rows, @row_starts, edit frames, width, count)
-  samples.convert(frames, @working, edit output, @target.format, total)
-  proof rows_are_played(self, @frames[..total * width], output, block, count)
-}
-
-// Where the row for a route begins, when each of the source's rows has `size` bytes.
-fn Plan.row_start(self, route: Size?, size: Size) -> Size {
-  claim result + size <= @rows.size
-  claim result == row_at(route, @row_size, size)
-
-  start = if route is some(index) { @row_size + index * size } else { 0 }
-  if start + size > @rows.size { panic("there's room for a block of every channel") }
-  start
 }

@@ -79,6 +79,12 @@ pub spec fn has_sound(
   }
 }
 
+// Whether these are the source's channels for each of the target's.
+pub spec fn are_routes(routes: [Size?], source: Layout, target: Layout) -> Bool {
+  routes.size == target.speakers.size
+    and every channel, route in routes { route == source.channel_of(target.speakers[channel]) }
+}
+
 // Whether a block has the source's buffers, each with exactly `count` frames.
 pub spec fn is_block(block: [[u8]], source: Layout, count: Int) -> Bool {
   block.size == source.buffer_count()

@@ -116,6 +116,9 @@ pub fn Layout.buffer_count(self) -> Size {
   if @arrangement == :interleaved { 1 } else { @speakers.size }
 }
 
+// Whether each channel has a buffer of its own. A single one does, in either arrangement.
+pub fn is_separate(layout: Layout) -> Bool { layout.buffer_count() == layout.speakers.size }
+
 // The number of bytes that one frame takes in each buffer. A frame is a sample for every speaker.
 pub fn Layout.bytes_per_frame(self) -> Size {
   if @arrangement == :interleaved { @format.size * @speakers.size } else { @format.size }

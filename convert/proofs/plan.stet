@@ -2,30 +2,19 @@
 
 part of plan
 
-spec fn are_routes(routes: [Size?], source: Layout, target: Layout) -> Bool {
-  routes.size == target.speakers.size
-    and every channel, route in routes { route == source.channel_of(target.speakers[channel]) }
-}
-
 spec fn are_destinations(destinations: [u32], source: Layout, target: Layout) -> Bool {
   destinations.size == source.speakers.size and every channel, destination in destinations {
     destination == (target.channel_of(source.speakers[channel]) else target.speakers.size)
   }
 }
 
-spec fn are_silent_channels(channels: [Size], routes: [Size?]) -> Bool {
-  (every channel in channels { channel < routes.size and routes[channel] is none })
-    and every channel, route in routes { route is not none or channels.has(channel) }
-}
-
-spec fn is_working_format(working: Format, from: Format, to: Format) -> Bool {
-  (working.size == 2 or working.size == 4)
-    and (working == from
-      or working == to
-      or (from is :uint8 | :int24
-        and to is :uint8 | :int24
-        and working.holds(from)
-        and working is :int16 | :int32))
+spec fn are_silent_channels(channels: [Size], source: Layout, target: Layout) -> Bool {
+  (every channel in channels {
+    channel < target.speakers.size and source.channel_of(target.speakers[channel]) is none
+  })
+    and every channel, speaker in target.speakers {
+      source.channel_of(speaker) is not none or channels.has(channel)
+    }
 }
 
 spec fn suits(method: Method, source: Layout, target: Layout) -> Bool {
@@ -41,8 +30,11 @@ spec fn suits(method: Method, source: Layout, target: Layout) -> Bool {
       and source.channel_of(target.speakers[0]) == left
       and source.channel_of(target.speakers[1]) == right
     :from_floats => suits_groups(source, target) and not is_separate(target)
-    :to_floats => suits_groups(target, source) and not is_separate(source)
-    :through_rows => true
+    :to_floats(scatter) => suits_groups(target, source)
+      and not is_separate(source)
+      and are_destinations(scatter.destinations, source, target)
+      and are_silent_channels(scatter.silent_channels, source, target)
+    :through_rows(rows) => rows.source == source and rows.target == target
   }
 }
 
@@ -139,33 +131,32 @@ proof fn pair_is_interleaved(
 }
 
 proof fn floats_are_separated(
-  plan: Plan,
+  scatter: Scatter,
+  source: Layout,
+  target: Layout,
   output: [List<u8>],
   block: [[u8]],
   start: Int,
   count: Int,
 ) {
-  spec source = plan.source
-  spec target = plan.target
-
-  require plan.method is :to_floats,
+  require suits(:to_floats(scatter), source, target),
     is_block(block, source, count),
     has_room(output, target, start, count)
-  require if floats.are_distinct(plan.destinations, output.size) {
+  require if floats.are_distinct(scatter.destinations, output.size) {
     floats.has_channels(
       output,
       start,
-      plan.destinations,
+      scatter.destinations,
       block[0],
       source.format,
-      plan.destinations.size,
+      scatter.destinations.size,
       0,
       count,
     )
   }
 
-  claim every channel, route in plan.routes {
-    route is none
+  claim every channel, speaker in target.speakers {
+    source.channel_of(speaker) is none
       or has_channel(
         output[channel][start..start + 4 * count],
         block,
@@ -176,16 +167,16 @@ proof fn floats_are_separated(
       )
   }
 
-  prove floats.are_distinct(plan.destinations, output.size)
-  prove every channel, route in plan.routes {
+  prove floats.are_distinct(scatter.destinations, output.size)
+  prove every channel, speaker in target.speakers {
     every frame in 0..count {
-      route is none
+      source.channel_of(speaker) is none
         or sample_in(output[channel][start..start + 4 * count], target, frame, channel)
           == played(block, source, target, frame, channel)
     }
   } by {
-    if route is some(index) {
-      prove plan.destinations[index] == channel
+    if source.channel_of(speaker) is some(index) {
+      prove scatter.destinations[index] == channel
       sound.read_row(output[channel][start..start + 4 * count], target, frame, channel)
       sound.read_frame(block[0], source, frame, index)
       prove word_at(output[channel][start..start + 4 * count], 4 * frame, :float32)
@@ -217,7 +208,7 @@ proof fn group_is_interleaved(
     0 <= count <= plan.block_frames
   require 0 <= first <= plan.routes.size - 8
   require every j in 0..8 {
-    rows[j] == row_for(plan.routes[first + j], block, plan.rows[..4 * count])
+    rows[j] == row_for(plan.routes[first + j], block, silent_floats[..4 * count])
   }
 
   require every channel in 0..first { has_channel(before, block, source, target, count, channel) }
@@ -248,191 +239,5 @@ proof fn group_is_interleaved(
     }
   } by {
     if plan.routes[channel] is none { sample.silence_stays_silent(:float32, format) }
-  }
-}
-
-// The method that goes through rows.
-
-spec fn row_at(route: Size?, row_size: Int, size: Int) -> Int {
-  if route is some(index) { row_size + index * size } else { 0 }
-}
-
-// Whether one of the source's channels is in its row, in the working format.
-spec fn has_row(
-  rows: [u8],
-  row_size: Int,
-  block: [[u8]],
-  source: Layout,
-  working: Format,
-  count: Int,
-  index: Int,
-) -> Bool {
-  opaque
-
-  buffer = block.get(buffer_of(source, index)) else []
-  every frame in 0..count {
-    word_at(rows, row_size + index * (count * working.size) + frame * working.size, working)
-      == sample.convert(sample_in(buffer, source, frame, index), source.format, working)
-  }
-}
-
-spec fn Plan.has_rows(self, block: [[u8]], count: Int) -> Bool {
-  every route in @routes {
-    if route is some(index) {
-      has_row(@rows, @row_size, block, @source, @working, count, index)
-    }
-  }
-}
-
-proof fn row_is_copied(
-  before: [u8],
-  after: [u8],
-  row_size: Int,
-  block: [[u8]],
-  source: Layout,
-  working: Format,
-  count: Int,
-  index: Int,
-) {
-  spec size = count * working.size
-  spec at = row_size + index * size
-
-  require is_separate(source), is_block(block, source, count), 0 <= index < source.speakers.size
-  require count >= 0,
-    0 <= at <= at + size <= after.size,
-    grid.differs_only_in(before, after, at, size)
-  require samples.is_converted(block[index], source.format, after[at..at + size], working, count)
-
-  claim has_row(after, row_size, block, source, working, count, index)
-  claim every other: Size {
-    if other != index and has_row(before, row_size, block, source, working, count, other) {
-      has_row(after, row_size, block, source, working, count, other)
-    }
-  }
-}
-
-proof fn rows_are_separated(
-  rows: [u8],
-  row_size: Int,
-  frames: [u8],
-  block: [[u8]],
-  source: Layout,
-  working: Format,
-  count: Int,
-) {
-  spec channels = source.speakers.size
-  spec width = working.size
-  spec size = count * channels * width
-
-  require not is_separate(source),
-    is_block(block, source, count),
-    count >= 0,
-    width == 2 or width == 4
-  require 0 <= row_size <= row_size + size <= rows.size
-  require samples.is_converted(block[0], source.format, frames, working, count * channels)
-  require transpose.has_separated(
-    rows[row_size..row_size + size],
-    frames,
-    channels,
-    width,
-    count,
-    count,
-    channels,
-  )
-
-  claim every index in 0..channels {
-    has_row(rows, row_size, block, source, working, count, index)
-  } by {
-    prove every frame in 0..count {
-      word_at(rows, row_size + index * (count * width) + frame * width, working)
-        == sample.convert(sample_in(block[0], source, frame, index), source.format, working)
-    } by {
-      window = rows[row_size..row_size + size]
-      transpose.sample_is_separated(window, frames, channels, working, count, frame, index)
-    }
-  }
-}
-
-// Converting a sample of a row gives what converting the source's own sample would.
-proof fn row_has_sample(plan: Plan, block: [[u8]], count: Int, frame: Int, channel: Int) {
-  require plan.method is :through_rows, plan.has_rows(block, count)
-  require 0 <= frame < count <= plan.block_frames, 0 <= channel < plan.routes.size
-
-  spec source = plan.source
-  spec working = plan.working
-  spec at = row_at(plan.routes[channel], plan.row_size, count * working.size) + frame * working.size
-
-  claim sample.convert(word_at(plan.rows, at, working), working, plan.target.format)
-    == played(block, source, plan.target, frame, channel)
-
-  if plan.routes[channel] is some(index) {
-    word = sample_in(block.get(buffer_of(source, index)) else [], source, frame, index)
-    detour_changes_nothing(word, source.format, working, plan.target.format)
-  } else {
-    sample.silence_stays_silent(working, plan.target.format)
-  }
-}
-
-proof fn detour_changes_nothing(word: u32, from: Format, working: Format, to: Format) {
-  require is_working_format(working, from, to), sample.fits(word, from)
-
-  claim sample.convert(sample.convert(word, from, working), working, to)
-    == sample.convert(word, from, to)
-
-  if working != from and working != to { cases from, working, to }
-}
-
-proof fn row_is_played(plan: Plan, buffer: [u8], block: [[u8]], count: Int, channel: Int) {
-  require plan.method is :through_rows, is_separate(plan.target), plan.has_rows(block, count)
-  require 0 <= count <= plan.block_frames, 0 <= channel < plan.routes.size
-
-  spec size = count * plan.working.size
-  spec at = row_at(plan.routes[channel], plan.row_size, size)
-
-  require 0 <= at <= at + size <= plan.rows.size
-  require samples.is_converted(
-    plan.rows[at..at + size],
-    plan.working,
-    buffer,
-    plan.target.format,
-    count,
-  )
-
-  claim has_channel(buffer, block, plan.source, plan.target, count, channel)
-
-  prove every frame in 0..count {
-    sample_in(buffer, plan.target, frame, channel)
-      == played(block, plan.source, plan.target, frame, channel)
-  } by {
-    row_has_sample(plan, block, count, frame, channel)
-  }
-}
-
-proof fn rows_are_played(plan: Plan, frames: [u8], buffer: [u8], block: [[u8]], count: Int) {
-  spec channels = plan.routes.size
-  spec width = plan.working.size
-
-  require plan.method is :through_rows, not is_separate(plan.target), plan.has_rows(block, count)
-  require 0 <= count <= plan.block_frames
-  require every channel, route in plan.routes {
-    plan.row_starts[channel] == row_at(route, plan.row_size, count * width)
-  }
-
-  require transpose.has_interleaved(frames, plan.rows, plan.row_starts, width, count, channels)
-  require samples.is_converted(frames, plan.working, buffer, plan.target.format, count * channels)
-
-  claim has_frames(buffer, block, plan.source, plan.target, count)
-
-  prove every channel in 0..channels {
-    every frame in 0..count {
-      sample_in(buffer, plan.target, frame, channel)
-        == played(block, plan.source, plan.target, frame, channel)
-    }
-  } by {
-    grid.cell_is_inside(channels, count, frame, channel)
-    transpose.sample_is_interleaved(
-      frames, plan.rows, plan.row_starts, plan.working, count, frame, channel,
-    )
-    row_has_sample(plan, block, count, frame, channel)
   }
 }
