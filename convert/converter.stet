@@ -4,7 +4,7 @@ part proofs/converter
 
 import ../layouts/layout { Layout }
 import ../layouts/mixing { Mixing }
-import ./backlog { Backlog, block_is_on_one_side, frames_are_in_block }
+import ./backlog { Backlog, block_is_on_one_side, frames_are_in_block, is_in_block }
 import ./dithering { Dither }
 import ./feeds
 import ./grid { is_same }
@@ -79,13 +79,28 @@ fn Converter.convert_buffers(
   // Most callers only ever pass whole frames, which needn't touch the backlogs.
   size = input(0).size
   if @is_caught_up and size % frame_size == 0 and all_have_size(input, @backlogs.size, size) {
-    convert_frames(edit @pipeline, input, proof_only(streams), edit output, size / frame_size)
+    convert_frames(
+      edit @pipeline,
+      (index, at, length) => input(index)[at..at + length],
+      proof_only(streams),
+      edit output,
+      size / frame_size,
+    )
     return size / frame_size
   }
 
   block_size = @pipeline.block_frames * frame_size
   frames = begin_each(edit @backlogs, input, proof_only(streams), block_size) / frame_size
-  convert_backlogs(edit @pipeline, @backlogs, input, proof_only(streams), edit output, frames)
+
+  // No block lies partly in a backlog and partly in the input, so each can be read in one piece.
+  proof blocks_can_be_read(@backlogs, input, streams, block_size)
+  convert_frames(
+    edit @pipeline,
+    (index, at, length) => @backlogs[index].block(input(index), at, length),
+    proof_only(streams),
+    edit output,
+    frames,
+  )
   @is_caught_up = end_each(edit @backlogs, input, proof_only(streams), frames * frame_size)
   frames
 }
@@ -166,16 +181,19 @@ fn all_have_size(input: fn(Size) -> [u8], buffers: Size, size: Size) -> Bool {
   true
 }
 
-// Replaces the output with the input's frames, a block at a time.
+// Replaces the output with the streams' frames, a block at a time. Given a buffer's index, a
+// position and a size, `read_block` returns that piece of its stream. It's only asked for blocks.
 fn convert_frames(
   edit pipeline: Pipeline,
-  input: fn(Size) -> [u8],
+  read_block: fn(Size, Size, Size) -> [u8],
   streams: ProofOnly<[[u8]]>,
   edit output: List<List<u8>>,
   frames: Size,
 ) {
+  spec block_size = (old pipeline).block_frames * (old pipeline).source.bytes_per_frame()
+
   proved require hold_frames(streams, pipeline.source, frames)
-  proved require every index in 0..pipeline.source.buffer_count() { input(index) == streams[index] }
+  proved require reads_blocks(read_block, streams, block_size)
 
   claim pipeline.has_settings_of(old pipeline) and pipeline.has_sizes(output, frames)
   claim pipeline.has_mix(output, streams, (old pipeline).position(), frames)
@@ -188,49 +206,6 @@ fn convert_frames(
   )
   for first in 0..frames by pipeline.block_frames {
     // Each block adds its frames to those that are done, and leaves them alone.
-    invariant pipeline.has_mix(output, streams, position, min(first, frames))
-
-    (count, at, size) = find_block(pipeline, first, frames)
-    spec block = streams.map(stream => stream[at..at + size])
-    convert_block(
-      edit pipeline,
-      index => input(index)[at..at + size],
-      proof_only(block),
-      streams,
-      edit output,
-      first,
-      count,
-      proof_only(frames),
-      proof_only(position),
-    )
-  }
-}
-
-// The same, for frames that start with the bytes that were waiting.
-fn convert_backlogs(
-  edit pipeline: Pipeline,
-  backlogs: [Backlog],
-  input: fn(Size) -> [u8],
-  streams: ProofOnly<[[u8]]>,
-  edit output: List<List<u8>>,
-  frames: Size,
-) {
-  spec block_size = (old pipeline).block_frames * (old pipeline).source.bytes_per_frame()
-
-  proved require hold_frames(streams, pipeline.source, frames), backlogs.size == streams.size
-  proved require every i in 0..backlogs.size { backlogs[i].stream(input(i)) == streams[i] }
-  proved require every i in 0..backlogs.size { backlogs[i].is_aligned(input(i), block_size) }
-
-  claim pipeline.has_settings_of(old pipeline) and pipeline.has_sizes(output, frames)
-  claim pipeline.has_mix(output, streams, (old pipeline).position(), frames)
-
-  spec position = pipeline.position()
-  outputs.resize(
-    edit output,
-    pipeline.target.buffer_count(),
-    frames * pipeline.target.bytes_per_frame(),
-  )
-  for first in 0..frames by pipeline.block_frames {
     invariant pipeline.has_settings_of(old pipeline) and pipeline.has_sizes(output, frames)
     invariant pipeline.has_mix(output, streams, position, min(first, frames))
 
@@ -242,16 +217,9 @@ fn convert_backlogs(
       pipeline.block_frames,
     )
     spec block = streams.map(stream => stream[at..at + size])
-    prove every index in 0..pipeline.source.buffer_count() {
-      is_same(backlogs[index].block(input(index), at, size), block[index])
-    } by {
-      block_is_on_one_side(backlogs[index], input(index), streams[index], at, size, block_size)
-      unfold is_same(backlogs[index].block(input(index), at, size), block[index])
-    }
-
     convert_block(
       edit pipeline,
-      index => backlogs[index].block(input(index), at, size),
+      index => read_block(index, at, size),
       proof_only(block),
       streams,
       edit output,

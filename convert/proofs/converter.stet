@@ -2,6 +2,50 @@
 
 part of converter
 
+// Whether a function returns each block of each stream.
+spec fn reads_blocks(
+  read_block: fn(Size, Size, Size) -> [u8],
+  streams: [[u8]],
+  block_size: Int,
+) -> Bool {
+  every index in 0..streams.size {
+    every at: Size {
+      every size: Size {
+        if is_in_block(at, size, block_size) and at + size <= streams[index].size {
+          is_same(read_block(index, at, size), streams[index][at..at + size])
+        }
+      }
+    }
+  }
+}
+
+proof fn blocks_can_be_read(
+  backlogs: [Backlog],
+  input: fn(Size) -> [u8],
+  streams: [[u8]],
+  block_size: Int,
+) {
+  require backlogs.size == streams.size <= Size.max_items()
+  require every i in 0..backlogs.size {
+    backlogs[i].stream(input(i)) == streams[i] and backlogs[i].is_aligned(input(i), block_size)
+  }
+
+  claim every i in 0..backlogs.size {
+    every at: Size {
+      every size: Size {
+        if is_in_block(at, size, block_size) and at + size <= streams[i].size {
+          backlogs[i].block(input(i), at, size) returns _
+            and is_same(backlogs[i].block(input(i), at, size), streams[i][at..at + size])
+        }
+      }
+    }
+  } by {
+    if is_in_block(at, size, block_size) and at + size <= streams[i].size {
+      block_is_on_one_side(backlogs[i], input(i), streams[i], at, size, block_size)
+    }
+  }
+}
+
 proof fn block_is_added(
   pipeline: Pipeline,
   before: [List<u8>],
