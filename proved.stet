@@ -1,10 +1,10 @@
 // Rules about several calls, proved of the real converter. Nothing has to call these functions.
 
-import ./convert/converter { Converter }
-import ./convert/dithering { Dither, is_near }
+import ./convert/converter { Converter, dithering_of }
+import ./convert/dithering { Dither, Dithering, initial_dithering, is_coarse, is_near }
+import ./convert/dithering { sample_stays_near, widened_is_kept }
 import ./convert/feeds { feed_of }
 import ./convert/mixed_sound { has_mix, sent }
-import ./convert/noise { Position, after, noise_of }
 import ./convert/sample
 import ./convert/sums
 import ./convert/sound { buffer_of, sample_in }
@@ -32,7 +32,7 @@ pub fn widening_is_undone(
   spec streams = there.streams(input)
   frames = there.convert(input, edit widened)
   spec returned = back.streams(widened.map(list => list[..]))
-  spec position = back.position()
+  spec dithering = dithering_of(back)
   frames_back = back.convert_lists(widened, edit output)
 
   proof mixed_sound.unmixed_is_sound(widened, streams, source, wide, :off, frames)
@@ -49,7 +49,7 @@ pub fn widening_is_undone(
     }
   } by {
     sample_comes_back(
-      source, wide, streams, widened, returned, output, position, frames, frame, channel,
+      source, wide, streams, widened, returned, output, dithering, frames, frame, channel,
     )
   }
 
@@ -92,7 +92,7 @@ proof fn sample_comes_back(
   widened: [List<u8>],
   returned: [[u8]],
   output: [List<u8>],
-  position: Position?,
+  dithering: Dithering,
   frames: Int,
   frame: Int,
   channel: Int,
@@ -104,8 +104,8 @@ proof fn sample_comes_back(
   require streams.size == source.buffer_count(), returned.size == widened.size
   require every index, buffer in widened { returned[index] == buffer }
   require sound.has_sound(widened, streams, source, wide, frames)
-  require has_mix(output, returned, wide, source, :off, position, frames)
-  require position is none or dithering.is_coarse(source.format)
+  require has_mix(output, returned, wide, source, :off, dithering, frames)
+  require dithering == :off or is_coarse(source.format)
 
   claim is_kept(
     streams[buffer_of(source, channel)],
@@ -120,8 +120,8 @@ proof fn sample_comes_back(
     sample.widening_is_undone(word, source.format, wide.format)
     prove feed_of(wide, source, :off, channel) == :direct(other)
     prove sent(returned, wide, frame, other) == sample.convert(word, source.format, wide.format)
-    if noise_of(after(position, frame), source.speakers[channel]) is some(added) {
-      dithering.widened_is_kept(word, source.format, wide.format, added)
+    if dithering.after(frame).noise_of(source.speakers[channel]) is some(added) {
+      widened_is_kept(word, source.format, wide.format, added)
     }
   }
 }
@@ -162,7 +162,7 @@ pub fn cutting_changes_nothing(
       source,
       target,
       converter.mixing(),
-      converter.position(),
+      dithering_of(converter),
       streams,
       early_streams,
       late_streams,
@@ -178,7 +178,7 @@ pub fn cutting_changes_nothing(
 
   proof_only(
     frames == early_frames + late_frames
-      and cut.position() == whole.position()
+      and dithering_of(cut) == dithering_of(whole)
       and (every index in 0..both.size { cut.waiting()[index] == whole.waiting()[index] })
       and every channel in 0..target.speakers.size {
         every frame in 0..frames {
@@ -230,7 +230,7 @@ proof fn sample_is_in_one_piece(
   source: Layout,
   target: Layout,
   mixing: Mixing,
-  position: Position?,
+  dithering: Dithering,
   streams: [[u8]],
   early_streams: [[u8]],
   late_streams: [[u8]],
@@ -252,17 +252,17 @@ proof fn sample_is_in_one_piece(
       and late_streams[index] == stream[used..]
   }
 
-  require has_mix(early, early_streams, source, target, mixing, position, early_frames)
+  require has_mix(early, early_streams, source, target, mixing, dithering, early_frames)
   require has_mix(
     late,
     late_streams,
     source,
     target,
     mixing,
-    after(position, early_frames),
+    dithering.after(early_frames),
     late_frames,
   )
-  require has_mix(output, streams, source, target, mixing, position, early_frames + late_frames)
+  require has_mix(output, streams, source, target, mixing, dithering, early_frames + late_frames)
   require early_frames >= 0,
     late_frames >= 0,
     0 <= frame < early_frames + late_frames,
@@ -281,8 +281,8 @@ proof fn sample_is_in_one_piece(
     sent(streams, source, frame, from) == sent(piece, source, at, from)
   }
 
-  prove after(after(position, early_frames), frame - early_frames) == after(position, frame)
-  added = noise_of(after(position, frame), target.speakers[channel])
+  prove dithering.after(early_frames).after(frame - early_frames) == dithering.after(frame)
+  added = dithering.after(frame).noise_of(target.speakers[channel])
   mixed_sound.only_terms_are_heard(feed, streams, piece, source, target, frame, at, added)
 }
 
@@ -299,7 +299,7 @@ pub proof fn nothing_else_is_heard(
   source: Layout,
   target: Layout,
   mixing: Mixing,
-  position: Position?,
+  dithering: Dithering,
   a: [[u8]],
   b: [[u8]],
   output_a: [List<u8>],
@@ -310,8 +310,8 @@ pub proof fn nothing_else_is_heard(
   spec index = buffer_of(target, channel)
 
   require channel < target.speakers.size
-  require has_mix(output_a, a, source, target, mixing, position, frame + 1)
-  require has_mix(output_b, b, source, target, mixing, position, frame + 1)
+  require has_mix(output_a, a, source, target, mixing, dithering, frame + 1)
+  require has_mix(output_b, b, source, target, mixing, dithering, frame + 1)
   require every from, speaker in source.speakers {
     if may_play(target.speakers[channel], speaker, loss.between(source, target, mixing)) {
       sent(a, source, frame, from) == sent(b, source, frame, from)
@@ -323,7 +323,7 @@ pub proof fn nothing_else_is_heard(
 
   feed = feed_of(source, target, mixing, channel)
   feeds.terms_are_mixed(source, target, mixing, channel)
-  added = noise_of(after(position, frame), target.speakers[channel])
+  added = dithering.after(frame).noise_of(target.speakers[channel])
   mixed_sound.only_terms_are_heard(feed, a, b, source, target, frame, frame, added)
 }
 
@@ -332,14 +332,14 @@ pub proof fn unfed_is_silent(
   source: Layout,
   target: Layout,
   mixing: Mixing,
-  position: Position?,
+  dithering: Dithering,
   input: [[u8]],
   output: [List<u8>],
   frame: Size,
   channel: Size,
 ) {
   require channel < target.speakers.size,
-    has_mix(output, input, source, target, mixing, position, frame + 1)
+    has_mix(output, input, source, target, mixing, dithering, frame + 1)
   require every speaker in source.speakers {
     not may_play(target.speakers[channel], speaker, loss.between(source, target, mixing))
   }
@@ -354,17 +354,17 @@ pub proof fn needless_mixing_changes_nothing(
   source: Layout,
   target: Layout,
   mixing: Mixing,
-  position: Position?,
+  dithering: Dithering,
   input: [[u8]],
   output: [List<u8>],
   frames: Size,
 ) {
   require mixing == :off or every speaker in source.speakers { target.speakers.has(speaker) }
-  require has_mix(output, input, source, target, mixing, position, frames)
+  require has_mix(output, input, source, target, mixing, dithering, frames)
 
   claim loss.between(source, target, mixing) == loss.between(source, target, :off)
-  claim has_mix(output, input, source, target, :off, position, frames)
-  claim if position is none { sound.has_sound(output, input, source, target, frames) }
+  claim has_mix(output, input, source, target, :off, dithering, frames)
+  claim if dithering == :off { sound.has_sound(output, input, source, target, frames) }
 
   prove mixes(source, target, mixing).is_empty()
 }
@@ -394,7 +394,7 @@ pub proof fn safe_level_stays_in_scale(
   channel: Size,
 ) {
   require target.format == :float32, channel < target.speakers.size
-  require has_mix(output, input, source, target, :safe_level, none, frame + 1)
+  require has_mix(output, input, source, target, :safe_level, :off, frame + 1)
   require every from in 0..source.speakers.size {
     sums.is_in_scale(sent(input, source, frame, from), source.format)
   }
@@ -416,7 +416,7 @@ pub proof fn safe_level_stays_in_scale(
   }
 }
 
-// The rules of dither. A converter has a position only if it dithers.
+// The rules of dither.
 
 // Dither leaves every sample within a step and a half of its value before rounding, which for a mix
 // is its sum, and never wraps one around.
@@ -424,14 +424,14 @@ pub proof fn dither_stays_near(
   source: Layout,
   target: Layout,
   mixing: Mixing,
-  position: Position,
+  dithering: Dithering,
   input: [[u8]],
   output: [List<u8>],
   frame: Size,
   channel: Size,
 ) {
-  require dithering.is_coarse(target.format), channel < target.speakers.size
-  require has_mix(output, input, source, target, mixing, position, frame + 1)
+  require dithering != :off, is_coarse(target.format), channel < target.speakers.size
+  require has_mix(output, input, source, target, mixing, dithering, frame + 1)
 
   spec feed = feed_of(source, target, mixing, channel)
   spec played = sample_in(output[buffer_of(target, channel)], target, frame, channel)
@@ -445,10 +445,10 @@ pub proof fn dither_stays_near(
     }
   }
 
-  added = noise_of(after(position, frame), target.speakers[channel]) else return
+  added = dithering.after(frame).noise_of(target.speakers[channel]) else return
   prove played == mixed_sound.heard(feed, input, source, target, frame, added)
   if feed is :direct(from) {
-    dithering.sample_stays_near(
+    sample_stays_near(
       sent(input, source, frame, from),
       source.format,
       target.format,
@@ -459,7 +459,7 @@ pub proof fn dither_stays_near(
 
   if feed is :sum(terms, divisor) {
     sum = sums.divided(mixed_sound.sum_of(terms, terms.size, input, source, frame), divisor)
-    dithering.sample_stays_near(sum.bits(), :float32, target.format, added, is_sum: true)
+    sample_stays_near(sum.bits(), :float32, target.format, added, is_sum: true)
   }
 }
 
@@ -469,11 +469,11 @@ pub proof fn noise_follows_the_speaker(
   a: Played,
   b: Played,
   speaker: Speaker,
-  position: Position,
+  dithering: Dithering,
   frame: Size,
 ) {
   require a.source.format == b.source.format, a.target.format == b.target.format
-  require a.has_speaker(speaker, position, frame), b.has_speaker(speaker, position, frame)
+  require a.has_speaker(speaker, dithering, frame), b.has_speaker(speaker, dithering, frame)
   require sent(a.input, a.source, frame, a.from) == sent(b.input, b.source, frame, b.from)
 
   claim sample_in(a.output[buffer_of(a.target, a.channel)], a.target, frame, a.channel)
@@ -491,10 +491,10 @@ pub spec data Played {
 }
 
 // Whether both channels are this speaker's, and the call has converted this frame.
-spec fn Played.has_speaker(self, speaker: Speaker, position: Position, frame: Int) -> Bool {
+spec fn Played.has_speaker(self, speaker: Speaker, dithering: Dithering, frame: Int) -> Bool {
   @source.channel_of(speaker) == @from
     and @target.channel_of(speaker) == @channel
-    and has_mix(@output, @input, @source, @target, :off, position, frame + 1)
+    and has_mix(@output, @input, @source, @target, :off, dithering, frame + 1)
 }
 
 // Whatever a converter has played, after a reset it gives what a new one with its settings does.
@@ -510,8 +510,8 @@ pub fn reset_is_like_new(
   proved require converter.source() == source,
     converter.target() == target,
     converter.mixing() == mixing
-  proved require (converter.position() is none)
-    == (dithering.first_position(source, target, mixing, dither) is none)
+  proved require (dithering_of(converter) == :off)
+    == (initial_dithering(source, target, mixing, dither) == :off)
 
   claim result
 
@@ -526,7 +526,7 @@ pub fn reset_is_like_new(
 
   proof_only(
     frames_again == frames
-      and used.position() == fresh.position()
+      and dithering_of(used) == dithering_of(fresh)
       and every channel in 0..target.speakers.size {
         every frame in 0..frames {
           sample_in(again[buffer_of(target, channel)], target, frame, channel)

@@ -5,11 +5,11 @@ part proofs/converter
 import ../layouts/layout { Layout }
 import ../layouts/mixing { Mixing }
 import ./backlog { Backlog, block_is_on_one_side, frames_are_in_block, is_in_block }
-import ./dithering { Dither }
+import ./dithering { Dither, Dithering, initial_dithering }
 import ./feeds
 import ./grid { is_same }
 import ./mixed_sound { has_mix, heard, sent }
-import ./noise { Position, noise_of }
+import ./noise { Position }
 import ./outputs { keeps_start }
 import ./pipeline { Pipeline }
 import ./sound { buffer_of, sample_in }
@@ -34,7 +34,7 @@ pub fn Converter.new(
   claim never panics
   claim result.source() == source and result.target() == target and result.mixing() == mixing
   claim result.is_empty()
-  claim result.position() == dithering.first_position(source, target, mixing, dither)
+  claim dithering_of(result) == initial_dithering(source, target, mixing, dither)
 
   backlogs = List.filled(source.buffer_count(), Backlog())
   Converter { pipeline: Pipeline(source, target, mixing, dither), backlogs }
@@ -196,9 +196,9 @@ fn convert_frames(
   proved require reads_blocks(read_block, streams, block_size)
 
   claim pipeline.has_settings_of(old pipeline) and pipeline.has_sizes(output, frames)
-  claim pipeline.has_mix(output, streams, (old pipeline).position(), frames)
+  claim pipeline.has_mix(output, streams, (old pipeline).dithering(), frames)
 
-  spec position = pipeline.position()
+  spec dithering = pipeline.dithering()
   outputs.resize(
     edit output,
     pipeline.target.buffer_count(),
@@ -207,7 +207,7 @@ fn convert_frames(
   for first in 0..frames by pipeline.block_frames {
     // Each block adds its frames to those that are done, and leaves them alone.
     invariant pipeline.has_settings_of(old pipeline) and pipeline.has_sizes(output, frames)
-    invariant pipeline.has_mix(output, streams, position, min(first, frames))
+    invariant pipeline.has_mix(output, streams, dithering, min(first, frames))
 
     (count, at, size) = find_block(pipeline, first, frames)
     proof frames_are_in_block(
@@ -226,7 +226,7 @@ fn convert_frames(
       first,
       count,
       proof_only(frames),
-      proof_only(position),
+      proof_only(dithering),
     )
   }
 }
@@ -257,7 +257,7 @@ inline fn convert_block(
   first: Size,
   count: Size,
   frames: ProofOnly<Size>,
-  position: ProofOnly<Position?>,
+  dithering: ProofOnly<Dithering>,
 ) {
   spec at = first * (old pipeline).source.bytes_per_frame()
   spec size = count * (old pipeline).source.bytes_per_frame()
@@ -271,13 +271,13 @@ inline fn convert_block(
     is_same(input(index), block[index])
   }
 
-  proved require pipeline.has_mix(output, streams, position, first)
+  proved require pipeline.has_mix(output, streams, dithering, first)
 
   claim pipeline.has_settings_of(old pipeline) and pipeline.has_sizes(output, frames)
-  claim pipeline.has_mix(output, streams, position, first + count)
+  claim pipeline.has_mix(output, streams, dithering, first + count)
 
   pipeline.convert(input, block, edit output, first, count)
-  proof block_is_added(pipeline, old output, output, streams, block, position, first, count)
+  proof block_is_added(pipeline, old output, output, streams, block, dithering, first, count)
 }
 
 // The number of buffers that `convert` takes.
@@ -300,7 +300,7 @@ pub fn Converter.reset(edit self) {
   claim @is_empty()
   claim @source() == (old self).source() and @target() == (old self).target()
   claim @mixing() == (old self).mixing()
-  claim @position() == if (old self).position() is none { none } else { some(0) }
+  claim dithering_of(self) == dithering_of(old self).rewound()
 
   for edit backlog in @backlogs { backlog.clear() }
   @is_caught_up = true
@@ -313,8 +313,13 @@ pub spec fn Converter.source(self) -> Layout { @pipeline.source }
 pub spec fn Converter.target(self) -> Layout { @pipeline.target }
 pub spec fn Converter.mixing(self) -> Mixing { @pipeline.mixing }
 
-// The number of frames that have come out since it was made or reset, or none if there's no dither.
-pub spec fn Converter.position(self) -> Position? { @pipeline.position() }
+// As a method, this would make its type a part of what callers see.
+pub spec fn dithering_of(converter: Converter) -> Dithering { converter.pipeline.dithering() }
+
+// For callers' own claims, the number of frames that it has dithered since it was made or reset.
+pub spec fn Converter.position(self) -> Position? {
+  if dithering_of(self) is :at(position) { position } else { none }
+}
 
 // The bytes of each of the source's buffers that are waiting for the rest of their frame.
 pub spec fn Converter.waiting(self) -> [[u8]] { @backlogs.map(backlog => backlog.waiting()) }
@@ -337,9 +342,9 @@ pub spec fn Converter.has_converted(
   @source() == source
     and @target() == target
     and @mixing() == mixing
-    and @position() == noise.after(before.position(), frames)
+    and dithering_of(self) == dithering_of(before).after(frames)
     // The output has just these frames, where each speaker plays what feeds it, or is silent.
-    and has_mix(output, streams, source, target, mixing, before.position(), frames)
+    and has_mix(output, streams, source, target, mixing, dithering_of(before), frames)
     and (every buffer in output { buffer.size == frames * target.bytes_per_frame() })
     // Just their bytes are used up, and no whole frame is held back.
     and (every index, stream in streams {

@@ -10,11 +10,17 @@ import ../layouts/format { Format }
 import ../layouts/layout { Layout, Speaker }
 import ../layouts/loss
 import ../layouts/mixing { Mixing }
-import ./noise { Noise, Position, Seed, after, noise_at, noise_of, units_per_step }
+import ./noise { Noise, Position, Seed, noise_at, units_per_step }
 import ./sample
 import ./samples { word_at }
 
 pub type Dither = off | triangular
+
+// Whether a converter dithers, and if it does, the position of its next frame.
+pub type Dithering = off | at(Position)
+
+// Some samples of one speaker, of which the first is at this position.
+pub data Run { position: Position, speaker: Speaker, is_sum: Bool }
 
 const full_scale = 1 << 30
 
@@ -23,36 +29,50 @@ const loudest = full_scale + full_scale / 2
 
 type Fixed = i32 where -loudest <= it <= loudest
 
-// Whether a converter with these settings adds noise.
-pub fn applies(source: Layout, target: Layout, mixing: Mixing, dither: Dither) -> Bool {
-  dither != :off
+pub fn Dithering.new(source: Layout, target: Layout, mixing: Mixing, dither: Dither) -> Dithering {
+  claim result == initial_dithering(source, target, mixing, dither)
+
+  applies = dither != :off
     and is_coarse(target.format)
     and loss.between(source, target, mixing).rounding is not none
+
+  if applies { :at(0) } else { :off }
+}
+
+pub inline fn Dithering.advance(edit self, frames: Size) {
+  claim self == (old self).after(frames)
+
+  if self is :at(position) { self = :at(position +% u64(frames)) }
+}
+
+// Starts the noise again.
+pub fn Dithering.rewind(edit self) {
+  claim self == (old self).rewound()
+
+  if self is :at(_) { self = :at(0) }
 }
 
 // The steps of other formats are too fine to need dither.
 pub fn is_coarse(format: Format) -> Bool { format is :uint8 | :int16 }
 
-// Converts a run of one speaker's samples, of which the first is at this position.
+// Converts a run's samples, with its noise.
 pub simd fn convert_run(
   input: [u8],
   source: Format,
   edit output: [u8],
   target: Format,
   count: Size,
-  position: Position,
-  speaker: Speaker,
-  is_sum: Bool,
+  run: Run,
 ) {
   require input.size == count * source.size, output.size == count * target.size, is_coarse(target)
 
-  claim is_converted(input, source, output, target, count, position, speaker, is_sum)
+  claim has_dithered(input, source, output, target, count, run)
 
   simd512.enable()
   if target == :uint8 {
-    convert_to(input, source, edit output, :uint8, count, position, speaker, is_sum)
+    convert_to(input, source, edit output, :uint8, count, run)
   } else {
-    convert_to(input, source, edit output, :int16, count, position, speaker, is_sum)
+    convert_to(input, source, edit output, :int16, count, run)
   }
 }
 
@@ -63,22 +83,19 @@ inline fn convert_to(
   edit output: [u8],
   target: Format,
   count: Size,
-  position: Position,
-  speaker: Speaker,
-  is_sum: Bool,
+  run: Run,
 ) {
   require input.size == count * source.size, output.size == count * target.size
 
-  claim is_converted(input, source, output, target, count, position, speaker, is_sum)
+  claim has_dithered(input, source, output, target, count, run)
 
   match source {
-    :uint8 => convert_pair(input, :uint8, edit output, target, count, position, speaker, is_sum)
-    :int16 => convert_pair(input, :int16, edit output, target, count, position, speaker, is_sum)
-    :int24 => convert_pair(input, :int24, edit output, target, count, position, speaker, is_sum)
-    :int24_in_32 =>
-      convert_pair(input, :int24_in_32, edit output, target, count, position, speaker, is_sum)
-    :int32 => convert_pair(input, :int32, edit output, target, count, position, speaker, is_sum)
-    :float32 => convert_pair(input, :float32, edit output, target, count, position, speaker, is_sum)
+    :uint8 => convert_pair(input, :uint8, edit output, target, count, run)
+    :int16 => convert_pair(input, :int16, edit output, target, count, run)
+    :int24 => convert_pair(input, :int24, edit output, target, count, run)
+    :int24_in_32 => convert_pair(input, :int24_in_32, edit output, target, count, run)
+    :int32 => convert_pair(input, :int32, edit output, target, count, run)
+    :float32 => convert_pair(input, :float32, edit output, target, count, run)
   }
 }
 
@@ -88,20 +105,18 @@ inline fn convert_pair(
   edit output: [u8],
   target: Format,
   count: Size,
-  position: Position,
-  speaker: Speaker,
-  is_sum: Bool,
+  run: Run,
 ) {
   require input.size == count * source.size, output.size == count * target.size
 
-  claim is_converted(input, source, output, target, count, position, speaker, is_sum)
+  claim has_dithered(input, source, output, target, count, run)
 
-  seed = Seed(speaker)
+  seed = Seed(run.speaker)
   for i in 0..count {
-    invariant is_converted(input, source, output, target, i, position, speaker, is_sum)
+    invariant has_dithered(input, source, output, target, i, run)
 
     word = samples.load(input, i * source.size, source)
-    dithered = convert(word, source, target, noise_at(position +% u64(i), seed), is_sum)
+    dithered = convert(word, source, target, noise_at(run.position +% u64(i), seed), run.is_sum)
     samples.store(edit output, i * target.size, target, dithered)
   }
 }
@@ -156,7 +171,29 @@ inline fn shift_down(value: i32, bits: i32) -> i32 {
   kept | i32(kept <<% bits != value)
 }
 
-// What a sample becomes with this noise, or with no dither.
+// The claims are written in these terms.
+
+// How it stands this many frames on.
+pub spec fn Dithering.after(self, frames: Int) -> Dithering {
+  :at(position) = self else return :off
+  :at(u64((Int(position) + frames).floor_mod(1 << 64)))
+}
+
+pub spec fn Dithering.rewound(self) -> Dithering {
+  if self == :off { :off } else { :at(0) }
+}
+
+// The noise for a speaker in the next frame.
+pub spec fn Dithering.noise_of(self, speaker: Speaker) -> Noise? {
+  opaque
+
+  claim (result is none) == (self == :off)
+
+  :at(position) = self else return none
+  noise_at(position, Seed(speaker))
+}
+
+// What a sample becomes, after any noise is added.
 pub spec fn converted(
   word: u32,
   source: Format,
@@ -170,36 +207,31 @@ pub spec fn converted(
   }
 }
 
-pub spec fn is_converted(
+pub spec fn has_dithered(
   input: [u8],
   source: Format,
   output: [u8],
   target: Format,
   count: Int,
-  position: Position?,
-  speaker: Speaker,
-  is_sum: Bool,
+  run: Run,
 ) -> Bool {
   every i in 0..count {
     word = word_at(input, i * source.size, source)
-    word_at(output, i * target.size, target)
-      == converted(word, source, target, noise_of(after(position, i), speaker), is_sum)
+    noise = Dithering.at(run.position).after(i).noise_of(run.speaker)
+    word_at(output, i * target.size, target) == converted(word, source, target, noise, run.is_sum)
   }
 }
 
-// The position of a new converter. It has one only if dither is asked for, the loss reports
-// rounding, and the target is int16 or uint8.
-pub spec fn first_position(
+// A new converter dithers exactly if that's asked for, the loss reports rounding, and the target is
+// int16 or uint8.
+pub spec fn initial_dithering(
   source: Layout,
   target: Layout,
   mixing: Mixing,
   dither: Dither,
-) -> Position? {
-  is_dithered = dither == :triangular
-    and (target.format == :int16 or target.format == :uint8)
-    and loss.between(source, target, mixing).rounding is not none
-
-  if is_dithered { 0 } else { none }
+) -> Dithering {
+  if dither != :triangular or target.format is not :int16 | :uint8 { return :off }
+  if loss.between(source, target, mixing).rounding is none { :off } else { :at(0) }
 }
 
 // The rules of dither, stated on a scale that's fine enough for the least float to be 1.

@@ -59,7 +59,7 @@ test "a run agrees with plain arithmetic, and stays within a step and a half" (s
   is_sum = rng.below(2) == 0
   input = any_samples(edit rng, source, count)
   var output = List.filled(count * target.size, u8(0x3e))
-  convert_run(input, source, edit output, target, count, position, speaker, is_sum)
+  convert_run(input, source, edit output, target, count, Run { position, speaker, is_sum })
 
   step = if target == :uint8 { 1.0 / 128.0 } else { 1.0 / 32_768.0 }
   for i in 0..count {

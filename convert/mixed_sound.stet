@@ -1,12 +1,10 @@
 // What it means for buffers to hold mixed or dithered sound. Claims are written in these terms.
-//
-// A `position` is that of the first frame, or none if there's no dither.
 
 import ../layouts/layout { Layout }
 import ../layouts/mixing { Mixing, mixes }
-import ./dithering
+import ./dithering { Dithering, converted }
 import ./feeds { Feed, Term }
-import ./noise { Noise, Position, after, noise_of }
+import ./noise { Noise }
 import ./sample
 import ./sound { buffer_of, has_room, has_sound, sample_in }
 import ./sums
@@ -39,14 +37,14 @@ pub spec fn heard(
 
   match feed {
     :silent => sample.silent_word(target.format)
-    :direct(channel) => dithering.converted(
+    :direct(channel) => converted(
       sent(input, source, frame, channel),
       source.format,
       target.format,
       noise,
       is_sum: false,
     )
-    :sum(terms, divisor) => dithering.converted(
+    :sum(terms, divisor) => converted(
       sums.divided(sum_of(terms, terms.size, input, source, frame), divisor).bits(),
       :float32,
       target.format,
@@ -63,13 +61,13 @@ pub spec fn has_feed(
   input: [[u8]],
   source: Layout,
   target: Layout,
-  position: Position?,
+  dithering: Dithering,
   count: Int,
   channel: Int,
 ) -> Bool {
   speaker = target.speakers.get(channel) else return false
   every frame in 0..count {
-    noise = noise_of(after(position, frame), speaker)
+    noise = dithering.after(frame).noise_of(speaker)
     sample_in(buffer, target, frame, channel) == heard(feed, input, source, target, frame, noise)
   }
 }
@@ -81,7 +79,7 @@ pub spec fn has_mix(
   source: Layout,
   target: Layout,
   mixing: Mixing,
-  position: Position?,
+  dithering: Dithering,
   count: Int,
 ) -> Bool {
   output.size == target.buffer_count() and every channel in 0..target.speakers.size {
@@ -92,7 +90,7 @@ pub spec fn has_mix(
       input,
       source,
       target,
-      position,
+      dithering,
       count,
       channel,
     )
@@ -106,7 +104,7 @@ pub spec fn has_block(
   source: Layout,
   target: Layout,
   mixing: Mixing,
-  position: Position?,
+  dithering: Dithering,
   start: Int,
   count: Int,
 ) -> Bool {
@@ -114,7 +112,7 @@ pub spec fn has_block(
   has_room(output, target, start, count) and every channel in 0..target.speakers.size {
     feed = feeds.feed_of(source, target, mixing, channel)
     written = output[buffer_of(target, channel)][start..end]
-    has_feed(written, feed, block, source, target, position, count, channel)
+    has_feed(written, feed, block, source, target, dithering, count, channel)
   }
 }
 
@@ -128,7 +126,7 @@ pub proof fn unmixed_is_sound(
   count: Int,
 ) {
   require mixes(source, target, mixing).is_empty(),
-    has_mix(output, input, source, target, mixing, none, count)
+    has_mix(output, input, source, target, mixing, :off, count)
 
   claim has_sound(output, input, source, target, count)
 }

@@ -9,11 +9,10 @@ part proofs/mixer
 import ../layouts/format { Format }
 import ../layouts/layout { Layout, Speaker }
 import ../layouts/mixing { Mixing }
-import ./dithering
+import ./dithering { Dithering, Run, convert_run }
 import ./feeds { Feed, Term, feed_of }
 import ./grid { is_same }
 import ./mixed_sound { has_block, heard, sent, sum_of }
-import ./noise { Position, after, noise_of }
 import ./outputs { keeps_start }
 import ./plan { Plan }
 import ./samples { word_at }
@@ -26,8 +25,7 @@ const max_block_frames = 512
 pub type Mixer {
   // The most frames that `convert` takes at once.
   pub readonly block_frames: Size,
-  // The position of the next frame, or none if there's no dither.
-  pub readonly position: Position?,
+  pub readonly dithering: Dithering,
   mixing: ProofOnly<Mixing>,
   feeds: List<Feed>,
   separator: Plan,
@@ -48,17 +46,17 @@ pub type Mixer {
 // Scratch space for one channel's sums.
 type Scratch { totals: List<F64>, floats: List<u8> }
 
-pub fn Mixer.new(source: Layout, target: Layout, mixing: Mixing, is_dithered: Bool) -> Mixer {
+pub fn Mixer.new(source: Layout, target: Layout, mixing: Mixing, dithering: Dithering) -> Mixer {
   claim never panics
   claim result.is_for(source, target, mixing)
-  claim result.position == if is_dithered { some(0) } else { none }
+  claim result.dithering == dithering
 
   separator = Plan(source, source.separated())
   arranger = Plan(target.separated(), target)
   block_frames = min(max_block_frames, min(separator.block_frames, arranger.block_frames))
   Mixer {
     block_frames,
-    position: if is_dithered { 0 } else { none },
+    dithering,
     mixing: proof_only(mixing),
     feeds: feeds.between(source, target, mixing),
     separator,
@@ -95,9 +93,9 @@ pub fn Mixer.convert(
   proved require has_room(output, target, start, count)
 
   claim never allocates
-  claim @is_for(source, target, old @mixing) and @position == after(old @position, count)
+  claim @is_for(source, target, old @mixing) and @dithering == (old @dithering).after(count)
   claim keeps_start(old output, output, start)
-  claim has_block(output, block, source, target, @mixing, old @position, start, count)
+  claim has_block(output, block, source, target, @mixing, old @dithering, start, count)
 
   // With a closure of its own this gets its own copy of `Plan.convert`, so the copy that unmixed
   // sound goes through has one caller, and is inlined.
@@ -115,7 +113,7 @@ pub fn Mixer.convert(
           block,
           source,
           target,
-          @position,
+          @dithering,
           count,
           target.speakers[done],
         )
@@ -130,7 +128,7 @@ pub fn Mixer.convert(
       @separator.source,
       @arranger.target,
       count,
-      @position,
+      @dithering,
       @arranger.target.speakers[channel],
       edit @scratch,
     )
@@ -144,13 +142,11 @@ pub fn Mixer.convert(
     first,
     count,
   )
-  proof rows_are_arranged(@arranger, output, rows, block, source, @mixing, @position, start, count)
-  @position = noise.later(@position, count)
+  proof rows_are_arranged(@arranger, output, rows, block, source, @mixing, @dithering, start, count)
+  @dithering.advance(count)
 }
 
-pub fn Mixer.rewind(edit self) {
-  if @position is not none { @position = 0 }
-}
+pub fn Mixer.rewind(edit self) { @dithering.rewind() }
 
 // Makes one of the target's rows from the source's.
 inline fn fill_row(
@@ -161,61 +157,31 @@ inline fn fill_row(
   source: Layout,
   target: Layout,
   count: Size,
-  position: Position?,
+  dithering: Dithering,
   speaker: Speaker,
   edit scratch: Scratch,
 ) {
   proved require has_source(rows, block, source, count), row.size == count * target.format.size
 
-  claim is_filled(row, feed, block, source, target, position, count, speaker)
+  claim is_filled(row, feed, block, source, target, dithering, count, speaker)
 
-  (from, to) = (source.format, target.format)
-  match feed {
-    :silent => samples.silence(edit row, to)
-    :direct(index) => play(
-      rows[index][..count * from.size],
-      from,
-      edit row,
-      to,
-      count,
-      position,
-      speaker,
-      is_sum: false,
-    )
+  (input, from) = match feed {
+    :silent => return samples.silence(edit row, target.format)
+    :direct(index) => (rows[index][..count * source.format.size], source.format)
     :sum(terms, divisor) => {
       edit totals = scratch.totals[..count]
       add_terms(edit totals, terms, rows, block, source)
       sums.finish(totals, divisor, edit scratch.floats[..4 * count])
-      play(
-        scratch.floats[..4 * count],
-        :float32,
-        edit row,
-        to,
-        count,
-        position,
-        speaker,
-        is_sum: true,
-      )
+      (scratch.floats[..4 * count], Format.float32)
     }
   }
-}
 
-// Rounds a speaker's samples, with dither if they have a position.
-inline fn play(
-  input: [u8],
-  from: Format,
-  edit row: [u8],
-  to: Format,
-  count: Size,
-  position: Position?,
-  speaker: Speaker,
-  is_sum: Bool,
-) {
-  claim dithering.is_converted(input, from, row, to, count, position, speaker, is_sum)
-
-  match position {
-    some(first) => dithering.convert_run(input, from, edit row, to, count, first, speaker, is_sum)
-    none => samples.convert(input, from, edit row, to, count)
+  match dithering {
+    :off => samples.convert(input, from, edit row, target.format, count)
+    :at(position) => {
+      run = Run { position, speaker, is_sum: feed is :sum(_, _) }
+      convert_run(input, from, edit row, target.format, count, run)
+    }
   }
 }
 

@@ -14,13 +14,6 @@ pub type Noise = i32 where -units_per_step < it < units_per_step
 // The number of frames that came before one, since the converter was made or reset.
 pub type Position = u64
 
-// The position this many frames on. A stream with no dither has none.
-pub inline fn later(position: Position?, frames: Size) -> Position? {
-  claim result == after(position, frames)
-
-  (try position) +% u64(frames)
-}
-
 // Every speaker reads SplitMix64's sequence, each from a place of its own. The nearest two of those
 // are still decades of sound apart.
 const frame_stride: u64 = 0x9e37_79b9_7f4a_7c15
@@ -42,18 +35,4 @@ pub inline fn noise_at(position: Position, seed: Seed) -> Noise {
   // SplitMix64's last step only improves the low bits, which aren't used.
   draws = u32(bits >> 34)
   i32(draws >> 15) - i32(draws & 0x7fff)
-}
-
-// The same as `later`, for claims.
-pub spec fn after(position: Position?, frames: Int) -> Position? {
-  u64((Int(try position) + frames).floor_mod(1 << 64))
-}
-
-// A speaker's noise at a position, or none if there's no dither.
-pub spec fn noise_of(position: Position?, speaker: Speaker) -> Noise? {
-  opaque
-
-  claim (result is none) == (position is none)
-
-  noise_at(try position, Seed(speaker))
 }

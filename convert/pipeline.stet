@@ -2,11 +2,10 @@
 
 import ../layouts/layout { Layout }
 import ../layouts/mixing { Mixing, mixes }
-import ./dithering { Dither }
+import ./dithering { Dither, Dithering, initial_dithering }
 import ./grid { is_same }
 import ./mixed_sound { has_block }
 import ./mixer { Mixer }
-import ./noise { Position, after }
 import ./outputs { keeps_start }
 import ./plan { Plan }
 import ./sound { has_room, is_block }
@@ -36,13 +35,13 @@ pub fn Pipeline.new(
 ) -> Pipeline {
   claim never panics
   claim result.source == source and result.target == target and result.mixing == mixing
-  claim result.position() == dithering.first_position(source, target, mixing, dither)
+  claim result.dithering() == initial_dithering(source, target, mixing, dither)
 
-  is_dithered = dithering.applies(source, target, mixing, dither)
-  engine: Engine = if not is_dithered and mixes(source, target, mixing).is_empty() {
+  dithering = Dithering(source, target, mixing, dither)
+  engine: Engine = if dithering == :off and mixes(source, target, mixing).is_empty() {
     :plan(Plan(source, target))
   } else {
-    :mixer(Mixer(source, target, mixing, is_dithered))
+    :mixer(Mixer(source, target, mixing, dithering))
   }
 
   block_frames = match engine {
@@ -56,7 +55,7 @@ pub fn Pipeline.new(
 // Starts any dither's noise again.
 pub fn Pipeline.rewind(edit self) {
   claim @has_settings_of(old self)
-  claim @position() == if (old self).position() is none { none } else { some(0) }
+  claim @dithering() == (old self).dithering().rewound()
 
   if edit @engine is :mixer(mixer) { mixer.rewind() }
 }
@@ -76,9 +75,9 @@ pub inline fn Pipeline.convert(
     every index in 0..@source.buffer_count() { is_same(input(index), block[index]) }
   proved require has_room(output, @target, start, count)
 
-  claim @has_settings_of(old self) and @position() == after((old self).position(), count)
+  claim @has_settings_of(old self) and @dithering() == (old self).dithering().after(count)
   claim keeps_start(old output, output, start)
-  claim has_block(output, block, @source, @target, @mixing, (old self).position(), start, count)
+  claim has_block(output, block, @source, @target, @mixing, (old self).dithering(), start, count)
 
   match edit @engine {
     :plan(plan) => {
@@ -101,12 +100,11 @@ proof fn block_is_unmixed(
   require mixes(source, target, mixing).is_empty(),
     sound.has_block(output, block, source, target, start, count)
 
-  claim has_block(output, block, source, target, mixing, none, start, count)
+  claim has_block(output, block, source, target, mixing, :off, start, count)
 }
 
-// The position of the next frame, or none if there's no dither.
-pub spec fn Pipeline.position(self) -> Position? {
-  if @engine is :mixer(mixer) { mixer.position } else { none }
+pub spec fn Pipeline.dithering(self) -> Dithering {
+  if @engine is :mixer(mixer) { mixer.dithering } else { :off }
 }
 
 pub spec fn Pipeline.has_settings_of(self, other: Pipeline) -> Bool {
@@ -122,14 +120,14 @@ pub spec fn Pipeline.has_sizes(self, output: [List<u8>], frames: Int) -> Bool {
     and every buffer in output { buffer.size == frames * @target.bytes_per_frame() }
 }
 
-// Whether it has converted this many of the input's frames since it was at a position.
+// Whether it has converted this many of the input's frames since its dithering stood so.
 pub spec fn Pipeline.has_mix(
   self,
   output: [List<u8>],
   input: [[u8]],
-  position: Position?,
+  dithering: Dithering,
   count: Int,
 ) -> Bool {
-  @position() == after(position, count)
-    and mixed_sound.has_mix(output, input, @source, @target, @mixing, position, count)
+  @dithering() == dithering.after(count)
+    and mixed_sound.has_mix(output, input, @source, @target, @mixing, dithering, count)
 }

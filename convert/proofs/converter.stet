@@ -52,7 +52,7 @@ proof fn block_is_added(
   after: [List<u8>],
   streams: [[u8]],
   block: [[u8]],
-  position: Position?,
+  dithering: Dithering,
   first: Int,
   count: Int,
 ) {
@@ -69,7 +69,7 @@ proof fn block_is_added(
     at + size <= stream.size and block[index] == stream[at..at + size]
   }
 
-  require has_mix(before, streams, source, target, mixing, position, first)
+  require has_mix(before, streams, source, target, mixing, dithering, first)
   require keeps_start(before, after, start)
   require mixed_sound.has_block(
     after,
@@ -77,16 +77,16 @@ proof fn block_is_added(
     source,
     target,
     mixing,
-    noise.after(position, first),
+    dithering.after(first),
     start,
     count,
   )
 
-  claim has_mix(after, streams, source, target, mixing, position, first + count)
+  claim has_mix(after, streams, source, target, mixing, dithering, first + count)
 
   prove every channel in 0..target.speakers.size {
     every frame in 0..first + count {
-      added = noise_of(noise.after(position, frame), target.speakers[channel])
+      added = dithering.after(frame).noise_of(target.speakers[channel])
       sample_in(after[buffer_of(target, channel)], target, frame, channel) == heard(
         feeds.feed_of(source, target, mixing, channel),
         streams,
@@ -112,7 +112,7 @@ proof fn block_is_added(
       }
 
       feed = feeds.feed_of(source, target, mixing, channel)
-      added = noise_of(noise.after(position, frame), target.speakers[channel])
+      added = dithering.after(frame).noise_of(target.speakers[channel])
       mixed_sound.only_terms_are_heard(
         feed,
         block,

@@ -23,7 +23,7 @@ spec fn is_filled(
   block: [[u8]],
   source: Layout,
   target: Layout,
-  position: Position?,
+  dithering: Dithering,
   count: Int,
   speaker: Speaker,
 ) -> Bool {
@@ -31,7 +31,7 @@ spec fn is_filled(
 
   every frame in 0..count {
     word_at(row, frame * target.format.size, target.format)
-      == heard(feed, block, source, target, frame, noise_of(after(position, frame), speaker))
+      == heard(feed, block, source, target, frame, dithering.after(frame).noise_of(speaker))
   }
 }
 
@@ -52,7 +52,7 @@ proof fn rows_are_arranged(
   block: [[u8]],
   source: Layout,
   mixing: Mixing,
-  position: Position?,
+  dithering: Dithering,
   start: Int,
   count: Int,
 ) {
@@ -69,17 +69,17 @@ proof fn rows_are_arranged(
       block,
       source,
       target,
-      position,
+      dithering,
       count,
       target.speakers[channel],
     )
   }
 
-  claim has_block(output, block, source, target, mixing, position, start, count)
+  claim has_block(output, block, source, target, mixing, dithering, start, count)
 
   prove every channel in 0..target.speakers.size {
     every frame in 0..count {
-      noise = noise_of(after(position, frame), target.speakers[channel])
+      noise = dithering.after(frame).noise_of(target.speakers[channel])
       sample_in(output[buffer_of(target, channel)][start..end], target, frame, channel)
         == heard(feed_of(source, target, mixing, channel), block, source, target, frame, noise)
     }
