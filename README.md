@@ -160,7 +160,7 @@ These rules are about calls that return. That a call doesn't panic is proved onl
 - Where the formats call for rounding, there really is a sample that doesn't survive it.
 - Silence stays silent. Going to or from another format, int24_in_32's top byte is ignored when it's read, and repeats the sign when it's written.
 
-**Mixing** (proved.stet and convert/mixer.stet). These rules limit what a speaker plays. That a mix is heard, and at the right level, is only tested.
+**Mixing** (proved.stet and convert/renderer.stet). These rules limit what a speaker plays. That a mix is heard, and at the right level, is only tested.
 - A speaker plays nothing but its own channel and those that the loss says are mixed into it, from that same frame, and any dither's noise. With no such channel it's silent, even with dither.
 - If an integer device's loss reports no rounding, every gain that the converter applies is 1.
 - If the device has all of the source's speakers, asking for mixing changes neither the loss nor a sample.

@@ -4,7 +4,7 @@ import ./convert/converter { Converter, dithering_of }
 import ./convert/dithering { Dither, Dithering, initial_dithering, is_coarse, is_near }
 import ./convert/dithering { sample_stays_near, widened_is_kept }
 import ./convert/feeds { feed_of }
-import ./convert/mixed_sound { has_mix, sent }
+import ./convert/rendered_sound { is_rendered, sent }
 import ./convert/sample
 import ./convert/sums
 import ./convert/sound { buffer_of, sample_in }
@@ -35,7 +35,7 @@ pub fn widening_is_undone(
   spec dithering = dithering_of(back)
   frames_back = back.convert_lists(widened, edit output)
 
-  proof mixed_sound.unmixed_is_sound(widened, streams, source, wide, :off, frames)
+  proof rendered_sound.plain_is_sound(widened, streams, source, wide, :off, frames)
   proof sizes_agree(frames, frames_back, wide.bytes_per_frame())
   prove every channel in 0..source.speakers.size {
     every frame in 0..frames {
@@ -104,7 +104,7 @@ proof fn sample_comes_back(
   require streams.size == source.buffer_count(), returned.size == widened.size
   require every index, buffer in widened { returned[index] == buffer }
   require sound.has_sound(widened, streams, source, wide, frames)
-  require has_mix(output, returned, wide, source, :off, dithering, frames)
+  require is_rendered(output, returned, wide, source, :off, dithering, frames)
   require dithering == :off or is_coarse(source.format)
 
   claim is_kept(
@@ -252,8 +252,8 @@ proof fn sample_is_in_one_piece(
       and late_streams[index] == stream[used..]
   }
 
-  require has_mix(early, early_streams, source, target, mixing, dithering, early_frames)
-  require has_mix(
+  require is_rendered(early, early_streams, source, target, mixing, dithering, early_frames)
+  require is_rendered(
     late,
     late_streams,
     source,
@@ -262,7 +262,15 @@ proof fn sample_is_in_one_piece(
     dithering.after(early_frames),
     late_frames,
   )
-  require has_mix(output, streams, source, target, mixing, dithering, early_frames + late_frames)
+  require is_rendered(
+    output,
+    streams,
+    source,
+    target,
+    mixing,
+    dithering,
+    early_frames + late_frames,
+  )
   require early_frames >= 0,
     late_frames >= 0,
     0 <= frame < early_frames + late_frames,
@@ -283,10 +291,10 @@ proof fn sample_is_in_one_piece(
 
   prove dithering.after(early_frames).after(frame - early_frames) == dithering.after(frame)
   added = dithering.after(frame).noise_of(target.speakers[channel])
-  mixed_sound.only_terms_are_heard(feed, streams, piece, source, target, frame, at, added)
+  rendered_sound.only_terms_are_heard(feed, streams, piece, source, target, frame, at, added)
 }
 
-// The rules of mixing. `has_mix` is what each call of `convert` claims of its output.
+// The rules of mixing. `is_rendered` is what each call of `convert` claims of its output.
 
 // Whether the loss lets one of the target's speakers play one of the source's.
 spec fn may_play(speaker: Speaker, from: Speaker, lost: loss.Loss) -> Bool {
@@ -310,8 +318,8 @@ pub proof fn nothing_else_is_heard(
   spec index = buffer_of(target, channel)
 
   require channel < target.speakers.size
-  require has_mix(output_a, a, source, target, mixing, dithering, frame + 1)
-  require has_mix(output_b, b, source, target, mixing, dithering, frame + 1)
+  require is_rendered(output_a, a, source, target, mixing, dithering, frame + 1)
+  require is_rendered(output_b, b, source, target, mixing, dithering, frame + 1)
   require every from, speaker in source.speakers {
     if may_play(target.speakers[channel], speaker, loss.between(source, target, mixing)) {
       sent(a, source, frame, from) == sent(b, source, frame, from)
@@ -324,7 +332,7 @@ pub proof fn nothing_else_is_heard(
   feed = feed_of(source, target, mixing, channel)
   feeds.terms_are_mixed(source, target, mixing, channel)
   added = dithering.after(frame).noise_of(target.speakers[channel])
-  mixed_sound.only_terms_are_heard(feed, a, b, source, target, frame, frame, added)
+  rendered_sound.only_terms_are_heard(feed, a, b, source, target, frame, frame, added)
 }
 
 // With no channel of its own, and none mixed into it, a speaker is silent, even with dither.
@@ -339,7 +347,7 @@ pub proof fn unfed_is_silent(
   channel: Size,
 ) {
   require channel < target.speakers.size,
-    has_mix(output, input, source, target, mixing, dithering, frame + 1)
+    is_rendered(output, input, source, target, mixing, dithering, frame + 1)
   require every speaker in source.speakers {
     not may_play(target.speakers[channel], speaker, loss.between(source, target, mixing))
   }
@@ -360,10 +368,10 @@ pub proof fn needless_mixing_changes_nothing(
   frames: Size,
 ) {
   require mixing == :off or every speaker in source.speakers { target.speakers.has(speaker) }
-  require has_mix(output, input, source, target, mixing, dithering, frames)
+  require is_rendered(output, input, source, target, mixing, dithering, frames)
 
   claim loss.between(source, target, mixing) == loss.between(source, target, :off)
-  claim has_mix(output, input, source, target, :off, dithering, frames)
+  claim is_rendered(output, input, source, target, :off, dithering, frames)
   claim if dithering == :off { sound.has_sound(output, input, source, target, frames) }
 
   prove mixes(source, target, mixing).is_empty()
@@ -394,7 +402,7 @@ pub proof fn safe_level_stays_in_scale(
   channel: Size,
 ) {
   require target.format == :float32, channel < target.speakers.size
-  require has_mix(output, input, source, target, :safe_level, :off, frame + 1)
+  require is_rendered(output, input, source, target, :safe_level, :off, frame + 1)
   require every from in 0..source.speakers.size {
     sums.is_in_scale(sent(input, source, frame, from), source.format)
   }
@@ -404,14 +412,14 @@ pub proof fn safe_level_stays_in_scale(
 
   feed = feed_of(source, target, :safe_level, channel)
   prove sample_in(output[buffer_of(target, channel)], target, frame, channel)
-    == mixed_sound.heard(feed, input, source, target, frame, none)
+    == rendered_sound.heard(feed, input, source, target, frame, none)
 
   // A sum stays within the total of its gains, and that's no more than its divisor.
   feeds.safe_gains_fit(source, target, channel)
   if feed is :sum(terms, divisor) {
     prove every term in terms { feed.has(term.channel) }
-    mixed_sound.sum_is_bounded(terms, terms.size, input, source, frame)
-    sum = mixed_sound.sum_of(terms, terms.size, input, source, frame)
+    rendered_sound.sum_is_bounded(terms, terms.size, input, source, frame)
+    sum = rendered_sound.sum_of(terms, terms.size, input, source, frame)
     sums.quotient_is_in_scale(sum, feeds.total_gain(terms), divisor)
   }
 }
@@ -431,7 +439,7 @@ pub proof fn dither_stays_near(
   channel: Size,
 ) {
   require dithering != :off, is_coarse(target.format), channel < target.speakers.size
-  require has_mix(output, input, source, target, mixing, dithering, frame + 1)
+  require is_rendered(output, input, source, target, mixing, dithering, frame + 1)
 
   spec feed = feed_of(source, target, mixing, channel)
   spec played = sample_in(output[buffer_of(target, channel)], target, frame, channel)
@@ -440,13 +448,13 @@ pub proof fn dither_stays_near(
     :silent => played == sample.silent_word(target.format)
     :direct(from) => is_near(sent(input, source, frame, from), source.format, played, target.format)
     :sum(terms, divisor) => {
-      sum = sums.divided(mixed_sound.sum_of(terms, terms.size, input, source, frame), divisor)
+      sum = sums.divided(rendered_sound.sum_of(terms, terms.size, input, source, frame), divisor)
       is_near(sum.bits(), :float32, played, target.format)
     }
   }
 
   added = dithering.after(frame).noise_of(target.speakers[channel]) else return
-  prove played == mixed_sound.heard(feed, input, source, target, frame, added)
+  prove played == rendered_sound.heard(feed, input, source, target, frame, added)
   if feed is :direct(from) {
     sample_stays_near(
       sent(input, source, frame, from),
@@ -458,7 +466,7 @@ pub proof fn dither_stays_near(
   }
 
   if feed is :sum(terms, divisor) {
-    sum = sums.divided(mixed_sound.sum_of(terms, terms.size, input, source, frame), divisor)
+    sum = sums.divided(rendered_sound.sum_of(terms, terms.size, input, source, frame), divisor)
     sample_stays_near(sum.bits(), :float32, target.format, added, is_sum: true)
   }
 }
@@ -494,7 +502,7 @@ pub spec data Played {
 spec fn Played.has_speaker(self, speaker: Speaker, dithering: Dithering, frame: Int) -> Bool {
   @source.channel_of(speaker) == @from
     and @target.channel_of(speaker) == @channel
-    and has_mix(@output, @input, @source, @target, :off, dithering, frame + 1)
+    and is_rendered(@output, @input, @source, @target, :off, dithering, frame + 1)
 }
 
 // Whatever a converter has played, after a reset it gives what a new one with its settings does.

@@ -3,9 +3,9 @@
 import audio_channels { Arrangement, Format, Layout }
 import random
 import ./inputs { any_layout, any_sound, any_speakers }
-import ./mix_model { find_mistake }
 import ./model { plain_stream }
 import ./options { Options }
+import ./render_model { find_mistake }
 
 data Mismatch { what: Text }
 

@@ -8,7 +8,7 @@ import ./backlog { Backlog, block_is_on_one_side, frames_are_in_block, is_in_blo
 import ./dithering { Dither, Dithering, initial_dithering }
 import ./feeds
 import ./grid { is_same }
-import ./mixed_sound { has_mix, heard, sent }
+import ./rendered_sound { is_rendered, heard, sent }
 import ./noise { Position }
 import ./outputs { keeps_start }
 import ./pipeline { Pipeline }
@@ -196,7 +196,7 @@ fn convert_frames(
   proved require reads_blocks(read_block, streams, block_size)
 
   claim pipeline.has_settings_of(old pipeline) and pipeline.has_sizes(output, frames)
-  claim pipeline.has_mix(output, streams, (old pipeline).dithering(), frames)
+  claim pipeline.has_rendered(output, streams, (old pipeline).dithering(), frames)
 
   spec dithering = pipeline.dithering()
   outputs.resize(
@@ -207,7 +207,7 @@ fn convert_frames(
   for first in 0..frames by pipeline.block_frames {
     // Each block adds its frames to those that are done, and leaves them alone.
     invariant pipeline.has_settings_of(old pipeline) and pipeline.has_sizes(output, frames)
-    invariant pipeline.has_mix(output, streams, dithering, min(first, frames))
+    invariant pipeline.has_rendered(output, streams, dithering, min(first, frames))
 
     (count, at, size) = find_block(pipeline, first, frames)
     proof frames_are_in_block(
@@ -271,10 +271,10 @@ inline fn convert_block(
     is_same(input(index), block[index])
   }
 
-  proved require pipeline.has_mix(output, streams, dithering, first)
+  proved require pipeline.has_rendered(output, streams, dithering, first)
 
   claim pipeline.has_settings_of(old pipeline) and pipeline.has_sizes(output, frames)
-  claim pipeline.has_mix(output, streams, dithering, first + count)
+  claim pipeline.has_rendered(output, streams, dithering, first + count)
 
   pipeline.convert(input, block, edit output, first, count)
   proof block_is_added(pipeline, old output, output, streams, block, dithering, first, count)
@@ -344,7 +344,7 @@ pub spec fn Converter.has_converted(
     and @mixing() == mixing
     and dithering_of(self) == dithering_of(before).after(frames)
     // The output has just these frames, where each speaker plays what feeds it, or is silent.
-    and has_mix(output, streams, source, target, mixing, dithering_of(before), frames)
+    and is_rendered(output, streams, source, target, mixing, dithering_of(before), frames)
     and (every buffer in output { buffer.size == frames * target.bytes_per_frame() })
     // Just their bytes are used up, and no whole frame is held back.
     and (every index, stream in streams {

@@ -1,14 +1,14 @@
-// Converts a block of whole frames, with a mixer only if there's something to mix or to dither.
+// Converts a block of whole frames, with a renderer only if there's something to mix or to dither.
 
 import ../layouts/layout { Layout }
 import ../layouts/mixing { Mixing, mixes }
 import ./dithering { Dither, Dithering, initial_dithering }
 import ./grid { is_same }
-import ./mixed_sound { has_block }
-import ./mixer { Mixer }
+import ./rendered_sound { is_block_rendered }
+import ./renderer { Renderer }
 import ./outputs { keeps_start }
 import ./plan { Plan }
-import ./sound { has_room, is_block }
+import ./sound { has_block, has_room, is_block }
 
 pub type Pipeline {
   pub readonly source: Layout,
@@ -22,10 +22,10 @@ pub type Pipeline {
     :plan(plan) => plan.source == @source
       and plan.target == @target
       and mixes(@source, @target, @mixing).is_empty()
-    :mixer(mixer) => mixer.is_for(@source, @target, @mixing)
+    :renderer(renderer) => renderer.is_for(@source, @target, @mixing)
   }
 
-type Engine = plan(Plan) | mixer(Mixer)
+type Engine = plan(Plan) | renderer(Renderer)
 
 pub fn Pipeline.new(
   take source: Layout,
@@ -41,12 +41,12 @@ pub fn Pipeline.new(
   engine: Engine = if dithering == :off and mixes(source, target, mixing).is_empty() {
     :plan(Plan(source, target))
   } else {
-    :mixer(Mixer(source, target, mixing, dithering))
+    :renderer(Renderer(source, target, mixing, dithering))
   }
 
   block_frames = match engine {
     :plan(plan) => plan.block_frames
-    :mixer(mixer) => mixer.block_frames
+    :renderer(renderer) => renderer.block_frames
   }
 
   Pipeline { source, target, mixing, block_frames, engine }
@@ -57,7 +57,7 @@ pub fn Pipeline.rewind(edit self) {
   claim @has_settings_of(old self)
   claim @dithering() == (old self).dithering().rewound()
 
-  if edit @engine is :mixer(mixer) { mixer.rewind() }
+  if edit @engine is :renderer(renderer) { renderer.rewind() }
 }
 
 // Takes the same arguments as `Plan.convert`.
@@ -77,18 +77,27 @@ pub inline fn Pipeline.convert(
 
   claim @has_settings_of(old self) and @dithering() == (old self).dithering().after(count)
   claim keeps_start(old output, output, start)
-  claim has_block(output, block, @source, @target, @mixing, (old self).dithering(), start, count)
+  claim is_block_rendered(
+    output,
+    block,
+    @source,
+    @target,
+    @mixing,
+    (old self).dithering(),
+    start,
+    count,
+  )
 
   match edit @engine {
     :plan(plan) => {
       plan.convert(input, block, edit output, first, count)
-      proof block_is_unmixed(@source, @target, @mixing, output, block, start, count)
+      proof block_is_plain(@source, @target, @mixing, output, block, start, count)
     }
-    :mixer(mixer) => mixer.convert(input, block, edit output, first, count)
+    :renderer(renderer) => renderer.convert(input, block, edit output, first, count)
   }
 }
 
-proof fn block_is_unmixed(
+proof fn block_is_plain(
   source: Layout,
   target: Layout,
   mixing: Mixing,
@@ -98,13 +107,13 @@ proof fn block_is_unmixed(
   count: Int,
 ) {
   require mixes(source, target, mixing).is_empty(),
-    sound.has_block(output, block, source, target, start, count)
+    has_block(output, block, source, target, start, count)
 
-  claim has_block(output, block, source, target, mixing, :off, start, count)
+  claim is_block_rendered(output, block, source, target, mixing, :off, start, count)
 }
 
 pub spec fn Pipeline.dithering(self) -> Dithering {
-  if @engine is :mixer(mixer) { mixer.dithering } else { :off }
+  if @engine is :renderer(renderer) { renderer.dithering } else { :off }
 }
 
 pub spec fn Pipeline.has_settings_of(self, other: Pipeline) -> Bool {
@@ -120,8 +129,8 @@ pub spec fn Pipeline.has_sizes(self, output: [List<u8>], frames: Int) -> Bool {
     and every buffer in output { buffer.size == frames * @target.bytes_per_frame() }
 }
 
-// Whether it has converted this many of the input's frames since its dithering stood so.
-pub spec fn Pipeline.has_mix(
+// Whether it has rendered this many of the input's frames, starting from this dithering.
+pub spec fn Pipeline.has_rendered(
   self,
   output: [List<u8>],
   input: [[u8]],
@@ -129,5 +138,5 @@ pub spec fn Pipeline.has_mix(
   count: Int,
 ) -> Bool {
   @dithering() == dithering.after(count)
-    and mixed_sound.has_mix(output, input, @source, @target, @mixing, dithering, count)
+    and rendered_sound.is_rendered(output, input, @source, @target, @mixing, dithering, count)
 }

@@ -4,7 +4,7 @@ import audio_channels { Arrangement, Converter, Dither, Layout, Mixing, surround
 import random
 import ../checks/helpers { converted }
 import ../checks/inputs { any_sound }
-import ../checks/mix_model { find_mistake }
+import ../checks/render_model { find_mistake }
 
 test "several blocks are the same however each buffer is cut, and after a reset" {
   var rng = random.new(13)

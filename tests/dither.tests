@@ -6,7 +6,7 @@ import math { tau }
 import random
 import ../checks/helpers { converted, floats, integers, interleaved, named_speakers, values }
 import ../checks/inputs { any_layout, any_named_speakers, any_sound }
-import ../checks/mix_model { find_mistake }
+import ../checks/render_model { find_mistake }
 
 const frames = 96_000
 

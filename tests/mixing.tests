@@ -7,7 +7,8 @@ import audio_channels { mono, quad, stereo, surround_5_1, surround_7_1 }
 import random
 import ../checks/helpers { converted, floats, integers, interleaved, named_speakers, values }
 import ../checks/inputs { any_layout, any_named_speakers, any_sound }
-import ../checks/mix_model { find_mistake }
+import ../checks/mix_model
+import ../checks/render_model { find_mistake }
 
 const side_5_1: List<Speaker> = stereo + [:front_center, :low_frequency, :side_left, :side_right]
 const sides_to_backs = "side_left is mixed into back_left; side_right is mixed into back_right"

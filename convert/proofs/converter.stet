@@ -69,9 +69,9 @@ proof fn block_is_added(
     at + size <= stream.size and block[index] == stream[at..at + size]
   }
 
-  require has_mix(before, streams, source, target, mixing, dithering, first)
+  require is_rendered(before, streams, source, target, mixing, dithering, first)
   require keeps_start(before, after, start)
-  require mixed_sound.has_block(
+  require rendered_sound.is_block_rendered(
     after,
     block,
     source,
@@ -82,7 +82,7 @@ proof fn block_is_added(
     count,
   )
 
-  claim has_mix(after, streams, source, target, mixing, dithering, first + count)
+  claim is_rendered(after, streams, source, target, mixing, dithering, first + count)
 
   prove every channel in 0..target.speakers.size {
     every frame in 0..first + count {
@@ -113,7 +113,7 @@ proof fn block_is_added(
 
       feed = feeds.feed_of(source, target, mixing, channel)
       added = dithering.after(frame).noise_of(target.speakers[channel])
-      mixed_sound.only_terms_are_heard(
+      rendered_sound.only_terms_are_heard(
         feed,
         block,
         streams,

@@ -1,10 +1,11 @@
-// Converts a block of whole frames, where some of the target's channels are mixes or are dithered.
+// Renders a block of whole frames: it works out each of the target's channels on its own, which
+// mixing and dither both need.
 //
 // One plan separates the source into a row for each channel. Each of the target's channels gets a
 // row that's made from those, and another plan arranges them as the target wants. Neither plan
 // changes a sample.
 
-part proofs/mixer
+part proofs/renderer
 
 import ../layouts/format { Format }
 import ../layouts/layout { Layout, Speaker }
@@ -12,17 +13,17 @@ import ../layouts/mixing { Mixing }
 import ./dithering { Dithering, Run, convert_run }
 import ./feeds { Feed, Term, feed_of }
 import ./grid { is_same }
-import ./mixed_sound { has_block, heard, sent, sum_of }
+import ./rendered_sound { is_block_rendered, heard, sent, sum_of }
 import ./outputs { keeps_start }
 import ./plan { Plan }
 import ./samples { word_at }
-import ./sound { buffer_of, has_room, is_block, sample_in }
+import ./sound { buffer_of, has_block, has_room, is_block, sample_in }
 import ./sums
 
 // The rows and sums of this many frames stay in the cache.
 const max_block_frames = 512
 
-pub type Mixer {
+pub type Renderer {
   // The most frames that `convert` takes at once.
   pub readonly block_frames: Size,
   pub readonly dithering: Dithering,
@@ -46,7 +47,12 @@ pub type Mixer {
 // Scratch space for one channel's sums.
 type Scratch { totals: List<F64>, floats: List<u8> }
 
-pub fn Mixer.new(source: Layout, target: Layout, mixing: Mixing, dithering: Dithering) -> Mixer {
+pub fn Renderer.new(
+  source: Layout,
+  target: Layout,
+  mixing: Mixing,
+  dithering: Dithering,
+) -> Renderer {
   claim never panics
   claim result.is_for(source, target, mixing)
   claim result.dithering == dithering
@@ -54,7 +60,7 @@ pub fn Mixer.new(source: Layout, target: Layout, mixing: Mixing, dithering: Dith
   separator = Plan(source, source.separated())
   arranger = Plan(target.separated(), target)
   block_frames = min(max_block_frames, min(separator.block_frames, arranger.block_frames))
-  Mixer {
+  Renderer {
     block_frames,
     dithering,
     mixing: proof_only(mixing),
@@ -75,7 +81,7 @@ fn rows_for(layout: Layout, frames: Size) -> List<List<u8>> {
 }
 
 // Takes the same arguments as `Plan.convert`.
-pub fn Mixer.convert(
+pub fn Renderer.convert(
   edit self,
   input: fn(Size) -> [u8],
   block: ProofOnly<[[u8]]>,
@@ -95,9 +101,9 @@ pub fn Mixer.convert(
   claim never allocates
   claim @is_for(source, target, old @mixing) and @dithering == (old @dithering).after(count)
   claim keeps_start(old output, output, start)
-  claim has_block(output, block, source, target, @mixing, old @dithering, start, count)
+  claim is_block_rendered(output, block, source, target, @mixing, old @dithering, start, count)
 
-  // With a closure of its own this gets its own copy of `Plan.convert`, so the copy that unmixed
+  // With a closure of its own this gets its own copy of `Plan.convert`, so the copy that plain
   // sound goes through has one caller, and is inlined.
   @separator.convert(index => input(index), block, edit @source_rows, 0, count)
   proof source_is_separated(@separator, @source_rows, block, count)
@@ -146,7 +152,7 @@ pub fn Mixer.convert(
   @dithering.advance(count)
 }
 
-pub fn Mixer.rewind(edit self) { @dithering.rewind() }
+pub fn Renderer.rewind(edit self) { @dithering.rewind() }
 
 // Makes one of the target's rows from the source's.
 inline fn fill_row(
@@ -209,6 +215,6 @@ inline fn add_terms(
   }
 }
 
-pub spec fn Mixer.is_for(self, source: Layout, target: Layout, mixing: Mixing) -> Bool {
+pub spec fn Renderer.is_for(self, source: Layout, target: Layout, mixing: Mixing) -> Bool {
   @separator.source == source and @arranger.target == target and @mixing == mixing
 }

@@ -1,4 +1,5 @@
-// What it means for buffers to hold mixed or dithered sound. Claims are written in these terms.
+// What it means for buffers to hold rendered sound, which is converted sound with any mixing and
+// any dither. Claims are written in these terms.
 
 import ../layouts/layout { Layout }
 import ../layouts/mixing { Mixing, mixes }
@@ -73,7 +74,7 @@ pub spec fn has_feed(
 }
 
 // Whether the output is the target's buffers, with the first `count` frames of the input's sound.
-pub spec fn has_mix(
+pub spec fn is_rendered(
   output: [List<u8>],
   input: [[u8]],
   source: Layout,
@@ -98,7 +99,7 @@ pub spec fn has_mix(
 }
 
 // Whether the output has a block's frames, from byte `start` of each buffer on.
-pub spec fn has_block(
+pub spec fn is_block_rendered(
   output: [List<u8>],
   block: [[u8]],
   source: Layout,
@@ -117,7 +118,7 @@ pub spec fn has_block(
 }
 
 // If nothing is mixed or dithered, every speaker plays its own channel, or is silent.
-pub proof fn unmixed_is_sound(
+pub proof fn plain_is_sound(
   output: [List<u8>],
   input: [[u8]],
   source: Layout,
@@ -126,7 +127,7 @@ pub proof fn unmixed_is_sound(
   count: Int,
 ) {
   require mixes(source, target, mixing).is_empty(),
-    has_mix(output, input, source, target, mixing, :off, count)
+    is_rendered(output, input, source, target, mixing, :off, count)
 
   claim has_sound(output, input, source, target, count)
 }

@@ -1,6 +1,6 @@
-// What a mixer's rows hold after each of its steps.
+// What a renderer's rows hold after each of its steps.
 
-part of mixer
+part of renderer
 
 spec fn are_rows_for(rows: [List<u8>], layout: Layout, frames: Int) -> Bool {
   rows.size == layout.speakers.size
@@ -40,7 +40,7 @@ proof fn source_is_separated(plan: Plan, rows: [List<u8>], block: [[u8]], count:
 
   require plan.target == source.separated(),
     count >= 0,
-    sound.has_block(rows, block, source, plan.target, 0, count)
+    has_block(rows, block, source, plan.target, 0, count)
 
   claim has_source(rows, block, source, count)
 }
@@ -60,7 +60,7 @@ proof fn rows_are_arranged(
   spec end = start + count * target.bytes_per_frame()
 
   require plan.source == target.separated(),
-    sound.has_block(output, rows, plan.source, target, start, count)
+    has_block(output, rows, plan.source, target, start, count)
   require rows.size == target.speakers.size
   require every channel, row in rows {
     is_filled(
@@ -75,7 +75,7 @@ proof fn rows_are_arranged(
     )
   }
 
-  claim has_block(output, block, source, target, mixing, dithering, start, count)
+  claim is_block_rendered(output, block, source, target, mixing, dithering, start, count)
 
   prove every channel in 0..target.speakers.size {
     every frame in 0..count {
