@@ -1,130 +1,152 @@
-// Rules about several calls, proved of the real converter. Nothing has to call these functions.
+// The rules about what a converter plays, proved of the real one. Nothing has to call these
+// functions. The terms that they use come last, and their lemmas are in proofs/proved.stet.
+
+part proofs/proved
 
 import ./convert/converter { Converter, dithering_of }
 import ./convert/dithering { Dither, Dithering, initial_dithering, is_coarse, is_near }
 import ./convert/dithering { sample_stays_near, widened_is_kept }
-import ./convert/feeds { feed_of }
-import ./convert/rendered_sound { is_rendered, sent }
+import ./convert/feeds { Feed, Term, feed_of }
+import ./convert/noise { Noise }
+import ./convert/rendered_sound { heard, only_terms_are_heard }
 import ./convert/sample
+import ./convert/sound { buffer_of, has_sound, sample_in }
 import ./convert/sums
-import ./convert/sound { buffer_of, sample_in }
 import ./layouts/layout { Layout, Speaker }
-import ./layouts/loss
-import ./layouts/mixing { Mixing, mixes }
+import ./layouts/loss { Loss }
+import ./layouts/mixing { Divisor, Mixing, mixes }
 
-// Widening integer samples and narrowing them again gives back every frame, exactly as it was,
-// whatever the wider layout's arrangement and order, and whichever speakers it adds, even with
-// dither.
-pub fn widening_is_undone(
+// One call of a converter: its settings as the call began, the bytes that were waiting or passed
+// in, and the bytes that came out.
+pub spec data Call {
   source: Layout,
-  wide: Layout,
-  dither: Dither,
-  input: [[u8]],
-) -> ProofOnly<Bool> {
-  require input.size == source.buffer_count()
-  require source.format != :float32, wide.format != :float32, wide.format.holds(source.format)
-  require every speaker in source.speakers { wide.speakers.has(speaker) }
-
-  claim result
-
-  var there = Converter(source, wide, :off, dither), back = Converter(wide, source, :off, dither)
-  var widened = List<List<u8>>(), output = List<List<u8>>()
-  spec streams = there.streams(input)
-  frames = there.convert(input, edit widened)
-  spec returned = back.streams(widened.map(list => list[..]))
-  spec dithering = dithering_of(back)
-  frames_back = back.convert_lists(widened, edit output)
-
-  proof rendered_sound.plain_is_sound(widened, streams, source, wide, :off, frames)
-  proof sizes_agree(frames, frames_back, wide.bytes_per_frame())
-  prove every channel in 0..source.speakers.size {
-    every frame in 0..frames {
-      is_kept(
-        input[buffer_of(source, channel)],
-        output[buffer_of(source, channel)],
-        source,
-        frame,
-        channel,
-      )
-    }
-  } by {
-    sample_comes_back(
-      source, wide, streams, widened, returned, output, dithering, frames, frame, channel,
-    )
-  }
-
-  proof_only(
-    frames_back == frames
-      and (any buffer in input { buffer.size < (frames + 1) * source.bytes_per_frame() })
-      and every channel in 0..source.speakers.size {
-        every frame in 0..frames {
-          is_kept(
-            input[buffer_of(source, channel)],
-            output[buffer_of(source, channel)],
-            source,
-            frame,
-            channel,
-          )
-        }
-      }
-  )
-}
-
-// Every sample keeps its level. It keeps its bytes too, unless it's an int24_in_32 whose top byte
-// doesn't repeat its sign.
-spec fn is_kept(before: [u8], after: [u8], layout: Layout, frame: Int, channel: Int) -> Bool {
-  word = sample_in(before, layout, frame, channel)
-  back = sample_in(after, layout, frame, channel)
-  sample.level(back, layout.format) == sample.level(word, layout.format)
-    and if sample.is_integer_sample(word, layout.format) { back == word }
-}
-
-proof fn sizes_agree(a: Int, b: Int, step: Int) {
-  require step > 0, 0 <= a * step - b * step < step
-
-  claim a == b
-}
-
-proof fn sample_comes_back(
-  source: Layout,
-  wide: Layout,
-  streams: [[u8]],
-  widened: [List<u8>],
-  returned: [[u8]],
-  output: [List<u8>],
+  target: Layout,
+  mixing: Mixing,
   dithering: Dithering,
-  frames: Int,
-  frame: Int,
-  channel: Int,
-) {
-  require source.format != :float32, wide.format != :float32, wide.format.holds(source.format)
-  require 0 <= frame < frames,
-    0 <= channel < source.speakers.size,
-    wide.speakers.has(source.speakers[channel])
-  require streams.size == source.buffer_count(), returned.size == widened.size
-  require every index, buffer in widened { returned[index] == buffer }
-  require sound.has_sound(widened, streams, source, wide, frames)
-  require is_rendered(output, returned, wide, source, :off, dithering, frames)
-  require dithering == :off or is_coarse(source.format)
+  input: [[u8]],
+  output: [List<u8>],
+}
 
-  claim is_kept(
-    streams[buffer_of(source, channel)],
-    output[buffer_of(source, channel)],
-    source,
-    frame,
-    channel,
-  )
+// This is what each call of `convert` claims of the frames that it counts.
+spec fn Call.is_rendered(self, frames: Int) -> Bool {
+  rendered_sound.is_rendered(@output, @input, @source, @target, @mixing, @dithering, frames)
+}
 
-  word = sample_in(streams[buffer_of(source, channel)], source, frame, channel)
-  if wide.channel_of(source.speakers[channel]) is some(other) {
-    sample.widening_is_undone(word, source.format, wide.format)
-    prove feed_of(wide, source, :off, channel) == :direct(other)
-    prove sent(returned, wide, frame, other) == sample.convert(word, source.format, wide.format)
-    if dithering.after(frame).noise_of(source.speakers[channel]) is some(added) {
-      widened_is_kept(word, source.format, wide.format, added)
+// The rules of mixing, in one call.
+
+// A speaker plays only its own channel and those that the loss says are mixed into it. Whatever
+// else differs between two inputs, it plays the same.
+pub proof fn nothing_else_is_heard(a: Call, b: Call, frame: Size, channel: Size) {
+  require a.has_settings_of(b), channel < a.target.speakers.size
+  require a.is_rendered(frame + 1), b.is_rendered(frame + 1)
+  require every from, speaker in a.source.speakers {
+    if may_play(a.target.speakers[channel], speaker, a.loss()) {
+      a.sent(frame, from) == b.sent(frame, from)
     }
   }
+
+  claim a.played(frame, channel) == b.played(frame, channel)
+
+  feeds.terms_are_mixed(a.source, a.target, a.mixing, channel)
+  added = a.noise(frame, channel)
+  only_terms_are_heard(a.feed(channel), a.input, b.input, a.source, a.target, frame, frame, added)
 }
+
+// With no channel of its own, and none mixed into it, a speaker is silent, even with dither.
+pub proof fn unfed_is_silent(call: Call, frame: Size, channel: Size) {
+  require channel < call.target.speakers.size, call.is_rendered(frame + 1)
+  require every speaker in call.source.speakers {
+    not may_play(call.target.speakers[channel], speaker, call.loss())
+  }
+
+  claim call.played(frame, channel) == sample.silent_word(call.target.format)
+}
+
+// Unless mixing is asked for and the device lacks a speaker, the loss is the one without mixing,
+// and so is the sound. Without dither, every speaker has its own sample or silence.
+pub proof fn needless_mixing_changes_nothing(call: Call, frames: Size) {
+  spec unmixed = Call { ..call, mixing: :off }
+
+  require call.is_rendered(frames)
+  require call.mixing == :off
+    or every speaker in call.source.speakers { call.target.speakers.has(speaker) }
+
+  claim call.loss() == unmixed.loss()
+  claim unmixed.is_rendered(frames)
+  claim if call.dithering == :off {
+    has_sound(call.output, call.input, call.source, call.target, frames)
+  }
+
+  prove mixes(call.source, call.target, call.mixing).is_empty()
+}
+
+// If an integer device's loss reports no rounding, every gain that's really applied is 1.
+pub proof fn rounded_gains_are_reported(call: Call, channel: Size) {
+  require call.target.format != :float32, call.loss().rounding is none
+
+  claim if call.feed(channel) is :sum(terms, divisor) {
+    every term in terms { term.gain == divisor }
+  }
+}
+
+// At safe level, sound within full scale stays within full scale. Integers can't do otherwise, and
+// floats have no dither.
+pub proof fn safe_level_stays_in_scale(call: Call, frame: Size, channel: Size) {
+  require call.mixing == :safe_level, call.target.format == :float32, call.dithering == :off
+  require channel < call.target.speakers.size, call.is_rendered(frame + 1)
+  require every from in 0..call.source.speakers.size {
+    sums.is_in_scale(call.sent(frame, from), call.source.format)
+  }
+
+  claim F32.from_bits(call.played(frame, channel)).abs() <= 1.0
+
+  feed_is_played(call, frame, channel)
+  safe_sum_is_in_scale(call, frame, channel)
+}
+
+// The rules of dither, in one call.
+
+// Dither leaves every sample within a step and a half of its value before rounding, which for a mix
+// is its sum, and never wraps one around.
+pub proof fn dither_stays_near(call: Call, frame: Size, channel: Size) {
+  spec (from, to) = (call.source.format, call.target.format)
+  spec played = call.played(frame, channel)
+
+  require call.dithering != :off, is_coarse(to)
+  require channel < call.target.speakers.size, call.is_rendered(frame + 1)
+
+  claim match call.feed(channel) {
+    :silent => played == sample.silent_word(to)
+    :direct(own) => is_near(call.sent(frame, own), from, played, to)
+    :sum(terms, divisor) => is_near(call.sum(frame, terms, divisor).bits(), :float32, played, to)
+  }
+
+  feed_is_played(call, frame, channel)
+  added = call.noise(frame, channel) else return
+  if call.feed(channel) is :direct(own) {
+    sample_stays_near(call.sent(frame, own), from, to, added, is_sum: false)
+  }
+
+  if call.feed(channel) is :sum(terms, divisor) {
+    sample_stays_near(call.sum(frame, terms, divisor).bits(), :float32, to, added, is_sum: true)
+  }
+}
+
+// Without mixing, two converters with the same formats dither a speaker's sample alike, whichever
+// channels it's in and whatever other speakers they have.
+pub proof fn noise_follows_the_speaker(a: Call, b: Call, speaker: Speaker, frame: Size) {
+  spec (from_a, from_b) = (a.source.channel_of(speaker), b.source.channel_of(speaker))
+  spec (to_a, to_b) = (a.target.channel_of(speaker), b.target.channel_of(speaker))
+
+  require a.mixing == :off, b.mixing == :off, a.dithering == b.dithering
+  require a.source.format == b.source.format, a.target.format == b.target.format
+  require a.is_rendered(frame + 1), b.is_rendered(frame + 1)
+  require from_a is some(i) and from_b is some(j) and a.sent(frame, i) == b.sent(frame, j)
+
+  claim if to_a is some(i) and to_b is some(j) { a.played(frame, i) == b.played(frame, j) }
+}
+
+// The rules about several calls.
 
 // However a stream is cut, the same frames come out. Whatever was waiting, two calls give between
 // them the frames that one call gives for both of their inputs, and leave the same bytes waiting.
@@ -139,370 +161,28 @@ pub fn cutting_changes_nothing(
 
   claim result
 
-  var cut = copy converter, whole = copy converter
-  var early = List<List<u8>>(), late = List<List<u8>>(), output = List<List<u8>>()
-  spec (source, target) = (converter.source(), converter.target())
-  spec step = source.bytes_per_frame()
-  spec early_streams = cut.streams(first)
-  early_frames = cut.convert(first, edit early)
-  spec late_streams = cut.streams(second)
-  late_frames = cut.convert(second, edit late)
-  spec streams = whole.streams(both)
-  frames = whole.convert(both, edit output)
+  var cut = copy converter, uncut = copy converter
+  var early_output = List<List<u8>>(), late_output = List<List<u8>>(), output = List<List<u8>>()
+  early_frames = cut.convert(first, edit early_output)
+  spec halfway = cut
+  late_frames = cut.convert(second, edit late_output)
+  frames = uncut.convert(both, edit output)
 
-  prove every index, stream in streams { stream == early_streams[index] + second[index] }
-  prove every index, stream in streams { late_streams[index] == stream[early_frames * step..] }
-  proof frames_add_up(streams, late_streams, step, frames, early_frames, late_frames)
-  prove every channel in 0..target.speakers.size {
-    every frame in 0..frames {
-      is_same_sample(output, early, late, target, early_frames, frame, channel)
-    }
-  } by {
-    sample_is_in_one_piece(
-      source,
-      target,
-      converter.mixing(),
-      dithering_of(converter),
-      streams,
-      early_streams,
-      late_streams,
-      output,
-      early,
-      late,
-      early_frames,
-      late_frames,
-      frame,
-      channel,
-    )
-  }
+  spec early = call_of(converter, first, early_output)
+  spec late = call_of(halfway, second, late_output)
+  spec whole = call_of(converter, both, output)
+  spec step = whole.source.bytes_per_frame()
+  prove every index, stream in whole.input { stream == early.input[index] + second[index] }
+  prove every index, stream in whole.input { late.input[index] == stream[early_frames * step..] }
+  proof frames_add_up(whole.input, late.input, step, frames, early_frames, late_frames)
+  proof pieces_make_the_whole(whole, early, late, early_frames, late_frames)
 
   proof_only(
     frames == early_frames + late_frames
-      and dithering_of(cut) == dithering_of(whole)
-      and (every index in 0..both.size { cut.waiting()[index] == whole.waiting()[index] })
-      and every channel in 0..target.speakers.size {
-        every frame in 0..frames {
-          is_same_sample(output, early, late, target, early_frames, frame, channel)
-        }
-      }
+      and is_joined(whole, early, late, early_frames, frames)
+      and dithering_of(cut) == dithering_of(uncut)
+      and every index in 0..both.size { cut.waiting()[index] == uncut.waiting()[index] }
   )
-}
-
-// Whether the whole output has the sample that's at the same place in its two pieces.
-spec fn is_same_sample(
-  whole: [List<u8>],
-  early: [List<u8>],
-  late: [List<u8>],
-  target: Layout,
-  early_frames: Int,
-  frame: Int,
-  channel: Int,
-) -> Bool {
-  index = buffer_of(target, channel)
-  0 <= index < min(whole.size, min(early.size, late.size))
-    and sample_in(whole[index], target, frame, channel)
-      == if frame < early_frames {
-        sample_in(early[index], target, frame, channel)
-      } else {
-        sample_in(late[index], target, frame - early_frames, channel)
-      }
-}
-
-proof fn frames_add_up(
-  streams: [[u8]],
-  late_streams: [[u8]],
-  step: Int,
-  frames: Int,
-  early: Int,
-  late: Int,
-) {
-  require step > 0, late_streams.size == streams.size
-  require every index, stream in streams { late_streams[index].size == stream.size - early * step }
-  require every stream in streams { frames * step <= stream.size }
-  require any stream in streams { stream.size - frames * step < step }
-  require every stream in late_streams { late * step <= stream.size }
-  require any stream in late_streams { stream.size - late * step < step }
-
-  claim frames == early + late
-}
-
-proof fn sample_is_in_one_piece(
-  source: Layout,
-  target: Layout,
-  mixing: Mixing,
-  dithering: Dithering,
-  streams: [[u8]],
-  early_streams: [[u8]],
-  late_streams: [[u8]],
-  output: [List<u8>],
-  early: [List<u8>],
-  late: [List<u8>],
-  early_frames: Int,
-  late_frames: Int,
-  frame: Int,
-  channel: Int,
-) {
-  spec step = source.bytes_per_frame()
-  spec used = early_frames * step
-
-  require streams.size == early_streams.size == late_streams.size == source.buffer_count()
-  require every index, stream in streams {
-    0 <= used <= early_streams[index].size <= stream.size
-      and early_streams[index] == stream[..early_streams[index].size]
-      and late_streams[index] == stream[used..]
-  }
-
-  require is_rendered(early, early_streams, source, target, mixing, dithering, early_frames)
-  require is_rendered(
-    late,
-    late_streams,
-    source,
-    target,
-    mixing,
-    dithering.after(early_frames),
-    late_frames,
-  )
-  require is_rendered(
-    output,
-    streams,
-    source,
-    target,
-    mixing,
-    dithering,
-    early_frames + late_frames,
-  )
-  require early_frames >= 0,
-    late_frames >= 0,
-    0 <= frame < early_frames + late_frames,
-    0 <= channel < target.speakers.size
-
-  claim is_same_sample(output, early, late, target, early_frames, frame, channel)
-
-  feed = feed_of(source, target, mixing, channel)
-  (piece, at) = if frame < early_frames {
-    (early_streams, frame)
-  } else {
-    (late_streams, frame - early_frames)
-  }
-
-  prove every from in 0..source.speakers.size {
-    sent(streams, source, frame, from) == sent(piece, source, at, from)
-  }
-
-  prove dithering.after(early_frames).after(frame - early_frames) == dithering.after(frame)
-  added = dithering.after(frame).noise_of(target.speakers[channel])
-  rendered_sound.only_terms_are_heard(feed, streams, piece, source, target, frame, at, added)
-}
-
-// The rules of mixing. `is_rendered` is what each call of `convert` claims of its output.
-
-// Whether the loss lets one of the target's speakers play one of the source's.
-spec fn may_play(speaker: Speaker, from: Speaker, lost: loss.Loss) -> Bool {
-  speaker == from or any mix in lost.mixed { mix.speaker == from and mix.into.has(speaker) }
-}
-
-// A speaker plays only its own channel and those that the loss says are mixed into it. Whatever
-// else differs between two inputs, it plays the same.
-pub proof fn nothing_else_is_heard(
-  source: Layout,
-  target: Layout,
-  mixing: Mixing,
-  dithering: Dithering,
-  a: [[u8]],
-  b: [[u8]],
-  output_a: [List<u8>],
-  output_b: [List<u8>],
-  frame: Size,
-  channel: Size,
-) {
-  spec index = buffer_of(target, channel)
-
-  require channel < target.speakers.size
-  require is_rendered(output_a, a, source, target, mixing, dithering, frame + 1)
-  require is_rendered(output_b, b, source, target, mixing, dithering, frame + 1)
-  require every from, speaker in source.speakers {
-    if may_play(target.speakers[channel], speaker, loss.between(source, target, mixing)) {
-      sent(a, source, frame, from) == sent(b, source, frame, from)
-    }
-  }
-
-  claim sample_in(output_a[index], target, frame, channel)
-    == sample_in(output_b[index], target, frame, channel)
-
-  feed = feed_of(source, target, mixing, channel)
-  feeds.terms_are_mixed(source, target, mixing, channel)
-  added = dithering.after(frame).noise_of(target.speakers[channel])
-  rendered_sound.only_terms_are_heard(feed, a, b, source, target, frame, frame, added)
-}
-
-// With no channel of its own, and none mixed into it, a speaker is silent, even with dither.
-pub proof fn unfed_is_silent(
-  source: Layout,
-  target: Layout,
-  mixing: Mixing,
-  dithering: Dithering,
-  input: [[u8]],
-  output: [List<u8>],
-  frame: Size,
-  channel: Size,
-) {
-  require channel < target.speakers.size,
-    is_rendered(output, input, source, target, mixing, dithering, frame + 1)
-  require every speaker in source.speakers {
-    not may_play(target.speakers[channel], speaker, loss.between(source, target, mixing))
-  }
-
-  claim sample_in(output[buffer_of(target, channel)], target, frame, channel)
-    == sample.silent_word(target.format)
-}
-
-// Unless mixing is asked for and the device lacks a speaker, the loss is the one without mixing,
-// and so is the sound. Without dither, every speaker has its own sample or silence.
-pub proof fn needless_mixing_changes_nothing(
-  source: Layout,
-  target: Layout,
-  mixing: Mixing,
-  dithering: Dithering,
-  input: [[u8]],
-  output: [List<u8>],
-  frames: Size,
-) {
-  require mixing == :off or every speaker in source.speakers { target.speakers.has(speaker) }
-  require is_rendered(output, input, source, target, mixing, dithering, frames)
-
-  claim loss.between(source, target, mixing) == loss.between(source, target, :off)
-  claim is_rendered(output, input, source, target, :off, dithering, frames)
-  claim if dithering == :off { sound.has_sound(output, input, source, target, frames) }
-
-  prove mixes(source, target, mixing).is_empty()
-}
-
-// If an integer device's loss reports no rounding, every gain that's really applied is 1.
-pub proof fn rounded_gains_are_reported(
-  source: Layout,
-  target: Layout,
-  mixing: Mixing,
-  channel: Size,
-) {
-  require target.format != :float32, loss.between(source, target, mixing).rounding is none
-
-  claim if feed_of(source, target, mixing, channel) is :sum(terms, divisor) {
-    every term in terms { term.gain == divisor }
-  }
-}
-
-// At safe level, sound within full scale stays within full scale. Integers can't do otherwise, and
-// floats have no dither.
-pub proof fn safe_level_stays_in_scale(
-  source: Layout,
-  target: Layout,
-  input: [[u8]],
-  output: [List<u8>],
-  frame: Size,
-  channel: Size,
-) {
-  require target.format == :float32, channel < target.speakers.size
-  require is_rendered(output, input, source, target, :safe_level, :off, frame + 1)
-  require every from in 0..source.speakers.size {
-    sums.is_in_scale(sent(input, source, frame, from), source.format)
-  }
-
-  claim F32.from_bits(sample_in(output[buffer_of(target, channel)], target, frame, channel)).abs()
-    <= 1.0
-
-  feed = feed_of(source, target, :safe_level, channel)
-  prove sample_in(output[buffer_of(target, channel)], target, frame, channel)
-    == rendered_sound.heard(feed, input, source, target, frame, none)
-
-  // A sum stays within the total of its gains, and that's no more than its divisor.
-  feeds.safe_gains_fit(source, target, channel)
-  if feed is :sum(terms, divisor) {
-    prove every term in terms { feed.has(term.channel) }
-    rendered_sound.sum_is_bounded(terms, terms.size, input, source, frame)
-    sum = rendered_sound.sum_of(terms, terms.size, input, source, frame)
-    sums.quotient_is_in_scale(sum, feeds.total_gain(terms), divisor)
-  }
-}
-
-// The rules of dither.
-
-// Dither leaves every sample within a step and a half of its value before rounding, which for a mix
-// is its sum, and never wraps one around.
-pub proof fn dither_stays_near(
-  source: Layout,
-  target: Layout,
-  mixing: Mixing,
-  dithering: Dithering,
-  input: [[u8]],
-  output: [List<u8>],
-  frame: Size,
-  channel: Size,
-) {
-  require dithering != :off, is_coarse(target.format), channel < target.speakers.size
-  require is_rendered(output, input, source, target, mixing, dithering, frame + 1)
-
-  spec feed = feed_of(source, target, mixing, channel)
-  spec played = sample_in(output[buffer_of(target, channel)], target, frame, channel)
-
-  claim match feed {
-    :silent => played == sample.silent_word(target.format)
-    :direct(from) => is_near(sent(input, source, frame, from), source.format, played, target.format)
-    :sum(terms, divisor) => {
-      sum = sums.divided(rendered_sound.sum_of(terms, terms.size, input, source, frame), divisor)
-      is_near(sum.bits(), :float32, played, target.format)
-    }
-  }
-
-  added = dithering.after(frame).noise_of(target.speakers[channel]) else return
-  prove played == rendered_sound.heard(feed, input, source, target, frame, added)
-  if feed is :direct(from) {
-    sample_stays_near(
-      sent(input, source, frame, from),
-      source.format,
-      target.format,
-      added,
-      is_sum: false,
-    )
-  }
-
-  if feed is :sum(terms, divisor) {
-    sum = sums.divided(rendered_sound.sum_of(terms, terms.size, input, source, frame), divisor)
-    sample_stays_near(sum.bits(), :float32, target.format, added, is_sum: true)
-  }
-}
-
-// Without mixing, two converters with the same formats dither a speaker's sample alike, whichever
-// channels it's in and whatever other speakers they have.
-pub proof fn noise_follows_the_speaker(
-  a: Played,
-  b: Played,
-  speaker: Speaker,
-  dithering: Dithering,
-  frame: Size,
-) {
-  require a.source.format == b.source.format, a.target.format == b.target.format
-  require a.has_speaker(speaker, dithering, frame), b.has_speaker(speaker, dithering, frame)
-  require sent(a.input, a.source, frame, a.from) == sent(b.input, b.source, frame, b.from)
-
-  claim sample_in(a.output[buffer_of(a.target, a.channel)], a.target, frame, a.channel)
-    == sample_in(b.output[buffer_of(b.target, b.channel)], b.target, frame, b.channel)
-}
-
-// A call of a converter, with one of its source's channels and one of its target's.
-pub spec data Played {
-  source: Layout,
-  target: Layout,
-  input: [[u8]],
-  output: [List<u8>],
-  from: Int,
-  channel: Int,
-}
-
-// Whether both channels are this speaker's, and the call has converted this frame.
-spec fn Played.has_speaker(self, speaker: Speaker, dithering: Dithering, frame: Int) -> Bool {
-  @source.channel_of(speaker) == @from
-    and @target.channel_of(speaker) == @channel
-    and is_rendered(@output, @input, @source, @target, :off, dithering, frame + 1)
 }
 
 // Whatever a converter has played, after a reset it gives what a new one with its settings does.
@@ -542,4 +222,119 @@ pub fn reset_is_like_new(
         }
       }
   )
+}
+
+// Widening integer samples and narrowing them again gives back every frame, exactly as it was,
+// whatever the wider layout's arrangement and order, and whichever speakers it adds, even with
+// dither.
+pub fn widening_is_undone(
+  source: Layout,
+  wide: Layout,
+  dither: Dither,
+  input: [[u8]],
+) -> ProofOnly<Bool> {
+  require input.size == source.buffer_count()
+  require source.format != :float32, wide.format != :float32, wide.format.holds(source.format)
+  require every speaker in source.speakers { wide.speakers.has(speaker) }
+
+  claim result
+
+  var widener = Converter(source, wide, :off, dither)
+  var narrower = Converter(wide, source, :off, dither)
+  spec (new_widener, new_narrower) = (widener, narrower)
+  var widened = List<List<u8>>(), output = List<List<u8>>()
+  frames = widener.convert(input, edit widened)
+  frames_back = narrower.convert_lists(widened, edit output)
+
+  spec there = call_of(new_widener, input, widened)
+  spec back = call_of(new_narrower, widened.map(list => list[..]), output)
+  proof sizes_agree(frames, frames_back, wide.bytes_per_frame())
+  proof samples_come_back(there, back, frames)
+
+  proof_only(
+    frames_back == frames
+      and (any buffer in input { buffer.size < (frames + 1) * source.bytes_per_frame() })
+      and is_kept(input, output, source, frames)
+  )
+}
+
+// The rules above are written in these terms.
+
+// The call that took this input and gave this output, given the converter as it was before.
+spec fn call_of(converter: Converter, input: [[u8]], output: [List<u8>]) -> Call {
+  Call {
+    source: converter.source(),
+    target: converter.target(),
+    mixing: converter.mixing(),
+    dithering: dithering_of(converter),
+    input: converter.streams(input),
+    output,
+  }
+}
+
+spec fn Call.has_settings_of(self, other: Call) -> Bool {
+  @source == other.source
+    and @target == other.target
+    and @mixing == other.mixing
+    and @dithering == other.dithering
+}
+
+spec fn Call.loss(self) -> Loss { loss.between(@source, @target, @mixing) }
+
+// The sample that went in on one of the source's channels.
+spec fn Call.sent(self, frame: Int, channel: Int) -> u32 {
+  rendered_sound.sent(@input, @source, frame, channel)
+}
+
+// The sample that came out on one of the target's channels.
+spec fn Call.played(self, frame: Int, channel: Int) -> u32 {
+  require 0 <= buffer_of(@target, channel) < @output.size
+
+  sample_in(@output[buffer_of(@target, channel)], @target, frame, channel)
+}
+
+spec fn Call.feed(self, channel: Int) -> Feed { feed_of(@source, @target, @mixing, channel) }
+
+spec fn Call.noise(self, frame: Int, channel: Int) -> Noise? {
+  @dithering.after(frame).noise_of(try @target.speakers.get(channel))
+}
+
+// A mix, after any lowering and before it's rounded.
+spec fn Call.sum(self, frame: Int, terms: [Term], divisor: Divisor) -> F32 {
+  sums.divided(rendered_sound.sum_of(terms, terms.size, @input, @source, frame), divisor)
+}
+
+// Whether the loss lets one of the target's speakers play one of the source's.
+spec fn may_play(speaker: Speaker, from: Speaker, lost: Loss) -> Bool {
+  speaker == from or any mix in lost.mixed { mix.speaker == from and mix.into.has(speaker) }
+}
+
+// Whether one call played the frames of an early call, and then those of a late one.
+spec fn is_joined(whole: Call, early: Call, late: Call, early_frames: Int, frames: Int) -> Bool {
+  [whole, early, late].all(call => call.output.size == call.target.buffer_count())
+    and early.target == whole.target
+    and late.target == whole.target
+    and every channel in 0..whole.target.speakers.size {
+      every frame in 0..frames {
+        whole.played(frame, channel)
+          == if frame < early_frames {
+            early.played(frame, channel)
+          } else {
+            late.played(frame - early_frames, channel)
+          }
+      }
+    }
+}
+
+// Whether every sample has kept its level. It keeps its bytes too, unless it's an int24_in_32 whose
+// top byte doesn't repeat its sign.
+spec fn is_kept(before: [[u8]], after: [List<u8>], layout: Layout, frames: Int) -> Bool {
+  before.size == after.size == layout.buffer_count() and every channel in 0..layout.speakers.size {
+    every frame in 0..frames {
+      word = sample_in(before[buffer_of(layout, channel)], layout, frame, channel)
+      back = sample_in(after[buffer_of(layout, channel)], layout, frame, channel)
+      sample.level(back, layout.format) == sample.level(word, layout.format)
+        and if sample.is_integer_sample(word, layout.format) { back == word }
+    }
+  }
 }
