@@ -8,10 +8,10 @@ import ./backlog { Backlog, block_is_on_one_side, frames_are_in_block, is_in_blo
 import ./dithering { Dither, Dithering, initial_dithering }
 import ./feeds
 import ./grid { is_same }
-import ./rendered_sound { is_rendered, heard, sent }
 import ./noise { Position }
 import ./outputs { keeps_start }
 import ./pipeline { Pipeline }
+import ./rendered_sound { heard, is_rendered, sent }
 import ./sound { buffer_of, sample_in }
 
 pub type Converter {

@@ -4,10 +4,10 @@ import ../layouts/layout { Layout }
 import ../layouts/mixing { Mixing, mixes }
 import ./dithering { Dither, Dithering, initial_dithering }
 import ./grid { is_same }
-import ./rendered_sound { is_block_rendered }
-import ./renderer { Renderer }
 import ./outputs { keeps_start }
 import ./plan { Plan }
+import ./rendered_sound { is_block_rendered }
+import ./renderer { Renderer }
 import ./sound { has_block, has_room, is_block }
 
 pub type Pipeline {

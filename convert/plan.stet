@@ -173,7 +173,8 @@ pub fn Plan.convert(
     :from_floats => @interleave_floats(input, block, edit output[0][start..end], count)
     :to_floats(scatter) =>
       scatter.convert(@source, @target, input(0), block, edit output, start, count)
-    :through_rows(rows) => rows.convert(input, block, edit output, start, count)
+    :through_rows(rows) =>
+      rows.convert(@source, @target, @routes, input, block, edit output, start, count)
   }
 }
 

@@ -13,9 +13,9 @@ import ../layouts/mixing { Mixing }
 import ./dithering { Dithering, Run, convert_run }
 import ./feeds { Feed, Term, feed_of }
 import ./grid { is_same }
-import ./rendered_sound { is_block_rendered, heard, sent, sum_of }
 import ./outputs { keeps_start }
 import ./plan { Plan }
+import ./rendered_sound { heard, is_block_rendered, sent, sum_of }
 import ./samples { word_at }
 import ./sound { buffer_of, has_block, has_room, is_block, sample_in }
 import ./sums

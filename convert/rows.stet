@@ -19,12 +19,12 @@ import ./transpose
 pub const block_bytes = 12_288
 
 pub type Rows {
-  pub readonly source: Layout,
-  pub readonly target: Layout,
   // The most frames that `convert` takes at once.
   pub readonly block_frames: Size,
-  // The source's channel for each of the target's.
-  routes: List<Size?>,
+  // The plan lends these to each call, since copies would make a converter slower to build.
+  source: ProofOnly<Layout>,
+  target: ProofOnly<Layout>,
+  routes: ProofOnly<List<Size?>>,
   working: Format,
   row_size: Size,
   // The rows, end to end. The first stays silent, so that a channel with no source has a row to be
@@ -49,15 +49,15 @@ pub fn Rows.new(source: Layout, target: Layout, routes: [Size?], block_frames: S
   proved require are_routes(routes, source, target), 0 < block_frames <= block_bytes
 
   claim never panics
-  claim result.source == source and result.target == target and result.block_frames == block_frames
+  claim result.is_for(source, target) and result.block_frames == block_frames
 
   working = working_format(source, target)
   row_size = block_frames * working.size
   Rows {
-    source,
-    target,
     block_frames,
-    routes: copy routes,
+    source: proof_only(source),
+    target: proof_only(target),
+    routes: proof_only(routes),
     working,
     row_size,
     bytes: List.filled((1 + source.speakers.size) * row_size, u8(0)),
@@ -90,115 +90,145 @@ pub fn working_format(source: Layout, target: Layout) -> Format {
 // Converts `count` frames, and writes them to the output from byte `start` of each buffer on.
 pub inline fn Rows.convert(
   edit self,
+  source: Layout,
+  target: Layout,
+  routes: [Size?],
   input: fn(Size) -> [u8],
   block: ProofOnly<[[u8]]>,
   edit output: [List<u8>],
   start: Size,
   count: Size,
 ) {
-  proved require count <= @block_frames, is_block(block, @source, count)
-  proved require every index in 0..@source.buffer_count() { is_same(input(index), block[index]) }
-  proved require has_room(output, @target, start, count)
+  proved require @is_for(source, target), are_routes(routes, source, target)
+  proved require count <= @block_frames, is_block(block, source, count)
+  proved require every index in 0..source.buffer_count() { is_same(input(index), block[index]) }
+  proved require has_room(output, target, start, count)
 
   claim keeps_start(old output, output, start)
-  claim has_block(output, block, @source, @target, start, count)
+  claim has_block(output, block, source, target, start, count)
 
-  if is_separate(@source) {
-    @copy_to_rows(input, block, count)
+  if is_separate(source) {
+    @copy_to_rows(source, routes, input, block, count)
   } else {
-    @separate_to_rows(input(0), block, count)
+    @separate_to_rows(source, input(0), block, count)
   }
 
-  if is_separate(@target) {
-    @copy_from_rows(block, edit output, start, count)
+  if is_separate(target) {
+    @copy_from_rows(target, routes, block, edit output, start, count)
   } else {
-    end = start + count * @target.bytes_per_frame()
-    @interleave_rows(block, edit output[0][start..end], count)
+    end = start + count * target.bytes_per_frame()
+    @interleave_rows(target, routes, block, edit output[0][start..end], count)
   }
 }
 
-fn Rows.copy_to_rows(edit self, input: fn(Size) -> [u8], block: ProofOnly<[[u8]]>, count: Size) {
-  proved require is_separate(@source), is_block(block, @source, count)
-  proved require every index in 0..@source.buffer_count() { is_same(input(index), block[index]) }
+fn Rows.copy_to_rows(
+  edit self,
+  source: Layout,
+  routes: [Size?],
+  input: fn(Size) -> [u8],
+  block: ProofOnly<[[u8]]>,
+  count: Size,
+) {
+  proved require source == @source, routes == @routes
+  proved require is_separate(source), is_block(block, source, count)
+  proved require every index in 0..source.buffer_count() { is_same(input(index), block[index]) }
 
   claim @has_rows(block, count)
 
   size = count * @working.size
-  for route in @routes {
+  for route in routes {
     index = route else continue
     spec before = @bytes
     edit row = @bytes[@row_size + index * size..][..size]
-    samples.convert(input(index), @source.format, edit row, @working, count)
-    proof row_is_copied(before, @bytes, @row_size, block, @source, @working, count, index)
+    samples.convert(input(index), source.format, edit row, @working, count)
+    proof row_is_copied(before, @bytes, @row_size, block, source, @working, count, index)
   }
 }
 
-fn Rows.separate_to_rows(edit self, input: [u8], block: ProofOnly<[[u8]]>, count: Size) {
-  proved require not is_separate(@source), is_block(block, @source, count)
+fn Rows.separate_to_rows(
+  edit self,
+  source: Layout,
+  input: [u8],
+  block: ProofOnly<[[u8]]>,
+  count: Size,
+) {
+  proved require source == @source
+  proved require not is_separate(source), is_block(block, source, count)
   proved require input == block[0]
 
   claim @has_rows(block, count)
 
-  channels = @source.speakers.size
+  channels = source.speakers.size
   size = count * channels * @working.size
-  if @source.format != @working {
-    samples.convert(input, @source.format, edit @frames[..size], @working, count * channels)
+  if source.format != @working {
+    samples.convert(input, source.format, edit @frames[..size], @working, count * channels)
   }
 
-  frames = if @source.format == @working { input } else { @frames[..size] }
+  frames = if source.format == @working { input } else { @frames[..size] }
   transpose.separate(frames, edit @bytes[@row_size..][..size], channels, @working.size, count)
-  proof rows_are_separated(@bytes, @row_size, frames, block, @source, @working, count)
+  proof rows_are_separated(@bytes, @row_size, frames, block, source, @working, count)
 }
 
 fn Rows.copy_from_rows(
   self,
+  target: Layout,
+  routes: [Size?],
   block: ProofOnly<[[u8]]>,
   edit output: [List<u8>],
   start: Size,
   count: Size,
 ) {
-  proved require is_separate(@target), count <= @block_frames
-  proved require @has_rows(block, count), has_room(output, @target, start, count)
+  proved require target == @target, routes == @routes
+  proved require is_separate(target), count <= @block_frames
+  proved require @has_rows(block, count), has_room(output, target, start, count)
 
   claim keeps_start(old output, output, start)
-  claim has_block(output, block, @source, @target, start, count)
+  claim has_block(output, block, @source, target, start, count)
 
-  spec end = start + count * @target.format.size
+  spec end = start + count * target.format.size
   size = count * @working.size
-  for channel, route in @routes {
+  for channel, route in routes {
     row = @bytes[@row_start(route, size)..][..size]
-    edit buffer = output[channel][start..][..count * @target.format.size]
-    samples.convert(row, @working, edit buffer, @target.format, count)
+    edit buffer = output[channel][start..][..count * target.format.size]
+    samples.convert(row, @working, edit buffer, target.format, count)
     proof row_is_played(self, output[channel][start..end], block, count, channel)
   }
 }
 
-fn Rows.interleave_rows(edit self, block: ProofOnly<[[u8]]>, edit output: [u8], count: Size) {
-  proved require not is_separate(@target), count <= @block_frames
+fn Rows.interleave_rows(
+  edit self,
+  target: Layout,
+  routes: [Size?],
+  block: ProofOnly<[[u8]]>,
+  edit output: [u8],
+  count: Size,
+) {
+  proved require target == @target, routes == @routes
+  proved require not is_separate(target), count <= @block_frames
   proved require @has_rows(block, count)
 
-  claim has_frames(output, block, @source, @target, count)
+  claim has_frames(output, block, @source, target, count)
 
   width = @working.size
   for channel in 0..@starts.size {
-    invariant @starts.size == @routes.size
+    invariant @starts.size == routes.size
     invariant every done in 0..channel {
-      @starts[done] == row_at(@routes[done], @row_size, count * width)
+      @starts[done] == row_at(routes[done], @row_size, count * width)
     }
 
-    @starts[channel] = @row_start(@routes[channel], count * width)
+    @starts[channel] = @row_start(routes[channel], count * width)
   }
 
-  if @target.format == @working {
+  if target.format == @working {
     transpose.interleave(@bytes, @starts, edit output, width, count)
     proof rows_are_played(self, output, output, block, count)
     return
   }
 
-  total = count * @routes.size
+  total = count * routes.size
   edit frames = @frames[..total * width]
   transpose.interleave(@bytes, @starts, edit frames, width, count)
-  samples.convert(frames, @working, edit output, @target.format, total)
+  samples.convert(frames, @working, edit output, target.format, total)
   proof rows_are_played(self, @frames[..total * width], output, block, count)
 }
 
@@ -210,4 +240,8 @@ fn Rows.row_start(self, route: Size?, size: Size) -> Size {
   start = if route is some(index) { @row_size + index * size } else { 0 }
   if start + size > @bytes.size { panic("there's room for a block of every channel") }
   start
+}
+
+pub spec fn Rows.is_for(self, source: Layout, target: Layout) -> Bool {
+  @source == source and @target == target
 }

@@ -34,7 +34,7 @@ spec fn suits(method: Method, source: Layout, target: Layout) -> Bool {
       and not is_separate(source)
       and are_destinations(scatter.destinations, source, target)
       and are_silent_channels(scatter.silent_channels, source, target)
-    :through_rows(rows) => rows.source == source and rows.target == target
+    :through_rows(rows) => rows.is_for(source, target)
   }
 }
 
