@@ -1,4 +1,4 @@
-// Compares random streams with the plain version. test/optimized.sh builds this as a caller would.
+// Compares random streams with the plain version, for the options that its arguments name.
 
 import audio_channels { Arrangement, Format, Layout }
 import random
