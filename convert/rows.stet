@@ -212,9 +212,6 @@ fn Rows.interleave_rows(
   width = @working.size
   for channel in 0..@starts.size {
     invariant @starts.size == routes.size
-    invariant every done in 0..channel {
-      @starts[done] == row_at(routes[done], @row_size, count * width)
-    }
 
     @starts[channel] = @row_start(routes[channel], count * width)
   }

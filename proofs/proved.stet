@@ -24,7 +24,6 @@ proof fn safe_sum_is_in_scale(call: Call, frame: Int, channel: Int) {
 
   feeds.safe_gains_fit(call.source, call.target, channel)
   if feed is :sum(terms, divisor) {
-    prove every term in terms { feed.has(term.channel) }
     rendered_sound.sum_is_bounded(terms, terms.size, call.input, call.source, frame)
     sum = rendered_sound.sum_of(terms, terms.size, call.input, call.source, frame)
     sums.quotient_is_in_scale(sum, feeds.total_gain(terms), divisor)

@@ -41,6 +41,7 @@ proof fn blocks_can_be_read(
     }
   } by {
     if is_in_block(at, size, block_size) and at + size <= streams[i].size {
+      // This is why reading the block can't panic.
       block_is_on_one_side(backlogs[i], input(i), streams[i], at, size, block_size)
     }
   }

@@ -168,6 +168,8 @@ proof fn floats_are_separated(
   }
 
   prove floats.are_distinct(scatter.destinations, output.size)
+
+  // A channel that has a source is that source's destination, and so got its samples.
   prove every channel, speaker in target.speakers {
     every frame in 0..count {
       source.channel_of(speaker) is none

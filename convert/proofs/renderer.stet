@@ -57,7 +57,6 @@ proof fn rows_are_arranged(
   count: Int,
 ) {
   spec target = plan.target
-  spec end = start + count * target.bytes_per_frame()
 
   require plan.source == target.separated(),
     has_block(output, rows, plan.source, target, start, count)
@@ -76,12 +75,4 @@ proof fn rows_are_arranged(
   }
 
   claim is_block_rendered(output, block, source, target, mixing, dithering, start, count)
-
-  prove every channel in 0..target.speakers.size {
-    every frame in 0..count {
-      noise = dithering.after(frame).noise_of(target.speakers[channel])
-      sample_in(output[buffer_of(target, channel)][start..end], target, frame, channel)
-        == heard(feed_of(source, target, mixing, channel), block, source, target, frame, noise)
-    }
-  }
 }

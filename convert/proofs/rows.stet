@@ -188,7 +188,6 @@ proof fn rows_are_played(rows: Rows, frames: [u8], buffer: [u8], block: [[u8]], 
         == played(block, rows.source, rows.target, frame, channel)
     }
   } by {
-    grid.cell_is_inside(channels, count, frame, channel)
     transpose.sample_is_interleaved(
       frames, rows.bytes, rows.starts, rows.working, count, frame, channel,
     )
