@@ -80,7 +80,7 @@ fn main() {
 ```
 
 - **It applies** only where the loss reports rounding and the device has `:int16` or `:uint8`. Elsewhere it changes no byte, so you can always ask for it. It never changes the choice or the loss.
-- **The noise** is triangular, from -1 to 1 step of the device's format, and has no pattern in time or between speakers. It's added once, after any mixing and before a sample is rounded and clipped.
+- **The noise** is triangular, from -1 to 1 step of the device's format, and has no pattern in time or between speakers, whichever converters play them. It's added once, after any mixing and before a sample is rounded and clipped.
 - **A sum always gets noise,** even if it's silent. Outside a sum, NaN and any sample that the device holds exactly get none, so silence stays silent.
 - **It's repeatable.** A new or reset converter gives the same bytes for the same sound.
 
@@ -107,7 +107,7 @@ The programs in bench/ time these and other conversions of 48 kHz sound. The tim
 | 7.1, separate float32 to interleaved int24_in_32 | 0.3 s |
 | 64 channels, separate float32 to interleaved int32 | 3.1 s |
 
-It can take about twice as long without AVX-512, or in buffers of only 64 frames. Buffers that hold whole frames and keep in step are the fastest. Mixing and dither add no delay, and the time doesn't depend on the sound.
+It can take two or three times as long without AVX-512, or in buffers of only 64 frames. Buffers that hold whole frames and keep in step are the fastest. Mixing and dither add no delay, and the time doesn't depend on the sound.
 
 ## What's proved
 These rules hold for every input, in each call that returns. Most of the claims are in audio_channels.stet, proved.stet and convert/sample.stet.
@@ -123,15 +123,15 @@ These rules hold for every input, in each call that returns. Most of the claims 
 - Every whole frame comes out, and exactly the other bytes wait. Cutting a call's input in two changes nothing, even with mixing and dither.
 - After a reset, the next call gives what a new converter's would.
 - Without mixing, widening integer samples and narrowing them again gives back what you had, even with dither. Only int24_in_32's unused top byte can change.
-- Without mixing or dither, an integer becomes the nearest integer that fits, and silence stays silent. A float that becomes an integer keeps its sign and is clipped at full scale, and NaN is silent.
+- Without mixing or dither, an integer becomes the nearest integer that fits, and silence stays silent. A float that becomes an integer never changes sign and is clipped at full scale, and NaN is silent.
 
 **Mixing and dither**
 - A speaker plays nothing but its own channel, those that the loss says are mixed into it, and any dither's noise. With no such channel, it's silent.
 - If the device has all of your speakers, asking for mixing changes nothing.
 - If an integer device's loss reports no rounding, every gain is 1.
 - At safe level, floats within full scale stay within full scale.
-- Dither is switched on exactly when you ask for it and it applies. It leaves a sample within a step and a half of its value, or of full scale if it was beyond that, so none wraps around.
-- The noise depends only on the speaker, and on the number of frames since the converter was made or reset.
+- Dither is switched on exactly when you ask for it and it applies. It leaves a sample within a step and a half of its value before rounding, or of full scale if it was beyond that, so none wraps around.
+- The noise depends only on the device's speaker, and on the number of frames since the converter was made or reset.
 - Mixing and dither allocate no memory during a call, though the output and the waiting bytes can still grow.
 
 ## What's only tested
