@@ -100,7 +100,7 @@ fn is_rounded_from(found: [u8], level: F64, slack: F64, to: Format) -> Bool {
 }
 
 // The nearest level that a format has.
-fn rounded(level: F64, format: Format) -> F64 {
+pub fn rounded(level: F64, format: Format) -> F64 {
   largest = F64(F32.max_value())
   read_level(written(level.clamp(-largest, largest), format), format)
 }

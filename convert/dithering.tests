@@ -1,6 +1,7 @@
 import random
 import ../checks/inputs { any_named_speakers, any_samples }
-import ../checks/model { read_level, write_level }
+import ../checks/model { read_level }
+import ../checks/render_model { rounded }
 
 // Dithers a sum that's this many steps of int16.
 fn from_steps(steps: F32, noise: Noise) -> Int {
@@ -71,10 +72,4 @@ test "a run agrees with plain arithmetic, and stays within a step and a half" (s
     expect rounded(noisy - 1e-9, target) <= after <= rounded(noisy + 1e-9, target)
     if before.abs() <= 1.0 { expect (after - before).abs() <= 1.5 * step }
   }
-}
-
-fn rounded(level: F64, format: Format) -> F64 {
-  var bytes = List<u8>()
-  write_level(edit bytes, level, format)
-  read_level(bytes, format)
 }
