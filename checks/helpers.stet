@@ -58,4 +58,8 @@ pub fn floats(samples: [F32]) -> List<u8> {
 }
 
 // The int16 samples in these bytes.
-pub fn values(bytes: [u8]) -> List<Int> { bytes.load_le16s(word => Int(i16.wrap(word))) }
+pub fn values(bytes: [u8]) -> List<Int> {
+  require bytes.size % 2 == 0
+
+  bytes.load_le16s(word => Int(i16.wrap(word)))
+}
